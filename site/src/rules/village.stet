@@ -1,0 +1,146 @@
+// A village and its plan. Only this file can change one, and every change has to keep the claims
+// below. A village that's read from storage or a file is held to them too.
+import json { Json }
+import ./land {
+  Border, Household, HouseholdId, Plot, PlotId, PositiveArea, Rules, Season, Spot, Use, Year,
+}
+
+pub const max_planned_years = 20
+
+pub type CalendarYear = Int where 1900 <= it <= 9999
+pub type PlannedYears = Int where 1 <= it <= max_planned_years
+
+// The record begins some years before the plan, since earlier sowings decide what may be sown now.
+// The planned years are `start..end`.
+pub type Village {
+  pub readonly name: Text,
+  pub readonly rules: Rules,
+  pub readonly households: Map<HouseholdId, Household>,
+  pub readonly plots: Map<PlotId, Plot>,
+  pub readonly borders: List<Border>,
+  pub readonly start: Year,
+  pub readonly end: Year,
+  record_begins: Int,
+  next_id: Int,
+}
+  claim @start < @end <= @start + max_planned_years and 0 <= @record_begins <= 9999
+  // Each plot has exactly one use each year.
+  claim every _, plot in @plots { plot.seasons.size == @end }
+  // Every crop goes to a household that's in the village.
+  claim every _, plot in @plots { @households.has(plot.owner) }
+  claim every _, plot in @plots {
+    every season in plot.seasons { is_known(season, @households) }
+  }
+  claim every border in @borders {
+    border.one != border.other and @plots.has(border.one) and @plots.has(border.other)
+  }
+  // No id is given out twice.
+  claim every id, _ in @households { Int(id) < @next_id }
+  claim every id, _ in @plots { Int(id) < @next_id }
+
+pub Village is Json
+
+pub type Refusal = no_such_plot | no_such_household | year_not_planned | owns_plots
+
+fn is_known(season: Season, households: Map<HouseholdId, Household>) -> Bool {
+  if season is :lent(to) { households.has(to) } else { true }
+}
+
+pub fn Village.new(name: Str, first_year: CalendarYear, years: PlannedYears) -> Village {
+  Village {
+    name,
+    rules: Rules {},
+    households: Map(),
+    plots: Map(),
+    borders: [],
+    start: land.max_rest_years,
+    end: land.max_rest_years + years,
+    record_begins: first_year - land.max_rest_years,
+    next_id: 1,
+  }
+}
+
+pub fn Village.calendar(self, year: Year) -> Int { @record_begins + year }
+
+pub fn Village.is_planned(self, year: Year) -> Bool { @start <= year < @end }
+
+pub fn Village.neighbors(self, plot: PlotId) -> List<PlotId> {
+  @borders.filter_map(border => border.across_from(plot))
+}
+
+// The plots that have this use in this year, which make one column of the board.
+pub fn Village.plots_in(self, year: Year, use: Use) -> List<PlotId> {
+  require year < @end
+  claim every id, plot in @plots { result.has(id) == (plot.seasons[year].use() == use) }
+
+  var found = List<PlotId>()
+  for id, plot in @plots {
+    if plot.seasons[year].use() == use { found.push(id) }
+  }
+
+  found
+}
+
+pub fn Village.set_rules(edit self, rules: Rules) { @rules = rules }
+
+pub fn Village.add_household(edit self, household: Household) -> HouseholdId {
+  id = HouseholdId(@next_id)
+  @next_id += 1
+  @households[id] = household
+  id
+}
+
+// A new plot is resting in every year.
+pub fn Village.add_plot(
+  edit self,
+  name: Str,
+  owner: HouseholdId,
+  area: PositiveArea,
+  spot: Spot,
+) -> PlotId {
+  if not @households.has(owner) { fail Refusal.no_such_household }
+  id = PlotId(@next_id)
+  @next_id += 1
+  @plots[id] = Plot { name, owner, area, spot, seasons: List.filled(@end, Season.resting) }
+  id
+}
+
+pub fn Village.set_neighbors(edit self, plot: PlotId, neighbors: [PlotId]) {
+  if not @plots.has(plot) { fail Refusal.no_such_plot }
+  var borders = @borders.filter(border => border.across_from(plot) is none)
+  for other, _ in @plots {
+    if other != plot and neighbors.has(other) { borders.push(Border { one: plot, other }) }
+  }
+
+  @borders = borders
+}
+
+// Any use may be planned, even a sowing that's too soon. The review of that year then names it.
+pub fn Village.set_season(edit self, id: PlotId, year: Year, season: Season) {
+  claim succeeds == (old @plots.has(id) and @is_planned(year) and is_known(season, @households))
+  claim if fails { identical(self, old self) }
+
+  // That plot changes in that year, and nothing else does.
+  claim identical(self, Village { ..old self, plots: @plots })
+  claim every other, before in old @plots {
+    @plots.get(other) is some(after) and every at in 0..@end {
+      after.seasons[at]
+        == if succeeds and other == id and at == year { season } else { before.seasons[at] }
+    }
+  }
+
+  if not @is_planned(year) { fail Refusal.year_not_planned }
+  if not is_known(season, @households) { fail Refusal.no_such_household }
+  edit plot = @plots.get(id) else fail Refusal.no_such_plot
+  plot.seasons[year] = season
+}
+
+// Records the last year before the plan in which a plot was sown, or that there was none.
+pub fn Village.set_last_sown(edit self, id: PlotId, last_sown: Year?) {
+  edit plot = @plots.get(id) else fail Refusal.no_such_plot
+  for year in 0..@start {
+    is_later = if last_sown is some(last) { year > last } else { true }
+    if is_later and plot.seasons[year].use() == :sown { plot.seasons[year] = :resting }
+    if year == last_sown and plot.seasons[year].use() != :sown { plot.seasons[year] = :sown }
+  }
+}

@@ -1,0 +1,52 @@
+fn two_plots() -> (Village, PlotId, PlotId) {
+  var village = Village("Test", 2030, 4)
+  owner = village.add_household(Household { name: "Mamani", share: 100 })
+  upper = village.add_plot("Upper", owner, 100, Spot { x: 0, y: 0 })
+  lower = village.add_plot("Lower", owner, 50, Spot { x: 100, y: 0 })
+  (village, upper, lower)
+}
+
+test "the plan runs from the first year that was asked for" {
+  (village, _, _) = two_plots()
+  expect village.calendar(village.start) == 2030 and village.calendar(village.end - 1) == 2033
+}
+
+test "a plot that's moved leaves its old column, in that year only" {
+  var (village, upper, lower) = two_plots()
+  village.set_season(upper, village.start, :grazed)
+  expect village.plots_in(village.start, :grazed) == [upper]
+  expect village.plots_in(village.start, :resting) == [lower]
+  expect village.plots_in(village.start + 1, :resting) == [upper, lower]
+}
+
+test "a year outside the plan and a loan to a stranger are refused" {
+  var (village, upper, _) = two_plots()
+  expect village.set_season(upper, village.start - 1, :sown) fails :year_not_planned
+  expect village.set_season(upper, village.end, :sown) fails :year_not_planned
+  expect village.set_season(upper, village.start, :lent(HouseholdId(99))) fails :no_such_household
+}
+
+test "neighbors are mutual, and a plot isn't its own" {
+  var (village, upper, lower) = two_plots()
+  village.set_neighbors(upper, [lower, lower, upper, PlotId(99)])
+  expect village.neighbors(upper) == [lower] and village.neighbors(lower) == [upper]
+  village.set_neighbors(lower, [])
+  expect village.neighbors(upper).is_empty()
+}
+
+test "correcting the last sowing takes away any later one" {
+  var (village, upper, _) = two_plots()
+  village.set_last_sown(upper, village.start - 1)
+  village.set_last_sown(upper, village.start - 3)
+  expect village.plots_in(village.start - 1, :sown).is_empty()
+  expect village.plots_in(village.start - 3, :sown) == [upper]
+  village.set_last_sown(upper, none)
+  expect village.plots_in(village.start - 3, :sown).is_empty()
+}
+
+test "a village reads back, unless a plot has no use for some year" {
+  (village, _, _) = two_plots()
+  text = json.encode(village)
+  expect json.try_decode<Village>(text) == village
+  expect json.try_decode<Village>(text.replace(`["resting",`, "[")) is none
+}
