@@ -1,0 +1,54 @@
+// The rule of rest: how long a plot has to wait between one sowing and the next.
+import ./land { Rules, Season, Year }
+
+fn is_rest(season: Season, rules: Rules) -> Bool {
+  claim if season is :resting { result }
+  claim if season is :grazed { result == rules.grazing_is_rest }
+  claim if season.use() == :sown { not result }
+
+  season is :resting or (season is :grazed and rules.grazing_is_rest)
+}
+
+// The rule as the assembly would put it: enough years of rest have followed every earlier sowing.
+pub spec fn has_had_its_rest(seasons: [Season], year: Year, rules: Rules) -> Bool {
+  every sown in 0..year {
+    seasons[sown].use() != :sown
+      or seasons[sown + 1..year].count(season => is_rest(season, rules)) >= rules.rest_years
+  }
+}
+
+// Returns how many more years of rest the plot needs as this year begins.
+pub fn years_owed(seasons: [Season], year: Year, rules: Rules) -> Size {
+  require year <= seasons.size
+  claim (result == 0) == has_had_its_rest(seasons, year, rules)
+  claim result <= rules.rest_years
+
+  var rested = 0
+  for earlier in reverse 0..year {
+    if seasons[earlier].use() == :sown { return rules.rest_years - rested }
+    if is_rest(seasons[earlier], rules) { rested += 1 }
+    if rested == rules.rest_years { return 0 }
+  }
+
+  0
+}
+
+pub fn is_too_soon(seasons: [Season], year: Year, rules: Rules) -> Bool {
+  require year < seasons.size
+  claim result == (seasons[year].use() == :sown and not has_had_its_rest(seasons, year, rules))
+
+  // Whatever counts as rest, two crops that are too close together never pass unnoticed.
+  claim every earlier in 0..year {
+    if seasons[earlier].use() == :sown and seasons[year].use() == :sown {
+      result or year - earlier > rules.rest_years
+    }
+  }
+
+  seasons[year].use() == :sown and years_owed(seasons, year, rules) > 0
+}
+
+pub fn last_sown_before(seasons: [Season], year: Year) -> Year? {
+  require year <= seasons.size
+
+  seasons[..year].find_last_where(season => season.use() == :sown)
+}
