@@ -1,4 +1,4 @@
-import ./land { Household, HouseholdId, PlotId, PositiveArea, Season, Spot }
+import ./land { Household, HouseholdId, PlotId, PositiveArea, Rules, Season, Spot }
 import ./village { Village }
 
 // Reads a row such as "S..g", where S is sown, a dot is resting and g is grazed.
@@ -20,4 +20,53 @@ pub fn add_plot(edit village: Village, owner: HouseholdId, area: PositiveArea, r
   for offset, season in seasons_of(row) { village.set_season(id, village.start + offset, season) }
 
   id
+}
+
+// Small numbers make it likely that generated plots share households and borders.
+pub type Few = Int where 0 <= it <= 7
+
+pub data PlotSketch { owner: Few, size: Few, last_sown: Few?, plan: [Few; 5], neighbors: [Few; 2] }
+
+pub data Sketch {
+  shares: [Few; 3],
+  plots: [PlotSketch; 8],
+  rest: Few,
+  grazing_is_rest: Bool,
+  bare: Few,
+  pasture: Few,
+}
+
+// Builds a village of three households and eight plots, with a plan for five years.
+pub fn village_from(sketch: Sketch) -> Village {
+  var village = Village("Test", 2030, 5)
+  village.set_rules(Rules {
+    rest_years: 1 + sketch.rest % 4,
+    grazing_is_rest: sketch.grazing_is_rest,
+    bare_years: 1 + sketch.bare % 2,
+    largest_bare_stretch: 50 * sketch.bare,
+    least_pasture: 25 * sketch.pasture,
+  })
+
+  var households = List<HouseholdId>(), plots = List<PlotId>()
+  for i, share in sketch.shares {
+    households.push(add_household(edit village, "Household {i}", 25 + 25 * share))
+  }
+
+  for plot in sketch.plots {
+    id = add_plot(edit village, households[plot.owner % 3], 25 + 25 * plot.size, "")
+    village.set_last_sown(id, plot.last_sown.map(ago => village.start - 1 - ago))
+    for offset, pick in plot.plan {
+      village.set_season(id, village.start + offset, match pick {
+        1 | 2 => :sown
+        3 | 4 => :grazed
+        5 => :lent(households[offset % 3])
+        else => :resting
+      })
+    }
+
+    village.set_neighbors(id, plot.neighbors.filter_map(at => plots.get(at)))
+    plots.push(id)
+  }
+
+  village
 }

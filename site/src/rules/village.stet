@@ -64,6 +64,21 @@ pub fn Village.calendar(self, year: Year) -> Int { @record_begins + year }
 
 pub fn Village.is_planned(self, year: Year) -> Bool { @start <= year < @end }
 
+pub fn Village.plot(self, id: PlotId) -> read Plot {
+  @plots.get(id) else panic("no plot has this id")
+}
+
+pub fn Village.use_of(self, id: PlotId, year: Year) -> Use { @plot(id).seasons[year].use() }
+
+pub fn Village.area_in(self, year: Year, use: Use) -> Int {
+  var area = 0
+  for _, plot in @plots {
+    if plot.seasons[year].use() == use { area += plot.area }
+  }
+
+  area
+}
+
 pub fn Village.neighbors(self, plot: PlotId) -> List<PlotId> {
   @borders.filter_map(border => border.across_from(plot))
 }

@@ -1,0 +1,39 @@
+// Where the llamas graze, and the crops that they could walk into.
+import ./land { PlotId, Use, Year }
+import ./village { Village }
+
+pub data Trespass { grazed: PlotId, sown: PlotId }
+
+pub spec fn are_neighbors(village: Village, one: PlotId, other: PlotId) -> Bool {
+  any border in village.borders {
+    (border.one == one and border.other == other) or (border.one == other and border.other == one)
+  }
+}
+
+pub spec fn is_in_use(village: Village, id: PlotId, year: Year, use: Use) -> Bool {
+  village.plots.get(id) is some(plot) and plot.seasons[year].use() == use
+}
+
+// Every place where a grazed plot borders a sown one.
+pub fn trespasses(village: Village, year: Year) -> List<Trespass> {
+  require year < village.end
+  claim every grazed: PlotId {
+    every sown: PlotId {
+      result.has(Trespass { grazed, sown })
+        == (are_neighbors(village, grazed, sown)
+          and is_in_use(village, grazed, year, :grazed)
+          and is_in_use(village, sown, year, :sown))
+    }
+  }
+
+  var found = List<Trespass>()
+  for border in village.borders {
+    match (village.use_of(border.one, year), village.use_of(border.other, year)) {
+      (:grazed, :sown) => found.push(Trespass { grazed: border.one, sown: border.other })
+      (:sown, :grazed) => found.push(Trespass { grazed: border.other, sown: border.one })
+      else => {}
+    }
+  }
+
+  found
+}

@@ -1,0 +1,74 @@
+// All that the assembly should hear about a plan. Nothing here is stored, so a year's concerns are
+// always those of the plan as it now stands, whichever earlier year was changed.
+import ./grazing { Trespass }
+import ./land { PlotId, Year }
+import ./rest
+import ./shares { Shortfall }
+import ./village { Village }
+import ./wind { Stretch }
+
+pub type Concern =
+  | too_soon(plot: PlotId)
+  | short(Shortfall)
+  | trespass(Trespass)
+  | exposed(Stretch)
+  | little_pasture(grazed: Int)
+
+pub fn concerns(village: Village, year: Year) -> List<Concern> {
+  require year < village.end
+  claim every id, plot in village.plots {
+    result.has(:too_soon(id))
+      == (plot.seasons[year].use() == :sown
+        and not rest.has_had_its_rest(plot.seasons, year, village.rules))
+  }
+
+  claim every id, household in village.households {
+    result.any(concern => concern is :short(short) and short.household == id)
+      == (shares.crops_for(id, village, year) < household.share)
+  }
+
+  claim every trespass: Trespass {
+    result.has(:trespass(trespass)) == grazing.trespasses(village, year).has(trespass)
+  }
+
+  early_sowings(village, year).map(id => Concern.too_soon(id))
+    + shares.shortfalls(village, year).map(short => Concern.short(short))
+    + grazing.trespasses(village, year).map(trespass => Concern.trespass(trespass))
+    + wind.exposed_stretches(village, year).map(stretch => Concern.exposed(stretch))
+    + pasture_concerns(village, year)
+}
+
+fn early_sowings(village: Village, year: Year) -> List<PlotId> {
+  require year < village.end
+  claim every id, plot in village.plots {
+    result.has(id) == rest.is_too_soon(plot.seasons, year, village.rules)
+  }
+
+  var found = List<PlotId>()
+  for id, plot in village.plots {
+    if rest.is_too_soon(plot.seasons, year, village.rules) { found.push(id) }
+  }
+
+  found
+}
+
+fn pasture_concerns(village: Village, year: Year) -> List<Concern> {
+  grazed = village.area_in(year, :grazed)
+  if grazed < village.rules.least_pasture { [:little_pasture(grazed)] } else { [] }
+}
+
+pub data Review { year: Year, concerns: List<Concern> }
+
+pub fn review_plan(village: Village) -> List<Review> {
+  claim result.size == village.end - village.start
+  claim every offset, review in result {
+    review.year == village.start + offset and review.concerns == concerns(village, review.year)
+  }
+
+  var reviews = List<Review>()
+  for year in village.start..village.end {
+    reviews.push(Review { year, concerns: concerns(village, year) })
+  }
+
+  reviews
+}
