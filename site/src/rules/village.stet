@@ -40,7 +40,11 @@ pub type Village {
 
 pub Village is Json
 
-pub type Refusal = no_such_plot | no_such_household | year_not_planned | owns_plots
+pub table Refusal   | message: Str {
+  no_such_plot      | "That plot is no longer in the village."
+  no_such_household | "That household is no longer in the village."
+  year_not_planned  | "That year is no longer in the plan."
+}
 
 fn is_known(season: Season, households: Map<HouseholdId, Household>) -> Bool {
   if season is :lent(to) { households.has(to) } else { true }
@@ -66,6 +70,10 @@ pub fn Village.is_planned(self, year: Year) -> Bool { @start <= year < @end }
 
 pub fn Village.plot(self, id: PlotId) -> read Plot {
   @plots.get(id) else panic("no plot has this id")
+}
+
+pub fn Village.household(self, id: HouseholdId) -> read Household {
+  @households.get(id) else panic("no household has this id")
 }
 
 pub fn Village.use_of(self, id: PlotId, year: Year) -> Use { @plot(id).seasons[year].use() }

@@ -1,0 +1,58 @@
+// The secretary's desk: the village that's saved in this browser, and the year that she has open.
+// Every change goes through `change`, so each one is saved and can be undone.
+import locale
+import storage
+import extra/undo
+import widgets/toasts
+import ./example
+import ./rules/land { PlotId, Season, Year }
+import ./rules/review
+import ./rules/village { CalendarYear, Refusal, Village }
+
+pub var this_year: CalendarYear =
+  CalendarYear.of(locale.local_date(Clock.now())?.year else 0) else 2027
+
+var history = undo.History<Village>.new(max_steps: 200)
+var chosen_year: Year = 0
+
+// Undo mustn't bring back a village from before another tab's work.
+live store =
+  storage.slot("village", example.village(@this_year), on.outside_change: @history.clear())
+
+pub live village = @store.value
+pub live year: Year = @chosen_year.clamp(@village.start, @village.end - 1)
+pub live reviews = review.review_plan(@village)
+pub live concerns = @reviews[@year - @village.start].concerns
+pub live can_undo = @history.can_undo()
+pub live can_redo = @history.can_redo()
+
+pub fn open_year(year: Year) { @chosen_year = year }
+
+// Makes a change as one step. If it's refused, nothing is saved and she's told why.
+pub fn change(make_change: pure fn(edit Village) fails Refusal) -> ignorable Bool {
+  before = @store.change(saved => {
+    unchanged = copy saved
+    make_change(edit saved)
+    unchanged
+  }) catch refusal {
+    toasts.show(refusal.message, kind: :error)
+    return false
+  }
+
+  if before != @village { @history.record(before) }
+  true
+}
+
+pub fn set_season(plot: PlotId, year: Year, season: Season) {
+  change(it => it.set_season(plot, year, season))
+}
+
+pub fn undo() {
+  var restored = copy @village
+  if @history.undo(edit restored) { @store.set(restored) }
+}
+
+pub fn redo() {
+  var restored = copy @village
+  if @history.redo(edit restored) { @store.set(restored) }
+}

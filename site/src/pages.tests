@@ -1,0 +1,57 @@
+// Helpers for page tests, and a village that's small enough to work out by hand.
+import json
+import test_tabs { BrowserTab, css, open_blank_tab }
+import ./rules/helpers { add_household, seasons_of }
+import ./rules/land { Rules, Spot }
+import ./rules/village { Village }
+
+// Five plots lie in a row, and each borders the next. They need two years of rest.
+//
+//     plot   owner   ha    2029  2030  2031  2032  2033
+//     Alto   Mamani  1.2         sown              sown
+//     Bajo   Mamani  1                 sown
+//     Cerro  Quispe  0.8   sown              sown
+//     Duna   Quispe  1.5         sown
+//     Era    Quispe  0.55        graze graze graze graze
+pub fn small_village() -> Village {
+  var village = Village("Llica", 2030, 4)
+  village.set_rules(Rules { rest_years: 2, largest_bare_stretch: 200, least_pasture: 50 })
+  mamani = add_household(edit village, "Mamani", 100)
+  quispe = add_household(edit village, "Quispe", 80)
+  rows = [
+    ("Alto", mamani, 120, "S..S"),
+    ("Bajo", mamani, 100, ".S.."),
+    ("Cerro", quispe, 80, "..S."),
+    ("Duna", quispe, 150, "S..."),
+    ("Era", quispe, 55, "gggg"),
+  ]
+
+  for at, (name, owner, area, plan) in rows {
+    previous = village.plots.keys().last()
+    id = village.add_plot(name, owner, area, Spot { x: 130 * at, y: 0 })
+    if previous is some(neighbor) { village.set_neighbors(id, [neighbor]) }
+    if name == "Cerro" { village.set_last_sown(id, village.start - 1) }
+    for offset, season in seasons_of(plan) {
+      village.set_season(id, village.start + offset, season)
+    }
+  }
+
+  village
+}
+
+pub fn open_village(village: Village) -> BrowserTab {
+  tab = open_blank_tab()
+  tab.store(:local, "village", json.encode(village))
+  tab.visit("/")
+  tab
+}
+
+pub fn open_year(tab: BrowserTab, year: Int) { tab.click(css(".years .year", text: "{year}")) }
+
+pub fn column(tab: BrowserTab, use: Str) -> List<Text> {
+  tab.texts(css(".column[data-use={use}] strong"))
+}
+
+pub fn drag_to(tab: BrowserTab, plot: Str, use: Str) {
+  tab.drag(css(".plot-card strong", text: plot), css(".column[data-use={use}] ul"))
+}

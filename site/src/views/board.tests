@@ -1,0 +1,45 @@
+import test_tabs { css, open_tab }
+import ../pages { column, drag_to, open_village, open_year, small_village }
+
+with test_tabs
+
+test "each plot is in one column, with its owner, its area and the rest that it needs" {
+  tab = open_village(small_village())
+  expect tab.texts(css(".column h2")) == ["Sown 2.7 ha", "Resting 1.8 ha", "Grazed 0.55 ha"]
+  expect column(tab, "sown") == ["Alto", "Duna"] and column(tab, "grazed") == ["Era"]
+  expect column(tab, "resting") == ["Bajo", "Cerro"]
+  expect tab.texts(css("[data-use=resting] .who")) == ["Mamani · 1 ha", "Quispe · 0.8 ha"]
+  expect tab.texts(css("[data-use=resting] .readiness")) == ["Ready to sow", "Needs 2 years"]
+  open_year(tab, 2031)
+  expect column(tab, "sown") == ["Bajo"]
+}
+
+test "a drag changes the open year, rechecks the later ones, and is saved" {
+  tab = open_village(small_village())
+  expect tab.texts(css(".verdict")) == ["1 concern", "1 concern", "1 concern", "1 concern"]
+  drag_to(tab, "Bajo", "sown")
+  expect column(tab, "sown") == ["Alto", "Bajo", "Duna"]
+  expect tab.texts(css(".verdict")) == ["1 concern", "3 concerns", "1 concern", "1 concern"]
+  tab.reload()
+  open_year(tab, 2031)
+  expect tab.texts(css("[data-use=sown] .readiness")) == ["Too soon by 2 years"]
+}
+
+test "a drag can be undone and redone" {
+  tab = open_village(small_village())
+  expect tab.is_disabled("Undo")
+  drag_to(tab, "Alto", "grazed")
+  tab.click("Undo")
+  expect column(tab, "grazed") == ["Era"] and tab.is_disabled("Undo")
+  tab.press("ctrl+shift+z")
+  expect column(tab, "grazed") == ["Alto", "Era"]
+}
+
+test "two tabs share the plan, and neither can undo the other's work" {
+  first = open_village(small_village())
+  second = open_tab("/")
+  drag_to(first, "Alto", "grazed")
+  drag_to(second, "Bajo", "grazed")
+  expect column(first, "grazed") == ["Alto", "Bajo", "Era"]
+  expect first.is_disabled("Undo") and not second.is_disabled("Undo")
+}

@@ -1,0 +1,18 @@
+// How areas, years and lists are written on the page.
+
+// Writes an area without trailing zeros, as in "1.25" or "3".
+pub fn number(ares: Int) -> Text {
+  (whole, hundredths) = ((ares / 100).with_commas(), ares % 100)
+  if hundredths == 0 { return whole }
+  if hundredths % 10 == 0 {
+    "{whole}.{hundredths / 10}"
+  } else {
+    "{whole}.{hundredths.zero_pad(2)}"
+  }
+}
+
+pub fn hectares(ares: Int) -> Text { "{number(ares)} ha" }
+
+pub fn years(count: Int) -> Text { count.with_noun("year", "years") }
+
+expect [0, 5, 50, 100, 125, 123_456].map(number) == ["0", "0.05", "0.5", "1", "1.25", "1,234.56"]
