@@ -21,6 +21,8 @@ h1, h2 { font-family: var(--font-heading) }
 
 /* The band under the top bar is woven, like an aguayo. */
 .shell > header {
+  min-height: 3.75rem;
+  padding-inline: max(1.25rem, 50% - 46.75rem);
   background: var(--sheet);
   border-bottom: 5px solid;
   border-image: repeating-linear-gradient(90deg,
@@ -30,8 +32,8 @@ h1, h2 { font-family: var(--font-heading) }
 
 .brand { display: flex; align-items: center; gap: 0.7rem; min-width: 0 }
 .brand img { width: 2rem }
-.brand h1 { font-size: 1.25rem; line-height: 1.1; overflow: hidden; text-overflow: ellipsis; white-space: nowrap }
-.brand small { display: block; font: 400 0.75rem var(--font-sans) }
+.brand h1 { margin: 0; font-size: 1.25rem; line-height: 1.1; overflow: hidden; text-overflow: ellipsis; white-space: nowrap }
+.brand small { display: block; font: 400 0.75rem var(--font-sans); letter-spacing: 0; color: var(--muted-foreground) }
 .tools { --gap: 0.15rem; flex-wrap: nowrap }
 
 main { width: 100%; max-width: 96rem; min-width: 0; margin-inline: auto; padding: 0.9rem 1.25rem 3rem }
@@ -49,6 +51,43 @@ main { width: 100%; max-width: 96rem; min-width: 0; margin-inline: auto; padding
 .years .verdict.settled { color: var(--good) }
 .years .division { display: flex; grid-column: 1 / -1; height: 5px; border-radius: 3px; overflow: hidden }
 .years .division > * { background: var(--use) }
+
+.plan { display: grid; grid-template-columns: minmax(0, 1fr) clamp(19rem, 26vw, 24rem); align-items: start; gap: 1rem; padding: 0 }
+.land { display: grid; grid-template-columns: minmax(0, 1fr); gap: 0.6rem }
+
+/* The households' harvests */
+.harvests { display: grid; grid-template-columns: repeat(auto-fit, minmax(7.5rem, 1fr)); gap: 0.4rem; margin: 0; padding: 0; list-style: none }
+.harvests li {
+  --bar: #d9a02b;
+  display: grid; align-content: space-between; margin: 0; padding: 0.35rem 0.6rem 0.5rem; font-size: 0.8rem; line-height: 1.35; overflow-wrap: anywhere;
+  border: 1px solid var(--line); border-radius: var(--radius); background: var(--sheet);
+}
+.harvests span { color: var(--muted-foreground) }
+.harvests progress { width: 100%; height: 5px; margin-top: 0.25rem }
+.harvests progress::-webkit-progress-value { background: var(--bar) }
+.harvests progress::-moz-progress-bar { background: var(--bar) }
+.harvests .short { --bar: var(--alarm); border-color: var(--alarm); box-shadow: 0 0 0 1px var(--alarm) }
+.harvests .short :is(strong, span) { color: var(--alarm) }
+
+/* The concerns */
+.concerns h2 { margin: 0; font-size: 1.2rem }
+.concerns > ul { display: grid; gap: 0.5rem; margin: 0.5rem 0 0; padding: 0; list-style: none; outline: none }
+.concern {
+  display: grid; grid-template-columns: auto minmax(0, 1fr); gap: 0.1rem 0.6rem; margin: 0; padding: 0.65rem 0.7rem;
+  border: 1px solid var(--line); border-radius: var(--radius); background: var(--sheet); overflow-wrap: anywhere;
+}
+.concern .sign {
+  display: grid; grid-row: span 2; place-items: center; width: 1.9rem; height: 1.9rem; border-radius: 50%;
+  color: var(--alarm); background: color-mix(in srgb, var(--alarm) 12%, transparent);
+}
+.concern h3 { margin: 0; font: 600 0.92rem/1.3 var(--font-sans); letter-spacing: 0 }
+.concern p { margin: 0; font-size: 0.8rem; line-height: 1.35; color: var(--muted-foreground) }
+.all-settled {
+  display: grid; justify-items: center; gap: 0.3rem; margin-top: 0.5rem; padding: 1.75rem 1.25rem; text-align: center;
+  border-radius: var(--radius); background: color-mix(in srgb, #e9b440 16%, var(--paper));
+}
+.all-settled svg { width: 2.5rem; height: 2.5rem; color: #d9a02b }
+.all-settled p { margin: 0; font-size: 0.875rem; color: var(--muted-foreground) }
 
 /* The board */
 .board { display: grid; grid-template-columns: 2fr 3fr 1.15fr; gap: 0.6rem }
@@ -68,6 +107,10 @@ main { width: 100%; max-width: 96rem; min-width: 0; margin-inline: auto; padding
 .plot-card .loan { color: var(--use-text); font-weight: 600 }
 .plot-card.ready .readiness { color: var(--good) }
 .plot-card.too-soon .readiness { color: var(--alarm); font-weight: 600 }
+
+@media (max-width: 62rem) {
+  .plan { grid-template-columns: minmax(0, 1fr) }
+}
 
 @media (max-width: 44rem) {
   main { padding-inline: 0.75rem }

@@ -1,12 +1,10 @@
 // A board on which a village plans which fields are sown, resting and grazed in each coming year.
 import icons { Icon }
 import widgets/shortcuts
-import widgets/tabs
 import widgets/toasts
 import widgets/tooltips
 import ./desk
-import ./views/board { Board }
-import ./views/years { YearTabs }
+import ./views/plan { Plan }
 
 type Command = undo | redo
 
@@ -32,10 +30,7 @@ view Page() {
       </div>
       <Tools/>
     </header>
-    <main>
-      <YearTabs/>
-      <tabs.Panel id="years"><Board key={desk.year}/></tabs.Panel>
-    </main>
+    <main><Plan/></main>
     <toasts.ToastList/>
     <tooltips.Tooltips/>
   </div>

@@ -6,7 +6,8 @@ import extra/undo
 import widgets/toasts
 import ./example
 import ./rules/land { PlotId, Season, Year }
-import ./rules/review
+import ./rules/review { Review }
+import ./words
 import ./rules/village { CalendarYear, Refusal, Village }
 
 pub var this_year: CalendarYear =
@@ -44,7 +45,21 @@ pub fn change(make_change: pure fn(edit Village) fails Refusal) -> ignorable Boo
 }
 
 pub fn set_season(plot: PlotId, year: Year, season: Season) {
+  before = copy @reviews
   change(it => it.set_season(plot, year, season))
+  warn_of_later_years(year, before)
+}
+
+// A change can spoil a year that isn't on the screen, so she's told when it has.
+fn warn_of_later_years(changed: Year, before: [Review]) {
+  spoiled = @reviews.filter(now => {
+    was = before.first_where(it => it.year == now.year) else return false
+    now.year > changed and now.concerns.any(concern => not was.concerns.has(concern))
+  })
+
+  if spoiled.is_empty() { return }
+  years = spoiled.map(it => "{@village.calendar(it.year)}")
+  toasts.show("That changes what's to settle in {words.list(years)}.")
 }
 
 pub fn undo() {

@@ -52,6 +52,8 @@ pub fn column(tab: BrowserTab, use: Str) -> List<Text> {
   tab.texts(css(".column[data-use={use}] strong"))
 }
 
+pub fn headlines(tab: BrowserTab) -> List<Text> { tab.texts(css(".concern h3")) }
+
 pub fn drag_to(tab: BrowserTab, plot: Str, use: Str) {
   tab.drag(css(".plot-card strong", text: plot), css(".column[data-use={use}] ul"))
 }

@@ -16,3 +16,13 @@ pub fn hectares(ares: Int) -> Text { "{number(ares)} ha" }
 pub fn years(count: Int) -> Text { count.with_noun("year", "years") }
 
 expect [0, 5, 50, 100, 125, 123_456].map(number) == ["0", "0.05", "0.5", "1", "1.25", "1,234.56"]
+
+// Joins names as a sentence would.
+pub fn list(names: [Text]) -> Text {
+  last = names.last() else return ""
+  if names.size == 1 { last } else { "{names[..names.size - 1].join(", ")} and {last}" }
+}
+
+expect list(["a"]) == "a"
+  and list(["a", "b"]) == "a and b"
+  and list(["a", "b", "c"]) == "a, b and c"

@@ -1,7 +1,7 @@
 // All that the assembly should hear about a plan. Nothing here is stored, so a year's concerns are
 // always those of the plan as it now stands, whichever earlier year was changed.
 import ./grazing { Trespass }
-import ./land { PlotId, Year }
+import ./land { HouseholdId, PlotId, Year }
 import ./rest
 import ./shares { Shortfall }
 import ./village { Village }
@@ -13,6 +13,19 @@ pub type Concern =
   | trespass(Trespass)
   | exposed(Stretch)
   | little_pasture(grazed: Int)
+
+// What a concern is about. It stays the same while the figures change.
+pub type Subject = rest(PlotId) | share(HouseholdId) | border(Trespass) | wind(PlotId) | pasture
+
+pub fn Concern.subject(self) -> Subject {
+  match self {
+    :too_soon(plot) => :rest(plot)
+    :short(short) => :share(short.household)
+    :trespass(trespass) => :border(trespass)
+    :exposed(stretch) => :wind(stretch.plots[0])
+    :little_pasture(_) => :pasture
+  }
+}
 
 pub fn concerns(village: Village, year: Year) -> List<Concern> {
   require year < village.end

@@ -1,0 +1,69 @@
+import test_tabs { BrowserTab, css }
+import ../pages { drag_to, headlines, open_village, open_year, small_village }
+import ../rules/land { Rules }
+
+with test_tabs
+
+fn details(tab: BrowserTab) -> List<Text> { tab.texts(css(".concern > p")) }
+
+test "each year names its own concerns" {
+  tab = open_village(small_village())
+  expect headlines(tab) == ["Llamas on Era are beside the crop on Duna"]
+  expect details(tab) == ["The harvest at risk goes to Quispe."]
+  expect tab.texts(css(".harvests span")) == ["1.2 ha, share 1", "1.5 ha, share 0.8"]
+  expect tab.count(css(".harvests .short")) == 0
+
+  open_year(tab, 2031)
+  expect headlines(tab) == ["Quispe has no harvest"]
+  expect tab.texts(css(".harvests span")) == ["1 ha, share 1", "0 ha, share 0.8"]
+  expect tab.texts(css(".harvests .short strong")) == ["Quispe"]
+}
+
+test "a household is named when it's short, though the village's total is enough" {
+  var village = small_village()
+  [alto, _, _, _, era] = village.plots.keys() else panic("there are five plots")
+  village.set_season(alto, village.start, :resting)
+  village.set_season(era, village.start, :lent(village.plot(alto).owner))
+  tab = open_village(village)
+  expect tab.texts(css("[data-use=sown] h2")) == ["Sown 2.05 ha"]
+  expect headlines(tab) == ["Mamani is 0.45 ha short", "The llamas have nowhere to graze"]
+  expect details(tab) == ["The agreed share is 1 ha.", "They have 0 ha of the 0.5 ha agreed."]
+}
+
+test "sowing a plot earlier spoils the later years, and the page says which" {
+  tab = open_village(small_village())
+  drag_to(tab, "Bajo", "sown")
+  expect tab.is_visible("That changes what's to settle in 2031.")
+  open_year(tab, 2031)
+  expect headlines(tab)
+    == ["Bajo is sown too soon", "Mamani has no harvest", "Quispe has no harvest"]
+  expect details(tab)[..2] == [
+    "It was sown in 2030, and has had 0 of its 2 years of rest.",
+    "The agreed share is 1 ha. The 1 ha sown too soon can't count.",
+  ]
+}
+
+test "neighbors that were harvested together are a bare stretch the year after" {
+  var village = small_village()
+  bajo = village.plots.keys()[1]
+  village.set_season(bajo, village.start, :sown)
+  village.set_season(bajo, village.start + 1, :resting)
+  village.set_rules(Rules { ..village.rules, least_pasture: 60 })
+  tab = open_village(village)
+  open_year(tab, 2031)
+  expect headlines(tab)[2..]
+    == ["2.2 ha lie bare to the wind", "The llamas have too little pasture"]
+  expect details(tab)[2..] == [
+    "There's no cover yet on Alto and Bajo. The limit for one stretch is 2 ha.",
+    "They have 0.55 ha of the 0.6 ha agreed.",
+  ]
+}
+
+test "a year with no concerns says so" {
+  var village = small_village()
+  village.set_neighbors(village.plots.keys()[4], [])
+  tab = open_village(village)
+  expect tab.is_visible("Nothing to settle") and tab.texts(css(".verdict"))[0] == "Settled"
+  open_year(tab, 2031)
+  expect not tab.is_visible("Nothing to settle")
+}
