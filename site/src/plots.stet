@@ -38,3 +38,10 @@ pub fn PlotYear.readiness(self) -> Text {
   if @use == :sown { return "Rested" }
   if @rest_owed == 0 { "Ready to sow" } else { "Needs {words.years(@rest_owed)}" }
 }
+
+// What a screen reader is told in place of the drawing.
+pub fn PlotYear.summary(self) -> Text {
+  lent = if @borrower is some(borrower) { " for {borrower}" } else { "" }
+  note = if @is_too_soon { ", too soon" } else if @is_bare { ", bare" } else { "" }
+  "{@name}, {@use.name}{lent}{note}"
+}

@@ -26,3 +26,15 @@ pub fn list(names: [Text]) -> Text {
 expect list(["a"]) == "a"
   and list(["a", "b"]) == "a and b"
   and list(["a", "b", "c"]) == "a, b and c"
+
+pub fn shorten(name: Str, longest: Int) -> Text {
+  if name.char_count() <= longest { return name }
+  var short = ""
+  for letter in name.chars {
+    if short.char_count() < longest - 1 { short.push_char(letter) }
+  }
+
+  "{short}…"
+}
+
+expect shorten("Queñua", 6) == "Queñua" and shorten("Queñua", 5) == "Queñ…"

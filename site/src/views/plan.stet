@@ -4,6 +4,7 @@ import ../desk
 import ./board { Board }
 import ./concerns { Concerns }
 import ./harvests { Harvests }
+import ./year_map { YearMap }
 import ./years { YearTabs }
 
 pub view Plan() {
@@ -11,6 +12,7 @@ pub view Plan() {
   <tabs.Panel id="years" class="plan">
     <div class="land">
       <Harvests/>
+      <YearMap/>
       // The key ends a drag that was begun in another year.
       <Board key={desk.year}/>
     </div>
