@@ -72,7 +72,8 @@ main { width: 100%; max-width: 96rem; min-width: 0; margin-inline: auto; padding
 .snow, .salt { fill: light-dark(#fbfaf6, #9d9db5) }
 .path { stroke: light-dark(#7a5f3c, #d3bd98); stroke-width: 3; stroke-dasharray: 0.1 7; stroke-linecap: round }
 
-.field { outline: none }
+.field { outline: none; cursor: pointer }
+.field:hover .soil { filter: brightness(1.08) }
 .field .soil { stroke: #7a5f3c; stroke-width: 1.5 }
 .field[data-use=sown] .soil { fill: url(#quinoa) }
 .field[data-use=resting] .soil { fill: url(#scrub) }
@@ -80,6 +81,7 @@ main { width: 100%; max-width: 96rem; min-width: 0; margin-inline: auto; padding
 .field[data-use=resting].bare .soil { fill: url(#stubble) }
 .field[data-use=grazed].bare .soil { fill: url(#stubble); stroke: #3f8f8a; stroke-width: 5 }
 .field.alarm .soil { stroke: #d92d20; stroke-width: 3.5; stroke-dasharray: 9 5 }
+.field[data-use]:focus-visible > path.soil { stroke: #1b1714; stroke-width: 5; stroke-dasharray: none }
 .field text { text-anchor: middle; fill: #2d2416; stroke: #b3bd82; stroke-width: 5; stroke-linejoin: round; paint-order: stroke }
 .field[data-use=sown] text { fill: #fff; stroke: #75143a; stroke-width: 6 }
 .field[data-use=grazed] text { fill: #fff; stroke: #22645f }
@@ -125,7 +127,7 @@ main { width: 100%; max-width: 96rem; min-width: 0; margin-inline: auto; padding
   display: grid; grid-row: span 2; place-items: center; width: 1.9rem; height: 1.9rem; border-radius: 50%;
   color: var(--alarm); background: color-mix(in srgb, var(--alarm) 12%, transparent);
 }
-.concern h3 { margin: 0; font: 600 0.92rem/1.3 var(--font-sans); letter-spacing: 0 }
+.concern h3 { margin: 0; font: 600 0.92rem/1.3 var(--font-sans); letter-spacing: 0; text-wrap: wrap }
 .concern p { margin: 0; font-size: 0.8rem; line-height: 1.35; color: var(--muted-foreground) }
 .all-settled {
   display: grid; justify-items: center; gap: 0.3rem; margin-top: 0.5rem; padding: 1.75rem 1.25rem; text-align: center;
@@ -146,12 +148,15 @@ main { width: 100%; max-width: 96rem; min-width: 0; margin-inline: auto; padding
 .column .cards { display: grid; flex: 1; grid-template-columns: repeat(auto-fill, minmax(8rem, 1fr)); align-content: start; gap: 0.35rem; min-height: 4rem }
 .cards > li { gap: 0; padding: 0; border-color: var(--line); background: var(--sheet) }
 .cards > li:has(.too-soon) { border-color: var(--alarm); box-shadow: 0 0 0 1px var(--alarm) }
-.plot-card { display: grid; flex: 1; min-width: 0; padding: 0.3rem 0.3rem 0.3rem 0; font-size: 0.75rem; line-height: 1.3; overflow-wrap: anywhere }
-.plot-card strong { font-size: 0.875rem }
+.plot-card { position: relative; display: grid; flex: 1; min-width: 0; padding: 0.3rem 0.3rem 0.3rem 0; font-size: 0.75rem; line-height: 1.3; overflow-wrap: anywhere }
+.plot-card strong { padding-inline-end: 1.2rem; font-size: 0.875rem }
+.plot-card .more { position: absolute; inset: 1px 1px auto auto; width: 1.5rem; min-width: 0; height: 1.5rem; min-height: 0; padding: 0; color: var(--muted-foreground) }
 .plot-card .who, .plot-card .readiness { color: var(--muted-foreground) }
 .plot-card .loan { color: var(--use-text); font-weight: 600 }
 .plot-card.ready .readiness { color: var(--good) }
 .plot-card.too-soon .readiness { color: var(--alarm); font-weight: 600 }
+
+.menu-title { margin: 0; padding: 0.3rem 0.6rem; font: 700 0.95rem var(--font-heading) }
 
 @media (max-width: 62rem) {
   .plan { grid-template-columns: minmax(0, 1fr) }

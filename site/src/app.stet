@@ -5,6 +5,7 @@ import widgets/toasts
 import widgets/tooltips
 import ./desk
 import ./views/plan { Plan }
+import ./views/plot_menu { PlotMenu }
 
 type Command = undo | redo
 
@@ -31,6 +32,7 @@ view Page() {
       <Tools/>
     </header>
     <main><Plan/></main>
+    <PlotMenu/>
     <toasts.ToastList/>
     <tooltips.Tooltips/>
   </div>

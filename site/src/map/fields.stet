@@ -15,9 +15,9 @@ pub view Paths(village: Village) {
   }
 }
 
-pub view Field(village: Village, id: PlotId, year: Year, is_exposed: Bool = false, ...g) {
-  plot = plots.in_year(village, id, year)
-  center = shapes.point(village.plot(id).spot)
+pub view Field(village: Village, plot_id: PlotId, year: Year, is_exposed: Bool = false, ...g) {
+  plot = plots.in_year(village, plot_id, year)
+  center = shapes.point(village.plot(plot_id).spot)
 
   <g
     class="field"
@@ -26,7 +26,7 @@ pub view Field(village: Village, id: PlotId, year: Year, is_exposed: Bool = fals
     class.alarm={plot.is_too_soon or is_exposed}
     ...
   >
-    <path class="soil" d={shapes.path(shapes.outline(village, id))}/>
+    <path class="soil" d={shapes.path(shapes.outline(village, plot_id))}/>
     if plot.use == :grazed {
       <Llama x={center.x - 17.0} y={center.y - 16.0} faces_left={false}/>
       <Llama x={center.x + 22.0} y={center.y - 13.0} faces_left={true}/>

@@ -1,7 +1,7 @@
 // The part of the ground that the map shows.
 import ../rules/land { Spot }
 
-const margin = 95
+const margin = 100
 const least_width = 1100
 
 // The sky and the salt flat take this fraction of the frame's width, along its top.

@@ -1,10 +1,12 @@
 // The open year's three columns, among which plots are dragged.
+import icons { Icon }
 import locale
 import extra/sortable
 import ../desk
 import ../plots { PlotYear }
 import ../rules/land { PlotId, Use }
 import ../words
+import ./plot_menu
 
 fn cards_in(use: Use) -> List<PlotYear> {
   var cards =
@@ -50,5 +52,14 @@ view Card(plot: PlotYear) {
     <span class="who">"{plot.owner} · {words.hectares(plot.area)}"</span>
     if plot.borrower is some(borrower) { <span class="loan">"Lent to {borrower}"</span> }
     <span class="readiness">{plot.readiness()}</span>
+    <button
+      class="ghost icon more"
+      id="card-{Int(plot.id)}"
+      aria-label="Change {plot.name}"
+      aria-haspopup="menu"
+      on.click={plot_menu.open(plot.id, desk.year, "#card-{Int(plot.id)}")}
+    >
+      <Icon name={icons.ellipsis}/>
+    </button>
   </div>
 }

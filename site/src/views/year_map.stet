@@ -6,6 +6,7 @@ import ../map/frame
 import ../map/scenery { Backdrop, Covers }
 import ../plots
 import ../rules/land { PlotId }
+import ./plot_menu
 
 fn is_exposed(id: PlotId) -> Bool {
   desk.concerns.any(concern => concern is :exposed(stretch) and stretch.plots.has(id))
@@ -20,16 +21,7 @@ pub view YearMap() {
         <Covers/>
         <Backdrop frame={@box}/>
         <Paths village={desk.village}/>
-        for id, _ in desk.village.plots key id {
-          <Field
-            village={desk.village}
-            id={id}
-            year={desk.year}
-            is_exposed={is_exposed(id)}
-            role="img"
-            aria-label={plots.in_year(desk.village, id, desk.year).summary()}
-          />
-        }
+        for id, _ in desk.village.plots key id { <FieldButton plot={id}/> }
         <Trespasses village={desk.village} concerns={desk.concerns}/>
       </svg>
     </Zoomable>
@@ -38,7 +30,26 @@ pub view YearMap() {
       <span class="key" data-use="resting">"Resting"</span>
       <span class="key" data-use="grazed">"Grazed"</span>
       <span class="key bare">"Bare after a harvest"</span>
-      <span class="hint">"Drag a card below to another column."</span>
+      <span class="hint">"Click a field to change its use, or drag its card below."</span>
     </figcaption>
   </figure>
+}
+
+view FieldButton(plot: PlotId) {
+  fn open_menu() { plot_menu.open(plot, desk.year, "#field-{Int(plot)} .owner") }
+
+  <Field
+    village={desk.village}
+    plot_id={plot}
+    year={desk.year}
+    is_exposed={is_exposed(plot)}
+    id="field-{Int(plot)}"
+    role="button"
+    tabindex="0"
+    aria-haspopup="menu"
+    aria-label={plots.in_year(desk.village, plot, desk.year).summary()}
+    on.click={open_menu()}
+    on.keydown.enter.prevent={open_menu()}
+    on.keydown.space.prevent={open_menu()}
+  />
 }
