@@ -1,0 +1,97 @@
+// The check that every suggestion has to pass. The search that proposes them needs no proof, since
+// nothing that it finds is shown or applied unless it's safe.
+import ./land { PlotId, Season, Year }
+import ./rest
+import ./shares
+import ./village { Refusal, Village }
+
+pub data Change { plot: PlotId, year: Year, season: Season }
+
+// Every crop in the new plan follows a complete rest, unless it was already there and already too
+// soon. That covers the later sowings that a change would spoil, and those that it would lend.
+pub spec fn keeps_the_rest(before: Village, after: Village) -> Bool {
+  every id, plot in after.plots {
+    before.plots.get(id) is some(was) and every year in before.start..before.end {
+      plot.seasons[year].use() != :sown
+        or rest.has_had_its_rest(plot.seasons, year, before.rules)
+        or (plot.seasons[year] == was.seasons[year]
+          and not rest.has_had_its_rest(was.seasons, year, before.rules))
+    }
+  }
+}
+
+// In every year, each household has its share or at least as much as it had.
+pub spec fn keeps_the_shares(before: Village, after: Village) -> Bool {
+  every id, household in before.households {
+    every year in before.start..before.end {
+      shares.crops_for(id, after, year) >= min(household.share, shares.crops_for(id, before, year))
+    }
+  }
+}
+
+// Returns the village as it would be, or none if a change names something that isn't in it.
+pub fn outcome(village: Village, changes: [Change]) -> Village? {
+  claim if result is some(after) {
+    after.start == village.start and after.end == village.end and after.rules == village.rules
+  }
+
+  var after = copy village
+  for change in changes {
+    after.set_season(change.plot, change.year, change.season) catch _ { return none }
+  }
+
+  after
+}
+
+pub fn is_safe(village: Village, changes: [Change]) -> Bool {
+  claim result
+    == (outcome(village, changes) is some(after)
+      and keeps_the_rest(village, after)
+      and keeps_the_shares(village, after))
+
+  after = outcome(village, changes) else return false
+  spares_the_land(village, after) and spares_the_households(village, after)
+}
+
+fn spares_the_land(before: Village, after: Village) -> Bool {
+  require after.end == before.end
+  claim result == keeps_the_rest(before, after)
+
+  for id, plot in after.plots {
+    was = before.plots.get(id) else return false
+    for year in before.start..before.end {
+      if not rest.is_too_soon(plot.seasons, year, before.rules) { continue }
+      if plot.seasons[year] != was.seasons[year] { return false }
+      if not rest.is_too_soon(was.seasons, year, before.rules) { return false }
+    }
+  }
+
+  true
+}
+
+fn spares_the_households(before: Village, after: Village) -> Bool {
+  require after.end == before.end
+  claim result == keeps_the_shares(before, after)
+
+  for id, household in before.households {
+    for year in before.start..before.end {
+      harvest = shares.harvest(after, id, year)
+      if harvest < household.share and harvest < shares.harvest(before, id, year) { return false }
+    }
+  }
+
+  true
+}
+
+// Makes all the changes or none. They're checked again, as the plan may have moved on since they
+// were suggested.
+pub fn agree(edit village: Village, changes: [Change]) {
+  claim succeeds == is_safe(old village, changes)
+  claim if fails { identical(village, old village) }
+  claim if succeeds {
+    keeps_the_rest(old village, village) and keeps_the_shares(old village, village)
+  }
+
+  if not is_safe(village, changes) { fail Refusal.no_longer_safe }
+  village = outcome(village, changes) else panic("a safe exchange has an outcome")
+}

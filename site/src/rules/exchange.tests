@@ -1,0 +1,50 @@
+import ./helpers { add_household, add_plot }
+import ./land { Rules }
+
+// The owner needs one hectare a year, and has a plot of that size for each row.
+fn owner_of(rows: [Str]) -> Village {
+  var village = Village("Test", 2030, 5)
+  village.set_rules(Rules { rest_years: 2, grazing_is_rest: false })
+  owner = add_household(edit village, "Owner", 100)
+  _ = add_household(edit village, "Borrower", 100)
+  for row in rows { _ = add_plot(edit village, owner, 100, row) }
+
+  village
+}
+
+fn set(village: Village, offset: Size, season: Season) -> Change {
+  Change { plot: village.plots.keys()[0], year: village.start + offset, season }
+}
+
+test "a sowing is safe only once the rest is complete" {
+  village = owner_of(["S...."])
+  expect not is_safe(village, [set(village, 2, :sown)])
+  expect is_safe(village, [set(village, 3, :sown)])
+}
+
+test "a change that would make a later sowing too soon isn't safe" {
+  village = owner_of(["...S.", "...S."])
+  expect is_safe(village, [set(village, 0, :sown)])
+  expect not is_safe(village, [set(village, 1, :sown)])
+  expect not is_safe(village, [set(village, 0, :sown), set(village, 1, :grazed)])
+}
+
+test "a sowing that's already too soon may stay, but not be lent" {
+  village = owner_of(["SS..."])
+  expect is_safe(village, [set(village, 4, :grazed)])
+  expect not is_safe(village, [set(village, 1, :lent(village.households.keys()[1]))])
+}
+
+test "a household can lend only what it can spare" {
+  (poor, rich) = (owner_of(["S"]), owner_of(["S", "S"]))
+  loan = set(poor, 0, :lent(poor.households.keys()[1]))
+  expect not is_safe(poor, [loan]) and is_safe(rich, [loan])
+}
+
+test "an exchange that the plan has overtaken is refused whole" {
+  var village = owner_of(["....."])
+  changes = [set(village, 0, :grazed), set(village, 2, :sown)]
+  agree(edit village, [set(village, 1, :sown)])
+  expect agree(edit village, changes) fails :no_longer_safe
+  expect village == owner_of([".S..."])
+}
