@@ -27,6 +27,15 @@ pub fn Concern.subject(self) -> Subject {
   }
 }
 
+// Whether two concerns are the same trouble. A stretch is like any other that it overlaps.
+pub fn Concern.is_like(self, other: Concern) -> Bool {
+  if self is :exposed(mine) and other is :exposed(theirs) {
+    return mine.plots.any(plot => theirs.plots.has(plot))
+  }
+
+  @subject() == other.subject()
+}
+
 pub fn concerns(village: Village, year: Year) -> List<Concern> {
   require year < village.end
   claim every id, plot in village.plots {

@@ -44,7 +44,7 @@ pub table Refusal   | message: Str {
   no_such_plot      | "That plot is no longer in the village."
   no_such_household | "That household is no longer in the village."
   year_not_planned  | "That year is no longer in the plan."
-  no_longer_safe | "The plan has changed, and that exchange no longer fits it."
+  no_longer_safe    | "The plan has changed, and that exchange no longer fits it."
 }
 
 fn is_known(season: Season, households: Map<HouseholdId, Household>) -> Bool {

@@ -1,0 +1,84 @@
+// Looks for short chains of changes. The first eases a concern, and each of the others mends the
+// worst of what's then left of it or has been caused along the way.
+import ../rules/exchange { Change }
+import ../rules/land { Year }
+import ../rules/review { Concern }
+import ./remedies
+import ./trial { Step, Trial }
+
+const longest_chain = 4
+const remedies_tried = 10
+const openings_followed = 5
+
+// Each change takes some talking through at the assembly, and a loan takes more.
+const change_cost = 60
+const loan_cost = 150
+
+pub data Chain { changes: List<Change>, cost: Int }
+
+data Trouble { year: Year, concern: Concern }
+
+// Returns chains that ease the concern and leave the whole plan better, with the best first.
+pub fn find(plan: Trial, year: Year, concern: Concern) -> List<Chain> {
+  var trial = copy plan, found = List<Chain>()
+  target = Trouble { year, concern }
+  for at, opening in best_remedies(edit trial, target, []) {
+    if at < openings_followed { found.append(follow(edit trial, plan, target, opening)) }
+  }
+
+  found.sorted_by(chain => chain.cost)
+}
+
+// Returns each stage of one chain that's worth offering, and leaves the trial as it was.
+fn follow(edit trial: Trial, plan: Trial, target: Trouble, opening: Change) -> List<Chain> {
+  var changes: List<Change> = [opening], stages = List<Chain>()
+  var steps: List<Step> = [trial.make(opening)]
+  loop {
+    is_eased = trial.left_of(target.year, target.concern) < plan.weight(target.concern)
+    if is_eased and trial.burden() < plan.burden() {
+      stages.push(Chain { changes, cost: trial.burden() + changes.sum(effort) })
+    }
+
+    if changes.size == longest_chain { break }
+    trouble = worst_trouble(trial, plan, target) else break
+    next = copy (best_remedies(edit trial, trouble, changes).first() else break)
+    steps.push(trial.make(next))
+    changes.push(next)
+  }
+
+  while steps.pop() is some(step) { trial.take_back(step) }
+
+  stages
+}
+
+fn effort(change: Change) -> Int {
+  if change.season is :lent(_) { loan_cost } else { change_cost }
+}
+
+// A chain never changes its mind about a plot in a year, so `made` rules those out.
+fn best_remedies(edit trial: Trial, trouble: Trouble, made: [Change]) -> List<Change> {
+  var tried = List<(Int, Change)>()
+  for change in remedies.for_concern(trial.village, trouble.year, trouble.concern) {
+    if tried.size == remedies_tried { break }
+    if made.any(it => it.plot == change.plot and it.year == change.year) { continue }
+    step = trial.make(change)
+    tried.push((trial.burden() + effort(change), change))
+    trial.take_back(step)
+  }
+
+  tried.sorted_by(it => it.0).map(it => it.1)
+}
+
+fn worst_trouble(trial: Trial, plan: Trial, target: Trouble) -> Trouble? {
+  var troubles = List<Trouble>()
+  for year in trial.village.start..trial.village.end {
+    for concern in trial.concerns_in(year) {
+      is_target = year == target.year and concern.is_like(target.concern)
+      if is_target or trial.weight(concern) > plan.left_of(year, concern) {
+        troubles.push(Trouble { year, concern })
+      }
+    }
+  }
+
+  troubles.max_by(trouble => trial.weight(trouble.concern))
+}

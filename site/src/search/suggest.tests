@@ -1,0 +1,60 @@
+import ../rules/helpers { Sketch, add_household, add_plot, village_from }
+import ../rules/land { PlotId, Rules, Season }
+import ../rules/village { Village }
+
+fn quiet_village(years: Int) -> Village {
+  var village = Village("Test", 2030, years)
+  village.set_rules(Rules { rest_years: 2, least_pasture: 0, largest_bare_stretch: 1000 })
+  village
+}
+
+// The exchanges for the first concern of a year, with years counted from the plan's start.
+fn offered(village: Village, offset: Size) -> List<List<(PlotId, Int, Season)>> {
+  (plan, year) = (Trial(village), village.start + offset)
+  exchanges(plan, year, plan.concerns_in(year)[0], 2).map(changes => {
+    changes.map(change => (change.plot, change.year - village.start, change.season))
+  })
+}
+
+test "a household's own rested plot is offered first, and then a neighbor's spare crop" {
+  var village = quiet_village(1)
+  rich = add_household(edit village, "Rich", 100)
+  poor = add_household(edit village, "Poor", 50)
+  _ = add_plot(edit village, rich, 100, "S")
+  spare = add_plot(edit village, rich, 50, "S")
+  own = add_plot(edit village, poor, 50, ".")
+  expect offered(village, 0) == [[(own, 0, :sown)], [(spare, 0, :lent(poor))]]
+}
+
+test "nothing is offered when the only plot hasn't rested" {
+  var village = quiet_village(2)
+  owner = add_household(edit village, "Owner", 100)
+  _ = add_plot(edit village, owner, 100, "S.")
+  expect offered(village, 1).is_empty()
+  _ = add_plot(edit village, owner, 100, "..")
+  expect offered(village, 1).size == 1
+}
+
+test "llamas that are moved away from a crop are found other pasture" {
+  var village = quiet_village(1)
+  village.set_rules(Rules { least_pasture: 100 })
+  owner = add_household(edit village, "Owner", 100)
+  crop = add_plot(edit village, owner, 100, "S")
+  beside = add_plot(edit village, owner, 100, "g")
+  also_beside = add_plot(edit village, owner, 300, ".")
+  away = add_plot(edit village, owner, 100, ".")
+  village.set_neighbors(crop, [beside, also_beside])
+  expect offered(village, 0)[0] == [(beside, 0, :resting), (away, 0, :grazed)]
+}
+
+test "every exchange eases its concern, and leaves the whole plan better" (sketch: Sketch) {
+  village = village_from(sketch)
+  (plan, year) = (Trial(village), village.start + 2)
+  for concern in plan.concerns_in(year) {
+    for changes in exchanges(plan, year, concern, 2) {
+      after = Trial(exchange.outcome(village, changes) else panic("it's safe"))
+      expect after.left_of(year, concern) < plan.weight(concern)
+      expect after.burden() < plan.burden()
+    }
+  }
+}
