@@ -56,7 +56,11 @@ main { width: 100%; max-width: 96rem; min-width: 0; margin-inline: auto; padding
 .land { display: grid; grid-template-columns: minmax(0, 1fr); gap: 0.6rem }
 
 /* The map */
-.map { margin: 0 }
+.map { position: relative; margin: 0 }
+.preview-note { position: absolute; z-index: 1; inset: 0.6rem auto auto 0.6rem; margin: 0; padding: 0.2rem 0.7rem; border-radius: 1rem; font-size: 0.85rem; font-weight: 600; color: #fff; background: #2d2416 }
+.previewing .field:not(.changed) { opacity: 0.5 }
+.previewing .path { visibility: hidden }
+.previewing .field.changed .soil { stroke: #2d2416; stroke-width: 4 }
 .map svg[viewBox]:has(defs) { display: block; width: 100%; height: auto; border-radius: var(--radius); user-select: none }
 .map .zoomable-frame { border-radius: var(--radius) }
 .map figcaption { display: flex; flex-wrap: wrap; gap: 0.1rem 0.9rem; margin: 0.35rem 0.2rem 0; font-size: 0.78rem; color: var(--muted-foreground) }
@@ -72,7 +76,7 @@ main { width: 100%; max-width: 96rem; min-width: 0; margin-inline: auto; padding
 .snow, .salt { fill: light-dark(#fbfaf6, #9d9db5) }
 .path { stroke: light-dark(#7a5f3c, #d3bd98); stroke-width: 3; stroke-dasharray: 0.1 7; stroke-linecap: round }
 
-.field { outline: none; cursor: pointer }
+.field { outline: none; cursor: pointer; transition: opacity 0.2s }
 .field:hover .soil { filter: brightness(1.08) }
 .field .soil { stroke: #7a5f3c; stroke-width: 1.5 }
 .field[data-use=sown] .soil { fill: url(#quinoa) }
@@ -129,6 +133,18 @@ main { width: 100%; max-width: 96rem; min-width: 0; margin-inline: auto; padding
 }
 .concern h3 { margin: 0; font: 600 0.92rem/1.3 var(--font-sans); letter-spacing: 0; text-wrap: wrap }
 .concern p { margin: 0; font-size: 0.8rem; line-height: 1.35; color: var(--muted-foreground) }
+.concern .find { grid-column: 2; justify-self: start; font-size: 0.8rem }
+.exchanges { display: grid; grid-column: 1 / -1; gap: 0.3rem; margin-top: 0.35rem }
+.exchanges h4 { margin: 0; font: 600 0.68rem var(--font-sans); letter-spacing: 0.05em; text-transform: uppercase; color: var(--muted-foreground) }
+.exchanges .no-exchange { padding-inline-start: 2.5rem; font-style: italic }
+.offer { display: flex; align-items: center; justify-content: space-between; gap: 0.5rem; padding: 0.4rem 0.4rem 0.4rem 0.6rem; border-radius: 8px; background: color-mix(in srgb, #e9b440 15%, var(--sheet)) }
+.offer:hover, .offer:focus-within { background: color-mix(in srgb, #e9b440 28%, var(--sheet)) }
+.offer button { flex: none }
+.steps { margin: 0; padding: 0; list-style: none; font-size: 0.85rem; line-height: 1.35 }
+.steps li { margin: 0 }
+.steps li + li::before { content: "+ "; color: var(--muted-foreground) }
+.offer .benefit { color: var(--good) }
+.offer .drawback { color: var(--alarm) }
 .all-settled {
   display: grid; justify-items: center; gap: 0.3rem; margin-top: 0.5rem; padding: 1.75rem 1.25rem; text-align: center;
   border-radius: var(--radius); background: color-mix(in srgb, #e9b440 16%, var(--paper));

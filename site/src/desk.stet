@@ -5,6 +5,7 @@ import storage
 import extra/undo
 import widgets/toasts
 import ./example
+import ./rules/exchange { Change }
 import ./rules/land { PlotId, Season, Year }
 import ./rules/review { Review }
 import ./words
@@ -49,6 +50,8 @@ pub fn set_season(plot: PlotId, year: Year, season: Season) {
   change(it => it.set_season(plot, year, season))
   warn_of_later_years(year, before)
 }
+
+pub fn agree(changes: [Change]) -> ignorable Bool { change(it => exchange.agree(edit it, changes)) }
 
 // A change can spoil a year that isn't on the screen, so she's told when it has.
 fn warn_of_later_years(changed: Year, before: [Review]) {

@@ -3,6 +3,10 @@ import icons { Icon }
 import ../desk
 import ../notices
 import ../rules/review { Concern }
+import ./exchanges { Exchanges }
+
+// A search takes a moment in a large village, so the concerns after these wait until she asks.
+const searched_at_once = 5
 
 pub view Concerns() {
   <section class="concerns">
@@ -17,16 +21,25 @@ pub view Concerns() {
       </div>
     }
     <ul tabindex="-1">
-      for concern in desk.concerns key concern.subject() { <ConcernCard concern={concern}/> }
+      for at, concern in desk.concerns key (desk.year, concern.subject()) {
+        <ConcernCard concern={concern} is_leading={at < searched_at_once}/>
+      }
     </ul>
   </section>
 }
 
-view ConcernCard(concern: Concern) {
+view ConcernCard(concern: Concern, is_leading: Bool) {
+  var was_asked = false
+
   <li class="concern">
     <span class="sign"><Sign concern={concern}/></span>
     <h3>{notices.headline(desk.village, concern)}</h3>
     <p>{notices.detail(desk.village, desk.year, concern)}</p>
+    if is_leading or @was_asked {
+      <Exchanges concern={concern}/>
+    } else {
+      <button class="link find" on.click={@was_asked = true}>"Find an exchange"</button>
+    }
   </li>
 }
 

@@ -5,24 +5,33 @@ import ../map/fields { Field, Paths, Trespasses }
 import ../map/frame
 import ../map/scenery { Backdrop, Covers }
 import ../plots
+import ../rules/exchange
 import ../rules/land { PlotId }
+import ../rules/review
+import ./exchanges
 import ./plot_menu
 
+// While an exchange is pointed at, the map shows the plan as that would leave it.
+live shown = exchange.outcome(desk.village, exchanges.previewed) else desk.village
+live concerns = review.concerns(@shown, desk.year)
+live is_previewing = not exchanges.previewed.is_empty()
+
 fn is_exposed(id: PlotId) -> Bool {
-  desk.concerns.any(concern => concern is :exposed(stretch) and stretch.plots.has(id))
+  @concerns.any(concern => concern is :exposed(stretch) and stretch.plots.has(id))
 }
 
 pub view YearMap() {
   live box = frame.around(desk.village.plots.values().map(plot => plot.spot))
 
-  <figure class="map">
+  <figure class="map" class.previewing={@is_previewing}>
+    if @is_previewing { <p class="preview-note">"If this is agreed"</p> }
     <Zoomable label="Map of the fields" most={6.0}>
       <svg viewBox="{@box.left} {@box.top} {@box.width} {@box.height}">
         <Covers/>
         <Backdrop frame={@box}/>
-        <Paths village={desk.village}/>
+        <Paths village={@shown}/>
         for id, _ in desk.village.plots key id { <FieldButton plot={id}/> }
-        <Trespasses village={desk.village} concerns={desk.concerns}/>
+        <Trespasses village={@shown} concerns={@concerns}/>
       </svg>
     </Zoomable>
     <figcaption>
@@ -39,15 +48,16 @@ view FieldButton(plot: PlotId) {
   fn open_menu() { plot_menu.open(plot, desk.year, "#field-{Int(plot)} .owner") }
 
   <Field
-    village={desk.village}
+    village={@shown}
     plot_id={plot}
     year={desk.year}
     is_exposed={is_exposed(plot)}
     id="field-{Int(plot)}"
+    class.changed={exchanges.previewed.any(change => change.plot == plot)}
     role="button"
     tabindex="0"
     aria-haspopup="menu"
-    aria-label={plots.in_year(desk.village, plot, desk.year).summary()}
+    aria-label={plots.in_year(@shown, plot, desk.year).summary()}
     on.click={open_menu()}
     on.keydown.enter.prevent={open_menu()}
     on.keydown.space.prevent={open_menu()}

@@ -1,0 +1,60 @@
+// Puts an exchange into words: what would be done, and what would come of it.
+import ./notices
+import ./rules/exchange { Change }
+import ./rules/land { Year }
+import ./rules/review { Concern }
+import ./rules/village { Village }
+import ./search/trial { Trial }
+
+pub data Proposal {
+  changes: List<Change>,
+  steps: List<Text>,
+  benefit: Text,
+  // The concerns that the exchange would raise or make worse, in any year.
+  drawbacks: List<Text>,
+}
+
+pub fn describe(plan: Trial, year: Year, concern: Concern, changes: List<Change>) -> Proposal {
+  after = Trial(exchange.outcome(plan.village, changes) else panic("an exchange has an outcome"))
+  Proposal {
+    changes,
+    steps: changes.map(change => step(plan.village, change, change.year != year)),
+    benefit: benefit(plan, after, year, concern),
+    drawbacks: drawbacks(plan, after),
+  }
+}
+
+pub fn step(village: Village, change: Change, says_year: Bool) -> Text {
+  plot = village.plot(change.plot)
+  owner = village.household(plot.owner).name
+  was = plot.seasons[change.year]
+  action = match change.season {
+    :lent(to) if was.use() == :sown => "{owner} lends {plot.name} to {village.household(to).name}"
+    :lent(to) => "{owner} lends {plot.name} to {village.household(to).name}, who sows it"
+    :sown if was is :lent(_) => "{owner} takes back {plot.name}"
+    :sown | :resting | :grazed => "{change.season.use().verb} {plot.name}"
+  }
+
+  if says_year { "{action} in {village.calendar(change.year)}" } else { action }
+}
+
+fn benefit(plan: Trial, after: Trial, year: Year, concern: Concern) -> Text {
+  settled = plan.reviews.sum(it => it.concerns.count(other => after.left_of(it.year, other) == 0))
+  if after.left_of(year, concern) > 0 { return "Eases this, but doesn't settle it." }
+  if settled == 1 { "Settles this." } else { "Settles this and {settled - 1} more." }
+}
+
+fn drawbacks(plan: Trial, after: Trial) -> List<Text> {
+  var found = List<Text>()
+  for year in plan.village.start..plan.village.end {
+    for concern in after.concerns_in(year) {
+      if after.weight(concern) > plan.left_of(year, concern) {
+        found.push(
+          "But in {plan.village.calendar(year)}: {notices.headline(after.village, concern)}."
+        )
+      }
+    }
+  }
+
+  found
+}

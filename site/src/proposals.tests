@@ -1,0 +1,27 @@
+import ./pages { small_village }
+
+test "a proposal names its steps, what it settles, and what it spoils in a later year" {
+  village = small_village()
+  [alto, bajo, _, duna, era] = village.plots.keys() else panic("there are five plots")
+  (plan, first) = (Trial(village), village.start)
+  changes: List<Change> = [
+    Change { plot: era, year: first, season: :resting },
+    Change { plot: alto, year: first + 2, season: :grazed },
+    Change { plot: bajo, year: first + 2, season: :grazed },
+    Change { plot: duna, year: first + 3, season: :lent(village.plot(alto).owner) },
+  ]
+
+  proposal = describe(plan, first, plan.concerns_in(first)[0], changes)
+  expect proposal.steps == [
+    "Rest Era",
+    "Graze Alto in 2032",
+    "Graze Bajo in 2032",
+    "Quispe lends Duna to Mamani, who sows it in 2033",
+  ]
+  expect proposal.benefit == "Settles this."
+  expect proposal.drawbacks == [
+    "But in 2030: The llamas have nowhere to graze.",
+    "But in 2032: Llamas on Bajo are beside the crop on Cerro.",
+    "But in 2033: Llamas on Era are beside the crop on Duna.",
+  ]
+}
