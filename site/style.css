@@ -172,6 +172,13 @@ main { width: 100%; max-width: 96rem; min-width: 0; margin-inline: auto; padding
 .plot-card.ready .readiness { color: var(--good) }
 .plot-card.too-soon .readiness { color: var(--alarm); font-weight: 600 }
 
+/* The register */
+.ledger { display: grid; grid-template-columns: minmax(0, 1fr); gap: 0.6rem; padding: 0.9rem 1rem 1rem; border: 1px solid var(--line); border-radius: var(--radius); background: var(--sheet); --row-background: var(--sheet) }
+.ledger > header { display: flex; flex-wrap: wrap; align-items: center; justify-content: space-between; gap: 0.5rem }
+.ledger > header h2 { margin: 0; font-size: 1.25rem }
+dialog.form { width: 30rem }
+dialog.form .aside { margin-inline-end: auto }
+
 .menu-title { margin: 0; padding: 0.3rem 0.6rem; font: 700 0.95rem var(--font-heading) }
 
 @media (max-width: 62rem) {

@@ -1,11 +1,20 @@
 // A board on which a village plans which fields are sown, resting and grazed in each coming year.
 import icons { Icon }
+import router
 import widgets/shortcuts
 import widgets/toasts
 import widgets/tooltips
 import ./desk
 import ./views/plan { Plan }
 import ./views/plot_menu { PlotMenu }
+import ./views/register { Register }
+
+table Screen | label: Str {
+  plan       | "Plan"
+  village    | "Village"
+}
+
+live screen = Screen.from_name(router.query("screen") else "") else :plan
 
 type Command = undo | redo
 
@@ -29,9 +38,21 @@ view Page() {
         <img src="/icon.svg" alt=""/>
         <h1>{desk.village.name} <small>"Quinoa field rotation"</small></h1>
       </div>
+      <nav>
+        for screen in Screen.all {
+          <a href="?screen={screen.name}" aria-current={if screen == @screen { "page" }}>
+            {screen.label}
+          </a>
+        }
+      </nav>
       <Tools/>
     </header>
-    <main><Plan/></main>
+    <main>
+      match @screen {
+        :plan => <Plan/>
+        :village => <Register/>
+      }
+    </main>
     <PlotMenu/>
     <toasts.ToastList/>
     <tooltips.Tooltips/>

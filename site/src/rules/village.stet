@@ -44,6 +44,7 @@ pub table Refusal   | message: Str {
   no_such_plot      | "That plot is no longer in the village."
   no_such_household | "That household is no longer in the village."
   year_not_planned  | "That year is no longer in the plan."
+  owns_plots        | "This household still has plots. Give them to another, or remove them, first."
   no_longer_safe    | "The plan has changed, and that exchange no longer fits it."
 }
 
@@ -112,6 +113,22 @@ pub fn Village.add_household(edit self, household: Household) -> HouseholdId {
   @next_id += 1
   @households[id] = household
   id
+}
+
+pub fn Village.change_household(edit self, id: HouseholdId, household: Household) {
+  if not @households.has(id) { fail Refusal.no_such_household }
+  @households[id] = household
+}
+
+// Any crop that was lent to the household goes back to its owner.
+pub fn Village.remove_household(edit self, id: HouseholdId) {
+  if @plots.any((_, plot) => plot.owner == id) { fail Refusal.owns_plots }
+  for _, edit plot in @plots {
+    plot.seasons =
+      plot.seasons.map(season => if season == :lent(id) { Season.sown } else { season })
+  }
+
+  @households.retain((other, _) => other != id)
 }
 
 // A new plot is resting in every year.

@@ -1,0 +1,32 @@
+// Checks what's typed into the forms. A mistake's message says how to put it right.
+import unicode
+import ./rules/land { Area, PositiveArea }
+import ./words
+
+pub type Hectares = Decimal(2)
+
+pub data Mistake { message: Text }
+
+pub fn hectares(area: Area) -> Hectares { Hectares.units(area) }
+
+// Concerns are told by name, so no two households or two plots may share one.
+pub fn name(typed: Str, taken: [Text], kind: Str) -> Text {
+  trimmed = unicode.trim(typed)
+  if trimmed.is_empty() { fail Mistake { message: "Give the {kind} a name." } }
+  if taken.first_where(other => unicode.name_key(other) == unicode.name_key(trimmed))
+      is some(twin) {
+    fail Mistake { message: "There's already a {kind} called {twin}." }
+  }
+
+  trimmed
+}
+
+pub fn positive_area(typed: Hectares?, what: Str) -> PositiveArea {
+  PositiveArea.of(typed?.units else 0) else fail out_of_range(what, 1)
+}
+
+fn out_of_range(what: Str, least: Int) -> Mistake {
+  Mistake {
+    message: "{what} has to be from {words.number(least)} to {words.hectares(land.max_area)}.",
+  }
+}
