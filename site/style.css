@@ -176,13 +176,19 @@ main { width: 100%; max-width: 96rem; min-width: 0; margin-inline: auto; padding
 .ledger { display: grid; grid-template-columns: minmax(0, 1fr); gap: 0.6rem; padding: 0.9rem 1rem 1rem; border: 1px solid var(--line); border-radius: var(--radius); background: var(--sheet); --row-background: var(--sheet) }
 .ledger > header { display: flex; flex-wrap: wrap; align-items: center; justify-content: space-between; gap: 0.5rem }
 .ledger > header h2 { margin: 0; font-size: 1.25rem }
+.register { display: grid; grid-template-columns: clamp(22rem, 32vw, 28rem) minmax(0, 1fr); align-items: start; gap: 1rem }
+.register > * { min-width: 0 }
+.ledger > header h2 { margin-inline-end: auto }
+.pair { display: grid; grid-template-columns: 1fr 1fr; align-items: start; gap: 0.75rem }
+.labeled { display: grid; gap: 0.35rem }
+.labeled small { color: var(--muted-foreground) }
 dialog.form { width: 30rem }
 dialog.form .aside { margin-inline-end: auto }
 
 .menu-title { margin: 0; padding: 0.3rem 0.6rem; font: 700 0.95rem var(--font-heading) }
 
 @media (max-width: 62rem) {
-  .plan { grid-template-columns: minmax(0, 1fr) }
+  .plan, .register { grid-template-columns: minmax(0, 1fr) }
 }
 
 @media (max-width: 44rem) {

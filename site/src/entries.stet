@@ -1,6 +1,6 @@
 // Checks what's typed into the forms. A mistake's message says how to put it right.
 import unicode
-import ./rules/land { Area, PositiveArea }
+import ./rules/land { Area, HouseholdId, PositiveArea }
 import ./words
 
 pub type Hectares = Decimal(2)
@@ -19,6 +19,10 @@ pub fn name(typed: Str, taken: [Text], kind: Str) -> Text {
   }
 
   trimmed
+}
+
+pub fn owner(chosen: Int?) -> HouseholdId {
+  HouseholdId(chosen else fail Mistake { message: "Choose the household that holds it." })
 }
 
 pub fn positive_area(typed: Hectares?, what: Str) -> PositiveArea {

@@ -52,6 +52,10 @@ fn is_known(season: Season, households: Map<HouseholdId, Household>) -> Bool {
   if season is :lent(to) { households.has(to) } else { true }
 }
 
+fn without_loans(seasons: [Season], borrower: HouseholdId) -> List<Season> {
+  seasons.map(season => if season == :lent(borrower) { Season.sown } else { season })
+}
+
 pub fn Village.new(name: Str, first_year: CalendarYear, years: PlannedYears) -> Village {
   Village {
     name,
@@ -123,10 +127,7 @@ pub fn Village.change_household(edit self, id: HouseholdId, household: Household
 // Any crop that was lent to the household goes back to its owner.
 pub fn Village.remove_household(edit self, id: HouseholdId) {
   if @plots.any((_, plot) => plot.owner == id) { fail Refusal.owns_plots }
-  for _, edit plot in @plots {
-    plot.seasons =
-      plot.seasons.map(season => if season == :lent(id) { Season.sown } else { season })
-  }
+  for _, edit plot in @plots { plot.seasons = without_loans(plot.seasons, id) }
 
   @households.retain((other, _) => other != id)
 }
@@ -146,11 +147,34 @@ pub fn Village.add_plot(
   id
 }
 
+// If the new owner was borrowing the plot in some year, that's now simply its own crop.
+pub fn Village.change_plot(
+  edit self,
+  id: PlotId,
+  name: Str,
+  owner: HouseholdId,
+  area: PositiveArea,
+) {
+  if not @households.has(owner) { fail Refusal.no_such_household }
+  edit plot = @plots.get(id) else fail Refusal.no_such_plot
+  plot = Plot { ..plot, name, owner, area, seasons: without_loans(plot.seasons, owner) }
+}
+
+pub fn Village.remove_plot(edit self, id: PlotId) {
+  @borders.retain(border => border.across_from(id) is none)
+  @plots.retain((other, _) => other != id)
+}
+
 pub fn Village.set_neighbors(edit self, plot: PlotId, neighbors: [PlotId]) {
   if not @plots.has(plot) { fail Refusal.no_such_plot }
-  var borders = @borders.filter(border => border.across_from(plot) is none)
+  known = @neighbors(plot)
+  var borders = @borders.filter(border => {
+    if border.across_from(plot) is some(other) { neighbors.has(other) } else { true }
+  })
+
   for other, _ in @plots {
-    if other != plot and neighbors.has(other) { borders.push(Border { one: plot, other }) }
+    is_new = other != plot and neighbors.has(other) and not known.has(other)
+    if is_new { borders.push(Border { one: plot, other }) }
   }
 
   @borders = borders

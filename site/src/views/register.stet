@@ -1,8 +1,10 @@
 // The screen where the secretary enters the village.
 import ./households { Households }
+import ./plot_list { PlotList }
 
 pub view Register() {
   <div class="register">
-    <Households/>
+    <div class="stack"><Households/></div>
+    <div class="stack"><PlotList/></div>
   </div>
 }

@@ -1,0 +1,138 @@
+// The form that adds a plot or changes one.
+import locale
+import text_search
+import widgets/combobox { MultiSelect, Option }
+import ../desk
+import ../entries { Hectares }
+import ../map/placing
+import ../rules/land { HouseholdId, Plot, PlotId, PositiveArea, Year }
+import ../rules/rest
+import ./forms { AreaField, FormDialog }
+
+data Entry {
+  name: Text,
+  owner: HouseholdId,
+  area: PositiveArea,
+  last_sown: Year?,
+  neighbors: List<PlotId>,
+}
+
+fn find(id: PlotId?) -> Plot? { desk.village.plots.get(try id) }
+
+fn last_sowing(id: PlotId?) -> Int? {
+  try rest.last_sown_before((try find(id)).seasons, desk.village.start)
+}
+
+fn other_plots(id: PlotId?) -> List<PlotId> {
+  desk.village.plots.keys().filter(other => other != id)
+}
+
+fn store(id: PlotId?, entry: Entry) -> Bool {
+  desk.change(it => {
+    plot = id
+      else it.add_plot(entry.name, entry.owner, entry.area, placing.free_spot(it, entry.neighbors))
+    it.change_plot(plot, entry.name, entry.owner, entry.area)
+    it.set_last_sown(plot, entry.last_sown)
+    it.set_neighbors(plot, entry.neighbors)
+  })
+}
+
+pub view PlotForm(id: PlotId?, on.close) {
+  var name: Text = find(id)?.name else ""
+  var owner: Int? = find(id).map(plot => Int(plot.owner))
+  var area: Hectares? = find(id).map(plot => entries.hectares(plot.area))
+  var last_sown: Int? = last_sowing(id)
+  var neighbors: List<PlotId> = if id is some(known) { desk.village.neighbors(known) } else { [] }
+  var mistake: Text? = none
+
+  fn save() {
+    entry = (Entry {
+      name: entries.name(
+        @name,
+        other_plots(id).map(other => desk.village.plot(other).name),
+        "plot",
+      ),
+      owner: entries.owner(@owner),
+      area: entries.positive_area(@area, "The area"),
+      last_sown: @last_sown.map(year => Year(year)),
+      neighbors: @neighbors,
+    }) catch found {
+      @mistake = found.message
+      return
+    }
+
+    if store(id, entry) { on.close() }
+  }
+
+  fn remove(known: PlotId) {
+    if desk.change(it => it.remove_plot(known)) { on.close() }
+  }
+
+  <FormDialog
+    title={if id is none { "New plot" } else { "Edit plot" }}
+    mistake={@mistake}
+    on.save={save()}
+    on.close={on.close()}
+  >
+    view extra_button() {
+      if id is some(known) {
+        <button type="button" class="danger ghost" on.click={remove(known)}>"Remove"</button>
+      }
+    }
+    <label>"Name" <input autofocus value={edit @name}/></label>
+    <div class="pair">
+      <OwnerField owner={edit @owner}/>
+      <AreaField label="Area" area={edit @area}/>
+    </div>
+    <LastSownField year={edit @last_sown}/>
+    <NeighborsField choices={other_plots(id)} chosen={edit @neighbors}/>
+  </FormDialog>
+}
+
+view OwnerField(edit owner: Int?) {
+  <label>
+    "Held by"
+    <select aria-label="Held by" value={edit @owner}>
+      <option value="">"Choose…"</option>
+      for id, household in desk.village.households key id {
+        <option value="{Int(id)}">{household.name}</option>
+      }
+    </select>
+  </label>
+}
+
+view LastSownField(edit year: Int?) {
+  <label>
+    "Last sown"
+    <select aria-label="Last sown" value={edit @year}>
+      <option value="">"Long ago, or never"</option>
+      for past in reverse 0..desk.village.start {
+        <option value="{past}">"{desk.village.calendar(past)}"</option>
+      }
+    </select>
+    <small>"Its last crop before the plan begins. Its rest is counted from then."</small>
+  </label>
+}
+
+fn options_for(ids: [PlotId]) -> List<Option> {
+  var options = ids.filter_map(id => Option { value: "{Int(id)}", label: (try find(id)).name })
+  locale.sort_by(edit options, option => option.label)
+  options
+}
+
+view NeighborsField(choices: [PlotId], edit chosen: List<PlotId>) {
+  var typed = ""
+
+  <div class="labeled">
+    <label for="neighbors">"Neighbors"</label>
+    <MultiSelect
+      id="neighbors"
+      placeholder="Type a plot's name"
+      chosen={options_for(@chosen)}
+      options={options_for(choices).filter(option => text_search.contains(option.label, @typed))}
+      on.search={@typed = value}
+      on.change={@chosen = value.filter_map(option => PlotId(try option.value.to_int()))}
+    />
+    <small>"The plots that it borders. Each of them gets this one as a neighbor too."</small>
+  </div>
+}
