@@ -1,6 +1,7 @@
 // A board on which a village plans which fields are sown, resting and grazed in each coming year.
 import icons { Icon }
 import router
+import widgets/dialog
 import widgets/shortcuts
 import widgets/toasts
 import widgets/tooltips
@@ -54,6 +55,7 @@ view Page() {
       }
     </main>
     <PlotMenu/>
+    <dialog.ConfirmDialog/>
     <toasts.ToastList/>
     <tooltips.Tooltips/>
   </div>

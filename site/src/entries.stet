@@ -29,6 +29,10 @@ pub fn positive_area(typed: Hectares?, what: Str) -> PositiveArea {
   PositiveArea.of(typed?.units else 0) else fail out_of_range(what, 1)
 }
 
+pub fn area(typed: Hectares?, what: Str) -> Area {
+  Area.of(typed?.units else -1) else fail out_of_range(what, 0)
+}
+
 fn out_of_range(what: Str, least: Int) -> Mistake {
   Mistake {
     message: "{what} has to be from {words.number(least)} to {words.hectares(land.max_area)}.",

@@ -45,6 +45,8 @@ pub table Refusal   | message: Str {
   no_such_household | "That household is no longer in the village."
   year_not_planned  | "That year is no longer in the plan."
   owns_plots        | "This household still has plots. Give them to another, or remove them, first."
+  too_many_years    | "The plan can't be any longer."
+  only_year         | "The plan needs at least one year."
   no_longer_safe    | "The plan has changed, and that exchange no longer fits it."
 }
 
@@ -109,6 +111,8 @@ pub fn Village.plots_in(self, year: Year, use: Use) -> List<PlotId> {
 
   found
 }
+
+pub fn Village.rename(edit self, name: Str) { @name = name }
 
 pub fn Village.set_rules(edit self, rules: Rules) { @rules = rules }
 
@@ -208,4 +212,33 @@ pub fn Village.set_last_sown(edit self, id: PlotId, last_sown: Year?) {
     if is_later and plot.seasons[year].use() == :sown { plot.seasons[year] = :resting }
     if year == last_sown and plot.seasons[year].use() != :sown { plot.seasons[year] = :sown }
   }
+}
+
+// Every plot is resting in the new year.
+pub fn Village.add_year(edit self) {
+  if @end - @start == max_planned_years { fail Refusal.too_many_years }
+  for _, edit plot in @plots { plot.seasons.push(:resting) }
+
+  @end += 1
+}
+
+pub fn Village.drop_last_year(edit self) {
+  if @end - @start == 1 { fail Refusal.only_year }
+  for _, edit plot in @plots { plot.seasons.truncate(@end - 1) }
+
+  @end -= 1
+}
+
+// Moves the first year into the past, where it stays on record, and adds a year at the end.
+pub fn Village.close_year(edit self, year: Year) {
+  // No sowing is forgotten, so no plot's rest is cut short.
+  claim every id, before in old @plots {
+    @plots.get(id) is some(after) and after.seasons[..old @end] == before.seasons
+  }
+
+  if year != @start { fail Refusal.year_not_planned }
+  for _, edit plot in @plots { plot.seasons.push(:resting) }
+
+  @start += 1
+  @end += 1
 }

@@ -34,9 +34,12 @@ test "a household needs a name of its own and a share" {
   tab.click("Save")
   expect tab.is_visible("There's already a household called Mamani.")
   tab.type("Name", "Apaza")
-  tab.type(share_field, each("", "0", "-1", "10000.01"))
-  tab.click("Save")
-  expect tab.is_visible("The share has to be from 0.01 to 10,000 ha.")
+  for share in ["", "0", "-1", "10000.01"] {
+    tab.type(share_field, share)
+    tab.click("Save")
+    expect tab.is_visible("The share has to be from 0.01 to 10,000 ha.")
+  }
+
   tab.click("Cancel")
   expect tab.is_disabled("Undo")
 }

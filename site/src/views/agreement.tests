@@ -1,0 +1,30 @@
+import test_tabs { css }
+import ../pages { headlines, open_village, open_year, small_village }
+
+with test_tabs
+
+test "new rules are shown, and every year is checked against them" {
+  tab = open_village(small_village())
+  tab.click("Village")
+  tab.click("Change the rules")
+  tab.type("Rest between crops", "3 years")
+  tab.type("Bare after a harvest", "2 years")
+  tab.click("A year of grazing counts as rest")
+  tab.type("Largest bare stretch, in hectares", "4.5")
+  tab.type("Least pasture, in hectares", "0")
+  tab.click("Save")
+  expect tab.texts(css(".rules b")) == ["3 years", "doesn't count", "2 years", "4.5 ha", "0 ha"]
+  tab.click("Plan")
+  open_year(tab, 2033)
+  expect headlines(tab)
+    == ["Alto is sown too soon", "Mamani has no harvest", "Quispe has no harvest"]
+}
+
+test "a blank limit isn't taken for zero" {
+  tab = open_village(small_village())
+  tab.click("Village")
+  tab.click("Change the rules")
+  tab.type("Least pasture, in hectares", "")
+  tab.click("Save")
+  expect tab.is_visible("The least pasture has to be from 0 to 10,000 ha.")
+}

@@ -1,0 +1,48 @@
+// The years that the plan covers, and the buttons that move its ends.
+import widgets/dialog
+import ../desk
+import ../rules/village
+
+fn first_year() -> Int { desk.village.calendar(desk.village.start) }
+
+fn last_year() -> Int { desk.village.calendar(desk.village.end - 1) }
+
+action close_first_year() {
+  skip if running
+
+  closing = desk.village.start
+  is_sure = await dialog.confirm(
+    "Close {first_year()}?",
+    detail: "Check first that the plan shows what was really sown and grazed. The year then leaves the board, and its crops still count toward each plot's rest.",
+    accept: "Close the year",
+  )
+  if is_sure { desk.change(it => it.close_year(closing)) }
+}
+
+pub view Span() {
+  count = desk.village.end - desk.village.start
+
+  <section class="ledger span">
+    <header>
+      <h2>
+        if count == 1 {
+          "Planned for {first_year()}"
+        } else {
+          "Planned from {first_year()} to {last_year()}"
+        }
+      </h2>
+    </header>
+    <div class="row">
+      <button on.click={close_first_year()}>"Close {first_year()}…"</button>
+      <button
+        disabled={count == village.max_planned_years}
+        on.click={desk.change(it => it.add_year())}
+      >
+        "Add {last_year() + 1}"
+      </button>
+      <button disabled={count == 1} on.click={desk.change(it => it.drop_last_year())}>
+        "Drop {last_year()}"
+      </button>
+    </div>
+  </section>
+}

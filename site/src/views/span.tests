@@ -1,0 +1,31 @@
+import test_tabs { css }
+import ../pages { column, open_village, open_year, small_village }
+
+with test_tabs
+
+test "a closed year leaves the board, but its crops still need their rest" {
+  tab = open_village(small_village())
+  tab.click("Village")
+  tab.click("Close 2030…")
+  tab.click("Cancel")
+  expect tab.is_visible("Planned from 2030 to 2033")
+  tab.click("Close 2030…")
+  tab.click("Close the year")
+  tab.click("Plan")
+  expect tab.texts(css(".years .year")) == ["2031", "2032", "2033", "2034"]
+  expect column(tab, "resting") == ["Alto", "Cerro", "Duna"]
+  expect tab.texts(css("[data-use=resting] .readiness"))
+    == ["Needs 2 years", "Needs 1 year", "Needs 2 years"]
+}
+
+test "dropping the open year opens the one before, and one year always stays" {
+  tab = open_village(small_village())
+  open_year(tab, 2033)
+  tab.click("Village")
+  for year in [2033, 2032, 2031] { tab.click("Drop {year}") }
+
+  expect tab.is_disabled("Drop 2030")
+  tab.click("Add 2031")
+  tab.click("Plan")
+  expect tab.is_visible("To settle for 2031") and column(tab, "resting").size == 5
+}
