@@ -77,6 +77,7 @@ main { width: 100%; max-width: 96rem; min-width: 0; margin-inline: auto; padding
 .path { stroke: light-dark(#7a5f3c, #d3bd98); stroke-width: 3; stroke-dasharray: 0.1 7; stroke-linecap: round }
 
 .field { outline: none; cursor: pointer; transition: opacity 0.2s }
+.layout .field { cursor: grab }
 .field:hover .soil { filter: brightness(1.08) }
 .field .soil { stroke: #7a5f3c; stroke-width: 1.5 }
 .field[data-use=sown] .soil { fill: url(#quinoa) }

@@ -164,6 +164,11 @@ pub fn Village.change_plot(
   plot = Plot { ..plot, name, owner, area, seasons: without_loans(plot.seasons, owner) }
 }
 
+pub fn Village.move_plot(edit self, id: PlotId, spot: Spot) {
+  edit plot = @plots.get(id) else fail Refusal.no_such_plot
+  plot.spot = spot
+}
+
 pub fn Village.remove_plot(edit self, id: PlotId) {
   @borders.retain(border => border.across_from(id) is none)
   @plots.retain((other, _) => other != id)

@@ -62,6 +62,7 @@ pub view Households() {
         }
       }
     </data_table.Table>
+    if @table.page_count > 1 { <data_table.Footer table={@table}/> }
     match @editing {
       :nobody => {}
       :newcomer => <HouseholdForm id={none} on.close={@editing = :nobody}/>

@@ -1,6 +1,8 @@
 // The screen where the secretary enters the village.
+import ../desk
 import ./agreement { Agreement }
 import ./households { Households }
+import ./layout_map { LayoutMap }
 import ./plot_list { PlotList }
 import ./span { Span }
 
@@ -11,6 +13,9 @@ pub view Register() {
       <Agreement/>
       <Span/>
     </div>
-    <div class="stack"><PlotList/></div>
+    <div class="stack">
+      if not desk.village.plots.is_empty() { <LayoutMap/> }
+      <PlotList/>
+    </div>
   </div>
 }
