@@ -6,12 +6,14 @@ import widgets/shortcuts
 import widgets/toasts
 import widgets/tooltips
 import ./desk
+import ./views/overview { Overview }
 import ./views/plan { Plan }
 import ./views/plot_menu { PlotMenu }
 import ./views/register { Register }
 
 table Screen | label: Str {
   plan       | "Plan"
+  years      | "All years"
   village    | "Village"
 }
 
@@ -51,6 +53,7 @@ view Page() {
     <main>
       match @screen {
         :plan => <Plan/>
+        :years => <Overview/>
         :village => <Register/>
       }
     </main>

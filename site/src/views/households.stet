@@ -34,7 +34,7 @@ pub view Households() {
   var editing = Editing.nobody
   live rows = desk.village.households.map((id, household) => row_for(id, household))
   live table =
-    data_table.table(@rows, row => "{row.id}", columns, default_sort: "name", is_paged: false)
+    data_table.table(@rows, row => "{row.id}", columns, default_sort: "name")
 
   <section class="ledger households">
     <header>
