@@ -122,6 +122,7 @@ main { width: 100%; max-width: 96rem; min-width: 0; margin-inline: auto; padding
 .harvests .short :is(strong, span) { color: var(--alarm) }
 
 /* The concerns */
+.concerns > header { display: flex; flex-wrap: wrap; align-items: center; justify-content: space-between; gap: 0.4rem }
 .concerns h2 { margin: 0; font-size: 1.2rem }
 .concerns > ul { display: grid; gap: 0.5rem; margin: 0.5rem 0 0; padding: 0; list-style: none; outline: none }
 .concern {
@@ -152,6 +153,16 @@ main { width: 100%; max-width: 96rem; min-width: 0; margin-inline: auto; padding
 }
 .all-settled svg { width: 2.5rem; height: 2.5rem; color: #d9a02b }
 .all-settled p { margin: 0; font-size: 0.875rem; color: var(--muted-foreground) }
+
+/* A draft */
+dialog.draft { width: 34rem }
+.draft p { margin: 0.5rem 0 0 }
+.draft .summary { font-weight: 600 }
+.draft footer { display: flex; justify-content: end; gap: 0.5rem; margin-top: 1rem }
+.draft-years { max-height: 50dvh; margin: 0.75rem 0 0; padding: 0; list-style: none; overflow-y: auto; font-size: 0.9rem }
+.draft-years > li { display: grid; grid-template-columns: 3.5rem 1fr; margin: 0; padding-block: 0.5rem; border-top: 1px solid var(--line) }
+.draft-years ul { margin: 0; padding: 0; list-style: none }
+.draft-years .left { color: var(--alarm) }
 
 /* The board */
 .board { display: grid; grid-template-columns: 2fr 3fr 1.15fr; gap: 0.6rem }

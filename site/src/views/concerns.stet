@@ -3,6 +3,7 @@ import icons { Icon }
 import ../desk
 import ../notices
 import ../rules/review { Concern }
+import ./drafting { DraftButton }
 import ./exchanges { Exchanges }
 
 // A search takes a moment in a large village, so the concerns after these wait until she asks.
@@ -10,7 +11,10 @@ const searched_at_once = 5
 
 pub view Concerns() {
   <section class="concerns">
-    <h2>"To settle for {desk.village.calendar(desk.year)}"</h2>
+    <header>
+      <h2>"To settle for {desk.village.calendar(desk.year)}"</h2>
+      <DraftButton/>
+    </header>
     if desk.concerns.is_empty() {
       <div class="all-settled">
         <Icon name={icons.sun}/>

@@ -33,8 +33,7 @@ fn row_for(id: HouseholdId, household: Household) -> Row {
 pub view Households() {
   var editing = Editing.nobody
   live rows = desk.village.households.map((id, household) => row_for(id, household))
-  live table =
-    data_table.table(@rows, row => "{row.id}", columns, default_sort: "name")
+  live table = data_table.table(@rows, row => "{row.id}", columns, default_sort: "name")
 
   <section class="ledger households">
     <header>

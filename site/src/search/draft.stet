@@ -1,0 +1,64 @@
+// Drafts a whole plan, by taking the best exchange for one concern after another.
+import ../rules/exchange { Change }
+import ../rules/land { Year }
+import ../rules/review { Concern, Subject }
+import ../rules/village { Village }
+import ./suggest
+import ./trial { Trial }
+
+pub type Draft {
+  pub readonly original: Village,
+  pub readonly trial: Trial,
+  // The concerns for which this pass over the years has found nothing.
+  skipped: Set<(Year, Subject)> = Set(),
+  has_improved: Bool = false,
+}
+
+pub fn Draft.new(village: Village) -> Draft { Draft { original: village, trial: Trial(village) } }
+
+// Works on one concern, so that the page can draw between steps. Returns false once a whole pass
+// has found nothing. That always comes, since each exchange lightens the plan's burden.
+pub fn Draft.advance(edit self) -> Bool {
+  (year, concern) = @next_concern() else {
+    @skipped = Set()
+    return replace(edit @has_improved, false)
+  }
+
+  [best] = suggest.exchanges(@trial, year, concern, 1) else {
+    @skipped.add((year, concern.subject()))
+    return true
+  }
+
+  for change in best { _ = @trial.make(change) }
+
+  @has_improved = true
+  true
+}
+
+fn Draft.next_concern(self) -> (Year, Concern)? {
+  for it in @trial.reviews {
+    for concern in it.concerns {
+      if not @skipped.has((it.year, concern.subject())) { return (it.year, concern) }
+    }
+  }
+
+  none
+}
+
+// How the draft differs from the plan that it began with, a year at a time.
+pub fn Draft.changes(self) -> List<Change> {
+  claim exchange.is_safe(@original, result)
+
+  var found = List<Change>()
+  for year in @original.start..@original.end {
+    for id, plot in @trial.village.plots {
+      season = plot.seasons[year]
+      if season != @original.plot(id).seasons[year] {
+        found.push(Change { plot: id, year, season })
+      }
+    }
+  }
+
+  if not exchange.is_safe(@original, found) { panic("safe exchanges added up to an unsafe draft") }
+  found
+}
