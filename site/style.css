@@ -191,6 +191,7 @@ dialog.draft { width: 34rem }
 .register { display: grid; grid-template-columns: clamp(22rem, 32vw, 28rem) minmax(0, 1fr); align-items: start; gap: 1rem }
 .register > * { min-width: 0 }
 .ledger > header h2 { margin-inline-end: auto }
+.ledger > p { margin: 0; font-size: 0.9rem }
 .rules { margin: 0; padding-inline-start: 1.1rem; font-size: 0.9rem }
 .pair { display: grid; grid-template-columns: 1fr 1fr; align-items: start; gap: 0.75rem }
 .labeled { display: grid; gap: 0.35rem }

@@ -6,6 +6,7 @@ import widgets/shortcuts
 import widgets/toasts
 import widgets/tooltips
 import ./desk
+import ./views/keeping { NewVillageButton }
 import ./views/overview { Overview }
 import ./views/plan { Plan }
 import ./views/plot_menu { PlotMenu }
@@ -39,7 +40,11 @@ view Page() {
     <header>
       <div class="brand">
         <img src="/icon.svg" alt=""/>
-        <h1>{desk.village.name} <small>"Quinoa field rotation"</small></h1>
+        <h1>
+          {desk.village.name} <small>
+            "Quinoa field rotation" if desk.is_example { " · an example" }
+          </small>
+        </h1>
       </div>
       <nav>
         for screen in Screen.all {
@@ -51,6 +56,11 @@ view Page() {
       <Tools/>
     </header>
     <main>
+      if desk.is_unreadable {
+        <p class="alert warning" role="alert">
+          "The village that was saved in this browser couldn't be read, so this is the example. If you have a copy, open it from the Village screen."
+        </p>
+      }
       match @screen {
         :plan => <Plan/>
         :years => <Overview/>
@@ -66,6 +76,7 @@ view Page() {
 
 view Tools() {
   <div class="row tools">
+    if desk.is_example { <NewVillageButton label="Start your own"/> }
     <button
       class="ghost icon"
       aria-label="Undo"

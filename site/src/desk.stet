@@ -25,6 +25,8 @@ pub live village = @store.value
 pub live year: Year = @chosen_year.clamp(@village.start, @village.end - 1)
 pub live reviews = review.review_plan(@village)
 pub live concerns = @reviews[@year - @village.start].concerns
+pub live is_example = @village.name == example.name
+pub live is_unreadable = @store.is_unreadable
 pub live can_undo = @history.can_undo()
 pub live can_redo = @history.can_redo()
 
@@ -43,6 +45,11 @@ pub fn change(make_change: pure fn(edit Village) fails Refusal) -> ignorable Boo
 
   if before != @village { @history.record(before) }
   true
+}
+
+pub fn replace_village(other: Village) {
+  change(it => it = other)
+  @chosen_year = 0
 }
 
 pub fn set_season(plot: PlotId, year: Year, season: Season) {

@@ -1,6 +1,7 @@
 // Checks what's typed into the forms. A mistake's message says how to put it right.
 import unicode
 import ./rules/land { Area, HouseholdId, PositiveArea }
+import ./rules/village { CalendarYear }
 import ./words
 
 pub type Hectares = Decimal(2)
@@ -19,6 +20,10 @@ pub fn name(typed: Str, taken: [Text], kind: Str) -> Text {
   }
 
   trimmed
+}
+
+pub fn year(typed: Int?) -> CalendarYear {
+  CalendarYear.of(typed else 0) else fail Mistake { message: "Write the year in full, as in 2030." }
 }
 
 pub fn owner(chosen: Int?) -> HouseholdId {

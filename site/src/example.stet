@@ -39,6 +39,8 @@ table Field | label: Str   | owner: Family | area: PositiveArea | x: Int | y: In
   c8        | "Yareta"     | :mamani       | 100                | 910    | 238    | ".S..gS..S"
 }
 
+pub const name = "Tunupa Pampa"
+
 const years_on_record = 3
 const years_planned = 6
 
@@ -46,7 +48,7 @@ const years_planned = 6
 const reach = 165
 
 pub fn village(first_year: CalendarYear) -> Village {
-  var made = Village("Tunupa Pampa", first_year, years_planned)
+  var made = Village(name, first_year, years_planned)
   made.set_rules(Rules { largest_bare_stretch: 350, least_pasture: 250 })
   var owners = List<HouseholdId>()
   for family in Family.all {

@@ -9,7 +9,7 @@ import ./shapes { Point }
 
 // Neighbors that don't touch on the map are joined by a dotted path.
 pub view Paths(village: Village) {
-  for at, border in village.borders key at {
+  for border in village.borders key border {
     (one, other) = (village.plot(border.one).spot, village.plot(border.other).spot)
     <line class="path" x1={one.x} y1={one.y} x2={other.x} y2={other.y}/>
   }

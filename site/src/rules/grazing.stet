@@ -1,16 +1,18 @@
 // Where the llamas graze, and the crops that they could walk into.
-import ./land { PlotId, Use, Year }
+import ./land { Border, PlotId, Use, Year }
 import ./village { Village }
 
 pub data Trespass { grazed: PlotId, sown: PlotId }
 
-pub spec fn are_neighbors(village: Village, one: PlotId, other: PlotId) -> Bool {
-  any border in village.borders {
-    (border.one == one and border.other == other) or (border.one == other and border.other == one)
-  }
+spec fn joins(border: Border, one: PlotId, other: PlotId) -> Bool {
+  (border.one == one and border.other == other) or (border.one == other and border.other == one)
 }
 
-pub spec fn is_in_use(village: Village, id: PlotId, year: Year, use: Use) -> Bool {
+spec fn are_neighbors(village: Village, one: PlotId, other: PlotId) -> Bool {
+  any border in village.borders { joins(border, one, other) }
+}
+
+spec fn is_in_use(village: Village, id: PlotId, year: Year, use: Use) -> Bool {
   village.plots.get(id) is some(plot) and plot.seasons[year].use() == use
 }
 
@@ -28,6 +30,15 @@ pub fn trespasses(village: Village, year: Year) -> List<Trespass> {
 
   var found = List<Trespass>()
   for border in village.borders {
+    invariant every it: Trespass {
+      found.has(it)
+        == (is_in_use(village, it.grazed, year, :grazed)
+          and is_in_use(village, it.sown, year, :sown)
+          and any seen in village.borders {
+            not _rest.has(seen) and joins(seen, it.grazed, it.sown)
+          })
+    }
+
     match (village.use_of(border.one, year), village.use_of(border.other, year)) {
       (:grazed, :sown) => found.push(Trespass { grazed: border.one, sown: border.other })
       (:sown, :grazed) => found.push(Trespass { grazed: border.other, sown: border.one })

@@ -75,8 +75,15 @@ pub data Plot is Json {
   seasons: List<Season>,
 }
 
-// Two plots that are neighbors. A border has no direction, so neither can forget the other.
-pub data Border is Json { one: PlotId, other: PlotId }
+// Two plots that are neighbors. A border is written in just one way, so it can't be counted twice,
+// and neither plot can forget the other.
+pub data Border is Json { one: PlotId, other: PlotId } where Int(one) < Int(other)
+
+pub fn Border.between(one: PlotId, other: PlotId) -> Border {
+  require one != other
+
+  if Int(one) < Int(other) { Border { one, other } } else { Border { one: other, other: one } }
+}
 
 pub fn Border.across_from(self, plot: PlotId) -> PlotId? {
   if @one == plot { @other } else if @other == plot { @one } else { none }

@@ -17,7 +17,7 @@ pub type Village {
   pub readonly rules: Rules,
   pub readonly households: Map<HouseholdId, Household>,
   pub readonly plots: Map<PlotId, Plot>,
-  pub readonly borders: List<Border>,
+  pub readonly borders: Set<Border>,
   pub readonly start: Year,
   pub readonly end: Year,
   record_begins: Int,
@@ -31,9 +31,7 @@ pub type Village {
   claim every _, plot in @plots {
     every season in plot.seasons { is_known(season, @households) }
   }
-  claim every border in @borders {
-    border.one != border.other and @plots.has(border.one) and @plots.has(border.other)
-  }
+  claim every border in @borders { @plots.has(border.one) and @plots.has(border.other) }
   // No id is given out twice.
   claim every id, _ in @households { Int(id) < @next_id }
   claim every id, _ in @plots { Int(id) < @next_id }
@@ -64,7 +62,7 @@ pub fn Village.new(name: Str, first_year: CalendarYear, years: PlannedYears) -> 
     rules: Rules {},
     households: Map(),
     plots: Map(),
-    borders: [],
+    borders: Set(),
     start: land.max_rest_years,
     end: land.max_rest_years + years,
     record_begins: first_year - land.max_rest_years,
@@ -96,7 +94,12 @@ pub fn Village.area_in(self, year: Year, use: Use) -> Int {
 }
 
 pub fn Village.neighbors(self, plot: PlotId) -> List<PlotId> {
-  @borders.filter_map(border => border.across_from(plot))
+  var found = List<PlotId>()
+  for border in @borders {
+    if border.across_from(plot) is some(other) { found.push(other) }
+  }
+
+  found
 }
 
 // The plots that have this use in this year, which make one column of the board.
@@ -176,17 +179,10 @@ pub fn Village.remove_plot(edit self, id: PlotId) {
 
 pub fn Village.set_neighbors(edit self, plot: PlotId, neighbors: [PlotId]) {
   if not @plots.has(plot) { fail Refusal.no_such_plot }
-  known = @neighbors(plot)
-  var borders = @borders.filter(border => {
-    if border.across_from(plot) is some(other) { neighbors.has(other) } else { true }
-  })
-
-  for other, _ in @plots {
-    is_new = other != plot and neighbors.has(other) and not known.has(other)
-    if is_new { borders.push(Border { one: plot, other }) }
+  @borders.retain(border => border.across_from(plot) is none)
+  for other in neighbors {
+    if other != plot and @plots.has(other) { @borders.add(Border.between(plot, other)) }
   }
-
-  @borders = borders
 }
 
 // Any use may be planned, even a sowing that's too soon. The review of that year then names it.

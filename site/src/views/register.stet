@@ -2,6 +2,7 @@
 import ../desk
 import ./agreement { Agreement }
 import ./households { Households }
+import ./keeping { Keeping }
 import ./layout_map { LayoutMap }
 import ./plot_list { PlotList }
 import ./span { Span }
@@ -12,6 +13,7 @@ pub view Register() {
       <Households/>
       <Agreement/>
       <Span/>
+      <Keeping/>
     </div>
     <div class="stack">
       if not desk.village.plots.is_empty() { <LayoutMap/> }

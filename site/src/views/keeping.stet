@@ -1,0 +1,99 @@
+// Starting a new village, and keeping a copy of one in a file.
+import browser
+import icons { Icon }
+import json
+import router
+import uploads
+import widgets/dialog
+import widgets/toasts
+import ../desk
+import ../entries
+import ../rules/village { Village }
+import ./forms { FormDialog }
+
+const years_at_first = 6
+
+fn download() {
+  Files.download(File([json.encode(desk.village)], "{desk.village.name}.json"))
+}
+
+// The village in a file that's been read, until she says whether to open it.
+var offered: Village? = none
+
+action read_file(file: File) {
+  skip if running
+
+  @offered = json.try_decode<Village>(await Files.read_text(file) else "")
+  if @offered is none {
+    toasts.show("That isn't a village file from this page, so nothing was changed.", kind: :error)
+  }
+}
+
+// The file button is redrawn after each choice, which would cancel a question asked by its action.
+task ask_to_open {
+  run while @offered is not none
+
+  opened = copy (@offered else return)
+  detail = "It takes the place of {desk.village.name} in this browser."
+  if await dialog.confirm("Open {opened.name}?", detail: detail, accept: "Open") {
+    desk.replace_village(opened)
+  }
+
+  @offered = none
+}
+
+pub view Keeping() {
+  <section class="ledger">
+    <header><h2>"Keeping it safe"</h2></header>
+    <p class="muted">
+      "The village is saved only in this browser. Download a copy to keep it, or to pass it on."
+    </p>
+    <div class="row">
+      <button on.click={download()}><Icon name={icons.download}/>"Download a copy"</button>
+      <uploads.FileButton
+        accept=".json"
+        multiple={false}
+        on.files={for file in value { read_file(file) }}
+      >
+        <Icon name={icons.folder_open}/>"Open a copy"
+      </uploads.FileButton>
+      <NewVillageButton label="Start a new village"/>
+    </div>
+  </section>
+}
+
+pub view NewVillageButton(label: Str) {
+  var is_open = false
+
+  <button class="new-village" on.click={@is_open = true}>{label}</button>
+  if @is_open { <NewVillageForm on.close={@is_open = false}/> }
+}
+
+view NewVillageForm(on.close) {
+  var name = ""
+  var first_year: Int? = desk.this_year
+  var mistake: Text? = none
+
+  fn save() {
+    fresh = Village(
+      entries.name(@name, [], "village"),
+      entries.year(@first_year),
+      years_at_first,
+    ) catch found {
+      @mistake = found.message
+      return
+    }
+
+    on.close()
+    desk.replace_village(fresh)
+    router.push("?screen=village")
+  }
+
+  <FormDialog title="A new village" mistake={@mistake} on.save={save()} on.close={on.close()}>
+    <label>"Name" <input autofocus value={edit @name}/></label>
+    <label>"First year to plan" <input inputmode="numeric" value={edit @first_year}/></label>
+    <p class="muted">
+      "This takes the place of {desk.village.name}. To keep that, cancel and download a copy from the Village screen."
+    </p>
+  </FormDialog>
+}

@@ -1,0 +1,66 @@
+import test_tabs { becomes_true, css, open_blank_tab, open_tab }
+import ../pages { column, headlines, open_village, small_village }
+
+with test_tabs
+
+test "a secretary goes from the example to a village of her own" {
+  tab = open_tab("/")
+  tab.click("Start your own")
+  tab.type("Name", "Salinas")
+  tab.type("First year to plan", "31")
+  tab.click("Save")
+  expect tab.is_visible("Write the year in full, as in 2030.")
+  tab.type("First year to plan", "2031")
+  tab.click("Save")
+  expect tab.is_visible("Planned from 2031 to 2036") and tab.is_disabled("Add a plot")
+  tab.click("All years")
+  expect tab.is_visible("There are no plots yet.")
+  tab.click("Plan")
+  tab.click("Enter the village")
+
+  tab.click("Add a household")
+  tab.type("Name", "Apaza")
+  tab.type("Agreed share, in hectares", "1")
+  tab.click("Save")
+  tab.click("Add a plot")
+  tab.type("Name", "Loma")
+  tab.type("Held by", "Apaza")
+  tab.type("Area, in hectares", "1")
+  tab.click("Save")
+  tab.click("Plan")
+  expect headlines(tab) == ["Apaza has no harvest", "The llamas have nowhere to graze"]
+  tab.click("Agree: Sow Loma")
+  expect column(tab, "sown") == ["Loma"]
+}
+
+test "a downloaded copy opens in another browser" {
+  tab = open_village(small_village())
+  tab.click("Village")
+  tab.click("Download a copy")
+  [saved] = tab.downloads() else panic("there's one download")
+  other = open_tab("/?screen=village", browser: "phone")
+  other.add_file("Llica.json", "application/json", saved.body)
+  other.type(css("input[type=file]"), "Llica.json")
+  expect becomes_true(10s, () => other.is_visible("Open Llica?"))
+  other.click("Open")
+  other.click("Plan")
+  expect column(other, "sown") == ["Alto", "Duna"]
+}
+
+test "a file that isn't a sound village is refused" {
+  tab = open_village(small_village())
+  tab.click("Village")
+  broken = json.encode(small_village()).replace(`"resting",`, "")
+  tab.add_file("broken.json", "application/json", broken.bytes)
+  tab.type(css("input[type=file]"), "broken.json")
+  refusal = "That isn't a village file from this page, so nothing was changed."
+  expect becomes_true(10s, () => tab.is_visible(refusal))
+  expect tab.is_disabled("Undo")
+}
+
+test "a saved village that can't be read is reported" {
+  tab = open_blank_tab()
+  tab.store(:local, "village", "not a village")
+  tab.visit("/")
+  expect tab.has_text(css("[role=alert].warning"), "couldn't be read")
+}
