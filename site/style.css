@@ -62,6 +62,8 @@ main { width: 100%; max-width: 96rem; min-width: 0; margin-inline: auto; padding
 .previewing .path { visibility: hidden }
 .previewing .field.changed .soil { stroke: #2d2416; stroke-width: 4 }
 .map svg[viewBox]:has(defs) { display: block; width: 100%; height: auto; border-radius: var(--radius); user-select: none }
+.map .zoomable-buttons { inset: 0.4rem 0.4rem auto auto }
+.map:not(.layout, .large) svg[viewBox]:has(defs) { max-height: max(17rem, 42dvh) }
 .map .zoomable-frame { border-radius: var(--radius) }
 .map figcaption { display: flex; flex-wrap: wrap; gap: 0.1rem 0.9rem; margin: 0.35rem 0.2rem 0; font-size: 0.78rem; color: var(--muted-foreground) }
 .map .hint { margin-inline-start: auto }
@@ -157,7 +159,7 @@ main { width: 100%; max-width: 96rem; min-width: 0; margin-inline: auto; padding
 /* A draft */
 dialog.draft { width: 34rem }
 .draft p { margin: 0.5rem 0 0 }
-.draft .summary { font-weight: 600 }
+.draft .summary { font-weight: 600; color: var(--foreground) }
 .draft footer { display: flex; justify-content: end; gap: 0.5rem; margin-top: 1rem }
 .draft-years { max-height: 50dvh; margin: 0.75rem 0 0; padding: 0; list-style: none; overflow-y: auto; font-size: 0.9rem }
 .draft-years > li { display: grid; grid-template-columns: 3.5rem 1fr; margin: 0; padding-block: 0.5rem; border-top: 1px solid var(--line) }
@@ -176,10 +178,11 @@ dialog.draft { width: 34rem }
 .column .cards { display: grid; flex: 1; grid-template-columns: repeat(auto-fill, minmax(8rem, 1fr)); align-content: start; gap: 0.35rem; min-height: 4rem }
 .cards > li { gap: 0; padding: 0; border-color: var(--line); background: var(--sheet) }
 .cards > li:has(.too-soon) { border-color: var(--alarm); box-shadow: 0 0 0 1px var(--alarm) }
-.plot-card { position: relative; display: grid; flex: 1; min-width: 0; padding: 0.3rem 0.3rem 0.3rem 0; font-size: 0.75rem; line-height: 1.3; overflow-wrap: anywhere }
+.plot-card { position: relative; align-self: start; display: grid; flex: 1; min-width: 0; padding: 0.3rem 0.3rem 0.3rem 0; font-size: 0.75rem; line-height: 1.3; overflow-wrap: anywhere }
 .plot-card strong { padding-inline-end: 1.2rem; font-size: 0.875rem }
 .plot-card .more { position: absolute; inset: 1px 1px auto auto; width: 1.5rem; min-width: 0; height: 1.5rem; min-height: 0; padding: 0; color: var(--muted-foreground) }
 .plot-card .who, .plot-card .readiness { color: var(--muted-foreground) }
+.plot-card .area { white-space: nowrap }
 .plot-card .loan { color: var(--use-text); font-weight: 600 }
 .plot-card.ready .readiness { color: var(--good) }
 .plot-card.too-soon .readiness { color: var(--alarm); font-weight: 600 }
@@ -226,9 +229,20 @@ dialog.form .aside { margin-inline-end: auto }
 
 @media (max-width: 62rem) {
   .plan, .register { grid-template-columns: minmax(0, 1fr) }
+
+  /* With one column, the concerns come straight after the map. */
+  .land { display: contents }
+  .board { order: 1 }
 }
 
 @media (max-width: 44rem) {
   main { padding-inline: 0.75rem }
   .board { grid-template-columns: 1fr }
+  .shell > header { padding-inline: 0.75rem }
+  .shell > header:has(.new-village) img, .brand .subject { display: none }
+  .tools .new-village { padding-inline: 0.5rem; font-size: 0.8rem }
+  .harvests { grid-template-columns: repeat(auto-fit, minmax(7rem, 1fr)) }
+  .harvests li { padding-inline: 0.45rem; font-size: 0.75rem }
+  .map .hint { margin: 0 }
+  .map .zoomable-buttons { inset: 0 0 auto auto; scale: 0.75; transform-origin: top right }
 }

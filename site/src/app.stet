@@ -42,7 +42,9 @@ view Page() {
         <img src="/icon.svg" alt=""/>
         <h1>
           {desk.village.name} <small>
-            "Quinoa field rotation" if desk.is_example { " · an example" }
+            if desk.is_example { "An example" } else { "Village plan" } <span class="subject">
+              " · Quinoa field rotation"
+            </span>
           </small>
         </h1>
       </div>

@@ -21,6 +21,7 @@ table Field | label: Str   | owner: Family | area: PositiveArea | x: Int | y: In
   a6        | "Queñua"     | :felipa       | 70                 | 648    | -12    | "S...Sg..S"
   a7        | "Tunupa"     | :condori      | 100                | 776    | 6      | "..S...S.."
   a8        | "Wayra"      | :mamani       | 120                | 912    | -4     | "..S.g.S.g"
+  a9        | "Wiñay"      | :choque       | 100                | 1040   | 6      | "........."
   b1        | "Ajata"      | :huanca       | 80                 | 70     | 120    | "...S..gS."
   b2        | "Capilla"    | :condori      | 90                 | 198    | 110    | "S..gS...S"
   b3        | "Janko"      | :felipa       | 60                 | 322    | 124    | ".S...S.g."

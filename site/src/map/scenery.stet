@@ -47,22 +47,23 @@ pub view Covers() {
   </defs>
 }
 
-// The high plain, with a volcano beyond the salt flat.
+// The high plain, with a volcano beyond the salt flat. It runs past the frame's sides, for a map
+// that's given more width than it needs.
 pub view Backdrop(frame: Frame) {
   <g
     transform="translate({frame.left} {frame.top}) scale({frame.width / 1000.0})"
     aria-hidden="true"
   >
-    <rect class="ground" width="1000" height={1000.0 * frame.height / frame.width + 1.0}/>
-    <rect class="sky" width="1000" height="44"/>
+    <rect class="ground" x="-1000" width="3000" height={1000.0 * frame.height / frame.width + 1.0}/>
+    <rect class="sky" x="-1000" width="3000" height="44"/>
     <circle class="sun" cx="170" cy="18" r="9"/>
     <path
       class="far-hills"
-      d="M0 44V35l48-9l44 8l60-4l70 9l84-14l52 10l60-5l90 10l330-6l60-12l52 11l50-5V44z"
+      d="M-1000 44l700-12l120 8l100-9l80 4l48-9l44 8l60-4l70 9l84-14l52 10l60-5l90 10l330-6l60-12l52 11l50-5l90 8l140-7L2000 44z"
     />
     <path class="volcano" d="M520 44q90-8 142-35l10 3l9-7l11 6l12-3q60 28 160 36z"/>
     <path class="snow" d="M644 18l18-9l10 3l9-7l11 6l12-3l22 10l-17-2l-8 6l-13-6l-12 7l-12-6z"/>
-    <path class="salt" d="M0 43H1000V53q-120 7-260 2t-290 1t-250 -1t-200 2z"/>
+    <path class="salt" d="M-1000 43H2000V53H1000q-120 7-260 2t-290 1t-250 -1t-200 2H-1000z"/>
   </g>
 }
 

@@ -16,8 +16,8 @@ test "an empty plan is filled until every household has its share in every year"
     for year in village.start..village.end { village.set_season(id, year, :resting) }
   }
 
-  // One bare stretch comes from the harvest before the plan, and returns with the same crops.
-  expect remaining(drafted(village)).map(concern => concern is :exposed(_)) == [true, true]
+  // One bare stretch comes from the harvest before the plan, which nothing can change.
+  expect remaining(drafted(village)).map(concern => concern is :exposed(_)) == [true]
 }
 
 test "a draft's changes lead to that draft, and it leaves nothing sown too soon" (sketch: Sketch) {

@@ -11,6 +11,9 @@ import ../rules/review
 import ./exchanges
 import ./plot_menu
 
+// The map is kept short to leave room for the board, unless that would make its names too small.
+const plots_in_a_short_map = 40
+
 // While an exchange is pointed at, the map shows the plan as that would leave it.
 live shown = exchange.outcome(desk.village, exchanges.previewed) else desk.village
 live concerns = review.concerns(@shown, desk.year)
@@ -23,7 +26,11 @@ fn is_exposed(id: PlotId) -> Bool {
 pub view YearMap() {
   live box = frame.around(desk.village.plots.values().map(plot => plot.spot))
 
-  <figure class="map" class.previewing={@is_previewing}>
+  <figure
+    class="map"
+    class.large={desk.village.plots.size > plots_in_a_short_map}
+    class.previewing={@is_previewing}
+  >
     if @is_previewing { <p class="preview-note">"If this is agreed"</p> }
     <Zoomable label="Map of the fields" most={6.0}>
       <svg viewBox="{@box.left} {@box.top} {@box.width} {@box.height}">

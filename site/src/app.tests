@@ -1,0 +1,39 @@
+import test_tabs { css, open_tab }
+import ./pages { headlines, open_village, small_village }
+
+with test_tabs
+
+test "a first visit shows an example with something to discuss" {
+  tab = open_tab("/")
+  expect headlines(tab) == [
+    "Doña Felipa has no harvest",
+    "Llamas on Capilla are beside the crop on Chullpa",
+    "Llamas on Capilla are beside the crop on Ajata",
+    "3.8 ha lie bare to the wind",
+  ]
+  tab.click("Agree: Quispe lends Puquio to Doña Felipa")
+  expect tab.count(css(".harvests .short")) == 0
+}
+
+test "a double click agrees to one exchange, and not to the next one too" {
+  tab = open_tab("/")
+  tab.double_click("Agree: Quispe lends Puquio to Doña Felipa")
+  tab.click("Undo")
+  expect tab.is_disabled("Undo")
+}
+
+test "every screen fits a phone" {
+  tab = open_tab("/")
+  tab.resize(360, 740)
+  for screen in Screen.all {
+    tab.click(screen.label)
+    expect not tab.overflows_horizontally(css("html"))
+  }
+}
+
+test "nothing that's clicked or typed at random breaks the page" {
+  set_time_limit(5m)
+  tab = open_village(small_village())
+  tab.click(each("Plan", "All years", "Village"))
+  tab.run_random_steps(40)
+}
