@@ -37,3 +37,12 @@ test "nothing that's clicked or typed at random breaks the page" {
   tab.click(each("Plan", "All years", "Village"))
   tab.run_random_steps(40)
 }
+
+test "a large village is drafted until every household has its share" {
+  set_time_limit(5m)
+  tab = open_village(pages.large_village())
+  tab.click("Draft all years")
+  tab.click("Use this draft")
+  tab.click("All years")
+  expect tab.count(css(".tile.harvest")) == 300 and tab.count(css(".tile.alarm")) == 0
+}

@@ -57,3 +57,22 @@ pub fn headlines(tab: BrowserTab) -> List<Text> { tab.texts(css(".concern h3")) 
 pub fn drag_to(tab: BrowserTab, plot: Str, use: Str) {
   tab.drag(css(".plot-card strong", text: plot), css(".column[data-use={use}] ul"))
 }
+
+// Thirty households with four plots each, laid out in a honeycomb, and ten years still to plan.
+pub fn large_village() -> Village {
+  var village = Village("Salinas", 2030, 10)
+  village.set_rules(Rules { largest_bare_stretch: 500, least_pasture: 1000 })
+  for number in 1..=30 { _ = add_household(edit village, "Household {number}", 80) }
+
+  for at in 0..120 {
+    spot = Spot { x: 130 * (at % 15) + 65 * (at / 15 % 2), y: 113 * (at / 15) }
+    near = village.plots.keys().filter(other => {
+      (village.plot(other).spot.x - spot.x).abs() <= 130 and (village.plot(other).spot.y - spot.y).abs() <= 113
+    })
+
+    id = village.add_plot("Plot {at + 1}", village.households.keys()[at * 7 % 30], 80 + at * 13 % 60, spot)
+    village.set_neighbors(id, near)
+  }
+
+  village
+}
