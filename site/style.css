@@ -110,7 +110,7 @@ main { width: 100%; max-width: 96rem; min-width: 0; margin-inline: auto; padding
 @keyframes blow { from { translate: -5px 0; opacity: 0.55 } to { translate: 5px 0 } }
 
 /* The households' harvests */
-.harvests { display: grid; grid-template-columns: repeat(auto-fit, minmax(7.5rem, 1fr)); gap: 0.4rem; margin: 0; padding: 0; list-style: none }
+.harvests { display: grid; grid-template-columns: repeat(auto-fit, minmax(8.75rem, 1fr)); gap: 0.4rem; margin: 0; padding: 0; list-style: none }
 .harvests li {
   --bar: #d9a02b;
   display: grid; align-content: space-between; margin: 0; padding: 0.35rem 0.6rem 0.5rem; font-size: 0.8rem; line-height: 1.35; overflow-wrap: anywhere;

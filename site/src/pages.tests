@@ -67,10 +67,16 @@ pub fn large_village() -> Village {
   for at in 0..120 {
     spot = Spot { x: 130 * (at % 15) + 65 * (at / 15 % 2), y: 113 * (at / 15) }
     near = village.plots.keys().filter(other => {
-      (village.plot(other).spot.x - spot.x).abs() <= 130 and (village.plot(other).spot.y - spot.y).abs() <= 113
+      (village.plot(other).spot.x - spot.x).abs() <= 130
+        and (village.plot(other).spot.y - spot.y).abs() <= 113
     })
 
-    id = village.add_plot("Plot {at + 1}", village.households.keys()[at * 7 % 30], 80 + at * 13 % 60, spot)
+    id = village.add_plot(
+      "Plot {at + 1}",
+      village.households.keys()[at * 7 % 30],
+      80 + at * 13 % 60,
+      spot,
+    )
     village.set_neighbors(id, near)
   }
 

@@ -5,6 +5,7 @@ import ../rules/rest
 import ../rules/review { Concern }
 import ../rules/shares { Shortfall }
 import ../rules/village { Village }
+import ../rules/wind
 
 pub fn for_concern(village: Village, year: Year, concern: Concern) -> List<Change> {
   match concern {
@@ -73,13 +74,14 @@ fn crop_rank(village: Village, id: PlotId, year: Year, short: Shortfall) -> Int?
   if soon.any(season => season.use() == :sown) { 3 } else { 1 }
 }
 
-// Large plots that are far from the crops come first.
+// Plots that are away from the crops come first, then those with cover to eat, then large ones.
 fn pastures(village: Village, year: Year) -> List<Change> {
-  var ranked = List<(Int, Int, PlotId)>()
+  var ranked = List<(Int, Bool, Int, PlotId)>()
   for id in village.plots_in(year, :resting) {
     crops_beside = village.neighbors(id).count(other => village.use_of(other, year) == :sown)
-    ranked.push((crops_beside, -village.plot(id).area, id))
+    plot = village.plot(id)
+    ranked.push((crops_beside, wind.is_bare(plot.seasons, year, village.rules), -plot.area, id))
   }
 
-  ranked.sorted_by(it => (it.0, it.1)).map(it => Change { plot: it.2, year, season: :grazed })
+  ranked.sorted_by(it => (it.0, it.1, it.2)).map(it => Change { plot: it.3, year, season: :grazed })
 }

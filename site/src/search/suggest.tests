@@ -58,3 +58,14 @@ test "every exchange eases its concern, and leaves the whole plan better" (sketc
     }
   }
 }
+
+test "llamas are offered a plot with cover before a larger one that's bare" {
+  var village = quiet_village(1)
+  village.set_rules(Rules { least_pasture: 100 })
+  owner = add_household(edit village, "Owner", 100)
+  _ = add_plot(edit village, owner, 100, "S")
+  bare = add_plot(edit village, owner, 200, ".")
+  covered = add_plot(edit village, owner, 100, ".")
+  village.set_last_sown(bare, village.start - 1)
+  expect offered(village, 0)[0] == [(covered, 0, :grazed)]
+}

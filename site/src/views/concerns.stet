@@ -20,7 +20,7 @@ pub view Concerns() {
         <Icon name={icons.sun}/>
         <strong>"Nothing to settle"</strong>
         <p>
-          "Every household has its share from rested land. The llamas have pasture away from the crops, and no bare stretch is over the limit."
+          "Every household has its share from rested land. The llamas have the pasture agreed, none of it borders a crop, and no bare stretch is over the limit."
         </p>
       </div>
     }

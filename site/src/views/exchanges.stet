@@ -12,12 +12,7 @@ live plan = Trial(desk.village)
 
 pub var previewed = List<Change>()
 
-// An exchange that's taken off the screen never hears the pointer leave it.
-task end_preview {
-  restart on desk.village, desk.year
-
-  @previewed = []
-}
+pub fn end_preview() { @previewed = [] }
 
 pub view Exchanges(concern: Concern) {
   live offered = suggest.exchanges(@plan, desk.year, concern, most_offered)
@@ -49,9 +44,9 @@ view Offer(proposal: Proposal) {
   <div
     class="offer"
     on.pointerenter={@previewed = proposal.changes}
-    on.pointerleave={@previewed = []}
+    on.pointerleave={end_preview()}
     on.focusin={@previewed = proposal.changes}
-    on.focusout={@previewed = []}
+    on.focusout={end_preview()}
   >
     <div>
       <ul class="steps">

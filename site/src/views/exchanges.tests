@@ -59,3 +59,15 @@ test "the concerns far down a long list are searched when she asks" {
   tab.click("Find an exchange")
   expect tab.count(css(".exchanges")) == 6
 }
+
+test "a preview doesn't outlast a visit to another screen" {
+  tab = open_village(small_village())
+  tab.click("Village")
+  tab.click("Plan")
+  open_year(tab, 2031)
+  tab.hover(css(".offer:first-of-type"))
+  expect tab.is_visible("If this is agreed")
+  tab.back()
+  tab.click("Plan")
+  expect not tab.is_visible("If this is agreed")
+}

@@ -26,6 +26,13 @@ fn is_exposed(id: PlotId) -> Bool {
 pub view YearMap() {
   live box = frame.around(desk.village.plots.values().map(plot => plot.spot))
 
+  // An exchange that's taken off the screen never hears the pointer leave it.
+  task forget_preview {
+    restart on desk.village, desk.year
+
+    exchanges.end_preview()
+  }
+
   <figure
     class="map"
     class.large={desk.village.plots.size > plots_in_a_short_map}
