@@ -25,3 +25,14 @@ test "a proposal names its steps, what it settles, and what it spoils in a later
     "But in 2033: Llamas on Era are beside the crop on Duna.",
   ]
 }
+
+test "a proposal counts the other concerns that it settles" {
+  var village = small_village()
+  [_, bajo, _, _, _] = village.plots.keys() else panic("there are five plots")
+  village.set_season(bajo, village.start, :sown)
+  (plan, year) = (Trial(village), village.start + 1)
+
+  // Bajo is then rested for its next crop, which gives Mamani a harvest.
+  changes: List<Change> = [Change { plot: bajo, year: village.start, season: :resting }]
+  expect describe(plan, year, :too_soon(bajo), changes).benefit == "Settles this and 1 more."
+}

@@ -50,3 +50,11 @@ test "a village reads back, unless a plot has no use for some year" {
   expect json.try_decode<Village>(text) == village
   expect json.try_decode<Village>(text.replace(`["resting",`, "[")) is none
 }
+
+test "a plot that's given to its borrower is no longer lent" {
+  var (village, upper, _) = two_plots()
+  heir = village.add_household(Household { name: "Quispe", share: 100 })
+  village.set_season(upper, village.start, :lent(heir))
+  village.change_plot(upper, "Upper", heir, 100)
+  expect village.plot(upper).seasons[village.start] == :sown
+}

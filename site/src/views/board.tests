@@ -43,3 +43,11 @@ test "two tabs share the plan, and neither can undo the other's work" {
   expect column(first, "grazed") == ["Alto", "Bajo", "Era"]
   expect first.is_disabled("Undo") and not second.is_disabled("Undo")
 }
+
+test "moving a lent plot within its column keeps the loan" {
+  var village = small_village()
+  village.set_season(village.plots.keys()[0], village.start, :lent(village.households.keys()[1]))
+  tab = open_village(village)
+  tab.drag(css(".plot-card strong", text: "Alto"), css(".plot-card strong", text: "Duna"))
+  expect tab.texts(css(".loan")) == ["Lent to Quispe"] and tab.is_disabled("Undo")
+}

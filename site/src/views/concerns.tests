@@ -67,3 +67,27 @@ test "a year with no concerns says so" {
   open_year(tab, 2031)
   expect not tab.is_visible("Nothing to settle")
 }
+
+test "the bars show how much of a share is met, and how each year's land is divided" {
+  var village = small_village()
+  village.change_household(village.households.keys()[0], land.Household {
+    name: "Mamani",
+    share: 200,
+  })
+
+  tab = open_village(village)
+  expect tab.attribute(css(".short progress"), "max") == "200"
+  expect tab.value(css(".short progress")) == "120"
+  styles = ["sown", "resting", "grazed"].map(use => {
+    tab.attribute(css(".years [role=tab]:nth-child(2) [data-use={use}]"), "style") else ""
+  })
+
+  expect styles.map(style => style.replace(" ", "").replace(";", ""))
+    == ["flex-grow:100", "flex-grow:350", "flex-grow:55"]
+}
+
+test "a change that touches only its own year gives no warning about later ones" {
+  tab = open_village(small_village())
+  drag_to(tab, "Bajo", "grazed")
+  expect headlines(tab).size == 2 and tab.count(css(".toast")) == 0
+}

@@ -31,3 +31,11 @@ test "the wind blows only on a stretch that's over the limit, and early sowing i
   expect tab.texts(css(".field:has(.gust) .name")) == ["Cerro", "Duna"]
   expect tab.texts(css(".field:has(.mark) .name")) == ["Bajo"]
 }
+
+test "a path joins each pair of neighbors" {
+  tab = open_village(small_village())
+  expect tab.count(css("line.path")) == 4
+  for west in [0, 130, 260, 390] {
+    expect tab.count(css("line.path[x1='{west}'][x2='{west + 130}']")) == 1
+  }
+}
