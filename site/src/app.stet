@@ -38,16 +38,7 @@ view Page() {
     }}
   >
     <header>
-      <div class="brand">
-        <img src="/icon.svg" alt=""/>
-        <h1>
-          {desk.village.name} <small>
-            if desk.is_example { "An example" } else { "Village plan" } <span class="subject">
-              " · Quinoa field rotation"
-            </span>
-          </small>
-        </h1>
-      </div>
+      <Brand/>
       <nav>
         for screen in Screen.all {
           <a href="?screen={screen.name}" aria-current={if screen == @screen { "page" }}>
@@ -73,6 +64,19 @@ view Page() {
     <dialog.ConfirmDialog/>
     <toasts.ToastList/>
     <tooltips.Tooltips/>
+  </div>
+}
+
+view Brand() {
+  <div class="brand">
+    <img src="/icon.svg" alt=""/>
+    <h1>
+      {desk.village.name}
+      <small>
+        if desk.is_example { "An example" } else { "Village plan" }
+        <span class="subject">" · Quinoa field rotation"</span>
+      </small>
+    </h1>
   </div>
 }
 

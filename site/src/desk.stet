@@ -8,8 +8,8 @@ import ./example
 import ./rules/exchange { Change }
 import ./rules/land { PlotId, Season, Year }
 import ./rules/review { Review }
-import ./words
 import ./rules/village { CalendarYear, Refusal, Village }
+import ./words
 
 pub var this_year: CalendarYear =
   CalendarYear.of(locale.local_date(Clock.now())?.year else 0) else 2027
