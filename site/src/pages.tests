@@ -2,7 +2,7 @@
 import json
 import test_tabs { BrowserTab, css, open_blank_tab }
 import ./rules/helpers { add_household, seasons_of }
-import ./rules/land { Rules, Spot }
+import ./rules/land { PositiveArea, Rules, Spot }
 import ./rules/village { Village }
 
 // Five plots lie in a row, and each borders the next. They need two years of rest.
@@ -38,6 +38,32 @@ pub fn small_village() -> Village {
 
   village
 }
+
+pub data Holding { name: Text, owner: Text, area: PositiveArea, was_just_sown: Bool = false }
+
+// Nothing is planned yet for 2027 to 2032. Each share is a hectare, and a plot rests for one year.
+pub fn new_village(households: [Str], holdings: [Holding]) -> Village {
+  var village = Village("Llica", 2027, 6)
+  village.set_rules(Rules { rest_years: 1, least_pasture: 0 })
+  for household in households {
+    owner = add_household(edit village, household, 100)
+    for at, holding in holdings {
+      if holding.owner != household { continue }
+      id = village.add_plot(holding.name, owner, holding.area, Spot { x: 130 * at, y: 0 })
+      if holding.was_just_sown { village.set_last_sown(id, village.start - 1) }
+    }
+  }
+
+  village
+}
+
+// Each household can sow one plot a year. That's all of Mamani's share, and half of Apaza's.
+pub const uneven_holdings: List<Holding> = [
+  Holding { name: "Alto", owner: "Apaza", area: 50 },
+  Holding { name: "Bajo", owner: "Apaza", area: 50, was_just_sown: true },
+  Holding { name: "Cerro", owner: "Mamani", area: 100 },
+  Holding { name: "Duna", owner: "Mamani", area: 100, was_just_sown: true },
+]
 
 pub fn open_village(village: Village) -> BrowserTab {
   tab = open_blank_tab()

@@ -1,5 +1,5 @@
-import test_tabs { css }
-import ../pages { open_village }
+import test_tabs { BrowserTab, css }
+import ../pages { new_village, open_village, uneven_holdings }
 import ../rules/helpers { add_household, add_plot }
 import ../rules/land { Rules }
 import ../rules/village { Village }
@@ -42,4 +42,33 @@ test "a draft names the household that it couldn't provide for" {
   tab.click("Use this draft")
   tab.click("Draft all years")
   expect tab.has_text(css("dialog"), "No exchange was found that improves this plan.")
+}
+
+// Takes a draft, and opens the sheet of all the years.
+fn use_draft(village: Village) -> BrowserTab {
+  tab = open_village(village)
+  tab.click("Draft all years")
+  tab.click("Use this draft")
+  tab.click("All years")
+  tab
+}
+
+// The households' rows are in order of name.
+fn harvests(tab: BrowserTab) -> List<Text> { tab.texts(css(".tile.harvest")) }
+
+fn loans(tab: BrowserTab) -> List<Text> {
+  tab.texts(css("button.tile")).filter(use => use.starts_with("Lent"))
+}
+
+fn agenda(tab: BrowserTab) -> List<Text> { tab.texts(css(".agenda li")) }
+
+fn six_times(text: Text) -> List<Text> { List.filled(6, text) }
+
+fn every_year(headline: Str) -> List<Text> { List.filled_by(6, at => "{2027 + at} {headline}.") }
+
+test "a draft lends nothing that its owner needs, whoever was entered first" {
+  tab = use_draft(new_village(each(["Apaza", "Mamani"], ["Mamani", "Apaza"]), uneven_holdings))
+  expect loans(tab).is_empty()
+  expect harvests(tab) == six_times("0.5 ha, short") + six_times("1 ha")
+  expect agenda(tab) == every_year("Apaza is 0.5 ha short")
 }

@@ -1,5 +1,7 @@
 import test_tabs { css }
-import ../pages { column, headlines, open_village, open_year, small_village }
+import ../pages {
+  column, headlines, new_village, open_village, open_year, small_village, uneven_holdings,
+}
 import ../rules/helpers { add_household }
 import ../rules/land { Rules }
 
@@ -70,4 +72,11 @@ test "a preview doesn't outlast a visit to another screen" {
   tab.back()
   tab.click("Plan")
   expect not tab.is_visible("If this is agreed")
+}
+
+test "households with no harvest are offered their own plots, and not each other's" {
+  tab = open_village(new_village(["Apaza", "Mamani"], uneven_holdings))
+  expect headlines(tab) == ["Apaza has no harvest", "Mamani has no harvest"]
+  expect tab.texts(css(".concern:first-of-type .steps li")) == ["Sow Alto"]
+  expect tab.texts(css(".concern:last-of-type .steps li")) == ["Sow Cerro"]
 }

@@ -1,5 +1,7 @@
 import test_tabs { css }
-import ../pages { column, drag_to, headlines, open_village, open_year, small_village }
+import ../pages {
+  column, drag_to, headlines, new_village, open_village, open_year, small_village, uneven_holdings,
+}
 
 with test_tabs
 
@@ -34,4 +36,13 @@ test "a lent plot feeds the borrower, until it's moved out of the sown column" {
   drag_to(tab, "Bajo", "resting")
   drag_to(tab, "Bajo", "sown")
   expect headlines(tab) == ["Quispe has no harvest"]
+}
+
+test "the secretary may lend a plot by hand, though its owner needs it" {
+  tab = open_village(new_village(["Apaza", "Mamani"], uneven_holdings))
+  tab.click("Change Cerro")
+  tab.click("Sow and lend to")
+  tab.click(css("[role=menuitemradio]", text: "Apaza"))
+  expect tab.texts(css(".harvests span")) == ["1 ha, share 1", "0 ha, share 1"]
+  expect headlines(tab) == ["Mamani has no harvest"]
 }
