@@ -29,6 +29,19 @@ pub spec fn keeps_the_shares(before: Village, after: Village) -> Bool {
   }
 }
 
+// Every loan in the new plan was already there, to the same borrower, or else the plot's owner has
+// its whole share that year.
+pub spec fn lends_only_spare_land(before: Village, after: Village) -> Bool {
+  every id, plot in after.plots {
+    before.plots.get(id) is some(was) and every year in before.start..before.end {
+      plot.seasons[year] is not :lent(_)
+        or plot.seasons[year] == was.seasons[year]
+        or (after.households.get(plot.owner) is some(owner)
+          and shares.crops_for(plot.owner, after, year) >= owner.share)
+    }
+  }
+}
+
 // Returns the village as it would be, or none if a change names something that isn't in it.
 pub fn outcome(village: Village, changes: [Change]) -> Village? {
   claim if result is some(after) {
@@ -91,6 +104,8 @@ pub fn agree(edit village: Village, changes: [Change]) {
   claim if succeeds {
     keeps_the_rest(old village, village) and keeps_the_shares(old village, village)
   }
+
+  claim if succeeds { lends_only_spare_land(old village, village) }
 
   if not is_safe(village, changes) { fail Refusal.no_longer_safe }
   village = outcome(village, changes) else panic("a safe exchange has an outcome")

@@ -48,6 +48,8 @@ fn Draft.next_concern(self) -> (Year, Concern)? {
 // How the draft differs from the plan that it began with, a year at a time.
 pub fn Draft.changes(self) -> List<Change> {
   claim exchange.is_safe(@original, result)
+  claim exchange.outcome(@original, result) is some(after)
+    and exchange.lends_only_spare_land(@original, after)
 
   var found = List<Change>()
   for year in @original.start..@original.end {

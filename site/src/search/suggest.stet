@@ -8,6 +8,10 @@ import ./trial { Trial }
 // Returns the best exchanges for a concern, with no two that take the same way out.
 pub fn exchanges(plan: Trial, year: Year, concern: Concern, most: Size) -> List<List<Change>> {
   claim every changes in result { exchange.is_safe(plan.village, changes) }
+  claim every changes in result {
+    exchange.outcome(plan.village, changes) is some(after)
+      and exchange.lends_only_spare_land(plan.village, after)
+  }
 
   var chosen = List<List<Change>>()
   for chain in chains.find(plan, year, concern) {
