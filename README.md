@@ -28,7 +28,8 @@ changes the village.
 ## Where the brief was silent
 
 - A **share** is the least area that a household should harvest each year. A plot can be **lent**
-  for a year, and its crop then counts for the borrower alone.
+  for a year, and its crop then counts for the borrower alone. The secretary may lend any plot by
+  hand, even one that its owner needs, and that doesn't stop other exchanges.
 - The secretary may plan a sowing **too soon**. It's flagged, it starts the plot's rest again, and
   it counts toward nobody's share.
 - The assembly says whether **grazing counts as rest**. For a newly entered plot, every year between
@@ -50,6 +51,8 @@ These are proved of the code in site/src/rules and site/src/search, for every vi
   one take a household below its share in any year, or take anything from one that's short. The
   search isn't proved: whatever it finds goes through a proved check, and again when it's agreed. A
   whole draft is checked in the same way on every call.
+- **No exchange adds a loan unless the plot's owner then has its full share that year.** Passing a
+  loan to another borrower counts as adding one. This is part of the same check.
 - **Every planned year is reviewed from the plan as it stands,** so changing one rechecks all the
   later ones. A sowing is flagged just when it's too soon, and closing a year forgets none.
 - **A household is named just when it's below its own share,** whatever the others harvest. One for

@@ -60,10 +60,13 @@ pub fn is_safe(village: Village, changes: [Change]) -> Bool {
   claim result
     == (outcome(village, changes) is some(after)
       and keeps_the_rest(village, after)
-      and keeps_the_shares(village, after))
+      and keeps_the_shares(village, after)
+      and lends_only_spare_land(village, after))
 
   after = outcome(village, changes) else return false
-  spares_the_land(village, after) and spares_the_households(village, after)
+  spares_the_land(village, after)
+    and spares_the_households(village, after)
+    and spares_the_lenders(village, after)
 }
 
 fn spares_the_land(before: Village, after: Village) -> Bool {
@@ -90,6 +93,23 @@ fn spares_the_households(before: Village, after: Village) -> Bool {
     for year in before.start..before.end {
       harvest = shares.harvest(after, id, year)
       if harvest < household.share and harvest < shares.harvest(before, id, year) { return false }
+    }
+  }
+
+  true
+}
+
+fn spares_the_lenders(before: Village, after: Village) -> Bool {
+  require after.end == before.end
+  claim result == lends_only_spare_land(before, after)
+
+  for id, plot in after.plots {
+    was = before.plots.get(id) else return false
+    for year in before.start..before.end {
+      if plot.seasons[year] is not :lent(_) or plot.seasons[year] == was.seasons[year] { continue }
+      if shares.harvest(after, plot.owner, year) < after.household(plot.owner).share {
+        return false
+      }
     }
   }
 

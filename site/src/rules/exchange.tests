@@ -48,3 +48,30 @@ test "an exchange that the plan has overtaken is refused whole" {
   expect agree(edit village, changes) fails :no_longer_safe
   expect village == owner_of([".S..."])
 }
+
+test "an owner that's short can't lend, unless the same exchange gives it its share" {
+  village = owner_of([".", "."])
+  loan = set(village, 0, :lent(village.households.keys()[1]))
+  sowing = Change { ..loan, plot: village.plots.keys()[1], season: :sown }
+  expect not is_safe(village, [loan])
+  expect is_safe(village, [loan, sowing])
+  expect not is_safe(village, [loan, Change { ..sowing, year: village.start + 1 }])
+}
+
+test "a loan by an owner that's short may stay, but not be passed to another borrower" {
+  var village = owner_of(["."])
+  borrower = village.households.keys()[1]
+  third = add_household(edit village, "Third", 100)
+  _ = add_plot(edit village, borrower, 100, "S")
+  village.set_season(village.plots.keys()[0], village.start, :lent(borrower))
+  expect is_safe(village, [set(village, 3, :sown)])
+  expect not is_safe(village, [set(village, 0, :lent(third))])
+}
+
+test "a loan is refused if its owner has fallen short since it was suggested" {
+  var village = owner_of([".", "S"])
+  loan = set(village, 0, :lent(village.households.keys()[1]))
+  expect is_safe(village, [loan])
+  village.set_season(village.plots.keys()[1], village.start, :resting)
+  expect agree(edit village, [loan]) fails :no_longer_safe
+}

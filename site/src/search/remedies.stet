@@ -39,8 +39,11 @@ fn more_rest(village: Village, plot: PlotId, year: Year) -> List<Change> {
 }
 
 fn crops(village: Village, year: Year, short: Shortfall) -> List<Change> {
+  // A household that's short can't lend, and its plots would crowd out those that can be lent.
+  in_need = Set.of(shares.shortfalls(village, year).map(it => it.household))
   var ranked = List<(Int, Int, Change)>()
   for id, plot in village.plots {
+    if plot.owner != short.household and in_need.has(plot.owner) { continue }
     rank = crop_rank(village, id, year, short) else continue
     season: Season = if plot.owner == short.household { :sown } else { :lent(short.household) }
     spare = plot.area - (short.share - short.harvest)

@@ -69,3 +69,15 @@ test "llamas are offered a plot with cover before a larger one that's bare" {
   village.set_last_sown(bare, village.start - 1)
   expect offered(village, 0)[0] == [(covered, 0, :grazed)]
 }
+
+test "spare land is found, however many plots belong to households that can't lend" {
+  var village = quiet_village(1)
+  _ = add_household(edit village, "Landless", 100)
+  needy = add_household(edit village, "Needy", 100)
+  rich = add_household(edit village, "Rich", 100)
+  for _ in 0..12 { _ = add_plot(edit village, needy, 100, ".") }
+
+  _ = add_plot(edit village, rich, 100, "S")
+  spare = add_plot(edit village, rich, 200, ".")
+  expect offered(village, 0)[0] == [(spare, 0, :lent(village.households.keys()[0]))]
+}
