@@ -1,7 +1,7 @@
 import test_tabs { BrowserTab, css }
-import ../pages { new_village, open_village, uneven_holdings }
+import ../pages { Holding, new_village, open_village, uneven_holdings }
 import ../rules/helpers { add_household, add_plot }
-import ../rules/land { Rules }
+import ../rules/land { Rules, Spot }
 import ../rules/village { Village }
 
 with test_tabs
@@ -71,4 +71,68 @@ test "a draft lends nothing that its owner needs, whoever was entered first" {
   expect loans(tab).is_empty()
   expect harvests(tab) == six_times("0.5 ha, short") + six_times("1 ha")
   expect agenda(tab) == every_year("Apaza is 0.5 ha short")
+}
+
+const two_hectares: List<Holding> = [
+  Holding { name: "Cerro", owner: "Mamani", area: 100 },
+  Holding { name: "Duna", owner: "Mamani", area: 100 },
+]
+
+test "a draft doesn't lend a plot that its owner needs the next year" {
+  tab = use_draft(new_village(each(["Apaza", "Mamani"], ["Mamani", "Apaza"]), two_hectares))
+  expect harvests(tab) == six_times("0 ha, short") + six_times("1 ha")
+  expect agenda(tab) == every_year("Apaza has no harvest")
+}
+
+test "a draft lends the land that its owner can spare" {
+  spare: List<Holding> = [
+    Holding { name: "Era", owner: "Mamani", area: 100, was_just_sown: true },
+    Holding { name: "Faja", owner: "Mamani", area: 100, was_just_sown: true },
+  ]
+
+  tab = use_draft(new_village(each(["Apaza", "Mamani"], ["Mamani", "Apaza"]), two_hectares + spare))
+  expect loans(tab) == six_times("Lent to Apaza")
+  expect harvests(tab) == six_times("1 ha") + six_times("1 ha")
+  expect tab.is_visible("Nothing, in any year.")
+}
+
+test "a draft gives a small harvest every year, and not a full share followed by nothing" {
+  tab = use_draft(
+    new_village(
+      ["Apaza"],
+      [
+        Holding { name: "Alto", owner: "Apaza", area: 50 },
+        Holding { name: "Bajo", owner: "Apaza", area: 50 },
+      ],
+    )
+  )
+
+  expect harvests(tab) == six_times("0.5 ha, short")
+  expect agenda(tab) == every_year("Apaza is 0.5 ha short")
+}
+
+// All that Apaza can sow is a tenth of a hectare, and it borders the only pasture.
+fn beside_the_llamas() -> Village {
+  var village = Village("Llica", 2027, 1)
+  village.set_rules(Rules { rest_years: 1, least_pasture: 100 })
+  apaza = add_household(edit village, "Apaza", 200)
+  alto = village.add_plot("Alto", apaza, 10, Spot { x: 0, y: 0 })
+  bajo = village.add_plot("Bajo", apaza, 100, Spot { x: 130, y: 0 })
+  village.set_neighbors(alto, [bajo])
+  village.set_last_sown(bajo, village.start - 1)
+  village.set_season(bajo, village.start, :grazed)
+  village
+}
+
+test "a household with no harvest is offered its own plot, though llamas graze beside it" {
+  tab = open_village(beside_the_llamas())
+  expect tab.texts(css(".steps li")) == ["Sow Alto"]
+  expect tab.texts(css(".drawback")) == ["But in 2027: Llamas on Bajo are beside the crop on Alto."]
+}
+
+test "a draft sows a household's only rested plot, and lists the concern that this raises" {
+  tab = use_draft(beside_the_llamas())
+  expect tab.texts(css("button.tile")) == ["Sown", "Grazed"]
+  expect agenda(tab)
+    == ["2027 Apaza is 1.9 ha short.", "2027 Llamas on Bajo are beside the crop on Alto."]
 }
