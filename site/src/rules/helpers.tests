@@ -1,4 +1,5 @@
-import ./land { Household, HouseholdId, PlotId, PositiveArea, Rules, Season, Spot }
+import ./land { Household, HouseholdId, PlotId, PositiveArea, Rules, Season, Spot, Year }
+import ./review
 import ./village { Village }
 
 // Reads a row such as "S..g", where S is sown, a dot is resting and g is grazed.
@@ -69,4 +70,20 @@ pub fn village_from(sketch: Sketch) -> Village {
   }
 
   village
+}
+
+// Whether the household has an unsown plot that could be sown with no sowing made too soon.
+pub fn could_sow_own_plot(village: Village, household: HouseholdId, year: Year) -> Bool {
+  for id, plot in village.plots {
+    if plot.owner != household or plot.seasons[year].use() == :sown { continue }
+    var sown = copy village
+    sown.set_season(id, year, :sown)
+    if sowings_too_soon(sown) == sowings_too_soon(village) { return true }
+  }
+
+  false
+}
+
+fn sowings_too_soon(village: Village) -> Int {
+  review.review_plan(village).sum(it => it.concerns.count(concern => concern is :too_soon(_)))
 }

@@ -1,5 +1,8 @@
 import ../example
-import ../rules/helpers { Sketch, village_from }
+import ../rules/helpers { Sketch, could_sow_own_plot, village_from }
+import ../rules/land { Plot }
+import ../rules/rest
+import ../rules/shares
 
 fn drafted(village: Village) -> Draft {
   var draft = Draft(village)
@@ -10,11 +13,16 @@ fn drafted(village: Village) -> Draft {
 
 fn remaining(draft: Draft) -> List<Concern> { draft.trial.reviews.flat_map(it => it.concerns) }
 
-test "an empty plan is filled until every household has its share in every year" {
-  var village = example.village(2030)
+fn emptied(take village: Village) -> Village {
   for id in village.plots.keys() {
     for year in village.start..village.end { village.set_season(id, year, :resting) }
   }
+
+  village
+}
+
+test "an empty plan is filled until every household has its share in every year" {
+  village = emptied(example.village(2030))
 
   // One bare stretch comes from the harvest before the plan, which nothing can change.
   expect remaining(drafted(village)).map(concern => concern is :exposed(_)) == [true]
@@ -25,4 +33,45 @@ test "a draft's changes lead to that draft, and it leaves nothing sown too soon"
   draft = drafted(village)
   expect exchange.outcome(village, draft.changes()) == draft.trial.village
   expect not remaining(draft).any(concern => concern is :too_soon(_))
+}
+
+// Tries every way of sowing one of these plots in each year from this one on.
+fn could_sow_in_turn(village: Village, plots: [Plot], year: Year) -> Bool {
+  if year == village.end { return true }
+  for at, plot in plots {
+    if rest.years_owed(plot.seasons, year, village.rules) > 0 { continue }
+    var sown: List<Plot> = plots
+    sown[at].seasons[year] = :sown
+    if could_sow_in_turn(village, sown, year + 1) { return true }
+  }
+
+  false
+}
+
+test "a new village's draft gives each household what its own plots, sown in turn, could" (
+  sketch: Sketch,
+) {
+  village = emptied(village_from(sketch))
+  planned = drafted(village).trial.village
+  for id, household in village.households {
+    own = village.plots.values().filter(plot => plot.owner == id)
+    large = own.filter(plot => plot.area >= household.share)
+    (could_eat, could_have_share) = (
+      could_sow_in_turn(village, own, village.start),
+      could_sow_in_turn(village, large, village.start),
+    )
+    for year in village.start..village.end {
+      if could_eat { expect shares.harvest(planned, id, year) > 0 }
+      if could_have_share { expect shares.harvest(planned, id, year) >= household.share }
+    }
+  }
+}
+
+test "no draft leaves a household without a harvest that its own plot could give" (sketch: Sketch) {
+  planned = drafted(village_from(sketch)).trial.village
+  for id in planned.households.keys() {
+    for year in planned.start..planned.end {
+      expect shares.harvest(planned, id, year) > 0 or not could_sow_own_plot(planned, id, year)
+    }
+  }
 }

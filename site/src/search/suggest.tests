@@ -1,4 +1,4 @@
-import ../rules/helpers { Sketch, add_household, add_plot, village_from }
+import ../rules/helpers { Sketch, add_household, add_plot, could_sow_own_plot, village_from }
 import ../rules/land { PlotId, Rules, Season }
 import ../rules/village { Village }
 
@@ -80,4 +80,19 @@ test "spare land is found, however many plots belong to households that can't le
   _ = add_plot(edit village, rich, 100, "S")
   spare = add_plot(edit village, rich, 200, ".")
   expect offered(village, 0)[0] == [(spare, 0, :lent(village.households.keys()[0]))]
+}
+
+test "a household with no harvest and a plot to sow is always offered an exchange" (
+  sketch: Sketch,
+) {
+  village = village_from(sketch)
+  plan = Trial(village)
+  for year in village.start..village.end {
+    for concern in plan.concerns_in(year) {
+      :short(short) = concern else continue
+      if short.harvest == 0 and could_sow_own_plot(village, short.household, year) {
+        expect not exchanges(plan, year, concern, 2).is_empty()
+      }
+    }
+  }
 }
