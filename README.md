@@ -41,6 +41,23 @@ changes the village.
 - A column is in order of name, so where a card is dropped within it doesn't matter.
 - A plan has up to 20 years, and a rest up to 15. A printout has room for about 12.
 
+## What comes first
+
+A small harvest every year is better than a full share followed by nothing. A household's harvest
+from its own land comes before loans to others, pasture, grazing beside crops and bare stretches.
+Whatever concerns that leaves are still listed.
+
+- A **draft** first sows each household's own plots in turn, through all the years. It adds a second
+  plot in a year only if no other year would go without. Then it lends what the owners can spare,
+  and works on the other concerns.
+- A household with **no harvest**, and a plot of its own that could be sown with no sowing made too
+  soon, is always offered an exchange.
+- The search **passes over** an exchange that would sow, lend or graze a plot that its owner needs
+  in order to have any harvest in another year, unless it's just the sowing above.
+- An owner's land is offered as a **loan** only once its own share for that year is in the plan. So
+  in a new village, a household with no land is offered nothing until others have sown, or there's
+  a draft.
+
 ## The rules that it keeps
 
 These are proved of the code in site/src/rules and site/src/search, for every village:
@@ -62,7 +79,13 @@ These are proved of the code in site/src/rules and site/src/search, for every vi
 These are only tested:
 
 - Bare stretches, which are compared with a plain walk over generated villages, and the pasture total.
-- That exchanges are found, and that each improves the plan. The search can miss one that exists.
+- That exchanges are found, and that each improves the plan or sows a short household's own plot.
+  The search can miss one that exists.
+- That a new village's draft gives a harvest every year to each household whose own plots, sown in
+  turn, could, and its share if those plots are each that large. It's compared with every way of
+  sowing them, over generated villages.
+- That no draft leaves a household without a harvest while one of its unsown plots could be sown,
+  and the rest of "What comes first".
 - That the page draws and words what the rules say, and its dragging, forms, saving, files and undo.
 
 The largest village that was tried has 120 plots, 30 households and 10 years. There a move took

@@ -3,6 +3,7 @@
 import ../rules/exchange { Change }
 import ../rules/land { Year }
 import ../rules/review { Concern }
+import ./own_land
 import ./remedies
 import ./trial { Step, Trial }
 
@@ -18,12 +19,19 @@ pub data Chain { changes: List<Change>, cost: Int }
 
 data Trouble { year: Year, concern: Concern }
 
-// Returns chains that ease the concern and leave the whole plan better, with the best first.
+// Returns chains that ease the concern and leave the whole plan better, with the best first. A
+// household's sowing of its own plot is among them, whatever other concerns it raises.
 pub fn find(plan: Trial, year: Year, concern: Concern) -> List<Chain> {
   var trial = copy plan, found = List<Chain>()
   target = Trouble { year, concern }
   for at, opening in best_remedies(edit trial, target, []) {
     if at < openings_followed { found.append(follow(edit trial, plan, target, opening)) }
+  }
+
+  found.retain(chain => not own_land.costs_a_harvest(plan.village, chain.changes))
+  if concern is :short(short) and own_land.next_sowing(edit trial, year, short) is some(sowing) {
+    _ = trial.make(sowing)
+    found.push(Chain { changes: [sowing], cost: trial.burden() + effort(sowing) })
   }
 
   found.sorted_by(chain => chain.cost)

@@ -3,6 +3,7 @@ import ../rules/exchange { Change }
 import ../rules/land { Year }
 import ../rules/review { Concern, Subject }
 import ../rules/village { Village }
+import ./own_land
 import ./suggest
 import ./trial { Trial }
 
@@ -12,19 +13,24 @@ pub type Draft {
   // The concerns for which this pass over the years has found nothing.
   skipped: Set<(Year, Subject)> = Set(),
   has_improved: Bool = false,
+  is_first_pass: Bool = true,
 }
 
 pub fn Draft.new(village: Village) -> Draft { Draft { original: village, trial: Trial(village) } }
 
 // Works on one concern, so that the page can draw between steps. Returns false once a whole pass
-// has found nothing. That always comes, since each exchange lightens the plan's burden.
+// has found nothing. That always comes, since no exchange adds to what the households lack, and
+// each one either takes from that or lightens the plan's burden.
 pub fn Draft.advance(edit self) -> Bool {
   (year, concern) = @next_concern() else {
     @skipped = Set()
-    return replace(edit @has_improved, false)
+    goes_on = @has_improved or @is_first_pass
+    @has_improved = false
+    @is_first_pass = false
+    return goes_on
   }
 
-  [best] = suggest.exchanges(@trial, year, concern, 1) else {
+  best = @best_exchange(year, concern) else {
     @skipped.add((year, concern.subject()))
     return true
   }
@@ -33,6 +39,17 @@ pub fn Draft.advance(edit self) -> Bool {
 
   @has_improved = true
   true
+}
+
+// The first pass only mends early sowings and sows the households' own plots, so that each has what
+// its land can give in every year before the rest is lent or grazed.
+fn Draft.best_exchange(edit self, year: Year, concern: Concern) -> List<Change>? {
+  if @is_first_pass and concern is not :too_soon(_) {
+    :short(short) = concern else return none
+    return [try own_land.next_sowing(edit @trial, year, short)]
+  }
+
+  suggest.exchanges(@trial, year, concern, 1).first()
 }
 
 fn Draft.next_concern(self) -> (Year, Concern)? {

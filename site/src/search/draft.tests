@@ -1,6 +1,6 @@
 import ../example
-import ../rules/helpers { Sketch, could_sow_own_plot, village_from }
-import ../rules/land { Plot }
+import ../rules/helpers { Few, Sketch, add_household, add_plot, could_sow_own_plot, village_from }
+import ../rules/land { Plot, Rules }
 import ../rules/rest
 import ../rules/shares
 
@@ -74,4 +74,30 @@ test "no draft leaves a household without a harvest that its own plot could give
       expect shares.harvest(planned, id, year) > 0 or not could_sow_own_plot(planned, id, year)
     }
   }
+}
+
+test "small plots are sown together when there are enough of them for every year" {
+  var village = Village("Test", 2030, 6)
+  village.set_rules(Rules { rest_years: 1, least_pasture: 0 })
+  owner = add_household(edit village, "Owner", 100)
+  for was_just_sown in [false, false, true, true] {
+    id = add_plot(edit village, owner, 50, "")
+    if was_just_sown { village.set_last_sown(id, village.start - 1) }
+  }
+
+  expect remaining(drafted(village)).is_empty()
+}
+
+test "an owner with land for two rotations lends one of them" (sizes: [Few; 8], rest: Few) {
+  turn = 2 + rest % 3
+  var village = Village("Test", 2030, 8)
+  village.set_rules(Rules { rest_years: turn - 1, least_pasture: 0 })
+  _ = add_household(edit village, "Landless", 100)
+  owner = add_household(edit village, "Owner", 100)
+  for at in 0..2 * turn {
+    id = add_plot(edit village, owner, 100 + 10 * sizes[at], "")
+    village.set_last_sown(id, village.start - 1 - at % turn)
+  }
+
+  expect remaining(drafted(village)).is_empty()
 }

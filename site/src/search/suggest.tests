@@ -47,14 +47,22 @@ test "llamas that are moved away from a crop are found other pasture" {
   expect offered(village, 0)[0] == [(beside, 0, :resting), (away, 0, :grazed)]
 }
 
-test "every exchange eases its concern, and leaves the whole plan better" (sketch: Sketch) {
+fn only_sows_own_plot(village: Village, concern: Concern, changes: [Change]) -> Bool {
+  :short(short) = concern else return false
+  [only] = changes else return false
+  only.season == :sown and village.plot(only.plot).owner == short.household
+}
+
+test "every exchange eases its concern, and betters the plan or sows the household's own plot" (
+  sketch: Sketch,
+) {
   village = village_from(sketch)
   (plan, year) = (Trial(village), village.start + 2)
   for concern in plan.concerns_in(year) {
     for changes in exchanges(plan, year, concern, 2) {
       after = Trial(exchange.outcome(village, changes) else panic("it's safe"))
       expect after.left_of(year, concern) < plan.weight(concern)
-      expect after.burden() < plan.burden()
+      expect after.burden() < plan.burden() or only_sows_own_plot(village, concern, changes)
     }
   }
 }
@@ -95,4 +103,30 @@ test "a household with no harvest and a plot to sow is always offered an exchang
       }
     }
   }
+}
+
+test "two plots are offered at once only if that leaves no later year without a harvest" {
+  years = each(1, 2)
+  var village = quiet_village(years)
+  owner = add_household(edit village, "Owner", 100)
+  one = add_plot(edit village, owner, 50, "")
+  other = add_plot(edit village, owner, 50, "")
+  if years == 1 {
+    expect offered(village, 0)[0] == [(one, 0, :sown), (other, 0, :sown)]
+  }
+
+  if years == 2 {
+    expect offered(village, 0) == [[(one, 0, :sown)], [(other, 0, :sown)]]
+  }
+}
+
+test "a plot isn't offered as a loan while its owner's next harvest depends on it" {
+  var village = quiet_village(2)
+  landless = add_household(edit village, "Landless", 100)
+  owner = add_household(edit village, "Owner", 100)
+  _ = add_plot(edit village, owner, 100, "S.")
+  second = add_plot(edit village, owner, 100, "..")
+  expect offered(village, 0).is_empty()
+  _ = add_plot(edit village, owner, 100, ".S")
+  expect offered(village, 0)[0] == [(second, 0, :lent(landless))]
 }

@@ -1,0 +1,82 @@
+// What a household can harvest from its own plots. That comes before loans, pasture and wind, so it
+// isn't weighed against them.
+import ../rules/exchange { Change }
+import ../rules/land { HouseholdId, Rules, Season, Year }
+import ../rules/rest
+import ../rules/shares { Shortfall }
+import ../rules/village { Village }
+import ./trial { Trial }
+
+// The best of its own plots for a household that's short to sow. A household that has some harvest
+// keeps back the plots that its other years depend on. The trial is left as it was.
+pub fn next_sowing(edit trial: Trial, year: Year, short: Shortfall) -> Change? {
+  var ranked = List<((Bool, Int, Int, Int), Change)>()
+  for sowing in sowings(trial.village, short.household, year) {
+    step = trial.make(sowing)
+    burden = trial.burden()
+    trial.take_back(step)
+
+    // A plot that's enough always comes first. Of two that do as well, it's the one that was sown
+    // more recently, since the other is also free to be lent in an earlier year.
+    plot = trial.village.plot(sowing.plot)
+    spare = plot.area - (short.share - short.harvest)
+    last_sown = rest.last_sown_before(plot.seasons, year) else -1
+    ranked.push(((spare < 0, burden, -last_sown, spare.abs()), sowing))
+  }
+
+  ranked.sorted_by(it => it.0).map(it => it.1).first_where(sowing => {
+    short.harvest == 0 or not costs_a_harvest(trial.village, [sowing])
+  })
+}
+
+// Whether the changes sow, lend or graze a plot, and leave its owner more years with nothing to
+// sow.
+pub fn costs_a_harvest(village: Village, changes: [Change]) -> Bool {
+  after =
+    exchange.outcome(village, changes) else panic("the search changes only what's in the plan")
+  changes.any(change => {
+    owner = village.plot(change.plot).owner
+    change.season != :resting and empty_years(after, owner) > empty_years(village, owner)
+  })
+}
+
+// How many years would still have no harvest if the household sowed its own plots in turn. With
+// nothing planned ahead, one rested plot is as good as another, so it takes the first.
+fn empty_years(village: Village, household: HouseholdId) -> Int {
+  var own = village.plots.values().filter(plot => plot.owner == household), empty = 0
+  for year in village.start..village.end {
+    if shares.harvest(village, household, year) > 0 { continue }
+    if own.find_where(plot => can_sow(plot.seasons, year, village.rules)) is some(at) {
+      own[at].seasons[year] = :sown
+    } else {
+      empty += 1
+    }
+  }
+
+  empty
+}
+
+fn sowings(village: Village, household: HouseholdId, year: Year) -> List<Change> {
+  var found = List<Change>()
+  for id, plot in village.plots {
+    if plot.owner == household and can_sow(plot.seasons, year, village.rules) {
+      found.push(Change { plot: id, year, season: :sown })
+    }
+  }
+
+  found
+}
+
+// Whether an unsown plot can be sown without making that sowing, or a later one, too soon.
+fn can_sow(seasons: [Season], year: Year, rules: Rules) -> Bool {
+  if seasons[year].use() == :sown { return false }
+  var sown: List<Season> = seasons
+  sown[year] = :sown
+  for at in year..seasons.size {
+    if rest.is_too_soon(sown, at, rules) and not rest.is_too_soon(seasons, at, rules) {
+      return false
+    }
+  }
+
+  true
+}
