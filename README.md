@@ -47,13 +47,14 @@ A small harvest every year is better than a full share followed by nothing. A ho
 from its own land comes before loans to others, pasture, grazing beside crops and bare stretches.
 Whatever concerns that leaves are still listed.
 
-- A **draft** first sows each household's own plots in turn, through all the years. It adds a second
-  plot in a year only if no other year would go without. Then it lends what the owners can spare,
-  and works on the other concerns.
+- A **draft** first mends early sowings and sows each household's own plots in turn, through all the
+  years. It adds a second plot in a year only if no other year would go without. Then it lends what
+  the owners can spare, and works on the other concerns.
 - A household with **no harvest**, and a plot of its own that could be sown with no sowing made too
   soon, is always offered an exchange.
-- The search **passes over** an exchange that would sow, lend or graze a plot that its owner needs
-  in order to have any harvest in another year, unless it's just the sowing above.
+- Apart from that sowing, the search **passes over** an exchange that sows, lends or grazes a plot
+  and leaves its owner more years with no harvest and nothing to sow. It doesn't hold back a plot
+  that would only make another year's harvest larger.
 - An owner's land is offered as a **loan** only once its own share for that year is in the plan. So
   in a new village, a household with no land is offered nothing until others have sown, or there's
   a draft.
@@ -88,8 +89,9 @@ These are only tested:
   and the rest of "What comes first".
 - That the page draws and words what the rules say, and its dragging, forms, saving, files and undo.
 
-The largest village that was tried has 120 plots, 30 households and 10 years. There a move took
-about a quarter of a second, and a draft from nothing about two seconds.
+In a village of 120 plots, 30 households and 10 years, a move took about a quarter of a second, and
+a draft from nothing about two seconds. The largest that was tried has 20 years and too little land
+for the shares, and its draft took under 20 seconds.
 
 ## The code
 

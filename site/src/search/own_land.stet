@@ -29,8 +29,7 @@ pub fn next_sowing(edit trial: Trial, year: Year, short: Shortfall) -> Change? {
   })
 }
 
-// Whether the changes sow, lend or graze a plot, and leave its owner more years with nothing to
-// sow.
+// Whether the changes use a plot in a way that leaves its owner more years with no harvest.
 pub fn costs_a_harvest(village: Village, changes: [Change]) -> Bool {
   after =
     exchange.outcome(village, changes) else panic("the search changes only what's in the plan")
