@@ -1,16 +1,8 @@
 // Where the llamas graze, and the crops that they could walk into.
-import ./land { Border, PlotId, Use, Year }
+import ./land { PlotId, Use, Year }
 import ./village { Village }
 
 pub data Trespass { grazed: PlotId, sown: PlotId }
-
-spec fn joins(border: Border, one: PlotId, other: PlotId) -> Bool {
-  (border.one == one and border.other == other) or (border.one == other and border.other == one)
-}
-
-spec fn are_neighbors(village: Village, one: PlotId, other: PlotId) -> Bool {
-  any border in village.borders { joins(border, one, other) }
-}
 
 spec fn is_in_use(village: Village, id: PlotId, year: Year, use: Use) -> Bool {
   village.plots.get(id) is some(plot) and plot.seasons[year].use() == use
@@ -22,7 +14,7 @@ pub fn trespasses(village: Village, year: Year) -> List<Trespass> {
   claim every grazed: PlotId {
     every sown: PlotId {
       result.has(Trespass { grazed, sown })
-        == (are_neighbors(village, grazed, sown)
+        == (village.are_neighbors(grazed, sown)
           and is_in_use(village, grazed, year, :grazed)
           and is_in_use(village, sown, year, :sown))
     }
@@ -35,7 +27,7 @@ pub fn trespasses(village: Village, year: Year) -> List<Trespass> {
         == (is_in_use(village, it.grazed, year, :grazed)
           and is_in_use(village, it.sown, year, :sown)
           and any seen in village.borders {
-            not _rest.has(seen) and joins(seen, it.grazed, it.sown)
+            not _rest.has(seen) and seen.joins(it.grazed, it.sown)
           })
     }
 

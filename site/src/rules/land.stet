@@ -85,6 +85,10 @@ pub fn Border.between(one: PlotId, other: PlotId) -> Border {
   if Int(one) < Int(other) { Border { one, other } } else { Border { one: other, other: one } }
 }
 
+pub spec fn Border.joins(self, one: PlotId, other: PlotId) -> Bool {
+  (@one == one and @other == other) or (@one == other and @other == one)
+}
+
 pub fn Border.across_from(self, plot: PlotId) -> PlotId? {
   if @one == plot { @other } else if @other == plot { @one } else { none }
 }

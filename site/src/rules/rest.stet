@@ -49,6 +49,8 @@ pub fn is_too_soon(seasons: [Season], year: Year, rules: Rules) -> Bool {
 
 pub fn last_sown_before(seasons: [Season], year: Year) -> Year? {
   require year <= seasons.size
+  claim if result is some(last) { last < year and seasons[last].use() == :sown }
+  claim every later in 0..year { later <= (result else -1) or seasons[later].use() != :sown }
 
   seasons[..year].find_last_where(season => season.use() == :sown)
 }

@@ -4,6 +4,7 @@ import json { Json }
 import ./land {
   Border, Household, HouseholdId, Plot, PlotId, PositiveArea, Rules, Season, Spot, Use, Year,
 }
+import ./rest
 
 pub const max_planned_years = 20
 
@@ -52,11 +53,34 @@ fn is_known(season: Season, households: Map<HouseholdId, Household>) -> Bool {
   if season is :lent(to) { households.has(to) } else { true }
 }
 
+// What a season becomes once this household can't borrow the plot. It's still sown.
+spec fn unlent(season: Season, borrower: HouseholdId) -> Season {
+  if season is :lent(to) and to == borrower { :sown } else { season }
+}
+
+// The same plots are there in the same order, and each is as it was, apart from its seasons.
+pub spec fn are_the_same_plots(before: Map<PlotId, Plot>, after: Map<PlotId, Plot>) -> Bool {
+  after.keys() == before.keys() and every id, was in before {
+    after.get(id) is some(now) and now == Plot { ..was, seasons: now.seasons }
+  }
+}
+
+// No other plot is added, removed or changed.
+spec fn differ_only_at(id: PlotId, before: Map<PlotId, Plot>, after: Map<PlotId, Plot>) -> Bool {
+  every other: PlotId { other == id or after.get(other) == before.get(other) }
+}
+
 fn without_loans(seasons: [Season], borrower: HouseholdId) -> List<Season> {
   seasons.map(season => if season == :lent(borrower) { Season.sown } else { season })
 }
 
 pub fn Village.new(name: Str, first_year: CalendarYear, years: PlannedYears) -> Village {
+  claim result.calendar(result.start) == first_year and result.end - result.start == years
+  claim result.households.is_empty() and result.plots.is_empty()
+
+  // The record goes back far enough to hold any crop whose rest might not be over.
+  claim result.start >= land.max_rest_years
+
   Village {
     name,
     rules: Rules {},
@@ -93,7 +117,13 @@ pub fn Village.area_in(self, year: Year, use: Use) -> Int {
   area
 }
 
+pub spec fn Village.are_neighbors(self, one: PlotId, other: PlotId) -> Bool {
+  any border in @borders { border.joins(one, other) }
+}
+
 pub fn Village.neighbors(self, plot: PlotId) -> List<PlotId> {
+  claim every other: PlotId { result.has(other) == @are_neighbors(plot, other) }
+
   var found = List<PlotId>()
   for border in @borders {
     if border.across_from(plot) is some(other) { found.push(other) }
@@ -115,11 +145,26 @@ pub fn Village.plots_in(self, year: Year, use: Use) -> List<PlotId> {
   found
 }
 
-pub fn Village.rename(edit self, name: Str) { @name = name }
+pub fn Village.rename(edit self, name: Str) {
+  claim identical(self, Village { ..old self, name })
 
-pub fn Village.set_rules(edit self, rules: Rules) { @rules = rules }
+  @name = name
+}
+
+pub fn Village.set_rules(edit self, rules: Rules) {
+  claim identical(self, Village { ..old self, rules })
+
+  @rules = rules
+}
 
 pub fn Village.add_household(edit self, household: Household) -> HouseholdId {
+  claim not old @households.has(result) and @households.get(result) == household
+  claim every other: HouseholdId {
+    other == result or @households.get(other) == (old @households).get(other)
+  }
+
+  claim identical(self, Village { ..old self, households: @households, next_id: @next_id })
+
   id = HouseholdId(@next_id)
   @next_id += 1
   @households[id] = household
@@ -127,12 +172,35 @@ pub fn Village.add_household(edit self, household: Household) -> HouseholdId {
 }
 
 pub fn Village.change_household(edit self, id: HouseholdId, household: Household) {
+  claim succeeds == old @households.has(id)
+  claim if fails { identical(self, old self) } else { @households.get(id) == household }
+  claim every other: HouseholdId {
+    other == id or @households.get(other) == (old @households).get(other)
+  }
+
+  claim identical(self, Village { ..old self, households: @households })
+
   if not @households.has(id) { fail Refusal.no_such_household }
   @households[id] = household
 }
 
 // Any crop that was lent to the household goes back to its owner.
 pub fn Village.remove_household(edit self, id: HouseholdId) {
+  claim succeeds == every _, plot in old @plots { plot.owner != id }
+  claim if fails { identical(self, old self) } else { not @households.has(id) }
+  claim every other: HouseholdId {
+    other == id or @households.get(other) == (old @households).get(other)
+  }
+
+  claim if succeeds {
+    every plot, was in old @plots {
+      @plots[plot].seasons == was.seasons.map(season => unlent(season, id))
+    }
+  }
+
+  claim are_the_same_plots(old @plots, @plots)
+  claim identical(self, Village { ..old self, households: @households, plots: @plots })
+
   if @plots.any((_, plot) => plot.owner == id) { fail Refusal.owns_plots }
   for _, edit plot in @plots { plot.seasons = without_loans(plot.seasons, id) }
 
@@ -147,6 +215,20 @@ pub fn Village.add_plot(
   area: PositiveArea,
   spot: Spot,
 ) -> PlotId {
+  claim succeeds == @households.has(owner)
+  claim if fails { identical(self, old self) }
+  claim if succeeds {
+    not old @plots.has(result) and differ_only_at(result, old @plots, @plots)
+  }
+
+  claim if succeeds {
+    @plots.get(result) is some(plot)
+      and plot == Plot { name, owner, area, spot, seasons: plot.seasons }
+      and every season in plot.seasons { season == :resting }
+  }
+
+  claim identical(self, Village { ..old self, plots: @plots, next_id: @next_id })
+
   if not @households.has(owner) { fail Refusal.no_such_household }
   id = PlotId(@next_id)
   @next_id += 1
@@ -162,22 +244,62 @@ pub fn Village.change_plot(
   owner: HouseholdId,
   area: PositiveArea,
 ) {
+  claim succeeds == (old @plots.has(id) and @households.has(owner))
+  claim if fails { identical(self, old self) }
+  claim if succeeds and (old @plots).get(id) is some(was) {
+    @plots.get(id) is some(now)
+      and now == Plot { name, owner, area, spot: was.spot, seasons: now.seasons }
+      and now.seasons == was.seasons.map(season => unlent(season, owner))
+  }
+
+  claim differ_only_at(id, old @plots, @plots)
+  claim identical(self, Village { ..old self, plots: @plots })
+
   if not @households.has(owner) { fail Refusal.no_such_household }
   edit plot = @plots.get(id) else fail Refusal.no_such_plot
   plot = Plot { ..plot, name, owner, area, seasons: without_loans(plot.seasons, owner) }
 }
 
 pub fn Village.move_plot(edit self, id: PlotId, spot: Spot) {
+  claim succeeds == old @plots.has(id)
+  claim if fails { identical(self, old self) }
+  claim if (old @plots).get(id) is some(was) { @plots.get(id) == Plot { ..was, spot } }
+  claim differ_only_at(id, old @plots, @plots)
+  claim identical(self, Village { ..old self, plots: @plots })
+
   edit plot = @plots.get(id) else fail Refusal.no_such_plot
   plot.spot = spot
 }
 
 pub fn Village.remove_plot(edit self, id: PlotId) {
+  claim not @plots.has(id) and differ_only_at(id, old @plots, @plots)
+  claim every border: Border {
+    @borders.has(border) == (old @borders.has(border) and border.one != id and border.other != id)
+  }
+
+  claim identical(self, Village { ..old self, plots: @plots, borders: @borders })
+
   @borders.retain(border => border.across_from(id) is none)
   @plots.retain((other, _) => other != id)
 }
 
 pub fn Village.set_neighbors(edit self, plot: PlotId, neighbors: [PlotId]) {
+  claim succeeds == @plots.has(plot)
+  claim if fails { identical(self, old self) }
+
+  // Its neighbors are just the listed plots, and the borders between other plots stay.
+  claim if succeeds {
+    every other: PlotId {
+      @are_neighbors(plot, other) == (neighbors.has(other) and other != plot and @plots.has(other))
+    }
+  }
+
+  claim every border: Border {
+    border.one == plot or border.other == plot or @borders.has(border) == old @borders.has(border)
+  }
+
+  claim identical(self, Village { ..old self, borders: @borders })
+
   if not @plots.has(plot) { fail Refusal.no_such_plot }
   @borders.retain(border => border.across_from(plot) is none)
   for other in neighbors {
@@ -192,6 +314,7 @@ pub fn Village.set_season(edit self, id: PlotId, year: Year, season: Season) {
 
   // That plot changes in that year, and nothing else does.
   claim identical(self, Village { ..old self, plots: @plots })
+  claim are_the_same_plots(old @plots, @plots)
   claim every other, before in old @plots {
     @plots.get(other) is some(after) and every at in 0..@end {
       after.seasons[at]
@@ -205,18 +328,63 @@ pub fn Village.set_season(edit self, id: PlotId, year: Year, season: Season) {
   plot.seasons[year] = season
 }
 
+// What the record of a past year becomes, given when the plot's last crop really was.
+spec fn corrected(season: Season, year: Year, last_sown: Year?) -> Season {
+  if season.use() == :sown {
+    if year > (last_sown else -1) { :resting } else { season }
+  } else {
+    if year == last_sown { :sown } else { season }
+  }
+}
+
 // Records the last year before the plan in which a plot was sown, or that there was none.
 pub fn Village.set_last_sown(edit self, id: PlotId, last_sown: Year?) {
+  claim succeeds == old @plots.has(id)
+  claim if fails { identical(self, old self) }
+  claim if succeeds and (last_sown else -1) < @start {
+    rest.last_sown_before(@plots[id].seasons, @start) == last_sown
+  }
+
+  // The plan stays as it was, and so does all of the record that fits what she says.
+  claim if (old @plots).get(id) is some(was) {
+    every year, season in was.seasons {
+      @plots[id].seasons[year]
+        == if year < @start { corrected(season, year, last_sown) } else { season }
+    }
+  }
+
+  claim are_the_same_plots(old @plots, @plots) and differ_only_at(id, old @plots, @plots)
+  claim identical(self, Village { ..old self, plots: @plots })
+
   edit plot = @plots.get(id) else fail Refusal.no_such_plot
+  spec before = plot.seasons
   for year in 0..@start {
+    invariant every at, season in before {
+      plot.seasons[at] == if at < year { corrected(season, at, last_sown) } else { season }
+    }
+
     is_later = if last_sown is some(last) { year > last } else { true }
     if is_later and plot.seasons[year].use() == :sown { plot.seasons[year] = :resting }
     if year == last_sown and plot.seasons[year].use() != :sown { plot.seasons[year] = :sown }
   }
+
+  prove if last_sown is some(last) and last < @start { plot.seasons[last].use() == :sown }
+  prove every at in 0..@start { at <= (last_sown else -1) or plot.seasons[at].use() != :sown }
 }
 
 // Every plot is resting in the new year.
 pub fn Village.add_year(edit self) {
+  claim succeeds == (old @end - @start < max_planned_years)
+  claim if fails { identical(self, old self) }
+  claim if succeeds {
+    identical(self, Village { ..old self, plots: @plots, end: old @end + 1 })
+  }
+
+  claim are_the_same_plots(old @plots, @plots)
+  claim if succeeds {
+    every id, was in old @plots { @plots[id].seasons == was.seasons + [Season.resting] }
+  }
+
   if @end - @start == max_planned_years { fail Refusal.too_many_years }
   for _, edit plot in @plots { plot.seasons.push(:resting) }
 
@@ -224,6 +392,15 @@ pub fn Village.add_year(edit self) {
 }
 
 pub fn Village.drop_last_year(edit self) {
+  claim succeeds == (old @end - @start > 1)
+  claim if fails { identical(self, old self) }
+  claim if succeeds {
+    identical(self, Village { ..old self, plots: @plots, end: old @end - 1 })
+  }
+
+  claim are_the_same_plots(old @plots, @plots)
+  claim every id, was in old @plots { @plots[id].seasons == was.seasons[..@end] }
+
   if @end - @start == 1 { fail Refusal.only_year }
   for _, edit plot in @plots { plot.seasons.truncate(@end - 1) }
 
@@ -232,6 +409,19 @@ pub fn Village.drop_last_year(edit self) {
 
 // Moves the first year into the past, where it stays on record, and adds a year at the end.
 pub fn Village.close_year(edit self, year: Year) {
+  claim succeeds == (year == old @start)
+  claim if fails { identical(self, old self) }
+
+  // The plan moves on by one year, and each year keeps its number.
+  claim if succeeds {
+    identical(self, Village { ..old self, plots: @plots, start: old @start + 1, end: old @end + 1 })
+  }
+
+  claim are_the_same_plots(old @plots, @plots)
+  claim if succeeds {
+    every _, plot in @plots { plot.seasons[@end - 1] == :resting }
+  }
+
   // No sowing is forgotten, so no plot's rest is cut short.
   claim every id, before in old @plots {
     @plots.get(id) is some(after) and after.seasons[..old @end] == before.seasons

@@ -58,3 +58,34 @@ test "a plot that's given to its borrower is no longer lent" {
   village.change_plot(upper, "Upper", heir, 100)
   expect village.plot(upper).seasons[village.start] == :sown
 }
+
+test "a plot's last crop can be corrected without touching a closed year's grazing, or the plan" {
+  var (village, upper, lower) = two_plots()
+  first = village.start
+  village.set_season(upper, first, :grazed)
+  village.set_season(upper, first + 1, :sown)
+  village.set_season(lower, first, :sown)
+  village.close_year(first)
+  village.set_last_sown(upper, first - 1)
+  expect village.plot(upper).seasons[first - 1..]
+    == [:sown, :grazed, :sown, :resting, :resting, :resting]
+  expect village.plots_in(first, :sown) == [lower]
+}
+
+test "a year can be closed only once" {
+  var (village, _, _) = two_plots()
+  first = village.start
+  village.close_year(first)
+  expect village.close_year(first) fails :year_not_planned
+  expect village.calendar(village.start) == 2031 and village.calendar(village.end - 1) == 2034
+}
+
+test "a plan can grow to twenty years, and shrink to one" {
+  var (village, _, _) = two_plots()
+  for _ in 4..20 { village.add_year() }
+
+  expect village.add_year() fails :too_many_years
+  for _ in 1..20 { village.drop_last_year() }
+
+  expect village.drop_last_year() fails :only_year
+}
