@@ -7,6 +7,22 @@ import ./village { Refusal, Village }
 
 pub data Change { plot: PlotId, year: Year, season: Season }
 
+// What the last change to this plot in this year says, or none if no change names it.
+pub spec fn listed_season(changes: [Change], id: PlotId, year: Year) -> Season? {
+  last = try changes.last()
+  if last.plot == id and last.year == year { return last.season }
+  listed_season(changes[..changes.size - 1], id, year)
+}
+
+// The listed changes have been made, and no others.
+pub spec fn leads_to(before: Village, changes: [Change], after: Village) -> Bool {
+  after.differs_only_in_seasons(before) and every id, was in before.plots {
+    after.plots.get(id) is some(plot) and every year in 0..before.end {
+      plot.seasons[year] == (listed_season(changes, id, year) else was.seasons[year])
+    }
+  }
+}
+
 // Every crop in the new plan follows a complete rest, unless it was already there and already too
 // soon. That covers the later sowings that a change would spoil, and those that it would lend.
 pub spec fn keeps_the_rest(before: Village, after: Village) -> Bool {
@@ -44,12 +60,19 @@ pub spec fn lends_only_spare_land(before: Village, after: Village) -> Bool {
 
 // Returns the village as it would be, or none if a change names something that isn't in it.
 pub fn outcome(village: Village, changes: [Change]) -> Village? {
+  claim (result is not none) == every change in changes {
+    village.has_place_for(change.plot, change.year, change.season)
+  }
+
+  claim if result is some(after) { leads_to(village, changes, after) }
   claim if result is some(after) {
     after.start == village.start and after.end == village.end and after.rules == village.rules
   }
 
   var after = copy village
-  for change in changes {
+  for at, change in changes {
+    invariant leads_to(village, changes[..at], after)
+
     after.set_season(change.plot, change.year, change.season) catch _ { return none }
   }
 
@@ -121,6 +144,7 @@ fn spares_the_lenders(before: Village, after: Village) -> Bool {
 pub fn agree(edit village: Village, changes: [Change]) {
   claim succeeds == is_safe(old village, changes)
   claim if fails { identical(village, old village) }
+  claim if succeeds { leads_to(old village, changes, village) }
   claim if succeeds {
     keeps_the_rest(old village, village) and keeps_the_shares(old village, village)
   }

@@ -75,3 +75,17 @@ test "a loan is refused if its owner has fallen short since it was suggested" {
   village.set_season(village.plots.keys()[1], village.start, :resting)
   expect agree(edit village, [loan]) fails :no_longer_safe
 }
+
+test "an exchange makes its changes and no others, and the later of two for one year stands" {
+  var village = owner_of(["..g..", "S..S."])
+  agree(edit village, [set(village, 0, :grazed), set(village, 4, :grazed), set(village, 0, :sown)])
+  expect village == owner_of(["S.g.g", "S..S."])
+}
+
+test "an exchange that names a year outside the plan has no outcome, and is refused whole" {
+  var village = owner_of(["....."])
+  changes = [set(village, 0, :sown), set(village, 5, :grazed)]
+  expect outcome(village, changes) is none
+  expect agree(edit village, changes) fails :no_longer_safe
+  expect village == owner_of(["....."])
+}

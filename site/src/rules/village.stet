@@ -59,7 +59,7 @@ spec fn unlent(season: Season, borrower: HouseholdId) -> Season {
 }
 
 // The same plots are there in the same order, and each is as it was, apart from its seasons.
-pub spec fn are_the_same_plots(before: Map<PlotId, Plot>, after: Map<PlotId, Plot>) -> Bool {
+spec fn are_the_same_plots(before: Map<PlotId, Plot>, after: Map<PlotId, Plot>) -> Bool {
   after.keys() == before.keys() and every id, was in before {
     after.get(id) is some(now) and now == Plot { ..was, seasons: now.seasons }
   }
@@ -307,14 +307,23 @@ pub fn Village.set_neighbors(edit self, plot: PlotId, neighbors: [PlotId]) {
   }
 }
 
+// The plot, the year and any borrower are all in the village.
+pub spec fn Village.has_place_for(self, id: PlotId, year: Year, season: Season) -> Bool {
+  @plots.has(id) and @is_planned(year) and is_known(season, @households)
+}
+
+// The households, the plots, their borders, the rules and the years are all the same.
+pub spec fn Village.differs_only_in_seasons(self, before: Village) -> Bool {
+  identical(self, Village { ..before, plots: @plots }) and are_the_same_plots(before.plots, @plots)
+}
+
 // Any use may be planned, even a sowing that's too soon. The review of that year then names it.
 pub fn Village.set_season(edit self, id: PlotId, year: Year, season: Season) {
-  claim succeeds == (old @plots.has(id) and @is_planned(year) and is_known(season, @households))
+  claim succeeds == (old self).has_place_for(id, year, season)
   claim if fails { identical(self, old self) }
 
   // That plot changes in that year, and nothing else does.
-  claim identical(self, Village { ..old self, plots: @plots })
-  claim are_the_same_plots(old @plots, @plots)
+  claim @differs_only_in_seasons(old self)
   claim every other, before in old @plots {
     @plots.get(other) is some(after) and every at in 0..@end {
       after.seasons[at]
