@@ -36,6 +36,16 @@ pub spec fn keeps_the_rest(before: Village, after: Village) -> Bool {
   }
 }
 
+// Each sowing that's read out is of rested land, even if the plan already had it.
+pub spec fn lists_only_rested_land(changes: [Change], after: Village) -> Bool {
+  every change in changes {
+    change.season.use() != :sown
+      or (after.plots.get(change.plot) is some(plot)
+        and change.year < after.end
+        and rest.has_had_its_rest(plot.seasons, change.year, after.rules))
+  }
+}
+
 // In every year, each household has its share or at least as much as it had.
 pub spec fn keeps_the_shares(before: Village, after: Village) -> Bool {
   every id, household in before.households {
@@ -82,14 +92,21 @@ pub fn outcome(village: Village, changes: [Change]) -> Village? {
 pub fn is_safe(village: Village, changes: [Change]) -> Bool {
   claim result
     == (outcome(village, changes) is some(after)
+      and lists_only_rested_land(changes, after)
       and keeps_the_rest(village, after)
       and keeps_the_shares(village, after)
       and lends_only_spare_land(village, after))
 
   after = outcome(village, changes) else return false
-  spares_the_land(village, after)
+  changes.all(change => is_rested_for(change, after))
+    and spares_the_land(village, after)
     and spares_the_households(village, after)
     and spares_the_lenders(village, after)
+}
+
+fn is_rested_for(change: Change, after: Village) -> Bool {
+  change.season.use() != :sown
+    or rest.years_owed(after.plot(change.plot).seasons, change.year, after.rules) == 0
 }
 
 fn spares_the_land(before: Village, after: Village) -> Bool {
@@ -145,6 +162,7 @@ pub fn agree(edit village: Village, changes: [Change]) {
   claim succeeds == is_safe(old village, changes)
   claim if fails { identical(village, old village) }
   claim if succeeds { leads_to(old village, changes, village) }
+  claim if succeeds { lists_only_rested_land(changes, village) }
   claim if succeeds {
     keeps_the_rest(old village, village) and keeps_the_shares(old village, village)
   }

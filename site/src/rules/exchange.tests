@@ -89,3 +89,9 @@ test "an exchange that names a year outside the plan has no outcome, and is refu
   expect agree(edit village, changes) fails :no_longer_safe
   expect village == owner_of(["....."])
 }
+
+test "an exchange can't list a sowing that's too soon, even one that's already in the plan" {
+  village = owner_of(["SS..."])
+  expect not is_safe(village, [set(village, 1, :sown)])
+  expect is_safe(village, [set(village, 0, :sown)])
+}

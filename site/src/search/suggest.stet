@@ -13,6 +13,12 @@ pub fn exchanges(plan: Trial, year: Year, concern: Concern, most: Size) -> List<
       and exchange.lends_only_spare_land(plan.village, after)
   }
 
+  // Whatever the check says, no step of an exchange tells her to sow a plot that's still tired.
+  claim every changes in result {
+    exchange.outcome(plan.village, changes) is some(after)
+      and exchange.lists_only_rested_land(changes, after)
+  }
+
   var chosen = List<List<Change>>()
   for chain in chains.find(plan, year, concern) {
     if chosen.size == most { break }
