@@ -18,6 +18,13 @@ pub data PlotYear {
 }
 
 pub fn in_year(village: Village, id: PlotId, year: Year) -> PlotYear {
+  require year < village.end
+  spec seasons = village.plots[id].seasons
+  claim result.id == id and result.use == seasons[year].use()
+  claim result.rest_owed == rest.years_owed(seasons, year, village.rules)
+  claim result.is_too_soon == rest.is_too_soon(seasons, year, village.rules)
+  claim result.is_bare == wind.is_bare(seasons, year, village.rules)
+
   plot = village.plot(id)
   PlotYear {
     id,
@@ -37,6 +44,29 @@ pub fn PlotYear.readiness(self) -> Text {
   if @is_too_soon { return "Too soon by {words.years(@rest_owed)}" }
   if @use == :sown { return "Rested" }
   if @rest_owed == 0 { "Ready to sow" } else { "Needs {words.years(@rest_owed)}" }
+}
+
+// A card's advice, from the village to its very words.
+pub proof fn a_card_tells_the_truth(village: Village, id: PlotId, year: Year) {
+  require village.plots.has(id) and year < village.end
+
+  spec seasons = village.plots[id].seasons
+  spec is_sown = seasons[year].use() == :sown
+  spec is_rested = rest.has_had_its_rest(seasons, year, village.rules)
+  spec owed = rest.years_owed(seasons, year, village.rules)
+  spec advice = in_year(village, id, year).readiness()
+
+  claim (advice == "Ready to sow") == (is_rested and not is_sown)
+  claim (advice == "Rested") == (is_rested and is_sown)
+  claim if not is_rested and not is_sown { advice == "Needs {words.years(owed)}" }
+  claim if not is_rested and is_sown { advice == "Too soon by {words.years(owed)}" }
+
+  // However the rules count grazing, it never calls a plot ready too close to an earlier crop.
+  claim every earlier in 0..year {
+    if advice == "Ready to sow" and seasons[earlier].use() == :sown {
+      year - earlier > village.rules.rest_years
+    }
+  }
 }
 
 // What a screen reader is told in place of the drawing.

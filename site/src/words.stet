@@ -15,6 +15,7 @@ pub fn hectares(ares: Int) -> Text { "{number(ares)} ha" }
 
 pub fn years(count: Int) -> Text { count.with_noun("year", "years") }
 
+expect [1, 2, 15].map(years) == ["1 year", "2 years", "15 years"]
 expect [0, 5, 50, 100, 125, 123_456].map(number) == ["0", "0.05", "0.5", "1", "1.25", "1,234.56"]
 
 // Joins names as a sentence would.

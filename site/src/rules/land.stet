@@ -30,6 +30,9 @@ pub type Season = sown | lent(to: HouseholdId) | resting | grazed
 pub Season is Json
 
 pub fn Season.use(self) -> Use {
+  claim (result == :sown) == (self is :sown | :lent(_))
+  claim (result == :grazed) == (self is :grazed)
+
   match self {
     :sown | :lent(_) => :sown
     :resting => :resting

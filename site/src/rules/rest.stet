@@ -22,6 +22,11 @@ pub fn years_owed(seasons: [Season], year: Year, rules: Rules) -> Size {
   require year <= seasons.size
   claim (result == 0) == has_had_its_rest(seasons, year, rules)
   claim result <= rules.rest_years
+  claim if result > 0 {
+    last_sown_before(seasons, year) is some(last)
+      and result + seasons[last + 1..year].count(season => is_rest(season, rules))
+        == rules.rest_years
+  }
 
   var rested = 0
   for earlier in reverse 0..year {
@@ -31,6 +36,14 @@ pub fn years_owed(seasons: [Season], year: Year, rules: Rules) -> Size {
   }
 
   0
+}
+
+// What's owed is just enough. A plot that rests from now until `then` may be sown if it has waited
+// that long, and not a year sooner.
+pub proof fn what_is_owed_is_just_enough(seasons: [Season], now: Year, then: Year, rules: Rules) {
+  require now <= then <= seasons.size
+  require every year in now..then { seasons[year] == :resting }
+  claim has_had_its_rest(seasons, then, rules) == (then - now >= years_owed(seasons, now, rules))
 }
 
 pub fn is_too_soon(seasons: [Season], year: Year, rules: Rules) -> Bool {

@@ -1,5 +1,8 @@
 import test_tabs { css, open_tab }
 import ../pages { column, drag_to, open_village, open_year, small_village }
+import ../rules/helpers { add_household, add_plot }
+import ../rules/land { Rules }
+import ../rules/village { Village }
 
 with test_tabs
 
@@ -50,4 +53,17 @@ test "moving a lent plot within its column keeps the loan" {
   tab = open_village(village)
   tab.drag(css(".plot-card strong", text: "Alto"), css(".plot-card strong", text: "Duna"))
   expect tab.texts(css(".loan")) == ["Lent to Quispe"] and tab.is_disabled("Undo")
+}
+
+test "a card counts down to the year when its plot can be sown, skipping grazing that isn't rest" {
+  var village = Village("Llica", 2030, 5)
+  village.set_rules(Rules { rest_years: 2, grazing_is_rest: false })
+  _ = add_plot(edit village, add_household(edit village, "Mamani", 100), 100, "S.g..")
+  tab = open_village(village)
+  advice = ["Rested", "Needs 2 years", "Needs 1 year", "Needs 1 year", "Ready to sow"]
+  for offset, expected in advice {
+    open_year(tab, 2030 + offset)
+    expect tab.texts(css(".readiness")) == [expected]
+    expect (tab.count(css(".plot-card.ready")) == 1) == (offset == 0 or offset == 4)
+  }
 }
