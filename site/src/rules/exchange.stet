@@ -1,6 +1,6 @@
 // The check that every suggestion has to pass. The search that proposes them needs no proof, since
 // nothing that it finds is shown or applied unless it's safe.
-import ./land { PlotId, Season, Year }
+import ./land { PlotId, Rules, Season, Year }
 import ./rest
 import ./shares
 import ./village { Refusal, Village }
@@ -23,15 +23,19 @@ pub spec fn leads_to(before: Village, changes: [Change], after: Village) -> Bool
   }
 }
 
-// Every crop in the new plan follows a complete rest, unless it was already there and already too
-// soon. That covers the later sowings that a change would spoil, and those that it would lend.
+// A crop in this year follows a complete rest, unless it was already there and already too soon.
+pub spec fn is_fair_to_plot(was: [Season], now: [Season], year: Year, rules: Rules) -> Bool {
+  now[year].use() != :sown
+    or rest.has_had_its_rest(now, year, rules)
+    or (now[year] == was[year] and not rest.has_had_its_rest(was, year, rules))
+}
+
+// That holds of every plot in every planned year, which covers the later sowings that a change
+// would spoil, and those that it would lend.
 pub spec fn keeps_the_rest(before: Village, after: Village) -> Bool {
   every id, plot in after.plots {
     before.plots.get(id) is some(was) and every year in before.start..before.end {
-      plot.seasons[year].use() != :sown
-        or rest.has_had_its_rest(plot.seasons, year, before.rules)
-        or (plot.seasons[year] == was.seasons[year]
-          and not rest.has_had_its_rest(was.seasons, year, before.rules))
+      is_fair_to_plot(was.seasons, plot.seasons, year, before.rules)
     }
   }
 }

@@ -80,3 +80,29 @@ pub fn shortfalls(village: Village, year: Year) -> List<Shortfall> {
 
   found
 }
+
+// A household harvests no less, if no plot gives it less.
+pub proof fn no_crop_lost(before: Village, after: Village, household: HouseholdId, year: Year) {
+  require year < before.end and after.differs_only_in_seasons(before)
+  require every id, was in before.plots {
+    crop_for(household, was, year, before.rules)
+      <= crop_for(household, after.plots[id], year, before.rules)
+  }
+
+  claim crops_for(household, before, year) <= crops_for(household, after, year)
+
+  prove every at, id in before.plots.keys() {
+    before.plots.values()[at] == before.plots[id] and after.plots.values()[at] == after.plots[id]
+  }
+
+  spec less = before.plots.values().map(plot => crop_for(household, plot, year, before.rules))
+  spec more = after.plots.values().map(plot => crop_for(household, plot, year, before.rules))
+  sum_le_by_place(less, more)
+}
+
+proof fn sum_le_by_place(less: [Int], more: [Int]) {
+  require less.size == more.size and every at, term in less { term <= more[at] }
+  claim less.sum() <= more.sum()
+
+  if less.size > 0 { sum_le_by_place(less[1..], more[1..]) }
+}

@@ -1,7 +1,7 @@
 // What a household can harvest from its own plots. That comes before loans, pasture and wind, so it
 // isn't weighed against them.
 import ../rules/exchange { Change }
-import ../rules/land { HouseholdId, Rules, Season, Year }
+import ../rules/land { HouseholdId, PlotId, Rules, Season, Year }
 import ../rules/rest
 import ../rules/shares { Shortfall }
 import ../rules/village { Village }
@@ -55,9 +55,37 @@ fn empty_years(village: Village, household: HouseholdId) -> Int {
   empty
 }
 
+// The household sows a plot of its own that has no crop that year, and the check on exchanges
+// allows it.
+pub spec fn is_own_sowing(
+  village: Village,
+  household: HouseholdId,
+  year: Year,
+  sowing: Change,
+) -> Bool {
+  sowing.year == year
+    and sowing.season == :sown
+    and village.plots.get(sowing.plot) is some(plot)
+    and plot.owner == household
+    and year < village.end
+    and plot.seasons[year].use() != :sown
+    and exchange.is_safe(village, [sowing])
+}
+
 fn sowings(village: Village, household: HouseholdId, year: Year) -> List<Change> {
+  require village.is_planned(year)
+  claim every sowing: Change {
+    result.has(sowing) == is_own_sowing(village, household, year, sowing)
+  }
+
   var found = List<Change>()
   for id, plot in village.plots {
+    invariant every sowing: Change {
+      found.has(sowing)
+        == (not _rest.has(sowing.plot) and is_own_sowing(village, household, year, sowing))
+    }
+
+    proof if plot.seasons[year].use() != :sown { can_sow_just_when_safe(village, id, year) }
     if plot.owner == household and can_sow(plot.seasons, year, village.rules) {
       found.push(Change { plot: id, year, season: :sown })
     }
@@ -68,6 +96,16 @@ fn sowings(village: Village, household: HouseholdId, year: Year) -> List<Change>
 
 // Whether an unsown plot can be sown without making that sowing, or a later one, too soon.
 fn can_sow(seasons: [Season], year: Year, rules: Rules) -> Bool {
+  require year < seasons.size
+
+  // It's the same rule that every exchange is held to.
+  claim result
+    == (seasons[year].use() != :sown and every at in 0..seasons.size {
+      exchange.is_fair_to_plot(seasons, seasons.with_item_at(year, :sown), at, rules)
+    })
+
+  claim if result { rest.has_had_its_rest(seasons, year, rules) }
+
   if seasons[year].use() == :sown { return false }
   var sown: List<Season> = seasons
   sown[year] = :sown
@@ -78,4 +116,32 @@ fn can_sow(seasons: [Season], year: Year, rules: Rules) -> Bool {
   }
 
   true
+}
+
+// The search's quick test and the check on exchanges never disagree about a sowing.
+pub proof fn can_sow_just_when_safe(village: Village, id: PlotId, year: Year) {
+  require village.is_planned(year) and village.plots.has(id)
+  require village.plots[id].seasons[year].use() != :sown
+
+  spec sowing = Change { plot: id, year, season: :sown }
+  claim can_sow(village.plots[id].seasons, year, village.rules)
+    == exchange.is_safe(village, [sowing])
+
+  after = exchange.outcome(village, [sowing]) else return
+  prove after.plots[id].seasons == village.plots[id].seasons.with_item_at(year, :sown)
+  prove every other, was in village.plots {
+    other == id or after.plots[other].seasons == was.seasons
+  }
+
+  if not can_sow(village.plots[id].seasons, year, village.rules) { return }
+  prove exchange.keeps_the_rest(village, after)
+  prove exchange.lends_only_spare_land(village, after)
+  prove exchange.lists_only_rested_land([sowing], after)
+  prove every household: HouseholdId {
+    every at in village.start..village.end {
+      shares.crops_for(household, village, at) <= shares.crops_for(household, after, at)
+    }
+  } by {
+    shares.no_crop_lost(village, after, household, at)
+  }
 }
