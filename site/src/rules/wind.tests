@@ -57,3 +57,16 @@ test "the stretches are those that a walk over the bare plots finds" (sketch: Sk
     expect exposed_stretches(village, year) == expected
   }
 }
+
+test "two stretches become one when the last border joins them" {
+  var village = Village("Test", 2030, 2)
+  village.set_rules(Rules { largest_bare_stretch: 399 })
+  owner = add_household(edit village, "Owner", 1)
+  plots = List.filled_by(4, _ => add_plot(edit village, owner, 100, "S."))
+  village.set_neighbors(plots[0], [plots[1]])
+  village.set_neighbors(plots[3], [plots[2]])
+  expect exposed_stretches(village, village.start + 1).is_empty()
+
+  village.set_neighbors(plots[1], [plots[0], plots[3]])
+  expect exposed_stretches(village, village.start + 1) == [Stretch { plots, area: 400 }]
+}
