@@ -53,11 +53,43 @@ pub fn concerns(village: Village, year: Year) -> List<Concern> {
     result.has(:trespass(trespass)) == grazing.trespasses(village, year).has(trespass)
   }
 
+  claim every short: Shortfall {
+    result.has(:short(short)) == shares.shortfalls(village, year).has(short)
+  }
+
+  claim every stretch: Stretch {
+    result.has(:exposed(stretch)) == wind.exposed_stretches(village, year).has(stretch)
+  }
+
+  claim every grazed: Int {
+    result.has(:little_pasture(grazed))
+      == (grazed == village.area_in(year, :grazed) and grazed < village.rules.least_pasture)
+  }
+
   early_sowings(village, year).map(id => Concern.too_soon(id))
     + shares.shortfalls(village, year).map(short => Concern.short(short))
     + grazing.trespasses(village, year).map(trespass => Concern.trespass(trespass))
     + wind.exposed_stretches(village, year).map(stretch => Concern.exposed(stretch))
     + pasture_concerns(village, year)
+}
+
+// When the page says that a year has nothing to settle, each thing that it goes on to say is true.
+pub proof fn nothing_to_settle(village: Village, year: Year) {
+  require year < village.end and concerns(village, year).is_empty()
+  claim every id, household in village.households {
+    shares.crops_for(id, village, year) >= household.share
+  }
+
+  claim village.area_in(year, :grazed) >= village.rules.least_pasture
+  claim every border in village.borders {
+    (village.use_of(border.one, year), village.use_of(border.other, year)) is not (:grazed, :sown)
+      | (:sown, :grazed)
+  }
+
+  claim every id: PlotId {
+    wind.area_of(village, wind.stretch_around(village, year, id))
+      <= village.rules.largest_bare_stretch
+  }
 }
 
 fn early_sowings(village: Village, year: Year) -> List<PlotId> {
@@ -75,6 +107,8 @@ fn early_sowings(village: Village, year: Year) -> List<PlotId> {
 }
 
 fn pasture_concerns(village: Village, year: Year) -> List<Concern> {
+  require year < village.end
+
   grazed = village.area_in(year, :grazed)
   if grazed < village.rules.least_pasture { [:little_pasture(grazed)] } else { [] }
 }

@@ -31,3 +31,15 @@ test "a change to the first year makes a later sowing too soon, and then mends i
   village.set_season(plot, village.start, :grazed)
   expect not review_plan(village)[3].concerns.has(:too_soon(plot))
 }
+
+test "pasture that's just enough is no concern, and a bare plot that's grazed counts toward it" {
+  var village = Village("Test", 2030, 3)
+  village.set_rules(Rules { least_pasture: 150 })
+  owner = add_household(edit village, "Owner", 100)
+  _ = add_plot(edit village, owner, 100, "Sgg")
+  _ = add_plot(edit village, owner, 50, ".g.")
+  _ = add_plot(edit village, owner, 49, "..g")
+  expect review_plan(village)
+      .map(it => it.concerns.filter(concern => concern is :little_pasture(_)))
+    == [[:little_pasture(0)], [], [:little_pasture(149)]]
+}

@@ -44,6 +44,9 @@ pub fn harvest(village: Village, household: HouseholdId, year: Year) -> Int {
 // The area that's sown for a household too soon, and so isn't part of its harvest.
 pub fn uncounted(village: Village, household: HouseholdId, year: Year) -> Int {
   require year < village.end
+  claim result + crops_for(household, village, year)
+    == village.plots.values()
+      .sum(plot => if harvester(plot, year) == household { plot.area } else { 0 })
 
   village.plots.values().sum(plot => {
     is_theirs = harvester(plot, year) == household

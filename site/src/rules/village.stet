@@ -109,6 +109,10 @@ pub fn Village.household(self, id: HouseholdId) -> read Household {
 pub fn Village.use_of(self, id: PlotId, year: Year) -> Use { @plot(id).seasons[year].use() }
 
 pub fn Village.area_in(self, year: Year, use: Use) -> Int {
+  require year < @end
+  claim result
+    == @plots.values().sum(plot => if plot.seasons[year].use() == use { plot.area } else { 0 })
+
   var area = 0
   for _, plot in @plots {
     if plot.seasons[year].use() == use { area += plot.area }
