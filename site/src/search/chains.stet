@@ -22,19 +22,28 @@ data Trouble { year: Year, concern: Concern }
 // Returns chains that ease the concern and leave the whole plan better, with the best first. A
 // household's sowing of its own plot is among them, whatever other concerns it raises.
 pub fn find(plan: Trial, year: Year, concern: Concern) -> List<Chain> {
+  require plan.village.is_planned(year)
+  claim if concern is :short(short) and own_land.could_feed_itself(plan.village, year, short) {
+    result.any(chain => exchange.is_safe(plan.village, chain.changes))
+  }
+
   var trial = copy plan, found = List<Chain>()
+  own = own_sowing(edit trial, year, concern)
   target = Trouble { year, concern }
   for at, opening in best_remedies(edit trial, target, []) {
     if at < openings_followed { found.append(follow(edit trial, plan, target, opening)) }
   }
 
   found.retain(chain => not own_land.costs_a_harvest(plan.village, chain.changes))
-  if concern is :short(short) and own_land.next_sowing(edit trial, year, short) is some(sowing) {
-    _ = trial.make(sowing)
-    found.push(Chain { changes: [sowing], cost: trial.burden() + effort(sowing) })
-  }
+  if own is some(chain) { found.push(chain) }
 
   found.sorted_by(chain => chain.cost)
+}
+
+fn own_sowing(edit trial: Trial, year: Year, concern: Concern) -> Chain? {
+  :short(short) = concern else return none
+  sowing = try own_land.next_sowing(edit trial, year, short)
+  Chain { changes: [sowing], cost: trial.burden_with(sowing) + effort(sowing) }
 }
 
 // Returns each stage of one chain that's worth offering, and leaves the trial as it was.
@@ -69,9 +78,7 @@ fn best_remedies(edit trial: Trial, trouble: Trouble, made: [Change]) -> List<Ch
   for change in remedies.for_concern(trial.village, trouble.year, trouble.concern) {
     if tried.size == remedies_tried { break }
     if made.any(it => it.plot == change.plot and it.year == change.year) { continue }
-    step = trial.make(change)
-    tried.push((trial.burden() + effort(change), change))
-    trial.take_back(step)
+    tried.push((trial.burden_with(change) + effort(change), change))
   }
 
   tried.sorted_by(it => it.0).map(it => it.1)

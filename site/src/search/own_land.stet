@@ -10,11 +10,16 @@ import ./trial { Trial }
 // The best of its own plots for a household that's short to sow. A household that has some harvest
 // keeps back the plots that its other years depend on. The trial is left as it was.
 pub fn next_sowing(edit trial: Trial, year: Year, short: Shortfall) -> Change? {
+  require trial.village.is_planned(year)
+  claim identical(trial.village, old trial.village)
+  claim if result is some(sowing) { is_own_sowing(trial.village, short.household, year, sowing) }
+
+  // A household with no harvest is refused only if it has nothing that it could sow.
+  claim if result is none { not could_feed_itself(trial.village, year, short) }
+
   var ranked = List<((Bool, Int, Int, Int), Change)>()
   for sowing in sowings(trial.village, short.household, year) {
-    step = trial.make(sowing)
-    burden = trial.burden()
-    trial.take_back(step)
+    burden = trial.burden_with(sowing)
 
     // A plot that's enough always comes first. Of two that do as well, it's the one that was sown
     // more recently, since the other is also free to be lent in an earlier year.
@@ -70,6 +75,12 @@ pub spec fn is_own_sowing(
     and year < village.end
     and plot.seasons[year].use() != :sown
     and exchange.is_safe(village, [sowing])
+}
+
+// The household has no harvest, and a plot of its own that it could safely sow.
+pub spec fn could_feed_itself(village: Village, year: Year, short: Shortfall) -> Bool {
+  short.harvest == 0
+    and any sowing: Change { is_own_sowing(village, short.household, year, sowing) }
 }
 
 fn sowings(village: Village, household: HouseholdId, year: Year) -> List<Change> {

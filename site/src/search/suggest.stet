@@ -3,10 +3,12 @@ import ../rules/exchange { Change }
 import ../rules/land { Year }
 import ../rules/review { Concern }
 import ./chains
+import ./own_land
 import ./trial { Trial }
 
 // Returns the best exchanges for a concern, with no two that take the same way out.
 pub fn exchanges(plan: Trial, year: Year, concern: Concern, most: Size) -> List<List<Change>> {
+  require plan.village.is_planned(year)
   claim every changes in result { exchange.is_safe(plan.village, changes) }
   claim every changes in result {
     exchange.outcome(plan.village, changes) is some(after)
@@ -19,8 +21,17 @@ pub fn exchanges(plan: Trial, year: Year, concern: Concern, most: Size) -> List<
       and exchange.lists_only_rested_land(changes, after)
   }
 
+  // A household with no harvest, and a plot of its own to sow, is always offered something.
+  claim if concern is :short(short) and own_land.could_feed_itself(plan.village, year, short) {
+    most == 0 or not result.is_empty()
+  }
+
   var chosen = List<List<Change>>()
-  for chain in chains.find(plan, year, concern) {
+  found = chains.find(plan, year, concern)
+  for at, chain in found {
+    invariant not chosen.is_empty()
+      or every earlier in found[..at] { not exchange.is_safe(plan.village, earlier.changes) }
+
     if chosen.size == most { break }
     if chosen.any(earlier => chain.changes.has(earlier[0])) { continue }
 

@@ -21,8 +21,20 @@ pub fn Trial.new(village: Village) -> Trial {
   Trial { village, reviews: review.review_plan(village), usual_area }
 }
 
+// The burden that the plan would have with this change.
+pub fn Trial.burden_with(edit self, change: Change) -> Int {
+  claim identical(@village, old @village)
+
+  step = @make(change)
+  burden = @burden()
+  @take_back(step)
+  burden
+}
+
 // Only the years that the change reaches are reviewed again, which makes the search quick.
 pub fn Trial.make(edit self, change: Change) -> Step {
+  claim exchange.leads_to(old @village, [change], @village)
+
   before = copy @village.plot(change.plot).seasons
   @put(change)
   var replaced = List<Review>()
