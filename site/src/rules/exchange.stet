@@ -1,14 +1,21 @@
 // The check that every suggestion has to pass. The search that proposes them needs no proof, since
 // nothing that it finds is shown or applied unless it's safe.
-import ./land { PlotId, Rules, Season, Year }
+import ./land { HouseholdId, PlotId, Rules, Season, Year }
 import ./rest
 import ./shares
 import ./village { Refusal, Village }
+
+part proofs/exchange
 
 pub data Change { plot: PlotId, year: Year, season: Season }
 
 // What the last change to this plot in this year says, or none if no change names it.
 pub spec fn listed_season(changes: [Change], id: PlotId, year: Year) -> Season? {
+  claim if result is some(season) { changes.has(Change { plot: id, year, season }) }
+  claim if result is none {
+    every change in changes { change.plot != id or change.year != year }
+  }
+
   last = try changes.last()
   if last.plot == id and last.year == year { return last.season }
   listed_season(changes[..changes.size - 1], id, year)
@@ -70,6 +77,18 @@ pub spec fn lends_only_spare_land(before: Village, after: Village) -> Bool {
           and shares.crops_for(plot.owner, after, year) >= owner.share)
     }
   }
+}
+
+// Only the planned years differ, and all three rules are kept.
+pub spec fn is_fair_step(before: Village, after: Village) -> Bool {
+  after.differs_only_in_seasons(before)
+    and every id, was in before.plots {
+      after.plots.get(id) is some(plot)
+        and every year in 0..before.start { plot.seasons[year] == was.seasons[year] }
+    }
+    and keeps_the_rest(before, after)
+    and keeps_the_shares(before, after)
+    and lends_only_spare_land(before, after)
 }
 
 // Returns the village as it would be, or none if a change names something that isn't in it.

@@ -15,6 +15,8 @@ pub type Draft {
   has_improved: Bool = false,
   is_first_pass: Bool = true,
 }
+  // However many exchanges it has strung together, it keeps the rules that a single one has to.
+  claim exchange.is_fair_step(@original, @trial.village)
 
 pub fn Draft.new(village: Village) -> Draft { Draft { original: village, trial: Trial(village) } }
 
@@ -35,7 +37,10 @@ pub fn Draft.advance(edit self) -> Bool {
     return true
   }
 
-  for change in best { _ = @trial.make(change) }
+  spec before = @trial.village
+  @trial.make_all(best)
+  proof exchange.safe_changes_are_fair(before, best, @trial.village)
+  proof exchange.fair_steps_add_up(@original, before, @trial.village)
 
   @has_improved = true
   true
@@ -44,6 +49,9 @@ pub fn Draft.advance(edit self) -> Bool {
 // The first pass only mends early sowings and sows the households' own plots, so that each has what
 // its land can give in every year before the rest is lent or grazed.
 fn Draft.best_exchange(edit self, year: Year, concern: Concern) -> List<Change>? {
+  claim identical(@original, old @original) and identical(@trial.village, old @trial.village)
+  claim if result is some(changes) { exchange.is_safe(@trial.village, changes) }
+
   if @is_first_pass and concern is not :too_soon(_) {
     :short(short) = concern else return none
     return [try own_land.next_sowing(edit @trial, year, short)]
@@ -64,13 +72,24 @@ fn Draft.next_concern(self) -> (Year, Concern)? {
 
 // How the draft differs from the plan that it began with, a year at a time.
 pub fn Draft.changes(self) -> List<Change> {
+  claim exchange.leads_to(@original, result, @trial.village)
   claim exchange.is_safe(@original, result)
   claim exchange.outcome(@original, result) is some(after)
     and exchange.lends_only_spare_land(@original, after)
 
   var found = List<Change>()
   for year in @original.start..@original.end {
+    invariant every change: Change {
+      found.has(change) == (change.year < year and @is_new(change))
+    }
+
     for id, plot in @trial.village.plots {
+      invariant every change: Change {
+        found.has(change)
+          == (@is_new(change)
+            and (change.year < year or (change.year == year and not _rest.has(change.plot))))
+      }
+
       season = plot.seasons[year]
       if season != @original.plot(id).seasons[year] {
         found.push(Change { plot: id, year, season })
@@ -78,6 +97,37 @@ pub fn Draft.changes(self) -> List<Change> {
     }
   }
 
-  if not exchange.is_safe(@original, found) { panic("safe exchanges added up to an unsafe draft") }
+  proof differences_lead_to_it(self, found)
   found
+}
+
+// The draft has this season, where the plan that it began with had another.
+spec fn Draft.is_new(self, change: Change) -> Bool {
+  @original.is_planned(change.year)
+    and @original.plots.get(change.plot) is some(was)
+    and @trial.village.plots.get(change.plot) is some(plot)
+    and change.year < plot.seasons.size
+    and plot.seasons[change.year] == change.season
+    and was.seasons[change.year] != change.season
+}
+
+proof fn differences_lead_to_it(draft: Draft, changes: [Change]) {
+  require every change: Change { changes.has(change) == draft.is_new(change) }
+  claim exchange.leads_to(draft.original, changes, draft.trial.village)
+  claim exchange.is_safe(draft.original, changes)
+
+  prove every id, plot in draft.trial.village.plots {
+    every year in 0..draft.original.end {
+      plot.seasons[year]
+        == (exchange.listed_season(changes, id, year) else draft.original.plots[id].seasons[year])
+    }
+  } by {
+    prove changes.has(Change { plot: id, year, season: plot.seasons[year] })
+      or plot.seasons[year] == draft.original.plots[id].seasons[year]
+  }
+
+  prove exchange.leads_to(draft.original, changes, draft.trial.village)
+  prove every change in changes { draft.is_new(change) }
+
+  exchange.fair_changes_are_safe(draft.original, changes, draft.trial.village)
 }

@@ -47,6 +47,16 @@ pub fn Trial.make(edit self, change: Change) -> Step {
   Step { reverse: Change { ..change, season: before[change.year] }, reviews: replaced }
 }
 
+pub fn Trial.make_all(edit self, changes: [Change]) {
+  claim exchange.leads_to(old @village, changes, @village)
+
+  for at, change in changes {
+    invariant exchange.leads_to(old @village, changes[..at], @village)
+
+    _ = @make(change)
+  }
+}
+
 pub fn Trial.take_back(edit self, take step: Step) {
   @put(step.reverse)
   for earlier in take step.reviews { @reviews[earlier.year - @village.start] = earlier }
