@@ -1,7 +1,7 @@
 // Drafts a whole plan, by taking the best exchange for one concern after another.
 import ../rules/exchange { Change }
 import ../rules/land { Year }
-import ../rules/review { Concern, Subject }
+import ../rules/review { Concern, Review, Subject }
 import ../rules/village { Village }
 import ./own_land
 import ./suggest
@@ -9,7 +9,7 @@ import ./trial { Trial }
 
 pub type Draft {
   pub readonly original: Village,
-  pub readonly trial: Trial,
+  trial: Trial,
   // The concerns for which this pass over the years has found nothing.
   skipped: Set<(Year, Subject)> = Set(),
   has_improved: Bool = false,
@@ -18,12 +18,18 @@ pub type Draft {
   // However many exchanges it has strung together, it keeps the rules that a single one has to.
   claim exchange.is_fair_step(@original, @trial.village)
 
-pub fn Draft.new(village: Village) -> Draft { Draft { original: village, trial: Trial(village) } }
+pub fn Draft.new(village: Village) -> Draft {
+  claim identical(result.original, village)
+
+  Draft { original: village, trial: Trial(village) }
+}
 
 // Works on one concern, so that the page can draw between steps. Returns false once a whole pass
 // has found nothing. That always comes, since no exchange adds to what the households lack, and
 // each one either takes from that or lightens the plan's burden.
 pub fn Draft.advance(edit self) -> Bool {
+  claim identical(@original, old @original)
+
   (year, concern) = @next_concern() else {
     @skipped = Set()
     goes_on = @has_improved or @is_first_pass
@@ -70,10 +76,27 @@ fn Draft.next_concern(self) -> (Year, Concern)? {
   none
 }
 
+// The search's own count, to show while it works.
+pub fn Draft.concerns_left(self) -> Int { @trial.reviews.sum(it => it.concerns.size) }
+
+// What's still to settle. It's reviewed afresh, since the search's running reviews aren't proved.
+pub fn Draft.reviews(self) -> List<Review> {
+  claim result.size == @original.end - @original.start
+  claim every offset, it in result {
+    it.year == @original.start + offset and it.concerns == review.concerns(@trial.village, it.year)
+  }
+
+  review.review_plan(@trial.village)
+}
+
 // How the draft differs from the plan that it began with, a year at a time.
 pub fn Draft.changes(self) -> List<Change> {
   claim exchange.leads_to(@original, result, @trial.village)
+  claim exchange.outcome(@original, result) == @trial.village
   claim exchange.is_safe(@original, result)
+
+  // Each one listed is a real change, so none is undone by another.
+  claim every change in result { @is_new(change) }
   claim exchange.outcome(@original, result) is some(after)
     and exchange.lends_only_spare_land(@original, after)
 

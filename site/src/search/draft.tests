@@ -11,7 +11,7 @@ fn drafted(village: Village) -> Draft {
   draft
 }
 
-fn remaining(draft: Draft) -> List<Concern> { draft.trial.reviews.flat_map(it => it.concerns) }
+fn remaining(draft: Draft) -> List<Concern> { draft.reviews().flat_map(it => it.concerns) }
 
 fn emptied(take village: Village) -> Village {
   for id in village.plots.keys() {
@@ -32,6 +32,7 @@ test "a draft's changes lead to that draft, and it leaves nothing sown too soon"
   village = village_from(sketch)
   draft = drafted(village)
   expect exchange.outcome(village, draft.changes()) == draft.trial.village
+  expect draft.trial.reviews == draft.reviews()
   expect not remaining(draft).any(concern => concern is :too_soon(_))
 }
 

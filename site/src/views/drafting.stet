@@ -37,7 +37,7 @@ view DraftDialog(on.close) {
     var working = Draft(desk.village), paused_at = Clock.monotonic()
     while working.advance() {
       if Clock.monotonic() - paused_at < slice { continue }
-      @concerns_left = count_concerns(working.trial.reviews)
+      @concerns_left = working.concerns_left()
       await sleep(1ms)
       paused_at = Clock.monotonic()
     }
@@ -60,6 +60,7 @@ view DraftDialog(on.close) {
 
 view Outcome(done: Draft, on.close) {
   live changes = done.changes()
+  live reviews = done.reviews()
   live before = count_concerns(review.review_plan(done.original))
 
   if @changes.is_empty() {
@@ -69,11 +70,11 @@ view Outcome(done: Draft, on.close) {
     <footer><button on.click={on.close()}>"Close"</button></footer>
   } else {
     <p class="summary">
-      "With {@changes.size.with_noun("change", "changes")}, the plan goes from {@before.with_noun("concern", "concerns")} to {count_concerns(done.trial.reviews)}."
+      "With {@changes.size.with_noun("change", "changes")}, the plan goes from {@before.with_noun("concern", "concerns")} to {count_concerns(@reviews)}."
     </p>
     <p class="muted">"It sows only rested land, and takes from no household's share."</p>
     <ol class="draft-years" tabindex="0" aria-label="Changes by year">
-      for it in done.trial.reviews key it.year {
+      for it in @reviews key it.year {
         <DraftYear done={done} changes={@changes} year_review={it}/>
       }
     </ol>

@@ -1,4 +1,4 @@
-import test_tabs { BrowserTab, css }
+import test_tabs { BrowserTab, css, open_tab }
 import ../pages { Holding, new_village, open_village, uneven_holdings }
 import ../rules/helpers { add_household, add_plot }
 import ../rules/land { Rules, Spot }
@@ -135,4 +135,17 @@ test "a draft sows a household's only rested plot, and lists the concern that th
   expect tab.texts(css("button.tile")) == ["Sown", "Grazed"]
   expect agenda(tab)
     == ["2027 Apaza is 1.9 ha short.", "2027 Llamas on Bajo are beside the crop on Alto."]
+}
+
+test "a draft that's open starts over when another tab changes the plan" {
+  tab = open_village(half_planned())
+  tab.click("Draft all years")
+  other = open_tab("/?screen=years")
+  other.click("2031: Plot 2, resting")
+  other.click("Sow")
+  expect tab.is_visible("With 1 change, the plan goes from 1 concern to 0.")
+  expect tab.texts(css(".draft-years .step")) == ["Sow Plot 1"]
+  tab.click("Use this draft")
+  expect other.texts(css("button.tile"))
+    == ["Sown", "Resting", "Sown", "Resting", "Sown", "Resting"]
 }
