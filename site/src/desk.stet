@@ -58,7 +58,13 @@ pub fn set_season(plot: PlotId, year: Year, season: Season) {
   warn_of_later_years(year, before)
 }
 
-pub fn agree(changes: [Change]) -> ignorable Bool { change(it => exchange.agree(edit it, changes)) }
+pub fn agree(changes: [Change]) -> ignorable Bool {
+  claim never uses Village.set_season except [exchange.agree, example.village]
+  claim never uses exchange.outcome except [exchange.agree]
+  claim if result { exchange.agree(_, changes) returned _ }
+
+  change(it => exchange.agree(edit it, changes))
+}
 
 // A change can spoil a year that isn't on the screen, so she's told when it has.
 fn warn_of_later_years(changed: Year, before: [Review]) {

@@ -15,6 +15,12 @@ pub data Proposal {
 }
 
 pub fn describe(plan: Trial, year: Year, concern: Concern, changes: List<Change>) -> Proposal {
+  // What's read out is what would be agreed, a step for each change.
+  claim result.changes == changes and result.steps.size == changes.size
+  claim every at, change in changes {
+    result.steps[at] == step(plan.village, change, change.year != year)
+  }
+
   after = Trial(exchange.outcome(plan.village, changes) else panic("an exchange has an outcome"))
   Proposal {
     changes,
