@@ -1,4 +1,5 @@
 import ./pages { small_village }
+import ./rules/land { Rules }
 
 test "a proposal names its steps, what it settles, and what it spoils in a later year" {
   village = small_village()
@@ -35,4 +36,20 @@ test "a proposal counts the other concerns that it settles" {
   // Bajo is then rested for its next crop, which gives Mamani a harvest.
   changes: List<Change> = [Change { plot: bajo, year: village.start, season: :resting }]
   expect describe(plan, year, :too_soon(bajo), changes).benefit == "Settles this and 1 more."
+}
+
+test "a proposal says when a loan is taken back, and when a concern that's there gets worse" {
+  var village = small_village()
+  [_, _, _, duna, era] = village.plots.keys() else panic("there are five plots")
+  village.set_season(duna, village.start, :lent(village.households.keys()[0]))
+  village.set_rules(Rules { ..village.rules, least_pasture: 60 })
+  (plan, first) = (Trial(village), village.start)
+  changes: List<Change> = [
+    Change { plot: duna, year: first, season: :sown },
+    Change { plot: era, year: first, season: :resting },
+  ]
+
+  proposal = describe(plan, first, plan.concerns_in(first)[0], changes)
+  expect proposal.steps == ["Quispe takes back Duna", "Rest Era"]
+  expect proposal.drawbacks == ["But in 2030: The llamas have nowhere to graze."]
 }

@@ -130,3 +130,14 @@ test "a plot isn't offered as a loan while its owner's next harvest depends on i
   _ = add_plot(edit village, owner, 100, ".S")
   expect offered(village, 0)[0] == [(second, 0, :lent(landless))]
 }
+
+test "a plot isn't offered as pasture if that would cost its owner a later harvest" {
+  grazing_is_rest = each(true, false)
+  var village = quiet_village(2)
+  village.set_rules(Rules { rest_years: 1, grazing_is_rest, least_pasture: 100 })
+  owner = add_household(edit village, "Owner", 100)
+  _ = add_plot(edit village, owner, 100, "S.")
+  tired = add_plot(edit village, owner, 100, "..")
+  village.set_last_sown(tired, village.start - 1)
+  expect offered(village, 0).has([(tired, 0, :grazed)]) == grazing_is_rest
+}

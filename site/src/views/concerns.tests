@@ -91,3 +91,21 @@ test "a change that touches only its own year gives no warning about later ones"
   drag_to(tab, "Bajo", "grazed")
   expect headlines(tab).size == 2 and tab.count(css(".toast")) == 0
 }
+
+test "the crop at risk is the borrower's, if the plot is lent" {
+  var village = small_village()
+  village.set_season(village.plots.keys()[3], village.start, :lent(village.households.keys()[0]))
+  tab = open_village(village)
+  expect headlines(tab) == ["Quispe has no harvest", "Llamas on Era are beside the crop on Duna"]
+  expect details(tab)[1] == "The harvest at risk goes to Mamani."
+}
+
+test "an early sowing's rest so far leaves out grazing that doesn't count" {
+  var village = small_village()
+  village.set_rules(Rules { ..village.rules, grazing_is_rest: false })
+  village.set_season(village.plots.keys()[0], village.start + 1, :grazed)
+  tab = open_village(village)
+  open_year(tab, 2033)
+  expect details(tab)[0] == "It was sown in 2030, and has had 1 of its 2 years of rest."
+  expect tab.texts(css(".plot-card.too-soon strong")) == ["Alto"]
+}

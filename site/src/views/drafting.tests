@@ -149,3 +149,17 @@ test "a draft that's open starts over when another tab changes the plan" {
   expect other.texts(css("button.tile"))
     == ["Sown", "Resting", "Sown", "Resting", "Sown", "Resting"]
 }
+
+test "a draft shows every change of a year, and names every household that it leaves short" {
+  tab = open_village(new_village(["Apaza", "Mamani", "Quispe"], uneven_holdings))
+  tab.click("Draft all years")
+  expect tab.is_visible("With 12 changes, the plan goes from 18 concerns to 12.")
+  expect tab.texts(css(".draft-years .step")).chunks(4).map(two_years => two_years.join(", "))
+    == List.filled(3, "Sow Alto, Sow Cerro, Sow Bajo, Sow Duna")
+  expect tab.texts(css(".draft-years .left")).chunks(2).map(year => year.join(". "))
+    == six_times("Still to settle: Apaza is 0.5 ha short. Still to settle: Quispe has no harvest")
+
+  tab.click("Use this draft")
+  tab.click("All years")
+  expect harvests(tab) == six_times("0.5 ha, short") + six_times("1 ha") + six_times("0 ha, short")
+}
