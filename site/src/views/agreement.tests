@@ -28,3 +28,21 @@ test "a blank limit isn't taken for zero" {
   tab.click("Save")
   expect tab.is_visible("The least pasture has to be from 0 to 10,000 ha.")
 }
+
+test "saving the rules untouched changes none of them" {
+  var village = small_village()
+  village.set_rules(Rules {
+    rest_years: 7,
+    grazing_is_rest: false,
+    bare_years: 4,
+    largest_bare_stretch: 1,
+    least_pasture: 2,
+  })
+
+  tab = open_village(village)
+  tab.click("Village")
+  tab.click("Change the rules")
+  tab.click("Save")
+  expect tab.texts(css(".rules b")) == ["7 years", "doesn't count", "4 years", "0.01 ha", "0.02 ha"]
+  expect tab.is_disabled("Undo")
+}

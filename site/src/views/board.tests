@@ -67,3 +67,15 @@ test "a card counts down to the year when its plot can be sown, skipping grazing
     expect (tab.count(css(".plot-card.ready")) == 1) == (offset == 0 or offset == 4)
   }
 }
+
+test "a drag that was begun in one year isn't dropped in another" {
+  tab = open_village(small_village())
+  tab.point_at(css(".plot-card strong", text: "Bajo"), 5, 5)
+  tab.pointer_down()
+  tab.point_at(css(".column[data-use=grazed] ul"), 20, 20)
+  other = open_tab("/?screen=village")
+  other.click("Close 2030…")
+  other.click("Close the year")
+  tab.pointer_up()
+  expect tab.is_visible("To settle for 2031") and column(tab, "grazed") == ["Era"]
+}

@@ -1,5 +1,5 @@
 import test_tabs { becomes_true, css, open_blank_tab, open_tab }
-import ../pages { column, headlines, open_village, small_village }
+import ../pages { column, headlines, open_village, open_year, small_village }
 
 with test_tabs
 
@@ -63,4 +63,23 @@ test "a saved village that can't be read is reported" {
   tab.store(:local, "village", "not a village")
   tab.visit("/")
   expect tab.has_text(css("[role=alert].warning"), "couldn't be read")
+}
+
+test "a copy takes the village's place only if she says so, and opens at its first year" {
+  tab = open_village(small_village())
+  open_year(tab, 2032)
+  tab.click("Village")
+  var other = small_village()
+  other.rename("Salinas")
+  tab.add_file("Salinas.json", "application/json", json.encode(other).bytes)
+  tab.type(css("input[type=file]"), "Salinas.json")
+  expect becomes_true(10s, () => tab.is_visible("Open Salinas?"))
+  if each(false, true) {
+    tab.click("Open")
+    tab.click("Plan")
+    expect tab.is_visible("To settle for 2030") and tab.has_text(css("h1"), "Salinas")
+  } else {
+    tab.click("Cancel")
+    expect tab.has_text(css("h1"), "Llica") and tab.is_disabled("Undo")
+  }
 }

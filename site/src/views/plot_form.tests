@@ -80,3 +80,25 @@ test "a plot that another tab has removed isn't brought back by an open form" {
   expect tab.is_visible("That plot is no longer in the village.")
   expect row(other, 1) == "Cerro|Quispe|0.8 ha|2029|Duna"
 }
+
+test "a form doesn't erase the crop of a year that another tab closes while it's open" {
+  tab = open_register()
+  tab.click("Edit Alto")
+  other = open_tab("/?screen=village")
+  other.click("Close 2030…")
+  other.click("Close the year")
+  tab.click("Save")
+  expect row(tab, 0) == "Alto|Mamani|1.2 ha|2030|Bajo" and tab.is_disabled("Undo")
+}
+
+test "a last crop can be entered as far back as the longest rest" {
+  var village = small_village()
+  village.set_rules(land.Rules { ..village.rules, rest_years: 15 })
+  tab = open_village(village)
+  tab.click("Village")
+  tab.click("Edit Bajo")
+  tab.type("Last sown", "2015")
+  tab.click("Save")
+  tab.click("Plan")
+  expect tab.texts(css("[data-use=resting] .readiness")) == ["Needs 1 year", "Needs 15 years"]
+}

@@ -1,5 +1,6 @@
-import test_tabs { css }
+import test_tabs { css, open_tab }
 import ../pages { column, open_village, open_year, small_village }
+import ../rules/village { Village }
 
 with test_tabs
 
@@ -28,4 +29,30 @@ test "dropping the open year opens the one before, and one year always stays" {
   tab.click("Add 2031")
   tab.click("Plan")
   expect tab.is_visible("To settle for 2031") and column(tab, "resting").size == 5
+}
+
+test "two tabs that are both asked to close a year close only that one" {
+  first = open_village(small_village())
+  first.click("Village")
+  second = open_tab("/?screen=village")
+  for tab in [first, second] { tab.click("Close 2030…") }
+
+  for tab in [first, second] { tab.click("Close the year") }
+
+  expect second.is_visible("That year is no longer in the plan.")
+  expect first.is_visible("Planned from 2031 to 2034")
+}
+
+test "Undo goes back two hundred steps" {
+  set_time_limit(2m)
+  tab = open_village(Village("Llica", 2030, 1))
+  tab.click("Village")
+  for _ in 0..100 {
+    tab.click("Add 2031")
+    tab.click("Drop 2031")
+  }
+
+  for _ in 0..200 { tab.click("Undo") }
+
+  expect tab.is_disabled("Undo") and tab.is_visible("Planned for 2030")
 }
