@@ -94,10 +94,6 @@ pub proof fn no_crop_lost(before: Village, after: Village, household: HouseholdI
 
   claim crops_for(household, before, year) <= crops_for(household, after, year)
 
-  prove every at, id in before.plots.keys() {
-    before.plots.values()[at] == before.plots[id] and after.plots.values()[at] == after.plots[id]
-  }
-
   spec less = before.plots.values().map(plot => crop_for(household, plot, year, before.rules))
   spec more = after.plots.values().map(plot => crop_for(household, plot, year, before.rules))
   sum_le_by_place(less, more)

@@ -149,7 +149,6 @@ proof fn differences_lead_to_it(draft: Draft, changes: [Change]) {
       or plot.seasons[year] == draft.original.plots[id].seasons[year]
   }
 
-  prove exchange.leads_to(draft.original, changes, draft.trial.village)
   prove every change in changes { draft.is_new(change) }
 
   exchange.fair_changes_are_safe(draft.original, changes, draft.trial.village)

@@ -56,9 +56,6 @@ proof fn leader_marks_stretch(
 
   prove every other: PlotId { part.has(other) == (leader_of.get(other) == leader) }
   prove is_sheltered(village, year, part)
-  prove every other: PlotId {
-    are_joined(village, year, id, other) == (leader_of.get(other) == leader)
-  }
 
   filter_twice(village, year, leader_of, id, village.plots.keys())
 }
