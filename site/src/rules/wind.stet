@@ -74,7 +74,6 @@ pub fn exposed_stretches(village: Village, year: Year) -> List<Stretch> {
 
   var stretches = Map<PlotId, Stretch>()
   leader_of = leaders(village, year)
-  proof leaders_mark_stretches(village, year, leader_of)
   for id, leader in leader_of {
     invariant are_gathered(
       village,
@@ -88,39 +87,8 @@ pub fn exposed_stretches(village: Village, year: Year) -> List<Stretch> {
     stretch.area += village.plot(id).area
   }
 
-  prove every leader, stretch in stretches {
-    every id in stretch.plots {
-      leader_of.get(id) == leader and stretch.plots == stretch_around(village, year, id)
-    }
-  }
-
-  prove every id, leader in leader_of {
-    stretches.get(leader) is some(stretch) and stretch.plots.has(id)
-  }
-
-  prove every id: PlotId {
-    leader_of.has(id) or stretch_around(village, year, id).is_empty()
-  }
-
-  prove every at, stretch in stretches.values() {
-    leader_of.get(stretch.plots[0]) == stretches.keys()[at]
-  }
-
-  prove every at, stretch in stretches.values() {
-    every earlier in 0..at { stretches.values()[earlier].plots != stretch.plots }
-  }
-
   exposed = stretches.values().filter(stretch => stretch.area > village.rules.largest_bare_stretch)
-  prove every id, leader in leader_of {
-    stretches[leader].area == area_of(village, stretch_around(village, year, id))
-      and stretches.values().has(stretches[leader])
-  }
-
-  prove every id, leader in leader_of {
-    stretches[leader].area <= village.rules.largest_bare_stretch
-      or exposed.any(stretch => stretch.plots.has(id))
-  }
-
+  proof gathered_are_the_stretches(village, year, leader_of, stretches, exposed)
   exposed
 }
 

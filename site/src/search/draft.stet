@@ -94,11 +94,11 @@ pub fn Draft.changes(self) -> List<Change> {
   claim exchange.leads_to(@original, result, @trial.village)
   claim exchange.outcome(@original, result) == @trial.village
   claim exchange.is_safe(@original, result)
+  claim exchange.outcome(@original, result) is some(after)
+    and exchange.lends_only_spare_land(@original, after)
 
   // Each one listed is a real change, so none is undone by another.
   claim every change in result { @is_new(change) }
-  claim exchange.outcome(@original, result) is some(after)
-    and exchange.lends_only_spare_land(@original, after)
 
   var found = List<Change>()
   for year in @original.start..@original.end {

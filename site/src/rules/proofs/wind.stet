@@ -1,6 +1,7 @@
 // Why plots that share a leader are just those that make one stretch.
 part of wind
 
+// Each bare plot has a leader in its own stretch, and bare neighbors have the same one.
 spec fn are_leaders(village: Village, year: Year, leader_of: Map<PlotId, PlotId>) -> Bool {
   leader_of.keys() == village.plots.keys().filter(id => lies_bare(village, year, id))
     and every id: PlotId { leader_of.has(id) == lies_bare(village, year, id) }
@@ -16,6 +17,7 @@ spec fn led_by(leader: PlotId, leader_of: Map<PlotId, PlotId>, plots: [PlotId]) 
   plots.filter(id => leader_of.get(id) == leader)
 }
 
+// Each plot that's done is in its leader's group, and each group's area is right.
 spec fn are_gathered(
   village: Village,
   leader_of: Map<PlotId, PlotId>,
@@ -33,6 +35,67 @@ spec fn are_gathered(
   }
 }
 
+// Once every bare plot is with its leader, the groups over the limit are the exposed stretches.
+proof fn gathered_are_the_stretches(
+  village: Village,
+  year: Year,
+  leader_of: Map<PlotId, PlotId>,
+  stretches: Map<PlotId, Stretch>,
+  exposed: [Stretch],
+) {
+  require are_leaders(village, year, leader_of)
+  require are_gathered(village, leader_of, leader_of.keys(), stretches)
+  require exposed
+    == stretches.values().filter(stretch => stretch.area > village.rules.largest_bare_stretch)
+  claim every stretch in exposed {
+    stretch.area == area_of(village, stretch.plots)
+      and not stretch.plots.is_empty()
+      and every id in stretch.plots { stretch.plots == stretch_around(village, year, id) }
+  }
+
+  claim every at, stretch in exposed {
+    every earlier in exposed[..at] { earlier.plots != stretch.plots }
+  }
+
+  claim every id: PlotId {
+    exposed.any(stretch => stretch.plots.has(id))
+      == (area_of(village, stretch_around(village, year, id)) > village.rules.largest_bare_stretch)
+  }
+
+  leaders_mark_stretches(village, year, leader_of)
+  prove every leader, stretch in stretches {
+    every id in stretch.plots {
+      leader_of.get(id) == leader and stretch.plots == stretch_around(village, year, id)
+    }
+  }
+
+  prove every id, leader in leader_of {
+    stretches.get(leader) is some(stretch) and stretch.plots.has(id)
+  }
+
+  prove every id: PlotId {
+    leader_of.has(id) or stretch_around(village, year, id).is_empty()
+  }
+
+  prove every at, stretch in stretches.values() {
+    leader_of.get(stretch.plots[0]) == stretches.keys()[at]
+  }
+
+  prove every at, stretch in stretches.values() {
+    every earlier in 0..at { stretches.values()[earlier].plots != stretch.plots }
+  }
+
+  prove every id, leader in leader_of {
+    stretches[leader].area == area_of(village, stretch_around(village, year, id))
+      and stretches.values().has(stretches[leader])
+  }
+
+  prove every id, leader in leader_of {
+    stretches[leader].area <= village.rules.largest_bare_stretch
+      or exposed.any(stretch => stretch.plots.has(id))
+  }
+}
+
 proof fn leaders_mark_stretches(village: Village, year: Year, leader_of: Map<PlotId, PlotId>) {
   require are_leaders(village, year, leader_of)
   claim every id, leader in leader_of {
@@ -42,6 +105,7 @@ proof fn leaders_mark_stretches(village: Village, year: Year, leader_of: Map<Plo
   }
 }
 
+// The plots with one leader are a sheltered part, so no plot outside them is joined to them.
 proof fn leader_marks_stretch(
   village: Village,
   year: Year,
@@ -60,6 +124,7 @@ proof fn leader_marks_stretch(
   filter_twice(village, year, leader_of, id, village.plots.keys())
 }
 
+// Picking the bare plots, and then one leader's, keeps the village's order.
 proof fn filter_twice(
   village: Village,
   year: Year,
@@ -79,6 +144,7 @@ proof fn filter_twice(
   if ids.size > 0 { filter_twice(village, year, leader_of, id, ids[1..]) }
 }
 
+// A list that has two plots has at least their two areas.
 proof fn holds_both(village: Village, plots: [PlotId], one: PlotId, other: PlotId) {
   require one != other
   claim area_of(village, plots)
