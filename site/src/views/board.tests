@@ -36,6 +36,8 @@ test "a drag can be undone and redone" {
   expect column(tab, "grazed") == ["Era"] and tab.is_disabled("Undo")
   tab.press("ctrl+shift+z")
   expect column(tab, "grazed") == ["Alto", "Era"]
+  tab.press("ctrl+z")
+  expect column(tab, "grazed") == ["Era"]
 }
 
 test "two tabs share the plan, and neither can undo the other's work" {
