@@ -9,6 +9,12 @@ whose pages are experimental, and it has only been tried in Chromium.
     stet prove          # proves the claims
     stet release        # writes the site to site/dist
 
+## An open question
+
+Should a card say **Ready to sow** when sowing it would make a crop that's planned for a later year
+too soon? Today it does, since a card looks only at the rest that the plot has had. If she then sows
+it, the page says which later years that spoils. An exchange never suggests such a sowing.
+
 ## Using it
 
 A first visit shows a made-up village. **Start your own** replaces it.
@@ -34,6 +40,8 @@ changes the village.
   it counts toward nobody's share.
 - The assembly says whether **grazing counts as rest**. For a newly entered plot, every year between
   its last crop and the plan counts as rest. A year that's closed keeps its real use.
+- Setting a plot's **last crop** takes any later crop off its record, even a closed year's. A loan
+  becomes the owner's own crop if the borrower is removed, or is given the plot.
 - A plot is **bare** for an agreed number of years after a harvest, unless it's sown again. Bare
   neighbors make a **stretch**, which is a concern if it's over the agreed area. That can be a single
   large plot. A bare plot that's grazed still counts as pasture.
@@ -61,33 +69,62 @@ Whatever concerns that leaves are still listed.
 
 ## The rules that it keeps
 
-These are proved of the code in site/src/rules and site/src/search, for every village:
+### Proved
 
-- **Each plot has exactly one use each year.** Setting it leaves every other plot's and year's use
-  alone.
-- **No exchange sows a plot before its rest is complete,** or makes a later sowing too soon. Nor does
-  one take a household below its share in any year, or take anything from one that's short. The
-  search isn't proved: whatever it finds goes through a proved check, and again when it's agreed. A
-  whole draft is checked in the same way on every call.
-- **No exchange adds a loan unless the plot's owner then has its full share that year.** Passing a
-  loan to another borrower counts as adding one. This is part of the same check.
+These hold for every village. A proof covers the calls that return, so none says that the page can't
+panic, or that a draft ends.
+
+- **Each plot has exactly one use each year.** Setting it changes nothing else.
+- **Each edit does what it says, and no more.** That's adding, changing or removing a household or a
+  plot, and setting neighbors, a last crop, the rules or the plan's length. A refused edit changes
+  nothing. Closing a year moves the plan on by just one, and forgets no sowing.
+- **No exchange or draft sows a plot before its rest is complete,** or makes a later sowing too soon.
+  Nor does one take a household below its share in any year, or take anything from one that's short.
+- **No exchange or draft adds a loan unless the plot's owner then has its full share that year.**
+  Passing a loan to another borrower counts as adding one.
+- **Agreeing makes the listed changes and no others.** It's refused just when they no longer fit the
+  plan or those two rules, and then nothing changes.
+- **A draft's changes lead to just that draft,** and what it lists as still to settle is the review of
+  that plan.
+- **A household with no harvest is always offered an exchange,** if it has an unsown plot that could
+  be sown with no sowing made too soon. The search's test of that never disagrees with Agree's.
 - **Every planned year is reviewed from the plan as it stands,** so changing one rechecks all the
-  later ones. A sowing is flagged just when it's too soon, and closing a year forgets none.
+  later ones. A sowing is flagged just when it's too soon.
 - **A household is named just when it's below its own share,** whatever the others harvest. One for
   which nothing is sown is always named.
-- **Grazing beside a crop is flagged** at just the borders where it happens.
+- **Grazing beside a crop is flagged** at just the borders where it happens, and pasture just when
+  there's less than was agreed.
+- **A bare stretch is flagged just when it's over the limit.** It's named once, with all its plots
+  and its true area.
+- **A card says "Ready to sow" just when the plot is unsown and has had its rest.** Where it says
+  "Needs N years", resting for N years is enough, and fewer isn't. The wording of N is only tested.
 
-These are only tested:
+The compiler also checks every handler for this:
 
-- Bare stretches, which are compared with a plain walk over generated villages, and the pasture total.
-- That exchanges are found, and that each improves the plan or sows a short household's own plot.
-  The search can miss one that exists.
+- **A suggestion or a draft is applied only by way of Agree's check.** The saved village otherwise
+  changes only by a drag, a plot's menu, the Village screen, a new or opened village, Undo and Redo.
+  This rests on Stet's experimental model of a page, and doesn't say what those handlers pass.
+
+### Checked at run time
+
+- How the search chooses isn't proved. Each chain of changes that it finds goes through the proved
+  check before it's offered or drafted, and an exchange or a draft goes through it again when agreed.
+- A village that's read from storage or a file is refused if a plot lacks a use for some year, or it
+  names a plot or a household that isn't there.
+
+### Only tested
+
+- That any other exchange is found, and that each improves the plan or sows a short household's own
+  plot. The search can miss one that exists. The reviews that it keeps as it works are compared with
+  whole ones, over generated villages.
 - That a new village's draft gives a harvest every year to each household whose own plots, sown in
   turn, could, and its share if those plots are each that large. It's compared with every way of
   sowing them, over generated villages.
 - That no draft leaves a household without a harvest while one of its unsown plots could be sown,
   and the rest of "What comes first".
-- That the page draws and words what the rules say, and its dragging, forms, saving, files and undo.
+- That the page draws and words what the rules say, including an exchange's steps, its benefit and
+  its drawbacks, and that a button agrees to the exchange or draft that's shown beside it.
+- That the forms pass on what was typed, and dragging, saving, files, undo and two tabs at once.
 
 In a village of 120 plots, 30 households and 10 years, a move took about a quarter of a second, and
 a draft from nothing about two seconds. The largest that was tried has 20 years and too little land
@@ -98,6 +135,7 @@ for the shares, and its draft took under 20 seconds.
 | In site/src | |
 |-|-|
 | rules/ | The village, its concerns, and the check on exchanges |
+| rules/proofs/ | The longer proofs about those |
 | search/ | Finding exchanges and drafts |
 | map/ | The fields' outlines, and the drawings |
 | views/ | The screens and forms |
