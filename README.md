@@ -78,8 +78,9 @@ panic, or that a draft ends.
 - **Each edit does what it says, and no more.** That's adding, changing or removing a household or a
   plot, and setting neighbors, a last crop, the rules or the plan's length. A refused edit changes
   nothing. Closing a year moves the plan on by just one, and forgets no sowing.
-- **No exchange or draft sows a plot before its rest is complete,** or makes a later sowing too soon.
-  Nor does one take a household below its share in any year, or take anything from one that's short.
+- **No exchange or draft sows a plot before its rest is complete,** or makes a later sowing too
+  soon. Nor does one take a household below its share in any year, or take anything from one that's
+  short.
 - **No exchange or draft adds a loan unless the plot's owner then has its full share that year.**
   Passing a loan to another borrower counts as adding one.
 - **Agreeing makes the listed changes and no others.** It's refused just when they no longer fit the

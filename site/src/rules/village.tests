@@ -89,3 +89,12 @@ test "a plan can grow to twenty years, and shrink to one" {
 
   expect village.drop_last_year() fails :only_year
 }
+
+test "a village doesn't read back if it names a household or a plot that isn't there" {
+  var (village, upper, lower) = two_plots()
+  village.set_neighbors(upper, [lower])
+  text = json.encode(village)
+  expect json.try_decode<Village>(text) == village
+  expect json.try_decode<Village>(text.replace(`"owner":1`, `"owner":2`)) is none
+  expect json.try_decode<Village>(text.replace(`"other":3`, `"other":4`)) is none
+}
