@@ -1,5 +1,6 @@
 import ../rules/helpers { Sketch, add_household, add_plot, could_sow_own_plot, village_from }
 import ../rules/land { PlotId, Rules, Season }
+import ../rules/shares
 import ../rules/village { Village }
 
 fn quiet_village(years: Int) -> Village {
@@ -140,4 +141,32 @@ test "a plot isn't offered as pasture if that would cost its owner a later harve
   tired = add_plot(edit village, owner, 100, "..")
   village.set_last_sown(tired, village.start - 1)
   expect offered(village, 0).has([(tired, 0, :grazed)]) == grazing_is_rest
+}
+
+test "a landless household is offered its full share only if that leaves no later year without a harvest" {
+  years = each(1, 2)
+  var village = quiet_village(years)
+  landless = add_household(edit village, "Landless", 100)
+  owner = add_household(edit village, "Owner", 100)
+  for row in ["S", ".S"][..years] { _ = add_plot(edit village, owner, 100, row) }
+
+  for _ in 0..2 { _ = add_plot(edit village, owner, 50, "") }
+
+  (plan, year) = (Trial(village), village.start)
+  best = exchanges(plan, year, plan.concerns_in(year)[0], 1)[0]
+  after = exchange.outcome(village, best) else panic("it's safe")
+  expect shares.harvest(after, landless, year) == if years == 1 { 100 } else { 50 }
+}
+
+test "a household with no harvest is offered a small spare plot, though llamas graze beside it" {
+  var village = quiet_village(1)
+  village.set_rules(Rules { least_pasture: 100 })
+  landless = add_household(edit village, "Landless", 200)
+  owner = add_household(edit village, "Owner", 100)
+  _ = add_plot(edit village, owner, 100, "S")
+  spare = add_plot(edit village, owner, 10, ".")
+  pasture = add_plot(edit village, owner, 100, "g")
+  village.set_last_sown(pasture, village.start - 1)
+  village.set_neighbors(spare, [pasture])
+  expect offered(village, 0) == [[(spare, 0, :lent(landless))]]
 }

@@ -111,6 +111,30 @@ test "a draft gives a small harvest every year, and not a full share followed by
   expect agenda(tab) == every_year("Apaza is 0.5 ha short")
 }
 
+test "a draft lends a small plot every year, and not a full share followed by nothing" {
+  spare: List<Holding> = [
+    Holding { name: "Era", owner: "Mamani", area: 50 },
+    Holding { name: "Faja", owner: "Mamani", area: 50 },
+  ]
+
+  tab = use_draft(new_village(["Apaza", "Mamani"], two_hectares + spare))
+  expect harvests(tab) == six_times("0.5 ha, short") + six_times("1 ha")
+}
+
+test "a draft lends to a household with no harvest before one that's a little short" {
+  others: List<Holding> = [
+    Holding { name: "Era", owner: "Mamani", area: 100 },
+    Holding { name: "Faja", owner: "Mamani", area: 100 },
+    Holding { name: "Loma", owner: "Quispe", area: 95 },
+    Holding { name: "Pampa", owner: "Quispe", area: 95 },
+  ]
+
+  order = each(["Quispe", "Mamani", "Apaza"], ["Apaza", "Mamani", "Quispe"])
+  tab = use_draft(new_village(order, two_hectares + others))
+  expect loans(tab) == six_times("Lent to Apaza")
+  expect agenda(tab) == every_year("Quispe is 0.05 ha short")
+}
+
 // All that Apaza can sow is a tenth of a hectare, and it borders the only pasture.
 fn beside_the_llamas() -> Village {
   var village = Village("Llica", 2027, 1)
