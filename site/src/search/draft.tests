@@ -1,6 +1,6 @@
 import ../example
 import ../rules/helpers { Few, Sketch, add_household, add_plot, could_sow_own_plot, village_from }
-import ../rules/land { Plot, Rules }
+import ../rules/land { HouseholdId, Plot, Rules }
 import ../rules/rest
 import ../rules/shares
 
@@ -101,4 +101,71 @@ test "an owner with land for two rotations lends one of them" (sizes: [Few; 8], 
   }
 
   expect remaining(drafted(village)).is_empty()
+}
+
+// The most years, from this one on, in which one of these plots could be sown. It tries every way.
+fn most_years_sown(village: Village, plots: [Plot], year: Year) -> Int {
+  if year == village.end { return 0 }
+  var most = most_years_sown(village, plots, year + 1)
+  for at, plot in plots {
+    if rest.years_owed(plot.seasons, year, village.rules) > 0 { continue }
+    var sown: List<Plot> = plots
+    sown[at].seasons[year] = :sown
+    most = max(most, 1 + most_years_sown(village, sown, year + 1))
+  }
+
+  most
+}
+
+// Gives the household plots of this area, planned so that it sows one in every year.
+fn add_rotation(edit village: Village, owner: HouseholdId, area: Int) {
+  turn = village.rules.rest_years + 1
+  for first in 0..turn {
+    id = add_plot(edit village, owner, area, "")
+    village.set_last_sown(id, village.start + first - turn)
+    for year in village.start + first..village.end by turn { village.set_season(id, year, :sown) }
+  }
+}
+
+// Only the lender has land to spare. A household that's a little short would like it, and so would
+// the llamas.
+test "a draft feeds a landless household in as many years as the spare plots could" (
+  sketch: Sketch,
+  landless_at: Few,
+) {
+  var village = Village("Test", 2030, 5)
+  village.set_rules(village_from(sketch).rules)
+  ids = sketch.shares.map(share => add_household(edit village, "Household", 50 + 25 * share))
+  (landless, lender, nearly) =
+    (ids[landless_at % 3], ids[(landless_at + 1) % 3], ids[(landless_at + 2) % 3])
+
+  add_rotation(edit village, lender, village.household(lender).share)
+  add_rotation(edit village, nearly, village.household(nearly).share - 10)
+  var spare = List<Plot>()
+  for plot in sketch.plots[..3] {
+    id = add_plot(edit village, lender, 10 + 25 * plot.size, "")
+    village.set_last_sown(id, plot.last_sown.map(ago => village.start - 1 - ago))
+    village.set_neighbors(id, plot.neighbors.filter_map(at => village.plots.keys().get(at)))
+    spare.push(village.plot(id))
+  }
+
+  planned = drafted(village).trial.village
+  var fed = 0
+  for year in village.start..village.end {
+    if shares.harvest(planned, landless, year) > 0 { fed += 1 }
+  }
+
+  expect fed >= most_years_sown(village, spare, village.start)
+}
+
+test "no draft leaves a household without a harvest that a safe loan could give" (sketch: Sketch) {
+  planned = drafted(village_from(sketch)).trial.village
+  for id in planned.households.keys() {
+    for year in planned.start..planned.end {
+      if shares.harvest(planned, id, year) > 0 { continue }
+      for plot in planned.plots.keys() {
+        expect not exchange.is_safe(planned, [Change { plot, year, season: :lent(id) }])
+      }
+    }
+  }
 }
