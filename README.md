@@ -52,8 +52,9 @@ changes the village.
 ## What comes first
 
 A small harvest every year is better than a full share followed by nothing. A household's harvest
-from its own land comes before loans to others, pasture, grazing beside crops and bare stretches.
-Whatever concerns that leaves are still listed.
+from its own land comes first, and then a loan to a household that would have nothing. Both come
+before other loans, pasture, grazing beside crops and bare stretches. Whatever concerns that leaves
+are still listed.
 
 - A **draft** first mends early sowings and sows each household's own plots in turn, through all the
   years. It adds a second plot in a year only if no other year would go without. Then it lends what
@@ -63,6 +64,8 @@ Whatever concerns that leaves are still listed.
 - Apart from that sowing, the search **passes over** an exchange that sows, lends or grazes a plot
   and leaves its owner more years with no harvest and nothing to sow. It doesn't hold back a plot
   that would only make another year's harvest larger.
+- It also passes over one that uses up **spare land** which would have given some household its only
+  harvest of a year. It estimates that by lending the spare plots in turn, and offers those loans.
 - An owner's land is offered as a **loan** only once its own share for that year is in the plan. So
   in a new village, a household with no land is offered nothing until others have sown, or there's
   a draft.
@@ -121,8 +124,9 @@ The compiler also checks every handler for this:
 - That a new village's draft gives a harvest every year to each household whose own plots, sown in
   turn, could, and its share if those plots are each that large. It's compared with every way of
   sowing them, over generated villages.
-- That no draft leaves a household without a harvest while one of its unsown plots could be sown,
-  and the rest of "What comes first".
+- That a draft feeds one landless household in as many years as one lender's spare plots could.
+- That no draft leaves a household without a harvest while one of its unsown plots could be sown, or
+  a plot could safely be lent to it, and the rest of "What comes first".
 - That the page draws and words what the rules say, including an exchange's steps, its benefit and
   its drawbacks, and that a button agrees to the exchange or draft that's shown beside it.
 - That the forms pass on what was typed, and dragging, saving, files, undo and two tabs at once.

@@ -5,6 +5,7 @@ import ../rules/land { Year }
 import ../rules/review { Concern }
 import ./own_land
 import ./remedies
+import ./spare_land { Outlook }
 import ./trial { Step, Trial }
 
 const longest_chain = 4
@@ -20,7 +21,8 @@ pub data Chain { changes: List<Change>, cost: Int }
 data Trouble { year: Year, concern: Concern }
 
 // Returns chains that ease the concern and leave the whole plan better, with the best first. A
-// household's sowing of its own plot is among them, whatever other concerns it raises.
+// household's sowing of its own plot is among them, whatever other concerns it raises, and so is a
+// loan to a household that has no harvest and nothing to sow.
 pub fn find(plan: Trial, year: Year, concern: Concern) -> List<Chain> {
   require plan.village.is_planned(year)
   claim if concern is :short(short) and own_land.could_feed_itself(plan.village, year, short) {
@@ -34,7 +36,14 @@ pub fn find(plan: Trial, year: Year, concern: Concern) -> List<Chain> {
     if at < openings_followed { found.append(follow(edit trial, plan, target, opening)) }
   }
 
-  found.retain(chain => not own_land.costs_a_harvest(plan.village, chain.changes))
+  outlook = spare_land.outlook(plan.village)
+  if first_loan(edit trial, outlook, year, concern) is some(chain) { found.push(chain) }
+
+  found.retain(chain => {
+    not own_land.costs_a_harvest(plan.village, chain.changes)
+      and not outlook.is_spoiled_by(plan.village, chain.changes)
+  })
+
   if own is some(chain) { found.push(chain) }
 
   found.sorted_by(chain => chain.cost)
@@ -43,7 +52,16 @@ pub fn find(plan: Trial, year: Year, concern: Concern) -> List<Chain> {
 fn own_sowing(edit trial: Trial, year: Year, concern: Concern) -> Chain? {
   :short(short) = concern else return none
   sowing = try own_land.next_sowing(edit trial, year, short)
-  Chain { changes: [sowing], cost: trial.burden_with(sowing) + effort(sowing) }
+  alone(edit trial, sowing)
+}
+
+fn first_loan(edit trial: Trial, outlook: Outlook, year: Year, concern: Concern) -> Chain? {
+  :short(short) = concern else return none
+  alone(edit trial, try outlook.loan_to(short.household, year))
+}
+
+fn alone(edit trial: Trial, change: Change) -> Chain {
+  Chain { changes: [change], cost: trial.burden_with(change) + effort(change) }
 }
 
 // Returns each stage of one chain that's worth offering, and leaves the trial as it was.

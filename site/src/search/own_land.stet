@@ -106,7 +106,7 @@ fn sowings(village: Village, household: HouseholdId, year: Year) -> List<Change>
 }
 
 // Whether an unsown plot can be sown without making that sowing, or a later one, too soon.
-fn can_sow(seasons: [Season], year: Year, rules: Rules) -> Bool {
+pub fn can_sow(seasons: [Season], year: Year, rules: Rules) -> Bool {
   require year < seasons.size
 
   // It's the same rule that every exchange is held to.

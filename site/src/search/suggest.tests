@@ -54,7 +54,13 @@ fn only_sows_own_plot(village: Village, concern: Concern, changes: [Change]) -> 
   only.season == :sown and village.plot(only.plot).owner == short.household
 }
 
-test "every exchange eases its concern, and betters the plan or sows the household's own plot" (
+fn only_lends_a_first_plot(concern: Concern, changes: [Change]) -> Bool {
+  :short(short) = concern else return false
+  [only] = changes else return false
+  short.harvest == 0 and only.season == :lent(short.household)
+}
+
+test "every exchange eases its concern, and betters the plan or gives a crop that comes first" (
   sketch: Sketch,
 ) {
   village = village_from(sketch)
@@ -63,7 +69,9 @@ test "every exchange eases its concern, and betters the plan or sows the househo
     for changes in exchanges(plan, year, concern, 2) {
       after = Trial(exchange.outcome(village, changes) else panic("it's safe"))
       expect after.left_of(year, concern) < plan.weight(concern)
-      expect after.burden() < plan.burden() or only_sows_own_plot(village, concern, changes)
+      expect after.burden() < plan.burden()
+        or only_sows_own_plot(village, concern, changes)
+        or only_lends_a_first_plot(concern, changes)
     }
   }
 }

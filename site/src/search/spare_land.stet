@@ -1,0 +1,98 @@
+// What the land that its owners can spare could do for the households with no harvest. That comes
+// before larger harvests, pasture and wind, so it isn't weighed against them.
+import ../rules/exchange { Change }
+import ../rules/land { HouseholdId, Plot, PlotId, Year }
+import ../rules/rest
+import ../rules/shares
+import ../rules/village { Village }
+import ./own_land
+
+// The loans that would give a harvest, and how often a household would still have none.
+pub data Outlook { loans: List<Change>, empty_years: Int }
+
+// Looks ahead as if each household with no harvest sowed its own plots in turn, and then borrowed
+// one plot for each year that's left.
+pub fn outlook(village: Village) -> Outlook {
+  var ahead = copy village, found = Outlook { loans: [], empty_years: 0 }
+  for year in village.start..village.end { sow_own_plots(edit ahead, year) }
+
+  for year in village.start..village.end { lend_spare_plots(edit ahead, year, edit found) }
+
+  found
+}
+
+// Whether the changes use up land that some household's only harvest of a year depends on.
+pub fn Outlook.is_spoiled_by(self, village: Village, changes: [Change]) -> Bool {
+  if changes.all(change => change.season == :resting) { return false }
+  after =
+    exchange.outcome(village, changes) else panic("the search changes only what's in the plan")
+  outlook(after).empty_years > @empty_years
+}
+
+pub fn Outlook.loan_to(self, household: HouseholdId, year: Year) -> Change? {
+  @loans.first_where(loan => loan.year == year and loan.season == :lent(household))
+}
+
+fn sow_own_plots(edit village: Village, year: Year) {
+  harvests = harvests_in(village, year)
+  for household, harvest in harvests {
+    if harvest > 0 { continue }
+    plot = village.plots.keys().first_where(id => {
+      village.plot(id).owner == household
+        and own_land.can_sow(village.plot(id).seasons, year, village.rules)
+    }) else continue
+
+    put(edit village, Change { plot, year, season: :sown })
+  }
+}
+
+fn lend_spare_plots(edit village: Village, year: Year, edit found: Outlook) {
+  var harvests = harvests_in(village, year)
+  var waiting = harvests.keys().filter(household => harvests[household] == 0).reversed()
+  if waiting.is_empty() { return }
+
+  // The plot that's next due to be sown goes first, since the others can still be lent later.
+  for id in village.plots.keys().sorted_by(id => next_crop(village.plot(id), year)) {
+    plot = village.plot(id)
+    if not can_spare(village, plot, year, harvests) { continue }
+    borrower = waiting.pop() else break
+    if shares.harvester(plot, year) is some(lender) { harvests[lender] -= plot.area }
+
+    loan = Change { plot: id, year, season: :lent(borrower) }
+    put(edit village, loan)
+    found.loans.push(loan)
+  }
+
+  found.empty_years += waiting.size
+}
+
+// The plot has rested, and neither its owner nor whoever has its crop would be short without it.
+fn can_spare(village: Village, plot: Plot, year: Year, harvests: Map<HouseholdId, Int>) -> Bool {
+  if harvests[plot.owner] < village.household(plot.owner).share { return false }
+  if rest.years_owed(plot.seasons, year, village.rules) > 0 { return false }
+  lender =
+    shares.harvester(plot, year) else return own_land.can_sow(plot.seasons, year, village.rules)
+
+  harvests[lender] - plot.area >= village.household(lender).share
+}
+
+fn next_crop(plot: Plot, year: Year) -> Int {
+  plot.seasons[year..].find_where(season => season.use() == :sown) else plot.seasons.size
+}
+
+// Every household's harvest, from one pass over the plots.
+fn harvests_in(village: Village, year: Year) -> Map<HouseholdId, Int> {
+  var harvests = Map.of(village.households.keys(), household => (household, 0))
+  for _, plot in village.plots {
+    household = shares.harvester(plot, year) else continue
+    if not rest.is_too_soon(plot.seasons, year, village.rules) { harvests[household] += plot.area }
+  }
+
+  harvests
+}
+
+fn put(edit village: Village, change: Change) {
+  village.set_season(change.plot, change.year, change.season) catch _ {
+    panic("the search changes only what's in the plan")
+  }
+}
