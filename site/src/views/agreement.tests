@@ -1,4 +1,4 @@
-import test_tabs { css }
+import test_tabs { css, open_tab }
 import ../pages { headlines, open_village, open_year, small_village }
 
 with test_tabs
@@ -45,4 +45,17 @@ test "saving the rules untouched changes none of them" {
   tab.click("Save")
   expect tab.texts(css(".rules b")) == ["7 years", "doesn't count", "4 years", "0.01 ha", "0.02 ha"]
   expect tab.is_disabled("Undo")
+}
+
+test "an open form doesn't put back the shorter rest that another tab has replaced" {
+  tab = open_village(small_village())
+  tab.click("Village")
+  tab.click("Change the rules")
+  other = open_tab("/?screen=village")
+  other.click("Change the rules")
+  other.type("Rest between crops", "4 years")
+  other.click("Save")
+  tab.type("Least pasture, in hectares", "1")
+  tab.click("Save")
+  expect other.texts(css(".rules b"))[0] == "4 years"
 }

@@ -102,3 +102,18 @@ test "a last crop can be entered as far back as the longest rest" {
   tab.click("Plan")
   expect tab.texts(css("[data-use=resting] .readiness")) == ["Needs 1 year", "Needs 15 years"]
 }
+
+test "an open form doesn't erase the last crop and the border that another tab has entered" {
+  tab = open_register()
+  tab.click("Edit Alto")
+  tab.type("Name", "Alto Norte")
+  other = open_tab("/?screen=village")
+  other.click("Edit Alto")
+  other.type("Last sown", "2029")
+  other.type(css("#neighbors"), "er")
+  other.click(role(:option, "Era"))
+  other.click("Save")
+  tab.click("Save")
+  expect row(other, 0) == "Alto|Mamani|1.2 ha|2029|Bajo, Era"
+  expect tab.value("Name") == "Alto Norte"
+}

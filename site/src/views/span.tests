@@ -56,3 +56,16 @@ test "Undo goes back two hundred steps" {
 
   expect tab.is_disabled("Undo") and tab.is_visible("Planned for 2030")
 }
+
+test "a year isn't closed in a village that another tab has started since she was asked" {
+  tab = open_village(small_village())
+  tab.click("Village")
+  tab.click("Close 2030…")
+  other = open_tab("/?screen=village")
+  other.click("Start a new village")
+  other.type("Name", "Salinas")
+  other.type("First year to plan", "2040")
+  other.click("Save")
+  tab.click("Close the year")
+  expect other.is_visible("Planned from 2040 to 2045")
+}
