@@ -29,7 +29,7 @@ A first visit shows a made-up village. **Start your own** replaces it.
 - **All years** has the whole plan on one sheet, to edit or print.
 
 Undo and Redo (Ctrl+Z and Ctrl+Shift+Z) go back 200 steps, until the page is reloaded or another tab
-changes the village.
+changes the village. A form isn't saved if another tab has changed what it shows since it was opened.
 
 ## Where the brief was silent
 

@@ -47,6 +47,22 @@ pub fn change(make_change: pure fn(edit Village) fails Refusal) -> ignorable Boo
   true
 }
 
+// Another tab can work while a form or a question is open. `seen` is what `look` gave when it
+// opened, and the change is refused unless that's still so.
+pub fn change_as_seen<T: Equal + Copy>(
+  seen: T,
+  look: pure fn(Village) -> T,
+  make_change: pure fn(edit Village) fails Refusal,
+) -> ignorable Bool {
+  change(it => {
+    is_as_seen = look(it) == seen
+
+    // The change's own refusal comes first, since it says more.
+    make_change(edit it)
+    if not is_as_seen { fail Refusal.out_of_date }
+  })
+}
+
 pub fn replace_village(other: Village) {
   change(it => it = other)
   @chosen_year = 0

@@ -47,6 +47,7 @@ pub table Refusal   | message: Str {
   too_many_years    | "The plan can't be any longer."
   only_year         | "The plan needs at least one year."
   no_longer_safe    | "The plan has changed, and that exchange no longer fits it."
+  out_of_date       | "Another tab has changed this, so nothing was saved. Open it again to see it."
 }
 
 fn is_known(season: Season, households: Map<HouseholdId, Household>) -> Bool {

@@ -2,6 +2,7 @@
 import ../desk
 import ../entries { Hectares }
 import ../rules/land { Rules }
+import ../rules/village { Village }
 import ../words
 import ./forms { AreaField, FormDialog }
 
@@ -38,7 +39,10 @@ pub view Agreement() {
   </section>
 }
 
+fn seen_in(village: Village) -> (Text, Rules) { (village.name, village.rules) }
+
 view RulesForm(on.close) {
+  var seen = seen_in(desk.village)
   var name = desk.village.name
   var rest_years = desk.village.rules.rest_years
   var grazing_is_rest = desk.village.rules.grazing_is_rest
@@ -62,12 +66,12 @@ view RulesForm(on.close) {
       return
     }
 
-    desk.change(it => {
+    is_saved = desk.change_as_seen(@seen, seen_in, it => {
       it.rename(village_name)
       it.set_rules(rules)
     })
 
-    on.close()
+    if is_saved { on.close() }
   }
 
   <FormDialog

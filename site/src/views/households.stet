@@ -5,6 +5,7 @@ import extra/data_table
 import ../desk
 import ../entries { Hectares }
 import ../rules/land { Household, HouseholdId }
+import ../rules/village { Village }
 import ../words
 import ./forms { AreaField, FormDialog }
 
@@ -70,21 +71,26 @@ pub view Households() {
   </section>
 }
 
-fn find(id: HouseholdId?) -> Household? { desk.village.households.get(try id) }
+fn find(village: Village, id: HouseholdId?) -> Household? { village.households.get(try id) }
 
-fn store(id: HouseholdId?, household: Household) -> Bool {
-  desk.change(it => {
-    if id is some(known) {
-      it.change_household(known, household)
-    } else {
-      _ = it.add_household(household)
-    }
-  })
+fn store(id: HouseholdId?, seen: Household?, household: Household) -> Bool {
+  desk.change_as_seen(
+    seen,
+    it => find(it, id),
+    it => {
+      if id is some(known) {
+        it.change_household(known, household)
+      } else {
+        _ = it.add_household(household)
+      }
+    },
+  )
 }
 
 view HouseholdForm(id: HouseholdId?, on.close) {
-  var name: Text = find(id)?.name else ""
-  var share: Hectares? = find(id).map(household => entries.hectares(household.share))
+  var seen = find(desk.village, id)
+  var name: Text = @seen?.name else ""
+  var share: Hectares? = @seen.map(household => entries.hectares(household.share))
   var mistake: Text? = none
 
   fn save() {
@@ -99,11 +105,13 @@ view HouseholdForm(id: HouseholdId?, on.close) {
       return
     }
 
-    if store(id, household) { on.close() }
+    if store(id, @seen, household) { on.close() }
   }
 
   fn remove(known: HouseholdId) {
-    if desk.change(it => it.remove_household(known)) { on.close() }
+    if desk.change_as_seen(@seen, it => find(it, known), it => it.remove_household(known)) {
+      on.close()
+    }
   }
 
   <FormDialog

@@ -7,6 +7,7 @@ import ../entries { Hectares }
 import ../map/placing
 import ../rules/land { HouseholdId, Plot, PlotId, PositiveArea, Year }
 import ../rules/rest
+import ../rules/village { Village }
 import ./forms { AreaField, FormDialog }
 
 data Entry {
@@ -19,30 +20,54 @@ data Entry {
 
 fn find(id: PlotId?) -> Plot? { desk.village.plots.get(try id) }
 
-fn last_sowing(id: PlotId?) -> Int? {
-  try rest.last_sown_before((try find(id)).seasons, desk.village.start)
+fn entry_of(village: Village, id: PlotId?) -> Entry? {
+  known = try id
+  plot = try village.plots.get(known)
+  Entry {
+    name: plot.name,
+    owner: plot.owner,
+    area: plot.area,
+    last_sown: rest.last_sown_before(plot.seasons, village.start),
+    neighbors: village.neighbors(known).sorted_by(other => Int(other)),
+  }
+}
+
+// The plan's first year is part of what she sees, since a last crop is the last one before it.
+data Seen { start: Year, entry: Entry? }
+
+fn seen_in(village: Village, id: PlotId?) -> Seen {
+  Seen { start: village.start, entry: entry_of(village, id) }
 }
 
 fn other_plots(id: PlotId?) -> List<PlotId> {
   desk.village.plots.keys().filter(other => other != id)
 }
 
-fn store(id: PlotId?, entry: Entry) -> Bool {
-  desk.change(it => {
-    plot = id
-      else it.add_plot(entry.name, entry.owner, entry.area, placing.free_spot(it, entry.neighbors))
-    it.change_plot(plot, entry.name, entry.owner, entry.area)
-    it.set_last_sown(plot, entry.last_sown)
-    it.set_neighbors(plot, entry.neighbors)
-  })
+fn store(id: PlotId?, seen: Seen, entry: Entry) -> Bool {
+  desk.change_as_seen(
+    seen,
+    it => seen_in(it, id),
+    it => {
+      plot = id else it.add_plot(
+        entry.name,
+        entry.owner,
+        entry.area,
+        placing.free_spot(it, entry.neighbors),
+      )
+      it.change_plot(plot, entry.name, entry.owner, entry.area)
+      it.set_last_sown(plot, entry.last_sown)
+      it.set_neighbors(plot, entry.neighbors)
+    },
+  )
 }
 
 pub view PlotForm(id: PlotId?, on.close) {
-  var name: Text = find(id)?.name else ""
-  var owner: Int? = find(id).map(plot => Int(plot.owner))
-  var area: Hectares? = find(id).map(plot => entries.hectares(plot.area))
-  var last_sown: Int? = last_sowing(id)
-  var neighbors: List<PlotId> = if id is some(known) { desk.village.neighbors(known) } else { [] }
+  var seen = seen_in(desk.village, id)
+  var name: Text = @seen.entry?.name else ""
+  var owner: Int? = @seen.entry.map(entry => Int(entry.owner))
+  var area: Hectares? = @seen.entry.map(entry => entries.hectares(entry.area))
+  var last_sown: Int? = @seen.entry?.last_sown
+  var neighbors: List<PlotId> = @seen.entry?.neighbors else []
   var mistake: Text? = none
 
   fn save() {
@@ -61,11 +86,13 @@ pub view PlotForm(id: PlotId?, on.close) {
       return
     }
 
-    if store(id, entry) { on.close() }
+    if store(id, @seen, entry) { on.close() }
   }
 
   fn remove(known: PlotId) {
-    if desk.change(it => it.remove_plot(known)) { on.close() }
+    if desk.change_as_seen(@seen, it => seen_in(it, known), it => it.remove_plot(known)) {
+      on.close()
+    }
   }
 
   <FormDialog

@@ -92,8 +92,7 @@ pub view PlotList() {
     match @editing {
       :nothing => {}
       :new_plot => <PlotForm id={none} on.close={@editing = :nothing}/>
-      // The form starts over if another tab closes a year, since that changes the last crops.
-      :existing(id) => <PlotForm key={desk.village.start} id={id} on.close={@editing = :nothing}/>
+      :existing(id) => <PlotForm id={id} on.close={@editing = :nothing}/>
     }
   </section>
 }

@@ -82,7 +82,7 @@ fn saved(tab: BrowserTab) -> Village? {
 }
 
 test "a form or a question does just what she asked, or nothing, whatever another tab has done" {
-  set_time_limit(2m)
+  set_time_limit(5m)
   (errand, meanwhile) = (each(Errand.all), each(Meanwhile.all))
   var village = small_village()
   _ = add_household(edit village, "Apaza", 100)

@@ -1,22 +1,27 @@
 // The years that the plan covers, and the buttons that move its ends.
 import widgets/dialog
 import ../desk
-import ../rules/village
+import ../rules/village { Village }
 
 fn first_year() -> Int { desk.village.calendar(desk.village.start) }
 
 fn last_year() -> Int { desk.village.calendar(desk.village.end - 1) }
 
+// The name and the year tell this village from another that's been put in its place.
+fn seen_in(it: Village) -> (Text, Int) { (it.name, it.calendar(it.start)) }
+
 action close_first_year() {
   skip if running
 
-  closing = desk.village.start
+  (closing, seen) = (desk.village.start, seen_in(desk.village))
   is_sure = await dialog.confirm(
     "Close {first_year()}?",
     detail: "Check first that the plan shows what was really sown and grazed. The year then leaves the board, and its crops still count toward each plot's rest.",
     accept: "Close the year",
   )
-  if is_sure { desk.change(it => it.close_year(closing)) }
+  if is_sure {
+    desk.change_as_seen(seen, seen_in, it => it.close_year(closing))
+  }
 }
 
 pub view Span() {
