@@ -1,4 +1,5 @@
 import ./pages { small_village }
+import ./rules/helpers { add_household, add_plot }
 import ./rules/land { Rules }
 
 test "a proposal names its steps, what it settles, and what it spoils in a later year" {
@@ -52,4 +53,28 @@ test "a proposal says when a loan is taken back, and when a concern that's there
   proposal = describe(plan, first, plan.concerns_in(first)[0], changes)
   expect proposal.steps == ["Quispe takes back Duna", "Rest Era"]
   expect proposal.drawbacks == ["But in 2030: The llamas have nowhere to graze."]
+}
+
+test "a proposal says when it joins two bare stretches into a larger one" {
+  var village = Village("Llica", 2030, 2)
+  village.set_rules(Rules { largest_bare_stretch: 50, least_pasture: 0 })
+  (owner, needy) =
+    (add_household(edit village, "Owner", 100), add_household(edit village, "Needy", 50))
+  sides = ["S.", "S."].map(row => add_plot(edit village, owner, 200, row))
+  between = add_plot(edit village, needy, 50, "..")
+  village.set_neighbors(between, sides)
+  (plan, first) = (Trial(village), village.start)
+  changes: List<Change> = [Change { plot: between, year: first, season: :sown }]
+  expect describe(plan, first, plan.concerns_in(first)[0], changes).drawbacks
+    == ["But in 2031: 4.5 ha lie bare to the wind."]
+}
+
+test "a proposal says when the pasture shrinks, even in a village that has one vast plot" {
+  var village = small_village()
+  village.set_rules(Rules { ..village.rules, least_pasture: 60 })
+  _ = add_plot(edit village, village.households.keys()[0], 1_000_000, "")
+  (plan, first) = (Trial(village), village.start)
+  changes: List<Change> = [Change { plot: village.plots.keys()[4], year: first, season: :resting }]
+  expect describe(plan, first, plan.concerns_in(first)[0], changes).drawbacks
+    == ["But in 2030: The llamas have nowhere to graze."]
 }
