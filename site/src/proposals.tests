@@ -1,6 +1,11 @@
 import ./pages { small_village }
-import ./rules/helpers { add_household, add_plot }
-import ./rules/land { Rules }
+import ./rules/grazing
+import ./rules/helpers { Few, Sketch, add_household, add_plot, village_from }
+import ./rules/land { Rules, Use }
+import ./rules/rest
+import ./rules/review
+import ./rules/shares
+import ./rules/wind
 
 test "a proposal names its steps, what it settles, and what it spoils in a later year" {
   village = small_village()
@@ -77,4 +82,43 @@ test "a proposal says when the pasture shrinks, even in a village that has one v
   changes: List<Change> = [Change { plot: village.plots.keys()[4], year: first, season: :resting }]
   expect describe(plan, first, plan.concerns_in(first)[0], changes).drawbacks
     == ["But in 2030: The llamas have nowhere to graze."]
+}
+
+// Whether the land itself was in a better state, in the way that this concern is about.
+fn was_better(before: Village, year: Year, concern: Concern) -> Bool {
+  match concern {
+    :too_soon(plot) => not rest.is_too_soon(before.plot(plot).seasons, year, before.rules)
+    :short(short) => shares.harvest(before, short.household, year) > short.harvest
+    :trespass(trespass) => not grazing.trespasses(before, year).has(trespass)
+    :exposed(stretch) => wind.exposed_stretches(before, year).all(was => {
+      was.area < stretch.area or not was.plots.any(plot => stretch.plots.has(plot))
+    })
+    :little_pasture(grazed) => before.area_in(year, :grazed) > grazed
+  }
+}
+
+test "a proposal's drawbacks are just the concerns that it raises or makes worse" (
+  sketch: Sketch,
+  moves: [(Few, Few, Use); 3],
+  has_vast_plot: Bool,
+) {
+  var village = village_from(sketch)
+  if has_vast_plot {
+    _ = add_plot(edit village, village.households.keys()[0], 1_000_000, "")
+  }
+
+  changes = moves.map(((plot, offset, use)) => Change {
+    plot: village.plots.keys()[plot],
+    year: village.start + offset % 5,
+    season: use.season(),
+  })
+
+  after = exchange.outcome(village, changes) else panic("they're all in the plan")
+  expected = review.review_plan(after).flat_map(it => {
+    it.concerns
+      .filter(concern => was_better(village, it.year, concern))
+      .map(concern => "But in {after.calendar(it.year)}: {notices.headline(after, concern)}.")
+  })
+
+  expect drawbacks(Trial(village), Trial(after)) == expected
 }
