@@ -54,7 +54,7 @@ fn drawbacks(plan: Trial, after: Trial) -> List<Text> {
   var found = List<Text>()
   for year in plan.village.start..plan.village.end {
     for concern in after.concerns_in(year) {
-      if after.weight(concern) > plan.left_of(year, concern) {
+      if concern.is_worse_than(plan.concerns_in(year)) {
         found.push(
           "But in {plan.village.calendar(year)}: {notices.headline(after.village, concern)}."
         )

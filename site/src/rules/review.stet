@@ -36,6 +36,21 @@ pub fn Concern.is_like(self, other: Concern) -> Bool {
   @subject() == other.subject()
 }
 
+// Whether this concern is new, or is graver than each of the earlier ones that it's like.
+pub fn Concern.is_worse_than(self, earlier: [Concern]) -> Bool {
+  earlier.all(other => not other.is_like(self) or other.gravity() < @gravity())
+}
+
+// It can only be compared between concerns that are alike.
+fn Concern.gravity(self) -> Int {
+  match self {
+    :too_soon(_) | :trespass(_) => 0
+    :short(short) => -short.harvest
+    :exposed(stretch) => stretch.area
+    :little_pasture(grazed) => -grazed
+  }
+}
+
 pub fn concerns(village: Village, year: Year) -> List<Concern> {
   require year < village.end
   claim every id, plot in village.plots {
