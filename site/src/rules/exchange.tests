@@ -95,3 +95,10 @@ test "an exchange can't list a sowing that's too soon, even one that's already i
   expect not is_safe(village, [set(village, 1, :sown)])
   expect is_safe(village, [set(village, 0, :sown)])
 }
+
+test "a sowing that's already too soon can't be left with even less rest" {
+  village = owner_of(["S.S..", "SS..."])
+  expect not is_safe(village, [set(village, 1, :grazed)])
+  expect not is_safe(village, [set(village, 0, :resting), set(village, 1, :sown)])
+  expect is_safe(village, [set(village, 0, :resting)])
+}

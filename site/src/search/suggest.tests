@@ -178,3 +178,11 @@ test "a household with no harvest is offered a small spare plot, though llamas g
   village.set_neighbors(spare, [pasture])
   expect offered(village, 0) == [[(spare, 0, :lent(landless))]]
 }
+
+test "a crop isn't offered for the year before one that's already planned too soon" {
+  var village = quiet_village(6)
+  owner = add_household(edit village, "Owner", 100)
+  tired = add_plot(edit village, owner, 100, "..S.S.")
+  _ = add_plot(edit village, owner, 100, ".....S")
+  expect offered(village, 3).filter(changes => changes.has((tired, 3, :sown))) == []
+}
