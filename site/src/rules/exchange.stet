@@ -47,6 +47,19 @@ pub spec fn keeps_the_rest(before: Village, after: Village) -> Bool {
   }
 }
 
+// No planned crop, old or new, is left owing more rest than it was.
+pub spec fn shortens_no_rest(before: Village, after: Village) -> Bool {
+  every id, plot in after.plots {
+    before.plots.get(id) is some(was) and every year in before.start..before.end {
+      rest_missed(plot.seasons, year, before.rules) <= rest_missed(was.seasons, year, before.rules)
+    }
+  }
+}
+
+spec fn rest_missed(seasons: [Season], year: Year, rules: Rules) -> Int {
+  if seasons[year].use() == :sown { rest.years_owed(seasons, year, rules) } else { 0 }
+}
+
 // Each sowing that's read out is of rested land, even if the plan already had it.
 pub spec fn lists_only_rested_land(changes: [Change], after: Village) -> Bool {
   every change in changes {
@@ -191,6 +204,7 @@ pub fn agree(edit village: Village, changes: [Change]) {
   }
 
   claim if succeeds { lends_only_spare_land(old village, village) }
+  claim if succeeds { shortens_no_rest(old village, village) }
 
   if not is_safe(village, changes) { fail Refusal.no_longer_safe }
   village = outcome(village, changes) else panic("a safe exchange has an outcome")

@@ -19,6 +19,7 @@ pub fn exchanges(plan: Trial, year: Year, concern: Concern, most: Size) -> List<
   claim every changes in result {
     exchange.outcome(plan.village, changes) is some(after)
       and exchange.lists_only_rested_land(changes, after)
+      and exchange.shortens_no_rest(plan.village, after)
   }
 
   // A household with no harvest, and a plot of its own to sow, is always offered something.
