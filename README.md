@@ -82,8 +82,8 @@ panic, or that a draft ends.
   plot, and setting neighbors, a last crop, the rules or the plan's length. A refused edit changes
   nothing. Closing a year moves the plan on by just one, and forgets no sowing.
 - **No exchange or draft sows a plot before its rest is complete,** or makes a later sowing too
-  soon. Nor does one take a household below its share in any year, or take anything from one that's
-  short.
+  soon. A sowing that's already too soon may stay, but is never left with less rest. Nor does one
+  take a household below its share in any year, or lessen the harvest of one that's short.
 - **No exchange or draft adds a loan unless the plot's owner then has its full share that year.**
   Passing a loan to another borrower counts as adding one.
 - **Agreeing makes the listed changes and no others.** It's refused just when they no longer fit the

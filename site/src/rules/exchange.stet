@@ -30,11 +30,12 @@ pub spec fn leads_to(before: Village, changes: [Change], after: Village) -> Bool
   }
 }
 
-// A crop in this year follows a complete rest, unless it was already there and already too soon.
+// A crop in this year follows a complete rest, unless it was already there and owed no less.
 pub spec fn is_fair_to_plot(was: [Season], now: [Season], year: Year, rules: Rules) -> Bool {
   now[year].use() != :sown
     or rest.has_had_its_rest(now, year, rules)
-    or (now[year] == was[year] and not rest.has_had_its_rest(was, year, rules))
+    or (now[year] == was[year]
+      and rest.years_owed(now, year, rules) <= rest.years_owed(was, year, rules))
 }
 
 // That holds of every plot in every planned year, which covers the later sowings that a change
@@ -154,7 +155,8 @@ fn spares_the_land(before: Village, after: Village) -> Bool {
     for year in before.start..before.end {
       if not rest.is_too_soon(plot.seasons, year, before.rules) { continue }
       if plot.seasons[year] != was.seasons[year] { return false }
-      if not rest.is_too_soon(was.seasons, year, before.rules) { return false }
+      owed = rest.years_owed(plot.seasons, year, before.rules)
+      if owed > rest.years_owed(was.seasons, year, before.rules) { return false }
     }
   }
 

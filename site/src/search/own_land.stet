@@ -121,7 +121,8 @@ pub fn can_sow(seasons: [Season], year: Year, rules: Rules) -> Bool {
   var sown: List<Season> = seasons
   sown[year] = :sown
   for at in year..seasons.size {
-    if rest.is_too_soon(sown, at, rules) and not rest.is_too_soon(seasons, at, rules) {
+    if not rest.is_too_soon(sown, at, rules) { continue }
+    if at == year or rest.years_owed(sown, at, rules) > rest.years_owed(seasons, at, rules) {
       return false
     }
   }
