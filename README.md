@@ -9,11 +9,26 @@ whose pages are experimental, and it has only been tried in Chromium.
     stet prove          # proves the claims
     stet release        # writes the site to site/dist
 
-## An open question
+## Open questions
 
-Should a card say **Ready to sow** when sowing it would make a crop that's planned for a later year
-too soon? Today it does, since a card looks only at the rest that the plot has had. If she then sows
-it, the page says which later years that spoils. An exchange never suggests such a sowing.
+1. Should a **loan** be held back if its owner needs the plot for a later year's full share? Today
+   that's done only if the owner would have nothing. So an exchange can lend a hectare, leave its
+   owner only 0.1 ha to sow the next year, and list no drawback.
+2. When spare land can't feed **every landless household**, should they take turns? Today a draft
+   serves the earliest year first, and then the household that was entered first, which may get it
+   every year.
+3. Should she be able to enter or correct **past grazing**? Today a new plot's years since its last
+   crop all count as rest, and so does a closed year that she marks as sown and then takes back.
+   Where grazing isn't rest, such a plot can be called ready too early.
+4. Should a card say **Ready to sow** when sowing it would make a later planned crop too soon? Today
+   it does, since a card looks only at the rest that the plot has had. If she then sows it, the page
+   says which later years that spoils. An exchange never suggests such a sowing.
+5. Should the page keep a **replaced village**, or ask before it **drops a year**? Today only Undo
+   brings either back, and a reload ends that. A double click on Drop takes two years.
+6. Should a **printout** of more than about 12 years be split across sheets? Today its tables grow
+   wider than the paper, with no warning.
+7. Should the **example** be marked in what's saved? Today it's known by its name, so a real village
+   called Tunupa Pampa is labeled "An example" too.
 
 ## Using it
 
@@ -29,7 +44,8 @@ A first visit shows a made-up village. **Start your own** replaces it.
 - **All years** has the whole plan on one sheet, to edit or print.
 
 Undo and Redo (Ctrl+Z and Ctrl+Shift+Z) go back 200 steps, until the page is reloaded or another tab
-changes the village. A form isn't saved if another tab has changed what it shows since it was opened.
+changes the village. A form isn't saved if another tab has changed what it shows since it was
+opened.
 
 ## Where the brief was silent
 
@@ -43,8 +59,8 @@ changes the village. A form isn't saved if another tab has changed what it shows
 - Setting a plot's **last crop** takes any later crop off its record, even a closed year's. A loan
   becomes the owner's own crop if the borrower is removed, or is given the plot.
 - A plot is **bare** for an agreed number of years after a harvest, unless it's sown again. Bare
-  neighbors make a **stretch**, which is a concern if it's over the agreed area. That can be a single
-  large plot. A bare plot that's grazed still counts as pasture.
+  neighbors make a **stretch**, which is a concern if it's over the agreed area. That can be a
+  single large plot. A bare plot that's grazed still counts as pasture.
 - The **map** is a sketch, and doesn't show areas. Only the neighbors that were entered count.
 - A column is in order of name, so where a card is dropped within it doesn't matter.
 - A plan has up to 20 years, and a rest up to 15. A printout has room for about 12.
@@ -82,14 +98,15 @@ panic, or that a draft ends.
   plot, and setting neighbors, a last crop, the rules or the plan's length. A refused edit changes
   nothing. Closing a year moves the plan on by just one, and forgets no sowing.
 - **No exchange or draft sows a plot before its rest is complete,** or makes a later sowing too
-  soon. A sowing that's already too soon may stay, but is never left with less rest. Nor does one
-  take a household below its share in any year, or lessen the harvest of one that's short.
+  soon. A sowing that's already too soon may stay, but is never left with less rest.
+- **No exchange or draft takes a household below its share in any year,** or lessens the harvest of
+  one that's short. That counts only the crops in the plan, and not what it might have sown later.
 - **No exchange or draft adds a loan unless the plot's owner then has its full share that year.**
   Passing a loan to another borrower counts as adding one.
 - **Agreeing makes the listed changes and no others.** It's refused just when they no longer fit the
-  plan or those two rules, and then nothing changes.
-- **A draft's changes lead to just that draft,** and what it lists as still to settle is the review of
-  that plan.
+  plan or those three rules, and then nothing changes.
+- **A draft's changes lead to just that draft,** and what it lists as still to settle is the review
+  of that plan.
 - **A household with no harvest is always offered an exchange,** if it has an unsown plot that could
   be sown with no sowing made too soon. The search's test of that never disagrees with Agree's.
 - **Every planned year is reviewed from the plan as it stands,** so changing one rechecks all the
@@ -124,16 +141,18 @@ The compiler also checks every handler for this:
 - That a new village's draft gives a harvest every year to each household whose own plots, sown in
   turn, could, and its share if those plots are each that large. It's compared with every way of
   sowing them, over generated villages.
-- That a draft feeds one landless household in as many years as one lender's spare plots could.
-- That no draft leaves a household without a harvest while one of its unsown plots could be sown, or
-  a plot could safely be lent to it, and the rest of "What comes first".
+- That a draft feeds one landless household in as many years as one lender's spare plots could. With
+  several of either, it may miss a better way to share them.
+- That no draft leaves a household without a harvest while one of its unsown plots could be sown,
+  or a plot could safely be lent to it, and the rest of "What comes first".
 - That the page draws and words what the rules say, including an exchange's steps, its benefit and
   its drawbacks, and that a button agrees to the exchange or draft that's shown beside it.
-- That the forms pass on what was typed, and dragging, saving, files, undo and two tabs at once.
+- That the forms pass on what was typed, and never overwrite another tab's work.
+- Dragging, saving, files and Undo.
 
 In a village of 120 plots, 30 households and 10 years, a move took about a quarter of a second, and
-a draft from nothing about two seconds. The largest that was tried has 20 years and too little land
-for the shares, and its draft took under 20 seconds.
+a draft from nothing a few seconds. The largest that was tried has 144 plots, 20 years and too little
+land for the shares. Drafting it and opening All years took about a minute in a test's browser.
 
 ## The code
 
