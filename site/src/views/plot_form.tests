@@ -1,5 +1,6 @@
 import test_tabs { BrowserTab, css, open_tab, role }
-import ../pages { column, headlines, open_village, small_village }
+import ../pages { Holding, column, headlines, new_village, open_village, small_village }
+import ../rules/land { Rules }
 
 with test_tabs
 
@@ -93,7 +94,7 @@ test "a form doesn't erase the crop of a year that another tab closes while it's
 
 test "a last crop can be entered as far back as the longest rest" {
   var village = small_village()
-  village.set_rules(land.Rules { ..village.rules, rest_years: 15 })
+  village.set_rules(Rules { ..village.rules, rest_years: 15 })
   tab = open_village(village)
   tab.click("Village")
   tab.click("Edit Bajo")
@@ -116,4 +117,99 @@ test "an open form doesn't erase the last crop and the border that another tab h
   tab.click("Save")
   expect row(other, 0) == "Alto|Mamani|1.2 ha|2029|Bajo, Era"
   expect tab.value("Name") == "Alto Norte"
+}
+
+// What the only plot's card says for the first year.
+fn advice(tab: BrowserTab) -> Text {
+  tab.click("Plan")
+  [only] = tab.texts(css(".readiness")) else panic("there's one plot")
+  tab.click("Village")
+  only
+}
+
+// A plot rests for two years, and grazing isn't rest.
+fn enter_a_grazed_plot() -> BrowserTab {
+  var village = new_village(["Apaza"], [])
+  village.set_rules(Rules { ..village.rules, rest_years: 2, grazing_is_rest: false })
+  tab = open_village(village)
+  tab.click("Village")
+  tab.click("Add a plot")
+  tab.type("Name", "Alto")
+  tab.type("Held by", "Apaza")
+  tab.type("Area, in hectares", "1")
+  tab.type("Last sown", "2024")
+  for year in [2025, 2026] { tab.click("Grazed in {year}") }
+
+  tab.click("Save")
+  tab
+}
+
+test "a plot that was grazed before the plan isn't suggested until it has rested" {
+  tab = enter_a_grazed_plot()
+  expect advice(tab) == "Needs 2 years"
+  tab.click("Plan")
+  expect headlines(tab) == ["Apaza has no harvest"] and tab.count(css(".no-exchange")) == 1
+  tab.click("Draft all years")
+  tab.click("Use this draft")
+  tab.click("All years")
+  expect tab.texts(css("button.tile"))
+    == ["Resting", "Resting", "Sown", "Resting", "Resting", "Sown"]
+}
+
+test "a year that isn't marked as grazed is rest" {
+  tab = enter_a_grazed_plot()
+  tab.click("Edit Alto")
+  tab.click("Grazed in 2025")
+  tab.click("Save")
+  expect advice(tab) == "Needs 1 year"
+}
+
+test "past grazing is kept while it counts as rest" {
+  tab = enter_a_grazed_plot()
+  for expected in ["Ready to sow", "Needs 2 years"] {
+    tab.click("Change the rules")
+    tab.click("A year of grazing counts as rest")
+    tab.click("Save")
+    tab.click("Edit Alto")
+    tab.click("Save")
+    tab.reload()
+    expect advice(tab) == expected
+  }
+}
+
+test "a closed year's grazing outlasts a new name, and is corrected in one step" {
+  var village = new_village(
+    ["Apaza"],
+    [Holding { name: "Alto", owner: "Apaza", area: 100, was_just_sown: true }],
+  )
+  village.set_rules(Rules { ..village.rules, grazing_is_rest: false })
+  village.set_season(village.plots.keys()[0], village.start, :grazed)
+  tab = open_village(village)
+  tab.click("Village")
+  tab.click("Close 2027…")
+  tab.click("Close the year")
+  tab.click("Edit Alto")
+  expect tab.is_checked("Grazed in 2027")
+  tab.type("Name", "Loma")
+  tab.click("Save")
+  expect advice(tab) == "Needs 1 year"
+  tab.click("Edit Loma")
+  tab.click("Grazed in 2027")
+  tab.click("Save")
+  expect advice(tab) == "Ready to sow"
+  tab.click("Undo")
+  expect advice(tab) == "Needs 1 year" and tab.is_visible("Edit Loma")
+}
+
+test "an open form doesn't erase the grazing that another tab has marked" {
+  tab = open_register()
+  tab.click("Edit Alto")
+  other = open_tab("/?screen=village")
+  other.click("Edit Alto")
+  other.click("Grazed in 2029")
+  other.click("Save")
+  tab.click("Save")
+  expect tab.has_text(css("body"), "Another tab has changed this")
+  other.click("Edit Alto")
+  expect other.is_checked("Grazed in 2029")
 }
