@@ -72,6 +72,10 @@ pub fn open_village(village: Village) -> BrowserTab {
   tab
 }
 
+pub fn saved(tab: BrowserTab) -> Village? {
+  json.try_decode<Village>(try tab.stored(:local, "village"))
+}
+
 pub fn open_year(tab: BrowserTab, year: Int) { tab.click(css(".years .year", text: "{year}")) }
 
 pub fn column(tab: BrowserTab, use: Str) -> List<Text> {

@@ -1,6 +1,6 @@
 import test_tabs { BrowserTab, css, open_tab, role }
-import ../pages { Holding, column, headlines, new_village, open_village, small_village }
-import ../rules/land { Rules }
+import ../pages { Holding, column, headlines, new_village, open_village, saved, small_village }
+import ../rules/land { Rules, Use }
 
 with test_tabs
 
@@ -212,4 +212,48 @@ test "an open form doesn't erase the grazing that another tab has marked" {
   expect tab.has_text(css("body"), "Another tab has changed this")
   other.click("Edit Alto")
   expect other.is_checked("Grazed in 2029")
+}
+
+// Four years were closed with the wrong uses, and she puts right all that follows the last crop.
+test "whatever a plot's past really was, its form can record it, and its card follows" (
+  recorded: [Use; 4],
+  real: [Use; 4],
+  grazing_is_rest: Bool,
+) {
+  set_time_limit(5m)
+  var village = new_village(["Apaza"], [Holding { name: "Alto", owner: "Apaza", area: 100 }])
+  village.set_rules(Rules { ..village.rules, rest_years: 3, grazing_is_rest })
+  (alto, first) = (village.plots.keys()[0], village.start)
+  for use in recorded {
+    village.set_season(alto, village.start, use.season())
+    village.close_year(village.start)
+  }
+
+  last_crop = real.find_last_where(use => use == :sown)
+  since = (last_crop else -1) + 1
+  tab = open_village(village)
+  tab.click("Village")
+  tab.click("Edit Alto")
+  tab.type("Last sown", if last_crop is some(at) { "{2027 + at}" } else { "Long ago, or never" })
+  for at in 0..since { expect not tab.is_visible("Grazed in {2027 + at}") }
+
+  for at in since..4 {
+    mark = "Grazed in {2027 + at}"
+    expect tab.is_checked(mark) == (recorded[at] == :grazed)
+    if tab.is_checked(mark) != (real[at] == :grazed) { tab.click(mark) }
+  }
+
+  tab.click("Save")
+  kept = last_crop else 0
+  after = saved(tab) else panic("a village is saved")
+  expect after.plot(alto).seasons[first..after.start].map(season => season.use())
+    == recorded[..kept] + real[kept..]
+
+  owed = 3 - real[since..].count(use => use == :resting or grazing_is_rest)
+  expect advice(tab)
+    == if last_crop is none or owed == 0 {
+      "Ready to sow"
+    } else {
+      "Needs {owed.with_noun("year", "years")}"
+    }
 }

@@ -1,6 +1,6 @@
 import json
-import test_tabs { BrowserTab, css, wait }
-import ../pages { new_village, open_village, small_village }
+import test_tabs { css, wait }
+import ../pages { new_village, open_village, saved, small_village }
 import ../rules/helpers { add_household }
 import ../rules/land { Household, HouseholdId, Rules }
 import ../rules/village { Village }
@@ -75,10 +75,6 @@ fn with_the_same_ids() -> Village {
 
   _ = add_household(edit village, "Huanca", 100)
   village
-}
-
-fn saved(tab: BrowserTab) -> Village? {
-  json.try_decode<Village>(try tab.stored(:local, "village"))
 }
 
 test "a form or a question does just what she asked, or nothing, whatever another tab has done" {
