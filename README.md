@@ -17,9 +17,6 @@ whose pages are experimental, and it has only been tried in Chromium.
 2. When spare land can't feed **every landless household**, should they take turns? Today a draft
    serves the earliest year first, and then the household that was entered first, which may get it
    every year.
-3. Should she be able to enter or correct **past grazing**? Today a new plot's years since its last
-   crop all count as rest, and so does a closed year that she marks as sown and then takes back.
-   Where grazing isn't rest, such a plot can be called ready too early.
 4. Should a card say **Ready to sow** when sowing it would make a later planned crop too soon? Today
    it does, since a card looks only at the rest that the plot has had. If she then sows it, the page
    says which later years that spoils. An exchange never suggests such a sowing.
@@ -54,8 +51,10 @@ opened.
   hand, even one that its owner needs, and that doesn't stop other exchanges.
 - The secretary may plan a sowing **too soon**. It's flagged, it starts the plot's rest again, and
   it counts toward nobody's share.
-- The assembly says whether **grazing counts as rest**. For a newly entered plot, every year between
-  its last crop and the plan counts as rest. A year that's closed keeps its real use.
+- The assembly says whether **grazing counts as rest**. A plot's form marks which years between its
+  last crop and the plan were grazed, and the others are rest. A year that's closed keeps its real
+  use, and can be corrected there. The marks are kept under either rule. A plot that was last sown
+  "long ago, or never" has had its rest, whatever is marked.
 - Setting a plot's **last crop** takes any later crop off its record, even a closed year's. A loan
   becomes the owner's own crop if the borrower is removed, or is given the plot.
 - A plot is **bare** for an agreed number of years after a harvest, unless it's sown again. Bare
@@ -95,8 +94,8 @@ panic, or that a draft ends.
 
 - **Each plot has exactly one use each year.** Setting it changes nothing else.
 - **Each edit does what it says, and no more.** That's adding, changing or removing a household or a
-  plot, and setting neighbors, a last crop, the rules or the plan's length. A refused edit changes
-  nothing. Closing a year moves the plan on by just one, and forgets no sowing.
+  plot, and setting neighbors, a last crop, past grazing, the rules or the plan's length. A refused
+  edit changes nothing. Closing a year moves the plan on by just one, and forgets no sowing.
 - **No exchange or draft sows a plot before its rest is complete,** or makes a later sowing too
   soon. A sowing that's already too soon may stay, but is never left with less rest.
 - **No exchange or draft takes a household below its share in any year,** or lessens the harvest of

@@ -34,5 +34,6 @@
 .pair { display: grid; grid-template-columns: 1fr 1fr; align-items: start; gap: 0.75rem }
 .labeled { display: grid; gap: 0.35rem }
 .labeled small { color: var(--muted-foreground) }
+.grazed-years > div { display: grid; grid-template-columns: repeat(auto-fill, 4.5rem); gap: 0.5rem }
 dialog.form { width: 30rem }
 dialog.form .aside { margin-inline-end: auto }

@@ -386,6 +386,38 @@ pub fn Village.set_last_sown(edit self, id: PlotId, last_sown: Year?) {
   prove every at in 0..@start { at <= (last_sown else -1) or plot.seasons[at].use() != :sown }
 }
 
+// Records which years between a plot's last crop and the plan were grazed. The others were rest.
+pub fn Village.set_past_grazing(edit self, id: PlotId, grazed: [Year]) {
+  claim succeeds == old @plots.has(id)
+  claim if fails { identical(self, old self) }
+  claim if (old @plots).get(id) is some(was) {
+    every year, season in was.seasons {
+      @plots[id].seasons[year]
+        == if (rest.last_sown_before(was.seasons, @start) else -1) < year < @start {
+          if grazed.has(year) { Season.grazed } else { Season.resting }
+        } else {
+          season
+        }
+    }
+  }
+
+  // Whatever she marks, no crop is forgotten, and the plan stays as it was.
+  claim if (old @plots).get(id) is some(was) {
+    every year, season in was.seasons {
+      if season.use() == :sown or year >= @start { @plots[id].seasons[year] == season }
+    }
+  }
+
+  claim are_the_same_plots(old @plots, @plots) and differ_only_at(id, old @plots, @plots)
+  claim identical(self, Village { ..old self, plots: @plots })
+
+  edit plot = @plots.get(id) else fail Refusal.no_such_plot
+  since = (rest.last_sown_before(plot.seasons, @start) else -1) + 1
+  for year in since..@start {
+    plot.seasons[year] = if grazed.has(year) { :grazed } else { :resting }
+  }
+}
+
 // Every plot is resting in the new year.
 pub fn Village.add_year(edit self) {
   claim succeeds == (old @end - @start < max_planned_years)

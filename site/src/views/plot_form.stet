@@ -15,10 +15,21 @@ data Entry {
   owner: HouseholdId,
   area: PositiveArea,
   last_sown: Year?,
+  grazed: List<Year>,
   neighbors: List<PlotId>,
 }
 
 fn find(id: PlotId?) -> Plot? { desk.village.plots.get(try id) }
+
+// It includes the years before the last crop, which come into view if she moves that crop back.
+fn grazed_before(plot: Plot, start: Year) -> List<Year> {
+  var years = List<Year>()
+  for year in 0..start {
+    if plot.seasons[year] == :grazed { years.push(year) }
+  }
+
+  years
+}
 
 fn entry_of(village: Village, id: PlotId?) -> Entry? {
   known = try id
@@ -28,6 +39,7 @@ fn entry_of(village: Village, id: PlotId?) -> Entry? {
     owner: plot.owner,
     area: plot.area,
     last_sown: rest.last_sown_before(plot.seasons, village.start),
+    grazed: grazed_before(plot, village.start),
     neighbors: village.neighbors(known).sorted_by(other => Int(other)),
   }
 }
@@ -56,6 +68,7 @@ fn store(id: PlotId?, seen: Seen, entry: Entry) -> Bool {
       )
       it.change_plot(plot, entry.name, entry.owner, entry.area)
       it.set_last_sown(plot, entry.last_sown)
+      it.set_past_grazing(plot, entry.grazed)
       it.set_neighbors(plot, entry.neighbors)
     },
   )
@@ -67,6 +80,7 @@ pub view PlotForm(id: PlotId?, on.close) {
   var owner: Int? = @seen.entry.map(entry => Int(entry.owner))
   var area: Hectares? = @seen.entry.map(entry => entries.hectares(entry.area))
   var last_sown: Int? = @seen.entry?.last_sown
+  var grazed: List<Year> = @seen.entry?.grazed else []
   var neighbors: List<PlotId> = @seen.entry?.neighbors else []
   var mistake: Text? = none
 
@@ -80,6 +94,7 @@ pub view PlotForm(id: PlotId?, on.close) {
       owner: entries.owner(@owner),
       area: entries.positive_area(@area, "The area"),
       last_sown: @last_sown.map(year => Year(year)),
+      grazed: @grazed,
       neighbors: @neighbors,
     }) catch found {
       @mistake = found.message
@@ -112,6 +127,7 @@ pub view PlotForm(id: PlotId?, on.close) {
       <AreaField label="Area" area={edit @area}/>
     </div>
     <LastSownField year={edit @last_sown}/>
+    <GrazedField since={(@last_sown else -1) + 1} grazed={edit @grazed}/>
     <NeighborsField choices={other_plots(id)} chosen={edit @neighbors}/>
   </FormDialog>
 }
@@ -139,6 +155,31 @@ view LastSownField(edit year: Int?) {
     </select>
     <small>"Its last crop before the plan begins. Its rest is counted from then."</small>
   </label>
+}
+
+view GrazedField(since: Year, edit grazed: List<Year>) {
+  fn mark(year: Year, is_grazed: Bool) {
+    if is_grazed { @grazed.push(year) } else { @grazed.retain(other => other != year) }
+  }
+
+  if since >= desk.village.start { return }
+  <fieldset class="labeled grazed-years">
+    <legend>"Grazed since then"</legend>
+    <div>
+      for year in since..desk.village.start {
+        <label>
+          <input
+            type="checkbox"
+            aria-label="Grazed in {desk.village.calendar(year)}"
+            checked={@grazed.has(year)}
+            on.change={mark(year, checked)}
+          />
+          "{desk.village.calendar(year)}"
+        </label>
+      }
+    </div>
+    <small>"A year that isn't marked was a year of rest."</small>
+  </fieldset>
 }
 
 fn options_for(ids: [PlotId]) -> List<Option> {

@@ -43,6 +43,7 @@ type Meanwhile =
   | owner
   | area
   | last_crop
+  | past_grazing
   | border
   | share
   | rest
@@ -58,6 +59,7 @@ fn Meanwhile.carry_out(self, edit village: Village) {
     :owner => village.change_plot(alto, "Alto", quispe, 120)
     :area => village.change_plot(alto, "Alto", mamani, 121)
     :last_crop => village.set_last_sown(alto, village.start - 1)
+    :past_grazing => village.set_past_grazing(alto, [village.start - 1])
     :border => village.set_neighbors(era, [alto])
     :share => village.change_household(guest, Household { name: "Apaza", share: 1 })
     :rest => village.set_rules(Rules { ..village.rules, rest_years: 5 })
