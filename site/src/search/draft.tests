@@ -169,3 +169,17 @@ test "no draft leaves a household without a harvest that a safe loan could give"
     }
   }
 }
+
+test "a household's own crop before the plan counts as its last harvest" {
+  var village = Village("Test", 2030, 1)
+  village.set_rules(Rules { rest_years: 3, least_pasture: 0 })
+  ids = ["Recent", "Earlier", "Owner"].map(name => add_household(edit village, name, 100))
+  [recent, earlier, _, _] = [0, 1, 2, 2].map(at => add_plot(edit village, ids[at], 100, "")) else panic("there are four")
+
+  // A crop that was sown too soon was still gathered.
+  if each(false, true) { village.set_last_sown(recent, village.start - 3) }
+  village.set_last_sown(recent, village.start - 1)
+  village.set_last_sown(earlier, village.start - 2)
+  planned = drafted(village).trial.village
+  expect ids.map(id => shares.harvest(planned, id, village.start)) == [0, 100, 100]
+}

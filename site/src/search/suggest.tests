@@ -186,3 +186,21 @@ test "a crop isn't offered for the year before one that's already planned too so
   _ = add_plot(edit village, owner, 100, ".....S")
   expect offered(village, 3).filter(changes => changes.has((tired, 3, :sown))) == []
 }
+
+test "the only spare plot is offered to each household with no harvest, whatever grazes beside it" {
+  var village = quiet_village(1)
+  village.set_rules(Rules { least_pasture: 100 })
+  landless = ["First", "Second"].map(name => add_household(edit village, name, 200))
+  owner = add_household(edit village, "Owner", 100)
+  _ = add_plot(edit village, owner, 100, "S")
+  spare = add_plot(edit village, owner, 10, ".")
+  pasture = add_plot(edit village, owner, 100, "g")
+  village.set_last_sown(pasture, village.start - 1)
+  if each(false, true) { village.set_neighbors(spare, [pasture]) }
+
+  (plan, year) = (Trial(village), village.start)
+  for at, household in landless {
+    expect exchanges(plan, year, plan.concerns_in(year)[at], 2)
+      == [[Change { plot: spare, year, season: :lent(household) }]]
+  }
+}

@@ -188,3 +188,40 @@ test "a draft shows every change of a year, and names every household that it le
   tab.click("All years")
   expect harvests(tab) == six_times("0.5 ha, short") + six_times("1 ha") + six_times("0 ha, short")
 }
+
+// Mamani can spare one plot each year, and the other two households hold none.
+fn one_plot_for_two() -> Village {
+  spare: List<Holding> = [
+    Holding { name: "Era", owner: "Mamani", area: 100, was_just_sown: true },
+    Holding { name: "Faja", owner: "Mamani", area: 100, was_just_sown: true },
+  ]
+
+  new_village(["Apaza", "Choque", "Mamani"], two_hectares + spare)
+}
+
+test "two landless households take turns at one spare plot" {
+  tab = use_draft(one_plot_for_two())
+  expect harvests(tab).chunks(6).map(row => row.join(" | ")) == [
+    "1 ha | 0 ha, short | 1 ha | 0 ha, short | 1 ha | 0 ha, short",
+    "0 ha, short | 1 ha | 0 ha, short | 1 ha | 0 ha, short | 1 ha",
+    "1 ha | 1 ha | 1 ha | 1 ha | 1 ha | 1 ha",
+  ]
+  expect agenda(tab)
+    == List.filled_by(6, at => "{2027 + at} {["Choque", "Apaza"][at % 2]} has no harvest.")
+}
+
+test "a loan in a year that's been closed counts as a turn" {
+  var village = one_plot_for_two()
+  for _ in 0..5 { village.drop_last_year() }
+
+  tab = use_draft(village)
+  expect loans(tab) == ["Lent to Apaza"]
+  for step in [
+    "Village", "Close 2027…", "Close the year", "Plan", "Draft all years", "Use this draft",
+    "All years",
+  ] {
+    tab.click(step)
+  }
+
+  expect loans(tab) == ["Lent to Choque"]
+}
