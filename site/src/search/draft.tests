@@ -174,7 +174,8 @@ test "a household's own crop before the plan counts as its last harvest" {
   var village = Village("Test", 2030, 1)
   village.set_rules(Rules { rest_years: 3, least_pasture: 0 })
   ids = ["Recent", "Earlier", "Owner"].map(name => add_household(edit village, name, 100))
-  [recent, earlier, _, _] = [0, 1, 2, 2].map(at => add_plot(edit village, ids[at], 100, "")) else panic("there are four")
+  [recent, earlier, _, _] =
+    [0, 1, 2, 2].map(at => add_plot(edit village, ids[at], 100, "")) else panic("there are four")
 
   // A crop that was sown too soon was still gathered.
   if each(false, true) { village.set_last_sown(recent, village.start - 3) }
@@ -182,4 +183,63 @@ test "a household's own crop before the plan counts as its last harvest" {
   village.set_last_sown(earlier, village.start - 2)
   planned = drafted(village).trial.village
   expect ids.map(id => shares.harvest(planned, id, village.start)) == [0, 100, 100]
+}
+
+// The sketch's plots go to one or two of its households, and three more hold none. Up to two years
+// have been closed, in which those three took whatever was lent.
+fn with_landless(sketch: Sketch, owners: Few, closed: Few) -> Village {
+  var village = village_from(sketch)
+  ids = village.households.keys()
+  landless = sketch.shares.map(share => add_household(edit village, "Landless", 200 - 25 * share))
+  for at, id in village.plots.keys() {
+    plot = copy village.plot(id)
+    village.change_plot(id, plot.name, ids[at % (1 + owners % 2)], plot.area)
+    for year in village.start..village.start + closed % 3 {
+      if plot.seasons[year] is :lent(_) { village.set_season(id, year, :lent(landless[at % 3])) }
+    }
+  }
+
+  for _ in 0..closed % 3 { village.close_year(village.start) }
+
+  village
+}
+
+fn years_without(village: Village, household: HouseholdId, before: Year) -> Int {
+  var count = 0
+  for year in 0..before {
+    has_crop = village.plots.any((_, plot) => shares.harvester(plot, year) == household)
+    count = if has_crop { 0 } else { count + 1 }
+  }
+
+  count
+}
+
+// Each year in which a draft lends to one landless household, and not to another whose turn it is.
+fn turns_missed(village: Village) -> List<(Year, HouseholdId)> {
+  planned = drafted(village).trial.village
+  landless =
+    village.households.keys().filter(id => village.plots.all((_, plot) => plot.owner != id))
+  var missed = List<(Year, HouseholdId)>()
+  for year in village.start..village.end {
+    queue = landless
+      .filter(id => shares.harvest(village, id, year) == 0)
+      .sorted_by(id => -years_without(planned, id, year))
+    for at, id in queue {
+      if shares.harvest(planned, id, year) > 0 { continue }
+      if queue[at..].any(later => shares.harvest(planned, later, year) > 0) {
+        missed.push((year, id))
+      }
+    }
+  }
+
+  missed
+}
+
+test "no draft lends to a landless household while one that has waited longer gets nothing" (
+  sketch: Sketch,
+  owners: Few,
+  closed: Few,
+) {
+  village = with_landless(sketch, owners, closed)
+  expect turns_missed(village) == [] and turns_missed(emptied(village)) == []
 }
