@@ -14,9 +14,6 @@ whose pages are experimental, and it has only been tried in Chromium.
 1. Should a **loan** be held back if its owner needs the plot for a later year's full share? Today
    that's done only if the owner would have nothing. So an exchange can lend a hectare, leave its
    owner only 0.1 ha to sow the next year, and list no drawback.
-2. When spare land can't feed **every landless household**, should they take turns? Today a draft
-   serves the earliest year first, and then the household that was entered first, which may get it
-   every year.
 4. Should a card say **Ready to sow** when sowing it would make a later planned crop too soon? Today
    it does, since a card looks only at the rest that the plot has had. If she then sows it, the page
    says which later years that spoils. An exchange never suggests such a sowing.
@@ -74,6 +71,11 @@ are still listed.
 - A **draft** first mends early sowings and sows each household's own plots in turn, through all the
   years. It adds a second plot in a year only if no other year would go without. Then it lends what
   the owners can spare, and works on the other concerns.
+- Households with nothing **take turns**. Each year, a draft lends first to the one that has gone
+  longest without a crop, counting those before the plan, closed years and its own earlier years. A
+  past crop counts even if it was sown too soon. None on record is longest, and a tie goes to the
+  household entered first. A loan that's already in the plan isn't taken away to give another its
+  turn. Single exchanges are offered to each.
 - A household with **no harvest**, and a plot of its own that could be sown with no sowing made too
   soon, is always offered an exchange.
 - Apart from that sowing, the search **passes over** an exchange that sows, lends or grazes a plot
@@ -142,6 +144,8 @@ The compiler also checks every handler for this:
   sowing them, over generated villages.
 - That a draft feeds one landless household in as many years as one lender's spare plots could. With
   several of either, it may miss a better way to share them.
+- That landless households take turns: no draft leaves one with nothing while it lends a plot to one
+  that's behind it in line, or two plots to another.
 - That no draft leaves a household without a harvest while one of its unsown plots could be sown,
   or a plot could safely be lent to it, and the rest of "What comes first".
 - That the page draws and words what the rules say, including an exchange's steps, its benefit and

@@ -1,17 +1,21 @@
 // Drafts a whole plan, by taking the best exchange for one concern after another.
 import ../rules/exchange { Change }
-import ../rules/land { Year }
+import ../rules/land { HouseholdId, PlotId, Year }
 import ../rules/review { Concern, Review, Subject }
 import ../rules/village { Village }
 import ./own_land
+import ./spare_land
 import ./suggest
 import ./trial { Trial }
+import ../rules/shares
 
 pub type Draft {
   pub readonly original: Village,
   trial: Trial,
   // The concerns for which this pass over the years has found nothing.
   skipped: Set<(Year, Subject)> = Set(),
+  // The households that had nothing once their own plots were sown, and so take turns at loans.
+  in_line: Set<(Year, HouseholdId)> = Set(),
   has_improved: Bool = false,
   is_first_pass: Bool = true,
 }
@@ -26,7 +30,8 @@ pub fn Draft.new(village: Village) -> Draft {
 
 // Works on one concern, so that the page can draw between steps. Returns false once a whole pass
 // has found nothing. That always comes, since no exchange adds to what the households lack, and
-// each one either takes from that or lightens the plan's burden.
+// each one either takes from that or lightens the plan's burden. A loan is only passed up its
+// year's line, and that line stays the same once the earlier years do.
 pub fn Draft.advance(edit self) -> Bool {
   claim identical(@original, old @original)
 
@@ -38,8 +43,16 @@ pub fn Draft.advance(edit self) -> Bool {
     return goes_on
   }
 
+  waiting = if @is_first_pass { none } else { without_harvest(concern) }
+  if waiting is some(household) { @in_line.add((year, household)) }
+
   best = @best_exchange(year, concern) else {
-    @skipped.add((year, concern.subject()))
+    if waiting is some(household) and @give_turn(year, household) {
+      @has_improved = true
+    } else {
+      @skipped.add((year, concern.subject()))
+    }
+
     return true
   }
 
@@ -68,12 +81,68 @@ fn Draft.best_exchange(edit self, year: Year, concern: Concern) -> List<Change>?
 
 fn Draft.next_concern(self) -> (Year, Concern)? {
   for it in @trial.reviews {
+    if not @is_first_pass and @next_in_line(it) is some(concern) { return (it.year, concern) }
     for concern in it.concerns {
       if not @skipped.has((it.year, concern.subject())) { return (it.year, concern) }
     }
   }
 
   none
+}
+
+fn without_harvest(concern: Concern) -> HouseholdId? {
+  if concern is :short(short) and short.harvest == 0 { short.household } else { none }
+}
+
+// Of the households with no harvest that this pass hasn't tried, the one that has waited longest.
+fn Draft.next_in_line(self, it: Review) -> Concern? {
+  var line = List<((Int, Int), Concern)>()
+  for concern in it.concerns {
+    household = without_harvest(concern) else continue
+    if @skipped.has((it.year, concern.subject())) { continue }
+    line.push((spare_land.place_in_line(@trial.village, household, it.year), concern))
+  }
+
+  line.min_by(waiting => waiting.0)?.1
+}
+
+// A loan can be out of turn, since a later step may free a plot, or lend one in an earlier year.
+// Passes such a loan to this household, and returns false if there's none.
+fn Draft.give_turn(edit self, year: Year, household: HouseholdId) -> Bool {
+  claim identical(@original, old @original)
+
+  for plot in @lent_out_of_turn(year, household) {
+    passed = Change { plot, year, season: :lent(household) }
+
+    // The last borrower loses a crop, so it's checked against the plan that the draft began with.
+    changes = @changes() + [passed]
+    if not exchange.is_safe(@original, changes) { continue }
+    _ = @trial.make(passed)
+    proof exchange.safe_changes_are_fair(@original, changes, @trial.village)
+    return true
+  }
+
+  false
+}
+
+// The draft's loans to others in line that this household has more right to: first any second plot,
+// and then the plots of those behind it, from the back.
+fn Draft.lent_out_of_turn(self, year: Year, household: HouseholdId) -> List<PlotId> {
+  own_place = spare_land.place_in_line(@trial.village, household, year)
+  var found = List<((Bool, (Int, Int)), PlotId)>()
+  for id, plot in @trial.village.plots {
+    :lent(borrower) = plot.seasons[year] else continue
+    if plot.owner == household or plot.seasons[year] == @original.plot(id).seasons[year] {
+      continue
+    }
+
+    if not @in_line.has((year, borrower)) { continue }
+    has_another = shares.harvest(@trial.village, borrower, year) > plot.area
+    place = spare_land.place_in_line(@trial.village, borrower, year)
+    if has_another or place > own_place { found.push(((has_another, place), id)) }
+  }
+
+  found.sorted_by(it => it.0).reversed().map(it => it.1)
 }
 
 // The search's own count, to show while it works.

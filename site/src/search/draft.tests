@@ -204,17 +204,21 @@ fn with_landless(sketch: Sketch, owners: Few, closed: Few) -> Village {
   village
 }
 
+fn crops(village: Village, household: HouseholdId, year: Year) -> Int {
+  village.plots.count((_, plot) => shares.harvester(plot, year) == household)
+}
+
 fn years_without(village: Village, household: HouseholdId, before: Year) -> Int {
   var count = 0
   for year in 0..before {
-    has_crop = village.plots.any((_, plot) => shares.harvester(plot, year) == household)
-    count = if has_crop { 0 } else { count + 1 }
+    count = if crops(village, household, year) > 0 { 0 } else { count + 1 }
   }
 
   count
 }
 
-// Each year in which a draft lends to one landless household, and not to another whose turn it is.
+// Each year in which a landless household gets nothing, though the draft lends a plot to one behind
+// it in line, or two plots to any. A household for which she had planned a crop isn't in line.
 fn turns_missed(village: Village) -> List<(Year, HouseholdId)> {
   planned = drafted(village).trial.village
   landless =
@@ -222,11 +226,12 @@ fn turns_missed(village: Village) -> List<(Year, HouseholdId)> {
   var missed = List<(Year, HouseholdId)>()
   for year in village.start..village.end {
     queue = landless
-      .filter(id => shares.harvest(village, id, year) == 0)
+      .filter(id => crops(village, id, year) == 0)
       .sorted_by(id => -years_without(planned, id, year))
     for at, id in queue {
       if shares.harvest(planned, id, year) > 0 { continue }
-      if queue[at..].any(later => shares.harvest(planned, later, year) > 0) {
+      has_two = queue.any(other => crops(planned, other, year) > 1)
+      if has_two or queue[at..].any(later => crops(planned, later, year) > 0) {
         missed.push((year, id))
       }
     }
@@ -242,4 +247,24 @@ test "no draft lends to a landless household while one that has waited longer ge
 ) {
   village = with_landless(sketch, owners, closed)
   expect turns_missed(village) == [] and turns_missed(emptied(village)) == []
+}
+
+test "turns are kept where a plot can be lent only once the owner's later crops have moved" {
+  var village = Village("Test", 2030, 5)
+  village.set_rules(Rules {
+    rest_years: 1,
+    grazing_is_rest: false,
+    largest_bare_stretch: 0,
+    least_pasture: 0,
+  })
+
+  ids = [25, 25, 25, 200, 200, 200].map(share => add_household(edit village, "Household", share))
+  for _ in 0..6 { _ = add_plot(edit village, ids[0], 25, "") }
+
+  _ = add_plot(edit village, ids[0], 50, ".gS")
+  tired = add_plot(edit village, ids[0], 25, "..S")
+  village.set_last_sown(tired, village.start - 1)
+  plots = village.plots.keys()
+  village.set_neighbors(plots[0], plots)
+  expect turns_missed(village) == []
 }

@@ -7,13 +7,13 @@ import ../rules/shares
 import ../rules/village { Village }
 import ./own_land
 
-// The loans that would give a harvest, and how often a household would still have none.
-pub data Outlook { loans: List<Change>, empty_years: Int }
+// The loans that would give a harvest, and the years in which a household would still have none.
+pub data Outlook { loans: List<Change>, empty_years: List<(HouseholdId, Year)> }
 
 // Looks ahead as if each household with no harvest sowed its own plots in turn, and then borrowed
 // one plot for each year that's left.
 pub fn outlook(village: Village) -> Outlook {
-  var ahead = copy village, found = Outlook { loans: [], empty_years: 0 }
+  var ahead = copy village, found = Outlook { loans: [], empty_years: [] }
   for year in village.start..village.end { sow_own_plots(edit ahead, year) }
 
   for year in village.start..village.end { lend_spare_plots(edit ahead, year, edit found) }
@@ -26,11 +26,28 @@ pub fn Outlook.is_spoiled_by(self, village: Village, changes: [Change]) -> Bool 
   if changes.all(change => change.season == :resting) { return false }
   after =
     exchange.outcome(village, changes) else panic("the search changes only what's in the plan")
-  outlook(after).empty_years > @empty_years
+  outlook(after).empty_years.size > @empty_years.size
 }
 
+// The outlook doesn't say whose turn it is, so a household that it leaves out is offered a plot
+// too.
 pub fn Outlook.loan_to(self, household: HouseholdId, year: Year) -> Change? {
-  @loans.first_where(loan => loan.year == year and loan.season == :lent(household))
+  is_left_out = @empty_years.has((household, year))
+  loan =
+    try @loans.first_where(it => it.year == year and (is_left_out or it.season == :lent(household)))
+  Change { ..loan, season: :lent(household) }
+}
+
+// A household's place in the line for this year's spare land, where the least comes first. It goes
+// by its last crop, even one that was sown too soon, and then by the order of entry.
+pub fn place_in_line(village: Village, household: HouseholdId, year: Year) -> (Int, Int) {
+  for earlier in reverse 0..year {
+    if village.plots.any((_, plot) => shares.harvester(plot, earlier) == household) {
+      return (earlier, Int(household))
+    }
+  }
+
+  (-1, Int(household))
 }
 
 fn sow_own_plots(edit village: Village, year: Year) {
@@ -63,7 +80,7 @@ fn lend_spare_plots(edit village: Village, year: Year, edit found: Outlook) {
     found.loans.push(loan)
   }
 
-  found.empty_years += waiting.size
+  found.empty_years += waiting.map(household => (household, year))
 }
 
 // The plot has rested, and neither its owner nor whoever has its crop would be short without it.
