@@ -1,9 +1,10 @@
-import test_tabs { css }
+import test_tabs { BrowserTab, css }
 import ../pages {
   column, headlines, new_village, open_village, open_year, small_village, uneven_holdings,
 }
 import ../rules/helpers { add_household }
-import ../rules/land { Rules }
+import ../rules/land { PositiveArea, Rules, Spot }
+import ../rules/village { Village }
 
 with test_tabs
 
@@ -79,4 +80,56 @@ test "households with no harvest are offered their own plots, and not each other
   expect headlines(tab) == ["Apaza has no harvest", "Mamani has no harvest"]
   expect tab.texts(css(".concern:first-of-type .steps li")) == ["Sow Alto"]
   expect tab.texts(css(".concern:last-of-type .steps li")) == ["Sow Cerro"]
+}
+
+// Apaza holds no plot. Mamani has Cerro, which is sown in 2027, Duna, and these others, each with
+// its area and last crop. The plan ends before Cerro can be sown again.
+fn open_lender(rest_years: Int, others: [(Str, PositiveArea, Int)]) -> BrowserTab {
+  var village = Village("Llica", 2027, 1 + rest_years)
+  village.set_rules(Rules { rest_years, least_pasture: 0 })
+  _ = add_household(edit village, "Apaza", 100)
+  mamani = add_household(edit village, "Mamani", 100)
+  cerro = village.add_plot("Cerro", mamani, 100, Spot { x: 0, y: 0 })
+  village.set_season(cerro, village.start, :sown)
+  _ = village.add_plot("Duna", mamani, 100, Spot { x: 130, y: 0 })
+  for at, (name, area, last_sown) in others {
+    id = village.add_plot(name, mamani, area, Spot { x: 260 + 130 * at, y: 0 })
+    village.set_last_sown(id, village.start + last_sown - 2027)
+  }
+
+  open_village(village)
+}
+
+const lend_duna = "Agree: Mamani lends Duna to Apaza, who sows it"
+
+test "a plot isn't lent if that leaves its owner only a small one for the next year" {
+  tab = open_lender(1, [("Era", 10, 2026)])
+  expect headlines(tab) == ["Apaza has no harvest"] and tab.texts(css(".steps li")) == []
+  tab.click("Draft all years")
+  tab.click("Use this draft")
+  tab.click("All years")
+  expect tab.texts(css(".tile.harvest")) == ["0 ha, short", "0.1 ha, short", "1 ha", "1 ha"]
+}
+
+test "neither of two plots is lent if its owner's next two shares need both" {
+  tab = open_lender(2, [("Era", 100, 2025), ("Faja", 10, 2026)])
+  expect headlines(tab) == ["Apaza has no harvest"] and tab.texts(css(".steps li")) == []
+}
+
+test "a plot is lent if its owner's other plots are enough for the later years" {
+  tab = if each(true, false) {
+    open_lender(1, [("Era", 100, 2026)])
+  } else {
+    open_lender(2, [("Era", 100, 2025), ("Faja", 100, 2026)])
+  }
+
+  expect tab.is_visible(lend_duna)
+}
+
+test "she can still lend by hand a plot that its owner needs the next year" {
+  tab = open_lender(1, [("Era", 10, 2026)])
+  tab.click("Change Duna")
+  tab.click("Sow and lend to")
+  tab.click(css("[role=menuitemradio]", text: "Apaza"))
+  expect tab.texts(css(".loan")) == ["Lent to Apaza"]
 }
