@@ -1,5 +1,6 @@
-import ../rules/helpers { Sketch, add_household, add_plot, could_sow_own_plot, village_from }
-import ../rules/land { PlotId, Rules, Season }
+import ../rules/helpers { Few, Sketch, add_household, add_plot, could_sow_own_plot, village_from }
+import ../rules/land { Plot, PlotId, Rules, Season }
+import ../rules/rest
 import ../rules/shares
 import ../rules/village { Village }
 
@@ -202,5 +203,53 @@ test "the only spare plot is offered to each household with no harvest, whatever
   for at, household in landless {
     expect exchanges(plan, year, plan.concerns_in(year)[at], 2)
       == [[Change { plot: spare, year, season: :lent(household) }]]
+  }
+}
+
+// The least that the owner of these plots could lack of a hectare, added up from this year on. It
+// tries every way of sowing them, and `from` is the first plot that this year hasn't decided.
+fn least_lack(village: Village, plots: [Plot], year: Year, from: Int = 0, need: Int = 100) -> Int {
+  if year == village.end { return 0 }
+  if need <= 0 or from == plots.size { return max(need, 0) + least_lack(village, plots, year + 1) }
+  without = least_lack(village, plots, year, from: from + 1, need: need)
+  if without == 0 or rest.years_owed(plots[from].seasons, year, village.rules) > 0 {
+    return without
+  }
+
+  var sown: List<Plot> = plots
+  sown[from].seasons[year] = :sown
+  min(without, least_lack(village, sown, year, from: from + 1, need: need - plots[from].area))
+}
+
+// One household holds every plot.
+fn later_lack(village: Village, changes: [Change]) -> Int {
+  after = exchange.outcome(village, changes) else panic("it's in the plan")
+  least_lack(after, after.plots.values(), after.start + 1)
+}
+
+// Each plot is a whole share or a small part of one, and only the first year's crop is planned.
+test "a loan is offered just when its owner can spare the land, by every way of sowing the rest" (
+  plots: [(Few, Few); 5],
+  rest_years: Few,
+) {
+  var village = quiet_village(5)
+  village.set_rules(Rules { ..village.rules, rest_years: 1 + rest_years % 3 })
+  landless = add_household(edit village, "Landless", 100)
+  owner = add_household(edit village, "Owner", 100)
+  _ = add_plot(edit village, owner, 100, "S")
+  for (size, ago) in plots {
+    id = add_plot(edit village, owner, [10, 100, 150][size % 3], "")
+    village.set_last_sown(id, village.start - 1 - ago % 4)
+  }
+
+  (plan, year, lack) = (Trial(village), village.start, later_lack(village, []))
+  found = exchanges(plan, year, plan.concerns_in(year)[0], 10)
+  for changes in found { expect later_lack(village, changes) == lack }
+
+  for plot in village.plots.keys() {
+    loan = [Change { plot, year, season: :lent(landless) }]
+    if exchange.is_safe(village, loan) and later_lack(village, loan) == lack {
+      expect not found.is_empty()
+    }
   }
 }
