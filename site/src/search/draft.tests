@@ -268,3 +268,47 @@ test "turns are kept where a plot can be lent only once the owner's later crops 
   village.set_neighbors(plots[0], plots)
   expect turns_missed(village) == []
 }
+
+// Each year in which an owner is short, and could sow a plot if the draft hadn't lent it earlier.
+fn shares_lent_away(village: Village) -> List<(Year, HouseholdId)> {
+  draft = drafted(village)
+  var lost = List<(Year, HouseholdId)>()
+  for loan in draft.changes() {
+    if loan.season is not :lent(_) { continue }
+    owner = village.plot(loan.plot).owner
+    unlent = exchange.outcome(village, draft.changes().filter(it => it != loan))
+      else panic("it's in the plan")
+    for year in loan.year + 1..village.end {
+      if shares.harvest(draft.trial.village, owner, year) >= village.household(owner).share {
+        continue
+      }
+
+      sowing = [Change { plot: loan.plot, year, season: :sown }]
+      if exchange.is_safe(unlent, sowing) and not exchange.is_safe(draft.trial.village, sowing) {
+        lost.push((year, owner))
+      }
+    }
+  }
+
+  lost
+}
+
+test "no draft lends a plot that its owner could have sown in a later, short year" (
+  sketch: Sketch,
+) {
+  village = village_from(sketch)
+  expect shares_lent_away(village) == [] and shares_lent_away(emptied(village)) == []
+}
+
+test "a draft doesn't sow a plot for its owner, and then lend it at the cost of a later share" {
+  var village = Village("Test", 2030, 5)
+  village.set_rules(Rules { rest_years: 2, least_pasture: 0 })
+  ids = [25, 100, 100].map(share => add_household(edit village, "Household", share))
+  tired = add_plot(edit village, ids[1], 50, "")
+  village.set_last_sown(tired, village.start - 1)
+  for (owner, area) in [(0, 75), (1, 75), (2, 150), (0, 175), (0, 100), (0, 25), (1, 125)] {
+    _ = add_plot(edit village, ids[owner], area, "")
+  }
+
+  expect shares_lent_away(village) == []
+}
