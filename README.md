@@ -11,9 +11,6 @@ whose pages are experimental, and it has only been tried in Chromium.
 
 ## Open questions
 
-1. Should a **loan** be held back if its owner needs the plot for a later year's full share? Today
-   that's done only if the owner would have nothing. So an exchange can lend a hectare, leave its
-   owner only 0.1 ha to sow the next year, and list no drawback.
 4. Should a card say **Ready to sow** when sowing it would make a later planned crop too soon? Today
    it does, since a card looks only at the rest that the plot has had. If she then sows it, the page
    says which later years that spoils. An exchange never suggests such a sowing.
@@ -79,8 +76,15 @@ are still listed.
 - A household with **no harvest**, and a plot of its own that could be sown with no sowing made too
   soon, is always offered an exchange.
 - Apart from that sowing, the search **passes over** an exchange that sows, lends or grazes a plot
-  and leaves its owner more years with no harvest and nothing to sow. It doesn't hold back a plot
-  that would only make another year's harvest larger.
+  and leaves its owner more years with no harvest and nothing to sow.
+- No **loan** may leave the plot's owner further below its share over the later years, even if the
+  borrower would have nothing. The search reckons that with and without the exchange: year by year,
+  the owner sows its smallest plot that's enough, or else its largest, until it has its share, and
+  what it still lacks is added up. The limit is that this is just one way to sow them. It moves no
+  planned crop, and looks neither at earlier years nor past the plan's end. So it can hold back a plot
+  that a cleverer rotation would spare, or lend one that it would use.
+- A draft also lends no plot that her plan left unsown, if its owner could otherwise have sown it in
+  a later year where the draft leaves that owner short.
 - It also passes over one that uses up **spare land** which would have given some household its only
   harvest of a year. It estimates that by lending the spare plots in turn, and offers those loans.
 - An owner's land is offered as a **loan** only once its own share for that year is in the plan. So
@@ -148,6 +152,8 @@ The compiler also checks every handler for this:
   that's behind it in line, or two plots to another.
 - That no draft leaves a household without a harvest while one of its unsown plots could be sown,
   or a plot could safely be lent to it, and the rest of "What comes first".
+- That no exchange or draft costs a lender a later share, and that spare land is still offered. The
+  reckoning is compared with every way of sowing a generated lender's plots.
 - That the page draws and words what the rules say, including an exchange's steps, its benefit and
   its drawbacks, and that a button agrees to the exchange or draft that's shown beside it.
 - That the forms pass on what was typed, and never overwrite another tab's work.

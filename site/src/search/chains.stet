@@ -41,6 +41,7 @@ pub fn find(plan: Trial, year: Year, concern: Concern) -> List<Chain> {
 
   found.retain(chain => {
     not own_land.costs_a_harvest(plan.village, chain.changes)
+      and not own_land.costs_a_lender(plan.village, chain.changes)
       and not outlook.is_spoiled_by(plan.village, chain.changes)
   })
 

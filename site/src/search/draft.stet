@@ -3,9 +3,9 @@ import ../rules/exchange { Change }
 import ../rules/land { HouseholdId, PlotId, Year }
 import ../rules/review { Concern, Review, Subject }
 import ../rules/village { Village }
+import ./chains
 import ./own_land
 import ./spare_land
-import ./suggest
 import ./trial { Trial }
 import ../rules/shares
 
@@ -76,7 +76,25 @@ fn Draft.best_exchange(edit self, year: Year, concern: Concern) -> List<Change>?
     return [try own_land.next_sowing(edit @trial, year, short)]
   }
 
-  suggest.exchanges(@trial, year, concern, 1).first()
+  chains.find(@trial, year, concern).map(chain => chain.changes).first_where(changes => {
+    if @is_first_pass and changes.any(change => change.season is :lent(_)) { return false }
+    exchange.is_safe(@trial.village, changes) and not @would_lend_needed_land(changes)
+  })
+}
+
+// To an exchange, lending a crop that's already sown costs nothing later. But if the draft sowed
+// it, then the draft's loan is what tires the plot, and its owner may be short while it rests.
+fn Draft.would_lend_needed_land(self, changes: [Change]) -> Bool {
+  after = exchange.outcome(@trial.village, changes)
+    else panic("the search changes only what's in the plan")
+  for id, plot in after.plots {
+    for year in after.start..after.end {
+      if plot.seasons[year] is not :lent(_) or @original.use_of(id, year) == :sown { continue }
+      if own_land.is_missed_later(after, plot, year) { return true }
+    }
+  }
+
+  false
 }
 
 fn Draft.next_concern(self) -> (Year, Concern)? {
@@ -116,7 +134,7 @@ fn Draft.give_turn(edit self, year: Year, household: HouseholdId) -> Bool {
 
     // The last borrower loses a crop, so it's checked against the plan that the draft began with.
     changes = @changes() + [passed]
-    if not exchange.is_safe(@original, changes) { continue }
+    if not exchange.is_safe(@original, changes) or @would_lend_needed_land([passed]) { continue }
     _ = @trial.make(passed)
     proof exchange.safe_changes_are_fair(@original, changes, @trial.village)
     return true

@@ -1,7 +1,7 @@
 // What a household can harvest from its own plots. That comes before loans, pasture and wind, so it
 // isn't weighed against them.
 import ../rules/exchange { Change }
-import ../rules/land { HouseholdId, PlotId, Rules, Season, Year }
+import ../rules/land { HouseholdId, Plot, PlotId, Rules, Season, Year }
 import ../rules/rest
 import ../rules/shares { Shortfall }
 import ../rules/village { Village }
@@ -58,6 +58,72 @@ fn empty_years(village: Village, household: HouseholdId) -> Int {
   }
 
   empty
+}
+
+// Whether the changes lend a plot and leave its owner further below its share in the later years.
+pub fn costs_a_lender(village: Village, changes: [Change]) -> Bool {
+  after =
+    exchange.outcome(village, changes) else panic("the search changes only what's in the plan")
+  changes.any(change => {
+    owner = village.plot(change.plot).owner
+    change.season is :lent(_)
+      and later_lack(after, owner, change.year) > later_lack(village, owner, change.year)
+  })
+}
+
+// Whether this year's crop is all that keeps the plot from a later year in which its owner is
+// short.
+pub fn is_missed_later(village: Village, plot: Plot, year: Year) -> Bool {
+  var rested = copy plot.seasons
+  rested[year] = :resting
+  for later in year + 1..village.end {
+    if rest.years_owed(plot.seasons, later, village.rules) == 0 { break }
+    if can_sow(rested, later, village.rules)
+        and shares.harvest(village, plot.owner, later) < village.household(plot.owner).share {
+      return true
+    }
+  }
+
+  false
+}
+
+fn later_lack(village: Village, household: HouseholdId, year: Year) -> Int {
+  share = village.household(household).share
+  var needs = Map<Year, Int>()
+  for later in year + 1..village.end {
+    needs[later] = share - shares.harvest(village, household, later)
+  }
+
+  lack(plots_of(village, household), needs, village.rules)
+}
+
+pub fn plots_of(village: Village, household: HouseholdId) -> Map<PlotId, Plot> {
+  village.plots.filter((_, plot) => plot.owner == household)
+}
+
+// The area that would still be lacking, over all these years, if each in turn sowed these plots
+// until its need was met.
+pub fn lack(take plots: Map<PlotId, Plot>, needs: Map<Year, Int>, rules: Rules) -> Int {
+  var lacking = 0
+  for year, need in needs {
+    var left = need
+    while left > 0 {
+      id = best_fit(plots, year, left, rules) else break
+      plots[id].seasons[year] = :sown
+      left -= plots[id].area
+    }
+
+    lacking += max(left, 0)
+  }
+
+  lacking
+}
+
+// Of the plots that can be sown, the smallest that's enough, or else the largest.
+pub fn best_fit(plots: Map<PlotId, Plot>, year: Year, need: Int, rules: Rules) -> PlotId? {
+  plots.keys()
+    .sorted_by(id => (plots[id].area < need, (plots[id].area - need).abs()))
+    .first_where(id => can_sow(plots[id].seasons, year, rules))
 }
 
 // The household sows a plot of its own that has no crop that year, and the check on exchanges

@@ -10,13 +10,22 @@ import ./own_land
 // The loans that would give a harvest, and the years in which a household would still have none.
 pub data Outlook { loans: List<Change>, empty_years: List<(HouseholdId, Year)> }
 
+type Harvests = Map<HouseholdId, Int>
+
 // Looks ahead as if each household with no harvest sowed its own plots in turn, and then borrowed
 // one plot for each year that's left.
 pub fn outlook(village: Village) -> Outlook {
   var ahead = copy village, found = Outlook { loans: [], empty_years: [] }
   for year in village.start..village.end { sow_own_plots(edit ahead, year) }
 
-  for year in village.start..village.end { lend_spare_plots(edit ahead, year, edit found) }
+  // A loan changes no later year's harvests, so each year's are added up just once.
+  var later = Map<Year, Harvests>()
+  for year in village.start..village.end { later[year] = harvests_in(ahead, year) }
+
+  for year, harvests in copy later {
+    later.retain((other, _) => other > year)
+    lend_spare_plots(edit ahead, year, copy harvests, later, edit found)
+  }
 
   found
 }
@@ -54,17 +63,19 @@ fn sow_own_plots(edit village: Village, year: Year) {
   harvests = harvests_in(village, year)
   for household, harvest in harvests {
     if harvest > 0 { continue }
-    plot = village.plots.keys().first_where(id => {
-      village.plot(id).owner == household
-        and own_land.can_sow(village.plot(id).seasons, year, village.rules)
-    }) else continue
-
+    (own, share) = (own_land.plots_of(village, household), village.household(household).share)
+    plot = own_land.best_fit(own, year, share, village.rules) else continue
     put(edit village, Change { plot, year, season: :sown })
   }
 }
 
-fn lend_spare_plots(edit village: Village, year: Year, edit found: Outlook) {
-  var harvests = harvests_in(village, year)
+fn lend_spare_plots(
+  edit village: Village,
+  year: Year,
+  take harvests: Harvests,
+  later: Map<Year, Harvests>,
+  edit found: Outlook,
+) {
   var waiting = harvests.keys().filter(household => harvests[household] == 0).reversed()
   if waiting.is_empty() { return }
 
@@ -72,6 +83,7 @@ fn lend_spare_plots(edit village: Village, year: Year, edit found: Outlook) {
   for id in village.plots.keys().sorted_by(id => next_crop(village.plot(id), year)) {
     plot = village.plot(id)
     if not can_spare(village, plot, year, harvests) { continue }
+    if is_needed_later(village, id, year, later) { continue }
     borrower = waiting.pop() else break
     if shares.harvester(plot, year) is some(lender) { harvests[lender] -= plot.area }
 
@@ -84,7 +96,7 @@ fn lend_spare_plots(edit village: Village, year: Year, edit found: Outlook) {
 }
 
 // The plot has rested, and neither its owner nor whoever has its crop would be short without it.
-fn can_spare(village: Village, plot: Plot, year: Year, harvests: Map<HouseholdId, Int>) -> Bool {
+fn can_spare(village: Village, plot: Plot, year: Year, harvests: Harvests) -> Bool {
   if harvests[plot.owner] < village.household(plot.owner).share { return false }
   if rest.years_owed(plot.seasons, year, village.rules) > 0 { return false }
   lender =
@@ -93,12 +105,28 @@ fn can_spare(village: Village, plot: Plot, year: Year, harvests: Map<HouseholdId
   harvests[lender] - plot.area >= village.household(lender).share
 }
 
+// Whether a crop this year would leave the plot's owner further below its share in the later ones.
+fn is_needed_later(village: Village, id: PlotId, year: Year, later: Map<Year, Harvests>) -> Bool {
+  owner = village.plot(id).owner
+  share = village.household(owner).share
+  var needs = Map<Year, Int>()
+  for at, harvests in later {
+    if harvests[owner] < share { needs[at] = share - harvests[owner] }
+  }
+
+  if needs.is_empty() { return false }
+  var own = own_land.plots_of(village, owner)
+  before = own_land.lack(copy own, needs, village.rules)
+  own[id].seasons[year] = :sown
+  own_land.lack(own, needs, village.rules) > before
+}
+
 fn next_crop(plot: Plot, year: Year) -> Int {
   plot.seasons[year..].find_where(season => season.use() == :sown) else plot.seasons.size
 }
 
 // Every household's harvest, from one pass over the plots.
-fn harvests_in(village: Village, year: Year) -> Map<HouseholdId, Int> {
+fn harvests_in(village: Village, year: Year) -> Harvests {
   var harvests = Map.of(village.households.keys(), household => (household, 0))
   for _, plot in village.plots {
     household = shares.harvester(plot, year) else continue
