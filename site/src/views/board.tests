@@ -1,7 +1,7 @@
 import test_tabs { css, open_tab }
-import ../pages { column, drag_to, open_village, open_year, small_village }
+import ../pages { column, drag_to, new_village, open_village, open_year, small_village }
 import ../rules/helpers { add_household, add_plot }
-import ../rules/land { Rules }
+import ../rules/land { Rules, Season }
 import ../rules/village { Village }
 
 with test_tabs
@@ -80,4 +80,40 @@ test "a drag that was begun in one year isn't dropped in another" {
   other.click("Close the year")
   tab.pointer_up()
   expect tab.is_visible("To settle for 2031") and column(tab, "grazed") == ["Era"]
+}
+
+// A plot rests for one year, and the only one is planned from 2027 as `row` says.
+fn one_plot(row: Str, grazing_is_rest: Bool = true) -> Village {
+  var village = new_village(["Apaza", "Mamani"], [])
+  village.set_rules(Rules { ..village.rules, grazing_is_rest })
+  _ = add_plot(edit village, village.households.keys()[0], 100, row)
+  village
+}
+
+test "a rested plot is kept for its next crop, even one that's lent" {
+  var village = one_plot("")
+  crop = each(Season.sown, Season.lent(village.households.keys()[1]))
+  village.set_season(village.plots.keys()[0], village.start + 1, crop)
+  tab = open_village(village)
+  expect tab.texts(css(".readiness")) == ["Kept for 2028"]
+    and tab.count(css(".plot-card.ready")) == 0
+}
+
+test "a plot is ready only if it could rest again before its next crop" {
+  (row, grazing_is_rest, expected) = each(
+    ("..S", false, "Ready to sow"),
+    (".gS", true, "Ready to sow"),
+    (".gS", false, "Kept for 2029"),
+    ("..SS", true, "Ready to sow"),
+  )
+
+  tab = open_village(one_plot(row, grazing_is_rest: grazing_is_rest))
+  expect tab.texts(css(".readiness")) == [expected]
+}
+
+test "a plot that's kept can still be sown, and its next crop is then flagged" {
+  tab = open_village(one_plot(".gS", grazing_is_rest: false))
+  drag_to(tab, "Plot 1", "sown")
+  open_year(tab, 2029)
+  expect tab.texts(css(".readiness")) == ["Too soon by 1 year"]
 }
