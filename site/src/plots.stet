@@ -69,6 +69,21 @@ pub proof fn a_card_tells_the_truth(village: Village, id: PlotId, year: Year) {
   }
 }
 
+// Taking a card's word spoils nothing: it says "Ready to sow" just when the plot is unsown, and
+// each crop that would be too soon after sowing it already was.
+pub proof fn a_ready_plot_spoils_no_crop(village: Village, id: PlotId, year: Year) {
+  require village.plots.has(id) and year < village.end
+
+  spec seasons = village.plots[id].seasons
+  spec sown = seasons.with_item_at(year, :sown)
+  claim (in_year(village, id, year).readiness() == "Ready to sow")
+    == (seasons[year].use() != :sown and every at in 0..village.end {
+      sown[at].use() != :sown
+        or rest.has_had_its_rest(sown, at, village.rules)
+        or rest.is_too_soon(seasons, at, village.rules)
+    })
+}
+
 // What a screen reader is told in place of the drawing.
 pub fn PlotYear.summary(self) -> Text {
   lent = if @borrower is some(borrower) { " for {borrower}" } else { "" }
