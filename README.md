@@ -11,9 +11,6 @@ whose pages are experimental, and it has only been tried in Chromium.
 
 ## Open questions
 
-4. Should a card say **Ready to sow** when sowing it would make a later planned crop too soon? Today
-   it does, since a card looks only at the rest that the plot has had. If she then sows it, the page
-   says which later years that spoils. An exchange never suggests such a sowing.
 5. Should the page keep a **replaced village**, or ask before it **drops a year**? Today only Undo
    brings either back, and a reload ends that. A double click on Drop takes two years.
 6. Should a **printout** of more than about 12 years be split across sheets? Today its tables grow
@@ -122,8 +119,10 @@ panic, or that a draft ends.
   there's less than was agreed.
 - **A bare stretch is flagged just when it's over the limit.** It's named once, with all its plots
   and its true area.
-- **A card says "Ready to sow" just when the plot is unsown and has had its rest.** Where it says
-  "Needs N years", resting for N years is enough, and fewer isn't. The wording of N is only tested.
+- **A card says "Ready to sow" just when the plot is unsown, and sowing it would make no crop
+  too soon.** If it has rested but its next crop would be too soon, it says "Kept for" that crop's
+  year. Where it says "Needs N years", resting for N years completes its rest, and fewer doesn't.
+  The wording of N is only tested.
 
 The compiler also checks every handler for this:
 

@@ -13,6 +13,8 @@ pub data PlotYear {
   area: Int,
   use: Use,
   rest_owed: Int,
+  // The calendar year of a crop that a sowing now would make too soon.
+  kept_for: Int?,
   is_too_soon: Bool,
   is_bare: Bool,
 }
@@ -34,6 +36,7 @@ pub fn in_year(village: Village, id: PlotId, year: Year) -> PlotYear {
     area: plot.area,
     use: plot.seasons[year].use(),
     rest_owed: rest.years_owed(plot.seasons, year, village.rules),
+    kept_for: rest.kept_for(plot.seasons, year, village.rules).map(next => village.calendar(next)),
     is_too_soon: rest.is_too_soon(plot.seasons, year, village.rules),
     is_bare: wind.is_bare(plot.seasons, year, village.rules),
   }
@@ -43,8 +46,12 @@ pub fn in_year(village: Village, id: PlotId, year: Year) -> PlotYear {
 pub fn PlotYear.readiness(self) -> Text {
   if @is_too_soon { return "Too soon by {words.years(@rest_owed)}" }
   if @use == :sown { return "Rested" }
-  if @rest_owed == 0 { "Ready to sow" } else { "Needs {words.years(@rest_owed)}" }
+  if @rest_owed > 0 { return "Needs {words.years(@rest_owed)}" }
+  if @kept_for is some(next) { "Kept for {next}" } else { "Ready to sow" }
 }
+
+// Whether its card has only good news.
+pub fn PlotYear.is_ready(self) -> Bool { @rest_owed == 0 and (@use == :sown or @kept_for is none) }
 
 // A card's advice, from the village to its very words.
 pub proof fn a_card_tells_the_truth(village: Village, id: PlotId, year: Year) {
@@ -54,9 +61,11 @@ pub proof fn a_card_tells_the_truth(village: Village, id: PlotId, year: Year) {
   spec is_sown = seasons[year].use() == :sown
   spec is_rested = rest.has_had_its_rest(seasons, year, village.rules)
   spec owed = rest.years_owed(seasons, year, village.rules)
+  spec kept_for = rest.kept_for(seasons, year, village.rules)
   spec advice = in_year(village, id, year).readiness()
 
-  claim (advice == "Ready to sow") == (is_rested and not is_sown)
+  claim (advice == "Ready to sow") == (is_rested and not is_sown and kept_for is none)
+  claim if is_rested and not is_sown and kept_for is some(next) { advice == "Kept for {village.calendar(next)}" }
   claim (advice == "Rested") == (is_rested and is_sown)
   claim if not is_rested and not is_sown { advice == "Needs {words.years(owed)}" }
   claim if not is_rested and is_sown { advice == "Too soon by {words.years(owed)}" }
@@ -82,6 +91,13 @@ pub proof fn a_ready_plot_spoils_no_crop(village: Village, id: PlotId, year: Yea
         or rest.has_had_its_rest(sown, at, village.rules)
         or rest.is_too_soon(seasons, at, village.rules)
     })
+
+  prove rest.has_had_its_rest(sown, year, village.rules) == rest.has_had_its_rest(seasons, year, village.rules)
+  next = rest.kept_for(seasons, year, village.rules) else return
+  prove sown[next].use() == :sown and not rest.has_had_its_rest(sown, next, village.rules)
+  if seasons[year].use() != :sown and rest.has_had_its_rest(seasons, year, village.rules) {
+    rest.stays_rested(seasons, year, next, village.rules)
+  }
 }
 
 // What a screen reader is told in place of the drawing.

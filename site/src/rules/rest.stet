@@ -46,6 +46,13 @@ pub proof fn what_is_owed_is_just_enough(seasons: [Season], now: Year, then: Yea
   claim has_had_its_rest(seasons, then, rules) == (then - now >= years_owed(seasons, now, rules))
 }
 
+// A plot that has had its rest keeps it until it's sown.
+pub proof fn stays_rested(seasons: [Season], now: Year, then: Year, rules: Rules) {
+  require now <= then <= seasons.size and has_had_its_rest(seasons, now, rules)
+  require every year in now..then { seasons[year].use() != :sown }
+  claim has_had_its_rest(seasons, then, rules)
+}
+
 pub fn is_too_soon(seasons: [Season], year: Year, rules: Rules) -> Bool {
   require year < seasons.size
   claim result == (seasons[year].use() == :sown and not has_had_its_rest(seasons, year, rules))
@@ -58,6 +65,29 @@ pub fn is_too_soon(seasons: [Season], year: Year, rules: Rules) -> Bool {
   }
 
   seasons[year].use() == :sown and years_owed(seasons, year, rules) > 0
+}
+
+// The year of the plot's next crop, if a sowing in this year would leave it too little rest.
+pub fn kept_for(seasons: [Season], year: Year, rules: Rules) -> Year? {
+  require year < seasons.size
+  claim every next in year + 1..seasons.size {
+    (result == next) == (is_next_crop(seasons, year, next) and not has_had_its_rest(seasons.with_item_at(year, :sown), next, rules))
+  }
+
+  claim if result is some(next) { year < next < seasons.size }
+
+  for next in year + 1..seasons.size {
+    if seasons[next].use() != :sown { continue }
+    var sown: List<Season> = seasons
+    sown[year] = :sown
+    return if is_too_soon(sown, next, rules) { next } else { none }
+  }
+
+  none
+}
+
+spec fn is_next_crop(seasons: [Season], year: Year, next: Year) -> Bool {
+  seasons[next].use() == :sown and every between in year + 1..next { seasons[between].use() != :sown }
 }
 
 pub fn last_sown_before(seasons: [Season], year: Year) -> Year? {

@@ -47,7 +47,7 @@ pub view Board() {
 }
 
 view Card(plot: PlotYear) {
-  <div class="plot-card" class.too-soon={plot.is_too_soon} class.ready={plot.rest_owed == 0}>
+  <div class="plot-card" class.too-soon={plot.is_too_soon} class.ready={plot.is_ready()}>
     <strong>{plot.name}</strong>
     <span class="who">"{plot.owner} · " <span class="area">{words.hectares(plot.area)}</span></span>
     if plot.borrower is some(borrower) { <span class="loan">"Lent to {borrower}"</span> }

@@ -12,7 +12,7 @@ test "each plot is in one column, with its owner, its area and the rest that it 
   expect column(tab, "sown") == ["Alto", "Duna"] and column(tab, "grazed") == ["Era"]
   expect column(tab, "resting") == ["Bajo", "Cerro"]
   expect tab.texts(css("[data-use=resting] .who")) == ["Mamani · 1 ha", "Quispe · 0.8 ha"]
-  expect tab.texts(css("[data-use=resting] .readiness")) == ["Ready to sow", "Needs 2 years"]
+  expect tab.texts(css("[data-use=resting] .readiness")) == ["Kept for 2031", "Needs 2 years"]
   open_year(tab, 2031)
   expect column(tab, "sown") == ["Bajo"]
 }
