@@ -1,5 +1,6 @@
-import test_tabs { css, open_tab }
-import ../pages { column, open_village, open_year, small_village }
+import test_tabs { BrowserTab, css, open_tab }
+import ../pages { column, new_village, open_village, open_year, small_village }
+import ../rules/helpers { add_plot }
 import ../rules/village { Village }
 
 with test_tabs
@@ -68,4 +69,47 @@ test "a year isn't closed in a village that another tab has started since she wa
   other.click("Save")
   tab.click("Close the year")
   expect other.is_visible("Planned from 2040 to 2045")
+}
+
+// The only plot is planned from 2027 to 2032 as `row` says.
+fn open_span(row: Str) -> BrowserTab {
+  var village = new_village(["Apaza"], [])
+  _ = add_plot(edit village, village.households.keys()[0], 100, row)
+  tab = open_village(village)
+  tab.click("Village")
+  tab
+}
+
+test "a year of rest is dropped at once, and one with grazing only if she says so" {
+  tab = open_span("....g.")
+  tab.click("Drop 2032")
+  expect tab.is_visible("Planned from 2027 to 2031")
+  tab.click("Drop 2031")
+  expect tab.is_visible("Drop 2031?")
+  tab.click("Cancel")
+  expect tab.is_visible("Planned from 2027 to 2031")
+  tab.click("Drop 2031")
+  tab.click("Drop the year")
+  expect tab.is_visible("Planned from 2027 to 2030")
+}
+
+test "a double click drops one year of rest, and no year with grazing" {
+  tab = open_span("...g..")
+  tab.double_click("Drop 2032")
+  expect tab.is_visible("Planned from 2027 to 2031")
+  tab.click("Drop 2031")
+  tab.double_click("Drop 2030")
+  expect tab.is_visible("Planned from 2027 to 2030")
+}
+
+test "two tabs that are both asked to drop a year drop only that one" {
+  first = open_span("....g.")
+  first.click("Drop 2032")
+  second = open_tab("/?screen=village")
+  for tab in [first, second] { tab.click("Drop 2031") }
+
+  for tab in [first, second] { tab.click("Drop the year") }
+
+  expect second.has_text(css("body"), "Another tab has changed this")
+  expect first.is_visible("Planned from 2027 to 2030")
 }
