@@ -15,6 +15,7 @@ table Errand       | opener: Str        | field: Str                   | finish:
   remove_household | "Edit Apaza"       | ""                           | "Remove"
   set_pasture      | "Change the rules" | "Least pasture, in hectares" | "Save"
   close_year       | "Close 2030…"      | ""                           | "Close the year"
+  drop_year        | "Drop 2033"        | ""                           | "Drop the year"
 }
 
 const typed = "7"
@@ -33,6 +34,7 @@ fn Errand.carry_out(self, edit village: Village) {
     :remove_household => village.remove_household(guest)
     :set_pasture => village.set_rules(Rules { ..village.rules, least_pasture: 700 })
     :close_year => village.close_year(village.start)
+    :drop_year => village.drop_last_year()
   }
 }
 
@@ -48,6 +50,9 @@ type Meanwhile =
   | share
   | rest
   | name
+  | last_years_use
+  | longer_plan
+  | shorter_plan
   | new_village
 
 fn Meanwhile.carry_out(self, edit village: Village) {
@@ -64,6 +69,9 @@ fn Meanwhile.carry_out(self, edit village: Village) {
     :share => village.change_household(guest, Household { name: "Apaza", share: 1 })
     :rest => village.set_rules(Rules { ..village.rules, rest_years: 5 })
     :name => village.rename("Salinas")
+    :last_years_use => village.set_season(bajo, village.end - 1, :grazed)
+    :longer_plan => village.add_year()
+    :shorter_plan => village.drop_last_year()
     :new_village => village = with_the_same_ids()
   }
 }
@@ -97,6 +105,10 @@ test "a form or a question does just what she asked, or nothing, whatever anothe
   is_refused = tab.has_text(css("body"), "Another tab")
   if meanwhile is :drag | :other_plot { expect not is_refused }
   if meanwhile is :new_village { expect is_refused }
+  if errand is :drop_year and meanwhile is :last_years_use | :longer_plan | :shorter_plan {
+    expect is_refused
+  }
+
   if not is_refused { errand.carry_out(edit village) }
 
   expect saved(tab) == village

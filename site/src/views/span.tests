@@ -1,6 +1,8 @@
+import json
 import test_tabs { BrowserTab, css, open_tab }
-import ../pages { column, new_village, open_village, open_year, small_village }
+import ../pages { column, new_village, open_village, open_year, saved, small_village }
 import ../rules/helpers { add_plot }
+import ../rules/land { Season }
 import ../rules/village { Village }
 
 with test_tabs
@@ -112,4 +114,20 @@ test "two tabs that are both asked to drop a year drop only that one" {
 
   expect second.has_text(css("body"), "Another tab has changed this")
   expect first.is_visible("Planned from 2027 to 2030")
+}
+
+// A tab that was frozen may not have heard of the other's work.
+test "without a yes, Drop takes a year just when every plot rests in it, as it's saved" {
+  var village = small_village()
+  village.add_year()
+  tab = open_village(village)
+  tab.click("Village")
+  season =
+    each(Season.resting, Season.sown, Season.grazed, Season.lent(village.households.keys()[0]))
+  village.set_season(village.plots.keys()[each(2, 4)], village.end - 1, season)
+  tab.store(:local, "village", json.encode(village), is_heard: each(true, false))
+  tab.click("Drop 2034")
+  if season == :resting { village.drop_last_year() }
+
+  expect saved(tab) == village
 }
