@@ -11,8 +11,6 @@ whose pages are experimental, and it has only been tried in Chromium.
 
 ## Open questions
 
-5. Should the page keep a **replaced village**, or ask before it **drops a year**? Today only Undo
-   brings either back, and a reload ends that. A double click on Drop takes two years.
 6. Should a **printout** of more than about 12 years be split across sheets? Today its tables grow
    wider than the paper, with no warning.
 7. Should the **example** be marked in what's saved? Today it's known by its name, so a real village
@@ -53,6 +51,9 @@ opened.
   single large plot. A bare plot that's grazed still counts as pasture.
 - The **map** is a sketch, and doesn't show areas. Only the neighbors that were entered count.
 - A column is in order of name, so where a card is dropped within it doesn't matter.
+- **Drop** asks first if any plot is sown, lent or grazed in the last year, and a double click counts
+  as one. It's refused if another tab has changed which year is last or what's planned for it, or has
+  replaced the village. A village is told from another by its name and its plots' names.
 - A plan has up to 20 years, and a rest up to 15. A printout has room for about 12.
 
 ## What comes first

@@ -1,6 +1,7 @@
 // The years that the plan covers, and the buttons that move its ends.
 import widgets/dialog
 import ../desk
+import ../rules/land { Season }
 import ../rules/village { Village }
 
 fn first_year() -> Int { desk.village.calendar(desk.village.start) }
@@ -24,6 +25,35 @@ action close_first_year() {
   }
 }
 
+// What she would be dropping. The names tell this village from another that's been put in its
+// place.
+data LastYear { village_name: Text, year: Int, plots: List<(Text, Season)> }
+
+fn last_year_of(it: Village) -> LastYear {
+  LastYear {
+    village_name: it.name,
+    year: it.calendar(it.end - 1),
+    plots: it.plots.map((_, plot) => (plot.name, plot.seasons[it.end - 1])),
+  }
+}
+
+action drop_last_year() {
+  skip if running
+
+  seen = last_year_of(desk.village)
+  if seen.plots.any(((_, season)) => season != :resting) {
+    is_sure = await dialog.confirm(
+      "Drop {seen.year}?",
+      detail: "The crops and grazing that are planned for that year go with it.",
+      accept: "Drop the year",
+      is_destructive: true,
+    )
+    if not is_sure { return }
+  }
+
+  desk.change_as_seen(seen, last_year_of, it => it.drop_last_year())
+}
+
 pub view Span() {
   count = desk.village.end - desk.village.start
 
@@ -45,7 +75,8 @@ pub view Span() {
       >
         "Add {last_year() + 1}"
       </button>
-      <button disabled={count == 1} on.click={desk.change(it => it.drop_last_year())}>
+      // The second half of a double click would drop the year before.
+      <button disabled={count == 1} on.click={if event.click_count < 2 { drop_last_year() }}>
         "Drop {last_year()}"
       </button>
     </div>

@@ -26,7 +26,10 @@ test "dropping the open year opens the one before, and one year always stays" {
   tab = open_village(small_village())
   open_year(tab, 2033)
   tab.click("Village")
-  for year in [2033, 2032, 2031] { tab.click("Drop {year}") }
+  for year in [2033, 2032, 2031] {
+    tab.click("Drop {year}")
+    tab.click("Drop the year")
+  }
 
   expect tab.is_disabled("Drop 2030")
   tab.click("Add 2031")
@@ -130,4 +133,19 @@ test "without a yes, Drop takes a year just when every plot rests in it, as it's
   if season == :resting { village.drop_last_year() }
 
   expect saved(tab) == village
+}
+
+test "a double click doesn't answer the question that appears under it" {
+  tab = open_span(".....g")
+  tab.resize(360, 740)
+  tab.click("Drop 2032")
+  (drop, answer) =
+    (tab.bounding_box(css(".span button:last-child")), tab.bounding_box("Drop the year"))
+  tab.click("Cancel")
+
+  // The question is centered, so at this height its button is where Drop is.
+  tab.resize(360, 740 + (2.0 * (drop.y - answer.y)).to_int_clamped(-300, 1000))
+  tab.double_click("Drop 2032")
+  expect tab.is_visible("Planned from 2027 to 2032")
+  expect tab.bounding_box("Drop the year").overlaps(drop)
 }
