@@ -1,7 +1,8 @@
 import test_tabs { BrowserTab, css }
 import ../pages { open_village, small_village }
 import ../rules/helpers { add_household }
-import ../rules/land { Household }
+import ../rules/land { Household, Spot }
+import ../rules/village { Village }
 
 with test_tabs
 
@@ -68,4 +69,52 @@ test "the sheet has a row for every household, however many there are" {
   tab = open_village(village)
   tab.click("All years")
   expect rows(tab, ".tile.harvest").size == 120
+}
+
+// Apaza lends its only plot in every year from 2027.
+fn open_long_plan(years: Int, borrower: Str) -> BrowserTab {
+  var village = Village("Llica", 2027, years)
+  alto =
+    village.add_plot("Alto", add_household(edit village, "Apaza", 100), 100, Spot { x: 0, y: 0 })
+  to = add_household(edit village, borrower, 100)
+  for year in village.start..village.end { village.set_season(alto, year, :lent(to)) }
+
+  tab = open_village(village)
+  tab.click("All years")
+  tab
+}
+
+// A landscape A4 sheet, less a margin of 1 cm all round.
+fn print_on_a4(tab: BrowserTab) {
+  tab.resize(1047, 718)
+  tab.set_printing(true)
+}
+
+// Each table's top row, without the numbers that say which column it's sorted by first.
+fn headings(tab: BrowserTab) -> List<Text> {
+  tab.texts(css("thead tr")).map(row => row.replace(" 1 ", " ").replace(" 2 ", " "))
+}
+
+fn years_from(first: Int, count: Int) -> Text {
+  List.filled_by(count, at => "{first + at}").join(" ")
+}
+
+fn is_cut_off(tab: BrowserTab) -> Bool {
+  tab.overflows_horizontally(css("html, .overview :has(> table), th, td, .tile"))
+}
+
+test "twenty years are printed in two blocks, and are one table on the screen" {
+  tab = open_long_plan(20, "Mamani")
+  on_screen = ["Household Share", "Plot Household"].map(first => "{first} {years_from(2027, 20)}")
+  expect headings(tab) == on_screen
+  print_on_a4(tab)
+  expect not is_cut_off(tab)
+  expect headings(tab) == [
+    "Household Share {years_from(2027, 10)}",
+    "Household Share {years_from(2037, 10)}",
+    "Plot Household {years_from(2027, 10)}",
+    "Plot Household {years_from(2037, 10)}",
+  ]
+  tab.set_printing(false)
+  expect headings(tab) == on_screen
 }
