@@ -118,3 +118,26 @@ test "twenty years are printed in two blocks, and are one table on the screen" {
   tab.set_printing(false)
   expect headings(tab) == on_screen
 }
+
+test "a printout of any length fits the sheet, and has every cell of the screen in the same order" {
+  set_time_limit(5m)
+  years = each(1, 10, 11, 19, 20)
+  tab = open_long_plan(years, each("Mamani", "Choquehuanca Quispecondori"))
+  tab.click(css("section:first-child th:first-child button"))
+  tab.click(css("section:first-child th:first-child button"))
+  (harvests, uses) = (tab.texts(css(".tile.harvest")), tab.texts(css("button.tile")))
+  print_on_a4(tab)
+  expect not is_cut_off(tab)
+
+  var blocks = List<Text>(), cells = List<Text>()
+  for from in 0..years by 10 {
+    to = min(from + 10, years)
+    blocks.push(years_from(2027 + from, to - from))
+    for row in harvests.chunks(years) { cells.extend(row[from..to]) }
+  }
+
+  expect headings(tab)
+    == blocks.map(block => "Household Share {block}")
+      + blocks.map(block => "Plot Household {block}")
+  expect tab.texts(css(".tile.harvest")) == cells and tab.texts(css("button.tile")) == uses
+}
