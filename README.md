@@ -11,8 +11,6 @@ whose pages are experimental, and it has only been tried in Chromium.
 
 ## Open questions
 
-6. Should a **printout** of more than about 12 years be split across sheets? Today its tables grow
-   wider than the paper, with no warning.
 7. Should the **example** be marked in what's saved? Today it's known by its name, so a real village
    called Tunupa Pampa is labeled "An example" too.
 
@@ -54,7 +52,8 @@ opened.
 - **Drop** asks first if any plot is sown, lent or grazed in the last year, and a double click counts
   as one. It's refused if another tab has changed which year is last or what's planned for it, or has
   replaced the village. A village is told from another by its name and its plots' names.
-- A plan has up to 20 years, and a rest up to 15. A printout has room for about 12.
+- A plan has up to 20 years, and a rest up to 15. A **printout** has each table in blocks of at most
+  ten years, and each block repeats the first two columns.
 
 ## What comes first
 

@@ -39,11 +39,19 @@
 /* A plan of many years is too wide for an upright sheet. */
 @page { size: landscape }
 
+@media screen {
+  .paper-only { display: none }
+}
+
 @media print {
   html:root { --paper: #fff; --sheet: #fff }
-  .tools, .print { display: none }
+  .tools, .print, .screen-only { display: none }
   main { padding: 0.5rem 0 }
   .ledger { padding: 0; border: 0 }
-  .overview :is(th, td):first-child, .overview :is(th, td):nth-child(2) { width: auto }
+  .overview :is(th, td):first-child, .overview :is(th, td):nth-child(2) { width: 7.5rem }
   .tile { min-width: 0; padding-block: 0.1rem; font-size: 0.7rem; white-space: normal }
+
+  /* However long a name is, it wraps and doesn't push the last years off the sheet. */
+  .overview :has(> table) { margin-inline: 0 }
+  .overview td { white-space: normal; overflow-wrap: anywhere }
 }

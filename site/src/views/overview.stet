@@ -17,6 +17,9 @@ data PlotRow is fields.Fields { id: Int, name: Text, owner: Text }
 // A printout needs every row, so the tables have a single page.
 const one_page = Query { page_size: 1_000_000 }
 
+// A landscape A4 sheet has room for this many.
+const years_in_a_block = 10
+
 // A year's column has that year as its field.
 live year_columns: List<Column> = desk.reviews.map(it => {
   data_table.column(
@@ -33,6 +36,10 @@ fn year_of(field: Str) -> Year? {
 }
 
 pub view Overview() {
+  // A table's printed blocks are sorted as it is on the screen.
+  var harvest_query = one_page
+  var use_query = one_page
+
   <div class="overview stack">
     <section class="ledger">
       <header>
@@ -41,11 +48,19 @@ pub view Overview() {
           <Icon name={icons.printer}/>"Print for the assembly"
         </button>
       </header>
-      <HarvestTable/>
+      <InBlocks>
+        view table(years, _) {
+          <HarvestTable years={years} query={edit @harvest_query}/>
+        }
+      </InBlocks>
     </section>
     <section class="ledger">
       <header><h2>"Each plot's use"</h2></header>
-      <UseTable/>
+      <InBlocks>
+        view table(years, is_block) {
+          <UseTable years={years} is_block={is_block} query={edit @use_query}/>
+        }
+      </InBlocks>
     </section>
     <div class="columns">
       <section class="ledger"><header><h2>"Still to settle"</h2></header><Agenda/></section>
@@ -56,8 +71,19 @@ pub view Overview() {
   </div>
 }
 
-view HarvestTable() {
-  var query = one_page
+// A table of all the years. If that's too wide for paper, blocks of them are printed in its place.
+view InBlocks(table: view(List<Column>, Bool)) {
+  is_split = @year_columns.size > years_in_a_block
+
+  <div class.screen-only={is_split}>table(@year_columns, false)</div>
+  if is_split {
+    for at, years in @year_columns.chunks(years_in_a_block) key at {
+      <div class="paper-only">table(years, true)</div>
+    }
+  }
+}
+
+view HarvestTable(years: List<Column>, edit query: Query) {
   live rows = desk.village.households.map((id, it) => HouseholdRow {
     id: Int(id),
     name: it.name,
@@ -65,7 +91,7 @@ view HarvestTable() {
   })
 
   live columns =
-    [data_table.column("name", "Household"), data_table.column("share", "Share")] + @year_columns
+    [data_table.column("name", "Household"), data_table.column("share", "Share")] + years
   live table = data_table.table(
     @rows,
     row => "{row.id}",
@@ -98,8 +124,7 @@ view HarvestTable() {
   </data_table.Table>
 }
 
-view UseTable() {
-  var query = one_page
+view UseTable(years: List<Column>, is_block: Bool, edit query: Query) {
   live rows = desk.village.plots.map((id, it) => PlotRow {
     id: Int(id),
     name: it.name,
@@ -107,7 +132,7 @@ view UseTable() {
   })
 
   live columns =
-    [data_table.column("name", "Plot"), data_table.column("owner", "Household")] + @year_columns
+    [data_table.column("name", "Plot"), data_table.column("owner", "Household")] + years
   live table = data_table.table(
     @rows,
     row => "{row.id}",
@@ -126,7 +151,7 @@ view UseTable() {
   >
     view cell(row, field) {
       if year_of(field) is some(year) {
-        <UseTile id={PlotId(row.id)} year={year}/>
+        <UseTile id={PlotId(row.id)} year={year} is_block={is_block}/>
       } else {
         "{if field == "owner" { row.owner } else { row.name }}"
       }
@@ -134,13 +159,14 @@ view UseTable() {
   </data_table.Table>
 }
 
-view UseTile(id: PlotId, year: Year) {
+// Only the tile on the screen has an id, by which its menu finds it.
+view UseTile(id: PlotId, year: Year, is_block: Bool) {
   plot = plots.in_year(desk.village, id, year)
 
   <button
     class="plain tile"
     class.alarm={plot.is_too_soon}
-    id="tile-{Int(id)}-{year}"
+    id={if not is_block { "tile-{Int(id)}-{year}" }}
     data-use={plot.use.name}
     aria-haspopup="menu"
     aria-label="{desk.village.calendar(year)}: {plot.summary()}"

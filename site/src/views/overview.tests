@@ -92,7 +92,11 @@ fn print_on_a4(tab: BrowserTab) {
 
 // Each table's top row, without the numbers that say which column it's sorted by first.
 fn headings(tab: BrowserTab) -> List<Text> {
-  tab.texts(css("thead tr")).map(row => row.replace(" 1 ", " ").replace(" 2 ", " "))
+  tab.texts(css("thead tr")).map(row => {
+    row
+      .replace("Plot 2 Household 1", "Plot Household")
+      .replace("Plot2 Household1", "Plot Household")
+  })
 }
 
 fn years_from(first: Int, count: Int) -> Text {
@@ -117,6 +121,10 @@ test "twenty years are printed in two blocks, and are one table on the screen" {
   ]
   tab.set_printing(false)
   expect headings(tab) == on_screen
+  tab.click("2027: Alto, sown for Mamani")
+  tab.click("Graze")
+  tab.set_printing(true)
+  expect tab.texts(css("button.tile"))[..2] == ["Grazed", "Lent to Mamani"]
 }
 
 test "a printout of any length fits the sheet, and has every cell of the screen in the same order" {
