@@ -11,12 +11,16 @@ whose pages are experimental, and it has only been tried in Chromium.
 
 ## Open questions
 
-7. Should the **example** be marked in what's saved? Today it's known by its name, so a real village
-   called Tunupa Pampa is labeled "An example" too.
+1. Should a **loan** also be held back for an *earlier* year that she hasn't planned yet? Today only
+   the later years' shares are reckoned, so an exchange in 2028 can lend a plot that its owner could
+   have used in 2027, unless the owner would then have nothing.
+2. Should **Drop** be refused after any change by another tab? Today a copy that's opened there counts
+   as the same village if it has the same name, the same plots' names and the same last year's plan.
 
 ## Using it
 
-A first visit shows a made-up village. **Start your own** replaces it.
+A first visit shows a made-up village. **Start your own** replaces it. A replaced village isn't kept,
+since she's warned first. The example is known by its name, Tunupa Pampa.
 
 - **Village** is where the secretary enters households and their shares, plots and their neighbors,
   and the assembly's rules. She can also arrange the map, close a year that's over, and download or
@@ -25,7 +29,7 @@ A first visit shows a made-up village. **Start your own** replaces it.
   its use or lend its crop. Each concern is listed with the exchanges that were found for it. Point
   at one to see it on the map, and press **Agree** to make it. **Draft all years** strings exchanges
   into a whole plan, to look over before it's used.
-- **All years** has the whole plan on one sheet, to edit or print.
+- **All years** has the whole plan on one screen, to edit or print.
 
 Undo and Redo (Ctrl+Z and Ctrl+Shift+Z) go back 200 steps, until the page is reloaded or another tab
 changes the village. A form isn't saved if another tab has changed what it shows since it was
@@ -57,10 +61,10 @@ opened.
 
 ## What comes first
 
-A small harvest every year is better than a full share followed by nothing. A household's harvest
-from its own land comes first, and then a loan to a household that would have nothing. Both come
-before other loans, pasture, grazing beside crops and bare stretches. Whatever concerns that leaves
-are still listed.
+A small harvest every year is better than a full share followed by nothing, in a single exchange as
+in a draft. A household's harvest from its own land comes first, and then a loan to a household that
+would have nothing. Both come before other loans, pasture, grazing beside crops and bare stretches.
+Whatever concerns that leaves are still listed.
 
 - A **draft** first mends early sowings and sows each household's own plots in turn, through all the
   years. It adds a second plot in a year only if no other year would go without. Then it lends what
@@ -156,6 +160,8 @@ The compiler also checks every handler for this:
 - That the page draws and words what the rules say, including an exchange's steps, its benefit and
   its drawbacks, and that a button agrees to the exchange or draft that's shown beside it.
 - That the forms pass on what was typed, and never overwrite another tab's work.
+- That Drop asks before it discards a crop or grazing, and that a printout fits a landscape A4 sheet.
+  That's tried in Chromium's print styles, and not on paper.
 - Dragging, saving, files and Undo.
 
 In a village of 120 plots, 30 households and 10 years, a move took about a quarter of a second, and
