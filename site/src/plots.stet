@@ -65,7 +65,10 @@ pub proof fn a_card_tells_the_truth(village: Village, id: PlotId, year: Year) {
   spec advice = in_year(village, id, year).readiness()
 
   claim (advice == "Ready to sow") == (is_rested and not is_sown and kept_for is none)
-  claim if is_rested and not is_sown and kept_for is some(next) { advice == "Kept for {village.calendar(next)}" }
+  claim if is_rested and not is_sown and kept_for is some(next) {
+    advice == "Kept for {village.calendar(next)}"
+  }
+
   claim (advice == "Rested") == (is_rested and is_sown)
   claim if not is_rested and not is_sown { advice == "Needs {words.years(owed)}" }
   claim if not is_rested and is_sown { advice == "Too soon by {words.years(owed)}" }
@@ -92,7 +95,8 @@ pub proof fn a_ready_plot_spoils_no_crop(village: Village, id: PlotId, year: Yea
         or rest.is_too_soon(seasons, at, village.rules)
     })
 
-  prove rest.has_had_its_rest(sown, year, village.rules) == rest.has_had_its_rest(seasons, year, village.rules)
+  prove rest.has_had_its_rest(sown, year, village.rules)
+    == rest.has_had_its_rest(seasons, year, village.rules)
   next = rest.kept_for(seasons, year, village.rules) else return
   prove sown[next].use() == :sown and not rest.has_had_its_rest(sown, next, village.rules)
   if seasons[year].use() != :sown and rest.has_had_its_rest(seasons, year, village.rules) {

@@ -71,7 +71,9 @@ pub fn is_too_soon(seasons: [Season], year: Year, rules: Rules) -> Bool {
 pub fn kept_for(seasons: [Season], year: Year, rules: Rules) -> Year? {
   require year < seasons.size
   claim every next in year + 1..seasons.size {
-    (result == next) == (is_next_crop(seasons, year, next) and not has_had_its_rest(seasons.with_item_at(year, :sown), next, rules))
+    (result == next)
+      == (is_next_crop(seasons, year, next)
+        and not has_had_its_rest(seasons.with_item_at(year, :sown), next, rules))
   }
 
   claim if result is some(next) { year < next < seasons.size }
@@ -87,7 +89,8 @@ pub fn kept_for(seasons: [Season], year: Year, rules: Rules) -> Year? {
 }
 
 spec fn is_next_crop(seasons: [Season], year: Year, next: Year) -> Bool {
-  seasons[next].use() == :sown and every between in year + 1..next { seasons[between].use() != :sown }
+  seasons[next].use() == :sown
+    and every between in year + 1..next { seasons[between].use() != :sown }
 }
 
 pub fn last_sown_before(seasons: [Season], year: Year) -> Year? {
