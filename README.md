@@ -11,11 +11,11 @@ whose pages are experimental, and it has only been tried in Chromium.
 
 ## Open questions
 
-1. Should a **loan** also be held back for an *earlier* year that she hasn't planned yet? Today only
-   the later years' shares are reckoned, so an exchange in 2028 can lend a plot that its owner could
-   have used in 2027, unless the owner would then have nothing.
-2. Should **Drop** be refused after any change by another tab? Today a copy that's opened there counts
-   as the same village if it has the same name, the same plots' names and the same last year's plan.
+1. May a **draft** take back a planned loan that its borrower doesn't need? The ticket says that
+   loans already planned aren't reduced to even things out, so today a draft never reduces one for a
+   household that's short. A single exchange can still offer that.
+2. Should the last of a year's spare crop be **offered** to a household that's a little short, while
+   another has nothing? Today it's offered to each, for the assembly to choose. A draft divides it.
 
 ## Using it
 
@@ -26,10 +26,11 @@ since she's warned first. The example is known by its name, Tunupa Pampa.
   and the assembly's rules. She can also arrange the map, close a year that's over, and download or
   open a copy. The village is otherwise saved only in this browser.
 - **Plan** shows one year. Drag a card among Sown, Resting and Grazed, or click a field to change
-  its use or lend its crop. Each concern is listed with the exchanges that were found for it. Point
-  at one to see it on the map, and press **Agree** to make it. **Draft all years** strings exchanges
-  into a whole plan, to look over before it's used.
-- **All years** has the whole plan on one screen, to edit or print.
+  its use, or lend all or part of its crop. Each concern is listed with the exchanges that were found
+  for it. Point at one to see it on the map, and press **Agree** to make it. **Draft all years** makes
+  a whole plan, to look over before it's used. The households' tiles take two rows at most, with the
+  short ones first, until she asks for them all.
+- **All years** has the whole plan on one screen, to edit or print, with the account of loans.
 
 Undo and Redo (Ctrl+Z and Ctrl+Shift+Z) go back 200 steps, until the page is reloaded or another tab
 changes the village. A form isn't saved if another tab has changed what it shows since it was
@@ -45,7 +46,7 @@ opened.
 - The assembly says whether **grazing counts as rest**. A plot's form marks which years between its
   last crop and the plan were grazed, and the others are rest. A year that's closed keeps its real
   use, and can be corrected there. The marks are kept under either rule. A plot that was last sown
-  "long ago, or never" has had its rest, whatever is marked.
+  "long ago, or never" has had its rest, so its boxes are hidden, and any marks are kept.
 - Setting a plot's **last crop** takes any later crop off its record, even a closed year's. A loan
   becomes the owner's own crop if the borrower is removed, or is given the plot.
 - A plot is **bare** for an agreed number of years after a harvest, unless it's sown again. Bare
@@ -59,6 +60,23 @@ opened.
 - A plan has up to 20 years, and a rest up to 15. A **printout** has each table in blocks of at most
   ten years, and each block repeats the first two columns.
 
+## Parts of a plot, and the account
+
+- **Lend part…** gives areas of one year's crop to other households, and sows the plot. Each part is
+  at least 0.01 ha, together they can't exceed the plot, and the owner harvests the remainder. An
+  empty field is no part. Choosing a use or a whole loan ends the parts.
+- A single part of the whole area is a whole loan, however it came about, and from then on it grows
+  and shrinks with the plot.
+- The plot is still sown whole, for rest, wind and grazing. If it's too soon, no part counts. A
+  grazing concern names everyone who harvests it.
+- A part returns to the owner if its borrower is removed or is given the plot. Making a plot smaller
+  than a planned year's parts is refused, naming the first such year. A closed year's parts are cut
+  to fit instead, and the household entered last loses first.
+- **Loans** has each household's area lent, borrowed and net, over closed and planned years. Every
+  loan counts, even one sown too soon. **Its limit** is that it follows the plots as they now stand,
+  and keeps no record of its own. So changing a plot's area, owner or last crop, or removing a plot
+  or a household, also changes what it says of closed years.
+
 ## What comes first
 
 A small harvest every year is better than a full share followed by nothing, in a single exchange as
@@ -66,14 +84,24 @@ in a draft. A household's harvest from its own land comes first, and then a loan
 would have nothing. Both come before other loans, pasture, grazing beside crops and bare stretches.
 Whatever concerns that leaves are still listed.
 
+- An owner can **spare** what it harvests above its share, from its own plots. It can't pass on what
+  it has borrowed. After its own land, a short household is offered what it lacks, or what can be
+  spared if that's less. No exchange or draft lends more than that.
 - A **draft** first mends early sowings and sows each household's own plots in turn, through all the
-  years. It adds a second plot in a year only if no other year would go without. Then it lends what
-  the owners can spare, and works on the other concerns.
-- Households with nothing **take turns**. Each year, a draft lends first to the one that has gone
-  longest without a crop, counting those before the plan, closed years and its own earlier years. A
-  past crop counts even if it was sown too soon. None on record is longest, and a tie goes to the
-  household entered first. A loan that's already in the plan isn't taken away to give another its
-  turn. Single exchanges are offered to each.
+  years. It adds a second plot in a year only if no other year would go without. Then it shares the
+  crops that are sown. Where those are too little, it sows more for lending, one plot at a time for
+  each year in turn. Last, it works on the other concerns, and never swaps a household's own harvest
+  for a loan.
+- If a year's spare crop is too little, a draft **divides** it as if each 0.01 ha went to the
+  household with the smallest fraction of its share. Loans already planned aren't reduced to even
+  things out.
+- **Turns** only break those ties. First is the household that has gone longest without a crop,
+  counting those before the plan, closed years and the draft's own earlier years. A past crop counts
+  even if it was sown too soon. None on record is longest, and then it goes by the order of entry.
+  Single exchanges are offered to each.
+- Where several owners can spare, the one that has borrowed most, net, before that year **lends
+  first**, and a tie goes to the one entered first. They're asked to sow for lending in that order
+  too, but a plot is left unsown if the others that are sown are enough.
 - A household with **no harvest**, and a plot of its own that could be sown with no sowing made too
   soon, is always offered an exchange.
 - Apart from that sowing, the search **passes over** an exchange that sows, lends or grazes a plot
@@ -83,11 +111,13 @@ Whatever concerns that leaves are still listed.
   the owner sows its smallest plot that's enough, or else its largest, until it has its share, and
   what it still lacks is added up. The limit is that this is just one way to sow them. It moves no
   planned crop, and looks neither at earlier years nor past the plan's end. So it can hold back a plot
-  that a cleverer rotation would spare, or lend one that it would use.
-- A draft also lends no plot that her plan left unsown, if its owner could otherwise have sown it in
-  a later year where the draft leaves that owner short.
-- It also passes over one that uses up **spare land** which would have given some household its only
-  harvest of a year. It estimates that by lending the spare plots in turn, and offers those loans.
+  that a cleverer rotation would spare, or lend one that it would use. That covers parts too, but
+  lending from a crop that the owner sows anyway costs no later share.
+- A draft also sows no plot for lending, if its owner could otherwise have sown it in a later year
+  where its own land leaves it short.
+- The search also passes over an exchange that uses up unsown **spare land** which would have given
+  some household its only harvest of a year. It estimates that by sowing the spare plots in turn, and
+  offers loans of those.
 - An owner's land is offered as a **loan** only once its own share for that year is in the plan. So
   in a new village, a household with no land is offered nothing until others have sown, or there's
   a draft.
