@@ -1,4 +1,6 @@
 // The parts that the forms share.
+import locale
+import page
 import widgets/dialog
 import ../entries { Hectares }
 
@@ -26,9 +28,30 @@ pub view FormDialog(
 }
 
 pub view AreaField(label: Str, edit area: Hectares?, hint: Str = "") {
+  var id = page.uuid()
+  var is_unreadable = false
+
+  // This takes the place of the browser's bubble, which only says that the text isn't valid.
+  fn explain() {
+    @is_unreadable = true
+    Window.focus("area-{@id}")
+  }
+
   <label>
     "{label}, in hectares"
-    <input inputmode="decimal" aria-label="{label}, in hectares" value={edit @area}/>
+    <input
+      id="area-{@id}"
+      inputmode="decimal"
+      aria-label="{label}, in hectares"
+      value={edit @area}
+      on.input={@is_unreadable = false}
+      on.invalid.prevent={explain()}
+    />
+    if @is_unreadable {
+      <small class="field-error" role="alert">
+        "Write just the number, with at most two decimals, as in {locale.number(1.25)}."
+      </small>
+    }
     if not hint.is_empty() { <small>{hint}</small> }
   </label>
 }
