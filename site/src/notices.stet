@@ -23,6 +23,16 @@ pub fn headline(village: Village, concern: Concern) -> Text {
   }
 }
 
+// The sheet has no details under its headlines, so each has to say where the trouble is.
+pub fn for_the_sheet(village: Village, concern: Concern) -> Text {
+  :exposed(stretch) = concern else return headline(village, concern)
+  "{headline(village, concern)} on {plot_names(village, stretch.plots)}"
+}
+
+fn plot_names(village: Village, plots: [PlotId]) -> Text {
+  words.list(plots.map(plot => village.plot(plot).name))
+}
+
 pub fn detail(village: Village, year: Year, concern: Concern) -> Text {
   rules = village.rules
   match concern {
@@ -33,7 +43,7 @@ pub fn detail(village: Village, year: Year, concern: Concern) -> Text {
       "The harvest at risk goes to {village.household(harvester).name}."
     }
     :exposed(stretch) => {
-      names = words.list(stretch.plots.map(plot => village.plot(plot).name))
+      names = plot_names(village, stretch.plots)
       "There's no cover yet on {names}. The limit for one stretch is {hectares(rules.largest_bare_stretch)}."
     }
     :little_pasture(grazed) => {

@@ -183,7 +183,8 @@ view Agenda() {
     for it in desk.reviews key it.year {
       for concern in it.concerns key concern.subject() {
         <li>
-          <b>"{desk.village.calendar(it.year)}"</b> " {notices.headline(desk.village, concern)}."
+          <b>"{desk.village.calendar(it.year)}"</b>
+          " {notices.for_the_sheet(desk.village, concern)}."
         </li>
       }
     }

@@ -1,4 +1,4 @@
-import test_tabs { BrowserTab, css }
+import test_tabs { BrowserTab, css, open_tab }
 import ../pages { open_village, small_village }
 import ../rules/helpers { add_household }
 import ../rules/land { Household, Spot }
@@ -33,6 +33,12 @@ test "the sheet has every harvest, every use and every concern" {
     "2032 Mamani has no harvest.",
     "2033 Quispe has no harvest.",
   ]
+}
+
+test "the sheet names the plots that lie bare" {
+  tab = open_tab("/?screen=years")
+  expect tab.texts(css(".agenda li"))[3]
+    .ends_with(" 3.8 ha lie bare to the wind on Molino, Laguna and Paja Brava.")
 }
 
 test "a cell changes its own year, and the rest of its row is rechecked" {
