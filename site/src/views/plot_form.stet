@@ -127,7 +127,8 @@ pub view PlotForm(id: PlotId?, on.close) {
       <AreaField label="Area" area={edit @area}/>
     </div>
     <LastSownField year={edit @last_sown}/>
-    <GrazedField since={(@last_sown else -1) + 1} grazed={edit @grazed}/>
+    // With no last crop, the marks change nothing. They're kept, in case she enters one.
+    if @last_sown is some(last) { <GrazedField since={last + 1} grazed={edit @grazed}/> }
     <NeighborsField choices={other_plots(id)} chosen={edit @neighbors}/>
   </FormDialog>
 }

@@ -201,8 +201,27 @@ test "a closed year's grazing outlasts a new name, and is corrected in one step"
   expect advice(tab) == "Needs 1 year" and tab.is_visible("Edit Loma")
 }
 
+test "a plot that was last sown long ago shows no grazing boxes, and keeps its marks" {
+  tab = enter_a_grazed_plot()
+  tab.click("Edit Alto")
+  expect tab.count(css(".grazed-years input")) == 2
+  tab.type("Last sown", "Long ago, or never")
+  expect tab.count(css(".grazed-years")) == 0
+  for _ in 0..2 {
+    tab.click("Save")
+    tab.click("Edit Alto")
+  }
+
+  expect tab.count(css(".grazed-years")) == 0
+  tab.type("Last sown", "2023")
+  expect [2024, 2025, 2026].map(year => tab.is_checked("Grazed in {year}")) == [false, true, true]
+}
+
 test "an open form doesn't erase the grazing that another tab has marked" {
   tab = open_register()
+  tab.click("Edit Alto")
+  tab.type("Last sown", "2027")
+  tab.click("Save")
   tab.click("Edit Alto")
   other = open_tab("/?screen=village")
   other.click("Edit Alto")
@@ -215,7 +234,7 @@ test "an open form doesn't erase the grazing that another tab has marked" {
 }
 
 // Four years were closed with the wrong uses, and she puts right all that follows the last crop.
-test "whatever a plot's past really was, its form can record it, and its card follows" (
+test "whatever followed a plot's last crop, its form can record it, and its card follows" (
   recorded: [Use; 4],
   real: [Use; 4],
   grazing_is_rest: Bool,
@@ -230,7 +249,7 @@ test "whatever a plot's past really was, its form can record it, and its card fo
   }
 
   last_crop = real.find_last_where(use => use == :sown)
-  since = (last_crop else -1) + 1
+  since = (last_crop else 3) + 1
   tab = open_village(village)
   tab.click("Village")
   tab.click("Edit Alto")
@@ -244,10 +263,14 @@ test "whatever a plot's past really was, its form can record it, and its card fo
   }
 
   tab.click("Save")
-  kept = last_crop else 0
+  kept = last_crop else 4
   after = saved(tab) else panic("a village is saved")
+
+  // With no last crop, only the crops come off its record.
+  earlier =
+    recorded[..kept].map(use => if last_crop is none and use == :sown { Use.resting } else { use })
   expect after.plot(alto).seasons[first..after.start].map(season => season.use())
-    == recorded[..kept] + real[kept..]
+    == earlier + real[kept..]
 
   owed = 3 - real[since..].count(use => use == :resting or grazing_is_rest)
   expect advice(tab)
