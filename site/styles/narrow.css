@@ -13,7 +13,6 @@
   .shell > header { padding-inline: 0.75rem }
   .shell > header:has(.new-village) img, .brand .subject { display: none }
   .tools .new-village { padding-inline: 0.5rem; font-size: 0.8rem }
-  .harvests { grid-template-columns: repeat(auto-fit, minmax(7rem, 1fr)) }
   .harvests li { padding-inline: 0.45rem; font-size: 0.75rem }
   .map .hint { margin: 0 }
   .map .zoomable-buttons { inset: 0 0 auto auto; scale: 0.75; transform-origin: top right }

@@ -64,7 +64,7 @@
 /* The households' harvests */
 .harvests {
   display: grid;
-  grid-template-columns: repeat(auto-fit, minmax(8.75rem, 1fr));
+  grid-template-columns: repeat(auto-fit, minmax(calc(100% / var(--across) - 0.4rem), 1fr));
   gap: 0.4rem;
   margin: 0;
   padding: 0;
@@ -97,6 +97,46 @@
 }
 
 .harvests .short :is(strong, span) { color: var(--alarm) }
+
+/* How many tiles go across at each width, and so which of them are past the second row. */
+.harvest-tiles { container-type: inline-size }
+.harvest-tiles .unfold { display: none; margin-top: 0.3rem; font-size: 0.8rem }
+
+@container (width < 22rem) {
+  .harvests { --across: 2 }
+  .harvests.folded li:nth-child(n+5) { display: none }
+  .harvests:has(li:nth-child(5)) + .unfold { display: block }
+}
+
+@container (22rem <= width < 36rem) {
+  .harvests { --across: 3 }
+  .harvests.folded li:nth-child(n+7) { display: none }
+  .harvests:has(li:nth-child(7)) + .unfold { display: block }
+}
+
+@container (36rem <= width < 45rem) {
+  .harvests { --across: 4 }
+  .harvests.folded li:nth-child(n+9) { display: none }
+  .harvests:has(li:nth-child(9)) + .unfold { display: block }
+}
+
+@container (45rem <= width < 54rem) {
+  .harvests { --across: 5 }
+  .harvests.folded li:nth-child(n+11) { display: none }
+  .harvests:has(li:nth-child(11)) + .unfold { display: block }
+}
+
+@container (54rem <= width < 63rem) {
+  .harvests { --across: 6 }
+  .harvests.folded li:nth-child(n+13) { display: none }
+  .harvests:has(li:nth-child(13)) + .unfold { display: block }
+}
+
+@container (width >= 63rem) {
+  .harvests { --across: 7 }
+  .harvests.folded li:nth-child(n+15) { display: none }
+  .harvests:has(li:nth-child(15)) + .unfold { display: block }
+}
 
 /* The board */
 .board { display: grid; grid-template-columns: 2fr 3fr 1.15fr; gap: 0.6rem }

@@ -15,7 +15,7 @@ test "each year names its own concerns" {
 
   open_year(tab, 2031)
   expect headlines(tab) == ["Quispe has no harvest"]
-  expect tab.texts(css(".harvests span")) == ["1 ha, share 1", "0 ha, share 0.8"]
+  expect tab.texts(css(".harvests span")) == ["0 ha, share 0.8", "1 ha, share 1"]
   expect tab.texts(css(".harvests .short strong")) == ["Quispe"]
 }
 

@@ -43,6 +43,6 @@ test "the secretary may lend a plot by hand, though its owner needs it" {
   tab.click("Change Cerro")
   tab.click("Sow and lend to")
   tab.click(css("[role=menuitemradio]", text: "Apaza"))
-  expect tab.texts(css(".harvests span")) == ["1 ha, share 1", "0 ha, share 1"]
+  expect tab.texts(css(".harvests span")) == ["0 ha, share 1", "1 ha, share 1"]
   expect headlines(tab) == ["Mamani has no harvest"]
 }
