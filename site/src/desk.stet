@@ -39,7 +39,7 @@ pub fn change(make_change: pure fn(edit Village) fails Refusal) -> ignorable Boo
     make_change(edit saved)
     unchanged
   }) catch refusal {
-    toasts.show(refusal.message, kind: :error)
+    toasts.show(refusal.message(), kind: :error)
     return false
   }
 

@@ -39,8 +39,8 @@ pub fn detail(village: Village, year: Year, concern: Concern) -> Text {
     :too_soon(plot) => rest_so_far(village, plot, year)
     :short(short) => share_so_far(village, short, year)
     :trespass(trespass) => {
-      harvester = shares.harvester(village.plot(trespass.sown), year) else panic("it isn't sown")
-      "The harvest at risk goes to {village.household(harvester).name}."
+      harvesters = shares.harvesters(village, village.plot(trespass.sown), year)
+      "The harvest at risk goes to {words.list(harvesters.map(id => village.household(id).name))}."
     }
     :exposed(stretch) => {
       names = plot_names(village, stretch.plots)

@@ -1,7 +1,7 @@
 import ./pages { small_village }
 import ./rules/grazing
 import ./rules/helpers { Few, Sketch, add_household, add_plot, village_from }
-import ./rules/land { Rules, Use }
+import ./rules/land { Part, Rules, Season, Use }
 import ./rules/rest
 import ./rules/review
 import ./rules/shares
@@ -31,6 +31,34 @@ test "a proposal names its steps, what it settles, and what it spoils in a later
     "But in 2032: Llamas on Bajo are beside the crop on Cerro.",
     "But in 2033: Llamas on Era are beside the crop on Duna.",
   ]
+}
+
+test "a step says just how a plot's parts would change" {
+  var village = Village("Llica", 2030, 1)
+  [apaza, choque, mamani] = ["Apaza", "Choque", "Mamani"].map(
+    name => add_household(edit village, name, 100)
+  ) else panic("there are three")
+  plot = add_plot(edit village, mamani, 400, "")
+  one: Season = :shared([Part { to: apaza, area: 100 }])
+  two: Season = :shared([Part { to: apaza, area: 150 }, Part { to: choque, area: 50 }])
+  cases: List<(Season, Season, Text)> = [
+    (:sown, one, "lends 1 ha of Plot 1 to Apaza"),
+    (:resting, one, "lends 1 ha of Plot 1 to Apaza, and the whole plot is sown"),
+    (one, two, "lends 0.5 ha more of Plot 1 to Apaza and 0.5 ha to Choque"),
+    (one, :lent(apaza), "lends 3 ha more of Plot 1 to Apaza"),
+    (two, one, "takes back 0.5 ha of Plot 1 from Apaza and 0.5 ha from Choque"),
+    (
+      :lent(apaza),
+      two,
+      "takes back 2.5 ha of Plot 1 from Apaza, and lends 0.5 ha of Plot 1 to Choque",
+    ),
+    (two, :sown, "takes back Plot 1"),
+  ]
+
+  for (was, season, said) in cases {
+    village.set_season(plot, village.start, was)
+    expect step(village, Change { plot, year: village.start, season }, false) == "Mamani {said}"
+  }
 }
 
 test "a proposal counts the other concerns that it settles" {

@@ -1,6 +1,7 @@
 // The check that every suggestion has to pass. The search that proposes them needs no proof, since
 // nothing that it finds is shown or applied unless it's safe.
-import ./land { HouseholdId, PlotId, Rules, Season, Year }
+import ./land { HouseholdId, Plot, PlotId, Rules, Season, Year }
+import ./loans
 import ./rest
 import ./shares
 import ./village { Refusal, Village }
@@ -80,15 +81,22 @@ pub spec fn keeps_the_shares(before: Village, after: Village) -> Bool {
   }
 }
 
-// Every loan in the new plan was already there, to the same borrower, or else the plot's owner has
-// its whole share that year.
+// The household borrows more of this year's crop than it did.
+pub spec fn borrows_more(was: Plot, now: Plot, year: Year, household: HouseholdId) -> Bool {
+  household != now.owner
+    and loans.portion(now, year, household) > loans.portion(was, year, household)
+}
+
+// Every loan in the new plan was already there, to the same borrower and no smaller, or else the
+// plot's owner has its whole share that year.
 pub spec fn lends_only_spare_land(before: Village, after: Village) -> Bool {
   every id, plot in after.plots {
     before.plots.get(id) is some(was) and every year in before.start..before.end {
-      plot.seasons[year] is not :lent(_)
-        or plot.seasons[year] == was.seasons[year]
-        or (after.households.get(plot.owner) is some(owner)
-          and shares.crops_for(plot.owner, after, year) >= owner.share)
+      every borrower, _ in before.households {
+        not borrows_more(was, plot, year, borrower)
+          or (after.households.get(plot.owner) is some(owner)
+            and shares.crops_for(plot.owner, after, year) >= owner.share)
+      }
     }
   }
 }
@@ -184,9 +192,13 @@ fn spares_the_lenders(before: Village, after: Village) -> Bool {
   for id, plot in after.plots {
     was = before.plots.get(id) else return false
     for year in before.start..before.end {
-      if plot.seasons[year] is not :lent(_) or plot.seasons[year] == was.seasons[year] { continue }
-      if shares.harvest(after, plot.owner, year) < after.household(plot.owner).share {
-        return false
+      if not plot.seasons[year].is_loan() or plot.seasons[year] == was.seasons[year] { continue }
+      for borrower, _ in before.households {
+        if borrower == plot.owner { continue }
+        if loans.portion(plot, year, borrower) <= loans.portion(was, year, borrower) { continue }
+        if shares.harvest(after, plot.owner, year) < after.household(plot.owner).share {
+          return false
+        }
       }
     }
   }

@@ -1,4 +1,5 @@
-import ./land { Household, HouseholdId, PlotId, PositiveArea, Rules, Season, Spot, Year }
+import ./land { Household, HouseholdId, Part, PlotId, PositiveArea, Rules, Season, Spot, Year }
+import ./loans
 import ./review
 import ./village { Village }
 
@@ -21,6 +22,17 @@ pub fn add_plot(edit village: Village, owner: HouseholdId, area: PositiveArea, r
   for offset, season in seasons_of(row) { village.set_season(id, village.start + offset, season) }
 
   id
+}
+
+// Sows a plot, and lends these areas of its crop.
+pub fn lend_parts(
+  edit village: Village,
+  plot: PlotId,
+  year: Year,
+  areas: [(HouseholdId, PositiveArea)],
+) {
+  parts = areas.map(((to, area)) => Part { to, area })
+  village.set_season(plot, year, loans.season_of(parts, village.plot(plot).area))
 }
 
 // Small numbers make it likely that generated plots share households and borders.

@@ -25,23 +25,29 @@ pub table Use | label: Str | verb: Str {
   grazed      | "Grazed"   | "Graze"
 }
 
+// An area of one year's crop that goes to another household.
+pub data Part is Json { to: HouseholdId, area: PositiveArea }
+
 // What one plot does in one year. A plot that's lent is sown, and another household takes the crop.
-pub type Season = sown | lent(to: HouseholdId) | resting | grazed
+// One that's shared is sown whole too, and its owner takes what the parts leave.
+pub type Season = sown | lent(to: HouseholdId) | shared(parts: List<Part>) | resting | grazed
 pub Season is Json
 
 pub fn Season.use(self) -> Use {
-  claim (result == :sown) == (self is :sown | :lent(_))
+  claim (result == :sown) == (self is :sown | :lent(_) | :shared(_))
   claim (result == :grazed) == (self is :grazed)
 
   match self {
-    :sown | :lent(_) => :sown
+    :sown | :lent(_) | :shared(_) => :sown
     :resting => :resting
     :grazed => :grazed
   }
 }
 
+pub fn Season.is_loan(self) -> Bool { self is :lent(_) | :shared(_) }
+
 pub fn Use.season(self) -> Season {
-  claim result.use() == self and result is not :lent(_)
+  claim result.use() == self and not result.is_loan()
 
   match self {
     :sown => :sown

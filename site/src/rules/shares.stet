@@ -1,5 +1,6 @@
 // What each household harvests, and who falls below the share that was agreed.
 import ./land { HouseholdId, Plot, Rules, Year }
+import ./loans
 import ./rest
 import ./village { Village }
 
@@ -7,24 +8,33 @@ pub data Shortfall { household: HouseholdId, harvest: Int, share: Int }
 
 // A crop that's sown too soon isn't counted, so that nobody's share depends on breaking the rest.
 pub spec fn crop_for(household: HouseholdId, plot: Plot, year: Year, rules: Rules) -> Int {
-  is_theirs = plot.seasons[year] == :lent(household)
-    or (plot.seasons[year] == :sown and plot.owner == household)
-  if is_theirs and rest.has_had_its_rest(plot.seasons, year, rules) { plot.area } else { 0 }
+  if rest.has_had_its_rest(plot.seasons, year, rules) {
+    loans.portion(plot, year, household)
+  } else {
+    0
+  }
 }
 
 pub spec fn crops_for(household: HouseholdId, village: Village, year: Year) -> Int {
   village.plots.values().sum(plot => crop_for(household, plot, year, village.rules))
 }
 
-// Who takes this plot's crop, if it has one.
+// Who takes the whole of this plot's crop, if anyone does.
 pub fn harvester(plot: Plot, year: Year) -> HouseholdId? {
   require year < plot.seasons.size
 
   match plot.seasons[year] {
     :sown => plot.owner
     :lent(borrower) => borrower
-    :resting | :grazed => none
+    :shared(_) | :resting | :grazed => none
   }
+}
+
+// Everyone who takes some of this plot's crop, in the order that they were entered.
+pub fn harvesters(village: Village, plot: Plot, year: Year) -> List<HouseholdId> {
+  require year < plot.seasons.size
+
+  village.households.keys().filter(household => loans.portion(plot, year, household) > 0)
 }
 
 // The area that a household harvests from rested land.
@@ -34,8 +44,8 @@ pub fn harvest(village: Village, household: HouseholdId, year: Year) -> Int {
 
   var area = 0
   for _, plot in village.plots {
-    if harvester(plot, year) != household { continue }
-    if not rest.is_too_soon(plot.seasons, year, village.rules) { area += plot.area }
+    portion = loans.portion(plot, year, household)
+    if portion != 0 and not rest.is_too_soon(plot.seasons, year, village.rules) { area += portion }
   }
 
   area
@@ -45,12 +55,11 @@ pub fn harvest(village: Village, household: HouseholdId, year: Year) -> Int {
 pub fn uncounted(village: Village, household: HouseholdId, year: Year) -> Int {
   require year < village.end
   claim result + crops_for(household, village, year)
-    == village.plots.values()
-      .sum(plot => if harvester(plot, year) == household { plot.area } else { 0 })
+    == village.plots.values().sum(plot => loans.portion(plot, year, household))
 
   village.plots.values().sum(plot => {
-    is_theirs = harvester(plot, year) == household
-    if is_theirs and rest.is_too_soon(plot.seasons, year, village.rules) { plot.area } else { 0 }
+    is_too_soon = rest.is_too_soon(plot.seasons, year, village.rules)
+    if is_too_soon { loans.portion(plot, year, household) } else { 0 }
   })
 }
 
@@ -70,7 +79,7 @@ pub fn shortfalls(village: Village, year: Year) -> List<Shortfall> {
   // A household for which nothing is sown is never overlooked.
   claim every id, _ in village.households {
     result.any(short => short.household == id)
-      or any _, plot in village.plots { harvester(plot, year) == id }
+      or any _, plot in village.plots { loans.portion(plot, year, id) > 0 }
   }
 
   var found = List<Shortfall>()

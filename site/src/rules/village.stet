@@ -4,6 +4,7 @@ import json { Json }
 import ./land {
   Border, Household, HouseholdId, Plot, PlotId, PositiveArea, Rules, Season, Spot, Use, Year,
 }
+import ./loans
 import ./rest
 
 pub const max_planned_years = 20
@@ -32,6 +33,11 @@ pub type Village {
   claim every _, plot in @plots {
     every season in plot.seasons { is_known(season, @households) }
   }
+  // A plot's parts never exceed its area.
+  // allow(slow-guard): each loop is over one season's own parts, so reading stays linear
+  claim every _, plot in @plots {
+    every season in plot.seasons { loans.fits(season, plot.owner, plot.area) }
+  }
   claim every border in @borders { @plots.has(border.one) and @plots.has(border.other) }
   // No id is given out twice.
   claim every id, _ in @households { Int(id) < @next_id }
@@ -39,24 +45,50 @@ pub type Village {
 
 pub Village is Json
 
-pub table Refusal   | message: Str {
-  no_such_plot      | "That plot is no longer in the village."
-  no_such_household | "That household is no longer in the village."
-  year_not_planned  | "That year is no longer in the plan."
-  owns_plots        | "This household still has plots. Give them to another, or remove them, first."
-  too_many_years    | "The plan can't be any longer."
-  only_year         | "The plan needs at least one year."
-  no_longer_safe    | "The plan has changed, and that exchange no longer fits it."
-  out_of_date       | "Another tab has changed this, so nothing was saved. Open it again to see it."
+pub type Refusal =
+  | no_such_plot
+  | no_such_household
+  | year_not_planned
+  | owns_plots
+  | parts_do_not_fit
+  | smaller_than_parts(calendar_year: Int)
+  | too_many_years
+  | only_year
+  | no_longer_safe
+  | out_of_date
+
+pub table Refusal.message(self) -> Text {
+  :no_such_plot             => "That plot is no longer in the village."
+  :no_such_household        => "That household is no longer in the village."
+  :year_not_planned         => "That year is no longer in the plan."
+  :owns_plots               => "This household still has plots. Give them to another, or remove them, first."
+  :parts_do_not_fit         => "Those parts no longer fit the plot, so nothing was saved."
+  :smaller_than_parts(year) => "The parts that are lent in {year} wouldn't fit. Make them smaller first."
+  :too_many_years           => "The plan can't be any longer."
+  :only_year                => "The plan needs at least one year."
+  :no_longer_safe           => "The plan has changed, and that exchange no longer fits it."
+  :out_of_date              => "Another tab has changed this, so nothing was saved. Open it again to see it."
 }
 
 fn is_known(season: Season, households: Map<HouseholdId, Household>) -> Bool {
-  if season is :lent(to) { households.has(to) } else { true }
+  match season {
+    :lent(to) => households.has(to)
+    :shared(parts) => parts.all(it => households.has(it.to))
+    :sown | :resting | :grazed => true
+  }
 }
 
-// What a season becomes once this household can't borrow the plot. It's still sown.
+// What a season becomes once this household can't borrow from the plot. It's still sown.
 spec fn unlent(season: Season, borrower: HouseholdId) -> Season {
-  if season is :lent(to) and to == borrower { :sown } else { season }
+  if season is :shared(parts) {
+    if every it in parts { it.to == borrower } {
+      :sown
+    } else {
+      :shared(parts.filter(it => it.to != borrower))
+    }
+  } else {
+    if season is :lent(to) and to == borrower { :sown } else { season }
+  }
 }
 
 // The same plots are there in the same order, and each is as it was, apart from its seasons.
@@ -72,7 +104,7 @@ spec fn differ_only_at(id: PlotId, before: Map<PlotId, Plot>, after: Map<PlotId,
 }
 
 fn without_loans(seasons: [Season], borrower: HouseholdId) -> List<Season> {
-  seasons.map(season => if season == :lent(borrower) { Season.sown } else { season })
+  seasons.map(season => loans.without(season, borrower))
 }
 
 pub fn Village.new(name: Str, first_year: CalendarYear, years: PlannedYears) -> Village {
@@ -241,7 +273,8 @@ pub fn Village.add_plot(
   id
 }
 
-// If the new owner was borrowing the plot in some year, that's now simply its own crop.
+// If the new owner was borrowing from the plot in some year, that's now simply its own crop. The
+// other parts of a planned year have to fit, and those of a closed year are cut to.
 pub fn Village.change_plot(
   edit self,
   id: PlotId,
@@ -249,20 +282,35 @@ pub fn Village.change_plot(
   owner: HouseholdId,
   area: PositiveArea,
 ) {
-  claim succeeds == (old @plots.has(id) and @households.has(owner))
+  claim succeeds
+    == (@households.has(owner)
+      and (old @plots).get(id) is some(was)
+      and every year in @start..@end { not loans.is_over(unlent(was.seasons[year], owner), area) })
+
   claim if fails { identical(self, old self) }
   claim if succeeds and (old @plots).get(id) is some(was) {
     @plots.get(id) is some(now)
       and now == Plot { name, owner, area, spot: was.spot, seasons: now.seasons }
-      and now.seasons == was.seasons.map(season => unlent(season, owner))
+      and now.seasons == was.seasons.map(season => loans.cut(unlent(season, owner), area))
   }
 
   claim differ_only_at(id, old @plots, @plots)
   claim identical(self, Village { ..old self, plots: @plots })
 
   if not @households.has(owner) { fail Refusal.no_such_household }
-  edit plot = @plots.get(id) else fail Refusal.no_such_plot
-  plot = Plot { ..plot, name, owner, area, seasons: without_loans(plot.seasons, owner) }
+  plot = @plots.get(id) else fail Refusal.no_such_plot
+  seasons = without_loans(plot.seasons, owner)
+  for year in @start..@end {
+    if loans.is_over(seasons[year], area) { fail Refusal.smaller_than_parts(@calendar(year)) }
+  }
+
+  @plots[id] = Plot {
+    ..plot,
+    name,
+    owner,
+    area,
+    seasons: seasons.map(season => loans.cut(season, area)),
+  }
 }
 
 pub fn Village.move_plot(edit self, id: PlotId, spot: Spot) {
@@ -312,9 +360,12 @@ pub fn Village.set_neighbors(edit self, plot: PlotId, neighbors: [PlotId]) {
   }
 }
 
-// The plot, the year and any borrower are all in the village.
+// The plot, the year and any borrower are all in the village, and any parts fit the plot.
 pub spec fn Village.has_place_for(self, id: PlotId, year: Year, season: Season) -> Bool {
-  @plots.has(id) and @is_planned(year) and is_known(season, @households)
+  @plots.get(id) is some(plot)
+    and @is_planned(year)
+    and is_known(season, @households)
+    and loans.fits(season, plot.owner, plot.area)
 }
 
 // The households, the plots, their borders, the rules and the years are all the same.
@@ -339,6 +390,7 @@ pub fn Village.set_season(edit self, id: PlotId, year: Year, season: Season) {
   if not @is_planned(year) { fail Refusal.year_not_planned }
   if not is_known(season, @households) { fail Refusal.no_such_household }
   edit plot = @plots.get(id) else fail Refusal.no_such_plot
+  if not loans.fits(season, plot.owner, plot.area) { fail Refusal.parts_do_not_fit }
   plot.seasons[year] = season
 }
 

@@ -2,6 +2,7 @@
 // before larger harvests, pasture and wind, so it isn't weighed against them.
 import ../rules/exchange { Change }
 import ../rules/land { HouseholdId, Plot, PlotId, Year }
+import ../rules/loans
 import ../rules/rest
 import ../rules/shares
 import ../rules/village { Village }
@@ -51,7 +52,7 @@ pub fn Outlook.loan_to(self, household: HouseholdId, year: Year) -> Change? {
 // by its last crop, even one that was sown too soon, and then by the order of entry.
 pub fn place_in_line(village: Village, household: HouseholdId, year: Year) -> (Int, Int) {
   for earlier in reverse 0..year {
-    if village.plots.any((_, plot) => shares.harvester(plot, earlier) == household) {
+    if village.plots.any((_, plot) => loans.portion(plot, earlier, household) > 0) {
       return (earlier, Int(household))
     }
   }
@@ -129,8 +130,14 @@ fn next_crop(plot: Plot, year: Year) -> Int {
 fn harvests_in(village: Village, year: Year) -> Harvests {
   var harvests = Map.of(village.households.keys(), household => (household, 0))
   for _, plot in village.plots {
-    household = shares.harvester(plot, year) else continue
-    if not rest.is_too_soon(plot.seasons, year, village.rules) { harvests[household] += plot.area }
+    if plot.seasons[year].use() != :sown or rest.is_too_soon(plot.seasons, year, village.rules) {
+      continue
+    }
+
+    parts = loans.parts_of(plot, year)
+    for it in parts { harvests[it.to] += it.area }
+
+    harvests[plot.owner] += plot.area - loans.total(parts)
   }
 
   harvests
