@@ -1,7 +1,7 @@
 // Helpers for page tests, and a village that's small enough to work out by hand.
 import json
 import test_tabs { BrowserTab, css, open_blank_tab }
-import ./rules/helpers { add_household, seasons_of }
+import ./rules/helpers { add_household, lend_parts, seasons_of }
 import ./rules/land { PositiveArea, Rules, Spot }
 import ./rules/village { Village }
 
@@ -57,6 +57,30 @@ pub fn new_village(households: [Str], holdings: [Holding]) -> Village {
   village
 }
 
+// The same for fewer years, with no bare stretch to settle.
+pub fn short_plan(years: Int, households: [Str], holdings: [Holding]) -> Village {
+  var village = new_village(households, holdings)
+  village.set_rules(Rules { ..village.rules, largest_bare_stretch: 1000 })
+  for _ in years..6 { village.drop_last_year() }
+
+  village
+}
+
+pub const three_households: List<Str> = ["Apaza", "Choque", "Mamani"]
+
+// Only 2027 is planned, and the only plot is Mamani's.
+pub fn only_cerro(area: PositiveArea) -> Village {
+  short_plan(1, three_households, [Holding { name: "Cerro", owner: "Mamani", area }])
+}
+
+// Of its 4 ha, 1 ha is lent to Apaza and 0.5 ha to Choque.
+pub fn cerro_in_parts() -> Village {
+  var village = only_cerro(400)
+  ids = village.households.keys()
+  lend_parts(edit village, village.plots.keys()[0], village.start, [(ids[0], 100), (ids[1], 50)])
+  village
+}
+
 // Each household can sow one plot a year. That's all of Mamani's share, and half of Apaza's.
 pub const uneven_holdings: List<Holding> = [
   Holding { name: "Alto", owner: "Apaza", area: 50 },
@@ -83,6 +107,13 @@ pub fn column(tab: BrowserTab, use: Str) -> List<Text> {
 }
 
 pub fn headlines(tab: BrowserTab) -> List<Text> { tab.texts(css(".concern h3")) }
+
+// Each household's harvest in the open year, in order of name.
+pub fn harvests_by_name(tab: BrowserTab) -> List<Text> {
+  areas = tab.texts(css(".harvests span")).map(tile => Text(tile.cut(',').0))
+  names = tab.texts(css(".harvests strong"))
+  List.filled_by(names.size, at => "{names[at]} {areas[at]}").sorted()
+}
 
 pub fn drag_to(tab: BrowserTab, plot: Str, use: Str) {
   tab.drag(css(".plot-card strong", text: plot), css(".column[data-use={use}] ul"))

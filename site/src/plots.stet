@@ -1,5 +1,5 @@
 // What the board, the map and the tables say about one plot in one year.
-import ./rules/land { PlotId, Use, Year }
+import ./rules/land { PlotId, Season, Use, Year }
 import ./rules/rest
 import ./rules/village { Village }
 import ./rules/wind
@@ -10,6 +10,8 @@ pub data PlotYear {
   name: Text,
   owner: Text,
   borrower: Text?,
+  // Each as "0.5 ha to Choque". A whole loan has a borrower instead.
+  parts: List<Text>,
   area: Int,
   use: Use,
   rest_owed: Int,
@@ -33,6 +35,7 @@ pub fn in_year(village: Village, id: PlotId, year: Year) -> PlotYear {
     name: plot.name,
     owner: village.household(plot.owner).name,
     borrower: if plot.seasons[year] is :lent(to) { village.household(to).name } else { none },
+    parts: parts_in_words(village, plot.seasons[year]),
     area: plot.area,
     use: plot.seasons[year].use(),
     rest_owed: rest.years_owed(plot.seasons, year, village.rules),
@@ -40,6 +43,11 @@ pub fn in_year(village: Village, id: PlotId, year: Year) -> PlotYear {
     is_too_soon: rest.is_too_soon(plot.seasons, year, village.rules),
     is_bare: wind.is_bare(plot.seasons, year, village.rules),
   }
+}
+
+fn parts_in_words(village: Village, season: Season) -> List<Text> {
+  :shared(parts) = season else return []
+  parts.map(it => "{words.hectares(it.area)} to {village.household(it.to).name}")
 }
 
 // Says whether the plot may be sown in this year.
@@ -108,5 +116,6 @@ pub proof fn a_ready_plot_spoils_no_crop(village: Village, id: PlotId, year: Yea
 pub fn PlotYear.summary(self) -> Text {
   lent = if @borrower is some(borrower) { " for {borrower}" } else { "" }
   note = if @is_too_soon { ", too soon" } else if @is_bare { ", bare" } else { "" }
-  "{@name}, {@use.name}{lent}{note}"
+  parts = if @parts.is_empty() { "" } else { ", {words.list(@parts)}" }
+  "{@name}, {@use.name}{lent}{parts}{note}"
 }

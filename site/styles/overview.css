@@ -17,6 +17,7 @@
   print-color-adjust: exact;
 }
 
+.tile .part { display: block; font-size: 0.92em }
 .tile.harvest { background: color-mix(in srgb, #e9b440 20%, var(--sheet)) }
 .tile[data-use=sown] { color: #fff; background: var(--use) }
 

@@ -30,11 +30,11 @@ pub type Village {
   claim every _, plot in @plots { plot.seasons.size == @end }
   // Every crop goes to a household that's in the village.
   claim every _, plot in @plots { @households.has(plot.owner) }
+  // allow(slow-guard): each loop is over one season's own parts, so reading stays linear
   claim every _, plot in @plots {
     every season in plot.seasons { is_known(season, @households) }
   }
   // A plot's parts never exceed its area.
-  // allow(slow-guard): each loop is over one season's own parts, so reading stays linear
   claim every _, plot in @plots {
     every season in plot.seasons { loans.fits(season, plot.owner, plot.area) }
   }

@@ -117,3 +117,17 @@ test "a plot that's kept can still be sown, and its next crop is then flagged" {
   open_year(tab, 2029)
   expect tab.texts(css(".readiness")) == ["Too soon by 1 year"]
 }
+
+test "a card shows each part, and dragging it away ends them until that's undone" {
+  tab = open_village(pages.cerro_in_parts())
+  expect column(tab, "sown") == ["Cerro"] and tab.texts(css("[data-use=sown] h2")) == ["Sown 4 ha"]
+  expect tab.texts(css(".loan")) == ["1 ha to Apaza", "0.5 ha to Choque"]
+  expect pages.harvests_by_name(tab) == ["Apaza 1 ha", "Choque 0.5 ha", "Mamani 2.5 ha"]
+  expect pages.headlines(tab) == ["Choque is 0.5 ha short"]
+  for use in ["resting", "sown"] { drag_to(tab, "Cerro", use) }
+
+  expect pages.harvests_by_name(tab) == ["Apaza 0 ha", "Choque 0 ha", "Mamani 4 ha"]
+  for _ in 0..2 { tab.click("Undo") }
+
+  expect tab.texts(css(".loan")) == ["1 ha to Apaza", "0.5 ha to Choque"]
+}

@@ -1,5 +1,6 @@
 import test_tabs { BrowserTab, css }
 import ../pages { drag_to, headlines, open_village, open_year, small_village }
+import ../rules/helpers
 import ../rules/land { Rules }
 
 with test_tabs
@@ -98,6 +99,18 @@ test "the crop at risk is the borrower's, if the plot is lent" {
   tab = open_village(village)
   expect headlines(tab) == ["Quispe has no harvest", "Llamas on Era are beside the crop on Duna"]
   expect details(tab)[1] == "The harvest at risk goes to Mamani."
+}
+
+test "grazing beside a plot that's lent in parts is one concern, which names all who harvest it" {
+  var village = pages.cerro_in_parts()
+  cerro = village.plots.keys()[0]
+  village.set_neighbors(helpers.add_plot(edit village, village.plot(cerro).owner, 100, "g"), [
+    cerro,
+  ])
+  tab = open_village(village)
+  expect headlines(tab)
+    == ["Choque is 0.5 ha short", "Llamas on Plot 2 are beside the crop on Cerro"]
+  expect details(tab)[1] == "The harvest at risk goes to Apaza, Choque and Mamani."
 }
 
 test "an early sowing's rest so far leaves out grazing that doesn't count" {

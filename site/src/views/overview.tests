@@ -1,6 +1,6 @@
 import test_tabs { BrowserTab, css, open_tab }
 import ../pages { open_village, small_village }
-import ../rules/helpers { add_household }
+import ../rules/helpers { add_household, lend_parts }
 import ../rules/land { Household, Spot }
 import ../rules/village { Village }
 
@@ -154,4 +154,22 @@ test "a printout of any length fits the sheet, and has every cell of the screen 
     == blocks.map(block => "Household Share {block}")
       + blocks.map(block => "Plot Household {block}")
   expect tab.texts(css(".tile.harvest")) == cells and tab.texts(css("button.tile")) == uses
+}
+
+test "ten years with three parts in each are all on the screen, and all fit the sheet" {
+  var village = Village("Llica", 2027, 10)
+  ids = ["Apaza", "Choque", "Choquehuanca Quispecondori", "Mamani"].map(
+    name => add_household(edit village, name, 100)
+  )
+  cerro = village.add_plot("Cerro", ids[3], 400, Spot { x: 0, y: 0 })
+  for year in village.start..village.end {
+    lend_parts(edit village, cerro, year, [(ids[0], 100), (ids[1], 50), (ids[2], 125)])
+  }
+
+  tab = open_village(village)
+  tab.click("All years")
+  parts = "1 ha to Apaza|0.5 ha to Choque|1.25 ha to Choquehuanca Quispecondori|".repeat(10)
+  expect tab.texts(css(".tile .part")).join("|") + "|" == parts
+  print_on_a4(tab)
+  expect not is_cut_off(tab) and tab.texts(css(".tile .part")).join("|") + "|" == parts
 }

@@ -280,3 +280,17 @@ test "whatever followed a plot's last crop, its form can record it, and its card
       "Needs {owed.with_noun("year", "years")}"
     }
 }
+
+test "a plot can be made as small as its planned parts, and no smaller" {
+  tab = open_village(pages.cerro_in_parts())
+  tab.click("Village")
+  tab.click("Edit Cerro")
+  tab.type("Area, in hectares", "1.49")
+  tab.click("Save")
+  expect tab.is_visible("The parts that are lent in 2027 wouldn't fit. Make them smaller first.")
+  expect saved(tab) == pages.cerro_in_parts()
+  tab.type("Area, in hectares", "1.5")
+  tab.click("Save")
+  tab.click("Plan")
+  expect headlines(tab) == ["Choque is 0.5 ha short", "Mamani has no harvest"]
+}
