@@ -74,6 +74,19 @@ pub fn set_season(plot: PlotId, year: Year, season: Season) {
   warn_of_later_years(year, before)
 }
 
+pub fn set_season_as_seen<T: Equal + Copy>(
+  seen: T,
+  look: pure fn(Village) -> T,
+  plot: PlotId,
+  year: Year,
+  season: Season,
+) -> Bool {
+  before = copy @reviews
+  is_saved = change_as_seen(seen, look, it => it.set_season(plot, year, season))
+  warn_of_later_years(year, before)
+  is_saved
+}
+
 pub fn agree(changes: [Change]) -> ignorable Bool {
   claim never uses Village.set_season except [exchange.agree, example.village]
   claim never uses exchange.outcome except [exchange.agree]

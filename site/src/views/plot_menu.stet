@@ -5,6 +5,7 @@ import ../desk
 import ../plots
 import ../rules/land { PlotId, Season, Use, Year }
 import ../words
+import ./parts_form
 
 data Target { plot: PlotId, year: Year, anchor: Anchor }
 
@@ -59,5 +60,6 @@ view Choices(id: PlotId, year: Year) {
         </menus.RadioItem>
       }
     </menus.Submenu>
+    <menus.MenuItem on.click={parts_form.open(id, year)}>"Lend part…"</menus.MenuItem>
   }
 }

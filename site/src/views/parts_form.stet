@@ -1,0 +1,108 @@
+// The form that lends parts of one year's crop.
+import ../desk
+import ../entries { Hectares }
+import ../rules/land { HouseholdId, Part, PlotId, PositiveArea, Year }
+import ../rules/loans
+import ../rules/village { Village }
+import ../words
+import ./forms { AreaField, FormDialog }
+
+data Borrower { id: HouseholdId, name: Text, area: Int }
+
+// All that the form shows and would replace. The names tell this village from another.
+data Seen {
+  village_name: Text,
+  calendar_year: Int,
+  name: Text,
+  owner: Text,
+  area: PositiveArea,
+  season: land.Season,
+  borrowers: List<Borrower>,
+}
+
+data Target { plot: PlotId, year: Year, seen: Seen }
+
+var target: Target? = none
+
+pub fn open(plot: PlotId, year: Year) {
+  @target = seen_in(desk.village, plot, year).map(seen => Target { plot, year, seen })
+}
+
+fn seen_in(village: Village, id: PlotId, year: Year) -> Seen? {
+  plot = try village.plots.get(id)
+  if not village.is_planned(year) { return none }
+  others =
+    village.households.keys().filter(other => other != plot.owner).sorted_by(other => Int(other))
+  Seen {
+    village_name: village.name,
+    calendar_year: village.calendar(year),
+    name: plot.name,
+    owner: village.household(plot.owner).name,
+    area: plot.area,
+    season: plot.seasons[year],
+    borrowers: others.map(other => Borrower {
+      id: other,
+      name: village.household(other).name,
+      area: loans.portion(plot, year, other),
+    }),
+  }
+}
+
+fn store(id: PlotId, year: Year, seen: Seen, parts: [Part]) -> Bool {
+  season = loans.season_of(parts, seen.area)
+  desk.set_season_as_seen(some(seen), it => seen_in(it, id, year), id, year, season)
+}
+
+pub view PartsDialog() {
+  if @target is some(chosen) {
+    <PartsForm id={chosen.plot} year={chosen.year} seen={chosen.seen} on.close={@target = none}/>
+  }
+}
+
+view PartsForm(id: PlotId, year: Year, seen: Seen, on.close) {
+  var areas: List<Hectares?> =
+    seen.borrowers.map(it => if it.area > 0 { entries.hectares(it.area) } else { none })
+  var mistake: Text? = none
+
+  fn save() {
+    parts = typed_parts(seen, @areas) catch found {
+      @mistake = found.message
+      return
+    }
+
+    if store(id, year, seen, parts) { on.close() }
+  }
+
+  <FormDialog
+    title="Lend part of {seen.name} in {seen.calendar_year}"
+    mistake={@mistake}
+    on.save={save()}
+    on.close={on.close()}
+  >
+    <p class="muted">
+      "All {words.hectares(seen.area)} will be sown. Enter an area for each household that borrows, and leave the others empty."
+    </p>
+    <div class="pair">
+      for at, borrower in seen.borrowers key at {
+        <AreaField label={borrower.name} area={edit @areas[at]}/>
+      }
+    </div>
+    <p role="status">{remainder(seen, @areas)}</p>
+  </FormDialog>
+}
+
+fn typed_parts(seen: Seen, areas: [Hectares?]) -> List<Part> {
+  var parts = List<Part>()
+  for at, borrower in seen.borrowers {
+    typed = areas[at] else continue
+    parts.push(Part { to: borrower.id, area: entries.part_area(typed, borrower.name, seen.area) })
+  }
+
+  entries.check_total(loans.total(parts), seen.name, seen.area)
+  parts
+}
+
+fn remainder(seen: Seen, areas: [Hectares?]) -> Text {
+  parts = typed_parts(seen, areas) catch _ { return "" }
+  "That leaves {words.hectares(seen.area - loans.total(parts))} for {seen.owner}."
+}

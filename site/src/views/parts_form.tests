@@ -1,0 +1,142 @@
+import json
+import test_tabs { BrowserTab, css, open_tab, wait }
+import ../pages {
+  cerro_in_parts, column, harvests_by_name, headlines, only_cerro, open_village, saved,
+}
+import ../rules/helpers { lend_parts }
+
+with test_tabs
+
+fn open_form(tab: BrowserTab) {
+  tab.click("Change Cerro")
+  tab.click("Lend part…")
+}
+
+fn lend(tab: BrowserTab, to_apaza: Str, to_choque: Str) {
+  tab.type("Apaza, in hectares", to_apaza)
+  tab.type("Choque, in hectares", to_choque)
+  tab.click("Save")
+}
+
+test "saving parts sows the plot, and is one step of Undo" {
+  tab = open_village(only_cerro(400))
+  open_form(tab)
+  tab.type("Apaza, in hectares", "1")
+  expect tab.is_visible("That leaves 3 ha for Mamani.")
+    and not tab.is_visible("Mamani, in hectares")
+  lend(tab, "1", "0.5")
+  expect saved(tab) == cerro_in_parts() and tab.count(css("dialog[open]")) == 0
+  tab.click("Undo")
+  expect column(tab, "resting") == ["Cerro"] and tab.is_disabled("Undo")
+}
+
+test "parts may take the whole plot, but no more, and each is at least 0.01 ha" {
+  tab = open_village(only_cerro(400))
+  open_form(tab)
+  lend(tab, "3", "1.01")
+  expect tab.is_visible("The parts come to 4.01 ha, and Cerro is only 4 ha.")
+  for area in ["0", "-1", "4.01", "99999999"] {
+    lend(tab, "", area)
+    expect tab.is_visible("The part for Choque has to be from 0.01 to 4 ha, or left empty.")
+  }
+
+  lend(tab, "1", "0.005")
+  expect tab.has_text(css("dialog"), "at most two decimals") and saved(tab) == only_cerro(400)
+  lend(tab, "3", "1")
+  expect headlines(tab) == ["Mamani has no harvest"]
+}
+
+test "the form begins with what's lent, and one part of the whole area is a whole loan" {
+  tab = open_village(cerro_in_parts())
+  open_form(tab)
+  expect ["Apaza", "Choque"].map(name => tab.value("{name}, in hectares")) == ["1.00", "0.50"]
+  lend(tab, "4", "")
+  expect tab.texts(css(".loan")) == ["Lent to Apaza"]
+  open_form(tab)
+  expect tab.value("Apaza, in hectares") == "4.00"
+  lend(tab, "", "")
+  expect harvests_by_name(tab) == ["Apaza 0 ha", "Choque 0 ha", "Mamani 4 ha"]
+}
+
+test "choosing a use or a whole loan ends the parts" {
+  tab = open_village(cerro_in_parts())
+  tab.click("Change Cerro")
+  tab.click("Sow")
+  expect tab.count(css(".loan")) == 0
+  tab.click("Undo")
+  tab.click("Change Cerro")
+  tab.click("Sow and lend to")
+  tab.click(css("[role=menuitemradio]", text: "Choque"))
+  expect tab.texts(css(".loan")) == ["Lent to Choque"]
+}
+
+test "parts can be lent from All years, for the cell's own year" {
+  var village = only_cerro(400)
+  village.add_year()
+  tab = open_village(village)
+  tab.click("All years")
+  tab.click("2028: Cerro, resting")
+  tab.click("Lend part…")
+  expect tab.is_visible("Lend part of Cerro in 2028")
+  lend(tab, "", "0.5")
+  expect tab.is_visible("2028: Cerro, sown, 0.5 ha to Choque")
+    and tab.is_visible("2027: Cerro, resting")
+}
+
+test "the form doesn't overwrite parts that another tab has saved" {
+  tab = open_village(cerro_in_parts())
+  open_form(tab)
+  other = open_tab("/")
+  open_form(other)
+  lend(other, "2", "")
+  lend(tab, "1", "1")
+  expect tab.has_text(css("body"), "Another tab has changed this")
+  expect other.texts(css(".loan")) == ["2 ha to Apaza"]
+}
+
+// What another tab may do while the form is open. Only the first leaves it as she saw it.
+type Meanwhile =
+  | other_year
+  | use
+  | larger
+  | smaller
+  | owner
+  | no_plot
+  | no_borrower
+  | closed
+  | replaced
+
+fn Meanwhile.carry_out(self, edit village: Village) {
+  [apaza, choque, mamani] = village.households.keys() else panic("there are three households")
+  cerro = village.plots.keys()[0]
+  match self {
+    :other_year => village.set_season(cerro, village.start + 1, :grazed)
+    :use => village.set_season(cerro, village.start, :grazed)
+    :larger => village.change_plot(cerro, "Cerro", mamani, 401)
+    :smaller => village.change_plot(cerro, "Cerro", mamani, 150)
+    :owner => village.change_plot(cerro, "Cerro", apaza, 400)
+    :no_plot => village.remove_plot(cerro)
+    :no_borrower => village.remove_household(choque)
+    :closed => village.close_year(village.start)
+    :replaced => village.rename("Salinas")
+  }
+}
+
+test "saving is refused with a message if another tab has changed what the form shows" {
+  meanwhile = each(Meanwhile.all)
+  var village = cerro_in_parts()
+  village.add_year()
+  ids = village.households.keys()
+  tab = open_village(village)
+  open_form(tab)
+  meanwhile.carry_out(edit village)
+  tab.store(:local, "village", json.encode(village))
+  wait(1s)
+  lend(tab, "1", "1")
+  if meanwhile is :other_year {
+    lend_parts(edit village, village.plots.keys()[0], village.start, [(ids[0], 100), (ids[1], 100)])
+  }
+
+  expect saved(tab) == village
+  expect tab.count(css(".toast[data-kind=error]")) == if meanwhile is :other_year { 0 } else { 1 }
+}
