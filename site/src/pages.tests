@@ -115,6 +115,11 @@ pub fn harvests_by_name(tab: BrowserTab) -> List<Text> {
   List.filled_by(names.size, at => "{names[at]} {areas[at]}").sorted()
 }
 
+// The rows of "Loans", each as its household, what it lent, what it borrowed and its net.
+pub fn account_rows(tab: BrowserTab) -> List<Text> {
+  tab.texts(css(".loans tbody :is(th, td)")).chunks(4).map(row => row.join(" | "))
+}
+
 pub fn drag_to(tab: BrowserTab, plot: Str, use: Str) {
   tab.drag(css(".plot-card strong", text: plot), css(".column[data-use={use}] ul"))
 }

@@ -13,6 +13,14 @@ pub fn number(ares: Int) -> Text {
 
 pub fn hectares(ares: Int) -> Text { "{number(ares)} ha" }
 
+// A sign alone wouldn't say which way a net area goes.
+pub fn net(borrowed: Int) -> Text {
+  if borrowed == 0 { return hectares(0) }
+  "{hectares(borrowed.abs())} {if borrowed > 0 { "borrowed" } else { "lent" }}"
+}
+
+expect [-150, 0, 5].map(net) == ["1.5 ha lent", "0 ha", "0.05 ha borrowed"]
+
 pub fn years(count: Int) -> Text { count.with_noun("year", "years") }
 
 expect [1, 2, 15].map(years) == ["1 year", "2 years", "15 years"]

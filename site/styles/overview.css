@@ -3,6 +3,7 @@
 .overview :is(th, td):first-child, .overview :is(th, td):nth-child(2) { width: 9rem }
 .overview th:nth-child(n+3) { padding-inline: 0.7rem }
 .overview td.by-year { padding-inline: 3px }
+.overview .loans table { max-width: 40rem }
 .overview .columns { align-items: start }
 
 .tile {

@@ -73,6 +73,7 @@ pub fn village_from(sketch: Sketch) -> Village {
         1 | 2 => :sown
         3 | 4 => :grazed
         5 => :lent(households[offset % 3])
+        7 => some_parts(village, id, plot.neighbors)
         else => :resting
       })
     }
@@ -82,6 +83,17 @@ pub fn village_from(sketch: Sketch) -> Village {
   }
 
   village
+}
+
+// Up to half of the plot goes to each of the other two households.
+fn some_parts(village: Village, id: PlotId, sizes: [Few; 2]) -> Season {
+  plot = village.plot(id)
+  var parts = List<Part>()
+  for at, to in village.households.keys().filter(other => other != plot.owner) {
+    if sizes[at] > 0 { parts.push(Part { to, area: plot.area * sizes[at] / 14 }) }
+  }
+
+  loans.season_of(parts, plot.area)
 }
 
 // Whether the household has an unsown plot that could be sown with no sowing made too soon.

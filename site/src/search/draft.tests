@@ -1,6 +1,7 @@
 import ../example
 import ../rules/helpers { Few, Sketch, add_household, add_plot, could_sow_own_plot, village_from }
 import ../rules/land { HouseholdId, Plot, Rules }
+import ../rules/loans
 import ../rules/rest
 import ../rules/shares
 
@@ -205,7 +206,7 @@ fn with_landless(sketch: Sketch, owners: Few, closed: Few) -> Village {
 }
 
 fn crops(village: Village, household: HouseholdId, year: Year) -> Int {
-  village.plots.count((_, plot) => shares.harvester(plot, year) == household)
+  village.plots.count((_, plot) => loans.portion(plot, year, household) > 0)
 }
 
 fn years_without(village: Village, household: HouseholdId, before: Year) -> Int {

@@ -5,6 +5,7 @@ import extra/data_table { Column, Query }
 import ../desk
 import ../notices
 import ../plots
+import ../rules/account
 import ../rules/land { HouseholdId, PlotId, Year }
 import ../rules/shares
 import ../words
@@ -13,6 +14,7 @@ import ./plot_menu
 
 data HouseholdRow is fields.Fields { id: Int, name: Text, share: Int }
 data PlotRow is fields.Fields { id: Int, name: Text, owner: Text }
+data LoanRow is fields.Fields { id: Int, name: Text, lent: Int, borrowed: Int, net: Int }
 
 // A printout needs every row, so the tables have a single page.
 const one_page = Query { page_size: 1_000_000 }
@@ -61,6 +63,10 @@ pub view Overview() {
           <UseTable years={years} is_block={is_block} query={edit @use_query}/>
         }
       </InBlocks>
+    </section>
+    <section class="ledger loans">
+      <header><h2>"Loans"</h2></header>
+      <LoanTable/>
     </section>
     <div class="columns">
       <section class="ledger"><header><h2>"Still to settle"</h2></header><Agenda/></section>
@@ -176,6 +182,45 @@ view UseTile(id: PlotId, year: Year, is_block: Bool) {
     if plot.is_too_soon { ", too soon" }
     for at, lent in plot.parts key at { <span class="part">{lent}</span> }
   </button>
+}
+
+const loan_columns = [
+  data_table.column("name", "Household"),
+  data_table.column("lent", "Lent"),
+  data_table.column("borrowed", "Borrowed"),
+  data_table.column("net", "Net"),
+]
+
+view LoanTable() {
+  var query = one_page
+  live rows = account.before(desk.village, desk.village.end).map((id, it) => LoanRow {
+    id: Int(id),
+    name: desk.village.household(id).name,
+    lent: it.lent,
+    borrowed: it.borrowed,
+    net: it.net(),
+  })
+
+  live table = data_table.table(
+    @rows,
+    row => "{row.id}",
+    loan_columns,
+    @query,
+    default_sort: "name",
+    on.query: @query = value,
+  )
+
+  <p class="muted">"Over all closed and planned years."</p>
+  <data_table.Table table={@table} label="Loans" cards={false} empty="There are no households yet.">
+    view cell(row, field) {
+      match field {
+        "lent" => "{words.hectares(row.lent)}"
+        "borrowed" => "{words.hectares(row.borrowed)}"
+        "net" => "{words.net(row.net)}"
+        else => "{row.name}"
+      }
+    }
+  </data_table.Table>
 }
 
 view Agenda() {

@@ -1,5 +1,5 @@
-import test_tabs { BrowserTab, css, open_tab }
-import ../pages { open_village, small_village }
+import test_tabs { BrowserTab, css, open_blank_tab, open_tab }
+import ../pages { account_rows, cerro_in_parts, open_village, small_village }
 import ../rules/helpers { add_household, lend_parts }
 import ../rules/land { Household, Spot }
 import ../rules/village { Village }
@@ -98,7 +98,7 @@ fn print_on_a4(tab: BrowserTab) {
 
 // Each table's top row, without the numbers that say which column it's sorted by first.
 fn headings(tab: BrowserTab) -> List<Text> {
-  tab.texts(css("thead tr")).map(row => {
+  tab.texts(css("section:not(.loans) thead tr")).map(row => {
     row
       .replace("Plot 2 Household 1", "Plot Household")
       .replace("Plot2 Household1", "Plot Household")
@@ -172,4 +172,45 @@ test "ten years with three parts in each are all on the screen, and all fit the 
   expect tab.texts(css(".tile .part")).join("|") + "|" == parts
   print_on_a4(tab)
   expect not is_cut_off(tab) and tab.texts(css(".tile .part")).join("|") + "|" == parts
+}
+
+test "Loans counts the parts of a plot that's sown too soon, on the screen and on paper" {
+  var village = cerro_in_parts()
+  village.set_last_sown(village.plots.keys()[0], village.start - 1)
+  tab = open_village(village)
+  tab.click("All years")
+  if each(false, true) { print_on_a4(tab) }
+
+  expect tab.texts(css(".tile.harvest")) == List.filled(3, "0 ha, short")
+  expect account_rows(tab) == [
+    "Apaza | 0 ha | 1 ha | 1 ha borrowed",
+    "Choque | 0 ha | 0.5 ha | 0.5 ha borrowed",
+    "Mamani | 1.5 ha | 0 ha | 1.5 ha lent",
+  ]
+}
+
+test "Loans follows a closed year's parts when they're cut to fit a smaller plot" {
+  tab = open_village(cerro_in_parts())
+  for step in ["Village", "Close 2027…", "Close the year", "Edit Cerro"] { tab.click(step) }
+
+  tab.type("Area, in hectares", "1.2")
+  tab.click("Save")
+  tab.click("All years")
+  expect account_rows(tab) == [
+    "Apaza | 0 ha | 1 ha | 1 ha borrowed",
+    "Choque | 0 ha | 0.2 ha | 0.2 ha borrowed",
+    "Mamani | 1.2 ha | 0 ha | 1.2 ha lent",
+  ]
+}
+
+// The page wrote this before a plot could be lent in parts.
+const saved_before_parts = `{"name":"Llica","rules":{"rest_years":1,"grazing_is_rest":true,"bare_years":1,"largest_bare_stretch":300,"least_pasture":0},"households":[[1,{"name":"Apaza","share":100}],[2,{"name":"Mamani","share":100}]],"plots":[[3,{"name":"Cerro","owner":2,"area":400,"spot":{"x":0,"y":0},"seasons":["resting","resting","resting","resting","resting","resting","resting","resting","resting","resting","resting","resting","resting","resting","resting",{"lent":1}]}]],"borders":[],"start":15,"end":16,"record_begins":2012,"next_id":4}`
+
+test "a village that was saved before parts opens with its whole loan, and Loans counts it" {
+  tab = open_blank_tab()
+  tab.store(:local, "village", saved_before_parts)
+  tab.visit("/?screen=years")
+  expect tab.texts(css("button.tile")) == ["Lent to Apaza"]
+  expect account_rows(tab)
+    == ["Apaza | 0 ha | 4 ha | 4 ha borrowed", "Mamani | 4 ha | 0 ha | 4 ha lent"]
 }

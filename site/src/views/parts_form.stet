@@ -50,7 +50,7 @@ fn seen_in(village: Village, id: PlotId, year: Year) -> Seen? {
 
 fn store(id: PlotId, year: Year, seen: Seen, parts: [Part]) -> Bool {
   season = loans.season_of(parts, seen.area)
-  desk.set_season_as_seen(some(seen), it => seen_in(it, id, year), id, year, season)
+  desk.set_season_as_seen(some(copy seen), it => seen_in(it, id, year), id, year, season)
 }
 
 pub view PartsDialog() {
