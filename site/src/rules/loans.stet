@@ -1,5 +1,5 @@
 // How one plot's crop is divided among its owner and those that it's lent to.
-import ./land { HouseholdId, Part, Plot, PositiveArea, Season, Year }
+import ./land { Area, HouseholdId, Part, Plot, PositiveArea, Season, Year }
 
 pub fn total(parts: [Part]) -> Int { parts.sum(it => it.area) }
 
@@ -63,6 +63,16 @@ pub fn portion(plot: Plot, year: Year, household: HouseholdId) -> Int {
     }
     :resting | :grazed => 0
   }
+}
+
+// The season in which the plot is sown, this household borrows this much, and the other parts stay.
+pub fn with_part(plot: Plot, year: Year, to: HouseholdId, area: Area) -> Season {
+  require year < plot.seasons.size
+
+  var parts = parts_of(plot, year).filter(it => it.to != to)
+  if area > 0 { parts.push(Part { to, area }) }
+
+  season_of(parts.sorted_by(it => Int(it.to)), plot.area)
 }
 
 // Gives this household's loan back to the owner. The plot is still sown.

@@ -5,7 +5,7 @@ import ../rules/review { Concern, Review, Subject }
 import ../rules/village { Village }
 import ./chains
 import ./own_land
-import ./spare_land
+import ./sharing
 import ./trial { Trial }
 import ../rules/shares
 
@@ -118,7 +118,7 @@ fn Draft.next_in_line(self, it: Review) -> Concern? {
   for concern in it.concerns {
     household = without_harvest(concern) else continue
     if @skipped.has((it.year, concern.subject())) { continue }
-    line.push((spare_land.place_in_line(@trial.village, household, it.year), concern))
+    line.push((sharing.place_in_line(@trial.village, household, it.year), concern))
   }
 
   line.min_by(waiting => waiting.0)?.1
@@ -146,7 +146,7 @@ fn Draft.give_turn(edit self, year: Year, household: HouseholdId) -> Bool {
 // The draft's loans to others in line that this household has more right to: first any second plot,
 // and then the plots of those behind it, from the back.
 fn Draft.lent_out_of_turn(self, year: Year, household: HouseholdId) -> List<PlotId> {
-  own_place = spare_land.place_in_line(@trial.village, household, year)
+  own_place = sharing.place_in_line(@trial.village, household, year)
   var found = List<((Bool, (Int, Int)), PlotId)>()
   for id, plot in @trial.village.plots {
     :lent(borrower) = plot.seasons[year] else continue
@@ -156,7 +156,7 @@ fn Draft.lent_out_of_turn(self, year: Year, household: HouseholdId) -> List<Plot
 
     if not @in_line.has((year, borrower)) { continue }
     has_another = shares.harvest(@trial.village, borrower, year) > plot.area
-    place = spare_land.place_in_line(@trial.village, borrower, year)
+    place = sharing.place_in_line(@trial.village, borrower, year)
     if has_another or place > own_place { found.push(((has_another, place), id)) }
   }
 

@@ -2,16 +2,14 @@
 // before larger harvests, pasture and wind, so it isn't weighed against them.
 import ../rules/exchange { Change }
 import ../rules/land { HouseholdId, Plot, PlotId, Year }
-import ../rules/loans
 import ../rules/rest
 import ../rules/shares
 import ../rules/village { Village }
 import ./own_land
+import ./sharing { Harvests, harvests_in, put }
 
 // The loans that would give a harvest, and the years in which a household would still have none.
 pub data Outlook { loans: List<Change>, empty_years: List<(HouseholdId, Year)> }
-
-type Harvests = Map<HouseholdId, Int>
 
 // Looks ahead as if each household with no harvest sowed its own plots in turn, and then borrowed
 // one plot for each year that's left.
@@ -46,18 +44,6 @@ pub fn Outlook.loan_to(self, household: HouseholdId, year: Year) -> Change? {
   loan =
     try @loans.first_where(it => it.year == year and (is_left_out or it.season == :lent(household)))
   Change { ..loan, season: :lent(household) }
-}
-
-// A household's place in the line for this year's spare land, where the least comes first. It goes
-// by its last crop, even one that was sown too soon, and then by the order of entry.
-pub fn place_in_line(village: Village, household: HouseholdId, year: Year) -> (Int, Int) {
-  for earlier in reverse 0..year {
-    if village.plots.any((_, plot) => loans.portion(plot, earlier, household) > 0) {
-      return (earlier, Int(household))
-    }
-  }
-
-  (-1, Int(household))
 }
 
 fn sow_own_plots(edit village: Village, year: Year) {
@@ -124,27 +110,4 @@ fn is_needed_later(village: Village, id: PlotId, year: Year, later: Map<Year, Ha
 
 fn next_crop(plot: Plot, year: Year) -> Int {
   plot.seasons[year..].find_where(season => season.use() == :sown) else plot.seasons.size
-}
-
-// Every household's harvest, from one pass over the plots.
-fn harvests_in(village: Village, year: Year) -> Harvests {
-  var harvests = Map.of(village.households.keys(), household => (household, 0))
-  for _, plot in village.plots {
-    if plot.seasons[year].use() != :sown or rest.is_too_soon(plot.seasons, year, village.rules) {
-      continue
-    }
-
-    parts = loans.parts_of(plot, year)
-    for it in parts { harvests[it.to] += it.area }
-
-    harvests[plot.owner] += plot.area - loans.total(parts)
-  }
-
-  harvests
-}
-
-fn put(edit village: Village, change: Change) {
-  village.set_season(change.plot, change.year, change.season) catch _ {
-    panic("the search changes only what's in the plan")
-  }
 }
