@@ -1,23 +1,36 @@
-// Drafts a whole plan, by taking the best exchange for one concern after another.
+// Drafts a whole plan. The search only chooses the plots' uses, and after each choice the loans are
+// worked out afresh, by sharing what's sown.
 import ../rules/exchange { Change }
-import ../rules/land { HouseholdId, PlotId, Year }
+import ../rules/land { Year }
+import ../rules/loans
 import ../rules/review { Concern, Review, Subject }
 import ../rules/village { Village }
 import ./chains
+import ./division
+import ./extra_crops
 import ./own_land
 import ./sharing
 import ./trial { Trial }
-import ../rules/shares
+
+type Stage =
+  | own_land
+  // This comes just once, while the plots that could take another's place haven't been lent.
+  | bare_stretches
+  // The years take turns, so that none gets a second plot before all have had one.
+  | lending(waiting: List<Year>)
+  | other_concerns
 
 pub type Draft {
   pub readonly original: Village,
+  // The draft without any loans of its own.
+  uses: Trial,
+  // The draft with them. It's behind `uses` until the households' own plots are all sown.
   trial: Trial,
-  // The concerns for which this pass over the years has found nothing.
+  stage: Stage = :own_land,
+  // The concerns for which this stage has found nothing.
   skipped: Set<(Year, Subject)> = Set(),
-  // The households that had nothing once their own plots were sown, and so take turns at loans.
-  in_line: Set<(Year, HouseholdId)> = Set(),
   has_improved: Bool = false,
-  is_first_pass: Bool = true,
+  has_begun_lending: Bool = false,
 }
   // However many exchanges it has strung together, it keeps the rules that a single one has to.
   claim exchange.is_fair_step(@original, @trial.village)
@@ -25,82 +38,104 @@ pub type Draft {
 pub fn Draft.new(village: Village) -> Draft {
   claim identical(result.original, village)
 
-  Draft { original: village, trial: Trial(village) }
+  Draft { original: village, uses: Trial(village), trial: Trial(village) }
 }
 
-// Works on one concern, so that the page can draw between steps. Returns false once a whole pass
-// has found nothing. That always comes, since no exchange adds to what the households lack, and
-// each one either takes from that or lightens the plan's burden. A loan is only passed up its
-// year's line, and that line stays the same once the earlier years do.
+// Takes one step, so that the page can draw between them. A stage that finds anything is followed
+// by the first again, and this returns false once they have all found nothing. That always comes,
+// since each step mends an early sowing or lowers the score, and none sows too soon.
 pub fn Draft.advance(edit self) -> Bool {
   claim identical(@original, old @original)
 
-  (year, concern) = @next_concern() else {
-    @skipped = Set()
-    goes_on = @has_improved or @is_first_pass
-    @has_improved = false
-    @is_first_pass = false
-    return goes_on
+  goes_on = match @stage {
+    :own_land => @work_on_own_land()
+    :lending(waiting) => @work_on_lending(copy waiting)
+    :bare_stretches | :other_concerns => @work_on_other_concerns()
   }
 
-  waiting = if @is_first_pass { none } else { without_harvest(concern) }
-  if waiting is some(household) { @in_line.add((year, household)) }
+  if goes_on { return true }
+  @skipped = Set()
+  if @stage is :bare_stretches { @has_begun_lending = true }
 
-  best = @best_exchange(year, concern) else {
-    if waiting is some(household) and @give_turn(year, household) {
-      @has_improved = true
-    } else {
-      @skipped.add((year, concern.subject()))
-    }
-
+  if replace(edit @has_improved, false) {
+    @stage = :own_land
     return true
   }
 
-  spec before = @trial.village
-  @trial.make_all(best)
-  proof exchange.safe_changes_are_fair(before, best, @trial.village)
-  proof exchange.fair_steps_add_up(@original, before, @trial.village)
+  if @stage is :own_land { @trial = with_loans(@original, @uses.village) }
 
-  @has_improved = true
+  @stage = match @stage {
+    :own_land if not @has_begun_lending => :bare_stretches
+    :own_land | :bare_stretches => :lending(@trial.reviews.map(it => it.year))
+    :lending(_) => :other_concerns
+    :other_concerns => return false
+  }
+
   true
 }
 
-// The first pass only mends early sowings and sows the households' own plots, so that each has what
-// its land can give in every year before the rest is lent or grazed.
-fn Draft.best_exchange(edit self, year: Year, concern: Concern) -> List<Change>? {
-  claim identical(@original, old @original) and identical(@trial.village, old @trial.village)
-  claim if result is some(changes) { exchange.is_safe(@trial.village, changes) }
+// Mends early sowings and sows the households' own plots, so that each has what its land can give
+// in every year before the rest is lent or grazed.
+fn Draft.work_on_own_land(edit self) -> Bool {
+  claim identical(@original, old @original)
 
-  if @is_first_pass and concern is not :too_soon(_) {
-    :short(short) = concern else return none
-    return [try own_land.next_sowing(edit @trial, year, short)]
+  (year, concern) = @next_concern(@uses) else return false
+  best: List<Change>? = match concern {
+    :too_soon(_) => chains.find(@uses, year, concern)
+      .map(chain => chain.changes)
+      .first_where(changes => {
+        not changes.any(change => change.season.is_loan()) and @allows(@uses, concern, changes)
+      })
+    :short(short) => own_land.next_sowing(edit @uses, year, short).map(sowing => [sowing])
+    else => none
   }
 
-  chains.find(@trial, year, concern).map(chain => chain.changes).first_where(changes => {
-    if @is_first_pass and changes.any(change => change.season is :lent(_)) { return false }
-    exchange.is_safe(@trial.village, changes) and not @would_lend_needed_land(changes)
-  })
-}
-
-// To an exchange, lending a crop that's already sown costs nothing later. But if the draft sowed
-// it, then the draft's loan is what tires the plot, and its owner may be short while it rests.
-fn Draft.would_lend_needed_land(self, changes: [Change]) -> Bool {
-  after = exchange.outcome(@trial.village, changes)
-    else panic("the search changes only what's in the plan")
-  for id, plot in after.plots {
-    for year in after.start..after.end {
-      if plot.seasons[year] is not :lent(_) or @original.use_of(id, year) == :sown { continue }
-      if own_land.is_missed_later(after, plot, year) { return true }
-    }
+  if best is some(changes) {
+    @uses.make_all(changes)
+    @has_improved = true
+  } else {
+    @skipped.add((year, concern.subject()))
   }
 
-  false
+  true
 }
 
-fn Draft.next_concern(self) -> (Year, Concern)? {
-  for it in @trial.reviews {
-    if not @is_first_pass and @next_in_line(it) is some(concern) { return (it.year, concern) }
+// Sows one more plot for a year whose crops are too little. Once no year is waiting, it gives up
+// any crop that the later ones have made needless.
+fn Draft.work_on_lending(edit self, take waiting: List<Year>) -> Bool {
+  claim identical(@original, old @original)
+
+  if waiting.is_empty() {
+    return extra_crops.to_give_up(@original, @uses.village, @trial.village)
+      .any(changes => @attempt(changes))
+  }
+
+  year = waiting.remove(0)
+  if extra_crops.next(@uses.village, edit @trial, year) is some(sowing) and @attempt([sowing]) {
+    waiting.push(year)
+  }
+
+  @stage = :lending(waiting)
+  true
+}
+
+fn Draft.work_on_other_concerns(edit self) -> Bool {
+  claim identical(@original, old @original)
+
+  (year, concern) = @next_concern(@trial) else return false
+  for chain in chains.find(@trial, year, concern) {
+    if not @allows(@trial, concern, chain.changes) { continue }
+    if @attempt(chain.changes.filter_map(change => use_in(change, @uses.village))) { return true }
+  }
+
+  @skipped.add((year, concern.subject()))
+  true
+}
+
+fn Draft.next_concern(self, plan: Trial) -> (Year, Concern)? {
+  for it in plan.reviews {
     for concern in it.concerns {
+      if @stage is :bare_stretches and concern is not :exposed(_) { continue }
       if not @skipped.has((it.year, concern.subject())) { return (it.year, concern) }
     }
   }
@@ -108,63 +143,74 @@ fn Draft.next_concern(self) -> (Year, Concern)? {
   none
 }
 
-fn without_harvest(concern: Concern) -> HouseholdId? {
-  if concern is :short(short) and short.harvest == 0 { short.household } else { none }
+// A loan that she planned may go when its plot is rested for the land's sake, but it's never
+// reduced to feed another household.
+fn Draft.allows(self, plan: Trial, concern: Concern, changes: [Change]) -> Bool {
+  if not exchange.is_safe(plan.village, changes) { return false }
+  after = exchange.outcome(plan.village, changes) else panic("a safe exchange has an outcome")
+  changes.all(change => {
+    if change.season.use() != :sown and concern is not :short(_) { return true }
+    loans.parts_of(@uses.village.plot(change.plot), change.year).all(it => {
+      loans.portion(after.plot(change.plot), change.year, it.to) >= it.area
+    })
+  })
 }
 
-// Of the households with no harvest that this pass hasn't tried, the one that has waited longest.
-fn Draft.next_in_line(self, it: Review) -> Concern? {
-  var line = List<((Int, Int), Concern)>()
-  for concern in it.concerns {
-    household = without_harvest(concern) else continue
-    if @skipped.has((it.year, concern.subject())) { continue }
-    line.push((sharing.place_in_line(@trial.village, household, it.year), concern))
+// What a change does to its plot's use, if anything.
+fn use_in(change: Change, village: Village) -> Change? {
+  use = change.season.use()
+  if use == village.use_of(change.plot, change.year) {
+    none
+  } else {
+    Change { ..change, season: use.season() }
   }
-
-  line.min_by(waiting => waiting.0)?.1
 }
 
-// A loan can be out of turn, since a later step may free a plot, or lend one in an earlier year.
-// Passes such a loan to this household, and returns false if there's none.
-fn Draft.give_turn(edit self, year: Year, household: HouseholdId) -> Bool {
+// Makes these changes of use if they lower the score. They're checked without the draft's loans,
+// so no household has to borrow in place of its own harvest.
+fn Draft.attempt(edit self, changes: [Change]) -> Bool {
   claim identical(@original, old @original)
 
-  for plot in @lent_out_of_turn(year, household) {
-    passed = Change { plot, year, season: :lent(household) }
-
-    // The last borrower loses a crop, so it's checked against the plan that the draft began with.
-    changes = @changes() + [passed]
-    if not exchange.is_safe(@original, changes) or @would_lend_needed_land([passed]) { continue }
-    _ = @trial.make(passed)
-    proof exchange.safe_changes_are_fair(@original, changes, @trial.village)
-    return true
-  }
-
-  false
+  if changes.is_empty() or not exchange.is_safe(@uses.village, changes) { return false }
+  var uses = copy @uses
+  uses.make_all(changes)
+  shared = with_loans(@original, uses.village)
+  if score(uses, shared) >= score(@uses, @trial) { return false }
+  @uses = uses
+  @trial = shared
+  @has_improved = true
+  true
 }
 
-// The draft's loans to others in line that this household has more right to: first any second plot,
-// and then the plots of those behind it, from the back.
-fn Draft.lent_out_of_turn(self, year: Year, household: HouseholdId) -> List<PlotId> {
-  own_place = sharing.place_in_line(@trial.village, household, year)
-  var found = List<((Bool, (Int, Int)), PlotId)>()
-  for id, plot in @trial.village.plots {
-    :lent(borrower) = plot.seasons[year] else continue
-    if plot.owner == household or plot.seasons[year] == @original.plot(id).seasons[year] {
-      continue
-    }
+// What own land leaves lacking, what's lacking after loans, the other concerns, and the area sown.
+fn score(uses: Trial, shared: Trial) -> (Int, Int, Int, Int) {
+  others = shared.reviews.flat_map(it => it.concerns).filter(concern => concern is not :short(_))
+  sown = uses.reviews.sum(it => uses.village.area_in(it.year, :sown))
+  (lack_in(uses), lack_in(shared), others.sum(concern => shared.weight(concern)), sown)
+}
 
-    if not @in_line.has((year, borrower)) { continue }
-    has_another = shares.harvest(@trial.village, borrower, year) > plot.area
-    place = sharing.place_in_line(@trial.village, borrower, year)
-    if has_another or place > own_place { found.push(((has_another, place), id)) }
+fn lack_in(plan: Trial) -> Int {
+  plan.reviews.sum(it => plan.shortfalls_in(it.year).sum(division.lack))
+}
+
+// Shares out every year's crops, and checks the whole against the plan that the draft began with.
+fn with_loans(original: Village, uses: Village) -> Trial {
+  claim exchange.is_fair_step(original, result.village)
+
+  changes = differences(original, sharing.shared_out(uses, original))
+  if not exchange.is_safe(original, changes) {
+    panic("safe uses and spare crops make a safe draft")
   }
 
-  found.sorted_by(it => it.0).reversed().map(it => it.1)
+  after = exchange.outcome(original, changes) else panic("a safe exchange has an outcome")
+  proof exchange.safe_changes_are_fair(original, changes, after)
+  Trial(after)
 }
 
 // The search's own count, to show while it works.
-pub fn Draft.concerns_left(self) -> Int { @trial.reviews.sum(it => it.concerns.size) }
+pub fn Draft.concerns_left(self) -> Int {
+  min(@uses.reviews.sum(it => it.concerns.size), @trial.reviews.sum(it => it.concerns.size))
+}
 
 // What's still to settle. It's reviewed afresh, since the search's running reviews aren't proved.
 pub fn Draft.reviews(self) -> List<Review> {
@@ -185,44 +231,52 @@ pub fn Draft.changes(self) -> List<Change> {
     and exchange.lends_only_spare_land(@original, after)
 
   // Each one listed is a real change, so none is undone by another.
-  claim every change in result { @is_new(change) }
+  claim every change in result { is_new(@original, @trial.village, change) }
 
-  var found = List<Change>()
-  for year in @original.start..@original.end {
-    invariant every change: Change {
-      found.has(change) == (change.year < year and @is_new(change))
-    }
-
-    for id, plot in @trial.village.plots {
-      invariant every change: Change {
-        found.has(change)
-          == (@is_new(change)
-            and (change.year < year or (change.year == year and not _rest.has(change.plot))))
-      }
-
-      season = plot.seasons[year]
-      if season != @original.plot(id).seasons[year] {
-        found.push(Change { plot: id, year, season })
-      }
-    }
-  }
-
+  found = differences(@original, @trial.village)
   proof differences_lead_to_it(self, found)
   found
 }
 
-// The draft has this season, where the plan that it began with had another.
-spec fn Draft.is_new(self, change: Change) -> Bool {
-  @original.is_planned(change.year)
-    and @original.plots.get(change.plot) is some(was)
-    and @trial.village.plots.get(change.plot) is some(plot)
+fn differences(before: Village, after: Village) -> List<Change> {
+  claim every change: Change { result.has(change) == is_new(before, after, change) }
+
+  var found = List<Change>()
+  for year in before.start..before.end {
+    invariant every change: Change {
+      found.has(change) == (change.year < year and is_new(before, after, change))
+    }
+
+    for id, plot in after.plots {
+      invariant every change: Change {
+        found.has(change)
+          == (is_new(before, after, change)
+            and (change.year < year or (change.year == year and not _rest.has(change.plot))))
+      }
+
+      season = plot.seasons[year]
+      if season != before.plot(id).seasons[year] { found.push(Change { plot: id, year, season }) }
+    }
+  }
+
+  found
+}
+
+// The later plan has this season, where the earlier had another.
+spec fn is_new(before: Village, after: Village, change: Change) -> Bool {
+  before.is_planned(change.year)
+    and before.plots.get(change.plot) is some(was)
+    and after.plots.get(change.plot) is some(plot)
     and change.year < plot.seasons.size
     and plot.seasons[change.year] == change.season
     and was.seasons[change.year] != change.season
 }
 
 proof fn differences_lead_to_it(draft: Draft, changes: [Change]) {
-  require every change: Change { changes.has(change) == draft.is_new(change) }
+  require every change: Change {
+    changes.has(change) == is_new(draft.original, draft.trial.village, change)
+  }
+
   claim exchange.leads_to(draft.original, changes, draft.trial.village)
   claim exchange.is_safe(draft.original, changes)
 
@@ -236,7 +290,7 @@ proof fn differences_lead_to_it(draft: Draft, changes: [Change]) {
       or plot.seasons[year] == draft.original.plots[id].seasons[year]
   }
 
-  prove every change in changes { draft.is_new(change) }
+  prove every change in changes { is_new(draft.original, draft.trial.village, change) }
 
   exchange.fair_changes_are_safe(draft.original, changes, draft.trial.village)
 }

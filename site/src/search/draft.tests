@@ -165,7 +165,7 @@ test "no draft leaves a household without a harvest that a safe loan could give"
     for year in planned.start..planned.end {
       if shares.harvest(planned, id, year) > 0 { continue }
       for plot in planned.plots.keys() {
-        expect not exchange.is_safe(planned, [Change { plot, year, season: :lent(id) }])
+        expect not exchange.is_safe(planned, [sharing.lend_more(planned, plot, year, id, 1)])
       }
     }
   }
@@ -175,15 +175,16 @@ test "a household's own crop before the plan counts as its last harvest" {
   var village = Village("Test", 2030, 1)
   village.set_rules(Rules { rest_years: 3, least_pasture: 0 })
   ids = ["Recent", "Earlier", "Owner"].map(name => add_household(edit village, name, 100))
-  [recent, earlier, _, _] =
-    [0, 1, 2, 2].map(at => add_plot(edit village, ids[at], 100, "")) else panic("there are four")
+  [recent, earlier, _] =
+    ids.map(id => add_plot(edit village, id, 100, "")) else panic("there are three")
+  _ = add_plot(edit village, ids[2], 3, "")
 
   // A crop that was sown too soon was still gathered.
   if each(false, true) { village.set_last_sown(recent, village.start - 3) }
   village.set_last_sown(recent, village.start - 1)
   village.set_last_sown(earlier, village.start - 2)
   planned = drafted(village).trial.village
-  expect ids.map(id => shares.harvest(planned, id, village.start)) == [0, 100, 100]
+  expect ids.map(id => shares.harvest(planned, id, village.start)) == [1, 2, 100]
 }
 
 // The sketch's plots go to one or two of its households, and three more hold none. Up to two years
@@ -218,8 +219,8 @@ fn years_without(village: Village, household: HouseholdId, before: Year) -> Int 
   count
 }
 
-// Each year in which a landless household gets nothing, though the draft lends a plot to one behind
-// it in line, or two plots to any. A household for which she had planned a crop isn't in line.
+// Each year in which a landless household gets nothing, though the draft lends to one behind it in
+// line, or more than 0.01 ha to any. A household for which she had planned a crop isn't in line.
 fn turns_missed(village: Village) -> List<(Year, HouseholdId)> {
   planned = drafted(village).trial.village
   landless =
@@ -231,7 +232,7 @@ fn turns_missed(village: Village) -> List<(Year, HouseholdId)> {
       .sorted_by(id => -years_without(planned, id, year))
     for at, id in queue {
       if shares.harvest(planned, id, year) > 0 { continue }
-      has_two = queue.any(other => crops(planned, other, year) > 1)
+      has_two = queue.any(other => shares.harvest(planned, other, year) > 1)
       if has_two or queue[at..].any(later => crops(planned, later, year) > 0) {
         missed.push((year, id))
       }
@@ -270,23 +271,39 @@ test "turns are kept where a plot can be lent only once the owner's later crops 
   expect turns_missed(village) == []
 }
 
-// Each year in which an owner is short, and could sow a plot if the draft hadn't lent it earlier.
+// What a household harvests, leaving out the loans that the draft has added.
+fn own_harvest(village: Village, planned: Village, household: HouseholdId, year: Year) -> Int {
+  var area = shares.harvest(planned, household, year)
+  for id, plot in planned.plots {
+    for it in loans.parts_of(plot, year) {
+      added = it.area - loans.area_for(loans.parts_of(village.plot(id), year), it.to)
+      if it.to == household { area -= added }
+      if plot.owner == household { area += added }
+    }
+  }
+
+  area
+}
+
+// Each year in which an owner is short, and could sow a plot if the draft hadn't sown it earlier
+// for lending. A crop that the owner needs for its share is sown anyway.
 fn shares_lent_away(village: Village) -> List<(Year, HouseholdId)> {
   draft = drafted(village)
+  planned = draft.trial.village
   var lost = List<(Year, HouseholdId)>()
   for loan in draft.changes() {
-    if loan.season is not :lent(_) { continue }
-    owner = village.plot(loan.plot).owner
+    if not loan.season.is_loan() { continue }
+    plot = village.plot(loan.plot)
+    share = village.household(plot.owner).share
+    if own_harvest(village, planned, plot.owner, loan.year) - plot.area < share { continue }
     unlent = exchange.outcome(village, draft.changes().filter(it => it != loan))
       else panic("it's in the plan")
     for year in loan.year + 1..village.end {
-      if shares.harvest(draft.trial.village, owner, year) >= village.household(owner).share {
-        continue
-      }
-
+      if own_harvest(village, planned, plot.owner, year) >= share { continue }
       sowing = [Change { plot: loan.plot, year, season: :sown }]
-      if exchange.is_safe(unlent, sowing) and not exchange.is_safe(draft.trial.village, sowing) {
-        lost.push((year, owner))
+      if planned.use_of(loan.plot, year) == :sown { continue }
+      if exchange.is_safe(unlent, sowing) and not exchange.is_safe(planned, sowing) {
+        lost.push((year, plot.owner))
       }
     }
   }

@@ -66,25 +66,24 @@ pub fn costs_a_lender(village: Village, changes: [Change]) -> Bool {
     exchange.outcome(village, changes) else panic("the search changes only what's in the plan")
   changes.any(change => {
     owner = village.plot(change.plot).owner
-    change.season is :lent(_)
+    change.season.is_loan()
       and later_lack(after, owner, change.year) > later_lack(village, owner, change.year)
   })
 }
 
-// Whether this year's crop is all that keeps the plot from a later year in which its owner is
-// short.
-pub fn is_missed_later(village: Village, plot: Plot, year: Year) -> Bool {
+// A later year in which the plot's owner is short, if only this year's crop keeps the plot from it.
+pub fn missed_in(village: Village, plot: Plot, year: Year) -> Year? {
   var rested = copy plot.seasons
   rested[year] = :resting
   for later in year + 1..village.end {
     if rest.years_owed(plot.seasons, later, village.rules) == 0 { break }
     if can_sow(rested, later, village.rules)
         and shares.harvest(village, plot.owner, later) < village.household(plot.owner).share {
-      return true
+      return later
     }
   }
 
-  false
+  none
 }
 
 fn later_lack(village: Village, household: HouseholdId, year: Year) -> Int {

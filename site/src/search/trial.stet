@@ -3,6 +3,7 @@ import ../rules/exchange { Change }
 import ../rules/land { Season, Year }
 import ../rules/rest
 import ../rules/review { Concern, Review }
+import ../rules/shares { Shortfall }
 import ../rules/village { Village }
 import ../rules/wind
 
@@ -76,6 +77,10 @@ fn Trial.differs(self, change: Change, before: [Season], year: Year) -> Bool {
 
 pub fn Trial.concerns_in(self, year: Year) -> read List<Concern> {
   @reviews[year - @village.start].concerns
+}
+
+pub fn Trial.shortfalls_in(self, year: Year) -> List<Shortfall> {
+  @concerns_in(year).filter_map(concern => if concern is :short(short) { short } else { none })
 }
 
 // How much a concern matters beside the others. Rest comes first and harvests next, and a concern

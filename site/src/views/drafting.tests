@@ -1,5 +1,7 @@
 import test_tabs { BrowserTab, css, open_tab }
-import ../pages { Holding, new_village, open_village, uneven_holdings }
+import ../pages {
+  Holding, account_rows, new_village, open_village, short_plan, three_households, uneven_holdings,
+}
 import ../rules/helpers { add_household, add_plot }
 import ../rules/land { Rules, Spot }
 import ../rules/village { Village }
@@ -59,6 +61,8 @@ fn harvests(tab: BrowserTab) -> List<Text> { tab.texts(css(".tile.harvest")) }
 fn loans(tab: BrowserTab) -> List<Text> {
   tab.texts(css("button.tile")).filter(use => use.starts_with("Lent"))
 }
+
+fn parts(tab: BrowserTab) -> List<Text> { tab.texts(css(".tile .part")) }
 
 fn agenda(tab: BrowserTab) -> List<Text> { tab.texts(css(".agenda li")) }
 
@@ -121,7 +125,7 @@ test "a draft lends a small plot every year, and not a full share followed by no
   expect harvests(tab) == six_times("0.5 ha, short") + six_times("1 ha")
 }
 
-test "a draft lends to a household with no harvest before one that's a little short" {
+test "a draft lends to a household with no harvest until it's level with one that's a little short" {
   others: List<Holding> = [
     Holding { name: "Era", owner: "Mamani", area: 100 },
     Holding { name: "Faja", owner: "Mamani", area: 100 },
@@ -132,8 +136,9 @@ test "a draft lends to a household with no harvest before one that's a little sh
   order = each(["Quispe", "Mamani", "Apaza"], ["Apaza", "Mamani", "Quispe"])
   tab = use_draft(new_village(order, two_hectares + others))
 
-  // Either of the two may be the one that ends up with the smaller plot.
-  expect harvests(tab).sorted() == six_times("0.95 ha, short") + List.filled(12, "1 ha")
+  // The odd 0.01 ha goes by the order of turns, so either of the two may have it.
+  expect harvests(tab).sorted()
+    == six_times("0.97 ha, short") + six_times("0.98 ha, short") + six_times("1 ha")
 }
 
 // All that Apaza can sow is a tenth of a hectare, and it borders the only pasture.
@@ -199,29 +204,38 @@ fn one_plot_for_two() -> Village {
   new_village(["Apaza", "Choque", "Mamani"], two_hectares + spare)
 }
 
-test "two landless households take turns at one spare plot" {
+test "two landless households share one spare plot every year, and Loans adds it up" {
   tab = use_draft(one_plot_for_two())
-  expect harvests(tab).chunks(6).map(row => row.join(" | ")) == [
-    "1 ha | 0 ha, short | 1 ha | 0 ha, short | 1 ha | 0 ha, short",
-    "0 ha, short | 1 ha | 0 ha, short | 1 ha | 0 ha, short | 1 ha",
-    "1 ha | 1 ha | 1 ha | 1 ha | 1 ha | 1 ha",
+  expect harvests(tab) == List<Text>.filled(12, "0.5 ha, short") + six_times("1 ha")
+  expect account_rows(tab) == [
+    "Apaza | 0 ha | 3 ha | 3 ha borrowed",
+    "Choque | 0 ha | 3 ha | 3 ha borrowed",
+    "Mamani | 6 ha | 0 ha | 6 ha lent",
   ]
-  expect agenda(tab)
+}
+
+const close_and_draft_again = [
+  "Village", "Close 2027…", "Close the year", "Plan", "Draft all years", "Use this draft",
+  "All years",
+]
+
+// Mamani can spare just 0.01 ha a year.
+fn too_little_to_divide(years: Int) -> Village {
+  short_plan(years, three_households, two_hectares.map(it => Holding { ..it, area: 101 }))
+}
+
+test "two landless households take turns at a crop that's too small to divide" {
+  tab = use_draft(too_little_to_divide(6))
+  expect agenda(tab).filter(line => line.contains("no harvest"))
     == List.filled_by(6, at => "{2027 + at} {["Choque", "Apaza"][at % 2]} has no harvest.")
 }
 
 test "a loan in a year that's been closed counts as a turn" {
-  var village = one_plot_for_two()
-  for _ in 0..5 { village.drop_last_year() }
-
+  var village = too_little_to_divide(1)
+  village.set_last_sown(village.plots.keys()[1], village.start - 1)
   tab = use_draft(village)
-  expect loans(tab) == ["Lent to Apaza"]
-  for step in [
-    "Village", "Close 2027…", "Close the year", "Plan", "Draft all years", "Use this draft",
-    "All years",
-  ] {
-    tab.click(step)
-  }
+  expect parts(tab) == ["0.01 ha to Apaza"]
+  for step in close_and_draft_again { tab.click(step) }
 
-  expect loans(tab) == ["Lent to Choque"]
+  expect parts(tab) == ["0.01 ha to Choque"]
 }
