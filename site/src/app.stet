@@ -18,15 +18,30 @@ import ./views/register { Register }
 import ./views/year_map
 
 // A suggestion or a draft reaches the saved village only by way of `desk.agree`, which checks it.
-// The other ways in are her own: a drag, a plot's menu, its form for parts, the Village screen, and Undo.
+// The other ways in are her own: a drag, a plot's menu, its form for parts, the Village screen, and
+// Undo.
 claim never uses Storage.set except [desk.change, desk.undo, desk.redo]
-claim never uses desk.change except [desk.agree, desk.set_season, desk.set_season_as_seen, desk.replace_village, Register]
+
+claim never uses desk.change except [
+  desk.agree,
+  desk.set_season,
+  desk.set_season_as_seen,
+  desk.replace_village,
+  Register,
+]
+
 claim never uses desk.set_season except [board.drop, plot_menu.Choices]
 claim never uses desk.set_season_as_seen except [parts_form.store]
 claim never uses desk.replace_village except [keeping.ask_to_open, keeping.NewVillageForm]
 
 // The Village screen can change the village directly, so only the Plan screen works out exchanges.
-claim never uses Village.set_season except [Plan, year_map.shown, desk.set_season, desk.set_season_as_seen, example.village]
+claim never uses Village.set_season except [
+  Plan,
+  year_map.shown,
+  desk.set_season,
+  desk.set_season_as_seen,
+  example.village,
+]
 
 table Screen | label: Str {
   plan       | "Plan"

@@ -11,13 +11,13 @@ test "a first visit shows an example with something to discuss" {
     "Llamas on Capilla are beside the crop on Ajata",
     "3.8 ha lie bare to the wind",
   ]
-  tab.click("Agree: Quispe lends Puquio to Doña Felipa")
+  tab.click("Agree: Quispe lends 0.6 ha of Puquio to Doña Felipa")
   expect tab.count(css(".harvests .short")) == 0
 }
 
 test "a double click agrees to one exchange, and not to the next one too" {
   tab = open_tab("/")
-  tab.double_click("Agree: Quispe lends Puquio to Doña Felipa")
+  tab.double_click("Agree: Quispe lends 0.6 ha of Puquio to Doña Felipa")
   tab.click("Undo")
   expect tab.is_disabled("Undo")
 }

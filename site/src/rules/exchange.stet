@@ -101,7 +101,19 @@ pub spec fn lends_only_spare_land(before: Village, after: Village) -> Bool {
   }
 }
 
-// Only the planned years differ, and all three rules are kept.
+// A household that borrows more than it did harvests no more than its share.
+pub spec fn lends_only_what_is_lacked(before: Village, after: Village) -> Bool {
+  every id, plot in after.plots {
+    before.plots.get(id) is some(was) and every year in before.start..before.end {
+      every borrower, household in before.households {
+        not borrows_more(was, plot, year, borrower)
+          or shares.crops_for(borrower, after, year) <= household.share
+      }
+    }
+  }
+}
+
+// Only the planned years differ, and all four rules are kept.
 pub spec fn is_fair_step(before: Village, after: Village) -> Bool {
   after.differs_only_in_seasons(before)
     and every id, was in before.plots {
@@ -111,6 +123,7 @@ pub spec fn is_fair_step(before: Village, after: Village) -> Bool {
     and keeps_the_rest(before, after)
     and keeps_the_shares(before, after)
     and lends_only_spare_land(before, after)
+    and lends_only_what_is_lacked(before, after)
 }
 
 // Returns the village as it would be, or none if a change names something that isn't in it.
@@ -140,13 +153,14 @@ pub fn is_safe(village: Village, changes: [Change]) -> Bool {
       and lists_only_rested_land(changes, after)
       and keeps_the_rest(village, after)
       and keeps_the_shares(village, after)
-      and lends_only_spare_land(village, after))
+      and lends_only_spare_land(village, after)
+      and lends_only_what_is_lacked(village, after))
 
   after = outcome(village, changes) else return false
   changes.all(change => is_rested_for(change, after))
     and spares_the_land(village, after)
     and spares_the_households(village, after)
-    and spares_the_lenders(village, after)
+    and lends_fairly(village, after)
 }
 
 fn is_rested_for(change: Change, after: Village) -> Bool {
@@ -185,17 +199,19 @@ fn spares_the_households(before: Village, after: Village) -> Bool {
   true
 }
 
-fn spares_the_lenders(before: Village, after: Village) -> Bool {
+fn lends_fairly(before: Village, after: Village) -> Bool {
   require after.end == before.end
-  claim result == lends_only_spare_land(before, after)
+  claim result
+    == (lends_only_spare_land(before, after) and lends_only_what_is_lacked(before, after))
 
   for id, plot in after.plots {
     was = before.plots.get(id) else return false
     for year in before.start..before.end {
       if not plot.seasons[year].is_loan() or plot.seasons[year] == was.seasons[year] { continue }
-      for borrower, _ in before.households {
+      for borrower, household in before.households {
         if borrower == plot.owner { continue }
         if loans.portion(plot, year, borrower) <= loans.portion(was, year, borrower) { continue }
+        if shares.harvest(after, borrower, year) > household.share { return false }
         if shares.harvest(after, plot.owner, year) < after.household(plot.owner).share {
           return false
         }
@@ -218,6 +234,7 @@ pub fn agree(edit village: Village, changes: [Change]) {
   }
 
   claim if succeeds { lends_only_spare_land(old village, village) }
+  claim if succeeds { lends_only_what_is_lacked(old village, village) }
   claim if succeeds { shortens_no_rest(old village, village) }
 
   if not is_safe(village, changes) { fail Refusal.no_longer_safe }

@@ -1,5 +1,5 @@
-import ./helpers { add_household, add_plot }
-import ./land { Rules }
+import ./helpers { add_household, add_plot, lend_parts }
+import ./land { Part, Rules }
 
 // The owner needs one hectare a year, and has a plot of that size for each row.
 fn owner_of(rows: [Str]) -> Village {
@@ -101,4 +101,27 @@ test "a sowing that's already too soon can't be left with even less rest" {
   expect not is_safe(village, [set(village, 1, :grazed)])
   expect not is_safe(village, [set(village, 0, :resting), set(village, 1, :sown)])
   expect is_safe(village, [set(village, 0, :resting)])
+}
+
+test "a part is safe only if the owner can spare all of it, and the borrower lacks all of it" {
+  var village = owner_of(["S"])
+  [owner, borrower] = village.households.keys() else panic("there are two")
+  _ = add_plot(edit village, borrower, 70, "S")
+  (spare, most) = each((20, 20), (50, 30))
+  _ = add_plot(edit village, owner, spare, "S")
+  for area in 1..100 {
+    loan = set(village, 0, :shared([Part { to: borrower, area }]))
+    expect is_safe(village, [loan]) == (area <= most)
+  }
+}
+
+test "a part that she made too large may stay while another is added, but may not grow" {
+  var village = owner_of([".", "S", "S"])
+  borrower = village.households.keys()[1]
+  third = add_household(edit village, "Third", 100)
+  _ = add_plot(edit village, borrower, 100, "S")
+  lend_parts(edit village, village.plots.keys()[0], village.start, [(borrower, 50)])
+  added = set(village, 0, :shared([Part { to: borrower, area: 50 }, Part { to: third, area: 50 }]))
+  expect is_safe(village, [added])
+  expect not is_safe(village, [set(village, 0, :shared([Part { to: borrower, area: 51 }]))])
 }

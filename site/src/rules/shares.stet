@@ -19,17 +19,6 @@ pub spec fn crops_for(household: HouseholdId, village: Village, year: Year) -> I
   village.plots.values().sum(plot => crop_for(household, plot, year, village.rules))
 }
 
-// Who takes the whole of this plot's crop, if anyone does.
-pub fn harvester(plot: Plot, year: Year) -> HouseholdId? {
-  require year < plot.seasons.size
-
-  match plot.seasons[year] {
-    :sown => plot.owner
-    :lent(borrower) => borrower
-    :shared(_) | :resting | :grazed => none
-  }
-}
-
 // Everyone who takes some of this plot's crop, in the order that they were entered.
 pub fn harvesters(village: Village, plot: Plot, year: Year) -> List<HouseholdId> {
   require year < plot.seasons.size

@@ -3,8 +3,10 @@
 import ../rules/exchange { Change }
 import ../rules/land { Year }
 import ../rules/review { Concern }
+import ../rules/shares { Shortfall }
 import ./own_land
 import ./remedies
+import ./sharing
 import ./spare_land { Outlook }
 import ./trial { Step, Trial }
 
@@ -22,7 +24,7 @@ data Trouble { year: Year, concern: Concern }
 
 // Returns chains that ease the concern and leave the whole plan better, with the best first. A
 // household's sowing of its own plot is among them, whatever other concerns it raises, and so is a
-// loan to a household that has no harvest and nothing to sow.
+// loan to a household that has no harvest and nothing to sow, or of crops that are already sown.
 pub fn find(plan: Trial, year: Year, concern: Concern) -> List<Chain> {
   require plan.village.is_planned(year)
   claim if concern is :short(short) and own_land.could_feed_itself(plan.village, year, short) {
@@ -45,9 +47,21 @@ pub fn find(plan: Trial, year: Year, concern: Concern) -> List<Chain> {
       and not outlook.is_spoiled_by(plan.village, chain.changes)
   })
 
+  if concern is :short(short) and spare_crops(edit trial, year, short) is some(fullest) {
+    // No loan is offered that gives less than what can be spared.
+    due = harvest_after(plan, fullest, short, year)
+    found.retain(chain => {
+      not chain.changes.any(change => change.season.is_loan())
+        or harvest_after(plan, chain, short, year) >= due
+    })
+
+    found.push(fullest)
+  }
+
   if own is some(chain) { found.push(chain) }
 
-  found.sorted_by(chain => chain.cost)
+  // A household that could sow its own land is offered that before it borrows in its place.
+  found.sorted_by(chain => (own is not none and chain.changes[0].season.is_loan(), chain.cost))
 }
 
 fn own_sowing(edit trial: Trial, year: Year, concern: Concern) -> Chain? {
@@ -58,7 +72,26 @@ fn own_sowing(edit trial: Trial, year: Year, concern: Concern) -> Chain? {
 
 fn first_loan(edit trial: Trial, outlook: Outlook, year: Year, concern: Concern) -> Chain? {
   :short(short) = concern else return none
-  alone(edit trial, try outlook.loan_to(short.household, year))
+  alone(edit trial, try outlook.loan_to(trial.village, short, year))
+}
+
+// All that a household lacks, or all that can be spared, however many crops that's spread over.
+fn spare_crops(edit trial: Trial, year: Year, short: Shortfall) -> Chain? {
+  changes = sharing.loans_for(trial.village, year, short)
+  if changes.is_empty() { return none }
+  var steps = List<Step>()
+  for change in changes { steps.push(trial.make(change)) }
+
+  cost = trial.burden() + changes.sum(effort)
+  while steps.pop() is some(step) { trial.take_back(step) }
+
+  Chain { changes, cost }
+}
+
+fn harvest_after(plan: Trial, chain: Chain, short: Shortfall, year: Year) -> Int {
+  after = exchange.outcome(plan.village, chain.changes)
+    else panic("the search changes only what's in the plan")
+  min(short.share, shares.harvest(after, short.household, year))
 }
 
 fn alone(edit trial: Trial, change: Change) -> Chain {
@@ -88,7 +121,7 @@ fn follow(edit trial: Trial, plan: Trial, target: Trouble, opening: Change) -> L
 }
 
 fn effort(change: Change) -> Int {
-  if change.season is :lent(_) { loan_cost } else { change_cost }
+  if change.season.is_loan() { loan_cost } else { change_cost }
 }
 
 // A chain never changes its mind about a plot in a year, so `made` rules those out.

@@ -229,6 +229,7 @@ pub fn Draft.changes(self) -> List<Change> {
   claim exchange.is_safe(@original, result)
   claim exchange.outcome(@original, result) is some(after)
     and exchange.lends_only_spare_land(@original, after)
+    and exchange.lends_only_what_is_lacked(@original, after)
 
   // Each one listed is a real change, so none is undone by another.
   claim every change in result { is_new(@original, @trial.village, change) }

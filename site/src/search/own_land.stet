@@ -213,6 +213,7 @@ pub proof fn can_sow_just_when_safe(village: Village, id: PlotId, year: Year) {
   if not can_sow(village.plots[id].seasons, year, village.rules) { return }
   prove exchange.keeps_the_rest(village, after)
   prove exchange.lends_only_spare_land(village, after)
+  prove exchange.lends_only_what_is_lacked(village, after)
   prove exchange.lists_only_rested_land([sowing], after)
   prove every household: HouseholdId {
     every at in village.start..village.end {

@@ -1,11 +1,14 @@
 // The single changes that might ease a concern, with the likeliest first. They may do harm too.
 import ../rules/exchange { Change }
-import ../rules/land { PlotId, Season, Year }
+import ../rules/land { HouseholdId, Part, Plot, PlotId, Season, Year }
+import ../rules/loans
 import ../rules/rest
 import ../rules/review { Concern }
 import ../rules/shares { Shortfall }
 import ../rules/village { Village }
 import ../rules/wind
+import ./division
+import ./sharing
 
 pub fn for_concern(village: Village, year: Year, concern: Concern) -> List<Change> {
   match concern {
@@ -38,43 +41,86 @@ fn more_rest(village: Village, plot: PlotId, year: Year) -> List<Change> {
   changes
 }
 
-fn crops(village: Village, year: Year, short: Shortfall) -> List<Change> {
-  // A household that's short can't lend, and its plots would crowd out those that can be lent.
-  in_need = Set.of(shares.shortfalls(village, year).map(it => it.household))
-  var ranked = List<(Int, Int, Change)>()
-  for id, plot in village.plots {
-    if plot.owner != short.household and in_need.has(plot.owner) { continue }
-    rank = crop_rank(village, id, year, short) else continue
-    season: Season = if plot.owner == short.household { :sown } else { :lent(short.household) }
-    spare = plot.area - (short.share - short.harvest)
+// A household's own land comes before a loan, a crop that's sown before one that isn't, and land
+// that nobody needs before land that's counted on.
+type Source = own_plot | spare_crop | spare_plot | tired_plot | plot_in_use
 
-    // The best fit is the smallest plot that's enough, or else the largest one.
-    misfit = if spare >= 0 { spare } else { land.max_area - spare }
-    ranked.push((rank, misfit, Change { plot: id, year, season }))
+fn crops(village: Village, year: Year, short: Shortfall) -> List<Change> {
+  harvests = sharing.harvests_in(village, year)
+  spare = sharing.spare_in(village, year, harvests)
+  (to, lack) = (short.household, division.lack(short))
+  var found = List<(Source, Int, Change)>()
+  for id, plot in village.plots {
+    is_own = plot.owner == to
+
+    // A household that's short can't lend, and its plots would crowd out those that can be lent.
+    if not is_own and harvests[plot.owner] < village.household(plot.owner).share { continue }
+    sowing = Change { plot: id, year, season: :sown }
+    if rest.years_owed(plot.seasons, year, village.rules) > 0 {
+      could_rest = without_last_crop(village, id, year) is not none
+      if is_own and could_rest and plot.seasons[year] != :sown {
+        found.push((:tired_plot, plot.area, sowing))
+      }
+
+      continue
+    }
+
+    if plot.seasons[year].use() != :sown {
+      if is_own {
+        found.push((:own_plot, plot.area, sowing))
+      } else {
+        soon = plot.seasons[year..min(village.end, year + village.rules.rest_years + 1)]
+        source: Source = if soon.any(season => season.use() == :sown) {
+          :plot_in_use
+        } else {
+          :spare_plot
+        }
+
+        found.push(
+          (source, plot.area, sharing.lend_more(village, id, year, to, min(lack, plot.area)))
+        )
+      }
+
+      continue
+    }
+
+    kept = sharing.kept_of(village, plot, year)
+    lent = min(lack, min(kept, spare[plot.owner]))
+    if lent > 0 {
+      found.push(
+        (
+          :spare_crop,
+          if lent == lack { kept } else { lent },
+          sharing.lend_more(village, id, year, to, lent),
+        )
+      )
+    }
+
+    // An owner may take a loan back, but it's passed on only if its borrower needs none of it.
+    for it in loans.parts_of(plot, year) {
+      if is_own {
+        found.push(
+          (:own_plot, it.area, Change { ..sowing, season: loans.with_part(plot, year, it.to, 0) })
+        )
+      } else if harvests[it.to] - it.area >= village.household(it.to).share {
+        found.push(
+          (:spare_crop, it.area, Change { ..sowing, season: passed(plot, year, it, to, lack) })
+        )
+      }
+    }
   }
 
-  ranked.sorted_by(it => (it.0, it.1)).map(it => it.2)
+  // The best fit is the smallest that's enough, or else the largest.
+  found
+    .sorted_by(((source, area, _)) => (Int(source), area < lack, (area - lack).abs()))
+    .map(it => it.2)
 }
 
-// A household's own land comes before a loan, and land that nobody needs before land that's
-// counted on. Returns none for a plot that's no help.
-fn crop_rank(village: Village, id: PlotId, year: Year, short: Shortfall) -> Int? {
-  plot = village.plot(id)
-  is_own = plot.owner == short.household
-  harvester = shares.harvester(plot, year)
-  if harvester == short.household { return none }
-  if rest.years_owed(plot.seasons, year, village.rules) > 0 {
-    return if is_own and without_last_crop(village, id, year) is not none { 2 } else { none }
-  }
-
-  if is_own { return 0 }
-  if harvester is some(lender) {
-    kept = shares.harvest(village, lender, year) - plot.area
-    return if kept >= village.household(lender).share { 1 } else { 4 }
-  }
-
-  soon = plot.seasons[year..min(village.end, year + village.rules.rest_years + 1)]
-  if soon.any(season => season.use() == :sown) { 3 } else { 1 }
+// Moves as much of a loan as this household lacks over to it.
+fn passed(take plot: Plot, year: Year, loan: Part, to: HouseholdId, lack: Int) -> Season {
+  area = min(lack, loan.area)
+  plot.seasons[year] = loans.with_part(plot, year, loan.to, loan.area - area)
+  loans.with_part(plot, year, to, loans.portion(plot, year, to) + area)
 }
 
 // Plots that are away from the crops come first, then those with cover to eat, then large ones.

@@ -9,6 +9,7 @@ import ../rules/village { Village }
 import ./division
 
 pub type Harvests = Map<HouseholdId, Int>
+pub type Spare = Map<HouseholdId, Int>
 
 // Shares out each year in turn, since its loans decide who comes first in the next. `original` is
 // the plan as she had it, whose own crops are left as they are if others will do.
@@ -16,25 +17,52 @@ pub fn shared_out(take village: Village, original: Village) -> Village {
   var accounts = account.before(village, village.start)
   for year in village.start..village.end {
     harvests = harvests_in(village, year)
-    var spare = spare_in(village, year, harvests)
-    (line, lenders) = (line_for(village, year, harvests), lenders_in_order(accounts))
+    var spare = in_order(spare_in(village, year, harvests), accounts)
+    line = line_for(village, year, harvests)
     for at, area in division.divide(spare.values().sum(), line) {
-      var left = area
-      while left > 0 {
-        owner =
-          lenders.first_where(it => spare[it] > 0) else panic("no more is given than is spare")
-        most = min(left, spare[owner])
-        (loan, lent) = loan_from(village, original, year, owner, line[at].household, most)
-        put(edit village, loan)
-        spare[owner] -= lent
-        left -= lent
-      }
+      _ = lend(edit village, original, year, edit spare, line[at].household, area)
     }
 
     account.add_year(edit accounts, village, year)
   }
 
   village
+}
+
+// The loans that give one household what it lacks, or what can be spared if that's less.
+pub fn loans_for(village: Village, year: Year, short: Shortfall) -> List<Change> {
+  unordered = spare_in(village, year, harvests_in(village, year))
+  area = min(division.lack(short), unordered.values().sum())
+  if area == 0 { return [] }
+  var scratch = copy village, spare = in_order(unordered, account.before(village, year))
+  lend(edit scratch, village, year, edit spare, short.household, area)
+}
+
+fn in_order(spare: Spare, accounts: Accounts) -> Spare {
+  Map.of(lenders_in_order(accounts), owner => (owner, spare[owner]))
+}
+
+// Takes this area from the owners in turn, and returns the loans that it has made.
+fn lend(
+  edit village: Village,
+  original: Village,
+  year: Year,
+  edit spare: Spare,
+  to: HouseholdId,
+  area: Int,
+) -> List<Change> {
+  var made = List<Change>(), left = area
+  for owner, edit most in spare {
+    while left > 0 and most > 0 {
+      (loan, lent) = loan_from(village, original, year, owner, to, min(left, most))
+      put(edit village, loan)
+      made.push(loan)
+      most -= lent
+      left -= lent
+    }
+  }
+
+  made
 }
 
 // Lends from the owner's smallest crop that's enough, or else all that it has of its largest.
@@ -80,7 +108,7 @@ pub fn kept_of(village: Village, plot: Plot, year: Year) -> Int {
 }
 
 // Each household can spare what it harvests above its share, as far as that's from its own plots.
-pub fn spare_in(village: Village, year: Year, harvests: Harvests) -> Map<HouseholdId, Int> {
+pub fn spare_in(village: Village, year: Year, harvests: Harvests) -> Spare {
   var spare = Map.of(village.households.keys(), household => (household, 0))
   for _, plot in village.plots { spare[plot.owner] += kept_of(village, plot, year) }
 

@@ -2,19 +2,25 @@
 // before larger harvests, pasture and wind, so it isn't weighed against them.
 import ../rules/exchange { Change }
 import ../rules/land { HouseholdId, Plot, PlotId, Year }
-import ../rules/rest
-import ../rules/shares
+import ../rules/loans
+import ../rules/shares { Shortfall }
 import ../rules/village { Village }
 import ./own_land
 import ./sharing { Harvests, harvests_in, put }
 
-// The loans that would give a harvest, and the years in which a household would still have none.
-pub data Outlook { loans: List<Change>, empty_years: List<(HouseholdId, Year)> }
+pub data Outlook {
+  // The years in which a household has no harvest, and no plot of its own to sow.
+  waiting: Set<(HouseholdId, Year)> = Set(),
+  // The spare plots that would be sown for them.
+  sowings: List<Change> = [],
+  // How many of those harvests would still be missing.
+  missing: Int = 0,
+}
 
-// Looks ahead as if each household with no harvest sowed its own plots in turn, and then borrowed
-// one plot for each year that's left.
+// Looks ahead as if each household with no harvest sowed its own plots in turn, and spare plots
+// were then sown until each that's left could borrow something.
 pub fn outlook(village: Village) -> Outlook {
-  var ahead = copy village, found = Outlook { loans: [], empty_years: [] }
+  var ahead = copy village, found = Outlook {}
   for year in village.start..village.end { sow_own_plots(edit ahead, year) }
 
   // A loan changes no later year's harvests, so each year's are added up just once.
@@ -23,7 +29,7 @@ pub fn outlook(village: Village) -> Outlook {
 
   for year, harvests in copy later {
     later.retain((other, _) => other > year)
-    lend_spare_plots(edit ahead, year, copy harvests, later, edit found)
+    sow_spare_plots(edit ahead, year, harvests, later, edit found)
   }
 
   found
@@ -31,19 +37,28 @@ pub fn outlook(village: Village) -> Outlook {
 
 // Whether the changes use up land that some household's only harvest of a year depends on.
 pub fn Outlook.is_spoiled_by(self, village: Village, changes: [Change]) -> Bool {
-  if changes.all(change => change.season == :resting) { return false }
-  after =
-    exchange.outcome(village, changes) else panic("the search changes only what's in the plan")
-  outlook(after).empty_years.size > @empty_years.size
+  held = changes.filter_map(change => held_against(change, village))
+  if held.all(change => change.season == :resting) { return false }
+  after = exchange.outcome(village, held) else panic("the search changes only what's in the plan")
+  outlook(after).missing > @missing
 }
 
-// The outlook doesn't say whose turn it is, so a household that it leaves out is offered a plot
-// too.
-pub fn Outlook.loan_to(self, household: HouseholdId, year: Year) -> Change? {
-  is_left_out = @empty_years.has((household, year))
-  loan =
-    try @loans.first_where(it => it.year == year and (is_left_out or it.season == :lent(household)))
-  Change { ..loan, season: :lent(household) }
+// Who gets a year's crop is for the assembly, so a crop that's sown is offered to each household
+// that's short, and a spare plot to each that has nothing. Only the sowing is held against those.
+fn held_against(change: Change, village: Village) -> Change? {
+  if not change.season.is_loan() { return change }
+  if village.use_of(change.plot, change.year) == :sown { return none }
+  var lent = copy village.plot(change.plot)
+  lent.seasons[change.year] = change.season
+  is_first =
+    loans.parts_of(lent, change.year).all(it => shares.harvest(village, it.to, change.year) == 0)
+  if is_first { Change { ..change, season: :sown } } else { change }
+}
+
+pub fn Outlook.loan_to(self, village: Village, short: Shortfall, year: Year) -> Change? {
+  if not @waiting.has((short.household, year)) { return none }
+  plot = (try @sowings.first_where(it => it.year == year)).plot
+  sharing.lend_more(village, plot, year, short.household, min(short.share, village.plot(plot).area))
 }
 
 fn sow_own_plots(edit village: Village, year: Year) {
@@ -56,40 +71,34 @@ fn sow_own_plots(edit village: Village, year: Year) {
   }
 }
 
-fn lend_spare_plots(
+fn sow_spare_plots(
   edit village: Village,
   year: Year,
-  take harvests: Harvests,
+  harvests: Harvests,
   later: Map<Year, Harvests>,
   edit found: Outlook,
 ) {
-  var waiting = harvests.keys().filter(household => harvests[household] == 0).reversed()
+  waiting = harvests.keys().filter(household => harvests[household] == 0)
   if waiting.is_empty() { return }
+  for household in waiting { found.waiting.add((household, year)) }
+
+  // One are is enough to give a household a harvest.
+  var missing = waiting.size - sharing.spare_in(village, year, harvests).values().sum()
 
   // The plot that's next due to be sown goes first, since the others can still be lent later.
   for id in village.plots.keys().sorted_by(id => next_crop(village.plot(id), year)) {
+    if missing <= 0 { return }
     plot = village.plot(id)
-    if not can_spare(village, plot, year, harvests) { continue }
+    if harvests[plot.owner] < village.household(plot.owner).share { continue }
+    if not own_land.can_sow(plot.seasons, year, village.rules) { continue }
     if is_needed_later(village, id, year, later) { continue }
-    borrower = waiting.pop() else break
-    if shares.harvester(plot, year) is some(lender) { harvests[lender] -= plot.area }
-
-    loan = Change { plot: id, year, season: :lent(borrower) }
-    put(edit village, loan)
-    found.loans.push(loan)
+    missing -= plot.area
+    sowing = Change { plot: id, year, season: :sown }
+    put(edit village, sowing)
+    found.sowings.push(sowing)
   }
 
-  found.empty_years += waiting.map(household => (household, year))
-}
-
-// The plot has rested, and neither its owner nor whoever has its crop would be short without it.
-fn can_spare(village: Village, plot: Plot, year: Year, harvests: Harvests) -> Bool {
-  if harvests[plot.owner] < village.household(plot.owner).share { return false }
-  if rest.years_owed(plot.seasons, year, village.rules) > 0 { return false }
-  lender =
-    shares.harvester(plot, year) else return own_land.can_sow(plot.seasons, year, village.rules)
-
-  harvests[lender] - plot.area >= village.household(lender).share
+  found.missing += max(missing, 0)
 }
 
 // Whether a crop this year would leave the plot's owner further below its share in the later ones.

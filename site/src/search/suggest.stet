@@ -13,6 +13,7 @@ pub fn exchanges(plan: Trial, year: Year, concern: Concern, most: Size) -> List<
   claim every changes in result {
     exchange.outcome(plan.village, changes) is some(after)
       and exchange.lends_only_spare_land(plan.village, after)
+      and exchange.lends_only_what_is_lacked(plan.village, after)
   }
 
   // Whatever the check says, no step of an exchange tells her to sow a plot that's still tired.

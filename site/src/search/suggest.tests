@@ -1,8 +1,12 @@
-import ../rules/helpers { Few, Sketch, add_household, add_plot, could_sow_own_plot, village_from }
-import ../rules/land { Plot, PlotId, Rules, Season }
+import ../rules/helpers {
+  Few, Sketch, add_household, add_plot, could_sow_own_plot, lend_parts, village_from,
+}
+import ../rules/land { Part, Plot, PlotId, Rules, Season }
+import ../rules/loans
 import ../rules/rest
 import ../rules/shares
 import ../rules/village { Village }
+import ./sharing
 
 fn quiet_village(years: Int) -> Village {
   var village = Village("Test", 2030, years)
@@ -58,7 +62,11 @@ fn only_sows_own_plot(village: Village, concern: Concern, changes: [Change]) -> 
 fn only_lends_a_first_plot(concern: Concern, changes: [Change]) -> Bool {
   :short(short) = concern else return false
   [only] = changes else return false
-  short.harvest == 0 and only.season == :lent(short.household)
+  short.harvest == 0 and match only.season {
+    :lent(to) => to == short.household
+    :shared(parts) => parts.any(it => it.to == short.household)
+    else => false
+  }
 }
 
 test "every exchange eases its concern, and betters the plan or gives a crop that comes first" (
@@ -97,7 +105,8 @@ test "spare land is found, however many plots belong to households that can't le
 
   _ = add_plot(edit village, rich, 100, "S")
   spare = add_plot(edit village, rich, 200, ".")
-  expect offered(village, 0)[0] == [(spare, 0, :lent(village.households.keys()[0]))]
+  expect offered(village, 0)[0]
+    == [(spare, 0, :shared([Part { to: village.households.keys()[0], area: 100 }]))]
 }
 
 test "a household with no harvest and a plot to sow is always offered an exchange" (
@@ -247,9 +256,75 @@ test "a loan is offered just when its owner can spare the land, by every way of 
   for changes in found { expect later_lack(village, changes) == lack }
 
   for plot in village.plots.keys() {
-    loan = [Change { plot, year, season: :lent(landless) }]
+    loan = [sharing.lend_more(village, plot, year, landless, min(100, village.plot(plot).area))]
     if exchange.is_safe(village, loan) and later_lack(village, loan) == lack {
       expect not found.is_empty()
     }
   }
+}
+
+// What the households harvest above their shares, as far as that's from their own plots.
+fn spare_crop(village: Village, year: Year) -> Int {
+  village.households
+    .map((id, household) => {
+      own = village.plots.values().sum(plot => {
+        is_rested = rest.years_owed(plot.seasons, year, village.rules) == 0
+        if plot.owner == id and is_rested { loans.portion(plot, year, id) } else { 0 }
+      })
+
+      (shares.harvest(village, id, year) - household.share).clamp(0, own)
+    })
+    .sum()
+}
+
+test "a short household is offered a loan of what it lacks, or of all that can be spared" (
+  sketch: Sketch,
+  share: Few,
+) {
+  var village = village_from(sketch)
+  landless = add_household(edit village, "Landless", 5 + 90 * share)
+  plan = Trial(village)
+  for short in plan.shortfalls_in(village.start + 1) {
+    year = village.start + 1
+    due = min(short.share - short.harvest, spare_crop(village, year))
+    found = exchanges(plan, year, :short(short), 2)
+    if due > 0 { expect not found.is_empty() }
+
+    gains = found.map(changes => {
+      after = exchange.outcome(village, changes) else panic("it's safe")
+      shares.harvest(after, short.household, year) - short.harvest
+    })
+
+    if short.household == landless {
+      expect (gains.max() else 0) >= due and gains.all(gain => gain <= short.share)
+    }
+  }
+}
+
+test "a household sows its own small plot first, and borrows only what it still lacks" {
+  var village = quiet_village(1)
+  poor = add_household(edit village, "Poor", 100)
+  rich = add_household(edit village, "Rich", 100)
+  own = add_plot(edit village, poor, 60, ".")
+  spare = add_plot(edit village, rich, 400, "S")
+  expect offered(village, 0)[0]
+    == [(own, 0, :sown), (spare, 0, :shared([Part { to: poor, area: 40 }]))]
+}
+
+test "a crop that its owner sows anyway is offered, though the owner has nothing the next year" {
+  var village = quiet_village(2)
+  landless = add_household(edit village, "Landless", 100)
+  crop = add_plot(edit village, add_household(edit village, "Owner", 100), 130, "S.")
+  expect offered(village, 0) == [[(crop, 0, :shared([Part { to: landless, area: 30 }]))]]
+}
+
+test "a borrower's part isn't offered to another while it needs any of it" {
+  var village = quiet_village(1)
+  ids = ["Landless", "Borrower", "Owner"].map(name => add_household(edit village, name, 100))
+  crop = add_plot(edit village, ids[2], 400, "")
+  lend_parts(edit village, crop, village.start, [(ids[1], 300)])
+  expect offered(village, 0).is_empty()
+  _ = add_plot(edit village, ids[1], 100, "S")
+  passed: Season = :shared([Part { to: ids[0], area: 100 }, Part { to: ids[1], area: 200 }])
+  expect offered(village, 0).has([(crop, 0, passed)])
 }

@@ -1,4 +1,4 @@
-import test_tabs { BrowserTab, css }
+import test_tabs { BrowserTab, css, wait }
 import ../pages {
   column, headlines, new_village, open_village, open_year, small_village, uneven_holdings,
 }
@@ -132,4 +132,19 @@ test "she can still lend by hand a plot that its owner needs the next year" {
   tab.click("Sow and lend to")
   tab.click(css("[role=menuitemradio]", text: "Apaza"))
   expect tab.texts(css(".loan")) == ["Lent to Apaza"]
+}
+
+test "each short household is offered what it lacks, and then what's left to spare" {
+  var village = pages.only_cerro(250)
+  village.set_season(village.plots.keys()[0], village.start, :sown)
+  tab = open_village(village)
+  expect tab.texts(css(".steps li"))
+    == ["Mamani lends 1 ha of Cerro to Apaza", "Mamani lends 1 ha of Cerro to Choque"]
+  tab.click("Agree: Mamani lends 1 ha of Cerro to Apaza")
+  expect tab.texts(css(".steps li")) == ["Mamani lends 0.5 ha of Cerro to Choque"]
+  expect tab.texts(css(".benefit")) == ["Eases this, but doesn't settle it."]
+  wait(1s)
+  tab.click("Agree: Mamani lends 0.5 ha of Cerro to Choque")
+  expect pages.harvests_by_name(tab) == ["Apaza 1 ha", "Choque 0.5 ha", "Mamani 1 ha"]
+  expect headlines(tab) == ["Choque is 0.5 ha short"] and tab.count(css(".offer")) == 0
 }

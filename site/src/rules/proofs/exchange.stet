@@ -1,4 +1,4 @@
-// Why safe exchanges, made one after another, add up to one that's safe.
+// Why a list of changes is safe just when the plan that it leads to keeps the rules.
 part of exchange
 
 pub proof fn safe_changes_are_fair(before: Village, changes: [Change], after: Village) {
@@ -23,16 +23,6 @@ pub proof fn fair_changes_are_safe(before: Village, changes: [Change], after: Vi
   one_outcome(before, changes, after, checked)
 }
 
-pub proof fn fair_steps_add_up(first: Village, second: Village, third: Village) {
-  require is_fair_step(first, second) and is_fair_step(second, third)
-  claim is_fair_step(first, third)
-
-  prove third.differs_only_in_seasons(first)
-  prove keeps_the_rest(first, third)
-  prove keeps_the_shares(first, third)
-  prove lends_only_spare_land(first, third)
-}
-
 proof fn only_planned_years_are_listed(village: Village, changes: [Change]) {
   require every change in changes { village.is_planned(change.year) }
   claim every id: PlotId {
@@ -50,18 +40,21 @@ proof fn one_outcome(before: Village, changes: [Change], one: Village, other: Vi
   require keeps_the_rest(before, one)
     and keeps_the_shares(before, one)
     and lends_only_spare_land(before, one)
+    and lends_only_what_is_lacked(before, one)
   claim keeps_the_rest(before, other)
   claim keeps_the_shares(before, other)
   claim lends_only_spare_land(before, other)
+  claim lends_only_what_is_lacked(before, other)
   claim if lists_only_rested_land(changes, one) { lists_only_rested_land(changes, other) }
 
   prove other.differs_only_in_seasons(one)
   prove every id, plot in one.plots { other.plots[id].seasons == plot.seasons }
   prove every household: HouseholdId {
     every year in before.start..before.end {
-      shares.crops_for(household, one, year) <= shares.crops_for(household, other, year)
+      shares.crops_for(household, one, year) == shares.crops_for(household, other, year)
     }
   } by {
     shares.no_crop_lost(one, other, household, year)
+    shares.no_crop_lost(other, one, household, year)
   }
 }
