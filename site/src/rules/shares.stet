@@ -82,6 +82,27 @@ pub fn shortfalls(village: Village, year: Year) -> List<Shortfall> {
   found
 }
 
+// Nobody is short while an owner with some crop of its own harvests more than its share.
+pub fn is_shared_out(village: Village, year: Year) -> Bool {
+  require year < village.end
+  claim result == every id, household in village.households {
+    crops_for(id, village, year) >= household.share or every _, plot in village.plots {
+      crop_for(plot.owner, plot, year, village.rules) == 0
+        or crops_for(plot.owner, village, year) <= village.households[plot.owner].share
+    }
+  }
+
+  if village.households.all((id, household) => harvest(village, id, year) >= household.share) {
+    return true
+  }
+
+  village.plots.all((_, plot) => {
+    loans.portion(plot, year, plot.owner) == 0
+      or rest.is_too_soon(plot.seasons, year, village.rules)
+      or harvest(village, plot.owner, year) <= village.household(plot.owner).share
+  })
+}
+
 // A household harvests no less, if no plot gives it less.
 pub proof fn no_crop_lost(before: Village, after: Village, household: HouseholdId, year: Year) {
   require year < before.end and after.differs_only_in_seasons(before)

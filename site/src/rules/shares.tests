@@ -1,4 +1,4 @@
-import ./helpers { add_household, add_plot }
+import ./helpers { add_household, add_plot, lend_parts }
 
 test "a household that's short is named, though the village has plenty" {
   var village = Village("Test", 2030, 1)
@@ -35,4 +35,15 @@ test "a crop that's sown too soon doesn't make up a share" {
   expect harvest(village, owner, village.start + 1) == 30
   expect uncounted(village, owner, village.start + 1) == 120
   expect uncounted(village, owner, village.start) == 0
+}
+
+test "a year is shared out unless someone is short while an owner could spare its own crop" {
+  var village = Village("Test", 2030, 1)
+  owner = add_household(edit village, "Owner", 100)
+  borrower = add_household(edit village, "Borrower", 100)
+  plot = add_plot(edit village, owner, 150, "S")
+  for (lent, is_done) in [(49, false), (50, true), (149, true)] {
+    lend_parts(edit village, plot, village.start, [(borrower, lent)])
+    expect is_shared_out(village, village.start) == is_done
+  }
 }

@@ -4,6 +4,7 @@ import ../rules/exchange { Change }
 import ../rules/land { Year }
 import ../rules/loans
 import ../rules/review { Concern, Review, Subject }
+import ../rules/shares
 import ../rules/village { Village }
 import ./chains
 import ./division
@@ -47,6 +48,10 @@ pub fn Draft.new(village: Village) -> Draft {
 pub fn Draft.advance(edit self) -> Bool {
   claim identical(@original, old @original)
 
+  // A finished draft leaves nobody short while another household could spare some of its crop.
+  claim result
+    or every year in @original.start..@original.end { shares.is_shared_out(@trial.village, year) }
+
   goes_on = match @stage {
     :own_land => @work_on_own_land()
     :lending(waiting) => @work_on_lending(copy waiting)
@@ -68,7 +73,15 @@ pub fn Draft.advance(edit self) -> Bool {
     :own_land if not @has_begun_lending => :bare_stretches
     :own_land | :bare_stretches => :lending(@trial.reviews.map(it => it.year))
     :lending(_) => :other_concerns
-    :other_concerns => return false
+    :other_concerns => {
+      for year in @original.start..@original.end {
+        if not shares.is_shared_out(@trial.village, year) {
+          panic("every spare crop has been shared")
+        }
+      }
+
+      return false
+    }
   }
 
   true

@@ -271,18 +271,9 @@ test "turns are kept where a plot can be lent only once the owner's later crops 
   expect turns_missed(village) == []
 }
 
-// What a household harvests, leaving out the loans that the draft has added.
-fn own_harvest(village: Village, planned: Village, household: HouseholdId, year: Year) -> Int {
-  var area = shares.harvest(planned, household, year)
-  for id, plot in planned.plots {
-    for it in loans.parts_of(plot, year) {
-      added = it.area - loans.area_for(loans.parts_of(village.plot(id), year), it.to)
-      if it.to == household { area -= added }
-      if plot.owner == household { area += added }
-    }
-  }
-
-  area
+// What a household harvests without the loans that the draft has added.
+fn own_harvest(draft: Draft, household: HouseholdId, year: Year) -> Int {
+  shares.harvest(draft.uses.village, household, year)
 }
 
 // Each year in which an owner is short, and could sow a plot if the draft hadn't sown it earlier
@@ -295,11 +286,11 @@ fn shares_lent_away(village: Village) -> List<(Year, HouseholdId)> {
     if not loan.season.is_loan() { continue }
     plot = village.plot(loan.plot)
     share = village.household(plot.owner).share
-    if own_harvest(village, planned, plot.owner, loan.year) - plot.area < share { continue }
+    if own_harvest(draft, plot.owner, loan.year) - plot.area < share { continue }
     unlent = exchange.outcome(village, draft.changes().filter(it => it != loan))
       else panic("it's in the plan")
     for year in loan.year + 1..village.end {
-      if own_harvest(village, planned, plot.owner, year) >= share { continue }
+      if own_harvest(draft, plot.owner, year) >= share { continue }
       sowing = [Change { plot: loan.plot, year, season: :sown }]
       if planned.use_of(loan.plot, year) == :sown { continue }
       if exchange.is_safe(unlent, sowing) and not exchange.is_safe(planned, sowing) {
@@ -329,4 +320,86 @@ test "a draft doesn't sow a plot for its owner, and then lend it at the cost of 
   }
 
   expect shares_lent_away(village) == []
+}
+
+// The sketch's three households, and a fourth with no land. Its plan is kept or emptied.
+fn with_a_borrower(sketch: Sketch, share: Few, is_new: Bool) -> Village {
+  var village = village_from(sketch)
+  _ = add_household(edit village, "Landless", 7 + 43 * share)
+  if is_new { emptied(village) } else { village }
+}
+
+test "a draft lends all that's needed and can be spared, and never in place of own land" (
+  sketch: Sketch,
+  share: Few,
+  is_new: Bool,
+) {
+  village = with_a_borrower(sketch, share, is_new)
+  draft = drafted(village)
+  planned = draft.trial.village
+  expect not differences(village, draft.uses.village).any(change => change.season.is_loan())
+  for year in village.start..village.end {
+    var lacking = 0, spare = 0, lack_left = 0
+    for id, household in village.households {
+      (own, all) = (own_harvest(draft, id, year), shares.harvest(planned, id, year))
+      expect own >= min(household.share, shares.harvest(village, id, year))
+      expect min(own, household.share) <= all <= max(own, household.share)
+      if own == 0 { expect not could_sow_own_plot(draft.uses.village, id, year) }
+
+      lacking += max(0, household.share - own)
+      lack_left += max(0, household.share - all)
+      kept = draft.uses.village.plots.values()
+        .sum(plot => if plot.owner == id { sharing.kept_of(planned, plot, year) } else { 0 })
+      spare += (own - household.share).clamp(0, kept)
+    }
+
+    expect lack_left == max(0, lacking - spare)
+  }
+}
+
+test "where the land raises no concern, a draft sows nothing needless and keeps her loans" (
+  sketch: Sketch,
+  share: Few,
+  is_new: Bool,
+) {
+  var village = with_a_borrower(sketch, share, is_new)
+  village.set_rules(Rules { ..village.rules, largest_bare_stretch: 10_000, least_pasture: 0 })
+  for id in village.plots.keys() {
+    village.set_neighbors(id, [])
+    for year in village.start..village.end {
+      if rest.is_too_soon(village.plot(id).seasons, year, village.rules) {
+        village.set_season(id, year, :resting)
+      }
+    }
+  }
+
+  draft = drafted(village)
+  planned = draft.trial.village
+  for year in village.start..village.end {
+    unlent = sharing.spare_in(planned, year, sharing.harvests_in(planned, year)).values().sum()
+    for id, plot in village.plots {
+      for it in loans.parts_of(plot, year) {
+        expect loans.portion(planned.plot(id), year, it.to) >= it.area
+      }
+
+      if plot.seasons[year].use() == :sown or planned.use_of(id, year) != :sown { continue }
+      without = own_harvest(draft, plot.owner, year) - plot.area
+      expect without < village.household(plot.owner).share or unlent < plot.area
+    }
+  }
+
+  expect drafted(planned).changes() == []
+}
+
+test "owners that would each have to sow a plot for lending take turns, by what they've lent" {
+  var village = Village("Test", 2030, 4)
+  village.set_rules(Rules { rest_years: 1, least_pasture: 0 })
+  ids = ["Landless", "First", "Second"].map(name => add_household(edit village, name, 100))
+  for owner in ids[1..] {
+    add_rotation(edit village, owner, 100)
+    for _ in 0..2 { _ = add_plot(edit village, owner, 100, "") }
+  }
+
+  expect drafted(village).changes().map(change => village.plot(change.plot).owner)
+    == [ids[1], ids[2], ids[1], ids[2]]
 }

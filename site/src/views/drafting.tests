@@ -3,7 +3,7 @@ import ../pages {
   Holding, account_rows, new_village, open_village, short_plan, three_households, uneven_holdings,
 }
 import ../rules/helpers { add_household, add_plot }
-import ../rules/land { Rules, Spot }
+import ../rules/land { Household, PositiveArea, Rules, Spot }
 import ../rules/village { Village }
 
 with test_tabs
@@ -238,4 +238,80 @@ test "a loan in a year that's been closed counts as a turn" {
   for step in close_and_draft_again { tab.click(step) }
 
   expect parts(tab) == ["0.01 ha to Choque"]
+}
+
+fn set_share(edit village: Village, at: Size, share: PositiveArea) {
+  id = village.households.keys()[at]
+  village.change_household(id, Household { ..village.household(id), share })
+}
+
+test "too little crop is divided by the fraction of each share, after a household's own land" {
+  (alto, expected) = each(
+    (0, "0.5 ha, short | 1 ha, short | 1 ha"),
+    (60, "0.7 ha, short | 1.4 ha, short | 1 ha"),
+    (80, "0.8 ha, short | 1.5 ha, short | 1 ha"),
+  )
+
+  var village = pages.only_cerro(250)
+  set_share(edit village, 1, 200)
+  if alto > 0 {
+    _ = add_plot(edit village, village.households.keys()[0], alto, "")
+  }
+
+  expect harvests(use_draft(village)).join(" | ") == expected
+}
+
+test "the odd 0.01 ha goes to the household whose turn it is" {
+  expect harvests(use_draft(pages.only_cerro(103))) == ["0.02 ha, short", "0.01 ha, short", "1 ha"]
+}
+
+test "the owner that has borrowed lends first, whether or not that year has been closed" {
+  holdings: List<Holding> = [
+    Holding { name: "Alto", owner: "Apaza", area: 100 },
+    Holding { name: "Bajo", owner: "Apaza", area: 200, was_just_sown: true },
+    Holding { name: "Cerro", owner: "Choque", area: 200, was_just_sown: true },
+    Holding { name: "Duna", owner: "Mamani", area: 200 },
+  ]
+
+  years = each(2, 1)
+  tab = open_village(short_plan(years, three_households, holdings))
+  var lent = List<Text>()
+  for round in years..=2 {
+    tab.click("Draft all years")
+    lent += tab.texts(css(".draft-years .step")).filter(step => step.contains("lends"))
+    expect tab.count(css(".draft-years .left")) == 0
+    tab.click("Use this draft")
+    if round == 1 {
+      for step in close_and_draft_again[..4] { tab.click(step) }
+    }
+  }
+
+  expect lent == [
+    "Mamani lends 1 ha of Duna to Choque, and the whole plot is sown",
+    "Choque lends 1 ha of Cerro to Mamani, and the whole plot is sown",
+  ]
+  tab.click("All years")
+  expect account_rows(tab)
+    == ["Apaza | 0 ha | 0 ha | 0 ha", "Choque | 1 ha | 1 ha | 0 ha", "Mamani | 1 ha | 1 ha | 0 ha"]
+}
+
+test "a crop that's already sown is shared before another plot is sown for lending" {
+  (cerro, uses, expected) = each(
+    (200, "Sown 0.6 ha to Apaza | Resting", "0.6 ha | 1.4 ha"),
+    (100, "Sown | Sown 0.6 ha to Apaza", "0.6 ha | 1.4 ha"),
+  )
+
+  var village = short_plan(
+    1,
+    ["Apaza", "Mamani"],
+    [
+      Holding { name: "Cerro", owner: "Mamani", area: cerro },
+      Holding { name: "Duna", owner: "Mamani", area: 100 },
+    ],
+  )
+
+  set_share(edit village, 0, 60)
+  village.set_season(village.plots.keys()[0], village.start, :sown)
+  tab = use_draft(village)
+  expect tab.texts(css("button.tile")).join(" | ") == uses and harvests(tab).join(" | ") == expected
 }
