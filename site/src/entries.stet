@@ -40,12 +40,16 @@ pub fn area(typed: Hectares?, what: Str) -> Area {
 
 pub fn part_area(typed: Hectares, borrower: Str, whole: PositiveArea) -> PositiveArea {
   if 1 <= typed.units <= whole { return typed.units }
-  fail Mistake { message: "The part for {borrower} has to be from 0.01 to {words.hectares(whole)}, or left empty." }
+  fail Mistake {
+    message: "The part for {borrower} has to be from 0.01 to {words.hectares(whole)}, or left empty.",
+  }
 }
 
 pub fn check_total(parts: Int, plot: Str, whole: PositiveArea) {
   if parts <= whole { return }
-  fail Mistake { message: "The parts come to {words.hectares(parts)}, and {plot} is only {words.hectares(whole)}." }
+  fail Mistake {
+    message: "The parts come to {words.hectares(parts)}, and {plot} is only {words.hectares(whole)}.",
+  }
 }
 
 fn out_of_range(what: Str, least: Int) -> Mistake {

@@ -10,8 +10,8 @@ pub data PlotYear {
   name: Text,
   owner: Text,
   borrower: Text?,
-  // Each as "0.5 ha to Choque". A whole loan has a borrower instead.
-  parts: List<Text>,
+  // Each borrower's name and area. A whole loan has just its `borrower`.
+  parts: List<(Text, Int)>,
   area: Int,
   use: Use,
   rest_owed: Int,
@@ -22,7 +22,9 @@ pub data PlotYear {
 }
 
 pub fn in_year(village: Village, id: PlotId, year: Year) -> PlotYear {
-  require year < village.end
+  require village.plots.has(id) and year < village.end
+  claim never panics
+
   spec seasons = village.plots[id].seasons
   claim result.id == id and result.use == seasons[year].use()
   claim result.rest_owed == rest.years_owed(seasons, year, village.rules)
@@ -35,7 +37,7 @@ pub fn in_year(village: Village, id: PlotId, year: Year) -> PlotYear {
     name: plot.name,
     owner: village.household(plot.owner).name,
     borrower: if plot.seasons[year] is :lent(to) { village.household(to).name } else { none },
-    parts: parts_in_words(village, plot.seasons[year]),
+    parts: named_parts(village, plot.seasons[year]),
     area: plot.area,
     use: plot.seasons[year].use(),
     rest_owed: rest.years_owed(plot.seasons, year, village.rules),
@@ -45,9 +47,13 @@ pub fn in_year(village: Village, id: PlotId, year: Year) -> PlotYear {
   }
 }
 
-fn parts_in_words(village: Village, season: Season) -> List<Text> {
+fn named_parts(village: Village, season: Season) -> List<(Text, Int)> {
   :shared(parts) = season else return []
-  parts.map(it => "{words.hectares(it.area)} to {village.household(it.to).name}")
+  parts.map(it => (village.household(it.to).name, Int(it.area)))
+}
+
+pub fn PlotYear.parts_in_words(self) -> List<Text> {
+  @parts.map(((name, area)) => "{words.hectares(area)} to {name}")
 }
 
 // Says whether the plot may be sown in this year.
@@ -116,6 +122,6 @@ pub proof fn a_ready_plot_spoils_no_crop(village: Village, id: PlotId, year: Yea
 pub fn PlotYear.summary(self) -> Text {
   lent = if @borrower is some(borrower) { " for {borrower}" } else { "" }
   note = if @is_too_soon { ", too soon" } else if @is_bare { ", bare" } else { "" }
-  parts = if @parts.is_empty() { "" } else { ", {words.list(@parts)}" }
+  parts = if @parts.is_empty() { "" } else { ", {words.list(@parts_in_words())}" }
   "{@name}, {@use.name}{lent}{parts}{note}"
 }

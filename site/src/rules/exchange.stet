@@ -84,7 +84,7 @@ pub spec fn keeps_the_shares(before: Village, after: Village) -> Bool {
 // The household borrows more of this year's crop than it did.
 pub spec fn borrows_more(was: Plot, now: Plot, year: Year, household: HouseholdId) -> Bool {
   household != now.owner
-    and loans.portion(now, year, household) > loans.portion(was, year, household)
+    and loans.portion_of(now, year, household) > loans.portion_of(was, year, household)
 }
 
 // Every loan in the new plan was already there, to the same borrower and no smaller, or else the
@@ -137,6 +137,10 @@ pub fn outcome(village: Village, changes: [Change]) -> Village? {
     after.start == village.start and after.end == village.end and after.rules == village.rules
   }
 
+  claim if result is some(after) {
+    every change in changes { after.plots.has(change.plot) and change.year < after.end }
+  }
+
   var after = copy village
   for at, change in changes {
     invariant leads_to(village, changes[..at], after)
@@ -156,9 +160,15 @@ pub fn is_safe(village: Village, changes: [Change]) -> Bool {
       and lends_only_spare_land(village, after)
       and lends_only_what_is_lacked(village, after))
 
+  // Whatever it's asked, the check gives an answer.
+  claim never panics
+
   after = outcome(village, changes) else return false
-  changes.all(change => is_rested_for(change, after))
-    and spares_the_land(village, after)
+  for change in changes {
+    if not is_rested_for(change, after) { return false }
+  }
+
+  spares_the_land(village, after)
     and spares_the_households(village, after)
     and lends_fairly(village, after)
 }
@@ -201,6 +211,7 @@ fn spares_the_households(before: Village, after: Village) -> Bool {
 
 fn lends_fairly(before: Village, after: Village) -> Bool {
   require after.end == before.end
+  proved require after.differs_only_in_seasons(before)
   claim result
     == (lends_only_spare_land(before, after) and lends_only_what_is_lacked(before, after))
 

@@ -1,5 +1,5 @@
 // What each household harvests, and who falls below the share that was agreed.
-import ./land { HouseholdId, Plot, Rules, Year }
+import ./land { HouseholdId, Plot, PlotId, Rules, Year }
 import ./loans
 import ./rest
 import ./village { Village }
@@ -8,8 +8,8 @@ pub data Shortfall { household: HouseholdId, harvest: Int, share: Int }
 
 // A crop that's sown too soon isn't counted, so that nobody's share depends on breaking the rest.
 pub spec fn crop_for(household: HouseholdId, plot: Plot, year: Year, rules: Rules) -> Int {
-  if rest.has_had_its_rest(plot.seasons, year, rules) {
-    loans.portion(plot, year, household)
+  if year < plot.seasons.size and rest.has_had_its_rest(plot.seasons, year, rules) {
+    loans.portion_of(plot, year, household)
   } else {
     0
   }
@@ -22,6 +22,9 @@ pub spec fn crops_for(household: HouseholdId, village: Village, year: Year) -> I
 // Everyone who takes some of this plot's crop, in the order that they were entered.
 pub fn harvesters(village: Village, plot: Plot, year: Year) -> List<HouseholdId> {
   require year < plot.seasons.size
+  claim every id, _ in village.households {
+    result.has(id) == (loans.portion_of(plot, year, id) > 0)
+  }
 
   village.households.keys().filter(household => loans.portion(plot, year, household) > 0)
 }
@@ -44,7 +47,7 @@ pub fn harvest(village: Village, household: HouseholdId, year: Year) -> Int {
 pub fn uncounted(village: Village, household: HouseholdId, year: Year) -> Int {
   require year < village.end
   claim result + crops_for(household, village, year)
-    == village.plots.values().sum(plot => loans.portion(plot, year, household))
+    == village.plots.values().sum(plot => loans.portion_of(plot, year, household))
 
   village.plots.values().sum(plot => {
     is_too_soon = rest.is_too_soon(plot.seasons, year, village.rules)
@@ -68,7 +71,7 @@ pub fn shortfalls(village: Village, year: Year) -> List<Shortfall> {
   // A household for which nothing is sown is never overlooked.
   claim every id, _ in village.households {
     result.any(short => short.household == id)
-      or any _, plot in village.plots { loans.portion(plot, year, id) > 0 }
+      or any _, plot in village.plots { loans.portion_of(plot, year, id) > 0 }
   }
 
   var found = List<Shortfall>()
@@ -101,6 +104,30 @@ pub fn is_shared_out(village: Village, year: Year) -> Bool {
       or rest.is_too_soon(plot.seasons, year, village.rules)
       or harvest(village, plot.owner, year) <= village.household(plot.owner).share
   })
+}
+
+// Every bit of a rested crop counts for exactly one household. Nobody's portion is negative, and
+// together they make up the plot.
+pub proof fn a_crop_is_counted_once(village: Village, id: PlotId, year: Year) {
+  require village.plots.has(id) and year < village.end
+
+  spec plot = village.plots[id]
+  spec is_counted =
+    plot.seasons[year].use() == :sown and rest.has_had_its_rest(plot.seasons, year, village.rules)
+  claim every household: HouseholdId { crop_for(household, plot, year, village.rules) >= 0 }
+  claim village.households.keys().sum(household => crop_for(household, plot, year, village.rules))
+    == if is_counted { plot.area } else { 0 }
+
+  spec ids = village.households.keys()
+  prove every household in ids { ids.count(other => other == household) == 1 }
+  prove ids.count(household => household == plot.owner) == 1
+  if not is_counted { return }
+  prove ids.sum(household => crop_for(household, plot, year, village.rules))
+    == ids.sum(household => loans.portion_of(plot, year, household))
+  if plot.seasons[year] is :shared(parts) {
+    loans.parts_add_up(parts, ids)
+    loans.portions_add_up(plot, year, ids)
+  }
 }
 
 // A household harvests no less, if no plot gives it less.

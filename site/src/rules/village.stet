@@ -104,6 +104,8 @@ spec fn differ_only_at(id: PlotId, before: Map<PlotId, Plot>, after: Map<PlotId,
 }
 
 fn without_loans(seasons: [Season], borrower: HouseholdId) -> List<Season> {
+  claim result == seasons.map(season => unlent(season, borrower))
+
   seasons.map(season => loans.without(season, borrower))
 }
 
@@ -301,7 +303,9 @@ pub fn Village.change_plot(
   plot = @plots.get(id) else fail Refusal.no_such_plot
   seasons = without_loans(plot.seasons, owner)
   for year in @start..@end {
-    if loans.is_over(seasons[year], area) { fail Refusal.smaller_than_parts(@calendar(year)) }
+    if seasons[year] is :shared(parts) and loans.total(parts) > area {
+      fail Refusal.smaller_than_parts(@calendar(year))
+    }
   }
 
   @plots[id] = Plot {
@@ -390,7 +394,7 @@ pub fn Village.set_season(edit self, id: PlotId, year: Year, season: Season) {
   if not @is_planned(year) { fail Refusal.year_not_planned }
   if not is_known(season, @households) { fail Refusal.no_such_household }
   edit plot = @plots.get(id) else fail Refusal.no_such_plot
-  if not loans.fits(season, plot.owner, plot.area) { fail Refusal.parts_do_not_fit }
+  if not loans.would_fit(season, plot) { fail Refusal.parts_do_not_fit }
   plot.seasons[year] = season
 }
 

@@ -31,8 +31,17 @@ pub fn find(plan: Trial, year: Year, concern: Concern) -> List<Chain> {
     result.any(chain => exchange.is_safe(plan.village, chain.changes))
   }
 
-  var trial = copy plan, found = List<Chain>()
+  var trial = copy plan
   own = own_sowing(edit trial, year, concern)
+  var found = other_chains(edit trial, plan, year, concern)
+  if own is some(chain) { found.push(chain) }
+
+  // A household that could sow its own land is offered that before it borrows in its place.
+  found.sorted_by(chain => (own is not none and chain.changes[0].season.is_loan(), chain.cost))
+}
+
+fn other_chains(edit trial: Trial, plan: Trial, year: Year, concern: Concern) -> List<Chain> {
+  var found = List<Chain>()
   target = Trouble { year, concern }
   for at, opening in best_remedies(edit trial, target, []) {
     if at < openings_followed { found.append(follow(edit trial, plan, target, opening)) }
@@ -58,10 +67,7 @@ pub fn find(plan: Trial, year: Year, concern: Concern) -> List<Chain> {
     found.push(fullest)
   }
 
-  if own is some(chain) { found.push(chain) }
-
-  // A household that could sow its own land is offered that before it borrows in its place.
-  found.sorted_by(chain => (own is not none and chain.changes[0].season.is_loan(), chain.cost))
+  found
 }
 
 fn own_sowing(edit trial: Trial, year: Year, concern: Concern) -> Chain? {

@@ -18,7 +18,10 @@ pub fn next_sowing(edit trial: Trial, year: Year, short: Shortfall) -> Change? {
   claim if result is none { not could_feed_itself(trial.village, year, short) }
 
   var ranked = List<((Bool, Int, Int, Int), Change)>()
-  for sowing in sowings(trial.village, short.household, year) {
+  found = sowings(trial.village, short.household, year)
+  for at, sowing in found {
+    invariant identical(trial.village, old trial.village) and ranked.map(it => it.1) == found[..at]
+
     burden = trial.burden_with(sowing)
 
     // A plot that's enough always comes first. Of two that do as well, it's the one that was sown

@@ -51,7 +51,7 @@ view Card(plot: PlotYear) {
     <strong>{plot.name}</strong>
     <span class="who">"{plot.owner} · " <span class="area">{words.hectares(plot.area)}</span></span>
     if plot.borrower is some(borrower) { <span class="loan">"Lent to {borrower}"</span> }
-    for at, lent in plot.parts key at { <span class="loan">{lent}</span> }
+    for at, lent in plot.parts_in_words() key at { <span class="loan">{lent}</span> }
     <span class="readiness">{plot.readiness()}</span>
     <button
       class="ghost icon more"

@@ -180,7 +180,7 @@ view UseTile(id: PlotId, year: Year, is_block: Bool) {
   >
     if plot.borrower is some(borrower) { "Lent to {borrower}" } else { {plot.use.label} }
     if plot.is_too_soon { ", too soon" }
-    for at, lent in plot.parts key at { <span class="part">{lent}</span> }
+    for at, lent in plot.parts_in_words() key at { <span class="part">{lent}</span> }
   </button>
 }
 
