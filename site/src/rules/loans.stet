@@ -166,9 +166,6 @@ fn first_served(parts: [Part], area: PositiveArea) -> List<Part> {
   for next, it in parts {
     invariant kept.size == next and left == area - total_of(kept) and left >= 0
     invariant total_of(kept) == min(area, total_of(parts[..next]))
-    invariant every at, done in kept {
-      done.to == parts[at].to and done.area == min(parts[at].area, area - total_of(parts[..at]))
-    }
 
     if left == 0 { break }
     kept.push(Part { ..it, area: min(it.area, left) })

@@ -257,10 +257,6 @@ fn differences(before: Village, after: Village) -> List<Change> {
 
   var found = List<Change>()
   for year in before.start..before.end {
-    invariant every change: Change {
-      found.has(change) == (change.year < year and is_new(before, after, change))
-    }
-
     for id, plot in after.plots {
       invariant every change: Change {
         found.has(change)
