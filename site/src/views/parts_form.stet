@@ -82,7 +82,7 @@ view PartsForm(id: PlotId, year: Year, seen: Seen, on.close) {
     <p class="muted">
       "All {words.hectares(seen.area)} will be sown. Enter an area for each household that borrows, and leave the others empty."
     </p>
-    <div class="pair">
+    <div class="pair borrowers">
       for at, borrower in seen.borrowers key at {
         <AreaField label={borrower.name} area={edit @areas[at]}/>
       }

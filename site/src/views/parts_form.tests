@@ -83,6 +83,22 @@ test "parts can be lent from All years, for the cell's own year" {
     and tab.is_visible("2027: Cerro, resting")
 }
 
+test "with forty households, a mistake and Save are both in sight" {
+  var village = only_cerro(400)
+  for number in 4..=40 {
+    _ = helpers.add_household(edit village, "Household {number}", 100)
+  }
+
+  tab = open_village(village)
+  tab.resize(1366, 768)
+  open_form(tab)
+  lend(tab, "3", "2")
+  for target in [css("dialog h2"), css("dialog .alert"), "Save"] {
+    box = tab.bounding_box(target)
+    expect box.y >= 0.0 and box.y + box.height <= 768.0
+  }
+}
+
 test "the form doesn't overwrite parts that another tab has saved" {
   tab = open_village(cerro_in_parts())
   open_form(tab)
