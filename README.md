@@ -100,8 +100,9 @@ Whatever concerns that leaves are still listed.
   even if it was sown too soon. None on record is longest, and then it goes by the order of entry.
   Single exchanges are offered to each.
 - Where several owners can spare, the one that has borrowed most, net, before that year **lends
-  first**, and a tie goes to the one entered first. They're asked to sow for lending in that order
-  too, but a plot is left unsown if the others that are sown are enough.
+  first**, and a tie goes to the one entered first. Crops that are sown anyway are all shared
+  before any that's sown for lending. Owners are asked to sow those in the same order, but a plot is
+  left unsown if the others are enough.
 - A household with **no harvest**, and a plot of its own that could be sown with no sowing made too
   soon, is always offered an exchange.
 - Apart from that sowing, the search **passes over** an exchange that sows, lends or grazes a plot

@@ -10,7 +10,7 @@ import ./chains
 import ./division
 import ./extra_crops
 import ./own_land
-import ./sharing
+import ./sharing { ExtraCrops }
 import ./trial { Trial }
 
 type Stage =
@@ -27,6 +27,7 @@ pub type Draft {
   uses: Trial,
   // The draft with them. It's behind `uses` until the households' own plots are all sown.
   trial: Trial,
+  extra: ExtraCrops = Set(),
   stage: Stage = :own_land,
   // The concerns for which this stage has found nothing.
   skipped: Set<(Year, Subject)> = Set(),
@@ -67,7 +68,7 @@ pub fn Draft.advance(edit self) -> Bool {
     return true
   }
 
-  if @stage is :own_land { @trial = with_loans(@original, @uses.village) }
+  if @stage is :own_land { @trial = with_loans(@original, @uses.village, @extra) }
 
   @stage = match @stage {
     :own_land if not @has_begun_lending => :bare_stretches
@@ -124,7 +125,7 @@ fn Draft.work_on_lending(edit self, take waiting: List<Year>) -> Bool {
   }
 
   year = waiting.remove(0)
-  if extra_crops.next(@uses.village, edit @trial, year) is some(sowing) and @attempt([sowing]) {
+  if extra_crops.next(@uses.village, edit @trial, year) is some(loan) and @attempt([loan]) {
     waiting.push(year)
   }
 
@@ -137,8 +138,7 @@ fn Draft.work_on_other_concerns(edit self) -> Bool {
 
   (year, concern) = @next_concern(@trial) else return false
   for chain in chains.find(@trial, year, concern) {
-    if not @allows(@trial, concern, chain.changes) { continue }
-    if @attempt(chain.changes.filter_map(change => use_in(change, @uses.village))) { return true }
+    if @allows(@trial, concern, chain.changes) and @attempt(chain.changes) { return true }
   }
 
   @skipped.add((year, concern.subject()))
@@ -169,28 +169,28 @@ fn Draft.allows(self, plan: Trial, concern: Concern, changes: [Change]) -> Bool 
   })
 }
 
-// What a change does to its plot's use, if anything.
-fn use_in(change: Change, village: Village) -> Change? {
-  use = change.season.use()
-  if use == village.use_of(change.plot, change.year) {
-    none
-  } else {
-    Change { ..change, season: use.season() }
-  }
-}
-
-// Makes these changes of use if they lower the score. They're checked without the draft's loans,
-// so no household has to borrow in place of its own harvest.
+// Gives the plots the uses that these changes would, if that lowers the score. They're checked
+// without their loans, so no household has to borrow in place of its own harvest.
 fn Draft.attempt(edit self, changes: [Change]) -> Bool {
   claim identical(@original, old @original)
 
-  if changes.is_empty() or not exchange.is_safe(@uses.village, changes) { return false }
+  var new_uses = List<Change>(), extra = copy @extra
+  for change in changes {
+    use = change.season.use()
+    crop = (change.plot, change.year)
+    if use == @uses.village.use_of(change.plot, change.year) { continue }
+    new_uses.push(Change { ..change, season: use.season() })
+    if change.season.is_loan() { extra.add(crop) } else { _ = extra.swap_remove(crop) }
+  }
+
+  if new_uses.is_empty() or not exchange.is_safe(@uses.village, new_uses) { return false }
   var uses = copy @uses
-  uses.make_all(changes)
-  shared = with_loans(@original, uses.village)
+  uses.make_all(new_uses)
+  shared = with_loans(@original, uses.village, extra)
   if score(uses, shared) >= score(@uses, @trial) { return false }
   @uses = uses
   @trial = shared
+  @extra = extra
   @has_improved = true
   true
 }
@@ -207,10 +207,10 @@ fn lack_in(plan: Trial) -> Int {
 }
 
 // Shares out every year's crops, and checks the whole against the plan that the draft began with.
-fn with_loans(original: Village, uses: Village) -> Trial {
+fn with_loans(original: Village, uses: Village, extra: ExtraCrops) -> Trial {
   claim exchange.is_fair_step(original, result.village)
 
-  changes = differences(original, sharing.shared_out(uses, original))
+  changes = differences(original, sharing.shared_out(uses, extra))
   if not exchange.is_safe(original, changes) {
     panic("safe uses and spare crops make a safe draft")
   }

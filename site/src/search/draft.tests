@@ -403,3 +403,14 @@ test "owners that would each have to sow a plot for lending take turns, by what 
   expect drafted(village).changes().map(change => village.plot(change.plot).owner)
     == [ids[1], ids[2], ids[1], ids[2]]
 }
+
+test "a crop that's sown anyway is all shared before a plot that's sown for lending" {
+  var village = Village("Test", 2030, 1)
+  village.set_rules(Rules { least_pasture: 0 })
+  ids = ["Landless", "First", "Second"].map(name => add_household(edit village, name, 100))
+  for (at, area) in [(1, 100), (1, 400), (2, 130)] { _ = add_plot(edit village, ids[at], area, "") }
+
+  planned = drafted(village).trial.village
+  expect planned.plots.values().map(plot => loans.portion(plot, village.start, ids[0]))
+    == [0, 70, 30]
+}

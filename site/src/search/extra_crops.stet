@@ -10,8 +10,8 @@ import ./sharing
 import ./spare_land
 import ./trial { Trial }
 
-// The next plot to sow in a year whose crops are too little. It's weighed against the concerns that
-// it raises, unless some household has no harvest. The trial is left as it was.
+// A loan of the next plot to sow in a year whose crops are too little. It's weighed against the
+// concerns that it raises, unless some household has no harvest. The trial is left as it was.
 pub fn next(uses: Village, edit shared: Trial, year: Year) -> Change? {
   require shared.village.is_planned(year)
   claim identical(shared.village, old shared.village)
@@ -40,7 +40,7 @@ pub fn next(uses: Village, edit shared: Trial, year: Year) -> Change? {
     for (_, loan) in ranked.sorted_by(it => it.0) {
       sowing = Change { ..loan, season: :sown }
       if not own_land.costs_a_lender(uses, [loan]) and not outlook.is_spoiled_by(uses, [sowing]) {
-        return sowing
+        return loan
       }
     }
   }

@@ -9,18 +9,24 @@ import ../rules/village { Village }
 import ./division
 
 pub type Harvests = Map<HouseholdId, Int>
-pub type Spare = Map<HouseholdId, Int>
 
-// Shares out each year in turn, since its loans decide who comes first in the next. `original` is
-// the plan as she had it, whose own crops are left as they are if others will do.
-pub fn shared_out(take village: Village, original: Village) -> Village {
+// The plots that a draft sows only for lending, each with its year.
+pub type ExtraCrops = Set<(PlotId, Year)>
+
+// What an owner can still spare of these crops.
+data Offer { plots: List<PlotId>, area: Int }
+
+// Shares out each year in turn, since its loans decide who comes first in the next.
+pub fn shared_out(take village: Village, extra: ExtraCrops) -> Village {
   var accounts = account.before(village, village.start)
   for year in village.start..village.end {
     harvests = harvests_in(village, year)
-    var spare = in_order(spare_in(village, year, harvests), accounts)
     line = line_for(village, year, harvests)
-    for at, area in division.divide(spare.values().sum(), line) {
-      _ = lend(edit village, original, year, edit spare, line[at].household, area)
+    if not line.is_empty() {
+      var offers = offers_in(village, year, harvests, accounts, extra)
+      for at, area in division.divide(offers.sum(it => it.area), line) {
+        _ = lend(edit village, year, edit offers, line[at].household, area)
+      }
     }
 
     account.add_year(edit accounts, village, year)
@@ -31,61 +37,67 @@ pub fn shared_out(take village: Village, original: Village) -> Village {
 
 // The loans that give one household what it lacks, or what can be spared if that's less.
 pub fn loans_for(village: Village, year: Year, short: Shortfall) -> List<Change> {
-  unordered = spare_in(village, year, harvests_in(village, year))
-  area = min(division.lack(short), unordered.values().sum())
+  harvests = harvests_in(village, year)
+  area = min(division.lack(short), spare_in(village, year, harvests).values().sum())
   if area == 0 { return [] }
-  var scratch = copy village, spare = in_order(unordered, account.before(village, year))
-  lend(edit scratch, village, year, edit spare, short.household, area)
+  var offers = offers_in(village, year, harvests, account.before(village, year), Set())
+  var scratch = copy village
+  lend(edit scratch, year, edit offers, short.household, area)
 }
 
-fn in_order(spare: Spare, accounts: Accounts) -> Spare {
-  Map.of(lenders_in_order(accounts), owner => (owner, spare[owner]))
+// What's spare of the crops that are sown anyway comes before any that were sown for lending.
+fn offers_in(
+  village: Village,
+  year: Year,
+  harvests: Harvests,
+  accounts: Accounts,
+  extra: ExtraCrops,
+) -> List<Offer> {
+  spare = spare_in(village, year, harvests)
+  var first = List<Offer>(), last = List<Offer>()
+  for owner in lenders_in_order(accounts) {
+    if spare[owner] == 0 { continue }
+    own = village.plots.keys().filter(id => village.plot(id).owner == owner)
+    for_lending = own.filter(id => extra.has((id, year)))
+    area = min(spare[owner], for_lending.sum(id => kept_of(village, village.plot(id), year)))
+    first.push(Offer {
+      plots: own.filter(id => not for_lending.has(id)),
+      area: spare[owner] - area,
+    })
+
+    last.push(Offer { plots: for_lending, area })
+  }
+
+  first + last
 }
 
-// Takes this area from the owners in turn, and returns the loans that it has made.
+// Takes this area from the offers in turn, and returns the loans that it has made. Each is from
+// the owner's smallest crop that's enough, or else its largest.
 fn lend(
   edit village: Village,
-  original: Village,
   year: Year,
-  edit spare: Spare,
+  edit offers: List<Offer>,
   to: HouseholdId,
   area: Int,
 ) -> List<Change> {
   var made = List<Change>(), left = area
-  for owner, edit most in spare {
-    while left > 0 and most > 0 {
-      (loan, lent) = loan_from(village, original, year, owner, to, min(left, most))
+  for edit offer in offers {
+    while left > 0 and offer.area > 0 {
+      wanted = min(left, offer.area)
+      crops =
+        offer.plots.map(id => (id, kept_of(village, village.plot(id), year))).filter(it => it.1 > 0)
+      (plot, kept) = crops.min_by(it => (it.1 < wanted, (it.1 - wanted).abs()))
+        else panic("an owner spares only its own crops")
+      lent = min(wanted, kept)
+      loan = lend_more(village, plot, year, to, lent)
       put(edit village, loan)
       made.push(loan)
-      most -= lent
+      offer.area -= lent
       left -= lent
     }
   }
 
   made
-}
-
-// Lends from the owner's smallest crop that's enough, or else all that it has of its largest.
-// Returns the area that's lent too.
-fn loan_from(
-  village: Village,
-  original: Village,
-  year: Year,
-  owner: HouseholdId,
-  to: HouseholdId,
-  area: Int,
-) -> (Change, Int) {
-  var ranked = List<((Bool, Bool, Int), PlotId)>()
-  for id, plot in village.plots {
-    if plot.owner != owner { continue }
-    kept = kept_of(village, plot, year)
-    if kept == 0 { continue }
-    ranked.push(((kept < area, original.use_of(id, year) == :sown, (kept - area).abs()), id))
-  }
-
-  id = ranked.min_by(it => it.0)?.1 else panic("an owner spares only its own crops")
-  lent = min(area, kept_of(village, village.plot(id), year))
-  (lend_more(village, id, year, to, lent), lent)
 }
 
 // Adds to a household's part of a plot, which is sown if it wasn't.
@@ -108,7 +120,7 @@ pub fn kept_of(village: Village, plot: Plot, year: Year) -> Int {
 }
 
 // Each household can spare what it harvests above its share, as far as that's from its own plots.
-pub fn spare_in(village: Village, year: Year, harvests: Harvests) -> Spare {
+pub fn spare_in(village: Village, year: Year, harvests: Harvests) -> Map<HouseholdId, Int> {
   var spare = Map.of(village.households.keys(), household => (household, 0))
   for _, plot in village.plots { spare[plot.owner] += kept_of(village, plot, year) }
 

@@ -53,7 +53,7 @@ test "each year is shared as it would be one are at a time, and no planned loan 
 
   for _ in 0..closed % 3 { village.close_year(village.start) }
 
-  (done, ids) = (shared_out(village, village), village.households.keys())
+  (done, ids) = (shared_out(village, Set()), village.households.keys())
   for year in village.start..village.end {
     harvests = ids.map(id => shares.harvest(done, id, year))
     lent = ids.map(id => lent_in(done, id, year) - lent_in(village, id, year))
@@ -73,6 +73,6 @@ test "a household can spare its own crop when it has borrowed its share, but not
   _ = add_plot(edit village, ids[0], 30, "S")
   cerro = add_plot(edit village, ids[2], 400, "")
   lend_parts(edit village, cerro, village.start, [(ids[0], 300)])
-  done = shared_out(village, village)
+  done = shared_out(village, Set())
   expect ids.map(id => shares.harvest(done, id, village.start)) == [300, 30, 100]
 }
