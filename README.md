@@ -81,17 +81,17 @@ opened.
 
 A small harvest every year is better than a full share followed by nothing, in a single exchange as
 in a draft. A household's harvest from its own land comes first, and then a loan to a household that
-would have nothing. Both come before other loans, pasture, grazing beside crops and bare stretches.
-Whatever concerns that leaves are still listed.
+would have nothing. Both come before sowing for other loans, pasture, grazing beside crops and bare
+stretches. Whatever concerns that leaves are still listed.
 
 - An owner can **spare** what it harvests above its share, from its own plots. It can't pass on what
   it has borrowed. After its own land, a short household is offered what it lacks, or what can be
   spared if that's less. No exchange or draft lends more than that.
 - A **draft** first mends early sowings and sows each household's own plots in turn, through all the
   years. It adds a second plot in a year only if no other year would go without. Then it shares the
-  crops that are sown. Where those are too little, it sows more for lending, one plot at a time for
-  each year in turn. Last, it works on the other concerns, and never swaps a household's own harvest
-  for a loan.
+  crops that are sown, and mends the bare stretches that it can. Where those crops are too little, it
+  sows more for lending, one plot at a time for each year in turn. Last, it works on the other
+  concerns. It never swaps a household's own harvest for a loan.
 - If a year's spare crop is too little, a draft **divides** it as if each 0.01 ha went to the
   household with the smallest fraction of its share. Loans already planned aren't reduced to even
   things out.
@@ -119,6 +119,7 @@ Whatever concerns that leaves are still listed.
 - The search also passes over an exchange that uses up unsown **spare land** which would have given
   some household its only harvest of a year. It estimates that by sowing the spare plots in turn, and
   offers loans of those.
+- A loan is held back only for later years' shares, and not for an earlier year that's still unplanned.
 - An owner's land is offered as a **loan** only once its own share for that year is in the plan. So
   in a new village, a household with no land is offered nothing until others have sown, or there's
   a draft.
@@ -131,17 +132,23 @@ These hold for every village. A proof covers the calls that return, so none says
 panic, or that a draft ends.
 
 - **Each plot has exactly one use each year.** Setting it changes nothing else.
+- **A plot's parts never exceed its area, and every bit of a rested crop counts for exactly one
+  household.** No portion is negative, and together they make up the plot.
 - **Each edit does what it says, and no more.** That's adding, changing or removing a household or a
   plot, and setting neighbors, a last crop, past grazing, the rules or the plan's length. A refused
   edit changes nothing. Closing a year moves the plan on by just one, and forgets no sowing.
+  A plot's new area is refused just when a planned year's parts wouldn't fit. A closed year's are cut
+  no more than they have to be, from the last.
 - **No exchange or draft sows a plot before its rest is complete,** or makes a later sowing too
   soon. A sowing that's already too soon may stay, but is never left with less rest.
 - **No exchange or draft takes a household below its share in any year,** or lessens the harvest of
   one that's short. That counts only the crops in the plan, and not what it might have sown later.
-- **No exchange or draft adds a loan unless the plot's owner then has its full share that year.**
-  Passing a loan to another borrower counts as adding one.
+- **No exchange or draft adds a loan unless the plot's owner then has its full share that year, and
+  the borrower no more than its own.** Making a part larger counts as adding one, and so does passing
+  a loan to another borrower.
+- **In the account, all that's lent is borrowed.** Each household's own figures are only tested.
 - **Agreeing makes the listed changes and no others.** It's refused just when they no longer fit the
-  plan or those three rules, and then nothing changes.
+  plan or those rules, and then nothing changes.
 - **A draft's changes lead to just that draft,** and what it lists as still to settle is the review
   of that plan.
 - **A household with no harvest is always offered an exchange,** if it has an unsown plot that could
@@ -162,15 +169,19 @@ panic, or that a draft ends.
 The compiler also checks every handler for this:
 
 - **A suggestion or a draft is applied only by way of Agree's check.** The saved village otherwise
-  changes only by a drag, a plot's menu, the Village screen, a new or opened village, Undo and Redo.
-  This rests on Stet's experimental model of a page, and doesn't say what those handlers pass.
+  changes only by a drag, a plot's menu, "Lend part…", the Village screen, a new or opened village,
+  Undo and Redo. This rests on Stet's experimental model of a page, and doesn't say what those
+  handlers pass.
 
 ### Checked at run time
 
-- How the search chooses isn't proved. Each chain of changes that it finds goes through the proved
-  check before it's offered or drafted, and an exchange or a draft goes through it again when agreed.
-- A village that's read from storage or a file is refused if a plot lacks a use for some year, or it
-  names a plot or a household that isn't there.
+- How the search chooses isn't proved. Each exchange goes through the proved check before it's
+  offered, and so does a whole draft each time that its loans are worked out. Both go through it
+  again when agreed.
+- **A draft leaves nobody short in a year when another household could spare part of its own crop.**
+  A proved check of that is made on every finished draft, and one that failed it wouldn't be shown.
+- A village that's read from storage or a file is refused if a plot lacks a use for some year, has
+  parts that exceed it, or names a plot or a household that isn't there.
 
 ### Only tested
 
@@ -182,14 +193,18 @@ The compiler also checks every handler for this:
   sowing them, over generated villages.
 - That a draft feeds one landless household in as many years as one lender's spare plots could. With
   several of either, it may miss a better way to share them.
-- That landless households take turns: no draft leaves one with nothing while it lends a plot to one
-  that's behind it in line, or two plots to another.
+- How a draft divides a spare crop, whose turn breaks a tie and which owner lends first. That's
+  compared with handing it out 0.01 ha at a time, over generated villages.
+- That a draft never lends in place of a household's own harvest. Where the land raises no concern,
+  that it keeps her loans and sows no plot that its year could do without.
+- That a short household is offered what it lacks, or all that can be spared.
 - That no draft leaves a household without a harvest while one of its unsown plots could be sown,
-  or a plot could safely be lent to it, and the rest of "What comes first".
+  or more of a plot could safely be lent to it, and the rest of "What comes first".
 - That no exchange or draft costs a lender a later share, and that spare land is still offered. The
   reckoning is compared with every way of sowing a generated lender's plots.
-- That the page draws and words what the rules say, including an exchange's steps, its benefit and
-  its drawbacks, and that a button agrees to the exchange or draft that's shown beside it.
+- That the page draws and words what the rules say, including the parts, Loans, an exchange's steps,
+  its benefit and its drawbacks, and that a button agrees to the exchange or draft that's shown
+  beside it.
 - That the forms pass on what was typed, and never overwrite another tab's work.
 - That Drop asks before it discards a crop or grazing, and that a printout fits a landscape A4 sheet.
   That's tried in Chromium's print styles, and not on paper.
@@ -197,15 +212,16 @@ The compiler also checks every handler for this:
 
 In a village of 120 plots, 30 households and 10 years, a move took about a quarter of a second, and
 a draft from nothing a few seconds. The largest that was tried has 144 plots, 20 years and too little
-land for the shares. Drafting it and opening All years took about a minute in a test's browser.
+land for the shares. Drafting it and opening All years took about a minute and a half in a test's
+browser, on a busy machine.
 
 ## The code
 
 | In site/src | |
 |-|-|
-| rules/ | The village, its concerns, and the check on exchanges |
+| rules/ | The village, its loans and their account, its concerns, and the check on exchanges |
 | rules/proofs/ | The longer proofs about those |
-| search/ | Finding exchanges and drafts |
+| search/ | Finding exchanges and drafts, and sharing out a year's crops |
 | map/ | The fields' outlines, and the drawings |
 | views/ | The screens and forms |
 | desk.stet | What's saved, and Undo |
