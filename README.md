@@ -84,9 +84,9 @@ in a draft. A household's harvest from its own land comes first, and then a loan
 would have nothing. Both come before sowing for other loans, pasture, grazing beside crops and bare
 stretches. Whatever concerns that leaves are still listed.
 
-- An owner can **spare** what it harvests above its share, from its own plots. It can't pass on what
-  it has borrowed. After its own land, a short household is offered what it lacks, or what can be
-  spared if that's less. No exchange or draft lends more than that.
+- An owner can **spare** what it harvests above its share, from its own plots. It can't spare what it
+  has borrowed, though an exchange may move a loan whose borrower needs none of it. After its own
+  land, a short household is offered what it lacks, or what can be spared if that's less.
 - A **draft** first mends early sowings and sows each household's own plots in turn, through all the
   years. It adds a second plot in a year only if no other year would go without. Then it shares the
   crops that are sown, and mends the bare stretches that it can. Where those crops are too little, it

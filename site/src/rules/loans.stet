@@ -144,6 +144,16 @@ pub spec fn is_over(season: Season, area: Int) -> Bool {
 
 // Cuts any parts to fit this area.
 pub fn cut(season: Season, area: PositiveArea) -> Season {
+  claim if season is :shared(parts) {
+    match result {
+      :shared(kept) => is_served_in_order(parts, kept, area)
+      :lent(to) => parts.first() is some(first) and to == first.to and first.area >= area
+      else => parts.is_empty() and result == :sown
+    }
+  } else {
+    result == season
+  }
+
   claim result.use() == season.use()
   claim every owner: HouseholdId {
     every was: Int {
@@ -155,12 +165,17 @@ pub fn cut(season: Season, area: PositiveArea) -> Season {
   season_of(first_served(parts, area), area)
 }
 
+// No more is cut than has to be, and each part is served in full before the next gets any.
+spec fn is_served_in_order(parts: [Part], kept: [Part], area: Int) -> Bool {
+  total_of(kept) == min(area, total_of(parts))
+    and kept.size <= parts.size
+    and every at, it in kept {
+      it.to == parts[at].to and it.area == min(parts[at].area, area - total_of(parts[..at]))
+    }
+}
+
 fn first_served(parts: [Part], area: PositiveArea) -> List<Part> {
-  // No more is cut than has to be, and each part is served in full before the next gets any.
-  claim total_of(result) == min(area, total_of(parts)) and result.size <= parts.size
-  claim every at, it in result {
-    it.to == parts[at].to and it.area == min(parts[at].area, area - total_of(parts[..at]))
-  }
+  claim is_served_in_order(parts, result, area)
 
   var kept = List<Part>(), left: Int = area
   for next, it in parts {
