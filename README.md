@@ -11,11 +11,12 @@ whose pages are experimental, and it has only been tried in Chromium.
 
 ## Open questions
 
-1. May a **draft** take back a planned loan that its borrower doesn't need? The ticket says that
-   loans already planned aren't reduced to even things out, so today a draft never reduces one for a
-   household that's short. A single exchange can still offer that.
-2. Should the last of a year's spare crop be **offered** to a household that's a little short, while
-   another has nothing? Today it's offered to each, for the assembly to choose. A draft divides it.
+1. What **past** should a joined plot have? The ticket speaks only of its plan. The page may never
+   suggest sowing before a rest is complete, so today it takes the later of the two last crops, and
+   needs as much rest as the plot that needed more. A crop that was planned for the kept plot can
+   then be too soon, which the form says before she saves.
+2. Should a join keep both plots' loans of **closed years** in the account? Today it does, each with
+   its area, although removing a plot takes its loans out.
 
 ## Using it
 
@@ -23,8 +24,8 @@ A first visit shows a made-up village. **Start your own** replaces it. A replace
 since she's warned first. The example is known by its name, Tunupa Pampa.
 
 - **Village** is where the secretary enters households and their shares, plots and their neighbors,
-  and the assembly's rules. She can also arrange the map, close a year that's over, and download or
-  open a copy. The village is otherwise saved only in this browser.
+  and the assembly's rules. She can also join two plots, arrange the map, close a year that's over,
+  and download or open a copy. The village is otherwise saved only in this browser.
 - **Plan** shows one year. Drag a card among Sown, Resting and Grazed, or click a field to change
   its use, or lend all or part of its crop. Each concern is listed with the exchanges that were found
   for it. Point at one to see it on the map, and press **Agree** to make it. **Draft all years** makes
@@ -65,6 +66,9 @@ opened.
 - **Lend part…** gives areas of one year's crop to other households, and sows the plot. Each part is
   at least 0.01 ha, together they can't exceed the plot, and the owner harvests the remainder. An
   empty field is no part. Choosing a use or a whole loan ends the parts.
+- The form shows what each short household **lacks** that year, the owner included, and warns if the
+  sowing is too soon. Both follow the saved plan, and not what's typed. If another tab changes them,
+  they're brought up to date, and she can still save.
 - A single part of the whole area is a whole loan, however it came about, and from then on it grows
   and shrinks with the plot.
 - The plot is still sown whole, for rest, wind and grazing. If it's too soon, no part counts. A
@@ -76,6 +80,22 @@ opened.
   loan counts, even one sown too soon. **Its limit** is that it follows the plots as they now stand,
   and keeps no record of its own. So changing a plot's area, owner or last crop, or removing a plot
   or a household, also changes what it says of closed years.
+
+## Joining two plots
+
+- **Join two plots…** joins a plot to a neighbor that the same household holds, up to 10,000 ha. The
+  kept plot has its own name, place and planned uses, the sum of the areas, and the neighbors of
+  both. Its loans keep their areas, so a whole loan becomes a part. The other plot's plan goes,
+  with any loans in it.
+- Its **past** is that of both plots. It was sown in each year that either was, with the loans of
+  both, so Loans says the same of closed years. Its owner is taken to have harvested whatever wasn't
+  lent, which can cost it a turn. A year in which just one was grazed is marked as grazed, unless
+  that one had already rested longer than the other.
+- So it needs just as much **rest** as the plot that needed more, whether or not grazing counts. All
+  of it is bare after the later crop.
+- A join is **refused** if another tab has changed either plot's name, area, owner, past or plan, the
+  border between them, the rule of rest, the years, or the name of the owner or the village. Any
+  other work is kept, such as a new neighbor of either plot.
 
 ## What comes first
 
@@ -94,7 +114,8 @@ stretches. Whatever concerns that leaves are still listed.
   concerns. It never swaps a household's own harvest for a loan.
 - If a year's spare crop is too little, a draft **divides** it as if each 0.01 ha went to the
   household with the smallest fraction of its share. Loans already planned aren't reduced to even
-  things out.
+  things out, even if a borrower doesn't need one. A single exchange can still offer that. It also
+  offers the last of a spare crop to each short household, even while another has nothing.
 - **Turns** only break those ties. First is the household that has gone longest without a crop,
   counting those before the plan, closed years and the draft's own earlier years. A past crop counts
   even if it was sown too soon. None on record is longest, and then it goes by the order of entry.
