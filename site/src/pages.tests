@@ -2,7 +2,7 @@
 import json
 import test_tabs { BrowserTab, css, open_blank_tab }
 import ./rules/helpers { add_household, lend_parts, seasons_of }
-import ./rules/land { PositiveArea, Rules, Spot }
+import ./rules/land { PlotId, PositiveArea, Rules, Spot }
 import ./rules/village { Village }
 
 // Five plots lie in a row, and each borders the next. They need two years of rest.
@@ -88,6 +88,23 @@ pub const uneven_holdings: List<Holding> = [
   Holding { name: "Cerro", owner: "Mamani", area: 100 },
   Holding { name: "Duna", owner: "Mamani", area: 100, was_just_sown: true },
 ]
+
+// Mamani holds Alto, Bajo and Cerro, and Apaza holds Duna. All rest in 2027 and 2028.
+//
+//     Alto (1 ha) -- Bajo (0.5 ha) -- Cerro (0.8 ha)
+//           \         /
+//           Duna (1 ha)
+pub fn four_strips() -> (Village, [PlotId; 4]) {
+  var village = short_plan(2, ["Apaza", "Mamani"], [])
+  [apaza, mamani] = village.households.keys() else panic("there are two households")
+  alto = village.add_plot("Alto", mamani, 100, Spot { x: 0, y: 0 })
+  bajo = village.add_plot("Bajo", mamani, 50, Spot { x: 130, y: 0 })
+  cerro = village.add_plot("Cerro", mamani, 80, Spot { x: 260, y: 0 })
+  duna = village.add_plot("Duna", apaza, 100, Spot { x: 65, y: 113 })
+  village.set_neighbors(bajo, [alto, cerro])
+  village.set_neighbors(duna, [alto, bajo])
+  (village, [alto, bajo, cerro, duna])
+}
 
 pub fn open_village(village: Village) -> BrowserTab {
   tab = open_blank_tab()

@@ -1,6 +1,7 @@
 // A village and its plan. Only this file can change one, and every change has to keep the claims
 // below. A village that's read from storage or a file is held to them too.
 import json { Json }
+import ./joining
 import ./land {
   Border, Household, HouseholdId, Plot, PlotId, PositiveArea, Rules, Season, Spot, Use, Year,
 }
@@ -52,6 +53,9 @@ pub type Refusal =
   | owns_plots
   | parts_do_not_fit
   | smaller_than_parts(calendar_year: Int)
+  | different_owners
+  | not_neighbors
+  | too_large
   | too_many_years
   | only_year
   | no_longer_safe
@@ -64,6 +68,9 @@ pub table Refusal.message(self) -> Text {
   :owns_plots               => "This household still has plots. Give them to another, or remove them, first."
   :parts_do_not_fit         => "Those parts no longer fit the plot, so nothing was saved."
   :smaller_than_parts(year) => "The parts that are lent in {year} wouldn't fit. Make them smaller first."
+  :different_owners => "Those plots are held by different households, so they can't be joined."
+  :not_neighbors => "Those plots aren't neighbors, so they can't be joined."
+  :too_large => "A plot can't be over {(land.max_area / 100).with_commas()} ha, so those two can't be joined."
   :too_many_years           => "The plan can't be any longer."
   :only_year                => "The plan needs at least one year."
   :no_longer_safe           => "The plan has changed, and that exchange no longer fits it."
@@ -362,6 +369,28 @@ pub fn Village.set_neighbors(edit self, plot: PlotId, neighbors: [PlotId]) {
   for other in neighbors {
     if other != plot and @plots.has(other) { @borders.add(Border.between(plot, other)) }
   }
+}
+
+// The neighbors that the same household holds.
+pub fn Village.joinable_with(self, id: PlotId) -> List<PlotId> {
+  require @plots.has(id)
+
+  @neighbors(id).filter(other => @plot(other).owner == @plot(id).owner)
+}
+
+// The kept plot takes the other's land and neighbors, and the other's plan is dropped.
+pub fn Village.join_plots(edit self, kept: PlotId, other: PlotId) {
+  plot = @plots.get(kept) else fail Refusal.no_such_plot
+  added = @plots.get(other) else fail Refusal.no_such_plot
+  if plot.owner != added.owner { fail Refusal.different_owners }
+  if not @neighbors(kept).has(other) { fail Refusal.not_neighbors }
+  area = PositiveArea.of(Int(plot.area) + added.area) else fail Refusal.too_large
+
+  seasons = List.filled_by(@end, year => joining.planned_season(plot, year, area))
+  neighbors = @neighbors(kept) + @neighbors(other)
+  @plots[kept] = Plot { ..plot, area, seasons }
+  @remove_plot(other)
+  @set_neighbors(kept, neighbors)
 }
 
 // The plot, the year and any borrower are all in the village, and any parts fit the plot.
