@@ -1,6 +1,7 @@
 import json
+import ./account
 import ../pages { four_strips }
-import ./helpers { Few, Sketch, add_household, lend_parts, village_from }
+import ./helpers { Few, Sketch, add_household, lend_parts, seasons_of, village_from }
 import ./land { Part, PlotId }
 import ./village { Village }
 
@@ -76,6 +77,65 @@ test "any join keeps everyone's land and every third plot, and can be saved" (sk
     for year in village.start..village.end {
       expect joined.use_of(kept, year) == village.use_of(kept, year)
       expect loans.parts_of(joined.plot(kept), year) == loans.parts_of(village.plot(kept), year)
+    }
+  }
+}
+
+test "the joined plot has the later last crop, whichever is kept" {
+  var (village, [alto, bajo, _, _]) = four_strips()
+  village.set_last_sown(alto, village.start - 3)
+  village.set_last_sown(bajo, village.start - 1)
+  (kept, other) = each((alto, bajo), (bajo, alto))
+  village.join_plots(kept, other)
+  expect village.plot(kept).seasons[village.start - 3..] == seasons_of("S.S..")
+}
+
+test "a year's grazing on one plot counts, unless that plot had rested longer" {
+  (one, other, expected) = each(
+    ("S..", ".gg", "S.."),
+    ("Sg.", "S.g", "Sg."),
+    ("Sggg", ".S..", "SSgg"),
+    ("S.gg", ".S..", "SS.g"),
+    ("g..", "..g", "g.g"),
+  )
+  var (village, [alto, bajo, _, _]) = four_strips()
+  first = village.start
+  for at in 0..one.size {
+    village.set_season(alto, village.start, seasons_of(one)[at])
+    village.set_season(bajo, village.start, seasons_of(other)[at])
+    village.close_year(village.start)
+  }
+
+  village.join_plots(alto, bajo)
+  expect village.plot(alto).seasons[first..village.start] == seasons_of(expected)
+}
+
+test "a closed year that both plots lent whole to one household is still a whole loan" {
+  var (village, [alto, bajo, _, _]) = four_strips()
+  (apaza, year) = (village.households.keys()[0], village.start)
+  for id in [alto, bajo] { village.set_season(id, year, :lent(apaza)) }
+
+  village.close_year(year)
+  village.join_plots(alto, bajo)
+  expect village.plot(alto).seasons[year] == :lent(apaza)
+}
+
+test "any join keeps the closed years' account, and the longer rest under any rule" (
+  sketch: Sketch,
+  closed: Few,
+  later_rest: land.RestYears,
+) {
+  var village = village_from(sketch)
+  for _ in 0..closed { village.close_year(village.start) }
+
+  year = village.start
+  for (kept, other, joined) in joins_in(village) {
+    expect account.before(joined, year) == account.before(village, year)
+    expect json.try_decode<Village>(json.encode(joined)) == joined
+    for grazing_is_rest in [false, true] {
+      rules = Rules { rest_years: later_rest, grazing_is_rest }
+      expect rest.years_owed(joined.plot(kept).seasons, year, rules)
+        == [kept, other].map(id => rest.years_owed(village.plot(id).seasons, year, rules)).max()
     }
   }
 }

@@ -119,6 +119,27 @@ pub fn with_part(plot: Plot, year: Year, to: HouseholdId, area: Area) -> Season 
   season_of(parts.sorted_by(it => Int(it.to)), plot.area)
 }
 
+// The parts of two crops as one list, in which a household that borrows from both comes once.
+pub fn combined(ones: [Part], others: [Part]) -> List<Part> {
+  var parts = List<Part>(), i = 0, j = 0
+  while i < ones.size and j < others.size {
+    (one, other) = (ones[i], others[j])
+    if one.to == other.to {
+      parts.push(Part { ..one, area: one.area + other.area })
+      i += 1
+      j += 1
+    } else if Int(one.to) < Int(other.to) {
+      parts.push(one)
+      i += 1
+    } else {
+      parts.push(other)
+      j += 1
+    }
+  }
+
+  parts + ones[i..] + others[j..]
+}
+
 // Gives this household's loan back to the owner. The plot is still sown.
 pub fn without(season: Season, borrower: HouseholdId) -> Season {
   claim every owner: HouseholdId {

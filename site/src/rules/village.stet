@@ -378,7 +378,7 @@ pub fn Village.joinable_with(self, id: PlotId) -> List<PlotId> {
   @neighbors(id).filter(other => @plot(other).owner == @plot(id).owner)
 }
 
-// The kept plot takes the other's land and neighbors, and the other's plan is dropped.
+// The kept plot takes the other's land, past and neighbors, and the other's plan is dropped.
 pub fn Village.join_plots(edit self, kept: PlotId, other: PlotId) {
   plot = @plots.get(kept) else fail Refusal.no_such_plot
   added = @plots.get(other) else fail Refusal.no_such_plot
@@ -386,7 +386,9 @@ pub fn Village.join_plots(edit self, kept: PlotId, other: PlotId) {
   if not @neighbors(kept).has(other) { fail Refusal.not_neighbors }
   area = PositiveArea.of(Int(plot.area) + added.area) else fail Refusal.too_large
 
-  seasons = List.filled_by(@end, year => joining.planned_season(plot, year, area))
+  seasons = List.filled_by(@end, year => {
+    if year < @start { joining.past_season(plot, added, year, area) } else { joining.planned_season(plot, year, area) }
+  })
   neighbors = @neighbors(kept) + @neighbors(other)
   @plots[kept] = Plot { ..plot, area, seasons }
   @remove_plot(other)
