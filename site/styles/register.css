@@ -39,3 +39,5 @@
 .borrowers { max-height: 45dvh; margin-inline: -4px; padding: 4px; overflow-y: auto }
 dialog.form { width: 30rem }
 dialog.form .aside { margin-inline-end: auto }
+.outcome { display: grid; gap: 0.5rem }
+.outcome p { margin: 0 }

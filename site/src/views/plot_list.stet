@@ -7,6 +7,7 @@ import ../desk
 import ../rules/land { Plot, PlotId }
 import ../rules/rest
 import ../words
+import ./join_form { JoinForm }
 import ./plot_form { PlotForm }
 
 data Row is fields.Fields {
@@ -18,7 +19,7 @@ data Row is fields.Fields {
   neighbors: Text,
 }
 
-type Editing = nothing | new_plot | existing(PlotId)
+type Editing = nothing | new_plot | existing(PlotId) | joining
 
 const columns = [
   data_table.column("name", "Plot"),
@@ -58,9 +59,14 @@ pub view PlotList() {
     <header>
       <h2>"Plots"</h2>
       <data_table.Search table={@table}/>
-      <button disabled={not @has_households} on.click={@editing = :new_plot}>
-        <Icon name={icons.plus}/>"Add a plot"
-      </button>
+      <div class="row">
+        <button disabled={not @has_households} on.click={@editing = :new_plot}>
+          <Icon name={icons.plus}/>"Add a plot"
+        </button>
+        <button disabled={@rows.is_empty()} on.click={@editing = :joining}>
+          <Icon name={icons.merge}/>"Join two plots…"
+        </button>
+      </div>
     </header>
     <data_table.Table
       table={@table}
@@ -93,6 +99,7 @@ pub view PlotList() {
       :nothing => {}
       :new_plot => <PlotForm id={none} on.close={@editing = :nothing}/>
       :existing(id) => <PlotForm id={id} on.close={@editing = :nothing}/>
+      :joining => <JoinForm on.close={@editing = :nothing}/>
     }
   </section>
 }
