@@ -36,7 +36,9 @@
 .labeled small { color: var(--muted-foreground) }
 .grazed-years > div { display: grid; grid-template-columns: repeat(auto-fill, 4.5rem); gap: 0.5rem }
 /* With many households these scroll, so that the remainder and Save stay in sight. */
-.borrowers { max-height: 45dvh; margin-inline: -4px; padding: 4px; overflow-y: auto }
+.borrowers { max-height: 40dvh; margin-inline: -4px; padding: 4px; overflow-y: auto }
+.borrowers small, .owner-lacks { font-size: 0.8rem; color: var(--alarm) }
+form:has(.borrowers) > p { margin: 0 }
 dialog.form { width: 30rem }
 dialog.form .aside { margin-inline-end: auto }
 .outcome { display: grid; gap: 0.5rem }

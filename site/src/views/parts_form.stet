@@ -3,13 +3,16 @@ import ../desk
 import ../entries { Hectares }
 import ../rules/land { HouseholdId, Part, PlotId, PositiveArea, Year }
 import ../rules/loans
+import ../rules/rest
+import ../rules/shares { Shortfall }
 import ../rules/village { Village }
 import ../words
 import ./forms { AreaField, FormDialog }
 
 data Borrower { id: HouseholdId, name: Text, area: Int }
 
-// All that the form shows and would replace. The names tell this village from another.
+// The crop that the form would replace, and those that it can go to. The names tell this village
+// from another.
 data Seen {
   village_name: Text,
   calendar_year: Int,
@@ -64,6 +67,15 @@ view PartsForm(id: PlotId, year: Year, seen: Seen, on.close) {
     seen.borrowers.map(it => if it.area > 0 { entries.hectares(it.area) } else { none })
   var mistake: Text? = none
 
+  // These follow the saved plan, from which another tab may have removed the plot or the year.
+  live plot = if desk.village.is_planned(year) { desk.village.plots.get(id) } else { none }
+  live rest_owed = @plot.map(it => rest.years_owed(it.seasons, year, desk.village.rules))
+  live shortfalls = if @plot is none {
+    List<Shortfall>()
+  } else {
+    shares.shortfalls(desk.village, year)
+  }
+
   fn save() {
     parts = typed_parts(seen, @areas) catch found {
       @mistake = found.message
@@ -80,15 +92,34 @@ view PartsForm(id: PlotId, year: Year, seen: Seen, on.close) {
     on.close={on.close()}
   >
     <p class="muted">
-      "All {words.hectares(seen.area)} will be sown. Enter an area for each household that borrows, and leave the others empty."
+      "All {words.hectares(seen.area)} will be sown. Enter an area for each household that borrows, and leave the others empty. What each lacks is as the plan stands, before you save."
     </p>
+    if @rest_owed is some(owed) and owed > 0 {
+      <p class="alert warning">
+        "Sowing it is too soon by {words.years(owed)}, so no part would count toward a share."
+      </p>
+    }
     <div class="pair borrowers">
       for at, borrower in seen.borrowers key at {
-        <AreaField label={borrower.name} area={edit @areas[at]}/>
+        <AreaField
+          label={borrower.name}
+          area={edit @areas[at]}
+          hint={lack(@shortfalls, borrower.id, borrower.name) else ""}
+        />
       }
     </div>
+    if @plot is some(it)
+        and lack(@shortfalls, it.owner, desk.village.household(it.owner).name)
+          is some(owner_lacks) {
+      <p class="owner-lacks">"{owner_lacks}, and holds this plot."</p>
+    }
     <p role="status">{remainder(seen, @areas)}</p>
   </FormDialog>
+}
+
+fn lack(shortfalls: [Shortfall], household: HouseholdId, name: Str) -> Text? {
+  short = try shortfalls.first_where(it => it.household == household)
+  "{name} lacks {words.hectares(short.share - short.harvest)}"
 }
 
 fn typed_parts(seen: Seen, areas: [Hectares?]) -> List<Part> {

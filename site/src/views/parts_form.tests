@@ -1,7 +1,8 @@
 import json
 import test_tabs { BrowserTab, css, open_tab, wait }
 import ../pages {
-  cerro_in_parts, column, harvests_by_name, headlines, only_cerro, open_village, saved,
+  cerro_in_parts, column, four_strips, harvests_by_name, headlines, only_cerro, open_village,
+  open_year, saved,
 }
 import ../rules/helpers { lend_parts }
 
@@ -89,11 +90,16 @@ test "with forty households, a mistake and Save are both in sight" {
     _ = helpers.add_household(edit village, "Household {number}", 100)
   }
 
+  // A crop last year adds the warning, which makes the form as tall as it gets.
+  if each(false, true) {
+    village.set_last_sown(village.plots.keys()[0], village.start - 1)
+  }
+
   tab = open_village(village)
   tab.resize(1366, 768)
   open_form(tab)
   lend(tab, "3", "2")
-  for target in [css("dialog h2"), css("dialog .alert"), "Save"] {
+  for target in [css("dialog h2"), css("dialog .alert.danger"), "Save"] {
     box = tab.bounding_box(target)
     expect box.y >= 0.0 and box.y + box.height <= 768.0
   }
@@ -155,4 +161,66 @@ test "saving is refused with a message if another tab has changed what the form 
 
   expect saved(tab) == village
   expect tab.count(css(".toast[data-kind=error]")) == if meanwhile is :other_year { 0 } else { 1 }
+}
+
+fn lacks(tab: BrowserTab) -> List<Text> { tab.texts(css(".borrowers small, .owner-lacks")) }
+
+fn warnings(tab: BrowserTab) -> List<Text> { tab.texts(css("dialog .warning")) }
+
+test "the form says who lacks what that year, and warns of a sowing that's too soon" {
+  var (village, [_, _, cerro, _]) = four_strips()
+  lend_parts(edit village, cerro, village.start, [(village.households.keys()[0], 30)])
+  tab = open_village(village)
+  tab.click("Change Alto")
+  tab.click("Lend part…")
+  expect lacks(tab) == ["Apaza lacks 0.7 ha", "Mamani lacks 0.5 ha, and holds this plot."]
+    and warnings(tab).is_empty()
+  tab.click("Cancel")
+  open_year(tab, 2028)
+  open_form(tab)
+  tab.type("Apaza, in hectares", "0.2")
+  expect lacks(tab) == ["Apaza lacks 1 ha", "Mamani lacks 1 ha, and holds this plot."]
+  expect warnings(tab)
+    == ["Sowing it is too soon by 1 year, so no part would count toward a share."]
+  tab.click("Save")
+  expect tab.texts(css(".too-soon :is(.loan, .readiness)"))
+    == ["0.2 ha to Apaza", "Too soon by 1 year"]
+}
+
+test "a household with its share isn't said to lack any, and the year is the cell's own" {
+  var village = cerro_in_parts()
+  village.add_year()
+  tab = open_village(village)
+  open_year(tab, 2028)
+  tab.click("All years")
+  tab.click(css("button.tile[data-use=sown]"))
+  tab.click("Lend part…")
+  expect lacks(tab) == ["Choque lacks 0.5 ha"] and warnings(tab).is_empty()
+}
+
+test "what's lacking follows another tab's work on other plots, and she can still save" {
+  var (village, [_, _, _, duna]) = four_strips()
+  tab = open_village(village)
+  open_form(tab)
+  village.set_season(duna, village.start, :sown)
+  tab.store(:local, "village", json.encode(village))
+  wait(1s)
+  expect lacks(tab) == ["Mamani lacks 1 ha, and holds this plot."]
+  tab.type("Apaza, in hectares", "0.3")
+  tab.click("Save")
+  expect harvests_by_name(tab) == ["Apaza 1.3 ha", "Mamani 0.5 ha"]
+}
+
+test "the form stays on the screen if another tab drops its year" {
+  var (village, _) = four_strips()
+  tab = open_village(village)
+  open_year(tab, 2028)
+  open_form(tab)
+  village.drop_last_year()
+  tab.store(:local, "village", json.encode(village))
+  wait(1s)
+  expect lacks(tab).is_empty()
+  tab.click("Save")
+  expect saved(tab) == village
+    and tab.has_text(css(".toast"), "That year is no longer in the plan.")
 }
