@@ -53,6 +53,9 @@
   .overview :is(th, td):first-child, .overview :is(th, td):nth-child(2) { width: 7.5rem }
   .tile { min-width: 0; padding-block: 0.1rem; font-size: 0.7rem; white-space: normal }
 
+  /* A part may wrap, so a line shows where each begins. */
+  .tile .part { margin-top: 0.2rem; padding-top: 0.15rem; border-top: 1px solid }
+
   /* However long a name is, it wraps and doesn't push the last years off the sheet. */
   .overview :has(> table) { margin-inline: 0 }
   .overview td { white-space: normal; overflow-wrap: anywhere }

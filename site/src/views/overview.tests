@@ -156,7 +156,7 @@ test "a printout of any length fits the sheet, and has every cell of the screen 
   expect tab.texts(css(".tile.harvest")) == cells and tab.texts(css("button.tile")) == uses
 }
 
-test "ten years with three parts in each are all on the screen, and all fit the sheet" {
+fn open_ten_years_of_parts() -> BrowserTab {
   var village = Village("Llica", 2027, 10)
   ids = ["Apaza", "Choque", "Choquehuanca Quispecondori", "Mamani"].map(
     name => add_household(edit village, name, 100)
@@ -168,10 +168,25 @@ test "ten years with three parts in each are all on the screen, and all fit the 
 
   tab = open_village(village)
   tab.click("All years")
+  tab
+}
+
+test "ten years with three parts in each are all on the screen, and all fit the sheet" {
+  tab = open_ten_years_of_parts()
   parts = "1 ha to Apaza|0.5 ha to Choque|1.25 ha to Choquehuanca Quispecondori|".repeat(10)
   expect tab.texts(css(".tile .part")).join("|") + "|" == parts
   print_on_a4(tab)
   expect not is_cut_off(tab) and tab.texts(css(".tile .part")).join("|") + "|" == parts
+}
+
+test "on paper, each part is set apart from the next" {
+  tab = open_ten_years_of_parts()
+  print_on_a4(tab)
+  for cell in tab.bounding_boxes(css(".tile .part")).chunks(3) {
+    for at in 1..3 {
+      expect cell[at].y >= cell[at - 1].y + cell[at - 1].height + 3.0
+    }
+  }
 }
 
 test "Loans counts the parts of a plot that's sown too soon, on the screen and on paper" {
