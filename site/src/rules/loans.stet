@@ -121,6 +121,16 @@ pub fn with_part(plot: Plot, year: Year, to: HouseholdId, area: Area) -> Season 
 
 // The parts of two crops as one list, in which a household that borrows from both comes once.
 pub fn combined(ones: [Part], others: [Part]) -> List<Part> {
+  proved require are_in_order(ones) and are_in_order(others)
+  claim are_in_order(result) and total_of(result) == total_of(ones) + total_of(others)
+  claim every to: HouseholdId {
+    area_for(result, to) == area_for(ones, to) + area_for(others, to)
+  }
+
+  claim every it in result {
+    any was in ones + others { was.to == it.to }
+  }
+
   var parts = List<Part>(), i = 0, j = 0
   while i < ones.size and j < others.size {
     (one, other) = (ones[i], others[j])

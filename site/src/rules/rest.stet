@@ -46,6 +46,21 @@ pub proof fn what_is_owed_is_just_enough(seasons: [Season], now: Year, then: Yea
   claim has_had_its_rest(seasons, then, rules) == (then - now >= years_owed(seasons, now, rules))
 }
 
+// How what's owed changes from one year to the next.
+pub proof fn owed_a_year_on(seasons: [Season], year: Year, rules: Rules) {
+  require year < seasons.size
+
+  spec owed = years_owed(seasons, year, rules)
+  claim years_owed(seasons, year + 1, rules)
+    == if seasons[year].use() == :sown {
+      rules.rest_years
+    } else if is_rest(seasons[year], rules) {
+      max(0, owed - 1)
+    } else {
+      owed
+    }
+}
+
 // A plot that has had its rest keeps it until it's sown.
 pub proof fn stays_rested(seasons: [Season], now: Year, then: Year, rules: Rules) {
   require now <= then <= seasons.size and has_had_its_rest(seasons, now, rules)

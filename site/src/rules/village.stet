@@ -68,9 +68,9 @@ pub table Refusal.message(self) -> Text {
   :owns_plots               => "This household still has plots. Give them to another, or remove them, first."
   :parts_do_not_fit         => "Those parts no longer fit the plot, so nothing was saved."
   :smaller_than_parts(year) => "The parts that are lent in {year} wouldn't fit. Make them smaller first."
-  :different_owners => "Those plots are held by different households, so they can't be joined."
-  :not_neighbors => "Those plots aren't neighbors, so they can't be joined."
-  :too_large => "A plot can't be over {(land.max_area / 100).with_commas()} ha, so those two can't be joined."
+  :different_owners         => "Those plots are held by different households, so they can't be joined."
+  :not_neighbors            => "Those plots aren't neighbors, so they can't be joined."
+  :too_large                => "A plot can't be over {(land.max_area / 100).with_commas()} ha, so those two can't be joined."
   :too_many_years           => "The plan can't be any longer."
   :only_year                => "The plan needs at least one year."
   :no_longer_safe           => "The plan has changed, and that exchange no longer fits it."
@@ -335,10 +335,20 @@ pub fn Village.move_plot(edit self, id: PlotId, spot: Spot) {
   plot.spot = spot
 }
 
+spec fn land_held(plots: Map<PlotId, Plot>, household: HouseholdId) -> Int {
+  plots.values().sum(plot => if plot.owner == household { plot.area } else { 0 })
+}
+
 pub fn Village.remove_plot(edit self, id: PlotId) {
   claim not @plots.has(id) and differ_only_at(id, old @plots, @plots)
   claim every border: Border {
     @borders.has(border) == (old @borders.has(border) and border.one != id and border.other != id)
+  }
+
+  claim every household: HouseholdId {
+    land_held(@plots, household)
+      == land_held(old @plots, household)
+        - if (old @plots).get(id) is some(was) and was.owner == household { was.area } else { 0 }
   }
 
   claim identical(self, Village { ..old self, plots: @plots, borders: @borders })
@@ -374,23 +384,62 @@ pub fn Village.set_neighbors(edit self, plot: PlotId, neighbors: [PlotId]) {
 // The neighbors that the same household holds.
 pub fn Village.joinable_with(self, id: PlotId) -> List<PlotId> {
   require @plots.has(id)
+  claim every other: PlotId {
+    result.has(other) == (@are_neighbors(id, other) and @plots[other].owner == @plots[id].owner)
+  }
 
   @neighbors(id).filter(other => @plot(other).owner == @plot(id).owner)
 }
 
 // The kept plot takes the other's land, past and neighbors, and the other's plan is dropped.
 pub fn Village.join_plots(edit self, kept: PlotId, other: PlotId) {
+  claim succeeds
+    == ((old self).are_neighbors(kept, other)
+      and (old @plots)[kept].owner == (old @plots)[other].owner
+      and (old @plots)[kept].area + (old @plots)[other].area <= land.max_area)
+
+  claim if fails { identical(self, old self) }
+  claim if succeeds {
+    not @plots.has(other)
+      and @plots.get(kept) is some(now)
+      and joining.is_joined(now, (old @plots)[kept], (old @plots)[other], @start)
+  }
+
+  // It borders every other plot that either did, and the borders between other plots stay.
+  claim if succeeds {
+    every third: PlotId {
+      @are_neighbors(kept, third)
+        == (third != kept
+          and third != other
+          and ((old self).are_neighbors(kept, third) or (old self).are_neighbors(other, third)))
+    }
+  }
+
+  claim every border: Border {
+    border.across_from(kept) is not none
+      or border.across_from(other) is not none
+      or @borders.has(border) == old @borders.has(border)
+  }
+
+  // Nobody gains or loses land, and no third plot changes.
+  claim every household: HouseholdId {
+    land_held(@plots, household) == land_held(old @plots, household)
+  }
+
+  claim every third: PlotId {
+    third == kept or third == other or @plots.get(third) == (old @plots).get(third)
+  }
+
+  claim identical(self, Village { ..old self, plots: @plots, borders: @borders })
+
   plot = @plots.get(kept) else fail Refusal.no_such_plot
   added = @plots.get(other) else fail Refusal.no_such_plot
   if plot.owner != added.owner { fail Refusal.different_owners }
   if not @neighbors(kept).has(other) { fail Refusal.not_neighbors }
-  area = PositiveArea.of(Int(plot.area) + added.area) else fail Refusal.too_large
+  if plot.area + added.area > land.max_area { fail Refusal.too_large }
 
-  seasons = List.filled_by(@end, year => {
-    if year < @start { joining.past_season(plot, added, year, area) } else { joining.planned_season(plot, year, area) }
-  })
   neighbors = @neighbors(kept) + @neighbors(other)
-  @plots[kept] = Plot { ..plot, area, seasons }
+  @plots[kept] = joining.joined(plot, added, @start)
   @remove_plot(other)
   @set_neighbors(kept, neighbors)
 }
