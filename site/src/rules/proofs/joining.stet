@@ -9,8 +9,6 @@ proof fn strictest_tells_all(seasons: [Season], year: Year, rules: Rules) {
 
   if year == 0 { return }
   strictest_tells_all(seasons, year - 1, rules)
-  rest.owed_a_year_on(seasons, year - 1, rules)
-  rest.owed_a_year_on(seasons, year - 1, strictest)
 }
 
 spec fn follows_both(now: Plot, one: Plot, other: Plot, year: Year) -> Bool {
@@ -32,7 +30,6 @@ proof fn rest_carries_over(now: Plot, one: Plot, other: Plot, year: Year, rules:
 
   if year == 0 { return }
   rest_carries_over(now, one, other, year - 1, rules)
-  prove follows_both(now, one, other, year - 1)
   rest.owed_a_year_on(now.seasons, year - 1, rules)
   rest.owed_a_year_on(one.seasons, year - 1, rules)
   rest.owed_a_year_on(other.seasons, year - 1, rules)
