@@ -35,7 +35,7 @@ since she's warned first. The example is known by its name, Tunupa Pampa.
 
 Undo and Redo (Ctrl+Z and Ctrl+Shift+Z) go back 200 steps, until the page is reloaded or another tab
 changes the village. A form isn't saved if another tab has changed what it shows since it was
-opened.
+opened, apart from the advice in "Lend part…".
 
 ## Where the brief was silent
 
@@ -59,7 +59,7 @@ opened.
   as one. It's refused if another tab has changed which year is last or what's planned for it, or has
   replaced the village. A village is told from another by its name and its plots' names.
 - A plan has up to 20 years, and a rest up to 15. A **printout** has each table in blocks of at most
-  ten years, and each block repeats the first two columns.
+  ten years, and each block repeats the first two columns. A line is ruled above each part of a plot.
 
 ## Parts of a plot, and the account
 
@@ -160,6 +160,13 @@ panic, or that a draft ends.
   edit changes nothing. Closing a year moves the plan on by just one, and forgets no sowing.
   A plot's new area is refused just when a planned year's parts wouldn't fit. A closed year's are cut
   no more than they have to be, from the last.
+- **A join leaves every household with as much land as it had, and changes no third plot.** It's
+  made just when the plots are neighbors with one owner and come to 10,000 ha at most, and otherwise
+  nothing changes. The kept plot has its name, place and planned uses, the area of both and the
+  neighbors of both. Each borrower has the same area of it in each planned year, and what it had of
+  both plots in each closed one. The refusal over another tab's work is only tested.
+- **A join cuts no rest short.** As the plan begins, the joined plot needs just as many years as the
+  one that needed more, under any rule of rest. It was sown in just the years that either was.
 - **No exchange or draft sows a plot before its rest is complete,** or makes a later sowing too
   soon. A sowing that's already too soon may stay, but is never left with less rest.
 - **No exchange or draft takes a household below its share in any year,** or lessens the harvest of
@@ -227,8 +234,9 @@ The compiler also checks every handler for this:
   its benefit and its drawbacks, and that a button agrees to the exchange or draft that's shown
   beside it.
 - That the forms pass on what was typed, and never overwrite another tab's work.
-- That Drop asks before it discards a crop or grazing, and that a printout fits a landscape A4 sheet.
-  That's tried in Chromium's print styles, and not on paper.
+- What the form for joining says beforehand, and what "Lend part…" says is lacking or too soon.
+- That Drop asks before it discards a crop or grazing, and that a printout fits a landscape A4 sheet
+  with its parts set apart. That's tried in Chromium's print styles, and not on paper.
 - Dragging, saving, files and Undo.
 
 In a village of 120 plots, 30 households and 10 years, a move took about a quarter of a second, and
@@ -240,7 +248,7 @@ browser, on a busy machine.
 
 | In site/src | |
 |-|-|
-| rules/ | The village, its loans and their account, its concerns, and the check on exchanges |
+| rules/ | The village, its loans and their account, joining plots, its concerns, and the check on exchanges |
 | rules/proofs/ | The longer proofs about those |
 | search/ | Finding exchanges and drafts, and sharing out a year's crops |
 | map/ | The fields' outlines, and the drawings |
@@ -249,8 +257,10 @@ browser, on a busy machine.
 | notices.stet, proposals.stet, plots.stet, words.stet | The page's sentences |
 
 The board, the tables, zooming, undo, dialogs, menus, tabs, toasts, tooltips, shortcuts and the
-neighbor picker are Stet's own parts. Three others were left:
+neighbor picker are Stet's own parts. Four others were left:
 
 - extra/panes, since the page scrolls as a whole and has nothing to resize.
 - data_table's grid, since a cell of the plan is picked from a menu, and isn't typed or pasted.
 - extra/zoomable on the map where fields are arranged, since a drag there moves a field.
+- combobox's SearchableSelect for the plots to join, since it's made for a form that's sent with
+  `form`. They're plain lists in order of name, in which typing finds a plot.
