@@ -149,44 +149,48 @@ stretches. Whatever concerns that leaves are still listed.
 
 ### Proved
 
-These hold for every village. A proof covers the calls that return, so none says that the page can't
-panic, or that a draft ends.
+These hold for every village, as it's saved. That the forms save what she entered, and that the
+screens show what the rules work out, is only tested. No proof says that the page can't stop with an
+error, or that a draft ends.
 
 - **Each plot has exactly one use each year.** Setting it changes nothing else.
 - **A plot's parts never exceed its area, and every bit of a rested crop counts for exactly one
   household.** No portion is negative, and together they make up the plot.
-- **Each edit does what it says, and no more.** That's adding, changing or removing a household or a
-  plot, and setting neighbors, a last crop, past grazing, the rules or the plan's length. A refused
-  edit changes nothing. Closing a year moves the plan on by just one, and forgets no sowing.
-  A plot's new area is refused just when a planned year's parts wouldn't fit. A closed year's are cut
-  no more than they have to be, from the last.
-- **A join leaves every household with as much land as it had, and changes no third plot.** It's
-  made just when the plots are neighbors with one owner and come to 10,000 ha at most, and otherwise
-  nothing changes. The kept plot has its name, place and planned uses, the area of both and the
-  neighbors of both. Each borrower has the same area of it in each planned year, and what it had of
-  both plots in each closed one. The refusal over another tab's work is only tested.
-- **A join cuts no rest short.** As the plan begins, the joined plot needs just as many years as the
-  one that needed more, under any rule of rest. It was sown in just the years that either was.
+- **Each edit makes only the changes described above, and a refused one makes none.** That's adding,
+  changing or removing a household or a plot, and setting neighbors, a last crop, past grazing, the
+  rules or the plan's length. Closing a year moves the plan on by one, and forgets no sowing.
+- **A plot's new area is refused just when a planned year's parts wouldn't fit.** A closed year's
+  parts are cut no more than they have to be, and the household entered last loses first.
+- **A join leaves every household with as much land as it had, and changes no third plot's plan.**
+  It's made just when the plots are neighbors with one owner and come to 10,000 ha at most, and
+  otherwise nothing changes. The refusal over another tab's work is only tested.
+- **A joined plot has the area and neighbors of both, and the kept plot's name, place and plan.** The
+  kept plot's planned loans keep their areas, and so do both plots' loans of closed years.
+- **A joined plot needs as much rest as the one that needed more,** under any rule of rest. Its past
+  has the crops of both. So a join can make a planned crop too soon, and cost its owner or a borrower
+  that harvest.
 - **No exchange or draft sows a plot before its rest is complete,** or makes a later sowing too
   soon. A sowing that's already too soon may stay, but is never left with less rest.
 - **No exchange or draft takes a household below its share in any year,** or lessens the harvest of
   one that's short. That counts only the crops in the plan, and not what it might have sown later.
-- **No exchange or draft adds a loan unless the plot's owner then has its full share that year, and
-  the borrower no more than its own.** Making a part larger counts as adding one, and so does passing
-  a loan to another borrower.
+  It doesn't promise that a crop or a loan which she planned is kept.
+- **No exchange or draft adds a loan that leaves the owner below its share that year, or the borrower
+  above its share.** What the owner has borrowed counts toward its share. Making a part larger counts
+  as adding a loan, and so does passing one to another borrower.
 - **In the account, all that's lent is borrowed.** Each household's own figures are only tested.
-- **Agreeing makes the listed changes and no others.** It's refused just when they no longer fit the
-  plan or those rules, and then nothing changes.
-- **A draft's changes lead to just that draft,** and what it lists as still to settle is the review
-  of that plan.
+- **Agreeing to an exchange or a draft makes the listed changes and no others.** It's refused just
+  when they no longer fit the plan, or would break the rules above on rest, shares and loans. Then
+  nothing changes.
+- **A draft lists as still to settle just the concerns that its changes would leave.**
 - **A household with no harvest is always offered an exchange,** if it has an unsown plot that could
-  be sown with no sowing made too soon. The search's test of that never disagrees with Agree's.
-- **Every planned year is reviewed from the plan as it stands,** so changing one rechecks all the
+  be sown with no sowing made too soon. That the exchange gives it a harvest is only tested, and so
+  is that a draft does.
+- **Every planned year is checked against the plan as it stands,** so changing one rechecks all the
   later ones. A sowing is flagged just when it's too soon.
 - **A household is named just when it's below its own share,** whatever the others harvest. One for
   which nothing is sown is always named.
-- **Grazing beside a crop is flagged** at just the borders where it happens, and pasture just when
-  there's less than was agreed.
+- **Grazing is flagged just when a neighboring plot is sown,** and pasture just when there's less
+  than was agreed.
 - **A bare stretch is flagged just when it's over the limit.** It's named once, with all its plots
   and its true area.
 - **A card says "Ready to sow" just when the plot is unsown, and sowing it would make no crop
@@ -194,12 +198,12 @@ panic, or that a draft ends.
   year. Where it says "Needs N years", resting for N years completes its rest, and fewer doesn't.
   The wording of N is only tested.
 
-The compiler also checks every handler for this:
+The compiler also checks all of the page's controls for this:
 
 - **A suggestion or a draft is applied only by way of Agree's check.** The saved village otherwise
   changes only by a drag, a plot's menu, "Lend part…", the Village screen, a new or opened village,
-  Undo and Redo. This rests on Stet's experimental model of a page, and doesn't say what those
-  handlers pass.
+  Undo and Redo. This doesn't say that each of those saves the right change, and it rests on Stet's
+  experimental model of a page.
 
 ### Checked at run time
 
