@@ -9,15 +9,6 @@ whose pages are experimental, and it has only been tried in Chromium.
     stet prove          # proves the claims
     stet release        # writes the site to site/dist
 
-## Open questions
-
-1. What **past** should a joined plot have? The ticket speaks only of its plan. The page may never
-   suggest sowing before a rest is complete, so today it takes the later of the two last crops, and
-   needs as much rest as the plot that needed more. A crop that was planned for the kept plot can
-   then be too soon, which the form says before she saves.
-2. Should a join keep both plots' loans of **closed years** in the account? Today it does, each with
-   its area, although removing a plot takes its loans out.
-
 ## Using it
 
 A first visit shows a made-up village. **Start your own** replaces it. A replaced village isn't kept,
@@ -32,6 +23,9 @@ since she's warned first. The example is known by its name, Tunupa Pampa.
   a whole plan, to look over before it's used. The households' tiles take two rows at most, with the
   short ones first, until she asks for them all.
 - **All years** has the whole plan on one screen, to edit or print, with the account of loans.
+
+**Plan more years than a plot rests.** A draft doesn't look past the plan's end, so it can lend land
+that its owner needs just after that. A new village has six years, whatever its rest.
 
 Undo and Redo (Ctrl+Z and Ctrl+Shift+Z) go back 200 steps, until the page is reloaded or another tab
 changes the village. A form isn't saved if another tab has changed what it shows since it was
@@ -92,7 +86,7 @@ opened, apart from the advice in "Lend part…".
   lent, which can cost it a turn. A year in which just one was grazed is marked as grazed, unless
   that one had already rested longer than the other.
 - So it needs just as much **rest** as the plot that needed more, whether or not grazing counts. All
-  of it is bare after the later crop.
+  of it is bare after the later crop. If that makes a planned crop too soon, the form says so first.
 - A join is **refused** if another tab has changed either plot's name, area, owner, past or plan, the
   border between them, the rule of rest, the years, or the name of the owner or the village. Any
   other work is kept, such as a new neighbor of either plot.
