@@ -3,7 +3,7 @@ import ../pages {
   Holding, account_rows, new_village, open_village, short_plan, three_households, uneven_holdings,
 }
 import ../rules/helpers { add_household, add_plot }
-import ../rules/land { Household, PositiveArea, Rules, Spot }
+import ../rules/land { Household, PositiveArea, RestYears, Rules, Spot }
 import ../rules/village { Village }
 
 with test_tabs
@@ -314,4 +314,41 @@ test "a crop that's already sown is shared before another plot is sown for lendi
   village.set_season(village.plots.keys()[0], village.start, :sown)
   tab = use_draft(village)
   expect tab.texts(css("button.tile")).join(" | ") == uses and harvests(tab).join(" | ") == expected
+}
+
+// Mamani is the only household. It holds a hectare for each row, planned as that row says.
+fn planned_by_hand(rest_years: RestYears, rows: [Str]) -> Village {
+  var village = short_plan(6, ["Mamani"], [])
+  village.set_rules(Rules { ..village.rules, rest_years })
+  for row in rows {
+    _ = add_plot(edit village, village.households.keys()[0], 100, row)
+  }
+
+  village
+}
+
+// Each plot's row, in the letters that `add_plot` reads.
+fn plan_rows(tab: BrowserTab) -> List<Text> {
+  letters = tab.texts(css("button.tile")).map(use => match use {
+    "Sown" => "S"
+    "Grazed" => "g"
+    else => "."
+  })
+
+  letters.chunks(6).map(row => row.join(""))
+}
+
+test "a draft gives a harvest every year around the crops that she has planned" {
+  (rest_years, planned, expected) =
+    each((1, "...S.. ......", ".S.S.S S.S.S."), (2, "....S. .....S ......", ".S..S. ..S..S S..S.."))
+
+  tab = use_draft(planned_by_hand(rest_years, planned.words().list()))
+  expect plan_rows(tab).join(" ") == expected
+  expect tab.is_visible("Nothing, in any year.")
+}
+
+test "where grazing isn't rest, a draft gives up just the grazing that would cost a harvest" {
+  var village = planned_by_hand(2, ["Sggggg", "gggggg", "gggggg"])
+  village.set_rules(Rules { ..village.rules, grazing_is_rest: false })
+  expect plan_rows(use_draft(village)) == ["S..Sgg", "gS..Sg", "ggS..S"]
 }
