@@ -69,6 +69,100 @@ test "a new village's draft gives each household what its own plots, sown in tur
   }
 }
 
+// Tries every way of sowing one of these plots in each of these years. No new crop may be too soon,
+// or leave a planned one with less than its rest.
+fn could_sow_around_crops(village: Village, plots: [Plot], years: [Year]) -> Bool {
+  year = years.first() else return true
+  for at, plot in plots {
+    if plot.seasons[year].use() == :sown { continue }
+    var sown: List<Plot> = plots
+    sown[at].seasons[year] = :sown
+    next_crop = plot.seasons[year..].find_where(season => season.use() == :sown) else 0
+    is_rested =
+      [year, year + next_crop].all(it => not rest.is_too_soon(sown[at].seasons, it, village.rules))
+    if is_rested and could_sow_around_crops(village, sown, years[1..]) { return true }
+  }
+
+  false
+}
+
+fn years_with_no_harvest(village: Village, household: HouseholdId) -> List<Year> {
+  var years = List<Year>()
+  for year in village.start..village.end {
+    if shares.harvest(village, household, year) == 0 { years.push(year) }
+  }
+
+  years
+}
+
+// A household's harvest comes before pasture, so only the crops have to stay.
+fn could_eat_every_year(village: Village, household: HouseholdId) -> Bool {
+  var own = village.plots.values().filter(plot => plot.owner == household)
+  for edit plot in own {
+    for year in village.start..village.end {
+      if plot.seasons[year] == :grazed { plot.seasons[year] = :resting }
+    }
+  }
+
+  could_sow_around_crops(village, own, years_with_no_harvest(village, household))
+}
+
+// The sketch's village with about half of its plan rested, so that there's room between the crops.
+fn thinned(sketch: Sketch, kept: [[Bool; 5]; 8]) -> Village {
+  var village = village_from(sketch)
+  for at, id in village.plots.keys() {
+    for offset, is_kept in kept[at] {
+      if not is_kept { village.set_season(id, village.start + offset, :resting) }
+    }
+  }
+
+  village
+}
+
+test "a draft gives a harvest every year to each household whose own plots could, around any crops" (
+  sketch: Sketch,
+  kept: [[Bool; 5]; 8],
+) {
+  village = thinned(sketch, kept)
+  planned = drafted(village).trial.village
+  for id in village.households.keys() {
+    if could_eat_every_year(village, id) { expect years_with_no_harvest(planned, id) == [] }
+  }
+}
+
+// Its plots are just enough, or one more. Each has up to one crop planned, and one year of grazing.
+test "a draft moves none of her crops to give a household with few plots a harvest every year" (
+  picks: [(Few, Few?, Few?); 5],
+  size: Few,
+  grazing_is_rest: Bool,
+) {
+  var village = Village("Test", 2030, 8)
+  rest_years = 1 + size % 3
+  village.set_rules(Rules {
+    rest_years,
+    grazing_is_rest,
+    largest_bare_stretch: 1000,
+    least_pasture: 0,
+  })
+
+  owner = add_household(edit village, "Owner", 100)
+  for (last_sown, sown, grazed) in picks[..rest_years + 1 + size / 6] {
+    id = add_plot(edit village, owner, 100, "")
+    if last_sown > 4 { village.set_last_sown(id, village.start + 4 - last_sown) }
+    if grazed is some(offset) { village.set_season(id, village.start + offset, :grazed) }
+    if sown is some(offset) {
+      _ = exchange.agree(edit village, [
+        Change { plot: id, year: village.start + offset, season: :sown },
+      ]) catch _ {}
+    }
+  }
+
+  if not could_eat_every_year(village, owner) { return }
+  draft = drafted(village)
+  expect remaining(draft) == []
+  expect draft.changes().all(change => village.use_of(change.plot, change.year) != :sown)
+}
+
 test "no draft leaves a household without a harvest that its own plot could give" (sketch: Sketch) {
   planned = drafted(village_from(sketch)).trial.village
   for id in planned.households.keys() {
