@@ -106,6 +106,10 @@ stretches. Whatever concerns that leaves are still listed.
   crops that are sown, and mends the bare stretches that it can. Where those crops are too little, it
   sows more for lending, one plot at a time for each year in turn. Last, it works on the other
   concerns. It never swaps a household's own harvest for a loan.
+- If a household's own plots could give it a harvest **every year** around the planned crops, a draft
+  does, and moves none of those crops to do it. That has no limit, in plots or years. Where grazing
+  isn't rest, it rests a plot that was to be grazed if that gains a harvest. A single exchange doesn't
+  look for a whole rotation, so the plot that it offers may not be the one that a draft would sow.
 - If a year's spare crop is too little, a draft **divides** it as if each 0.01 ha went to the
   household with the smallest fraction of its share. Loans already planned aren't reduced to even
   things out, even if a borrower doesn't need one. A single exchange can still offer that. It also
@@ -216,7 +220,8 @@ The compiler also checks all of the page's controls for this:
   whole ones, over generated villages.
 - That a new village's draft gives a harvest every year to each household whose own plots, sown in
   turn, could, and its share if those plots are each that large. It's compared with every way of
-  sowing them, over generated villages.
+  sowing them, over generated villages. So is the harvest every year around crops and grazing that
+  are already planned, for plans of up to eight years.
 - That a draft feeds one landless household in as many years as one lender's spare plots could. With
   several of either, it may miss a better way to share them.
 - How a draft divides a spare crop, whose turn breaks a tie and which owner lends first. That's

@@ -1,7 +1,7 @@
 // The rule of rest: how long a plot has to wait between one sowing and the next.
 import ./land { Rules, Season, Year }
 
-fn is_rest(season: Season, rules: Rules) -> Bool {
+pub fn is_rest(season: Season, rules: Rules) -> Bool {
   claim if season is :resting { result }
   claim if season is :grazed { result == rules.grazing_is_rest }
   claim if season.use() == :sown { not result }

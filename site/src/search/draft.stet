@@ -4,12 +4,13 @@ import ../rules/exchange { Change }
 import ../rules/land { Year }
 import ../rules/loans
 import ../rules/review { Concern, Review, Subject }
-import ../rules/shares
+import ../rules/shares { Shortfall }
 import ../rules/village { Village }
 import ./chains
 import ./division
 import ./extra_crops
 import ./own_land
+import ./rotation
 import ./sharing { ExtraCrops }
 import ./trial { Trial }
 
@@ -98,9 +99,11 @@ fn Draft.work_on_own_land(edit self) -> Bool {
     :too_soon(_) => chains.find(@uses, year, concern)
       .map(chain => chain.changes)
       .first_where(changes => {
-        not changes.any(change => change.season.is_loan()) and @allows(@uses, concern, changes)
+        not changes.any(change => change.season.is_loan())
+          and @allows(@uses, concern, changes)
+          and not rotation.is_spoiled_by(@uses.village, changes)
       })
-    :short(short) => own_land.next_sowing(edit @uses, year, short).map(sowing => [sowing])
+    :short(short) => own_sowing(edit @uses, year, short)
     else => none
   }
 
@@ -112,6 +115,18 @@ fn Draft.work_on_own_land(edit self) -> Bool {
   }
 
   true
+}
+
+// The best of its own plots to sow, of those that leave it a harvest in every year if it can have
+// one.
+fn own_sowing(edit uses: Trial, year: Year, short: Shortfall) -> List<Change>? {
+  for sowing in own_land.best_sowings(edit uses, year, short) {
+    if not own_land.can_afford(uses.village, short, sowing) { continue }
+    if not rotation.is_spoiled_by(uses.village, [sowing]) { return [sowing] }
+  }
+
+  if short.harvest > 0 { return none }
+  rotation.sowing_for_grazing(uses.village, short.household, year)
 }
 
 // Sows one more plot for a year whose crops are too little. Once no year is waiting, it gives up

@@ -163,6 +163,15 @@ test "a draft moves none of her crops to give a household with few plots a harve
   expect draft.changes().all(change => village.use_of(change.plot, change.year) != :sown)
 }
 
+test "a household that can't harvest every year gives up grazing only if that gains it a harvest" {
+  (row, expected) = each(("Sgg", "S.S"), ("Sg..", "Sg.S"))
+  var village = Village("Test", 2030, row.size)
+  village.set_rules(Rules { rest_years: 1, grazing_is_rest: false, least_pasture: 0 })
+  id = add_plot(edit village, add_household(edit village, "Owner", 100), 100, row)
+  expect drafted(village).trial.village.plot(id).seasons[village.start..]
+    == helpers.seasons_of(expected)
+}
+
 test "no draft leaves a household without a harvest that its own plot could give" (sketch: Sketch) {
   planned = drafted(village_from(sketch)).trial.village
   for id in planned.households.keys() {

@@ -7,8 +7,7 @@ import ../rules/shares { Shortfall }
 import ../rules/village { Village }
 import ./trial { Trial }
 
-// The best of its own plots for a household that's short to sow. A household that has some harvest
-// keeps back the plots that its other years depend on. The trial is left as it was.
+// The best of its own plots for a household that's short to sow. The trial is left as it was.
 pub fn next_sowing(edit trial: Trial, year: Year, short: Shortfall) -> Change? {
   require trial.village.is_planned(year)
   claim identical(trial.village, old trial.village)
@@ -16,6 +15,18 @@ pub fn next_sowing(edit trial: Trial, year: Year, short: Shortfall) -> Change? {
 
   // A household with no harvest is refused only if it has nothing that it could sow.
   claim if result is none { not could_feed_itself(trial.village, year, short) }
+
+  best_sowings(edit trial, year, short)
+    .first_where(sowing => can_afford(trial.village, short, sowing))
+}
+
+// All that it could sow, with the best first.
+pub fn best_sowings(edit trial: Trial, year: Year, short: Shortfall) -> List<Change> {
+  require trial.village.is_planned(year)
+  claim identical(trial.village, old trial.village)
+  claim every sowing: Change {
+    result.has(sowing) == is_own_sowing(trial.village, short.household, year, sowing)
+  }
 
   var ranked = List<((Bool, Int, Int, Int), Change)>()
   found = sowings(trial.village, short.household, year)
@@ -32,9 +43,12 @@ pub fn next_sowing(edit trial: Trial, year: Year, short: Shortfall) -> Change? {
     ranked.push(((spare < 0, burden, -last_sown, spare.abs()), sowing))
   }
 
-  ranked.sorted_by(it => it.0).map(it => it.1).first_where(sowing => {
-    short.harvest == 0 or not costs_a_harvest(trial.village, [sowing])
-  })
+  ranked.sorted_by(it => it.0).map(it => it.1)
+}
+
+// A household that has some harvest keeps back the plots that its other years depend on.
+pub fn can_afford(village: Village, short: Shortfall, sowing: Change) -> Bool {
+  short.harvest == 0 or not costs_a_harvest(village, [sowing])
 }
 
 // Whether the changes use a plot in a way that leaves its owner more years with no harvest.
@@ -49,7 +63,7 @@ pub fn costs_a_harvest(village: Village, changes: [Change]) -> Bool {
 
 // How many years would still have no harvest if the household sowed its own plots in turn. With
 // nothing planned ahead, one rested plot is as good as another, so it takes the first.
-fn empty_years(village: Village, household: HouseholdId) -> Int {
+pub fn empty_years(village: Village, household: HouseholdId) -> Int {
   var own = village.plots.values().filter(plot => plot.owner == household), empty = 0
   for year in village.start..village.end {
     if shares.harvest(village, household, year) > 0 { continue }
