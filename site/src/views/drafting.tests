@@ -352,3 +352,25 @@ test "where grazing isn't rest, a draft gives up just the grazing that would cos
   village.set_rules(Rules { ..village.rules, grazing_is_rest: false })
   expect plan_rows(use_draft(village)) == ["S..Sgg", "gS..Sg", "ggS..S"]
 }
+
+test "a draft doesn't take back a planned loan on a plot that it leaves sown" {
+  var village = short_plan(
+    1,
+    ["Apaza", "Mamani"],
+    [
+      Holding { name: "Alto", owner: "Apaza", area: 100 },
+      Holding { name: "Cerro", owner: "Apaza", area: 200 },
+      Holding { name: "Bajo", owner: "Mamani", area: 100 },
+    ],
+  )
+
+  (least_pasture, use_of_alto) = each((100, "Grazed"), (0, "Resting"))
+  village.set_rules(Rules { ..village.rules, least_pasture })
+  [alto, cerro, bajo] = village.plots.keys() else panic("there are three plots")
+  village.set_neighbors(bajo, [alto, cerro])
+  village.set_season(cerro, village.start, :sown)
+  village.set_season(bajo, village.start, :lent(village.households.keys()[0]))
+  tab = use_draft(village)
+  expect tab.texts(css("button.tile")) == [use_of_alto, "Lent to Apaza", "Sown 1 ha to Mamani"]
+  expect harvests(tab) == ["2 ha", "1 ha"]
+}
