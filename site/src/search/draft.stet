@@ -10,6 +10,7 @@ import ./chains
 import ./division
 import ./extra_crops
 import ./own_land
+import ./planned_loans
 import ./rotation
 import ./sharing { ExtraCrops }
 import ./trial { Trial }
@@ -37,6 +38,7 @@ pub type Draft {
 }
   // However many exchanges it has strung together, it keeps the rules that a single one has to.
   claim exchange.is_fair_step(@original, @trial.village)
+  claim planned_loans.are_kept(@original, @trial.village)
 
 pub fn Draft.new(village: Village) -> Draft {
   claim identical(result.original, village)

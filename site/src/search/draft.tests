@@ -460,6 +460,22 @@ test "a draft lends all that's needed and can be spared, and never in place of o
   }
 }
 
+test "whatever the land needs, no draft reduces a planned loan on a plot that it leaves sown" (
+  sketch: Sketch,
+  share: Few,
+) {
+  village = with_a_borrower(sketch, share, false)
+  planned = drafted(village).trial.village
+  for id, plot in village.plots {
+    for year in village.start..village.end {
+      if planned.use_of(id, year) != :sown { continue }
+      for it in loans.parts_of(plot, year) {
+        expect loans.portion(planned.plot(id), year, it.to) >= it.area
+      }
+    }
+  }
+}
+
 test "where the land raises no concern, a draft sows nothing needless and keeps her loans" (
   sketch: Sketch,
   share: Few,
