@@ -114,6 +114,8 @@ stretches. Whatever concerns that leaves are still listed.
   household with the smallest fraction of its share. Loans already planned aren't reduced to even
   things out, even if a borrower doesn't need one. A single exchange can still offer that. It also
   offers the last of a spare crop to each short household, even while another has nothing.
+- A draft may rest or graze a plot that she has lent, for the land's sake, but not if its owner is
+  short and could sow it. It never reduces a **planned loan** on a plot that it leaves sown.
 - **Turns** only break those ties. First is the household that has gone longest without a crop,
   counting those before the plan, closed years and the draft's own earlier years. A past crop counts
   even if it was sown too soon. None on record is longest, and then it goes by the order of entry.
@@ -210,6 +212,8 @@ The compiler also checks all of the page's controls for this:
   again when agreed.
 - **A draft leaves nobody short in a year when another household could spare part of its own crop.**
   A proved check of that is made on every finished draft, and one that failed it wouldn't be shown.
+- **A draft never reduces a planned loan on a plot that it leaves sown that year.** A proved check of
+  that is made each time that its loans are worked out, and one that failed it wouldn't be shown.
 - A village that's read from storage or a file is refused if a plot lacks a use for some year, has
   parts that exceed it, or names a plot or a household that isn't there.
 
@@ -230,7 +234,8 @@ The compiler also checks all of the page's controls for this:
   that it keeps her loans and sows no plot that its year could do without.
 - That a short household is offered what it lacks, or all that can be spared.
 - That no draft leaves a household without a harvest while one of its unsown plots could be sown,
-  or more of a plot could safely be lent to it, and the rest of "What comes first".
+  or more of a plot could safely be lent to it without reducing a planned loan, and the rest of
+  "What comes first".
 - That no exchange or draft costs a lender a later share, and that spare land is still offered. The
   reckoning is compared with every way of sowing a generated lender's plots.
 - That the page draws and words what the rules say, including the parts, Loans, an exchange's steps,

@@ -101,11 +101,11 @@ fn Draft.work_on_own_land(edit self) -> Bool {
     :too_soon(_) => chains.find(@uses, year, concern)
       .map(chain => chain.changes)
       .first_where(changes => {
-        not changes.any(change => change.season.is_loan())
+        not changes.any(change => planned_loans.restored(@original, change).season.is_loan())
           and @allows(@uses, concern, changes)
-          and not rotation.is_spoiled_by(@uses.village, changes)
+          and not rotation.is_spoiled_by(@original, @uses.village, changes)
       })
-    :short(short) => own_sowing(edit @uses, year, short)
+    :short(short) => own_sowing(@original, edit @uses, year, short)
     else => none
   }
 
@@ -121,14 +121,15 @@ fn Draft.work_on_own_land(edit self) -> Bool {
 
 // The best of its own plots to sow, of those that leave it a harvest in every year if it can have
 // one.
-fn own_sowing(edit uses: Trial, year: Year, short: Shortfall) -> List<Change>? {
-  for sowing in own_land.best_sowings(edit uses, year, short) {
+fn own_sowing(original: Village, edit uses: Trial, year: Year, short: Shortfall) -> List<Change>? {
+  for plain in own_land.best_sowings(edit uses, year, short) {
+    sowing = planned_loans.restored(original, plain)
     if not own_land.can_afford(uses.village, short, sowing) { continue }
-    if not rotation.is_spoiled_by(uses.village, [sowing]) { return [sowing] }
+    if not rotation.is_spoiled_by(original, uses.village, [sowing]) { return [sowing] }
   }
 
   if short.harvest > 0 { return none }
-  rotation.sowing_for_grazing(uses.village, short.household, year)
+  rotation.sowing_for_grazing(original, uses.village, short.household, year)
 }
 
 // Sows one more plot for a year whose crops are too little. Once no year is waiting, it gives up
@@ -142,7 +143,8 @@ fn Draft.work_on_lending(edit self, take waiting: List<Year>) -> Bool {
   }
 
   year = waiting.remove(0)
-  if extra_crops.next(@uses.village, edit @trial, year) is some(loan) and @attempt([loan]) {
+  if extra_crops.next(@original, @uses.village, edit @trial, year) is some(loan)
+      and @attempt([loan]) {
     waiting.push(year)
   }
 
@@ -196,7 +198,7 @@ fn Draft.attempt(edit self, changes: [Change]) -> Bool {
     use = change.season.use()
     crop = (change.plot, change.year)
     if use == @uses.village.use_of(change.plot, change.year) { continue }
-    new_uses.push(Change { ..change, season: use.season() })
+    new_uses.push(planned_loans.restored(@original, Change { ..change, season: use.season() }))
     if change.season.is_loan() { extra.add(crop) } else { _ = extra.swap_remove(crop) }
   }
 
@@ -204,7 +206,7 @@ fn Draft.attempt(edit self, changes: [Change]) -> Bool {
   var uses = copy @uses
   uses.make_all(new_uses)
   shared = with_loans(@original, uses.village, extra)
-  if score(uses, shared) >= score(@uses, @trial) { return false }
+  if score(@original, uses, shared) >= score(@original, @uses, @trial) { return false }
   @uses = uses
   @trial = shared
   @extra = extra
@@ -212,11 +214,13 @@ fn Draft.attempt(edit self, changes: [Change]) -> Bool {
   true
 }
 
-// What own land leaves lacking, what's lacking after loans, the other concerns, and the area sown.
-fn score(uses: Trial, shared: Trial) -> (Int, Int, Int, Int) {
+// What own land leaves lacking, her loans that are ended in vain, what's lacking after loans, the
+// other concerns, and the area sown.
+fn score(original: Village, uses: Trial, shared: Trial) -> (Int, Int, Int, Int, Int) {
   others = shared.reviews.flat_map(it => it.concerns).filter(concern => concern is not :short(_))
   sown = uses.reviews.sum(it => uses.village.area_in(it.year, :sown))
-  (lack_in(uses), lack_in(shared), others.sum(concern => shared.weight(concern)), sown)
+  in_vain = planned_loans.ended_in_vain(original, uses.village)
+  (lack_in(uses), in_vain, lack_in(shared), others.sum(concern => shared.weight(concern)), sown)
 }
 
 fn lack_in(plan: Trial) -> Int {
@@ -226,6 +230,7 @@ fn lack_in(plan: Trial) -> Int {
 // Shares out every year's crops, and checks the whole against the plan that the draft began with.
 fn with_loans(original: Village, uses: Village, extra: ExtraCrops) -> Trial {
   claim exchange.is_fair_step(original, result.village)
+  claim planned_loans.are_kept(original, result.village)
 
   changes = differences(original, sharing.shared_out(uses, extra))
   if not exchange.is_safe(original, changes) {
@@ -233,6 +238,10 @@ fn with_loans(original: Village, uses: Village, extra: ExtraCrops) -> Trial {
   }
 
   after = exchange.outcome(original, changes) else panic("a safe exchange has an outcome")
+  if not planned_loans.check(original, after) {
+    panic("a plot that's sown again gets its loan back")
+  }
+
   proof exchange.safe_changes_are_fair(original, changes, after)
   Trial(after)
 }

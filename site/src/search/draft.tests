@@ -263,11 +263,17 @@ test "a draft feeds a landless household in as many years as the spare plots cou
 }
 
 test "no draft leaves a household without a harvest that a safe loan could give" (sketch: Sketch) {
-  planned = drafted(village_from(sketch)).trial.village
+  village = village_from(sketch)
+  planned = drafted(village).trial.village
   for id in planned.households.keys() {
     for year in planned.start..planned.end {
       if shares.harvest(planned, id, year) > 0 { continue }
       for plot in planned.plots.keys() {
+        // Sowing a plot that the draft has rested mustn't take the place of her loan.
+        if village.plot(plot).seasons[year].is_loan() and planned.use_of(plot, year) != :sown {
+          continue
+        }
+
         expect not exchange.is_safe(planned, [sharing.lend_more(planned, plot, year, id, 1)])
       }
     }
@@ -394,6 +400,9 @@ fn shares_lent_away(village: Village) -> List<(Year, HouseholdId)> {
       else panic("it's in the plan")
     for year in loan.year + 1..village.end {
       if own_harvest(draft, plot.owner, year) >= share { continue }
+
+      // A crop that she had lent isn't the owner's to sow.
+      if plot.seasons[year].is_loan() { continue }
       sowing = [Change { plot: loan.plot, year, season: :sown }]
       if planned.use_of(loan.plot, year) == :sown { continue }
       if exchange.is_safe(unlent, sowing) and not exchange.is_safe(planned, sowing) {

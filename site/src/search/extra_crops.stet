@@ -11,8 +11,9 @@ import ./spare_land
 import ./trial { Trial }
 
 // A loan of the next plot to sow in a year whose crops are too little. It's weighed against the
-// concerns that it raises, unless some household has no harvest. The trial is left as it was.
-pub fn next(uses: Village, edit shared: Trial, year: Year) -> Change? {
+// concerns that it raises, unless some household has no harvest. A plot that she had lent that year
+// isn't lent to another. The trial is left as it was.
+pub fn next(original: Village, uses: Village, edit shared: Trial, year: Year) -> Change? {
   require shared.village.is_planned(year)
   claim identical(shared.village, old shared.village)
 
@@ -25,6 +26,7 @@ pub fn next(uses: Village, edit shared: Trial, year: Year) -> Change? {
     var ranked = List<((Bool, Int, Int), Change)>()
     for id, plot in uses.plots {
       if plot.owner != owner or not own_land.can_sow(plot.seasons, year, uses.rules) { continue }
+      if original.plot(id).seasons[year].is_loan() { continue }
       loan = sharing.lend_more(
         uses,
         id,

@@ -1,48 +1,63 @@
 // Whether a household's own plots can give it a harvest every year, around the crops that are
 // planned. One rested plot isn't as good as another, since some are kept for a later crop.
+// Throughout, `original` is the plan that a draft began with, and `village` is that draft so far.
 import ../rules/exchange { Change }
-import ../rules/land { HouseholdId, Plot, Rules, Season, Year }
+import ../rules/land { HouseholdId, Plot, PlotId, Season, Year }
 import ../rules/rest
 import ../rules/shares
 import ../rules/village { Village }
 import ./own_land
+import ./planned_loans
 import ./year_sets { YearSets }
 
 // The worst comes first. Where grazing isn't rest, a rotation may need some of it to be given up.
 type Prospect = goes_without | with_less_grazing | every_year
 
 // Whether the changes leave some household's own plots less able to give it a harvest every year.
-pub fn is_spoiled_by(village: Village, changes: [Change]) -> Bool {
+pub fn is_spoiled_by(original: Village, village: Village, changes: [Change]) -> Bool {
   after =
     exchange.outcome(village, changes) else panic("the search changes only what's in the plan")
   changes.any(change => {
     owner = village.plot(change.plot).owner
-    left = prospect(after, owner)
-    left != :every_year and Int(left) < Int(prospect(village, owner))
+    left = prospect(original, after, owner)
+    left != :every_year and Int(left) < Int(prospect(original, village, owner))
   })
 }
 
 // The fewest changes that give a household with no harvest a crop, by resting a plot that was to be
 // grazed. They have to be part of a rotation, or else leave it fewer years with nothing.
-pub fn sowing_for_grazing(village: Village, household: HouseholdId, year: Year) -> List<Change>? {
+pub fn sowing_for_grazing(
+  original: Village,
+  village: Village,
+  household: HouseholdId,
+  year: Year,
+) -> List<Change>? {
   if village.rules.grazing_is_rest { return none }
-  ways_to_sow(village, household, year).sorted_by(changes => changes.size).first_where(changes => {
-    after =
-      exchange.outcome(village, changes) else panic("the search changes only what's in the plan")
-    if prospect(village, household) == :goes_without {
-      own_land.empty_years(after, household) < own_land.empty_years(village, household)
-    } else {
-      not is_spoiled_by(village, changes)
-    }
-  })
+  ways_to_sow(original, village, household, year)
+    .sorted_by(changes => changes.size)
+    .first_where(changes => {
+      after =
+        exchange.outcome(village, changes) else panic("the search changes only what's in the plan")
+      if prospect(original, village, household) == :goes_without {
+        own_land.empty_years(after, household) < own_land.empty_years(village, household)
+      } else {
+        not is_spoiled_by(original, village, changes)
+      }
+    })
 }
 
 // Each sows one plot, and rests no more of that plot's grazing than it has to.
-fn ways_to_sow(village: Village, household: HouseholdId, year: Year) -> List<List<Change>> {
+fn ways_to_sow(
+  original: Village,
+  village: Village,
+  household: HouseholdId,
+  year: Year,
+) -> List<List<Change>> {
   var found = List<List<Change>>()
   for id, plot in own_land.plots_of(village, household) {
     var seasons = ungrazed(village, plot.seasons), changes = List<Change>()
     if not own_land.can_sow(seasons, year, village.rules) { continue }
+    if planned_loans.take_all(original, id, year) { continue }
     for other in village.start..village.end {
       if other == year or plot.seasons[other] != :grazed { continue }
       seasons[other] = :grazed
@@ -51,26 +66,27 @@ fn ways_to_sow(village: Village, household: HouseholdId, year: Year) -> List<Lis
       changes.push(Change { plot: id, year: other, season: :resting })
     }
 
-    found.push(changes + [Change { plot: id, year, season: :sown }])
+    changes.push(planned_loans.restored(original, Change { plot: id, year, season: :sown }))
+    found.push(changes)
   }
 
   found
 }
 
-fn prospect(village: Village, household: HouseholdId) -> Prospect {
+fn prospect(original: Village, village: Village, household: HouseholdId) -> Prospect {
   var years = List<Year>()
   for year in village.start..village.end {
     if shares.harvest(village, household, year) == 0 { years.push(year) }
   }
 
-  own = own_land.plots_of(village, household).values().map(plot => mended(village, plot))
-  if can_cover(own, years, village.rules) { return :every_year }
+  var own = own_land.plots_of(village, household)
+  for _, edit plot in own { plot.seasons = mended(village, plot) }
+
+  if can_cover(original, own, years) { return :every_year }
   if village.rules.grazing_is_rest { return :goes_without }
-  if can_cover(own.map(seasons => ungrazed(village, seasons)), years, village.rules) {
-    :with_less_grazing
-  } else {
-    :goes_without
-  }
+  for _, edit plot in own { plot.seasons = ungrazed(village, plot.seasons) }
+
+  if can_cover(original, own, years) { :with_less_grazing } else { :goes_without }
 }
 
 // A crop that's too soon is in nobody's way, since a draft takes it out.
@@ -93,18 +109,20 @@ fn ungrazed(village: Village, take seasons: List<Season>) -> List<Season> {
 
 // Whether one of these plots can be sown in each of these years. It takes one plot at a time, and
 // keeps every set of years that those so far can cover, so it misses no rotation.
-fn can_cover(plots: [List<Season>], years: [Year], rules: Rules) -> Bool {
+fn can_cover(original: Village, plots: Map<PlotId, Plot>, years: [Year]) -> Bool {
+  rules = original.rules
   var covered = YearSets(years.size)
-  for seasons in plots {
+  for id, plot in plots {
     if covered.has_first(years.size) { break }
 
     // What's covered if this plot is sown in none of the years, in just the first, and so on.
     var within: List<YearSets> = [covered]
     for at, year in years {
       var sets = copy within[at]
-      if own_land.can_sow(seasons, year, rules) {
+      if own_land.can_sow(plot.seasons, year, rules)
+          and not planned_loans.take_all(original, id, year) {
         far_enough = years[..at].count(earlier => {
-          seasons[earlier + 1..year].count(season => rest.is_rest(season, rules))
+          plot.seasons[earlier + 1..year].count(season => rest.is_rest(season, rules))
             >= rules.rest_years
         })
 

@@ -371,6 +371,6 @@ test "a draft doesn't take back a planned loan on a plot that it leaves sown" {
   village.set_season(cerro, village.start, :sown)
   village.set_season(bajo, village.start, :lent(village.households.keys()[0]))
   tab = use_draft(village)
-  expect tab.texts(css("button.tile")) == [use_of_alto, "Lent to Apaza", "Sown 1 ha to Mamani"]
+  expect tab.texts(css("button.tile")) == [use_of_alto, "Sown 1 ha to Mamani", "Lent to Apaza"]
   expect harvests(tab) == ["2 ha", "1 ha"]
 }
