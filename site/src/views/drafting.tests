@@ -374,3 +374,14 @@ test "a draft doesn't take back a planned loan on a plot that it leaves sown" {
   expect tab.texts(css("button.tile")) == [use_of_alto, "Sown 1 ha to Mamani", "Lent to Apaza"]
   expect harvests(tab) == ["2 ha", "1 ha"]
 }
+
+test "the owner that comes first lends from its only crop, though that was first sown for lending" {
+  tab = use_draft(short_plan(1, three_households, [
+    Holding { name: "Alto", owner: "Apaza", area: 100 },
+    Holding { name: "Bajo", owner: "Apaza", area: 400 },
+    Holding { name: "Cerro", owner: "Choque", area: 150 },
+  ]))
+
+  expect tab.texts(css("button.tile")) == ["Resting", "Sown 1 ha to Mamani", "Sown"]
+  expect harvests(tab) == ["3 ha", "1.5 ha", "1 ha"]
+}
