@@ -1,4 +1,5 @@
 import ../example
+import ../rules/account
 import ../rules/helpers { Few, Sketch, add_household, add_plot, could_sow_own_plot, village_from }
 import ../rules/land { HouseholdId, Plot, Rules }
 import ../rules/loans
@@ -530,6 +531,36 @@ test "owners that would each have to sow a plot for lending take turns, by what 
 
   expect drafted(village).changes().map(change => village.plot(change.plot).owner)
     == [ids[1], ids[2], ids[1], ids[2]]
+}
+
+// Whether each of the owner's crops was planned by hand, or is needed for its share.
+fn sows_nothing_for_lending(draft: Draft, owner: HouseholdId, year: Year) -> Bool {
+  draft.original.plots.all((id, plot) => {
+    plot.owner != owner
+      or draft.uses.village.use_of(id, year) != :sown
+      or plot.seasons[year].use() == :sown
+      or own_harvest(draft, owner, year) - plot.area < draft.original.household(owner).share
+  })
+}
+
+test "no owner lends in a draft while one that comes before it can spare a crop that's sown anyway" (
+  sketch: Sketch,
+  share: Few,
+  is_new: Bool,
+) {
+  village = with_a_borrower(sketch, share, is_new)
+  draft = drafted(village)
+  planned = draft.trial.village
+  for year in village.start..village.end {
+    owed = account.before(planned, year)
+    line = village.households.keys().sorted_by(id => owed[id].lent - owed[id].borrowed)
+    spare = sharing.spare_in(planned, year, sharing.harvests_in(planned, year))
+    first = line.find_where(id => spare[id] > 0 and sows_nothing_for_lending(draft, id, year))
+      else continue
+    for later in line[first + 1..] {
+      expect shares.harvest(planned, later, year) >= own_harvest(draft, later, year)
+    }
+  }
 }
 
 test "a crop that's sown anyway is all shared before a plot that's sown for lending" {
