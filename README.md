@@ -123,7 +123,7 @@ stretches. Whatever concerns that leaves are still listed.
 - Where several owners can spare, the one that has borrowed most, net, before that year **lends
   first**, and a tie goes to the one entered first. Crops that are sown anyway are all shared
   before any that's sown for lending. Owners are asked to sow those in the same order, but a plot is
-  left unsown if the others are enough.
+  left unsown if the others are enough. A crop that its owner needs for its share is sown anyway.
 - A household with **no harvest**, and a plot of its own that could be sown with no sowing made too
   soon, is always offered an exchange.
 - Apart from that sowing, the search **passes over** an exchange that sows, lends or grazes a plot
@@ -229,7 +229,8 @@ The compiler also checks all of the page's controls for this:
 - That a draft feeds one landless household in as many years as one lender's spare plots could. With
   several of either, it may miss a better way to share them.
 - How a draft divides a spare crop, whose turn breaks a tie and which owner lends first. That's
-  compared with handing it out 0.01 ha at a time, over generated villages.
+  compared with handing it out 0.01 ha at a time, over generated villages, and the order of lenders
+  is checked again in their finished drafts.
 - That a draft never lends in place of a household's own harvest. Where the land raises no concern,
   that it keeps her loans and sows no plot that its year could do without.
 - That a short household is offered what it lacks, or all that can be spared.

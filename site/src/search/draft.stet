@@ -199,7 +199,10 @@ fn Draft.attempt(edit self, changes: [Change]) -> Bool {
     crop = (change.plot, change.year)
     if use == @uses.village.use_of(change.plot, change.year) { continue }
     new_uses.push(planned_loans.restored(@original, Change { ..change, season: use.season() }))
-    if change.season.is_loan() { extra.add(crop) } else { _ = extra.swap_remove(crop) }
+
+    // A crop of hers that comes back is sown anyway, since the draft lists no change to it.
+    is_extra = change.season.is_loan() and @original.use_of(change.plot, change.year) != :sown
+    if is_extra { extra.add(crop) } else { _ = extra.swap_remove(crop) }
   }
 
   if new_uses.is_empty() or not exchange.is_safe(@uses.village, new_uses) { return false }

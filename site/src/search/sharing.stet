@@ -10,7 +10,8 @@ import ./division
 
 pub type Harvests = Map<HouseholdId, Int>
 
-// The plots that a draft sows only for lending, each with its year.
+// The plots that a draft sowed for lending, each with its year. An owner may since have come to
+// need one.
 pub type ExtraCrops = Set<(PlotId, Year)>
 
 // What an owner can still spare of these crops.
@@ -58,8 +59,15 @@ fn offers_in(
   for owner in lenders_in_order(accounts) {
     if spare[owner] == 0 { continue }
     own = village.plots.keys().filter(id => village.plot(id).owner == owner)
-    for_lending = own.filter(id => extra.has((id, year)))
-    area = min(spare[owner], for_lending.sum(id => kept_of(village, village.plot(id), year)))
+    var for_lending = List<PlotId>(), area = 0
+    for id in own.filter(id => extra.has((id, year))) {
+      // A crop that the owner needs for its share is sown anyway, whatever it was first sown for.
+      kept = kept_of(village, village.plot(id), year)
+      if area + kept > spare[owner] { continue }
+      for_lending.push(id)
+      area += kept
+    }
+
     first.push(Offer {
       plots: own.filter(id => not for_lending.has(id)),
       area: spare[owner] - area,
