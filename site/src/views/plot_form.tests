@@ -1,6 +1,10 @@
-import test_tabs { BrowserTab, css, open_tab, role }
-import ../pages { Holding, column, headlines, new_village, open_village, saved, small_village }
+import json
+import test_tabs { BrowserTab, css, open_tab, role, wait }
+import ../pages {
+  Holding, column, headlines, new_village, open_village, saved, short_plan, small_village,
+}
 import ../rules/land { Rules, Use }
+import ../rules/village { Village }
 
 with test_tabs
 
@@ -293,4 +297,87 @@ test "a plot can be made as small as its planned parts, and no smaller" {
   tab.click("Save")
   tab.click("Plan")
   expect headlines(tab) == ["Choque is 0.5 ha short", "Mamani has no harvest"]
+}
+
+const neighbors_field = css("#neighbors")
+
+// Apaza holds a hectare by each of these names. In 2027 the first is sown, and the second grazed.
+fn with_plots(names: [Str]) -> Village {
+  var village =
+    short_plan(1, ["Apaza"], names.map(name => Holding { name, owner: "Apaza", area: 100 }))
+  village.set_season(village.plots.keys()[0], village.start, :sown)
+  village.set_season(village.plots.keys()[1], village.start, :grazed)
+  village
+}
+
+fn edit_alto(village: Village) -> BrowserTab {
+  tab = open_village(village)
+  tab.click("Village")
+  tab.click("Edit Alto")
+  tab
+}
+
+fn start_adding(village: Village, name: Str) -> BrowserTab {
+  tab = open_village(village)
+  tab.click("Village")
+  tab.click("Add a plot")
+  tab.type("Name", name)
+  tab.type("Held by", "Apaza")
+  tab.type("Area, in hectares", "1")
+  tab
+}
+
+fn saved_neighbors(tab: BrowserTab, name: Str) -> List<Text> {
+  village = saved(tab) else panic("a village is saved")
+  id = village.plots.keys().first_where(id => village.plot(id).name == name)
+    else panic("it's saved")
+  village.neighbors(id).map(other => village.plot(other).name).sorted()
+}
+
+test "a neighbor's whole name that's left in the field is saved" {
+  var village = with_plots(["Alto", "Cerro"])
+  if each(false, true) {
+    village.set_neighbors(village.plots.keys()[0], village.plots.keys())
+  }
+
+  tab = edit_alto(village)
+  tab.type(neighbors_field, each("Cerro", " cerro"))
+  if each(false, true) { tab.press("tab") }
+
+  tab.click("Save")
+  tab.click("Plan")
+  expect headlines(tab) == ["Llamas on Cerro are beside the crop on Alto"]
+}
+
+test "a new plot gets the neighbor whose name is left in the field" {
+  tab = start_adding(with_plots(["Alto", "Cerro"]), "Era")
+  tab.type(neighbors_field, "Cerro")
+  tab.click("Save")
+  expect saved_neighbors(tab, "Era") == ["Cerro"]
+}
+
+test "any other text that's left in Neighbors keeps the form open, and nothing is saved" {
+  village = with_plots(["Alto", "Cerro"])
+  tab = edit_alto(village)
+  tab.type("Area, in hectares", "2")
+  left = each("Cer", "Loma", "Alto")
+  tab.type(neighbors_field, left)
+  tab.click("Save")
+  expect tab.texts(css("dialog .alert"))
+    == ["“{left}” hasn't been added as a neighbor. Pick a plot from the list, or clear the field."]
+  expect saved(tab) == village
+}
+
+test "a plot isn't saved without a neighbor that she picked, and another tab has since joined away" {
+  var village = with_plots(["Alto", "Bajo"])
+  [alto, bajo] = village.plots.keys() else panic("there are two plots")
+  village.set_neighbors(alto, [bajo])
+  tab = start_adding(village, "Era")
+  tab.type(neighbors_field, "Ba")
+  tab.click(role(:option, "Bajo"))
+  village.join_plots(alto, bajo)
+  tab.store(:local, "village", json.encode(village), is_heard: each(true, false))
+  wait(1s)
+  tab.click("Save")
+  expect saved(tab) == village and tab.has_text(css("body"), "Another tab has changed this")
 }
