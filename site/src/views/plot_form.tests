@@ -1,5 +1,6 @@
 import json
 import test_tabs { BrowserTab, css, open_tab, role, wait }
+import unicode
 import ../pages {
   Holding, column, headlines, new_village, open_village, saved, short_plan, small_village,
 }
@@ -380,4 +381,62 @@ test "a plot isn't saved without a neighbor that she picked, and another tab has
   wait(1s)
   tab.click("Save")
   expect saved(tab) == village and tab.has_text(css("body"), "Another tab has changed this")
+}
+
+// Each name is part of another, and "Pampa" isn't the first of those in the alphabet.
+table Name     | text: Str {
+  pampa        | "Pampa"
+  jacha_pampa  | "Jacha Pampa"
+  pampa_quenua | "Pampa Queñua"
+}
+
+type Spelling = exact | capitals | spaced
+
+fn Spelling.of(self, name: Name) -> Text {
+  match self {
+    :exact => name.text
+    :capitals => unicode.upper(name.text)
+    :spaced => " {name.text}  "
+  }
+}
+
+type Step = click(Name) | remove(Name)
+type Steps = List<Step> where it.size <= 4
+type Leftover = nothing | spaces | whole(Name, Spelling) | part(Name)
+
+test "a plot is saved with just the neighbors that she entered, or she's told why not" (
+  steps: Steps,
+  leftover: Leftover,
+) {
+  set_time_limit(5m)
+  village = with_plots(["Alto"] + Name.all.map(name => name.text))
+  tab = edit_alto(village)
+  var entered = Set<Text>()
+  for step in steps {
+    match step {
+      :click(name) => if entered.add(name.text) {
+        tab.type(neighbors_field, "amp")
+        tab.click(role(:option, name.text))
+      }
+      :remove(name) => if entered.swap_remove(name.text) { tab.click("Remove: {name.text}") }
+    }
+  }
+
+  match leftover {
+    :nothing => {}
+    :spaces => tab.type(neighbors_field, "  ")
+    :part(name) => tab.type(neighbors_field, name.text[1..])
+    :whole(name, spelling) => {
+      tab.type(neighbors_field, spelling.of(name))
+      entered.add(name.text)
+    }
+  }
+
+  tab.click("Save")
+  if leftover is :part(_) {
+    expect saved(tab) == village and tab.has_text(css("dialog .alert"), "hasn't been added")
+  } else {
+    expect tab.count(css("dialog[open]")) == 0
+    expect Set.of(saved_neighbors(tab, "Alto")) == entered
+  }
 }
