@@ -47,6 +47,9 @@ opened, apart from the advice in "Lend part…".
 - A plot is **bare** for an agreed number of years after a harvest, unless it's sown again. Bare
   neighbors make a **stretch**, which is a concern if it's over the agreed area. That can be a
   single large plot. A bare plot that's grazed still counts as pasture.
+- Save adds a **neighbor** whose whole name is left in the field, ignoring case and outer spaces. Any
+  other text there keeps the form open, with a message. So does a neighbor that another tab has
+  removed or renamed since it was picked.
 - The **map** is a sketch, and doesn't show areas. Only the neighbors that were entered count.
 - A column is in order of name, so where a card is dropped within it doesn't matter.
 - **Drop** asks first if any plot is sown, lent or grazed in the last year, and a double click counts
@@ -243,6 +246,7 @@ The compiler also checks all of the page's controls for this:
   its benefit and its drawbacks, and that a button agrees to the exchange or draft that's shown
   beside it.
 - That the forms pass on what was typed, and never overwrite another tab's work.
+- That a plot is saved with just the neighbors that she entered, or she's told why not.
 - What the form for joining says beforehand, and what "Lend part…" says is lacking or too soon.
 - That Drop asks before it discards a crop or grazing, and that a printout fits a landscape A4 sheet
   with its parts set apart. That's tried in Chromium's print styles, and not on paper.

@@ -1,6 +1,6 @@
 // Checks what's typed into the forms. A mistake's message says how to put it right.
 import unicode
-import ./rules/land { Area, HouseholdId, PositiveArea }
+import ./rules/land { Area, HouseholdId, PlotId, PositiveArea }
 import ./rules/village { CalendarYear }
 import ./words
 
@@ -28,6 +28,25 @@ pub fn year(typed: Int?) -> CalendarYear {
 
 pub fn owner(chosen: Int?) -> HouseholdId {
   HouseholdId(chosen else fail Mistake { message: "Choose the household that holds it." })
+}
+
+// A plot, with the name that she knows it by.
+pub data Neighbor { id: PlotId, name: Text }
+
+// The plot whose whole name this is, whatever its case and outer spaces.
+pub fn plot_called(typed: Str, plots: [Neighbor]) -> Neighbor? {
+  plots.first_where(plot => unicode.name_key(plot.name) == unicode.name_key(typed))
+}
+
+// Those that she picked, and any whose name she has left in the field.
+pub fn neighbors(picked: [Neighbor], typed: Str, plots: [Neighbor]) -> List<Neighbor> {
+  left = unicode.trim(typed)
+  if left.is_empty() { return picked }
+  last = plot_called(left, plots) else fail Mistake {
+    message: "“{left}” hasn't been added as a neighbor. Pick a plot from the list, or clear the field.",
+  }
+
+  picked + [last]
 }
 
 pub fn positive_area(typed: Hectares?, what: Str) -> PositiveArea {

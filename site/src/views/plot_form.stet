@@ -3,11 +3,11 @@ import locale
 import text_search
 import widgets/combobox { MultiSelect, Option }
 import ../desk
-import ../entries { Hectares }
+import ../entries { Hectares, Neighbor }
 import ../map/placing
 import ../rules/land { HouseholdId, Plot, PlotId, PositiveArea, Year }
 import ../rules/rest
-import ../rules/village { Village }
+import ../rules/village { Refusal, Village }
 import ./forms { AreaField, FormDialog }
 
 data Entry {
@@ -16,10 +16,12 @@ data Entry {
   area: PositiveArea,
   last_sown: Year?,
   grazed: List<Year>,
-  neighbors: List<PlotId>,
+  neighbors: List<Neighbor>,
 }
 
-fn find(id: PlotId?) -> Plot? { desk.village.plots.get(try id) }
+fn named(village: Village, ids: [PlotId]) -> List<Neighbor> {
+  ids.map(id => Neighbor { id, name: village.plot(id).name })
+}
 
 // It includes the years before the last crop, which come into view if she moves that crop back.
 fn grazed_before(plot: Plot, start: Year) -> List<Year> {
@@ -40,7 +42,7 @@ fn entry_of(village: Village, id: PlotId?) -> Entry? {
     area: plot.area,
     last_sown: rest.last_sown_before(plot.seasons, village.start),
     grazed: grazed_before(plot, village.start),
-    neighbors: village.neighbors(known).sorted_by(other => Int(other)),
+    neighbors: named(village, village.neighbors(known).sorted_by(other => Int(other))),
   }
 }
 
@@ -51,8 +53,8 @@ fn seen_in(village: Village, id: PlotId?) -> Seen {
   Seen { start: village.start, entry: entry_of(village, id) }
 }
 
-fn other_plots(id: PlotId?) -> List<PlotId> {
-  desk.village.plots.keys().filter(other => other != id)
+fn other_plots(id: PlotId?) -> List<Neighbor> {
+  named(desk.village, desk.village.plots.keys().filter(other => other != id))
 }
 
 fn store(id: PlotId?, seen: Seen, entry: Entry) -> Bool {
@@ -60,16 +62,18 @@ fn store(id: PlotId?, seen: Seen, entry: Entry) -> Bool {
     seen,
     it => seen_in(it, id),
     it => {
-      plot = id else it.add_plot(
-        entry.name,
-        entry.owner,
-        entry.area,
-        placing.free_spot(it, entry.neighbors),
-      )
+      // Another tab may have removed or renamed a neighbor since she picked it.
+      if entry.neighbors.any(other => it.plots.get(other.id)?.name != other.name) {
+        fail Refusal.out_of_date
+      }
+
+      neighbors = entry.neighbors.map(other => other.id)
+      plot =
+        id else it.add_plot(entry.name, entry.owner, entry.area, placing.free_spot(it, neighbors))
       it.change_plot(plot, entry.name, entry.owner, entry.area)
       it.set_last_sown(plot, entry.last_sown)
       it.set_past_grazing(plot, entry.grazed)
-      it.set_neighbors(plot, entry.neighbors)
+      it.set_neighbors(plot, neighbors)
     },
   )
 }
@@ -81,21 +85,18 @@ pub view PlotForm(id: PlotId?, on.close) {
   var area: Hectares? = @seen.entry.map(entry => entries.hectares(entry.area))
   var last_sown: Int? = @seen.entry?.last_sown
   var grazed: List<Year> = @seen.entry?.grazed else []
-  var neighbors: List<PlotId> = @seen.entry?.neighbors else []
+  var neighbors: List<Neighbor> = @seen.entry?.neighbors else []
+  var typed_neighbor = ""
   var mistake: Text? = none
 
   fn save() {
     entry = (Entry {
-      name: entries.name(
-        @name,
-        other_plots(id).map(other => desk.village.plot(other).name),
-        "plot",
-      ),
+      name: entries.name(@name, other_plots(id).map(other => other.name), "plot"),
       owner: entries.owner(@owner),
       area: entries.positive_area(@area, "The area"),
       last_sown: @last_sown.map(year => Year(year)),
       grazed: @grazed,
-      neighbors: @neighbors,
+      neighbors: entries.neighbors(@neighbors, @typed_neighbor, other_plots(id)),
     }) catch found {
       @mistake = found.message
       return
@@ -129,7 +130,11 @@ pub view PlotForm(id: PlotId?, on.close) {
     <LastSownField year={edit @last_sown}/>
     // With no last crop, the marks change nothing. They're kept, in case she enters one.
     if @last_sown is some(last) { <GrazedField since={last + 1} grazed={edit @grazed}/> }
-    <NeighborsField choices={other_plots(id)} chosen={edit @neighbors}/>
+    <NeighborsField
+      choices={other_plots(id)}
+      chosen={edit @neighbors}
+      typed={edit @typed_neighbor}
+    />
   </FormDialog>
 }
 
@@ -183,15 +188,20 @@ view GrazedField(since: Year, edit grazed: List<Year>) {
   </fieldset>
 }
 
-fn options_for(ids: [PlotId]) -> List<Option> {
-  var options = ids.filter_map(id => Option { value: "{Int(id)}", label: (try find(id)).name })
+fn options_for(plots: [Neighbor]) -> List<Option> {
+  var options = plots.map(plot => Option { value: "{Int(plot.id)}", label: plot.name })
   locale.sort_by(edit options, option => option.label)
   options
 }
 
-view NeighborsField(choices: [PlotId], edit chosen: List<PlotId>) {
-  var typed = ""
+fn neighbor_of(option: Option) -> Neighbor {
+  Neighbor {
+    id: PlotId(option.value.to_int() else panic("an option's value is an id")),
+    name: option.label,
+  }
+}
 
+view NeighborsField(choices: [Neighbor], edit chosen: List<Neighbor>, edit typed: Text) {
   <div class="labeled">
     <label for="neighbors">"Neighbors"</label>
     <MultiSelect
@@ -200,7 +210,7 @@ view NeighborsField(choices: [PlotId], edit chosen: List<PlotId>) {
       chosen={options_for(@chosen)}
       options={options_for(choices).filter(option => text_search.contains(option.label, @typed))}
       on.search={@typed = value}
-      on.change={@chosen = value.filter_map(option => PlotId(try option.value.to_int()))}
+      on.change={@chosen = value.map(neighbor_of)}
     />
     <small>"The plots that it borders. Each of them gets this one as a neighbor too."</small>
   </div>
