@@ -383,6 +383,19 @@ test "a plot isn't saved without a neighbor that she picked, and another tab has
   expect saved(tab) == village and tab.has_text(css("body"), "Another tab has changed this")
 }
 
+test "Enter picks the plot whose whole name she typed, unless she has moved to another" {
+  tab = edit_alto(with_plots(["Alto", "Pampa", "Jacha Pampa"]))
+  tab.type(neighbors_field, "Pampa")
+  way = each("enter", "down", "click")
+  if way == "down" { tab.press("down") }
+  if way == "click" { tab.click(role(:option, "Jacha Pampa")) } else { tab.press("enter") }
+
+  tab.click("Save")
+  expect saved_neighbors(tab, "Alto") == [if way == "enter" { "Pampa" } else { "Jacha Pampa" }]
+  tab.click("Plan")
+  expect headlines(tab).has("Llamas on Pampa are beside the crop on Alto") == (way == "enter")
+}
+
 // Each name is part of another, and "Pampa" isn't the first of those in the alphabet.
 table Name     | text: Str {
   pampa        | "Pampa"
