@@ -413,7 +413,7 @@ fn Spelling.of(self, name: Name) -> Text {
   }
 }
 
-type Step = click(Name) | remove(Name)
+type Step = click(Name) | enter(Name, Spelling) | remove(Name)
 type Steps = List<Step> where it.size <= 4
 type Leftover = nothing | spaces | whole(Name, Spelling) | part(Name)
 
@@ -422,7 +422,7 @@ test "a plot is saved with just the neighbors that she entered, or she's told wh
   leftover: Leftover,
 ) {
   set_time_limit(5m)
-  village = with_plots(["Alto"] + Name.all.map(name => name.text))
+  var village = with_plots(["Alto"] + Name.all.map(name => name.text))
   tab = edit_alto(village)
   var entered = Set<Text>()
   for step in steps {
@@ -430,6 +430,17 @@ test "a plot is saved with just the neighbors that she entered, or she's told wh
       :click(name) => if entered.add(name.text) {
         tab.type(neighbors_field, "amp")
         tab.click(role(:option, name.text))
+      }
+      :enter(name, spelling) => {
+        tab.type(neighbors_field, spelling.of(name))
+        tab.press("enter")
+        entered.add(name.text)
+
+        // With nothing to pick, Enter saves the form, as it does in any other field.
+        if tab.count(css("dialog[open]")) == 0 {
+          village = saved(tab) else panic("a village is saved")
+          tab.click("Edit Alto")
+        }
       }
       :remove(name) => if entered.swap_remove(name.text) { tab.click("Remove: {name.text}") }
     }
