@@ -47,9 +47,10 @@ opened, apart from the advice in "Lend part…".
 - A plot is **bare** for an agreed number of years after a harvest, unless it's sown again. Bare
   neighbors make a **stretch**, which is a concern if it's over the agreed area. That can be a
   single large plot. A bare plot that's grazed still counts as pasture.
-- Save adds a **neighbor** whose whole name is left in the field, ignoring case and outer spaces. Any
-  other text there keeps the form open, with a message. So does a neighbor that another tab has
-  removed or renamed since it was picked.
+- A **neighbor's** whole name, ignoring case and outer spaces, comes first in the list, so Enter picks
+  it unless she moves to another. Save adds it too, if it's left in the field. Any other text there
+  keeps the form open, with a message. So does a neighbor that another tab has removed or renamed
+  since it was picked.
 - The **map** is a sketch, and doesn't show areas. Only the neighbors that were entered count.
 - A column is in order of name, so where a card is dropped within it doesn't matter.
 - **Drop** asks first if any plot is sown, lent or grazed in the last year, and a double click counts

@@ -1,6 +1,7 @@
 // The form that adds a plot or changes one.
 import locale
 import text_search
+import unicode
 import widgets/combobox { MultiSelect, Option }
 import ../desk
 import ../entries { Hectares, Neighbor }
@@ -194,11 +195,21 @@ fn options_for(plots: [Neighbor]) -> List<Option> {
   options
 }
 
-fn neighbor_of(option: Option) -> Neighbor {
-  Neighbor {
-    id: PlotId(option.value.to_int() else panic("an option's value is an id")),
-    name: option.label,
+// Enter picks the first in the list, so a plot whose whole name is typed comes first. One that's
+// chosen would be left out, so a line that adds nothing stands in for it.
+fn options_matching(typed: Str, choices: [Neighbor], chosen: [Neighbor]) -> List<Option> {
+  matches =
+    options_for(choices).filter(option => text_search.contains(option.label, unicode.trim(typed)))
+  whole = entries.plot_called(typed, choices) else return matches
+  if chosen.has(whole) {
+    [Option { value: "", label: "{whole.name} is a neighbor already" }] + matches
+  } else {
+    matches.sorted_by(option => option.label != whole.name)
   }
+}
+
+fn neighbor_of(option: Option) -> Neighbor? {
+  Neighbor { id: PlotId(try option.value.to_int()), name: option.label }
 }
 
 view NeighborsField(choices: [Neighbor], edit chosen: List<Neighbor>, edit typed: Text) {
@@ -208,9 +219,9 @@ view NeighborsField(choices: [Neighbor], edit chosen: List<Neighbor>, edit typed
       id="neighbors"
       placeholder="Type a plot's name"
       chosen={options_for(@chosen)}
-      options={options_for(choices).filter(option => text_search.contains(option.label, @typed))}
+      options={options_matching(@typed, choices, @chosen)}
       on.search={@typed = value}
-      on.change={@chosen = value.map(neighbor_of)}
+      on.change={@chosen = value.filter_map(neighbor_of)}
     />
     <small>"The plots that it borders. Each of them gets this one as a neighbor too."</small>
   </div>

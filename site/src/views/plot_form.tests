@@ -1,4 +1,5 @@
 import json
+import random
 import test_tabs { BrowserTab, css, open_tab, role, wait }
 import unicode
 import ../pages {
@@ -396,6 +397,18 @@ test "Enter picks the plot whose whole name she typed, unless she has moved to a
   expect headlines(tab).has("Llamas on Pampa are beside the crop on Alto") == (way == "enter")
 }
 
+test "Enter on the name of a plot that's a neighbor already adds no other" {
+  tab = edit_alto(with_plots(["Alto", "Pampa", "Jacha Pampa"]))
+  for _ in 0..2 {
+    tab.type(neighbors_field, "Pampa")
+    tab.press("enter")
+    expect tab.value(neighbors_field) == ""
+  }
+
+  tab.click("Save")
+  expect saved_neighbors(tab, "Alto") == ["Pampa"]
+}
+
 // Each name is part of another, and "Pampa" isn't the first of those in the alphabet.
 table Name     | text: Str {
   pampa        | "Pampa"
@@ -413,54 +426,50 @@ fn Spelling.of(self, name: Name) -> Text {
   }
 }
 
-type Step = click(Name) | enter(Name, Spelling) | remove(Name)
-type Steps = List<Step> where it.size <= 4
-type Leftover = nothing | spaces | whole(Name, Spelling) | part(Name)
+type Step = click | enter | remove
+type Leftover = nothing | spaces | whole | part
 
-test "a plot is saved with just the neighbors that she entered, or she's told why not" (
-  steps: Steps,
-  leftover: Leftover,
-) {
+// The field needs Chromium, where a tab is slow to open, so one tab makes all the drawn edits.
+test "a plot is saved with just the neighbors that she entered, or she's told why not" {
   set_time_limit(5m)
-  var village = with_plots(["Alto"] + Name.all.map(name => name.text))
-  tab = edit_alto(village)
-  var entered = Set<Text>()
-  for step in steps {
-    match step {
-      :click(name) => if entered.add(name.text) {
-        tab.type(neighbors_field, "amp")
-        tab.click(role(:option, name.text))
-      }
-      :enter(name, spelling) => {
-        tab.type(neighbors_field, spelling.of(name))
-        tab.press("enter")
-        entered.add(name.text)
-
-        // With nothing to pick, Enter saves the form, as it does in any other field.
-        if tab.count(css("dialog[open]")) == 0 {
-          village = saved(tab) else panic("a village is saved")
-          tab.click("Edit Alto")
+  tab = edit_alto(with_plots(["Alto"] + Name.all.map(name => name.text)))
+  var entered = Set<Text>(), rng = random.new(1)
+  for _ in 0..60 {
+    for _ in 0..rng.below(4) {
+      (name, spelling) = (Name.all[rng.below(3)], Spelling.all[rng.below(3)])
+      match Step.all[rng.below(3)] {
+        :click => if entered.add(name.text) {
+          tab.type(neighbors_field, "amp")
+          tab.click(role(:option, name.text))
         }
+        :enter => {
+          tab.type(neighbors_field, spelling.of(name))
+          tab.press("enter")
+          entered.add(name.text)
+        }
+        :remove => if entered.swap_remove(name.text) { tab.click("Remove: {name.text}") }
       }
-      :remove(name) => if entered.swap_remove(name.text) { tab.click("Remove: {name.text}") }
     }
-  }
 
-  match leftover {
-    :nothing => {}
-    :spaces => tab.type(neighbors_field, "  ")
-    :part(name) => tab.type(neighbors_field, name.text[1..])
-    :whole(name, spelling) => {
-      tab.type(neighbors_field, spelling.of(name))
-      entered.add(name.text)
+    (name, spelling) = (Name.all[rng.below(3)], Spelling.all[rng.below(3)])
+    match Leftover.all[rng.below(4)] {
+      :nothing => {}
+      :spaces => tab.type(neighbors_field, "  ")
+      :whole => {
+        tab.type(neighbors_field, spelling.of(name))
+        entered.add(name.text)
+      }
+      :part => {
+        before = saved(tab)
+        tab.type(neighbors_field, name.text[1..])
+        tab.click("Save")
+        expect saved(tab) == before and tab.has_text(css("dialog .alert"), "hasn't been added")
+        tab.type(neighbors_field, "")
+      }
     }
-  }
 
-  tab.click("Save")
-  if leftover is :part(_) {
-    expect saved(tab) == village and tab.has_text(css("dialog .alert"), "hasn't been added")
-  } else {
-    expect tab.count(css("dialog[open]")) == 0
+    tab.click("Save")
     expect Set.of(saved_neighbors(tab, "Alto")) == entered
+    tab.click("Edit Alto")
   }
 }
