@@ -1,6 +1,6 @@
 // Helpers for page tests, and a village that's small enough to work out by hand.
 import json
-import test_tabs { BrowserTab, css, open_blank_tab }
+import test_tabs { BrowserTab, becomes_true, css, open_blank_tab }
 import ./rules/helpers { add_household, lend_parts, seasons_of }
 import ./rules/land { PlotId, PositiveArea, Rules, Spot }
 import ./rules/village { Village }
@@ -115,6 +115,13 @@ pub fn open_village(village: Village) -> BrowserTab {
 
 pub fn saved(tab: BrowserTab) -> Village? {
   json.try_decode<Village>(try tab.stored(:local, "village"))
+}
+
+// Chooses a file with this village on the Village screen, and leaves the question open.
+pub fn choose_copy(tab: BrowserTab, village: Village) {
+  tab.add_file("copy.json", "application/json", json.encode(village).bytes)
+  tab.type(css("input[type=file]"), "copy.json")
+  expect becomes_true(10s, () => tab.is_visible("Open {village.name}?"))
 }
 
 pub fn open_year(tab: BrowserTab, year: Int) { tab.click(css(".years .year", text: "{year}")) }

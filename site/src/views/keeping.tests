@@ -1,5 +1,5 @@
-import test_tabs { becomes_true, css, open_blank_tab, open_tab }
-import ../pages { column, headlines, open_village, open_year, small_village }
+import test_tabs { BrowserTab, becomes_true, css, open_blank_tab, open_tab, role }
+import ../pages { choose_copy, column, headlines, open_village, open_year, saved, small_village }
 
 with test_tabs
 
@@ -37,9 +37,9 @@ test "a downloaded copy opens in another browser" {
   tab = open_village(small_village())
   tab.click("Village")
   tab.click("Download a copy")
-  [saved] = tab.downloads() else panic("there's one download")
+  [file] = tab.downloads() else panic("there's one download")
   other = open_tab("/?screen=village", browser: "phone")
-  other.add_file("Llica.json", "application/json", saved.body)
+  other.add_file("Llica.json", "application/json", file.body)
   other.type(css("input[type=file]"), "Llica.json")
   expect becomes_true(10s, () => other.is_visible("Open Llica?"))
   other.click("Open")
@@ -65,15 +65,17 @@ test "a saved village that can't be read is reported" {
   expect tab.has_text(css("[role=alert].warning"), "couldn't be read")
 }
 
+fn salinas() -> Village {
+  var village = small_village()
+  village.rename("Salinas")
+  village
+}
+
 test "a copy takes the village's place only if she says so, and opens at its first year" {
   tab = open_village(small_village())
   open_year(tab, 2032)
   tab.click("Village")
-  var other = small_village()
-  other.rename("Salinas")
-  tab.add_file("Salinas.json", "application/json", json.encode(other).bytes)
-  tab.type(css("input[type=file]"), "Salinas.json")
-  expect becomes_true(10s, () => tab.is_visible("Open Salinas?"))
+  choose_copy(tab, salinas())
   if each(false, true) {
     tab.click("Open")
     tab.click("Plan")
@@ -82,4 +84,46 @@ test "a copy takes the village's place only if she says so, and opens at its fir
     tab.click("Cancel")
     expect tab.has_text(css("h1"), "Llica") and tab.is_disabled("Undo")
   }
+}
+
+// Opens the question or the form that would put Salinas in the village's place. Returns its button.
+fn ask_to_replace(tab: BrowserTab, is_copy: Bool) -> Text {
+  if is_copy {
+    choose_copy(tab, salinas())
+    return "Open"
+  }
+
+  tab.click("Start a new village")
+  tab.type("Name", "Salinas")
+  "Save"
+}
+
+test "a village isn't replaced if another tab has changed it since she was asked" {
+  tab = open_village(small_village())
+  tab.click("Village")
+  is_copy = each(true, false)
+  finish = ask_to_replace(tab, is_copy)
+  other = open_tab("/?screen=village")
+  if each(true, false) {
+    other.click("Start a new village")
+    other.type("Name", "Nueva")
+    other.click("Save")
+    other.click("Add a household")
+    other.type("Name", "Apaza")
+    other.type("Agreed share, in hectares", "1")
+    other.click("Save")
+  } else {
+    other.click("All years")
+    other.click("2033: Bajo, resting")
+    other.click(role(:menuitemradio, "Graze"))
+  }
+
+  theirs = saved(other)
+  expect theirs != small_village()
+  tab.click(finish)
+  expect saved(tab) == theirs and tab.has_text(css("body"), "Another tab has changed this")
+  if not is_copy { tab.click("Cancel") }
+
+  tab.click(ask_to_replace(tab, is_copy))
+  expect saved(tab)?.name == "Salinas"
 }
