@@ -10,11 +10,13 @@ import ./example
 import ./rules/village { Village }
 import ./views/board
 import ./views/keeping { NewVillageButton }
+import ./views/layout_map
 import ./views/overview { Overview }
 import ./views/parts_form { PartsDialog }
 import ./views/plan { Plan }
 import ./views/plot_menu { PlotMenu }
 import ./views/register { Register }
+import ./views/span
 import ./views/year_map
 
 // A suggestion or a draft reaches the saved village only by way of `desk.agree`, which checks it.
@@ -22,9 +24,16 @@ import ./views/year_map
 // Undo.
 claim never uses Storage.set except [desk.change, desk.undo, desk.redo]
 
+// Only what's done at once may skip the check that it's still the village that she was asked about.
 claim never uses desk.change except [
-  desk.agree,
+  desk.change_as_seen,
   desk.set_season,
+  layout_map.move,
+  span.add_year,
+]
+
+claim never uses desk.change_as_seen except [
+  desk.agree,
   desk.set_season_as_seen,
   desk.replace_village,
   Register,

@@ -25,6 +25,8 @@ action close_first_year() {
   }
 }
 
+fn add_year() { desk.change(it => it.add_year()) }
+
 // What she would be dropping. The names tell this village from another that's been put in its
 // place.
 data LastYear { village_name: Text, year: Int, plots: List<(Text, Season)> }
@@ -71,7 +73,7 @@ pub view Span() {
       <button on.click={close_first_year()}>"Close {first_year()}…"</button>
       <button
         disabled={count == village.max_planned_years}
-        on.click={desk.change(it => it.add_year())}
+        on.click={add_year()}
       >
         "Add {last_year() + 1}"
       </button>
