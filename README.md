@@ -29,7 +29,9 @@ that its owner needs just after that. A new village has six years, whatever its 
 
 Undo and Redo (Ctrl+Z and Ctrl+Shift+Z) go back 200 steps, until the page is reloaded or another tab
 changes the village. A form isn't saved if another tab has changed what it shows since it was
-opened, apart from the advice in "Lend part…".
+opened, apart from the advice in "Lend part…". Any form, question or draft is refused if another tab
+has replaced the village, even with a copy of itself, or has renamed it. **Open a copy** and **A new
+village** are refused if it has changed the village in any way.
 
 ## Where the brief was silent
 
@@ -54,8 +56,8 @@ opened, apart from the advice in "Lend part…".
 - The **map** is a sketch, and doesn't show areas. Only the neighbors that were entered count.
 - A column is in order of name, so where a card is dropped within it doesn't matter.
 - **Drop** asks first if any plot is sown, lent or grazed in the last year, and a double click counts
-  as one. It's refused if another tab has changed which year is last or what's planned for it, or has
-  replaced the village. A village is told from another by its name and its plots' names.
+  as one. It's refused if another tab has changed which year is last or what's planned for it, or a
+  plot's name.
 - A plan has up to 20 years, and a rest up to 15. A **printout** has each table in blocks of at most
   ten years, and each block repeats the first two columns. A line is ruled above each part of a plot.
 
@@ -247,6 +249,7 @@ The compiler also checks all of the page's controls for this:
   its benefit and its drawbacks, and that a button agrees to the exchange or draft that's shown
   beside it.
 - That the forms pass on what was typed, and never overwrite another tab's work.
+- That no form or question changes a village other than the one that it was opened on.
 - That a plot is saved with just the neighbors that she entered, or she's told why not.
 - What the form for joining says beforehand, and what "Lend part…" says is lacking or too soon.
 - That Drop asks before it discards a crop or grazing, and that a printout fits a landscape A4 sheet

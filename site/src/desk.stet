@@ -1,6 +1,7 @@
 // The secretary's desk: the village that's saved in this browser, and the year that she has open.
 // Every change goes through `change`, so each one is saved and can be undone.
 import locale
+import page
 import storage
 import extra/undo
 import widgets/toasts
@@ -47,15 +48,15 @@ pub fn change(make_change: pure fn(edit Village) fails Refusal) -> ignorable Boo
   true
 }
 
-// Another tab can work while a form or a question is open. `seen` is what `look` gave when it
-// opened, and the change is refused unless that's still so.
+// Another tab can work while a form or a question is open. The change is refused unless this is
+// still the village that it was opened on, and `look` gives what it did then.
 pub fn change_as_seen<T: Equal + Copy>(
-  seen: T,
+  opened: Village,
   look: pure fn(Village) -> T,
   make_change: pure fn(edit Village) fails Refusal,
 ) -> ignorable Bool {
   change(it => {
-    is_as_seen = look(it) == seen
+    is_as_seen = it.is_same_as(opened) and look(it) == look(opened)
 
     // The change's own refusal comes first, since it says more.
     make_change(edit it)
@@ -63,9 +64,12 @@ pub fn change_as_seen<T: Equal + Copy>(
   })
 }
 
-pub fn replace_village(other: Village) {
-  change(it => it = other)
+// She was warned of losing the village as it was opened, so any change since then refuses this.
+pub fn replace_village(opened: Village, take other: Village) -> ignorable Bool {
+  other.set_stamp(page.uuid())
+  if not change_as_seen(opened, it => copy it, it => it = copy other) { return false }
   @chosen_year = 0
+  true
 }
 
 pub fn set_season(plot: PlotId, year: Year, season: Season) {
@@ -75,24 +79,25 @@ pub fn set_season(plot: PlotId, year: Year, season: Season) {
 }
 
 pub fn set_season_as_seen<T: Equal + Copy>(
-  seen: T,
+  opened: Village,
   look: pure fn(Village) -> T,
   plot: PlotId,
   year: Year,
   season: Season,
 ) -> Bool {
   before = copy @reviews
-  is_saved = change_as_seen(seen, look, it => it.set_season(plot, year, season))
+  is_saved = change_as_seen(opened, look, it => it.set_season(plot, year, season))
   warn_of_later_years(year, before)
   is_saved
 }
 
-pub fn agree(changes: [Change]) -> ignorable Bool {
+pub fn agree(opened: Village, changes: [Change]) -> ignorable Bool {
   claim never uses Village.set_season except [exchange.agree, example.village]
   claim never uses exchange.outcome except [exchange.agree]
   claim if result { exchange.agree(_, changes) returned _ }
 
-  change(it => exchange.agree(edit it, changes))
+  // Its own check says whether the changes still fit the plan.
+  change_as_seen(opened, _ => true, it => exchange.agree(edit it, changes))
 }
 
 // A change can spoil a year that isn't on the screen, so she's told when it has.

@@ -25,6 +25,8 @@ pub type Village {
   pub readonly end: Year,
   record_begins: Int,
   next_id: Int,
+  // It's made anew whenever a village takes another's place, and no edit changes it.
+  stamp: Text? = none,
 }
   claim @start < @end <= @start + max_planned_years and 0 <= @record_begins <= 9999
   // Each plot has exactly one use each year.
@@ -195,6 +197,18 @@ pub fn Village.rename(edit self, name: Str) {
   claim identical(self, Village { ..old self, name })
 
   @name = name
+}
+
+pub fn Village.set_stamp(edit self, stamp: Str) {
+  claim identical(self, Village { ..old self, stamp: Text(stamp) })
+
+  @stamp = Text(stamp)
+}
+
+// Whether it's the same village, however it has been edited. One that an older page saved has no
+// stamp, so the name has to match too.
+pub fn Village.is_same_as(self, other: Village) -> Bool {
+  @stamp == other.stamp and @name == other.name
 }
 
 pub fn Village.set_rules(edit self, rules: Rules) {

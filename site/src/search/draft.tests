@@ -567,7 +567,9 @@ test "a crop that's sown anyway is all shared before a plot that's sown for lend
   var village = Village("Test", 2030, 1)
   village.set_rules(Rules { least_pasture: 0 })
   ids = ["Landless", "First", "Second"].map(name => add_household(edit village, name, 100))
-  for (at, area, row) in [(1, 100, "S"), (1, 400, ""), (2, 130, "")] { _ = add_plot(edit village, ids[at], area, row) }
+  for (at, area, row) in [(1, 100, "S"), (1, 400, ""), (2, 130, "")] {
+    _ = add_plot(edit village, ids[at], area, row)
+  }
 
   planned = drafted(village).trial.village
   expect planned.plots.values().map(plot => loans.portion(plot, village.start, ids[0]))

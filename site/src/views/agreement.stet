@@ -2,7 +2,6 @@
 import ../desk
 import ../entries { Hectares }
 import ../rules/land { Rules }
-import ../rules/village { Village }
 import ../words
 import ./forms { AreaField, FormDialog }
 
@@ -39,10 +38,8 @@ pub view Agreement() {
   </section>
 }
 
-fn seen_in(village: Village) -> (Text, Rules) { (village.name, village.rules) }
-
 view RulesForm(on.close) {
-  var seen = seen_in(desk.village)
+  var opened = desk.village
   var name = desk.village.name
   var rest_years = desk.village.rules.rest_years
   var grazing_is_rest = desk.village.rules.grazing_is_rest
@@ -66,10 +63,14 @@ view RulesForm(on.close) {
       return
     }
 
-    is_saved = desk.change_as_seen(@seen, seen_in, it => {
-      it.rename(village_name)
-      it.set_rules(rules)
-    })
+    is_saved = desk.change_as_seen(
+      @opened,
+      it => it.rules,
+      it => {
+        it.rename(village_name)
+        it.set_rules(rules)
+      },
+    )
 
     if is_saved { on.close() }
   }

@@ -6,6 +6,7 @@ import ../notices
 import ../proposals
 import ../rules/exchange { Change }
 import ../rules/review { Review }
+import ../rules/village { Village }
 import ../search/draft { Draft }
 
 // The page is drawn this often while a draft is being made.
@@ -27,6 +28,7 @@ pub view DraftButton() {
 }
 
 view DraftDialog(on.close) {
+  var opened = desk.village
   var finished: Draft? = none
   var concerns_left = 0
 
@@ -48,7 +50,7 @@ view DraftDialog(on.close) {
   <dialog.Dialog class="draft" aria-label="A draft for the assembly" on.close={on.close()}>
     <h2>"A draft for the assembly"</h2>
     if @finished is some(done) {
-      <Outcome done={done} on.close={on.close()}/>
+      <Outcome opened={@opened} done={done} on.close={on.close()}/>
     } else {
       <p role="status" aria-busy="true">
         "Trying exchanges, with {@concerns_left.with_noun("concern", "concerns")} left…"
@@ -58,7 +60,7 @@ view DraftDialog(on.close) {
   </dialog.Dialog>
 }
 
-view Outcome(done: Draft, on.close) {
+view Outcome(opened: Village, done: Draft, on.close) {
   live changes = done.changes()
   live reviews = done.reviews()
   live before = count_concerns(review.review_plan(done.original))
@@ -80,7 +82,7 @@ view Outcome(done: Draft, on.close) {
     </ol>
     <footer>
       <button on.click={on.close()}>"Keep my plan"</button>
-      <button class="primary" on.click={if desk.agree(@changes) { on.close() }}>
+      <button class="primary" on.click={if desk.agree(opened, @changes) { on.close() }}>
         "Use this draft"
       </button>
     </footer>

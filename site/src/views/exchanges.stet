@@ -59,7 +59,7 @@ view Offer(proposal: Proposal) {
     <button
       class="small"
       aria-label="Agree: {proposal.steps.join("; ")}"
-      on.click={if event.click_count < 2 { desk.agree(proposal.changes) }}
+      on.click={if event.click_count < 2 { desk.agree(desk.village, proposal.changes) }}
     >
       "Agree"
     </button>

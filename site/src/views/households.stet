@@ -73,9 +73,9 @@ pub view Households() {
 
 fn find(village: Village, id: HouseholdId?) -> Household? { village.households.get(try id) }
 
-fn store(id: HouseholdId?, seen: Household?, household: Household) -> Bool {
+fn store(id: HouseholdId?, opened: Village, household: Household) -> Bool {
   desk.change_as_seen(
-    seen,
+    opened,
     it => find(it, id),
     it => {
       if id is some(known) {
@@ -88,9 +88,9 @@ fn store(id: HouseholdId?, seen: Household?, household: Household) -> Bool {
 }
 
 view HouseholdForm(id: HouseholdId?, on.close) {
-  var seen = find(desk.village, id)
-  var name: Text = @seen?.name else ""
-  var share: Hectares? = @seen.map(household => entries.hectares(household.share))
+  var opened = desk.village
+  var name: Text = find(@opened, id)?.name else ""
+  var share: Hectares? = find(@opened, id).map(household => entries.hectares(household.share))
   var mistake: Text? = none
 
   fn save() {
@@ -105,11 +105,11 @@ view HouseholdForm(id: HouseholdId?, on.close) {
       return
     }
 
-    if store(id, @seen, household) { on.close() }
+    if store(id, @opened, household) { on.close() }
   }
 
   fn remove(known: HouseholdId) {
-    if desk.change_as_seen(@seen, it => find(it, known), it => it.remove_household(known)) {
+    if desk.change_as_seen(@opened, it => find(it, known), it => it.remove_household(known)) {
       on.close()
     }
   }

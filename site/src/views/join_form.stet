@@ -9,18 +9,11 @@ import ./forms { FormDialog }
 
 data Strip { name: Text, owner: HouseholdId, owner_name: Text, area: Int, seasons: List<Season> }
 
-// All that the form's account of a join depends on. The names tell this village from another.
-data Seen {
-  village_name: Text,
-  first_year: Int,
-  rest_years: Int,
-  grazing_is_rest: Bool,
-  strips: List<Strip>,
-}
+// All that the form's account of a join depends on.
+data Seen { first_year: Int, rest_years: Int, grazing_is_rest: Bool, strips: List<Strip> }
 
 fn seen_in(village: Village, ids: [PlotId]) -> Seen {
   Seen {
-    village_name: village.name,
     first_year: village.calendar(village.start),
     rest_years: village.rules.rest_years,
     grazing_is_rest: village.rules.grazing_is_rest,
@@ -38,11 +31,7 @@ fn seen_in(village: Village, ids: [PlotId]) -> Seen {
 }
 
 fn store(opened: Village, kept: PlotId, other: PlotId) -> Bool {
-  desk.change_as_seen(
-    seen_in(opened, [kept, other]),
-    it => seen_in(it, [kept, other]),
-    it => it.join_plots(kept, other),
-  )
+  desk.change_as_seen(opened, it => seen_in(it, [kept, other]), it => it.join_plots(kept, other))
 }
 
 pub view JoinForm(on.close) {

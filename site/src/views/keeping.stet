@@ -33,10 +33,10 @@ action read_file(file: File) {
 task ask_to_open {
   run while @offered is not none
 
-  opened = copy (@offered else return)
-  detail = "It takes the place of {desk.village.name} in this browser."
-  if await dialog.confirm("Open {opened.name}?", detail: detail, accept: "Open") {
-    desk.replace_village(opened)
+  (opened, other) = (copy desk.village, copy (@offered else return))
+  detail = "It takes the place of {opened.name} in this browser."
+  if await dialog.confirm("Open {other.name}?", detail: detail, accept: "Open") {
+    desk.replace_village(opened, other)
   }
 
   @offered = none
@@ -70,6 +70,7 @@ pub view NewVillageButton(label: Str) {
 }
 
 view NewVillageForm(on.close) {
+  var opened = desk.village
   var name = ""
   var first_year: Int? = desk.this_year
   var mistake: Text? = none
@@ -84,8 +85,8 @@ view NewVillageForm(on.close) {
       return
     }
 
+    if not desk.replace_village(@opened, fresh) { return }
     on.close()
-    desk.replace_village(fresh)
     router.push("?screen=village")
   }
 
@@ -93,7 +94,7 @@ view NewVillageForm(on.close) {
     <label>"Name" <input autofocus value={edit @name}/></label>
     <label>"First year to plan" <input inputmode="numeric" value={edit @first_year}/></label>
     <p class="muted">
-      "This takes the place of {desk.village.name}. To keep that, cancel and download a copy from the Village screen."
+      "This takes the place of {@opened.name}. To keep that, cancel and download a copy from the Village screen."
     </p>
   </FormDialog>
 }

@@ -11,10 +11,8 @@ import ./forms { AreaField, FormDialog }
 
 data Borrower { id: HouseholdId, name: Text, area: Int }
 
-// The crop that the form would replace, and those that it can go to. The names tell this village
-// from another.
+// The crop that the form would replace, and those that it can go to.
 data Seen {
-  village_name: Text,
   calendar_year: Int,
   name: Text,
   owner: Text,
@@ -37,7 +35,6 @@ fn seen_in(village: Village, id: PlotId, year: Year) -> Seen? {
   others =
     village.households.keys().filter(other => other != plot.owner).sorted_by(other => Int(other))
   Seen {
-    village_name: village.name,
     calendar_year: village.calendar(year),
     name: plot.name,
     owner: village.household(plot.owner).name,
@@ -51,9 +48,8 @@ fn seen_in(village: Village, id: PlotId, year: Year) -> Seen? {
   }
 }
 
-fn store(id: PlotId, year: Year, seen: Seen, parts: [Part]) -> Bool {
-  season = loans.season_of(parts, seen.area)
-  desk.set_season_as_seen(some(copy seen), it => seen_in(it, id, year), id, year, season)
+fn store(id: PlotId, year: Year, opened: Village, season: land.Season) -> Bool {
+  desk.set_season_as_seen(opened, it => seen_in(it, id, year), id, year, season)
 }
 
 pub view PartsDialog() {
@@ -63,6 +59,7 @@ pub view PartsDialog() {
 }
 
 view PartsForm(id: PlotId, year: Year, seen: Seen, on.close) {
+  var opened = desk.village
   var areas: List<Hectares?> =
     seen.borrowers.map(it => if it.area > 0 { entries.hectares(it.area) } else { none })
   var mistake: Text? = none
@@ -82,7 +79,7 @@ view PartsForm(id: PlotId, year: Year, seen: Seen, on.close) {
       return
     }
 
-    if store(id, year, seen, parts) { on.close() }
+    if store(id, year, @opened, loans.season_of(parts, seen.area)) { on.close() }
   }
 
   <FormDialog

@@ -58,9 +58,9 @@ fn other_plots(id: PlotId?) -> List<Neighbor> {
   named(desk.village, desk.village.plots.keys().filter(other => other != id))
 }
 
-fn store(id: PlotId?, seen: Seen, entry: Entry) -> Bool {
+fn store(id: PlotId?, opened: Village, entry: Entry) -> Bool {
   desk.change_as_seen(
-    seen,
+    opened,
     it => seen_in(it, id),
     it => {
       // Another tab may have removed or renamed a neighbor since she picked it.
@@ -80,7 +80,8 @@ fn store(id: PlotId?, seen: Seen, entry: Entry) -> Bool {
 }
 
 pub view PlotForm(id: PlotId?, on.close) {
-  var seen = seen_in(desk.village, id)
+  var opened = desk.village
+  live seen = seen_in(@opened, id)
   var name: Text = @seen.entry?.name else ""
   var owner: Int? = @seen.entry.map(entry => Int(entry.owner))
   var area: Hectares? = @seen.entry.map(entry => entries.hectares(entry.area))
@@ -103,11 +104,11 @@ pub view PlotForm(id: PlotId?, on.close) {
       return
     }
 
-    if store(id, @seen, entry) { on.close() }
+    if store(id, @opened, entry) { on.close() }
   }
 
   fn remove(known: PlotId) {
-    if desk.change_as_seen(@seen, it => seen_in(it, known), it => it.remove_plot(known)) {
+    if desk.change_as_seen(@opened, it => seen_in(it, known), it => it.remove_plot(known)) {
       on.close()
     }
   }

@@ -4,22 +4,25 @@ import widgets/menus
 import ../desk
 import ../plots
 import ../rules/land { PlotId, Season, Use, Year }
+import ../rules/village { Village }
 import ../words
 import ./parts_form
 
-data Target { plot: PlotId, year: Year, anchor: Anchor }
+data Target { opened: Village, plot: PlotId, year: Year, anchor: Anchor }
 
 var target: Target? = none
 
 // `opener` is a CSS selector for the element that the menu appears beside.
 pub fn open(plot: PlotId, year: Year, opener: Str) {
-  @target = Target { plot, year, anchor: :element(opener) }
+  @target = Target { opened: desk.village, plot, year, anchor: :element(opener) }
 }
 
 pub view PlotMenu() {
   chosen = @target else return
 
-  // Another tab may have removed the plot or the year since the menu was opened.
+  // Another tab may have replaced the village, or removed the plot or the year, since the menu was
+  // opened.
+  if not desk.village.is_same_as(chosen.opened) { return }
   if not desk.village.plots.has(chosen.plot) or not desk.village.is_planned(chosen.year) { return }
   <menus.ContextMenu
     anchor={chosen.anchor}

@@ -8,32 +8,27 @@ fn first_year() -> Int { desk.village.calendar(desk.village.start) }
 
 fn last_year() -> Int { desk.village.calendar(desk.village.end - 1) }
 
-// The name and the year tell this village from another that's been put in its place.
-fn seen_in(it: Village) -> (Text, Int) { (it.name, it.calendar(it.start)) }
-
 action close_first_year() {
   skip if running
 
-  (closing, seen) = (desk.village.start, seen_in(desk.village))
+  opened = copy desk.village
   is_sure = await dialog.confirm(
     "Close {first_year()}?",
     detail: "Check first that the plan shows what was really sown and grazed. The year then leaves the board, and its crops still count toward each plot's rest.",
     accept: "Close the year",
   )
   if is_sure {
-    desk.change_as_seen(seen, seen_in, it => it.close_year(closing))
+    desk.change_as_seen(opened, it => it.calendar(it.start), it => it.close_year(opened.start))
   }
 }
 
 fn add_year() { desk.change(it => it.add_year()) }
 
-// What she would be dropping. The names tell this village from another that's been put in its
-// place.
-data LastYear { village_name: Text, year: Int, plots: List<(Text, Season)> }
+// What she would be dropping.
+data LastYear { year: Int, plots: List<(Text, Season)> }
 
 fn last_year_of(it: Village) -> LastYear {
   LastYear {
-    village_name: it.name,
     year: it.calendar(it.end - 1),
     plots: it.plots.map((_, plot) => (plot.name, plot.seasons[it.end - 1])),
   }
@@ -42,7 +37,8 @@ fn last_year_of(it: Village) -> LastYear {
 action drop_last_year() {
   skip if running
 
-  seen = last_year_of(desk.village)
+  opened = copy desk.village
+  seen = last_year_of(opened)
   if seen.plots.any(((_, season)) => season != :resting) {
     is_sure = await dialog.confirm(
       "Drop {seen.year}?",
@@ -53,7 +49,7 @@ action drop_last_year() {
     if not is_sure { return }
   }
 
-  desk.change_as_seen(seen, last_year_of, it => it.drop_last_year())
+  desk.change_as_seen(opened, last_year_of, it => it.drop_last_year())
 }
 
 pub view Span() {
@@ -71,10 +67,7 @@ pub view Span() {
     </header>
     <div class="row">
       <button on.click={close_first_year()}>"Close {first_year()}…"</button>
-      <button
-        disabled={count == village.max_planned_years}
-        on.click={add_year()}
-      >
+      <button disabled={count == village.max_planned_years} on.click={add_year()}>
         "Add {last_year() + 1}"
       </button>
       // The second half of a double click would drop the year before.
