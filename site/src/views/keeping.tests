@@ -1,5 +1,7 @@
 import test_tabs { BrowserTab, becomes_true, css, open_blank_tab, open_tab, role }
-import ../pages { choose_copy, column, headlines, open_village, open_year, saved, small_village }
+import ../pages {
+  choose_copy, column, drag_to, headlines, open_village, open_year, saved, small_village,
+}
 
 with test_tabs
 
@@ -126,4 +128,37 @@ test "a village isn't replaced if another tab has changed it since she was asked
 
   tab.click(ask_to_replace(tab, is_copy))
   expect saved(tab)?.name == "Salinas"
+}
+
+const warning = css("main > .warning")
+const will_be_lost = "The saved village that couldn't be read will be lost too."
+
+// What the warning's button downloads.
+fn rescued(tab: BrowserTab) -> List<Text> {
+  earlier = tab.downloads().size
+  tab.click("Download what was saved")
+  tab.downloads()[earlier..].map(file => file.text())
+}
+
+test "a village that can't be read outlasts a drag, and is lost only when she's been told" {
+  whole = json.encode(small_village())
+  damaged: Text = whole[..whole.size - 1]
+  tab = open_blank_tab()
+  tab.store(:local, "village", damaged)
+  tab.visit("/")
+  drag_to(tab, "Chullpa", "resting")
+  tab.reload()
+  expect tab.is_visible(warning) and rescued(tab) == [damaged]
+  expect column(tab, "resting").has("Chullpa")
+
+  tab.click("Start your own")
+  expect tab.has_text(css("dialog"), will_be_lost)
+  tab.click("Cancel")
+  expect rescued(tab) == [damaged]
+  tab.click("Start your own")
+  tab.type("Name", "Nueva")
+  tab.click("Save")
+  expect not tab.is_visible(warning)
+  tab.reload()
+  expect not tab.is_visible(warning) and saved(tab)?.name == "Nueva"
 }
