@@ -1,4 +1,4 @@
-import test_tabs { BrowserTab, becomes_true, css, open_blank_tab, open_tab, role }
+import test_tabs { BrowserTab, becomes_true, css, open_blank_tab, open_tab, role, wait }
 import ../pages {
   choose_copy, column, drag_to, headlines, open_village, open_year, saved, small_village,
 }
@@ -161,4 +161,62 @@ test "a village that can't be read outlasts a drag, and is lost only when she's 
   expect not tab.is_visible(warning)
   tab.reload()
   expect not tab.is_visible(warning) and saved(tab)?.name == "Nueva"
+}
+
+// Text that can't be read may be saved at any time, even while this tab is frozen or is asking her.
+type Step =
+  | damage(is_heard: Bool)
+  | change
+  | undo
+  | redo
+  | reload
+  | fill_storage(Bool)
+  | replace(is_copy: Bool, is_damaged_meanwhile: Bool)
+
+type Steps = List<Step> where it.size <= 8
+
+fn click_if_enabled(tab: BrowserTab, button: Str) {
+  if tab.is_enabled(button) { tab.click(button) }
+}
+
+test "whatever she does, text that can't be read is kept until she's told that it will be lost" (
+  steps: Steps,
+) {
+  set_time_limit(2m)
+  tab = open_village(small_village())
+  tab.click("Village")
+  var kept = List<Text>()
+  for at, step in steps {
+    damaged = " \{\"name\": \"Queñua {at}\"\n"
+    match step {
+      :damage(is_heard) => if saved(tab) is not none {
+        tab.store(:local, "village", damaged, is_heard: is_heard)
+        kept.push(damaged)
+      }
+      :change => tab.click(css(".span button:nth-child(2)"))
+      :undo => click_if_enabled(tab, "Undo")
+      :redo => click_if_enabled(tab, "Redo")
+      :reload => tab.reload()
+      :fill_storage(is_full) => tab.set_storage_full(is_full)
+      :replace(is_copy, is_damaged_meanwhile) => {
+        finish = ask_to_replace(tab, is_copy)
+        is_told = tab.has_text(css("dialog"), will_be_lost)
+        if is_damaged_meanwhile and kept.is_empty() {
+          tab.store(:local, "village", damaged, is_heard: false)
+          kept.push(damaged)
+        }
+
+        before = tab.stored(:local, "village")
+        tab.click(finish)
+        if tab.stored(:local, "village") != before and is_told { kept.clear() }
+        if tab.count(css("dialog[open]")) > 0 { tab.click("Cancel") }
+      }
+    }
+
+    wait(10s)
+  }
+
+  tab.reload()
+  expect tab.is_visible(warning) == (not kept.is_empty())
+  if not kept.is_empty() { expect Set.of(rescued(tab)) == Set.of(kept) }
 }
