@@ -14,6 +14,10 @@ whose pages are experimental, and it has only been tried in Chromium.
 A first visit shows a made-up village. **Start your own** replaces it. A replaced village isn't kept,
 since she's warned first. The example is known by its name, Tunupa Pampa.
 
+If the saved village **can't be read**, the example takes its place, under a warning that lets her
+download what was saved, unchanged. That stays until she starts a new village or opens a copy, and
+both say first that it will be lost. If the browser has no room to keep it, nothing is saved.
+
 - **Village** is where the secretary enters households and their shares, plots and their neighbors,
   and the assembly's rules. She can also join two plots, arrange the map, close a year that's over,
   and download or open a copy. The village is otherwise saved only in this browser.
@@ -250,6 +254,7 @@ The compiler also checks all of the page's controls for this:
   beside it.
 - That the forms pass on what was typed, and never overwrite another tab's work.
 - That no form or question changes a village other than the one that it was opened on.
+- That no saved village is lost without a warning, even one that can't be read.
 - That a plot is saved with just the neighbors that she entered, or she's told why not.
 - What the form for joining says beforehand, and what "Lend part…" says is lacking or too soon.
 - That Drop asks before it discards a crop or grazing, and that a printout fits a landscape A4 sheet

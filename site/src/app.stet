@@ -9,7 +9,7 @@ import ./desk
 import ./example
 import ./rules/village { Village }
 import ./views/board
-import ./views/keeping { NewVillageButton }
+import ./views/keeping { NewVillageButton, UnreadableWarning }
 import ./views/layout_map
 import ./views/overview { Overview }
 import ./views/parts_form { PartsDialog }
@@ -22,7 +22,7 @@ import ./views/year_map
 // A suggestion or a draft reaches the saved village only by way of `desk.agree`, which checks it.
 // The other ways in are her own: a drag, a plot's menu, its form for parts, the Village screen, and
 // Undo.
-claim never uses Storage.set except [desk.change, desk.undo, desk.redo]
+claim never uses Storage.set except [desk.change, desk.undo, desk.redo, desk.forget_unreadable]
 
 // Only what's done at once may skip the check that it's still the village that she was asked about.
 claim never uses desk.change except [
@@ -39,6 +39,7 @@ claim never uses desk.change_as_seen except [
   Register,
 ]
 
+claim never uses desk.forget_unreadable except [desk.replace_village]
 claim never uses desk.set_season except [board.drop, plot_menu.Choices]
 claim never uses desk.set_season_as_seen except [parts_form.store]
 claim never uses desk.replace_village except [keeping.ask_to_open, keeping.NewVillageForm]
@@ -89,11 +90,7 @@ view Page() {
       <Tools/>
     </header>
     <main>
-      if desk.is_unreadable {
-        <p class="alert warning" role="alert">
-          "The village that was saved in this browser couldn't be read, so this is the example. If you have a copy, open it from the Village screen."
-        </p>
-      }
+      if desk.has_unreadable { <UnreadableWarning/> }
       match @screen {
         :plan => <Plan/>
         :years => <Overview/>

@@ -100,3 +100,24 @@ test "a plot's menu closes when another tab replaces the village" {
   open_lookalike_in_another_tab()
   expect not tab.is_visible(role(:menuitemradio, "Graze"))
 }
+
+test "Undo doesn't bring back a village over another tab's, even if this tab hasn't heard" {
+  tab = open_village(llica())
+  tab.click("Village")
+  tab.click("Add 2029")
+  tab.store(:local, "village", json.encode(lookalike()), is_heard: false)
+  tab.click("Undo")
+  expect saved(tab) == lookalike()
+}
+
+test "changes that find no room are kept on the screen, and saved once there's room" {
+  tab = open_village(llica())
+  tab.click("Village")
+  tab.set_storage_full(true)
+  for year in [2029, 2030] { tab.click("Add {year}") }
+
+  tab.set_storage_full(false)
+  tab.click("Add 2031")
+  tab.reload()
+  expect tab.is_visible("Planned from 2027 to 2031")
+}

@@ -42,3 +42,6 @@ main {
 }
 
 .menu-title { margin: 0; padding: 0.3rem 0.6rem; font: 700 0.95rem var(--font-heading) }
+
+.unreadable { display: flex; flex-wrap: wrap; align-items: center; gap: 0.5rem 1rem; margin-bottom: 0.9rem }
+.unreadable p { flex: 1 1 20rem; margin: 0 }

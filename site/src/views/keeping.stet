@@ -1,4 +1,4 @@
-// Starting a new village, and keeping a copy of one in a file.
+// Starting a new village, and keeping a copy of one in a file, even one that can't be read.
 import browser
 import icons { Icon }
 import json
@@ -17,6 +17,23 @@ fn download() {
   Files.download(File([json.encode(desk.village)], "{desk.village.name}.json"))
 }
 
+const unreadable_is_lost = "The saved village that couldn't be read will be lost too."
+
+fn download_unreadable() {
+  for text in desk.unreadable_texts() { Files.download(File([text], "Unreadable village.json")) }
+}
+
+pub view UnreadableWarning() {
+  <div class="alert warning unreadable" role="alert">
+    <p>
+      "The village that was saved in this browser couldn't be read, so the example has taken its place. What was saved is kept until you start a new village, or open a copy from the Village screen."
+    </p>
+    <button on.click={download_unreadable()}>
+      <Icon name={icons.download}/>"Download what was saved"
+    </button>
+  </div>
+}
+
 // The village in a file that's been read, until she says whether to open it.
 var offered: Village? = none
 
@@ -33,10 +50,11 @@ action read_file(file: File) {
 task ask_to_open {
   run while @offered is not none
 
-  (opened, other) = (copy desk.village, copy (@offered else return))
-  detail = "It takes the place of {opened.name} in this browser."
+  (loss, other) = (copy desk.at_stake, copy (@offered else return))
+  var detail = "It takes the place of {loss.village.name} in this browser."
+  if loss.has_unreadable { detail.add(" {unreadable_is_lost}") }
   if await dialog.confirm("Open {other.name}?", detail: detail, accept: "Open") {
-    desk.replace_village(opened, other)
+    desk.replace_village(loss, other)
   }
 
   @offered = none
@@ -70,7 +88,7 @@ pub view NewVillageButton(label: Str) {
 }
 
 view NewVillageForm(on.close) {
-  var opened = desk.village
+  var loss = desk.at_stake
   var name = ""
   var first_year: Int? = desk.this_year
   var mistake: Text? = none
@@ -85,7 +103,7 @@ view NewVillageForm(on.close) {
       return
     }
 
-    if not desk.replace_village(@opened, fresh) { return }
+    if not desk.replace_village(@loss, fresh) { return }
     on.close()
     router.push("?screen=village")
   }
@@ -94,7 +112,8 @@ view NewVillageForm(on.close) {
     <label>"Name" <input autofocus value={edit @name}/></label>
     <label>"First year to plan" <input inputmode="numeric" value={edit @first_year}/></label>
     <p class="muted">
-      "This takes the place of {@opened.name}. To keep that, cancel and download a copy from the Village screen."
+      "This takes the place of {@loss.village.name}. To keep that, cancel and download a copy from the Village screen."
     </p>
+    if @loss.has_unreadable { <p class="alert warning">{unreadable_is_lost}</p> }
   </FormDialog>
 }

@@ -131,6 +131,7 @@ test "a village isn't replaced if another tab has changed it since she was asked
 }
 
 const warning = css("main > .warning")
+const add_a_year = css(".span button:nth-child(2)")
 const will_be_lost = "The saved village that couldn't be read will be lost too."
 
 // What the warning's button downloads.
@@ -163,6 +164,27 @@ test "a village that can't be read outlasts a drag, and is lost only when she's 
   expect not tab.is_visible(warning) and saved(tab)?.name == "Nueva"
 }
 
+test "a new village isn't saved over text that can't be read, if that came after she was asked" {
+  tab = open_tab("/?screen=village")
+  finish = ask_to_replace(tab, each(false, true))
+  tab.store(:local, "village", "not a village", is_heard: each(false, true))
+  tab.click(finish)
+  expect tab.stored(:local, "village") == "not a village"
+}
+
+test "the example can't be changed while there's no room to keep what couldn't be read" {
+  tab = open_blank_tab()
+  tab.store(:local, "village", "not a village")
+  tab.visit("/?screen=village")
+  tab.set_storage_full(true)
+  tab.click(add_a_year)
+  expect tab.has_text(css("body"), "There's no room to keep") and tab.is_disabled("Undo")
+  tab.set_storage_full(false)
+  tab.click(add_a_year)
+  tab.reload()
+  expect saved(tab) is not none and rescued(tab) == ["not a village"]
+}
+
 // Text that can't be read may be saved at any time, even while this tab is frozen or is asking her.
 type Step =
   | damage(is_heard: Bool)
@@ -193,7 +215,7 @@ test "whatever she does, text that can't be read is kept until she's told that i
         tab.store(:local, "village", damaged, is_heard: is_heard)
         kept.push(damaged)
       }
-      :change => tab.click(css(".span button:nth-child(2)"))
+      :change => tab.click(add_a_year)
       :undo => click_if_enabled(tab, "Undo")
       :redo => click_if_enabled(tab, "Redo")
       :reload => tab.reload()
