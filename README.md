@@ -235,7 +235,8 @@ The compiler also checks all of the page's controls for this:
 - That a new village's draft gives a harvest every year to each household whose own plots, sown in
   turn, could, and its share if those plots are each that large. It's compared with every way of
   sowing them, over generated villages. So is the harvest every year around crops and grazing that
-  are already planned, for plans of up to eight years.
+  are already planned, for plans of up to eight years. Plans of twenty are tried with a rotation
+  that's known to fit.
 - That a draft feeds one landless household in as many years as one lender's spare plots could. With
   several of either, it may miss a better way to share them.
 - How a draft divides a spare crop, whose turn breaks a tie and which owner lends first. That's
@@ -275,7 +276,7 @@ browser, on a busy machine.
 | search/ | Finding exchanges and drafts, and sharing out a year's crops |
 | map/ | The fields' outlines, and the drawings |
 | views/ | The screens and forms |
-| desk.stet | What's saved, and Undo |
+| desk.stet | What's saved, even if it can't be read, and Undo |
 | notices.stet, proposals.stet, plots.stet, words.stet | The page's sentences |
 
 The board, the tables, zooming, undo, dialogs, menus, tabs, toasts, tooltips, shortcuts and the
