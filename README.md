@@ -265,7 +265,7 @@ The compiler also checks all of the page's controls for this:
 In a village of 120 plots, 30 households and 10 years, a move took about a quarter of a second, and
 a draft from nothing a few seconds. The largest that was tried has 144 plots, 20 years and too little
 land for the shares. Drafting it and opening All years took about a minute and a half in a test's
-browser, on a busy machine.
+browser, on a busy machine. Looking for rotations added up to two seconds to drafts of that size.
 
 ## The code
 

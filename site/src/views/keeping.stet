@@ -28,7 +28,7 @@ pub view UnreadableWarning() {
     <p>
       "The village that was saved in this browser couldn't be read, so the example has taken its place. What was saved is kept until you start a new village, or open a copy from the Village screen."
     </p>
-    <button on.click={download_unreadable()}>
+    <button class="screen-only" on.click={download_unreadable()}>
       <Icon name={icons.download}/>"Download what was saved"
     </button>
   </div>
