@@ -124,8 +124,8 @@ stretches. Whatever concerns that leaves are still listed.
   household with the smallest fraction of its share. Loans already planned aren't reduced to even
   things out, even if a borrower doesn't need one. A single exchange can still offer that. It also
   offers the last of a spare crop to each short household, even while another has nothing.
-- A draft may rest or graze a plot that she has lent, for the land's sake, but not if its owner is
-  short and could sow it. It never reduces a **planned loan** on a plot that it leaves sown.
+- A draft may rest or graze a plot that she has lent, for the land's sake, but not for its owner to
+  sow it again. It never reduces a **planned loan** on a plot that it leaves sown.
 - **Turns** only break those ties. First is the household that has gone longest without a crop,
   counting those before the plan, closed years and the draft's own earlier years. A past crop counts
   even if it was sown too soon. None on record is longest, and then it goes by the order of entry.
