@@ -46,3 +46,11 @@ test "a large village is drafted until every household has its share" {
   tab.click("All years")
   expect tab.count(css(".tile.harvest")) == 300 and tab.count(css(".tile.alarm")) == 0
 }
+
+test "a draft of the example leaves just two bare stretches" {
+  tab = open_tab("/")
+  tab.click("Draft all years")
+  expect tab.is_visible("With 7 changes, the plan goes from 9 concerns to 2.")
+  expect tab.texts(css(".draft-years .left"))
+    == List<Text>.filled(2, "Still to settle: 3.8 ha lie bare to the wind")
+}

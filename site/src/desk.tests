@@ -121,3 +121,21 @@ test "changes that find no room are kept on the screen, and saved once there's r
   tab.reload()
   expect tab.is_visible("Planned from 2027 to 2031")
 }
+
+test "Undo brings back a village that she replaced, and her next change is made to that one" {
+  tab = open_village(pages.small_village())
+  tab.click("Village")
+  tab.click("Start a new village")
+  tab.type("Name", "Nueva")
+  tab.click("Save")
+  tab.click("Undo")
+  expect tab.stored(:local, "village") == json.encode(pages.small_village())
+    and tab.is_enabled("Redo")
+  tab.click("Add a household")
+  tab.type("Name", "Apaza")
+  tab.type("Agreed share, in hectares", "1")
+  tab.click("Save")
+  var expected = pages.small_village()
+  _ = add_household(edit expected, "Apaza", 100)
+  expect saved(tab) == expected and tab.is_disabled("Redo")
+}

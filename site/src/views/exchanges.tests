@@ -1,9 +1,10 @@
 import test_tabs { BrowserTab, css, wait }
 import ../pages {
-  column, headlines, new_village, open_village, open_year, small_village, uneven_holdings,
+  Holding, column, headlines, new_village, open_village, open_year, short_plan, small_village,
+  uneven_holdings,
 }
 import ../rules/helpers { add_household }
-import ../rules/land { PositiveArea, Rules, Spot }
+import ../rules/land { Household, PositiveArea, Rules, Spot }
 import ../rules/village { Village }
 
 with test_tabs
@@ -147,4 +148,77 @@ test "each short household is offered what it lacks, and then what's left to spa
   tab.click("Agree: Mamani lends 0.5 ha of Cerro to Choque")
   expect pages.harvests_by_name(tab) == ["Apaza 1 ha", "Choque 0.5 ha", "Mamani 1 ha"]
   expect headlines(tab) == ["Choque is 0.5 ha short"] and tab.count(css(".offer")) == 0
+}
+
+// Only 2027 is planned. Mamani holds plots of these areas, which are named in order.
+fn mamanis_plots(households: [Str], areas: [PositiveArea]) -> Village {
+  names = ["Alto", "Bajo", "Cerro", "Duna"]
+  short_plan(1, households, List.filled_by(areas.size, at => Holding {
+    name: names[at],
+    owner: "Mamani",
+    area: areas[at],
+  }))
+}
+
+fn steps_of_offer(tab: BrowserTab, number: Int) -> List<Text> {
+  tab.texts(css(".concern:first-of-type .offer:nth-of-type({number}) .steps li"))
+}
+
+fn steps_of_draft(tab: BrowserTab) -> List<Text> {
+  tab.click("Draft all years")
+  tab.texts(css(".draft-years .step"))
+}
+
+test "the smallest plot that's enough is sown first" {
+  tab = open_village(mamanis_plots(["Mamani"], [300, 120, 80]))
+  expect steps_of_offer(tab, 1) == ["Sow Bajo"] and steps_of_offer(tab, 2) == ["Sow Alto"]
+  expect steps_of_draft(tab) == ["Sow Bajo"]
+}
+
+test "the largest plot is sown first if none is enough" {
+  tab = open_village(mamanis_plots(["Mamani"], [30, 60, 50]))
+  expect steps_of_offer(tab, 1) == ["Sow Bajo", "Sow Cerro"]
+  expect steps_of_draft(tab) == ["Sow Bajo", "Sow Cerro"]
+}
+
+// Apaza has a share of 0.5 ha, and no land.
+fn with_a_small_borrower(areas: [PositiveArea]) -> Village {
+  var village = mamanis_plots(["Apaza", "Mamani"], areas)
+  village.change_household(village.households.keys()[0], Household { name: "Apaza", share: 50 })
+  village
+}
+
+test "a loan is from the smallest crop that's enough" {
+  var village = with_a_small_borrower([300, 70, 30])
+  for id in village.plots.keys() { village.set_season(id, village.start, :sown) }
+
+  tab = open_village(village)
+  expect steps_of_offer(tab, 1) == ["Mamani lends 0.5 ha of Bajo to Apaza"]
+  expect steps_of_draft(tab) == ["Mamani lends 0.5 ha of Bajo to Apaza"]
+}
+
+test "the plot that a draft sows for lending is the smallest that's enough" {
+  var village = with_a_small_borrower([300, 70, 30, 100])
+  village.set_season(village.plots.keys()[3], village.start, :sown)
+  expect steps_of_draft(open_village(village))
+    == ["Mamani lends 0.5 ha of Bajo to Apaza, and the whole plot is sown"]
+}
+
+test "a sowing that's too soon is mended by moving the earlier crop to another plot" {
+  var village = mamanis_plots(["Mamani"], [100, 100])
+  for _ in 0..2 { village.add_year() }
+
+  for offset in 0..2 {
+    village.set_season(village.plots.keys()[0], village.start + offset, :sown)
+  }
+
+  tab = open_village(village)
+  open_year(tab, 2028)
+  expect headlines(tab)[0] == "Alto is sown too soon"
+  expect steps_of_offer(tab, 1) == ["Rest Alto in 2027", "Sow Bajo in 2027"]
+  expect tab.texts(css(".benefit"))[0] == "Settles this and 1 more."
+  expect steps_of_offer(tab, 2) == ["Rest Alto"]
+  for step in ["Draft all years", "Use this draft", "All years"] { tab.click(step) }
+
+  expect tab.texts(css("button.tile")) == ["Resting", "Sown", "Resting", "Sown", "Resting", "Sown"]
 }

@@ -1,5 +1,5 @@
-import test_tabs { BrowserTab, css }
-import ../pages { headlines, open_village, small_village }
+import test_tabs { BrowserTab, css, open_tab }
+import ../pages { Holding, headlines, open_village, saved, short_plan, small_village }
 import ../rules/helpers { add_household }
 
 with test_tabs
@@ -75,4 +75,50 @@ test "a crop that was lent to a removed household goes back to its owner" {
   tab.click("Remove")
   tab.click("Plan")
   expect tab.texts(css(".harvests span")) == ["1.2 ha, share 1", "1.5 ha, share 0.8"]
+}
+
+fn fill_in_newcomer(tab: BrowserTab, name: Str) {
+  tab.click("Add a household")
+  tab.type("Name", name)
+  tab.type(share_field, "1")
+}
+
+test "a household is added beside another tab's, unless they have the same name" {
+  tab = open_village(short_plan(1, ["Apaza", "Mamani"], []))
+  tab.click("Village")
+  fill_in_newcomer(tab, "Quispe")
+  (other, theirs) = (open_tab("/?screen=village"), each("Choque", "quispe"))
+  fill_in_newcomer(other, theirs)
+  other.click("Save")
+  tab.click("Save")
+  names = saved(tab).map(it => it.households.values().map(household => household.name))
+  if theirs == "Choque" {
+    expect names == ["Apaza", "Mamani", "Choque", "Quispe"]
+  } else {
+    expect names == ["Apaza", "Mamani", "quispe"]
+    expect tab.texts(css("dialog .alert")) == ["There's already a household called quispe."]
+  }
+}
+
+test "a change's own refusal is given before the one over another tab's work" {
+  tab = open_village(
+    short_plan(1, ["Apaza"], [Holding { name: "Alto", owner: "Apaza", area: 100 }])
+  )
+  tab.click("Village")
+  other = open_tab("/?screen=village")
+  for (it, share) in [(tab, "3"), (other, "2")] {
+    it.click("Edit Apaza")
+    it.type(share_field, share)
+  }
+
+  other.click("Save")
+  tab.click("Remove")
+  expect tab.is_visible(
+    "This household still has plots. Give them to another, or remove them, first."
+  )
+  tab.click("Save")
+  expect tab.is_visible(
+    "Another tab has changed this, so nothing was saved. Open it again to see it."
+  )
+  expect cells(other) == ["Apaza", "2 ha", "1", "1 ha"]
 }

@@ -409,6 +409,17 @@ test "Enter on the name of a plot that's a neighbor already adds no other" {
   expect saved_neighbors(tab, "Alto") == ["Pampa"]
 }
 
+test "a neighbor's name is matched whatever its case, but not without its accents" {
+  tab = edit_alto(with_plots(["Alto", "Ñawi", "Nawi"]))
+  (typed, presses_enter, expected) =
+    each(("ñawi", false, "Ñawi"), ("ñawi", true, "Ñawi"), ("Nawi", true, "Nawi"))
+  tab.type(neighbors_field, typed)
+  if presses_enter { tab.press("enter") }
+
+  tab.click("Save")
+  expect saved_neighbors(tab, "Alto") == [expected]
+}
+
 // Each name is part of another, and "Pampa" isn't the first of those in the alphabet.
 table Name     | text: Str {
   pampa        | "Pampa"
