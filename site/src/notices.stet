@@ -12,7 +12,7 @@ pub fn headline(village: Village, concern: Concern) -> Text {
     :short(short) => {
       name = village.household(short.household).name
       if short.harvest == 0 { return "{name} has no harvest" }
-      "{name} is {hectares(short.share - short.harvest)} short"
+      "{name} is {hectares(short.lack())} short"
     }
     :trespass(trespass) => {
       "Llamas on {village.plot(trespass.grazed).name} are beside the crop on {village.plot(trespass.sown).name}"

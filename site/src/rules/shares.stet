@@ -6,6 +6,8 @@ import ./village { Village }
 
 pub data Shortfall { household: HouseholdId, harvest: Int, share: Int }
 
+pub fn Shortfall.lack(self) -> Int { @share - @harvest }
+
 // A crop that's sown too soon isn't counted, so that nobody's share depends on breaking the rest.
 pub spec fn crop_for(household: HouseholdId, plot: Plot, year: Year, rules: Rules) -> Int {
   if year < plot.seasons.size and rest.has_had_its_rest(plot.seasons, year, rules) {

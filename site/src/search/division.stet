@@ -1,12 +1,10 @@
 // Divides a spare crop among the households that are short.
 import ../rules/shares { Shortfall }
 
-pub fn lack(short: Shortfall) -> Int { short.share - short.harvest }
-
 // What each gets, as if every are in turn went to the one with the smallest fraction of its share,
 // and a tie to the one that's earlier in the line. Nobody gets more than it lacks.
 pub fn divide(spare: Size, line: [Shortfall]) -> List<Int> {
-  if spare >= line.sum(lack) { return line.map(lack) }
+  if spare >= line.sum(Shortfall.lack) { return line.map(Shortfall.lack) }
 
   // A crop may be millions of ares, so it first finds the highest level that all can be raised to.
   // With this many levels, the next one would take at most one more are for each household.

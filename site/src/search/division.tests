@@ -29,6 +29,6 @@ test "a crop is divided as if each are went to the smallest fraction of a share"
   spare: u16,
 ) {
   line = line_of(households.map(((harvest, lacking)) => (Int(harvest), Int(harvest) + lacking + 1)))
-  ares = Int(spare) % (line.sum(lack) + 2)
+  ares = Int(spare) % (line.sum(Shortfall.lack) + 2)
   expect divide(ares, line) == are_by_are(ares, line)
 }

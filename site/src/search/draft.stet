@@ -7,7 +7,6 @@ import ../rules/review { Concern, Review, Subject }
 import ../rules/shares { Shortfall }
 import ../rules/village { Village }
 import ./chains
-import ./division
 import ./extra_crops
 import ./own_land
 import ./planned_loans
@@ -227,7 +226,7 @@ fn score(original: Village, uses: Trial, shared: Trial) -> (Int, Int, Int, Int, 
 }
 
 fn lack_in(plan: Trial) -> Int {
-  plan.reviews.sum(it => plan.shortfalls_in(it.year).sum(division.lack))
+  plan.reviews.sum(it => plan.shortfalls_in(it.year).sum(Shortfall.lack))
 }
 
 // Shares out every year's crops, and checks the whole against the plan that the draft began with.

@@ -3,8 +3,9 @@
 import ../rules/account
 import ../rules/exchange { Change }
 import ../rules/land { Year }
+import ../rules/shares { Shortfall }
 import ../rules/village { Village }
-import ./division
+import ./fit { Fit }
 import ./own_land
 import ./sharing
 import ./spare_land
@@ -18,8 +19,8 @@ pub fn next(original: Village, uses: Village, edit shared: Trial, year: Year) ->
   claim identical(shared.village, old shared.village)
 
   line = shared.shortfalls_in(year)
-  neediest = try line.min_by(short => (short.harvest > 0, -division.lack(short)))
-  (lacking, burden_now) = (line.sum(division.lack), shared.burden())
+  neediest = try line.min_by(short => (short.harvest > 0, -short.lack()))
+  (lacking, burden_now) = (line.sum(Shortfall.lack), shared.burden())
   (harvests, outlook) = (sharing.harvests_in(uses, year), spare_land.outlook(uses))
   for owner in sharing.lenders_in_order(account.before(shared.village, year)) {
     if harvests[owner] < uses.household(owner).share { continue }
@@ -27,16 +28,11 @@ pub fn next(original: Village, uses: Village, edit shared: Trial, year: Year) ->
     for id, plot in uses.plots {
       if plot.owner != owner or not own_land.can_sow(plot.seasons, year, uses.rules) { continue }
       if original.plot(id).seasons[year].is_loan() { continue }
-      loan = sharing.lend_more(
-        uses,
-        id,
-        year,
-        neediest.household,
-        min(division.lack(neediest), plot.area),
-      )
+      loan = sharing.lend_more(uses, id, year, neediest.household, min(neediest.lack(), plot.area))
       burden = shared.burden_with(loan)
       if neediest.harvest > 0 and burden >= burden_now { continue }
-      ranked.push(((plot.area < lacking, burden, (plot.area - lacking).abs()), loan))
+      fit = Fit(plot.area, lacking)
+      ranked.push(((fit.is_too_small, burden, fit.gap), loan))
     }
 
     for (_, loan) in ranked.sorted_by(it => it.0) {

@@ -5,6 +5,7 @@ import ../rules/land { HouseholdId, Plot, PlotId, Rules, Season, Year }
 import ../rules/rest
 import ../rules/shares { Shortfall }
 import ../rules/village { Village }
+import ./fit { Fit }
 import ./trial { Trial }
 
 // The best of its own plots for a household that's short to sow. The trial is left as it was.
@@ -38,9 +39,9 @@ pub fn best_sowings(edit trial: Trial, year: Year, short: Shortfall) -> List<Cha
     // A plot that's enough always comes first. Of two that do as well, it's the one that was sown
     // more recently, since the other is also free to be lent in an earlier year.
     plot = trial.village.plot(sowing.plot)
-    spare = plot.area - (short.share - short.harvest)
+    fit = Fit(plot.area, short.lack())
     last_sown = rest.last_sown_before(plot.seasons, year) else -1
-    ranked.push(((spare < 0, burden, -last_sown, spare.abs()), sowing))
+    ranked.push(((fit.is_too_small, burden, -last_sown, fit.gap), sowing))
   }
 
   ranked.sorted_by(it => it.0).map(it => it.1)
@@ -135,10 +136,10 @@ pub fn lack(take plots: Map<PlotId, Plot>, needs: Map<Year, Int>, rules: Rules) 
   lacking
 }
 
-// Of the plots that can be sown, the smallest that's enough, or else the largest.
+// The best fit among the plots that can be sown.
 pub fn best_fit(plots: Map<PlotId, Plot>, year: Year, need: Int, rules: Rules) -> PlotId? {
   plots.keys()
-    .sorted_by(id => (plots[id].area < need, (plots[id].area - need).abs()))
+    .sorted_by(id => Fit(plots[id].area, need))
     .first_where(id => can_sow(plots[id].seasons, year, rules))
 }
 

@@ -7,7 +7,7 @@ import ../rules/review { Concern }
 import ../rules/shares { Shortfall }
 import ../rules/village { Village }
 import ../rules/wind
-import ./division
+import ./fit { Fit }
 import ./sharing
 
 pub fn for_concern(village: Village, year: Year, concern: Concern) -> List<Change> {
@@ -48,7 +48,7 @@ type Source = own_plot | spare_crop | spare_plot | tired_plot | plot_in_use
 fn crops(village: Village, year: Year, short: Shortfall) -> List<Change> {
   harvests = sharing.harvests_in(village, year)
   spare = sharing.spare_in(village, year, harvests)
-  (to, lack) = (short.household, division.lack(short))
+  (to, lack) = (short.household, short.lack())
   var found = List<(Source, Int, Change)>()
   for id, plot in village.plots {
     is_own = plot.owner == to
@@ -110,10 +110,7 @@ fn crops(village: Village, year: Year, short: Shortfall) -> List<Change> {
     }
   }
 
-  // The best fit is the smallest that's enough, or else the largest.
-  found
-    .sorted_by(((source, area, _)) => (Int(source), area < lack, (area - lack).abs()))
-    .map(it => it.2)
+  found.sorted_by(((source, area, _)) => (Int(source), Fit(area, lack))).map(it => it.2)
 }
 
 // Moves as much of a loan as this household lacks over to it.

@@ -7,6 +7,7 @@ import ../rules/rest
 import ../rules/shares { Shortfall }
 import ../rules/village { Village }
 import ./division
+import ./fit { Fit }
 
 pub type Harvests = Map<HouseholdId, Int>
 
@@ -39,7 +40,7 @@ pub fn shared_out(take village: Village, extra: ExtraCrops) -> Village {
 // The loans that give one household what it lacks, or what can be spared if that's less.
 pub fn loans_for(village: Village, year: Year, short: Shortfall) -> List<Change> {
   harvests = harvests_in(village, year)
-  area = min(division.lack(short), spare_in(village, year, harvests).values().sum())
+  area = min(short.lack(), spare_in(village, year, harvests).values().sum())
   if area == 0 { return [] }
   var offers = offers_in(village, year, harvests, account.before(village, year), Set())
   var scratch = copy village
@@ -80,7 +81,7 @@ fn offers_in(
 }
 
 // Takes this area from the offers in turn, and returns the loans that it has made. Each is from
-// the owner's smallest crop that's enough, or else its largest.
+// the owner's crop that fits best.
 fn lend(
   edit village: Village,
   year: Year,
@@ -94,8 +95,8 @@ fn lend(
       wanted = min(left, offer.area)
       crops =
         offer.plots.map(id => (id, kept_of(village, village.plot(id), year))).filter(it => it.1 > 0)
-      (plot, kept) = crops.min_by(it => (it.1 < wanted, (it.1 - wanted).abs()))
-        else panic("an owner spares only its own crops")
+      (plot, kept) =
+        crops.min_by(it => Fit(it.1, wanted)) else panic("an owner spares only its own crops")
       lent = min(wanted, kept)
       loan = lend_more(village, plot, year, to, lent)
       put(edit village, loan)

@@ -89,7 +89,7 @@ pub fn Trial.weight(self, concern: Concern) -> Int {
   rules = @village.rules
   match concern {
     :too_soon(_) => 10_000
-    :short(short) => 2000 + 4000 * (short.share - short.harvest) / short.share
+    :short(short) => 2000 + 4000 * short.lack() / short.share
     :trespass(_) => 700
     :exposed(stretch) => 300 + 300 * (stretch.area - rules.largest_bare_stretch) / @usual_area
     :little_pasture(grazed) => 600 + 600 * (rules.least_pasture - grazed) / @usual_area

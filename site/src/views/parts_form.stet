@@ -116,7 +116,7 @@ view PartsForm(id: PlotId, year: Year, seen: Seen, on.close) {
 
 fn lack(shortfalls: [Shortfall], household: HouseholdId, name: Str) -> Text? {
   short = try shortfalls.first_where(it => it.household == household)
-  "{name} lacks {words.hectares(short.share - short.harvest)}"
+  "{name} lacks {words.hectares(short.lack())}"
 }
 
 fn typed_parts(seen: Seen, areas: [Hectares?]) -> List<Part> {
