@@ -6,6 +6,7 @@ import ../rules/review { Concern }
 import ../rules/shares { Shortfall }
 import ./own_land
 import ./remedies
+import ./scratch
 import ./sharing
 import ./spare_land { Outlook }
 import ./trial { Step, Trial }
@@ -95,8 +96,7 @@ fn spare_crops(edit trial: Trial, year: Year, short: Shortfall) -> Chain? {
 }
 
 fn harvest_after(plan: Trial, chain: Chain, short: Shortfall, year: Year) -> Int {
-  after = exchange.outcome(plan.village, chain.changes)
-    else panic("the search changes only what's in the plan")
+  after = scratch.after(plan.village, chain.changes)
   min(short.share, shares.harvest(after, short.household, year))
 }
 

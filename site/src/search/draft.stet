@@ -11,6 +11,7 @@ import ./extra_crops
 import ./own_land
 import ./planned_loans
 import ./rotation
+import ./scratch
 import ./sharing { ExtraCrops }
 import ./trial { Trial }
 
@@ -178,7 +179,7 @@ fn Draft.next_concern(self, plan: Trial) -> (Year, Concern)? {
 // reduced to feed another household.
 fn Draft.allows(self, plan: Trial, concern: Concern, changes: [Change]) -> Bool {
   if not exchange.is_safe(plan.village, changes) { return false }
-  after = exchange.outcome(plan.village, changes) else panic("a safe exchange has an outcome")
+  after = scratch.after(plan.village, changes)
   changes.all(change => {
     if change.season.use() != :sown and concern is not :short(_) { return true }
     loans.parts_of(@uses.village.plot(change.plot), change.year).all(it => {
@@ -239,7 +240,7 @@ fn with_loans(original: Village, uses: Village, extra: ExtraCrops) -> Trial {
     panic("safe uses and spare crops make a safe draft")
   }
 
-  after = exchange.outcome(original, changes) else panic("a safe exchange has an outcome")
+  after = scratch.after(original, changes)
   if not planned_loans.check(original, after) {
     panic("a plot that's sown again gets its loan back")
   }

@@ -6,6 +6,7 @@ import ../rules/rest
 import ../rules/shares { Shortfall }
 import ../rules/village { Village }
 import ./fit { Fit }
+import ./scratch
 import ./trial { Trial }
 
 // The best of its own plots for a household that's short to sow. The trial is left as it was.
@@ -54,8 +55,7 @@ pub fn can_afford(village: Village, short: Shortfall, sowing: Change) -> Bool {
 
 // Whether the changes use a plot in a way that leaves its owner more years with no harvest.
 pub fn costs_a_harvest(village: Village, changes: [Change]) -> Bool {
-  after =
-    exchange.outcome(village, changes) else panic("the search changes only what's in the plan")
+  after = scratch.after(village, changes)
   changes.any(change => {
     owner = village.plot(change.plot).owner
     change.season != :resting and empty_years(after, owner) > empty_years(village, owner)
@@ -80,8 +80,7 @@ pub fn empty_years(village: Village, household: HouseholdId) -> Int {
 
 // Whether the changes lend a plot and leave its owner further below its share in the later years.
 pub fn costs_a_lender(village: Village, changes: [Change]) -> Bool {
-  after =
-    exchange.outcome(village, changes) else panic("the search changes only what's in the plan")
+  after = scratch.after(village, changes)
   changes.any(change => {
     owner = village.plot(change.plot).owner
     change.season.is_loan()

@@ -8,6 +8,7 @@ import ../rules/shares
 import ../rules/village { Village }
 import ./own_land
 import ./planned_loans
+import ./scratch
 import ./year_sets { YearSets }
 
 // The worst comes first. Where grazing isn't rest, a rotation may need some of it to be given up.
@@ -15,8 +16,7 @@ type Prospect = goes_without | with_less_grazing | every_year
 
 // Whether the changes leave some household's own plots less able to give it a harvest every year.
 pub fn is_spoiled_by(original: Village, village: Village, changes: [Change]) -> Bool {
-  after =
-    exchange.outcome(village, changes) else panic("the search changes only what's in the plan")
+  after = scratch.after(village, changes)
   changes.any(change => {
     owner = village.plot(change.plot).owner
     left = prospect(original, after, owner)
@@ -36,8 +36,7 @@ pub fn sowing_for_grazing(
   ways_to_sow(original, village, household, year)
     .sorted_by(changes => changes.size)
     .first_where(changes => {
-      after =
-        exchange.outcome(village, changes) else panic("the search changes only what's in the plan")
+      after = scratch.after(village, changes)
       if prospect(original, village, household) == :goes_without {
         own_land.empty_years(after, household) < own_land.empty_years(village, household)
       } else {

@@ -8,6 +8,7 @@ import ../rules/shares { Shortfall }
 import ../rules/village { Village }
 import ./division
 import ./fit { Fit }
+import ./scratch
 
 pub type Harvests = Map<HouseholdId, Int>
 
@@ -43,8 +44,8 @@ pub fn loans_for(village: Village, year: Year, short: Shortfall) -> List<Change>
   area = min(short.lack(), spare_in(village, year, harvests).values().sum())
   if area == 0 { return [] }
   var offers = offers_in(village, year, harvests, account.before(village, year), Set())
-  var scratch = copy village
-  lend(edit scratch, year, edit offers, short.household, area)
+  var lent = copy village
+  lend(edit lent, year, edit offers, short.household, area)
 }
 
 // What's spare of the crops that are sown anyway comes before any that were sown for lending.
@@ -99,7 +100,7 @@ fn lend(
         crops.min_by(it => Fit(it.1, wanted)) else panic("an owner spares only its own crops")
       lent = min(wanted, kept)
       loan = lend_more(village, plot, year, to, lent)
-      put(edit village, loan)
+      scratch.put(edit village, loan)
       made.push(loan)
       offer.area -= lent
       left -= lent
@@ -184,10 +185,4 @@ pub fn harvests_in(village: Village, year: Year) -> Harvests {
   }
 
   harvests
-}
-
-pub fn put(edit village: Village, change: Change) {
-  village.set_season(change.plot, change.year, change.season) catch _ {
-    panic("the search changes only what's in the plan")
-  }
 }

@@ -6,7 +6,8 @@ import ../rules/loans
 import ../rules/shares { Shortfall }
 import ../rules/village { Village }
 import ./own_land
-import ./sharing { Harvests, harvests_in, put }
+import ./scratch
+import ./sharing { Harvests, harvests_in }
 
 pub data Outlook {
   // The years in which a household has no harvest, and no plot of its own to sow.
@@ -39,7 +40,7 @@ pub fn outlook(village: Village) -> Outlook {
 pub fn Outlook.is_spoiled_by(self, village: Village, changes: [Change]) -> Bool {
   held = changes.filter_map(change => held_against(change, village))
   if held.all(change => change.season == :resting) { return false }
-  after = exchange.outcome(village, held) else panic("the search changes only what's in the plan")
+  after = scratch.after(village, held)
   outlook(after).missing > @missing
 }
 
@@ -67,7 +68,7 @@ fn sow_own_plots(edit village: Village, year: Year) {
     if harvest > 0 { continue }
     (own, share) = (own_land.plots_of(village, household), village.household(household).share)
     plot = own_land.best_fit(own, year, share, village.rules) else continue
-    put(edit village, Change { plot, year, season: :sown })
+    scratch.put(edit village, Change { plot, year, season: :sown })
   }
 }
 
@@ -94,7 +95,7 @@ fn sow_spare_plots(
     if is_needed_later(village, id, year, later) { continue }
     missing -= plot.area
     sowing = Change { plot: id, year, season: :sown }
-    put(edit village, sowing)
+    scratch.put(edit village, sowing)
     found.sowings.push(sowing)
   }
 

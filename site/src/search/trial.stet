@@ -6,6 +6,7 @@ import ../rules/review { Concern, Review }
 import ../rules/shares { Shortfall }
 import ../rules/village { Village }
 import ../rules/wind
+import ./scratch
 
 pub type Trial {
   pub readonly village: Village,
@@ -37,7 +38,7 @@ pub fn Trial.make(edit self, change: Change) -> Step {
   claim exchange.leads_to(old @village, [change], @village)
 
   before = copy @village.plot(change.plot).seasons
-  @put(change)
+  scratch.put(edit @village, change)
   var replaced = List<Review>()
   for year in change.year..@village.end {
     if year != change.year and not @differs(change, before, year) { continue }
@@ -59,14 +60,8 @@ pub fn Trial.make_all(edit self, changes: [Change]) {
 }
 
 pub fn Trial.take_back(edit self, take step: Step) {
-  @put(step.reverse)
+  scratch.put(edit @village, step.reverse)
   for earlier in take step.reviews { @reviews[earlier.year - @village.start] = earlier }
-}
-
-fn Trial.put(edit self, change: Change) {
-  @village.set_season(change.plot, change.year, change.season) catch _ {
-    panic("the search changes only what's in the plan")
-  }
 }
 
 fn Trial.differs(self, change: Change, before: [Season], year: Year) -> Bool {
