@@ -1,6 +1,6 @@
 // The single changes that might ease a concern, with the likeliest first. They may do harm too.
 import ../rules/exchange { Change }
-import ../rules/land { HouseholdId, Part, Plot, PlotId, Season, Year }
+import ../rules/land { Part, Plot, PlotId, Season, Year }
 import ../rules/loans
 import ../rules/rest
 import ../rules/review { Concern }
@@ -8,7 +8,7 @@ import ../rules/shares { Shortfall }
 import ../rules/village { Village }
 import ../rules/wind
 import ./fit { Fit }
-import ./sharing
+import ./sharing { Harvests }
 
 pub fn for_concern(village: Village, year: Year, concern: Concern) -> List<Change> {
   match concern {
@@ -45,77 +45,107 @@ fn more_rest(village: Village, plot: PlotId, year: Year) -> List<Change> {
 // that nobody needs before land that's counted on.
 type Source = own_plot | spare_crop | spare_plot | tired_plot | plot_in_use
 
+// A change that gives a short household more crop. `area` is what's compared with its lack.
+data Crop { source: Source, area: Int, change: Change }
+
 fn crops(village: Village, year: Year, short: Shortfall) -> List<Change> {
   harvests = sharing.harvests_in(village, year)
   spare = sharing.spare_in(village, year, harvests)
-  (to, lack) = (short.household, short.lack())
-  var found = List<(Source, Int, Change)>()
+  var found = List<Crop>()
   for id, plot in village.plots {
-    is_own = plot.owner == to
+    if plot.owner == short.household {
+      found.append(own_crops(village, id, year))
+      continue
+    }
 
     // A household that's short can't lend, and its plots would crowd out those that can be lent.
-    if not is_own and harvests[plot.owner] < village.household(plot.owner).share { continue }
-    sowing = Change { plot: id, year, season: :sown }
-    if rest.years_owed(plot.seasons, year, village.rules) > 0 {
-      could_rest = without_last_crop(village, id, year) is not none
-      if is_own and could_rest and plot.seasons[year] != :sown {
-        found.push((:tired_plot, plot.area, sowing))
-      }
-
-      continue
-    }
-
+    if harvests[plot.owner] < village.household(plot.owner).share { continue }
+    if rest.years_owed(plot.seasons, year, village.rules) > 0 { continue }
     if plot.seasons[year].use() != :sown {
-      if is_own {
-        found.push((:own_plot, plot.area, sowing))
-      } else {
-        soon = plot.seasons[year..min(village.end, year + village.rules.rest_years + 1)]
-        source: Source = if soon.any(season => season.use() == :sown) {
-          :plot_in_use
-        } else {
-          :spare_plot
-        }
-
-        found.push(
-          (source, plot.area, sharing.lend_more(village, id, year, to, min(lack, plot.area)))
-        )
-      }
-
+      found.push(sown_for_lending(village, id, year, short))
       continue
     }
 
-    kept = sharing.kept_of(village, plot, year)
-    lent = min(lack, min(kept, spare[plot.owner]))
-    if lent > 0 {
-      found.push(
-        (
-          :spare_crop,
-          if lent == lack { kept } else { lent },
-          sharing.lend_more(village, id, year, to, lent),
-        )
-      )
+    if lent_from_spare(village, id, year, short, spare[plot.owner]) is some(crop) {
+      found.push(crop)
     }
 
-    // An owner may take a loan back, but it's passed on only if its borrower needs none of it.
-    for it in loans.parts_of(plot, year) {
-      if is_own {
-        found.push(
-          (:own_plot, it.area, Change { ..sowing, season: loans.with_part(plot, year, it.to, 0) })
-        )
-      } else if harvests[it.to] - it.area >= village.household(it.to).share {
-        found.push(
-          (:spare_crop, it.area, Change { ..sowing, season: passed(plot, year, it, to, lack) })
-        )
-      }
-    }
+    found.append(loans_passed_on(village, id, year, short, harvests))
   }
 
-  found.sorted_by(((source, area, _)) => (Int(source), Fit(area, lack))).map(it => it.2)
+  found.sorted_by(it => (Int(it.source), Fit(it.area, short.lack()))).map(it => it.change)
+}
+
+// An owner may sow its plot, or take back a loan of it. A tired plot is tried only if its last crop
+// is in the plan, where a later link of the chain can move it.
+fn own_crops(village: Village, id: PlotId, year: Year) -> List<Crop> {
+  plot = village.plot(id)
+  sowing = Change { plot: id, year, season: :sown }
+  if rest.years_owed(plot.seasons, year, village.rules) > 0 {
+    if plot.seasons[year] == :sown or without_last_crop(village, id, year) is none { return [] }
+    return [Crop { source: :tired_plot, area: plot.area, change: sowing }]
+  }
+
+  if plot.seasons[year].use() != :sown {
+    return [Crop { source: :own_plot, area: plot.area, change: sowing }]
+  }
+
+  loans.parts_of(plot, year).map(loan => Crop {
+    source: :own_plot,
+    area: loan.area,
+    change: Change { ..sowing, season: loans.with_part(plot, year, loan.to, 0) },
+  })
+}
+
+fn sown_for_lending(village: Village, id: PlotId, year: Year, short: Shortfall) -> Crop {
+  plot = village.plot(id)
+  soon = plot.seasons[year..min(village.end, year + village.rules.rest_years + 1)]
+  Crop {
+    source: if soon.any(season => season.use() == :sown) { :plot_in_use } else { :spare_plot },
+    area: plot.area,
+    change: sharing.lend_more(village, id, year, short.household, min(short.lack(), plot.area)),
+  }
+}
+
+// `spare` is what the plot's owner can spare of all its crops.
+fn lent_from_spare(
+  village: Village,
+  id: PlotId,
+  year: Year,
+  short: Shortfall,
+  spare: Int,
+) -> Crop? {
+  kept = sharing.kept_of(village, village.plot(id), year)
+  lent = min(short.lack(), min(kept, spare))
+  if lent == 0 { return none }
+  Crop {
+    source: :spare_crop,
+    area: if lent == short.lack() { kept } else { lent },
+    change: sharing.lend_more(village, id, year, short.household, lent),
+  }
+}
+
+// A loan is passed on only if its borrower needs none of it.
+fn loans_passed_on(
+  village: Village,
+  id: PlotId,
+  year: Year,
+  short: Shortfall,
+  harvests: Harvests,
+) -> List<Crop> {
+  plot = village.plot(id)
+  loans.parts_of(plot, year)
+    .filter(loan => harvests[loan.to] - loan.area >= village.household(loan.to).share)
+    .map(loan => Crop {
+      source: :spare_crop,
+      area: loan.area,
+      change: Change { plot: id, year, season: passed(plot, year, loan, short) },
+    })
 }
 
 // Moves as much of a loan as this household lacks over to it.
-fn passed(take plot: Plot, year: Year, loan: Part, to: HouseholdId, lack: Int) -> Season {
-  area = min(lack, loan.area)
+fn passed(take plot: Plot, year: Year, loan: Part, short: Shortfall) -> Season {
+  (to, area) = (short.household, min(short.lack(), loan.area))
   plot.seasons[year] = loans.with_part(plot, year, loan.to, loan.area - area)
   loans.with_part(plot, year, to, loans.portion(plot, year, to) + area)
 }
