@@ -4,6 +4,8 @@ import ../rules/exchange { Change }
 import ../rules/land { Year }
 import ../rules/review { Concern }
 import ../rules/shares { Shortfall }
+import ./in_turn
+import ./lenders
 import ./own_land
 import ./remedies
 import ./scratch
@@ -33,7 +35,7 @@ pub fn find(plan: Trial, year: Year, concern: Concern) -> List<Chain> {
   }
 
   var trial = copy plan
-  own = own_sowing(edit trial, year, concern)
+  own = own_plot_alone(edit trial, year, concern)
   var found = other_chains(edit trial, plan, year, concern)
   if own is some(chain) { found.push(chain) }
 
@@ -52,8 +54,8 @@ fn other_chains(edit trial: Trial, plan: Trial, year: Year, concern: Concern) ->
   if first_loan(edit trial, outlook, year, concern) is some(chain) { found.push(chain) }
 
   found.retain(chain => {
-    not own_land.costs_a_harvest(plan.village, chain.changes)
-      and not own_land.costs_a_lender(plan.village, chain.changes)
+    not in_turn.costs_a_harvest(plan.village, chain.changes)
+      and not lenders.lose_by(plan.village, chain.changes)
       and not outlook.is_spoiled_by(plan.village, chain.changes)
   })
 
@@ -71,7 +73,7 @@ fn other_chains(edit trial: Trial, plan: Trial, year: Year, concern: Concern) ->
   found
 }
 
-fn own_sowing(edit trial: Trial, year: Year, concern: Concern) -> Chain? {
+fn own_plot_alone(edit trial: Trial, year: Year, concern: Concern) -> Chain? {
   :short(short) = concern else return none
   sowing = try own_land.next_sowing(edit trial, year, short)
   alone(edit trial, sowing)

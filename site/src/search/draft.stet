@@ -105,7 +105,7 @@ fn Draft.work_on_own_land(edit self) -> Bool {
           and @allows(@uses, concern, changes)
           and not rotation.is_spoiled_by(@original, @uses.village, changes)
       })
-    :short(short) => own_sowing(@original, edit @uses, year, short)
+    :short(short) => sowing_in_rotation(@original, edit @uses, year, short)
     else => none
   }
 
@@ -121,7 +121,12 @@ fn Draft.work_on_own_land(edit self) -> Bool {
 
 // The best of its own plots to sow, of those that leave it a harvest in every year if it can have
 // one.
-fn own_sowing(original: Village, edit uses: Trial, year: Year, short: Shortfall) -> List<Change>? {
+fn sowing_in_rotation(
+  original: Village,
+  edit uses: Trial,
+  year: Year,
+  short: Shortfall,
+) -> List<Change>? {
   for plain in own_land.best_sowings(edit uses, year, short) {
     sowing = planned_loans.restored(original, plain)
     if not own_land.can_afford(uses.village, short, sowing) { continue }

@@ -6,6 +6,7 @@ import ../rules/land { Year }
 import ../rules/shares { Shortfall }
 import ../rules/village { Village }
 import ./fit { Fit }
+import ./lenders
 import ./own_land
 import ./sharing
 import ./spare_land
@@ -37,7 +38,7 @@ pub fn next(original: Village, uses: Village, edit shared: Trial, year: Year) ->
 
     for (_, loan) in ranked.sorted_by(it => it.0) {
       sowing = Change { ..loan, season: :sown }
-      if not own_land.costs_a_lender(uses, [loan]) and not outlook.is_spoiled_by(uses, [sowing]) {
+      if not lenders.lose_by(uses, [loan]) and not outlook.is_spoiled_by(uses, [sowing]) {
         return loan
       }
     }
@@ -62,7 +63,7 @@ pub fn to_give_up(original: Village, uses: Village, shared: Village) -> List<Lis
         }
 
         resting = Change { plot: id, year, season: :resting }
-        if own_land.missed_in(uses, plot, year) is some(later) {
+        if lenders.year_missed(uses, plot, year) is some(later) {
           found.push([resting, Change { plot: id, year: later, season: :sown }])
         } else if plot.area <= unlent {
           found.push([Change { ..resting, season: planned }])

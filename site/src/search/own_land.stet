@@ -1,12 +1,21 @@
-// What a household can harvest from its own plots. That comes before loans, pasture and wind, so it
-// isn't weighed against them.
+// Which of its own plots a household can sow, and which it should. That comes before loans, pasture
+// and wind, so it isn't weighed against them.
+//
+// What those plots could give it over the years is reckoned in two ways, and their answers differ.
+//
+// - `in_turn` is an estimate. It's quick enough for every change that's tried, and it can say how
+//   many years or how much area would be lacking. It can miss a rotation, though. Single exchanges
+//   and drafts both use it.
+// - `rotation` is exact, but slower, and says only whether there can be a harvest in every year.
+//   Only a draft uses it, as a further test, when it mends early sowings and sows a household's own
+//   plots.
 import ../rules/exchange { Change }
 import ../rules/land { HouseholdId, Plot, PlotId, Rules, Season, Year }
 import ../rules/rest
 import ../rules/shares { Shortfall }
 import ../rules/village { Village }
 import ./fit { Fit }
-import ./scratch
+import ./in_turn
 import ./trial { Trial }
 
 // The best of its own plots for a household that's short to sow. The trial is left as it was.
@@ -50,96 +59,11 @@ pub fn best_sowings(edit trial: Trial, year: Year, short: Shortfall) -> List<Cha
 
 // A household that has some harvest keeps back the plots that its other years depend on.
 pub fn can_afford(village: Village, short: Shortfall, sowing: Change) -> Bool {
-  short.harvest == 0 or not costs_a_harvest(village, [sowing])
-}
-
-// Whether the changes use a plot in a way that leaves its owner more years with no harvest.
-pub fn costs_a_harvest(village: Village, changes: [Change]) -> Bool {
-  after = scratch.after(village, changes)
-  changes.any(change => {
-    owner = village.plot(change.plot).owner
-    change.season != :resting and empty_years(after, owner) > empty_years(village, owner)
-  })
-}
-
-// How many years would still have no harvest if the household sowed its own plots in turn. With
-// nothing planned ahead, one rested plot is as good as another, so it takes the first.
-pub fn empty_years(village: Village, household: HouseholdId) -> Int {
-  var own = village.plots.values().filter(plot => plot.owner == household), empty = 0
-  for year in village.start..village.end {
-    if shares.harvest(village, household, year) > 0 { continue }
-    if own.find_where(plot => can_sow(plot.seasons, year, village.rules)) is some(at) {
-      own[at].seasons[year] = :sown
-    } else {
-      empty += 1
-    }
-  }
-
-  empty
-}
-
-// Whether the changes lend a plot and leave its owner further below its share in the later years.
-pub fn costs_a_lender(village: Village, changes: [Change]) -> Bool {
-  after = scratch.after(village, changes)
-  changes.any(change => {
-    owner = village.plot(change.plot).owner
-    change.season.is_loan()
-      and later_lack(after, owner, change.year) > later_lack(village, owner, change.year)
-  })
-}
-
-// A later year in which the plot's owner is short, if only this year's crop keeps the plot from it.
-pub fn missed_in(village: Village, plot: Plot, year: Year) -> Year? {
-  var rested = copy plot.seasons
-  rested[year] = :resting
-  for later in year + 1..village.end {
-    if rest.years_owed(plot.seasons, later, village.rules) == 0 { break }
-    if can_sow(rested, later, village.rules)
-        and shares.harvest(village, plot.owner, later) < village.household(plot.owner).share {
-      return later
-    }
-  }
-
-  none
-}
-
-fn later_lack(village: Village, household: HouseholdId, year: Year) -> Int {
-  share = village.household(household).share
-  var needs = Map<Year, Int>()
-  for later in year + 1..village.end {
-    needs[later] = share - shares.harvest(village, household, later)
-  }
-
-  lack(plots_of(village, household), needs, village.rules)
+  short.harvest == 0 or not in_turn.costs_a_harvest(village, [sowing])
 }
 
 pub fn plots_of(village: Village, household: HouseholdId) -> Map<PlotId, Plot> {
   village.plots.filter((_, plot) => plot.owner == household)
-}
-
-// The area that would still be lacking, over all these years, if each in turn sowed these plots
-// until its need was met.
-pub fn lack(take plots: Map<PlotId, Plot>, needs: Map<Year, Int>, rules: Rules) -> Int {
-  var lacking = 0
-  for year, need in needs {
-    var left = need
-    while left > 0 {
-      id = best_fit(plots, year, left, rules) else break
-      plots[id].seasons[year] = :sown
-      left -= plots[id].area
-    }
-
-    lacking += max(left, 0)
-  }
-
-  lacking
-}
-
-// The best fit among the plots that can be sown.
-pub fn best_fit(plots: Map<PlotId, Plot>, year: Year, need: Int, rules: Rules) -> PlotId? {
-  plots.keys()
-    .sorted_by(id => Fit(plots[id].area, need))
-    .first_where(id => can_sow(plots[id].seasons, year, rules))
 }
 
 // The household sows a plot of its own that has no crop that year, and the check on exchanges

@@ -1,11 +1,12 @@
 // Whether a household's own plots can give it a harvest every year, around the crops that are
-// planned. One rested plot isn't as good as another, since some are kept for a later crop.
+// planned. It tries every rotation, and own_land.stet says when an estimate is used instead.
 // Throughout, `original` is the plan that a draft began with, and `village` is that draft so far.
 import ../rules/exchange { Change }
 import ../rules/land { HouseholdId, Plot, PlotId, Season, Year }
 import ../rules/rest
 import ../rules/shares
 import ../rules/village { Village }
+import ./in_turn
 import ./own_land
 import ./planned_loans
 import ./scratch
@@ -38,7 +39,7 @@ pub fn sowing_for_grazing(
     .first_where(changes => {
       after = scratch.after(village, changes)
       if prospect(original, village, household) == :goes_without {
-        own_land.empty_years(after, household) < own_land.empty_years(village, household)
+        in_turn.empty_years(after, household) < in_turn.empty_years(village, household)
       } else {
         not is_spoiled_by(original, village, changes)
       }

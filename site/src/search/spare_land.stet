@@ -5,6 +5,8 @@ import ../rules/land { HouseholdId, Plot, PlotId, Year }
 import ../rules/loans
 import ../rules/shares { Shortfall }
 import ../rules/village { Village }
+import ./in_turn
+import ./lenders
 import ./own_land
 import ./scratch
 import ./sharing { Harvests, harvests_in }
@@ -25,13 +27,10 @@ pub fn outlook(village: Village) -> Outlook {
   for year in village.start..village.end { sow_own_plots(edit ahead, year) }
 
   // A loan changes no later year's harvests, so each year's are added up just once.
-  var later = Map<Year, Harvests>()
-  for year in village.start..village.end { later[year] = harvests_in(ahead, year) }
+  var harvests = Map<Year, Harvests>()
+  for year in village.start..village.end { harvests[year] = harvests_in(ahead, year) }
 
-  for year, harvests in copy later {
-    later.retain((other, _) => other > year)
-    sow_spare_plots(edit ahead, year, harvests, later, edit found)
-  }
+  for year in village.start..village.end { sow_spare_plots(edit ahead, year, harvests, edit found) }
 
   found
 }
@@ -67,7 +66,7 @@ fn sow_own_plots(edit village: Village, year: Year) {
   for household, harvest in harvests {
     if harvest > 0 { continue }
     (own, share) = (own_land.plots_of(village, household), village.household(household).share)
-    plot = own_land.best_fit(own, year, share, village.rules) else continue
+    plot = in_turn.best_fit(own, year, share, village.rules) else continue
     scratch.put(edit village, Change { plot, year, season: :sown })
   }
 }
@@ -75,10 +74,10 @@ fn sow_own_plots(edit village: Village, year: Year) {
 fn sow_spare_plots(
   edit village: Village,
   year: Year,
-  harvests: Harvests,
-  later: Map<Year, Harvests>,
+  by_year: Map<Year, Harvests>,
   edit found: Outlook,
 ) {
+  harvests = by_year[year]
   waiting = harvests.keys().filter(household => harvests[household] == 0)
   if waiting.is_empty() { return }
   for household in waiting { found.waiting.add((household, year)) }
@@ -92,7 +91,7 @@ fn sow_spare_plots(
     plot = village.plot(id)
     if harvests[plot.owner] < village.household(plot.owner).share { continue }
     if not own_land.can_sow(plot.seasons, year, village.rules) { continue }
-    if is_needed_later(village, id, year, later) { continue }
+    if lenders.lose_by_sowing(village, id, year, by_year) { continue }
     missing -= plot.area
     sowing = Change { plot: id, year, season: :sown }
     scratch.put(edit village, sowing)
@@ -100,22 +99,6 @@ fn sow_spare_plots(
   }
 
   found.missing += max(missing, 0)
-}
-
-// Whether a crop this year would leave the plot's owner further below its share in the later ones.
-fn is_needed_later(village: Village, id: PlotId, year: Year, later: Map<Year, Harvests>) -> Bool {
-  owner = village.plot(id).owner
-  share = village.household(owner).share
-  var needs = Map<Year, Int>()
-  for at, harvests in later {
-    if harvests[owner] < share { needs[at] = share - harvests[owner] }
-  }
-
-  if needs.is_empty() { return false }
-  var own = own_land.plots_of(village, owner)
-  before = own_land.lack(copy own, needs, village.rules)
-  own[id].seasons[year] = :sown
-  own_land.lack(own, needs, village.rules) > before
 }
 
 fn next_crop(plot: Plot, year: Year) -> Int {

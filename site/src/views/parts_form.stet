@@ -101,12 +101,12 @@ view PartsForm(id: PlotId, year: Year, seen: Seen, on.close) {
         <AreaField
           label={borrower.name}
           area={edit @areas[at]}
-          hint={lack(@shortfalls, borrower.id, borrower.name) else ""}
+          hint={lack_note(@shortfalls, borrower.id, borrower.name) else ""}
         />
       }
     </div>
     if @plot is some(it)
-        and lack(@shortfalls, it.owner, desk.village.household(it.owner).name)
+        and lack_note(@shortfalls, it.owner, desk.village.household(it.owner).name)
           is some(owner_lacks) {
       <p class="owner-lacks">"{owner_lacks}, and holds this plot."</p>
     }
@@ -114,7 +114,7 @@ view PartsForm(id: PlotId, year: Year, seen: Seen, on.close) {
   </FormDialog>
 }
 
-fn lack(shortfalls: [Shortfall], household: HouseholdId, name: Str) -> Text? {
+fn lack_note(shortfalls: [Shortfall], household: HouseholdId, name: Str) -> Text? {
   short = try shortfalls.first_where(it => it.household == household)
   "{name} lacks {words.hectares(short.lack())}"
 }
