@@ -7,10 +7,12 @@ import ../rules/review { Concern, Review, Subject }
 import ../rules/shares { Shortfall }
 import ../rules/village { Village }
 import ./chains
-import ./extra_crops
+import ./draft/differences
+import ./draft/extra_crops
+import ./draft/score { Score }
 import ./own_land
-import ./planned_loans
-import ./rotation
+import ./draft/planned_loans
+import ./draft/rotation
 import ./scratch
 import ./sharing { ExtraCrops }
 import ./trial { Trial }
@@ -214,7 +216,7 @@ fn Draft.attempt(edit self, changes: [Change]) -> Bool {
   var uses = copy @uses
   uses.make_all(new_uses)
   shared = with_loans(@original, uses.village, extra)
-  if score(@original, uses, shared) >= score(@original, @uses, @trial) { return false }
+  if Score(@original, uses, shared) >= Score(@original, @uses, @trial) { return false }
   @uses = uses
   @trial = shared
   @extra = extra
@@ -222,25 +224,12 @@ fn Draft.attempt(edit self, changes: [Change]) -> Bool {
   true
 }
 
-// What own land leaves lacking, her loans that are ended in vain, what's lacking after loans, the
-// other concerns, and the area sown.
-fn score(original: Village, uses: Trial, shared: Trial) -> (Int, Int, Int, Int, Int) {
-  others = shared.reviews.flat_map(it => it.concerns).filter(concern => concern is not :short(_))
-  sown = uses.reviews.sum(it => uses.village.area_in(it.year, :sown))
-  in_vain = planned_loans.ended_in_vain(original, uses.village)
-  (lack_in(uses), in_vain, lack_in(shared), others.sum(concern => shared.weight(concern)), sown)
-}
-
-fn lack_in(plan: Trial) -> Int {
-  plan.reviews.sum(it => plan.shortfalls_in(it.year).sum(Shortfall.lack))
-}
-
 // Shares out every year's crops, and checks the whole against the plan that the draft began with.
 fn with_loans(original: Village, uses: Village, extra: ExtraCrops) -> Trial {
   claim exchange.is_fair_step(original, result.village)
   claim planned_loans.are_kept(original, result.village)
 
-  changes = differences(original, sharing.shared_out(uses, extra))
+  changes = differences.between(original, sharing.shared_out(uses, extra))
   if not exchange.is_safe(original, changes) {
     panic("safe uses and spare crops make a safe draft")
   }
@@ -279,62 +268,9 @@ pub fn Draft.changes(self) -> List<Change> {
     and exchange.lends_only_what_is_lacked(@original, after)
 
   // Each one listed is a real change, so none is undone by another.
-  claim every change in result { is_new(@original, @trial.village, change) }
+  claim every change in result { differences.is_new(@original, @trial.village, change) }
 
-  found = differences(@original, @trial.village)
-  proof differences_lead_to_it(self, found)
+  found = differences.between(@original, @trial.village)
+  proof differences.lead_safely(@original, found, @trial.village)
   found
-}
-
-fn differences(before: Village, after: Village) -> List<Change> {
-  claim every change: Change { result.has(change) == is_new(before, after, change) }
-
-  var found = List<Change>()
-  for year in before.start..before.end {
-    for id, plot in after.plots {
-      invariant every change: Change {
-        found.has(change)
-          == (is_new(before, after, change)
-            and (change.year < year or (change.year == year and not _rest.has(change.plot))))
-      }
-
-      season = plot.seasons[year]
-      if season != before.plot(id).seasons[year] { found.push(Change { plot: id, year, season }) }
-    }
-  }
-
-  found
-}
-
-// The later plan has this season, where the earlier had another.
-spec fn is_new(before: Village, after: Village, change: Change) -> Bool {
-  before.is_planned(change.year)
-    and before.plots.get(change.plot) is some(was)
-    and after.plots.get(change.plot) is some(plot)
-    and change.year < plot.seasons.size
-    and plot.seasons[change.year] == change.season
-    and was.seasons[change.year] != change.season
-}
-
-proof fn differences_lead_to_it(draft: Draft, changes: [Change]) {
-  require every change: Change {
-    changes.has(change) == is_new(draft.original, draft.trial.village, change)
-  }
-
-  claim exchange.leads_to(draft.original, changes, draft.trial.village)
-  claim exchange.is_safe(draft.original, changes)
-
-  prove every id, plot in draft.trial.village.plots {
-    every year in 0..draft.original.end {
-      plot.seasons[year]
-        == (exchange.listed_season(changes, id, year) else draft.original.plots[id].seasons[year])
-    }
-  } by {
-    prove changes.has(Change { plot: id, year, season: plot.seasons[year] })
-      or plot.seasons[year] == draft.original.plots[id].seasons[year]
-  }
-
-  prove every change in changes { is_new(draft.original, draft.trial.village, change) }
-
-  exchange.fair_changes_are_safe(draft.original, changes, draft.trial.village)
 }

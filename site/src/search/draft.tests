@@ -450,7 +450,7 @@ test "a draft lends all that's needed and can be spared, and never in place of o
   village = with_a_borrower(sketch, share, is_new)
   draft = drafted(village)
   planned = draft.trial.village
-  expect not differences(village, draft.uses.village).any(change => change.season.is_loan())
+  expect not differences.between(village, draft.uses.village).any(change => change.season.is_loan())
   for year in village.start..village.end {
     var lacking = 0, spare = 0, lack_left = 0
     for id, household in village.households {

@@ -1,15 +1,15 @@
 // Whether a household's own plots can give it a harvest every year, around the crops that are
 // planned. It tries every rotation, and own_land.stet says when an estimate is used instead.
 // Throughout, `original` is the plan that a draft began with, and `village` is that draft so far.
-import ../rules/exchange { Change }
-import ../rules/land { HouseholdId, Plot, PlotId, Season, Year }
-import ../rules/rest
-import ../rules/shares
-import ../rules/village { Village }
-import ./in_turn
-import ./own_land
+import ../../rules/exchange { Change }
+import ../../rules/land { HouseholdId, Plot, PlotId, Season, Year }
+import ../../rules/rest
+import ../../rules/shares
+import ../../rules/village { Village }
+import ../in_turn
+import ../own_land
 import ./planned_loans
-import ./scratch
+import ../scratch
 import ./year_sets { YearSets }
 
 // The worst comes first. Where grazing isn't rest, a rotation may need some of it to be given up.

@@ -1,11 +1,11 @@
 // The loans that she had planned before a draft began. One may go when its plot is rested or grazed
 // for the land's sake, but it's never reduced while the plot is sown.
-import ../rules/exchange { Change }
-import ../rules/land { PlotId, Year }
-import ../rules/loans
-import ../rules/shares
-import ../rules/village { Village }
-import ./own_land
+import ../../rules/exchange { Change }
+import ../../rules/land { PlotId, Year }
+import ../../rules/loans
+import ../../rules/shares
+import ../../rules/village { Village }
+import ../own_land
 
 // Wherever a plot is still sown, each household borrows at least as much of it as she planned.
 pub spec fn are_kept(original: Village, drafted: Village) -> Bool {

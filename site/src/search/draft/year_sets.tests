@@ -1,4 +1,4 @@
-import ../rules/helpers { Few }
+import ../../rules/helpers { Few }
 
 // Each step adds one year to all the sets so far. Eight years reach past the first word.
 test "it holds the same sets as a plain list would" (steps: List<Few>) {

@@ -1,7 +1,7 @@
 import random
-import ../rules/helpers { add_household, add_plot }
-import ../rules/land { Rules }
-import ./draft { Draft }
+import ../../rules/helpers { add_household, add_plot }
+import ../../rules/land { Rules }
+import ../draft { Draft }
 
 // Twenty years have too many ways of sowing to try them all. So this plans a whole rotation at
 // random, and then keeps only some of its crops.

@@ -1,16 +1,16 @@
 // The crops that a draft sows for lending, which their owners don't need. Throughout, `uses` is the
 // draft without any loans of its own, and `shared` is the draft with them.
-import ../rules/account
-import ../rules/exchange { Change }
-import ../rules/land { Year }
-import ../rules/shares { Shortfall }
-import ../rules/village { Village }
-import ./fit { Fit }
-import ./lenders
-import ./own_land
-import ./sharing
-import ./spare_land
-import ./trial { Trial }
+import ../../rules/account
+import ../../rules/exchange { Change }
+import ../../rules/land { Year }
+import ../../rules/shares { Shortfall }
+import ../../rules/village { Village }
+import ../fit { Fit }
+import ../lenders
+import ../own_land
+import ../sharing
+import ../spare_land
+import ../trial { Trial }
 
 // A loan of the next plot to sow in a year whose crops are too little. It's weighed against the
 // concerns that it raises, unless some household has no harvest. A plot that she had lent that year
