@@ -5,6 +5,7 @@ import ../rules/land { HouseholdId, Plot, Rules }
 import ../rules/loans
 import ../rules/rest
 import ../rules/shares
+import ./sharing
 
 fn drafted(village: Village) -> Draft {
   var draft = Draft(village)
@@ -33,8 +34,8 @@ test "an empty plan is filled until every household has its share in every year"
 test "a draft's changes lead to that draft, and it leaves nothing sown too soon" (sketch: Sketch) {
   village = village_from(sketch)
   draft = drafted(village)
-  expect exchange.outcome(village, draft.changes()) == draft.trial.village
-  expect draft.trial.reviews == draft.reviews()
+  expect exchange.outcome(village, draft.changes()) == draft.plan.shared.village
+  expect draft.plan.shared.reviews == draft.reviews()
   expect not remaining(draft).any(concern => concern is :too_soon(_))
 }
 
@@ -55,7 +56,7 @@ test "a new village's draft gives each household what its own plots, sown in tur
   sketch: Sketch,
 ) {
   village = emptied(village_from(sketch))
-  planned = drafted(village).trial.village
+  planned = drafted(village).plan.shared.village
   for id, household in village.households {
     own = village.plots.values().filter(plot => plot.owner == id)
     large = own.filter(plot => plot.area >= household.share)
@@ -125,7 +126,7 @@ test "a draft gives a harvest every year to each household whose own plots could
   kept: [[Bool; 5]; 8],
 ) {
   village = thinned(sketch, kept)
-  planned = drafted(village).trial.village
+  planned = drafted(village).plan.shared.village
   for id in village.households.keys() {
     if could_eat_every_year(village, id) { expect years_with_no_harvest(planned, id) == [] }
   }
@@ -169,12 +170,12 @@ test "a household that can't harvest every year gives up grazing only if that ga
   var village = Village("Test", 2030, row.size)
   village.set_rules(Rules { rest_years: 1, grazing_is_rest: false, least_pasture: 0 })
   id = add_plot(edit village, add_household(edit village, "Owner", 100), 100, row)
-  expect drafted(village).trial.village.plot(id).seasons[village.start..]
+  expect drafted(village).plan.shared.village.plot(id).seasons[village.start..]
     == helpers.seasons_of(expected)
 }
 
 test "no draft leaves a household without a harvest that its own plot could give" (sketch: Sketch) {
-  planned = drafted(village_from(sketch)).trial.village
+  planned = drafted(village_from(sketch)).plan.shared.village
   for id in planned.households.keys() {
     for year in planned.start..planned.end {
       expect shares.harvest(planned, id, year) > 0 or not could_sow_own_plot(planned, id, year)
@@ -254,7 +255,7 @@ test "a draft feeds a landless household in as many years as the spare plots cou
     spare.push(village.plot(id))
   }
 
-  planned = drafted(village).trial.village
+  planned = drafted(village).plan.shared.village
   var fed = 0
   for year in village.start..village.end {
     if shares.harvest(planned, landless, year) > 0 { fed += 1 }
@@ -265,7 +266,7 @@ test "a draft feeds a landless household in as many years as the spare plots cou
 
 test "no draft leaves a household without a harvest that a safe loan could give" (sketch: Sketch) {
   village = village_from(sketch)
-  planned = drafted(village).trial.village
+  planned = drafted(village).plan.shared.village
   for id in planned.households.keys() {
     for year in planned.start..planned.end {
       if shares.harvest(planned, id, year) > 0 { continue }
@@ -293,7 +294,7 @@ test "a household's own crop before the plan counts as its last harvest" {
   if each(false, true) { village.set_last_sown(recent, village.start - 3) }
   village.set_last_sown(recent, village.start - 1)
   village.set_last_sown(earlier, village.start - 2)
-  planned = drafted(village).trial.village
+  planned = drafted(village).plan.shared.village
   expect ids.map(id => shares.harvest(planned, id, village.start)) == [1, 2, 100]
 }
 
@@ -332,7 +333,7 @@ fn years_without(village: Village, household: HouseholdId, before: Year) -> Int 
 // Each year in which a landless household gets nothing, though the draft lends to one behind it in
 // line, or more than 0.01 ha to any. A household for which she had planned a crop isn't in line.
 fn turns_missed(village: Village) -> List<(Year, HouseholdId)> {
-  planned = drafted(village).trial.village
+  planned = drafted(village).plan.shared.village
   landless =
     village.households.keys().filter(id => village.plots.all((_, plot) => plot.owner != id))
   var missed = List<(Year, HouseholdId)>()
@@ -383,14 +384,14 @@ test "turns are kept where a plot can be lent only once the owner's later crops 
 
 // What a household harvests without the loans that the draft has added.
 fn own_harvest(draft: Draft, household: HouseholdId, year: Year) -> Int {
-  shares.harvest(draft.uses.village, household, year)
+  shares.harvest(draft.plan.uses.village, household, year)
 }
 
 // Each year in which an owner is short, and could sow a plot if the draft hadn't sown it earlier
 // for lending. A crop that the owner needs for its share is sown anyway.
 fn shares_lent_away(village: Village) -> List<(Year, HouseholdId)> {
   draft = drafted(village)
-  planned = draft.trial.village
+  planned = draft.plan.shared.village
   var lost = List<(Year, HouseholdId)>()
   for loan in draft.changes() {
     if not loan.season.is_loan() { continue }
@@ -449,19 +450,22 @@ test "a draft lends all that's needed and can be spared, and never in place of o
 ) {
   village = with_a_borrower(sketch, share, is_new)
   draft = drafted(village)
-  planned = draft.trial.village
-  expect not differences.between(village, draft.uses.village).any(change => change.season.is_loan())
+  planned = draft.plan.shared.village
+  expect not differences.between(village, draft.plan.uses.village)
+    .any(change => change.season.is_loan())
   for year in village.start..village.end {
     var lacking = 0, spare = 0, lack_left = 0
     for id, household in village.households {
       (own, all) = (own_harvest(draft, id, year), shares.harvest(planned, id, year))
       expect own >= min(household.share, shares.harvest(village, id, year))
       expect min(own, household.share) <= all <= max(own, household.share)
-      if own == 0 { expect not could_sow_own_plot(draft.uses.village, id, year) }
+      if own == 0 {
+        expect not could_sow_own_plot(draft.plan.uses.village, id, year)
+      }
 
       lacking += max(0, household.share - own)
       lack_left += max(0, household.share - all)
-      kept = draft.uses.village.plots.values()
+      kept = draft.plan.uses.village.plots.values()
         .sum(plot => if plot.owner == id { sharing.kept_of(planned, plot, year) } else { 0 })
       spare += (own - household.share).clamp(0, kept)
     }
@@ -475,7 +479,7 @@ test "whatever the land needs, no draft reduces a planned loan on a plot that it
   share: Few,
 ) {
   village = with_a_borrower(sketch, share, false)
-  planned = drafted(village).trial.village
+  planned = drafted(village).plan.shared.village
   for id, plot in village.plots {
     for year in village.start..village.end {
       if planned.use_of(id, year) != :sown { continue }
@@ -503,7 +507,7 @@ test "where the land raises no concern, a draft sows nothing needless and keeps 
   }
 
   draft = drafted(village)
-  planned = draft.trial.village
+  planned = draft.plan.shared.village
   for year in village.start..village.end {
     unlent = sharing.spare_in(planned, year, sharing.harvests_in(planned, year)).values().sum()
     for id, plot in village.plots {
@@ -535,11 +539,11 @@ test "owners that would each have to sow a plot for lending take turns, by what 
 
 // Whether each of the owner's crops was planned by hand, or is needed for its share.
 fn sows_nothing_for_lending(draft: Draft, owner: HouseholdId, year: Year) -> Bool {
-  draft.original.plots.all((id, plot) => {
+  draft.plan.original.plots.all((id, plot) => {
     plot.owner != owner
-      or draft.uses.village.use_of(id, year) != :sown
+      or draft.plan.uses.village.use_of(id, year) != :sown
       or plot.seasons[year].use() == :sown
-      or own_harvest(draft, owner, year) - plot.area < draft.original.household(owner).share
+      or own_harvest(draft, owner, year) - plot.area < draft.plan.original.household(owner).share
   })
 }
 
@@ -550,7 +554,7 @@ test "no owner lends in a draft while one that comes before it can spare a crop 
 ) {
   village = with_a_borrower(sketch, share, is_new)
   draft = drafted(village)
-  planned = draft.trial.village
+  planned = draft.plan.shared.village
   for year in village.start..village.end {
     owed = account.before(planned, year)
     line = village.households.keys().sorted_by(id => owed[id].lent - owed[id].borrowed)
@@ -571,7 +575,7 @@ test "a crop that's sown anyway is all shared before a plot that's sown for lend
     _ = add_plot(edit village, ids[at], area, row)
   }
 
-  planned = drafted(village).trial.village
+  planned = drafted(village).plan.shared.village
   expect planned.plots.values().map(plot => loans.portion(plot, village.start, ids[0]))
     == [0, 70, 30]
 }

@@ -63,7 +63,7 @@ view DraftDialog(on.close) {
 view Outcome(opened: Village, done: Draft, on.close) {
   live changes = done.changes()
   live reviews = done.reviews()
-  live before = count_concerns(review.review_plan(done.original))
+  live before = count_concerns(review.review_plan(done.plan.original))
 
   if @changes.is_empty() {
     <p>
@@ -94,13 +94,13 @@ view DraftYear(done: Draft, changes: [Change], year_review: Review) {
 
   if own.is_empty() and year_review.concerns.is_empty() { return }
   <li>
-    <b>"{done.original.calendar(year_review.year)}"</b>
+    <b>"{done.plan.original.calendar(year_review.year)}"</b>
     <ul>
       for change in own key change.plot {
-        <li class="step">{proposals.step(done.original, change, false)}</li>
+        <li class="step">{proposals.step(done.plan.original, change, false)}</li>
       }
       for concern in year_review.concerns key concern.subject() {
-        <li class="left">"Still to settle: {notices.headline(done.original, concern)}"</li>
+        <li class="left">"Still to settle: {notices.headline(done.plan.original, concern)}"</li>
       }
     </ul>
   </li>

@@ -11,10 +11,10 @@ import ../own_land
 import ../sharing
 import ../spare_land
 import ../trial { Trial }
+import ./planned_loans
 
 // A loan of the next plot to sow in a year whose crops are too little. It's weighed against the
-// concerns that it raises, unless some household has no harvest. A plot that she had lent that year
-// isn't lent to another. The trial is left as it was.
+// concerns that it raises, unless some household has no harvest. The trial is left as it was.
 pub fn next(original: Village, uses: Village, edit shared: Trial, year: Year) -> Change? {
   require shared.village.is_planned(year)
   claim identical(shared.village, old shared.village)
@@ -28,7 +28,7 @@ pub fn next(original: Village, uses: Village, edit shared: Trial, year: Year) ->
     var ranked = List<((Bool, Int, Int), Change)>()
     for id, plot in uses.plots {
       if plot.owner != owner or not own_land.can_sow(plot.seasons, year, uses.rules) { continue }
-      if original.plot(id).seasons[year].is_loan() { continue }
+      if planned_loans.would_return(original, Change { plot: id, year, season: :sown }) { continue }
       loan = sharing.lend_more(uses, id, year, neediest.household, min(neediest.lack(), plot.area))
       burden = shared.burden_with(loan)
       if neediest.harvest > 0 and burden >= burden_now { continue }

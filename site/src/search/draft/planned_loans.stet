@@ -1,11 +1,16 @@
-// The loans that she had planned before a draft began. One may go when its plot is rested or grazed
-// for the land's sake, but it's never reduced while the plot is sown.
+// The loans that the secretary had planned before a draft began. One may go when its plot is rested
+// or grazed for the land's sake, but it's never reduced while the plot is sown.
+//
+// `WorkingPlan` keeps that rule, whatever the stages ask of it. The questions after `check` only
+// tell them which changes to pass over, since those would be at odds with a planned loan.
 import ../../rules/exchange { Change }
 import ../../rules/land { PlotId, Year }
 import ../../rules/loans
+import ../../rules/review { Concern }
 import ../../rules/shares
 import ../../rules/village { Village }
 import ../own_land
+import ../scratch
 
 // Wherever a plot is still sown, each household borrows at least as much of it as she planned.
 pub spec fn are_kept(original: Village, drafted: Village) -> Bool {
@@ -37,17 +42,25 @@ pub fn check(original: Village, drafted: Village) -> Bool {
   true
 }
 
-// A plot that's sown again, after a draft has rested it, gets back the loan that she had planned.
-pub fn restored(original: Village, change: Change) -> Change {
-  planned = original.plot(change.plot).seasons[change.year]
-  if change.season.use() == :sown and planned.is_loan() {
-    Change { ..change, season: planned }
-  } else {
-    change
-  }
+// Whether the change sows a crop that was lent. The planned loan would come with it, so the crop
+// wouldn't go where the change means it to.
+pub fn would_return(original: Village, change: Change) -> Bool {
+  change.season.use() == :sown and original.plot(change.plot).seasons[change.year].is_loan()
 }
 
-// Whether she has lent all of this crop, so that sowing it would give its owner nothing.
+// Whether an exchange for this concern takes from a loan that still stands in `uses`. It may end
+// one by resting or grazing the plot, unless that's to feed a household.
+pub fn are_taken_by(uses: Village, shared: Village, concern: Concern, changes: [Change]) -> Bool {
+  after = scratch.after(shared, changes)
+  changes.any(change => {
+    if change.season.use() != :sown and concern is not :short(_) { return false }
+    loans.parts_of(uses.plot(change.plot), change.year).any(it => {
+      loans.portion(after.plot(change.plot), change.year, it.to) < it.area
+    })
+  })
+}
+
+// Whether all of this crop was lent, so that sowing it would give its owner nothing.
 pub fn take_all(original: Village, id: PlotId, year: Year) -> Bool {
   loans.total(loans.parts_of(original.plot(id), year)) == original.plot(id).area
 }

@@ -9,39 +9,35 @@ import ../../rules/village { Village }
 import ../in_turn
 import ../own_land
 import ./planned_loans
-import ../scratch
+import ./working_plan { WorkingPlan }
 import ./year_sets { YearSets }
 
 // The worst comes first. Where grazing isn't rest, a rotation may need some of it to be given up.
 type Prospect = goes_without | with_less_grazing | every_year
 
 // Whether the changes leave some household's own plots less able to give it a harvest every year.
-pub fn is_spoiled_by(original: Village, village: Village, changes: [Change]) -> Bool {
-  after = scratch.after(village, changes)
+pub fn is_spoiled_by(plan: WorkingPlan, changes: [Change]) -> Bool {
+  after = plan.uses_after(changes)
   changes.any(change => {
-    owner = village.plot(change.plot).owner
-    left = prospect(original, after, owner)
-    left != :every_year and Int(left) < Int(prospect(original, village, owner))
+    owner = after.plot(change.plot).owner
+    left = prospect(plan.original, after, owner)
+    left != :every_year and Int(left) < Int(prospect(plan.original, plan.uses.village, owner))
   })
 }
 
 // The fewest changes that give a household with no harvest a crop, by resting a plot that was to be
 // grazed. They have to be part of a rotation, or else leave it fewer years with nothing.
-pub fn sowing_for_grazing(
-  original: Village,
-  village: Village,
-  household: HouseholdId,
-  year: Year,
-) -> List<Change>? {
+pub fn sowing_for_grazing(plan: WorkingPlan, household: HouseholdId, year: Year) -> List<Change>? {
+  village = plan.uses.village
   if village.rules.grazing_is_rest { return none }
-  ways_to_sow(original, village, household, year)
+  ways_to_sow(plan.original, village, household, year)
     .sorted_by(changes => changes.size)
     .first_where(changes => {
-      after = scratch.after(village, changes)
-      if prospect(original, village, household) == :goes_without {
-        in_turn.empty_years(after, household) < in_turn.empty_years(village, household)
+      if prospect(plan.original, village, household) == :goes_without {
+        in_turn.empty_years(plan.uses_after(changes), household)
+          < in_turn.empty_years(village, household)
       } else {
-        not is_spoiled_by(original, village, changes)
+        not is_spoiled_by(plan, changes)
       }
     })
 }
@@ -66,7 +62,7 @@ fn ways_to_sow(
       changes.push(Change { plot: id, year: other, season: :resting })
     }
 
-    changes.push(planned_loans.restored(original, Change { plot: id, year, season: :sown }))
+    changes.push(Change { plot: id, year, season: :sown })
     found.push(changes)
   }
 
