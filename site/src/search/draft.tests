@@ -1,10 +1,10 @@
 import ../example
 import ../rules/account
 import ../rules/helpers { Few, Sketch, add_household, add_plot, could_sow_own_plot, village_from }
-import ../rules/land { HouseholdId, Plot, Rules }
+import ../rules/land { HouseholdId, Plot, Rules, Year }
 import ../rules/loans
 import ../rules/rest
-import ../rules/shares
+import ../rules/review { Concern }
 import ./sharing
 
 fn drafted(village: Village) -> Draft {
