@@ -111,3 +111,18 @@ pub fn could_sow_own_plot(village: Village, household: HouseholdId, year: Year) 
 fn sowings_too_soon(village: Village) -> Int {
   review.review_plan(village).sum(it => it.concerns.count(concern => concern is :too_soon(_)))
 }
+
+// Even a crop that was sown too soon counts.
+pub fn has_a_crop(village: Village, household: HouseholdId, year: Year) -> Bool {
+  village.plots.any((_, plot) => loans.portion(plot, year, household) > 0)
+}
+
+// How many years in a row the household has had no crop, as this one begins.
+pub fn years_without(village: Village, household: HouseholdId, before: Year) -> Int {
+  var count = 0
+  for year in 0..before {
+    count = if has_a_crop(village, household, year) { 0 } else { count + 1 }
+  }
+
+  count
+}

@@ -11,7 +11,7 @@ expect divide(3, line_of([(0, 100), (0, 100)])) == [2, 1]
 expect divide(0, line_of([(0, 1)])) == [0] and divide(5, []) == []
 expect divide(1_500_001, line_of([(0, 1_000_000), (0, 1_000_000), (0, 1)])) == [750_000, 750_000, 1]
 
-// The rule in the ticket's own words, one are at a time.
+// Hands out one are at a time, to the first in line with the smallest fraction of its share.
 fn are_by_are(spare: Int, line: [Shortfall]) -> List<Int> {
   var given = List.filled(line.size, 0)
   for _ in 0..spare {

@@ -1,7 +1,11 @@
-import ../rules/helpers { Few, Sketch, add_household, add_plot, lend_parts, village_from }
+import ../rules/helpers {
+  Few, Sketch, add_household, add_plot, lend_parts, village_from, years_without,
+}
 
-// Shares a year's crop one are at a time, by the ticket's words. Returns what each household then
-// harvests, and what each has lent in doing so. `done` has the earlier years' loans.
+// Shares a year's crop one are at a time. Each goes from the owner that has borrowed most, net, to
+// the household with the smallest fraction of its share, and a tie to the one that has waited
+// longest. Returns what each household then harvests, and what each has lent in doing so. `done`
+// has the earlier years' loans.
 fn slowly_shared(village: Village, done: Village, year: Year) -> (List<Int>, List<Int>) {
   ids = village.households.keys()
   owed = ids.map(id => village.household(id).share)
@@ -27,16 +31,6 @@ fn slowly_shared(village: Village, done: Village, year: Year) -> (List<Int>, Lis
   }
 
   (has, lent)
-}
-
-fn years_without(village: Village, household: HouseholdId, before: Year) -> Int {
-  var count = 0
-  for year in 0..before {
-    has_crop = village.plots.any((_, plot) => loans.portion(plot, year, household) > 0)
-    count = if has_crop { 0 } else { count + 1 }
-  }
-
-  count
 }
 
 fn lent_in(village: Village, household: HouseholdId, year: Year) -> Int {
