@@ -113,6 +113,13 @@ pub fn open_village(village: Village) -> BrowserTab {
   tab
 }
 
+// Opens the small village on the Village screen.
+pub fn open_register() -> BrowserTab {
+  tab = open_village(small_village())
+  tab.click("Village")
+  tab
+}
+
 pub fn saved(tab: BrowserTab) -> Village? {
   json.try_decode<Village>(try tab.stored(:local, "village"))
 }

@@ -1,11 +1,10 @@
 import test_tabs { css, open_tab }
-import ../pages { headlines, open_village, open_year, small_village }
+import ../pages { headlines, open_register, open_village, open_year, small_village }
 
 with test_tabs
 
 test "new rules are shown, and every year is checked against them" {
-  tab = open_village(small_village())
-  tab.click("Village")
+  tab = open_register()
   tab.click("Change the rules")
   tab.type("Rest between crops", "3 years")
   tab.type("Bare after a harvest", "2 years")
@@ -21,8 +20,7 @@ test "new rules are shown, and every year is checked against them" {
 }
 
 test "a blank limit isn't taken for zero" {
-  tab = open_village(small_village())
-  tab.click("Village")
+  tab = open_register()
   tab.click("Change the rules")
   tab.type("Least pasture, in hectares", "")
   tab.click("Save")
@@ -48,8 +46,7 @@ test "saving the rules untouched changes none of them" {
 }
 
 test "an open form doesn't put back the shorter rest that another tab has replaced" {
-  tab = open_village(small_village())
-  tab.click("Village")
+  tab = open_register()
   tab.click("Change the rules")
   other = open_tab("/?screen=village")
   other.click("Change the rules")

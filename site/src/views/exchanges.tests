@@ -1,7 +1,7 @@
 import test_tabs { BrowserTab, css, wait }
 import ../pages {
-  Holding, column, headlines, new_village, open_village, open_year, short_plan, small_village,
-  uneven_holdings,
+  Holding, column, headlines, new_village, open_register, open_village, open_year, short_plan,
+  small_village, uneven_holdings,
 }
 import ../rules/helpers { add_household }
 import ../rules/land { Household, PositiveArea, Rules, Spot }
@@ -65,8 +65,7 @@ test "the concerns far down a long list are searched when she asks" {
 }
 
 test "a preview doesn't outlast a visit to another screen" {
-  tab = open_village(small_village())
-  tab.click("Village")
+  tab = open_register()
   tab.click("Plan")
   open_year(tab, 2031)
   tab.hover(css(".offer:first-of-type"))

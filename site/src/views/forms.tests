@@ -1,5 +1,5 @@
 import test_tabs { css }
-import ../pages { open_village, small_village }
+import ../pages { open_register }
 
 with test_tabs
 
@@ -12,8 +12,7 @@ test "an area that can't be read isn't saved, and its field says how to write it
     ("Change the rules", "Least pasture, in hectares"),
   )
 
-  tab = open_village(small_village())
-  tab.click("Village")
+  tab = open_register()
   tab.click(opener)
   tab.type(field, each("1.255", "1 ha"))
   tab.click("Save")

@@ -1,16 +1,12 @@
 import test_tabs { BrowserTab, css, open_tab }
-import ../pages { Holding, headlines, open_village, saved, short_plan, small_village }
+import ../pages {
+  Holding, headlines, open_register, open_village, saved, short_plan, small_village,
+}
 import ../rules/helpers { add_household }
 
 with test_tabs
 
 const share_field = "Agreed share, in hectares"
-
-fn open_register() -> BrowserTab {
-  tab = open_village(small_village())
-  tab.click("Village")
-  tab
-}
 
 fn cells(tab: BrowserTab) -> List<Text> { tab.texts(css(".households tbody :is(th, td)")) }
 

@@ -1,9 +1,10 @@
 import json
-import test_tabs { BrowserTab, css, wait }
+import test_tabs { BrowserTab, css }
+import ../meanwhile { Meanwhile, save_from_another_tab }
 import ../pages {
   account_rows, column, four_strips, harvests_by_name, headlines, open_village, saved,
 }
-import ../rules/land { Household, Rules, Spot }
+import ../rules/land { Spot }
 
 with test_tabs
 
@@ -172,38 +173,21 @@ test "a join may come to 10,000 ha, and no more" {
   }
 }
 
-// What another tab may do to either plot, or to the village, while the form is open.
-type Meanwhile =
-  | area
-  | owner
-  | plan
-  | removed
-  | renamed
-  | last_crop
-  | no_border
-  | longer_rest
-  | closed
-  | replaced
-
-fn Meanwhile.carry_out(self, edit village: Village, id: PlotId) {
-  plot = copy village.plot(id)
-  match self {
-    :area => village.change_plot(id, plot.name, plot.owner, plot.area + 1)
-    :owner => village.change_plot(id, plot.name, village.households.keys()[0], plot.area)
-    :plan => village.set_season(id, village.end - 1, :grazed)
-    :removed => village.remove_plot(id)
-    :renamed => village.change_plot(id, "Era", plot.owner, plot.area)
-    :last_crop => village.set_last_sown(id, village.start - 1)
-    :no_border => village.set_neighbors(id, [])
-    :longer_rest => village.set_rules(Rules { ..village.rules, rest_years: 2 })
-    :closed => village.close_year(village.start)
-    :replaced => village.rename("Salinas")
-  }
-}
-
-fn save_from_another_tab(tab: BrowserTab, village: Village, is_heard: Bool = true) {
-  tab.store(:local, "village", json.encode(village), is_heard: is_heard)
-  wait(1s)
+// What another tab may do to either plot, or to the village, that stops a join.
+fn in_the_way(village: Village, id: PlotId) -> List<Meanwhile> {
+  [
+    :resize(id, village.plot(id).area + 1),
+    :give(id, village.households.keys()[0]),
+    :graze(id, village.end - 1),
+    :remove_plot(id),
+    :rename_plot(id),
+    :enter_last_crop(id),
+    :set_neighbors(id, []),
+    :lengthen_rest,
+    :close_year,
+    :rename_village,
+    :replace_with_a_copy,
+  ]
 }
 
 test "a join is refused if another tab changes either plot, before or after she chooses" {
@@ -213,7 +197,7 @@ test "a join is refused if another tab changes either plot, before or after she 
   has_chosen = each(false, true)
   if has_chosen { choose(tab, "Alto", "Bajo") }
 
-  each(Meanwhile.all).carry_out(edit village, each(alto, bajo))
+  each(in_the_way(village, each(alto, bajo))).carry_out(edit village)
   save_from_another_tab(tab, village)
   if not has_chosen { choose(tab, "Alto", "Bajo") }
 
@@ -225,7 +209,9 @@ test "a join is refused if another tab has given both plots away, even if this t
   var (village, [alto, bajo, _, _]) = four_strips()
   tab = open_form(village)
   choose(tab, "Alto", "Bajo")
-  for id in [alto, bajo] { Meanwhile.owner.carry_out(edit village, id) }
+  for id in [alto, bajo] {
+    Meanwhile.give(id, village.households.keys()[0]).carry_out(edit village)
+  }
 
   save_from_another_tab(tab, village, is_heard: each(true, false))
   tab.click("Save")

@@ -1,6 +1,7 @@
 import test_tabs { BrowserTab, becomes_true, css, open_blank_tab, open_tab, role, wait }
 import ../pages {
-  choose_copy, column, drag_to, headlines, open_village, open_year, saved, small_village,
+  choose_copy, column, drag_to, headlines, open_register, open_village, open_year, saved,
+  small_village,
 }
 
 with test_tabs
@@ -36,8 +37,7 @@ test "a secretary goes from the example to a village of her own" {
 }
 
 test "a downloaded copy opens in another browser" {
-  tab = open_village(small_village())
-  tab.click("Village")
+  tab = open_register()
   tab.click("Download a copy")
   [file] = tab.downloads() else panic("there's one download")
   other = open_tab("/?screen=village", browser: "phone")
@@ -50,8 +50,7 @@ test "a downloaded copy opens in another browser" {
 }
 
 test "a file that isn't a sound village is refused" {
-  tab = open_village(small_village())
-  tab.click("Village")
+  tab = open_register()
   broken = json.encode(small_village()).replace(`"resting",`, "")
   tab.add_file("broken.json", "application/json", broken.bytes)
   tab.type(css("input[type=file]"), "broken.json")
@@ -101,8 +100,7 @@ fn ask_to_replace(tab: BrowserTab, is_copy: Bool) -> Text {
 }
 
 test "a village isn't replaced if another tab has changed it since she was asked" {
-  tab = open_village(small_village())
-  tab.click("Village")
+  tab = open_register()
   is_copy = each(true, false)
   finish = ask_to_replace(tab, is_copy)
   other = open_tab("/?screen=village")
@@ -205,8 +203,7 @@ test "whatever she does, text that can't be read is kept until she's told that i
   steps: Steps,
 ) {
   set_time_limit(2m)
-  tab = open_village(small_village())
-  tab.click("Village")
+  tab = open_register()
   var kept = List<Text>()
   for at, step in steps {
     damaged = " \{\"name\": \"Queñua {at}\"\n"

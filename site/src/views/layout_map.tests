@@ -1,15 +1,9 @@
 import test_tabs { BrowserTab, css }
-import ../pages { open_village, small_village }
+import ../pages { open_register }
 
 with test_tabs
 
 const label_of_alto = ".field[aria-label^='Move Alto'] .name"
-
-fn open_layout() -> BrowserTab {
-  tab = open_village(small_village())
-  tab.click("Village")
-  tab
-}
 
 fn drag_alto_toward_era(tab: BrowserTab) {
   tab.hover(css(label_of_alto))
@@ -23,7 +17,7 @@ fn x_of_alto(tab: BrowserTab) -> F64 {
 }
 
 test "a dragged field is saved where it's dropped, as one step" {
-  tab = open_layout()
+  tab = open_register()
   drag_alto_toward_era(tab)
   tab.pointer_up()
 
@@ -34,7 +28,7 @@ test "a dragged field is saved where it's dropped, as one step" {
 }
 
 test "Escape in the middle of a drag puts the field back" {
-  tab = open_layout()
+  tab = open_register()
   drag_alto_toward_era(tab)
   expect x_of_alto(tab) > 500.0
   tab.press("escape")
@@ -43,7 +37,7 @@ test "Escape in the middle of a drag puts the field back" {
 }
 
 test "the arrow keys move a field" {
-  tab = open_layout()
+  tab = open_register()
   tab.press_in("Move Alto with the arrow keys", "left")
   expect x_of_alto(tab) == -15.0
 }

@@ -1,5 +1,5 @@
-import json
-import test_tabs { BrowserTab, css, open_tab, wait }
+import test_tabs { BrowserTab, css, open_tab }
+import ../meanwhile { Meanwhile, save_from_another_tab }
 import ../pages {
   cerro_in_parts, column, four_strips, harvests_by_name, headlines, only_cerro, open_village,
   open_year, saved,
@@ -116,51 +116,36 @@ test "the form doesn't overwrite parts that another tab has saved" {
   expect other.texts(css(".loan")) == ["2 ha to Apaza"]
 }
 
-// What another tab may do while the form is open. Only the first leaves it as she saw it.
-type Meanwhile =
-  | other_year
-  | use
-  | larger
-  | smaller
-  | owner
-  | no_plot
-  | no_borrower
-  | closed
-  | replaced
-
-fn Meanwhile.carry_out(self, edit village: Village) {
-  [apaza, choque, mamani] = village.households.keys() else panic("there are three households")
-  cerro = village.plots.keys()[0]
-  match self {
-    :other_year => village.set_season(cerro, village.start + 1, :grazed)
-    :use => village.set_season(cerro, village.start, :grazed)
-    :larger => village.change_plot(cerro, "Cerro", mamani, 401)
-    :smaller => village.change_plot(cerro, "Cerro", mamani, 150)
-    :owner => village.change_plot(cerro, "Cerro", apaza, 400)
-    :no_plot => village.remove_plot(cerro)
-    :no_borrower => village.remove_household(choque)
-    :closed => village.close_year(village.start)
-    :replaced => village.rename("Salinas")
-  }
-}
-
 test "saving is refused with a message if another tab has changed what the form shows" {
-  meanwhile = each(Meanwhile.all)
   var village = cerro_in_parts()
   village.add_year()
-  ids = village.households.keys()
+  [apaza, choque, _] = village.households.keys() else panic("there are three households")
+  cerro = village.plots.keys()[0]
+  out_of_sight = Meanwhile.graze(cerro, village.start + 1)
+  in_the_way: List<Meanwhile> = [
+    :graze(cerro, village.start),
+    :resize(cerro, 401),
+    :resize(cerro, 150),
+    :give(cerro, apaza),
+    :remove_plot(cerro),
+    :remove_household(choque),
+    :close_year,
+    :rename_village,
+    :replace_with_a_copy,
+  ]
+
+  meanwhile = each(in_the_way + [out_of_sight])
   tab = open_village(village)
   open_form(tab)
   meanwhile.carry_out(edit village)
-  tab.store(:local, "village", json.encode(village))
-  wait(1s)
+  save_from_another_tab(tab, village)
   lend(tab, "1", "1")
-  if meanwhile is :other_year {
-    lend_parts(edit village, village.plots.keys()[0], village.start, [(ids[0], 100), (ids[1], 100)])
+  if meanwhile == out_of_sight {
+    lend_parts(edit village, cerro, village.start, [(apaza, 100), (choque, 100)])
   }
 
   expect saved(tab) == village
-  expect tab.count(css(".toast[data-kind=error]")) == if meanwhile is :other_year { 0 } else { 1 }
+  expect tab.count(css(".toast[data-kind=error]")) == if meanwhile == out_of_sight { 0 } else { 1 }
 }
 
 fn lacks(tab: BrowserTab) -> List<Text> { tab.texts(css(".borrowers small, .owner-lacks")) }
@@ -203,8 +188,7 @@ test "what's lacking follows another tab's work on other plots, and she can stil
   tab = open_village(village)
   open_form(tab)
   village.set_season(duna, village.start, :sown)
-  tab.store(:local, "village", json.encode(village))
-  wait(1s)
+  save_from_another_tab(tab, village)
   expect lacks(tab) == ["Mamani lacks 1 ha, and holds this plot."]
   tab.type("Apaza, in hectares", "0.3")
   tab.click("Save")
@@ -217,8 +201,7 @@ test "the form stays on the screen if another tab drops its year" {
   open_year(tab, 2028)
   open_form(tab)
   village.drop_last_year()
-  tab.store(:local, "village", json.encode(village))
-  wait(1s)
+  save_from_another_tab(tab, village)
   expect lacks(tab).is_empty()
   tab.click("Save")
   expect saved(tab) == village

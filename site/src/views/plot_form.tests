@@ -1,20 +1,15 @@
-import json
 import random
-import test_tabs { BrowserTab, css, open_tab, role, wait }
+import test_tabs { BrowserTab, css, open_tab, role }
 import unicode
+import ../meanwhile { save_from_another_tab }
 import ../pages {
-  Holding, column, headlines, new_village, open_village, saved, short_plan, small_village,
+  Holding, column, headlines, new_village, open_register, open_village, saved, short_plan,
+  small_village,
 }
 import ../rules/land { Rules, Use }
 import ../rules/village { Village }
 
 with test_tabs
-
-fn open_register() -> BrowserTab {
-  tab = open_village(small_village())
-  tab.click("Village")
-  tab
-}
 
 fn row(tab: BrowserTab, number: Int) -> Text {
   tab.texts(css(".plots tbody :is(th, td)"))[5 * number..5 * number + 5].join("|")
@@ -378,8 +373,7 @@ test "a plot isn't saved without a neighbor that she picked, and another tab has
   tab.type(neighbors_field, "Ba")
   tab.click(role(:option, "Bajo"))
   village.join_plots(alto, bajo)
-  tab.store(:local, "village", json.encode(village), is_heard: each(true, false))
-  wait(1s)
+  save_from_another_tab(tab, village, is_heard: each(true, false))
   tab.click("Save")
   expect saved(tab) == village and tab.has_text(css("body"), "Another tab has changed this")
 }

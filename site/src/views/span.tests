@@ -1,6 +1,8 @@
-import json
 import test_tabs { BrowserTab, css, open_tab }
-import ../pages { column, new_village, open_village, open_year, saved, small_village }
+import ../meanwhile { save_from_another_tab }
+import ../pages {
+  column, new_village, open_register, open_village, open_year, saved, small_village,
+}
 import ../rules/helpers { add_plot }
 import ../rules/land { Season }
 import ../rules/village { Village }
@@ -8,8 +10,7 @@ import ../rules/village { Village }
 with test_tabs
 
 test "a closed year leaves the board, but its crops still need their rest" {
-  tab = open_village(small_village())
-  tab.click("Village")
+  tab = open_register()
   tab.click("Close 2030…")
   tab.click("Cancel")
   expect tab.is_visible("Planned from 2030 to 2033")
@@ -38,8 +39,7 @@ test "dropping the open year opens the one before, and one year always stays" {
 }
 
 test "two tabs that are both asked to close a year close only that one" {
-  first = open_village(small_village())
-  first.click("Village")
+  first = open_register()
   second = open_tab("/?screen=village")
   for tab in [first, second] { tab.click("Close 2030…") }
 
@@ -64,8 +64,7 @@ test "Undo goes back two hundred steps" {
 }
 
 test "a year isn't closed in a village that another tab has started since she was asked" {
-  tab = open_village(small_village())
-  tab.click("Village")
+  tab = open_register()
   tab.click("Close 2030…")
   other = open_tab("/?screen=village")
   other.click("Start a new village")
@@ -128,7 +127,7 @@ test "without a yes, Drop takes a year just when every plot rests in it, as it's
   season =
     each(Season.resting, Season.sown, Season.grazed, Season.lent(village.households.keys()[0]))
   village.set_season(village.plots.keys()[each(2, 4)], village.end - 1, season)
-  tab.store(:local, "village", json.encode(village), is_heard: each(true, false))
+  save_from_another_tab(tab, village, is_heard: each(true, false))
   tab.click("Drop 2034")
   if season == :resting { village.drop_last_year() }
 
