@@ -7,6 +7,7 @@ import widgets/toasts
 import widgets/tooltips
 import ./desk
 import ./example
+import ./rescue
 import ./rules/village { Village }
 import ./views/board
 import ./views/keeping { NewVillageButton, UnreadableWarning }
@@ -22,7 +23,7 @@ import ./views/year_map
 // A suggestion or a draft reaches the saved village only by way of `desk.agree`, which checks it.
 // The other ways in are her own: a drag, a plot's menu, its form for parts, the Village screen, and
 // Undo.
-claim never uses Storage.set except [desk.change, desk.undo, desk.redo, desk.forget_unreadable]
+claim never uses Storage.set except [desk.change, desk.undo, desk.redo, rescue.forget]
 
 // Only what's done at once may skip the check that it's still the village that she was asked about.
 claim never uses desk.change except [
@@ -39,7 +40,7 @@ claim never uses desk.change_as_seen except [
   Register,
 ]
 
-claim never uses desk.forget_unreadable except [desk.replace_village]
+claim never uses rescue.forget except [desk.replace_village]
 claim never uses desk.set_season except [board.drop, plot_menu.Choices]
 claim never uses desk.set_season_as_seen except [parts_form.store]
 claim never uses desk.replace_village except [keeping.ask_to_open, keeping.NewVillageForm]
@@ -90,7 +91,7 @@ view Page() {
       <Tools/>
     </header>
     <main>
-      if desk.has_unreadable { <UnreadableWarning/> }
+      if rescue.is_needed { <UnreadableWarning/> }
       match @screen {
         :plan => <Plan/>
         :years => <Overview/>

@@ -1,12 +1,12 @@
 // The secretary's desk: the village that's saved in this browser, and the year that she has open.
-// Every change goes through `change`, so each one is saved and can be undone.
-import json { Json }
+// Each change is saved at once, and can be undone.
 import locale
 import page
 import storage
 import extra/undo
 import widgets/toasts
 import ./example
+import ./rescue
 import ./rules/exchange { Change }
 import ./rules/land { PlotId, Season, Year }
 import ./rules/review { Review }
@@ -25,65 +25,57 @@ const village_key = "village"
 live store =
   storage.slot(village_key, example.village(@this_year), on.outside_change: @history.clear())
 
-// Saved text that couldn't be read. It's moved here before the example is saved in its place.
-data Unreadable is Json { texts: List<Text> = [] }
-
-live set_aside = storage.slot("unreadable", Unreadable {})
-
 pub live village = @store.value
 pub live year: Year = @chosen_year.clamp(@village.start, @village.end - 1)
 pub live reviews = review.review_plan(@village)
 pub live concerns = @reviews[@year - @village.start].concerns
 pub live is_example = @village.name == example.name
-pub live has_unreadable = @store.is_unreadable or not @set_aside.value.texts.is_empty()
+pub live is_unreadable = @store.is_unreadable
+pub live has_failed_to_save = @store.has_failed
 pub live can_undo = @history.can_undo()
 pub live can_redo = @history.can_redo()
 
 pub fn open_year(year: Year) { @chosen_year = year }
 
-// Each saved text that couldn't be read, just as it was.
-pub fn unreadable_texts() -> List<Text> {
+// What's saved now, if it can't be read as a village. This tab may not have heard of it yet.
+pub fn unreadable_text() -> Text? {
   @store.read_again()
-  @set_aside.read_again()
-  var texts = copy @set_aside.value.texts
-  if @store.is_unreadable
-      and Storage.get(:local, village_key) is some(text)
-      and not texts.has(text) {
-    texts.push(text)
-  }
-
-  texts
+  if @store.is_unreadable { Storage.get(:local, village_key) } else { none }
 }
 
-// This comes before every save. It returns false, and tells her, if the save would destroy text
-// that couldn't be read.
-fn make_way() -> Bool {
-  @store.read_again()
-  if not @store.is_unreadable { return true }
-  @set_aside.set(Unreadable { texts: unreadable_texts() })
-  if @set_aside.has_failed {
-    toasts.show(
-      "There's no room to keep the village that couldn't be read, so nothing was saved.",
-      kind: :error,
-    )
-  }
-
-  not @set_aside.has_failed
-}
-
-// Makes a change as one step. If it's refused, nothing is saved and she's told why.
+// Makes a change as one step of Undo.
 pub fn change(make_change: pure fn(edit Village) fails Refusal) -> ignorable Bool {
-  if not make_way() { return false }
-  before = @store.change(saved => {
-    unchanged = copy saved
-    make_change(edit saved)
-    unchanged
-  }) catch refusal {
+  save(() => {
+    before = @store.change(saved => {
+      unchanged = copy saved
+      make_change(edit saved)
+      unchanged
+    })
+
+    if before != @village { @history.record(before) }
+  })
+}
+
+pub fn undo() { restore(it => @history.undo(edit it)) }
+
+pub fn redo() { restore(it => @history.redo(edit it)) }
+
+fn restore(from_history: fn(edit Village) -> Bool) {
+  save(() => {
+    var restored = copy @village
+    if from_history(edit restored) { @store.set(restored) }
+  })
+}
+
+// Every save is made inside this, so none destroys text that couldn't be read. If that can't be
+// kept, or the save is refused, it returns false and the secretary is told why.
+fn save(write: fn() fails Refusal) -> ignorable Bool {
+  if not rescue.set_aside() { return false }
+  write() catch refusal {
     toasts.show(refusal.message(), kind: :error)
     return false
   }
 
-  if before != @village { @history.record(before) }
   true
 }
 
@@ -103,23 +95,21 @@ pub fn change_as_seen<T: Equal + Copy>(
   })
 }
 
-fn forget_unreadable() { @set_aside.set(Unreadable {}) }
-
 // What she's warned will go, if another village takes this one's place.
 pub data Loss { village: Village, has_unreadable: Bool }
 
-pub live at_stake = Loss { village: @village, has_unreadable: @has_unreadable }
+pub live at_stake = Loss { village: @village, has_unreadable: rescue.is_needed }
 
 // It's refused if she would lose anything other than what she was warned of.
 pub fn replace_village(warned: Loss, take other: Village) -> ignorable Bool {
-  if not warned.has_unreadable and not unreadable_texts().is_empty() {
+  if not warned.has_unreadable and not rescue.texts().is_empty() {
     toasts.show(Refusal.out_of_date.message(), kind: :error)
     return false
   }
 
   other.set_stamp(page.uuid())
   if not change_as_seen(warned.village, it => copy it, it => it = copy other) { return false }
-  if warned.has_unreadable and not @store.has_failed { forget_unreadable() }
+  if warned.has_unreadable and not @store.has_failed { rescue.forget() }
   @chosen_year = 0
   true
 }
@@ -162,16 +152,4 @@ fn warn_of_later_years(changed: Year, before: [Review]) {
   if spoiled.is_empty() { return }
   years = spoiled.map(it => "{@village.calendar(it.year)}")
   toasts.show("That changes what's to settle in {words.list(years)}.")
-}
-
-pub fn undo() {
-  if not make_way() { return }
-  var restored = copy @village
-  if @history.undo(edit restored) { @store.set(restored) }
-}
-
-pub fn redo() {
-  if not make_way() { return }
-  var restored = copy @village
-  if @history.redo(edit restored) { @store.set(restored) }
 }

@@ -8,6 +8,7 @@ import widgets/dialog
 import widgets/toasts
 import ../desk
 import ../entries
+import ../rescue
 import ../rules/village { Village }
 import ./forms { FormDialog }
 
@@ -20,7 +21,7 @@ fn download() {
 const unreadable_is_lost = "The saved village that couldn't be read will be lost too."
 
 fn download_unreadable() {
-  for text in desk.unreadable_texts() { Files.download(File([text], "Unreadable village.json")) }
+  for text in rescue.texts() { Files.download(File([text], "Unreadable village.json")) }
 }
 
 pub view UnreadableWarning() {
