@@ -5,6 +5,7 @@ import widgets/dialog
 import widgets/shortcuts
 import widgets/toasts
 import widgets/tooltips
+import ./as_seen
 import ./desk
 import ./example
 import ./rescue
@@ -20,37 +21,36 @@ import ./views/register { Register }
 import ./views/span
 import ./views/year_map
 
-// A suggestion or a draft reaches the saved village only by way of `desk.agree`, which checks it.
-// The other ways in are her own: a drag, a plot's menu, its form for parts, the Village screen, and
-// Undo.
+// A suggestion or a draft reaches the saved village only by way of `as_seen.agree`, which checks
+// it. The other ways in are the secretary's own: a drag, a plot's menu, its form for parts, the
+// Village screen, and Undo.
 claim never uses Storage.set except [desk.change, desk.undo, desk.redo, rescue.forget]
 
 // Only what's done at once may skip the check that it's still the village that she was asked about.
 claim never uses desk.change except [
-  desk.change_as_seen,
+  as_seen.change,
   desk.set_season,
   layout_map.move,
   span.add_year,
 ]
 
-claim never uses desk.change_as_seen except [
-  desk.agree,
-  desk.set_season_as_seen,
-  desk.replace_village,
+claim never uses as_seen.change except [
+  as_seen.agree,
+  parts_form.store,
+  as_seen.replace_village,
   Register,
 ]
 
-claim never uses rescue.forget except [desk.replace_village]
+claim never uses rescue.forget except [as_seen.replace_village]
 claim never uses desk.set_season except [board.drop, plot_menu.Choices]
-claim never uses desk.set_season_as_seen except [parts_form.store]
-claim never uses desk.replace_village except [keeping.ask_to_open, keeping.NewVillageForm]
+claim never uses as_seen.replace_village except [keeping.ask_to_open, keeping.NewVillageForm]
 
 // The Village screen can change the village directly, so only the Plan screen works out exchanges.
 claim never uses Village.set_season except [
   Plan,
   year_map.shown,
   desk.set_season,
-  desk.set_season_as_seen,
+  parts_form.store,
   example.village,
 ]
 

@@ -1,15 +1,14 @@
 // The secretary's desk: the village that's saved in this browser, and the year that she has open.
-// Each change is saved at once, and can be undone.
+// Each change is saved at once, and can be undone. One that waits on a form or a question comes
+// here by way of as_seen.stet.
 import locale
-import page
 import storage
 import extra/undo
 import widgets/toasts
 import ./example
 import ./rescue
-import ./rules/exchange { Change }
 import ./rules/land { PlotId, Season, Year }
-import ./rules/review { Review }
+import ./rules/review
 import ./rules/village { CalendarYear, Refusal, Village }
 import ./words
 
@@ -79,77 +78,24 @@ fn save(write: fn() fails Refusal) -> ignorable Bool {
   true
 }
 
-// Another tab can work while a form or a question is open. The change is refused unless this is
-// still the village that it was opened on, and `look` gives what it did then.
-pub fn change_as_seen<T: Equal + Copy>(
-  opened: Village,
-  look: pure fn(Village) -> T,
-  make_change: pure fn(edit Village) fails Refusal,
-) -> ignorable Bool {
-  change(it => {
-    is_as_seen = it.is_same_as(opened) and look(it) == look(opened)
-
-    // The change's own refusal comes first, since it says more.
-    make_change(edit it)
-    if not is_as_seen { fail Refusal.out_of_date }
-  })
-}
-
-// What she's warned will go, if another village takes this one's place.
-pub data Loss { village: Village, has_unreadable: Bool }
-
-pub live at_stake = Loss { village: @village, has_unreadable: rescue.is_needed }
-
-// It's refused if she would lose anything other than what she was warned of.
-pub fn replace_village(warned: Loss, take other: Village) -> ignorable Bool {
-  if not warned.has_unreadable and not rescue.texts().is_empty() {
-    toasts.show(Refusal.out_of_date.message(), kind: :error)
-    return false
-  }
-
-  other.set_stamp(page.uuid())
-  if not change_as_seen(warned.village, it => copy it, it => it = copy other) { return false }
-  if warned.has_unreadable and not @store.has_failed { rescue.forget() }
-  @chosen_year = 0
-  true
-}
-
 pub fn set_season(plot: PlotId, year: Year, season: Season) {
+  warning_of_later_years(year, () => change(it => it.set_season(plot, year, season)))
+}
+
+// A change to one year can spoil another that isn't on the screen, so the secretary is told when it
+// has. This returns whether the change was made.
+pub fn warning_of_later_years(changed: Year, make_change: fn() -> Bool) -> ignorable Bool {
   before = copy @reviews
-  change(it => it.set_season(plot, year, season))
-  warn_of_later_years(year, before)
-}
-
-pub fn set_season_as_seen<T: Equal + Copy>(
-  opened: Village,
-  look: pure fn(Village) -> T,
-  plot: PlotId,
-  year: Year,
-  season: Season,
-) -> Bool {
-  before = copy @reviews
-  is_saved = change_as_seen(opened, look, it => it.set_season(plot, year, season))
-  warn_of_later_years(year, before)
-  is_saved
-}
-
-pub fn agree(opened: Village, changes: [Change]) -> ignorable Bool {
-  claim never uses Village.set_season except [exchange.agree, example.village]
-  claim never uses exchange.outcome except [exchange.agree]
-  claim if result { exchange.agree(_, changes) returned _ }
-
-  // Its own check says whether the changes still fit the plan.
-  change_as_seen(opened, _ => true, it => exchange.agree(edit it, changes))
-}
-
-// A change can spoil a year that isn't on the screen, so she's told when it has.
-fn warn_of_later_years(changed: Year, before: [Review]) {
+  is_made = make_change()
   spoiled = @reviews.filter(now => {
     was = before.first_where(it => it.year == now.year) else return false
     now.year > changed and now.concerns.any(concern => not was.concerns.has(concern))
   })
 
-  if spoiled.is_empty() { return }
-  years = spoiled.map(it => "{@village.calendar(it.year)}")
-  toasts.show("That changes what's to settle in {words.list(years)}.")
+  if not spoiled.is_empty() {
+    years = spoiled.map(it => "{@village.calendar(it.year)}")
+    toasts.show("That changes what's to settle in {words.list(years)}.")
+  }
+
+  is_made
 }

@@ -1,4 +1,5 @@
 // The rules agreed at the assembly, and the form that changes them.
+import ../as_seen
 import ../desk
 import ../entries { Hectares }
 import ../rules/land { Rules }
@@ -63,7 +64,7 @@ view RulesForm(on.close) {
       return
     }
 
-    is_saved = desk.change_as_seen(
+    is_saved = as_seen.change(
       @opened,
       it => it.rules,
       it => {

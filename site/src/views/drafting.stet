@@ -1,6 +1,7 @@
 // The dialog that drafts a whole plan, and shows it before anything is changed.
 import icons { Icon }
 import widgets/dialog
+import ../as_seen
 import ../desk
 import ../notices
 import ../proposals
@@ -82,7 +83,7 @@ view Outcome(opened: Village, done: Draft, on.close) {
     </ol>
     <footer>
       <button on.click={on.close()}>"Keep my plan"</button>
-      <button class="primary" on.click={if desk.agree(opened, @changes) { on.close() }}>
+      <button class="primary" on.click={if as_seen.agree(opened, @changes) { on.close() }}>
         "Use this draft"
       </button>
     </footer>

@@ -1,4 +1,5 @@
 // The exchanges that are offered under a concern, and the one that the map is previewing.
+import ../as_seen
 import ../desk
 import ../proposals { Proposal }
 import ../rules/exchange { Change }
@@ -59,7 +60,7 @@ view Offer(proposal: Proposal) {
     <button
       class="small"
       aria-label="Agree: {proposal.steps.join("; ")}"
-      on.click={if event.click_count < 2 { desk.agree(desk.village, proposal.changes) }}
+      on.click={if event.click_count < 2 { as_seen.agree(desk.village, proposal.changes) }}
     >
       "Agree"
     </button>

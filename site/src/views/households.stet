@@ -2,6 +2,7 @@
 import fields
 import icons { Icon }
 import extra/data_table
+import ../as_seen
 import ../desk
 import ../entries { Hectares }
 import ../rules/land { Household, HouseholdId }
@@ -74,7 +75,7 @@ pub view Households() {
 fn find(village: Village, id: HouseholdId?) -> Household? { village.households.get(try id) }
 
 fn store(id: HouseholdId?, opened: Village, household: Household) -> Bool {
-  desk.change_as_seen(
+  as_seen.change(
     opened,
     it => find(it, id),
     it => {
@@ -109,7 +110,7 @@ view HouseholdForm(id: HouseholdId?, on.close) {
   }
 
   fn remove(known: HouseholdId) {
-    if desk.change_as_seen(@opened, it => find(it, known), it => it.remove_household(known)) {
+    if as_seen.change(@opened, it => find(it, known), it => it.remove_household(known)) {
       on.close()
     }
   }

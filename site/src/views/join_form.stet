@@ -1,5 +1,6 @@
 // The form that joins two plots.
 import locale
+import ../as_seen
 import ../desk
 import ../rules/land { HouseholdId, Plot, PlotId, Season, Use }
 import ../rules/rest
@@ -31,7 +32,7 @@ fn seen_in(village: Village, ids: [PlotId]) -> Seen {
 }
 
 fn store(opened: Village, kept: PlotId, other: PlotId) -> Bool {
-  desk.change_as_seen(opened, it => seen_in(it, [kept, other]), it => it.join_plots(kept, other))
+  as_seen.change(opened, it => seen_in(it, [kept, other]), it => it.join_plots(kept, other))
 }
 
 pub view JoinForm(on.close) {

@@ -6,6 +6,7 @@ import router
 import uploads
 import widgets/dialog
 import widgets/toasts
+import ../as_seen
 import ../desk
 import ../entries
 import ../rescue
@@ -51,11 +52,11 @@ action read_file(file: File) {
 task ask_to_open {
   run while @offered is not none
 
-  (loss, other) = (copy desk.at_stake, copy (@offered else return))
+  (loss, other) = (copy as_seen.at_stake, copy (@offered else return))
   var detail = "It takes the place of {loss.village.name} in this browser."
   if loss.has_unreadable { detail.add(" {unreadable_is_lost}") }
   if await dialog.confirm("Open {other.name}?", detail: detail, accept: "Open") {
-    desk.replace_village(loss, other)
+    as_seen.replace_village(loss, other)
   }
 
   @offered = none
@@ -89,7 +90,7 @@ pub view NewVillageButton(label: Str) {
 }
 
 view NewVillageForm(on.close) {
-  var loss = desk.at_stake
+  var loss = as_seen.at_stake
   var name = ""
   var first_year: Int? = desk.this_year
   var mistake: Text? = none
@@ -104,7 +105,7 @@ view NewVillageForm(on.close) {
       return
     }
 
-    if not desk.replace_village(@loss, fresh) { return }
+    if not as_seen.replace_village(@loss, fresh) { return }
     on.close()
     router.push("?screen=village")
   }

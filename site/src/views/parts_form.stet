@@ -1,4 +1,5 @@
 // The form that lends parts of one year's crop.
+import ../as_seen
 import ../desk
 import ../entries { Hectares }
 import ../rules/land { HouseholdId, Part, PlotId, PositiveArea, Year }
@@ -49,7 +50,9 @@ fn seen_in(village: Village, id: PlotId, year: Year) -> Seen? {
 }
 
 fn store(id: PlotId, year: Year, opened: Village, season: land.Season) -> Bool {
-  desk.set_season_as_seen(opened, it => seen_in(it, id, year), id, year, season)
+  desk.warning_of_later_years(year, () => {
+    as_seen.change(opened, it => seen_in(it, id, year), it => it.set_season(id, year, season))
+  })
 }
 
 pub view PartsDialog() {

@@ -3,6 +3,7 @@ import locale
 import text_search
 import unicode
 import widgets/combobox { MultiSelect, Option }
+import ../as_seen
 import ../desk
 import ../entries { Hectares, Neighbor }
 import ../map/placing
@@ -59,7 +60,7 @@ fn other_plots(id: PlotId?) -> List<Neighbor> {
 }
 
 fn store(id: PlotId?, opened: Village, entry: Entry) -> Bool {
-  desk.change_as_seen(
+  as_seen.change(
     opened,
     it => seen_in(it, id),
     it => {
@@ -108,9 +109,7 @@ pub view PlotForm(id: PlotId?, on.close) {
   }
 
   fn remove(known: PlotId) {
-    if desk.change_as_seen(@opened, it => seen_in(it, known), it => it.remove_plot(known)) {
-      on.close()
-    }
+    if as_seen.change(@opened, it => seen_in(it, known), it => it.remove_plot(known)) { on.close() }
   }
 
   <FormDialog

@@ -1,5 +1,6 @@
 // The years that the plan covers, and the buttons that move its ends.
 import widgets/dialog
+import ../as_seen
 import ../desk
 import ../rules/land { Season }
 import ../rules/village { Village }
@@ -18,7 +19,7 @@ action close_first_year() {
     accept: "Close the year",
   )
   if is_sure {
-    desk.change_as_seen(opened, it => it.calendar(it.start), it => it.close_year(opened.start))
+    as_seen.change(opened, it => it.calendar(it.start), it => it.close_year(opened.start))
   }
 }
 
@@ -49,7 +50,7 @@ action drop_last_year() {
     if not is_sure { return }
   }
 
-  desk.change_as_seen(opened, last_year_of, it => it.drop_last_year())
+  as_seen.change(opened, last_year_of, it => it.drop_last_year())
 }
 
 pub view Span() {
