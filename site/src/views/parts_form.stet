@@ -2,7 +2,7 @@
 import ../as_seen
 import ../desk
 import ../entries { Hectares }
-import ../rules/land { HouseholdId, Part, PlotId, PositiveArea, Year }
+import ../rules/land { HouseholdId, Part, Plot, PlotId, PositiveArea, Season, Year }
 import ../rules/loans
 import ../rules/rest
 import ../rules/shares { Shortfall }
@@ -18,102 +18,113 @@ data Seen {
   name: Text,
   owner: Text,
   area: PositiveArea,
-  season: land.Season,
+  season: Season,
   borrowers: List<Borrower>,
 }
 
-data Target { plot: PlotId, year: Year, seen: Seen }
+// The form's fields, and the check on saving, both go by the village that it was opened on.
+data Target { opened: Village, plot: PlotId, year: Year }
 
 var target: Target? = none
 
 pub fn open(plot: PlotId, year: Year) {
-  @target = seen_in(desk.village, plot, year).map(seen => Target { plot, year, seen })
+  crop = Target { opened: desk.village, plot, year }
+  if crop.plot_in(crop.opened) is not none { @target = crop }
 }
 
-fn seen_in(village: Village, id: PlotId, year: Year) -> Seen? {
-  plot = try village.plots.get(id)
-  if not village.is_planned(year) { return none }
+// Another tab may have removed the plot or the year.
+fn Target.plot_in(self, village: Village) -> read Plot? {
+  if village.is_planned(@year) { village.plots.get(@plot) } else { none }
+}
+
+fn Target.seen_in(self, village: Village) -> Seen? {
+  plot = try @plot_in(village)
   others =
     village.households.keys().filter(other => other != plot.owner).sorted_by(other => Int(other))
   Seen {
-    calendar_year: village.calendar(year),
+    calendar_year: village.calendar(@year),
     name: plot.name,
     owner: village.household(plot.owner).name,
     area: plot.area,
-    season: plot.seasons[year],
+    season: plot.seasons[@year],
     borrowers: others.map(other => Borrower {
       id: other,
       name: village.household(other).name,
-      area: loans.portion(plot, year, other),
+      area: loans.portion(plot, @year, other),
     }),
   }
 }
 
-fn store(id: PlotId, year: Year, opened: Village, season: land.Season) -> Bool {
-  desk.warning_of_later_years(year, () => {
-    as_seen.change(opened, it => seen_in(it, id, year), it => it.set_season(id, year, season))
+// The one part of the form that follows the saved plan, whatever another tab does to that.
+data Advice { rest_owed: Int = 0, shortfalls: List<Shortfall> = [], owner_lacks: Text? = none }
+
+fn Target.advice_in(self, village: Village) -> Advice {
+  plot = @plot_in(village) else return Advice {}
+  shortfalls = shares.shortfalls(village, @year)
+  Advice {
+    rest_owed: rest.years_owed(plot.seasons, @year, village.rules),
+    shortfalls,
+    owner_lacks: lack_note(shortfalls, plot.owner, village.household(plot.owner).name),
+  }
+}
+
+fn store(crop: Target, season: Season) -> Bool {
+  desk.warning_of_later_years(crop.year, () => {
+    as_seen.change(
+      crop.opened,
+      it => crop.seen_in(it),
+      it => it.set_season(crop.plot, crop.year, season),
+    )
   })
 }
 
 pub view PartsDialog() {
-  if @target is some(chosen) {
-    <PartsForm id={chosen.plot} year={chosen.year} seen={chosen.seen} on.close={@target = none}/>
-  }
+  if @target is some(crop) { <PartsForm crop={crop} on.close={@target = none}/> }
 }
 
-view PartsForm(id: PlotId, year: Year, seen: Seen, on.close) {
-  var opened = desk.village
+view PartsForm(crop: Target, on.close) {
+  live seen = crop.seen_in(crop.opened) else panic("it opens only on what's in the plan")
+  live advice = crop.advice_in(desk.village)
   var areas: List<Hectares?> =
-    seen.borrowers.map(it => if it.area > 0 { entries.hectares(it.area) } else { none })
+    @seen.borrowers.map(it => if it.area > 0 { entries.hectares(it.area) } else { none })
   var mistake: Text? = none
 
-  // These follow the saved plan, from which another tab may have removed the plot or the year.
-  live plot = if desk.village.is_planned(year) { desk.village.plots.get(id) } else { none }
-  live rest_owed = @plot.map(it => rest.years_owed(it.seasons, year, desk.village.rules))
-  live shortfalls = if @plot is none {
-    List<Shortfall>()
-  } else {
-    shares.shortfalls(desk.village, year)
-  }
-
   fn save() {
-    parts = typed_parts(seen, @areas) catch found {
+    parts = typed_parts(@seen, @areas) catch found {
       @mistake = found.message
       return
     }
 
-    if store(id, year, @opened, loans.season_of(parts, seen.area)) { on.close() }
+    if store(crop, loans.season_of(parts, @seen.area)) { on.close() }
   }
 
   <FormDialog
-    title="Lend part of {seen.name} in {seen.calendar_year}"
+    title="Lend part of {@seen.name} in {@seen.calendar_year}"
     mistake={@mistake}
     on.save={save()}
     on.close={on.close()}
   >
     <p class="muted">
-      "All {words.hectares(seen.area)} will be sown. Enter an area for each household that borrows, and leave the others empty. What each lacks is as the plan stands, before you save."
+      "All {words.hectares(@seen.area)} will be sown. Enter an area for each household that borrows, and leave the others empty. What each lacks is as the plan stands, before you save."
     </p>
-    if @rest_owed is some(owed) and owed > 0 {
+    if @advice.rest_owed > 0 {
       <p class="alert warning">
-        "Sowing it is too soon by {words.years(owed)}, so no part would count toward a share."
+        "Sowing it is too soon by {words.years(@advice.rest_owed)}, so no part would count toward a share."
       </p>
     }
     <div class="pair borrowers">
-      for at, borrower in seen.borrowers key at {
+      for at, borrower in @seen.borrowers key at {
         <AreaField
           label={borrower.name}
           area={edit @areas[at]}
-          hint={lack_note(@shortfalls, borrower.id, borrower.name) else ""}
+          hint={lack_note(@advice.shortfalls, borrower.id, borrower.name) else ""}
         />
       }
     </div>
-    if @plot is some(it)
-        and lack_note(@shortfalls, it.owner, desk.village.household(it.owner).name)
-          is some(owner_lacks) {
+    if @advice.owner_lacks is some(owner_lacks) {
       <p class="owner-lacks">"{owner_lacks}, and holds this plot."</p>
     }
-    <p role="status">{remainder(seen, @areas)}</p>
+    <p role="status">{remainder(@seen, @areas)}</p>
   </FormDialog>
 }
 
